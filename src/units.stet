@@ -1,0 +1,59 @@
+// Lengths are whole numbers of grains, and times are whole numbers of ticks.
+//
+// A grain is 10 nanometers. It's that small so that gravity still moves a joint by over a thousand
+// of them in one Verlet step, which keeps rounding out of the motion.
+
+pub const grains_per_mm = 100_000
+pub const ticks_per_second = 100
+
+// The walls and the ceiling of the simulated room are 5 m from the middle of the stage's floor. So
+// the difference of two places fits in 32 bits, and the square of a distance in 64.
+pub const wall = 5000 * grains_per_mm
+pub type Place = i32 where -wall <= it <= wall
+
+// A length that the user gives is at most 2 m, so that the sum of two is still in the room.
+pub const max_length = 2000 * grains_per_mm
+pub type Offset = i32 where -max_length <= it <= max_length
+
+// x grows to the right, and y grows upward from the floor.
+pub data Point { x: Place, y: Place }
+
+pub fn Point.squared_distance(self, other: Point) -> Int {
+  across = Int(other.x) - @x
+  up = Int(other.y) - @y
+  across * across + up * up
+}
+
+pub fn Point.distance(self, other: Point) -> Int { @squared_distance(other).isqrt() }
+
+type ExactMm = Decimal(5)
+type ShownMm = Decimal(2)
+
+// Reads millimeters, such as "-12.5", as grains.
+pub fn read_mm(text: Str) -> Int? { (try ExactMm.read(text)).units }
+
+// Writes grains as millimeters, with nothing rounded.
+pub fn exact_mm(grains: Int) -> Text { ExactMm.units(grains).text().without_trailing_zeros() }
+
+// Writes grains as millimeters, to the nearest hundredth.
+pub fn mm(grains: Int) -> Text {
+  ShownMm.units(divide_to_nearest(grains, grains_per_mm / 100)).text()
+}
+
+pub fn seconds(ticks: Size) -> Text {
+  "{ticks / ticks_per_second}.{(ticks % ticks_per_second).zero_pad(2)}"
+}
+
+// A half rounds up.
+pub fn divide_to_nearest(amount: Int, divisor: Int) -> Int {
+  require divisor > 0
+
+  (amount + divisor / 2).floor_div(divisor)
+}
+
+expect read_mm("-12.5") == -1_250_000 and read_mm("0.00625") == 625
+expect read_mm("0.000001") is none and read_mm("12mm") is none
+expect exact_mm(-1_250_000) == "-12.5" and exact_mm(625) == "0.00625" and exact_mm(0) == "0"
+expect mm(-1_250_000) == "-12.50" and mm(1500) == "0.02" and mm(-499) == "0.00"
+expect seconds(1205) == "12.05"
+expect Point { x: -1, y: 2 }.distance(Point { x: 2, y: 6 }) == 5
