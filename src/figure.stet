@@ -1,0 +1,139 @@
+// A flat jointed figure and the stage that it hangs from, as read from a figure file.
+import ./lines { Line, Mistake }
+import ./motor { Motor, Rating }
+import ./units { Offset, Point, exact_mm, grains_per_mm, max_length }
+
+// No bone or string is shorter, so that it always has a clear direction.
+pub const min_length = grains_per_mm
+
+const max_grams = 100_000
+const default_drag = 20
+
+pub type Grams = Int where 1 <= it <= max_grams
+
+// The thousandths of its speed that a joint loses in each tick, to the air and to friction.
+pub type Drag = Int where 0 <= it <= 1000
+
+// `place` is where the joint is drawn, with the bar at 0.
+pub data Joint { name: Text, place: Point, mass: Grams }
+
+// `from` and `to` are indexes of joints. A bone keeps them as far apart as they're drawn.
+pub data Bone { from: Size, to: Size, length: Offset }
+
+// A winch's string leaves the bar `hook` to the right of the bar's middle, and is tied to a joint.
+pub data Winch { name: Text, joint: Size, hook: Offset, motor: Motor }
+
+pub data Bar { height: Offset, motor: Motor }
+
+pub data Figure {
+  bar: Bar,
+  joints: List<Joint>,
+  bones: List<Bone>,
+  winches: List<Winch>,
+  drag: Drag,
+}
+
+// Wherever there's a list with an item for each motor, the bar's is first, and then the winches'.
+pub fn Figure.motors(self) -> List<Motor> { [@bar.motor] + @winches.map(winch => winch.motor) }
+
+pub fn Bar.hook_place(self, position: Offset, hook: Offset) -> Point {
+  Point { x: position + hook, y: @height }
+}
+
+pub fn parse(text: Str) -> Figure {
+  var bar: Bar? = none, drag: Drag? = none
+  var joints = List<Joint>(), bones = List<Bone>(), winches = List<Winch>()
+  lines.each_line(text, (edit line) => {
+    if line.accept("bar") {
+      if bar is not none { fail line.mistake("there's already a bar") }
+      bar = read_bar(edit line)
+    } else if line.accept("drag") {
+      if drag is not none { fail line.mistake("the drag is already given") }
+      drag = line.whole_number(0, 1000)
+    } else if line.accept("joint") {
+      joints.push(read_joint(edit line, joints))
+    } else if line.accept("bone") {
+      bones.push(read_bone(edit line, joints))
+    } else if line.accept("string") {
+      overhead = bar else fail line.mistake("the bar has to come before its strings")
+      winches.push(read_winch(edit line, overhead, joints, winches))
+    } else {
+      fail line.expected("bar, drag, joint, bone or string")
+    }
+  })
+
+  if bar is some(overhead) and not winches.is_empty() {
+    return Figure { bar: overhead, joints, bones, winches, drag: drag else default_drag }
+  }
+
+  fail Mistake { line_number: none, message: "a figure needs a bar and at least one string" }
+}
+
+// Reads a joint's name, and returns its index.
+pub fn read_joint_name(edit line: Line, joints: [Joint]) -> Size {
+  name = line.word("a joint's name")
+  joints.find_where(joint => joint.name == name)
+    else fail line.mistake("no joint is named \"{name}\"")
+}
+
+// Reads "at X Y".
+pub fn read_place(edit line: Line) -> Point {
+  line.keyword("at")
+  x = line.offset()
+  Point { x, y: line.height() }
+}
+
+fn read_bar(edit line: Line) -> Bar {
+  line.keyword("height")
+  height = line.height()
+  line.keyword("travel")
+  Bar { height, motor: read_motor(edit line, -max_length, 0) }
+}
+
+fn read_joint(edit line: Line, joints: [Joint]) -> Joint {
+  name = line.word("the joint's name")
+  if joints.any(joint => joint.name == name) { fail line.mistake("\"{name}\" is already a joint") }
+  place = read_place(edit line)
+  line.keyword("mass")
+  Joint { name, place, mass: line.whole_number(1, max_grams) }
+}
+
+fn read_bone(edit line: Line, joints: [Joint]) -> Bone {
+  from = read_joint_name(edit line, joints)
+  to = read_joint_name(edit line, joints)
+  length = joints[from].place.distance(joints[to].place)
+  if not min_length <= length <= max_length {
+    fail line.mistake("a bone is {exact_mm(min_length)} to {exact_mm(max_length)} mm long")
+  }
+
+  Bone { from, to, length: i32(length) }
+}
+
+fn read_winch(edit line: Line, bar: Bar, joints: [Joint], winches: [Winch]) -> Winch {
+  name = line.word("the string's name")
+  if name == "bar" or winches.any(winch => winch.name == name) {
+    fail line.mistake("\"{name}\" is already the name of a motor")
+  }
+
+  line.keyword("to")
+  joint = read_joint_name(edit line, joints)
+  line.keyword("hook")
+  hook = line.offset()
+  line.keyword("length")
+  drawn_length = bar.hook_place(0, hook).distance(joints[joint].place)
+  Winch { name, joint, hook, motor: read_motor(edit line, min_length, drawn_length) }
+}
+
+// Reads "LOW HIGH speed SPEED step STEP", where LOW is at least `least`.
+fn read_motor(edit line: Line, least: Offset, start: Int) -> Motor {
+  low = line.millimeters(least, max_length)
+  high = line.millimeters(low, max_length)
+  line.keyword("speed")
+  speed = line.millimeters(1, 10 * max_length)
+  line.keyword("step")
+  step = line.millimeters(1, max_length)
+  Motor(Rating { low: i32(low), high: i32(high), speed, step }, start) catch unfit {
+    detail = if unfit is :out_of_range { ": as drawn, it's {units.mm(start)} mm" } else { "" }
+    fail line.mistake("{unfit.message}{detail}")
+  }
+}

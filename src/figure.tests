@@ -1,0 +1,56 @@
+import ./samples
+
+// The message for a line that's added to the sample arm, as its ninth.
+fn objection_to(line: Str) -> Text {
+  _ = parse("{samples.arm}\n{line}") catch mistake {
+    expect mistake.line_number == 9
+    return mistake.message
+  }
+
+  "none"
+}
+
+test "bones and strings are as long as they're drawn" {
+  figure = parse(samples.arm)
+  expect figure.joints.map(joint => joint.name) == ["body", "elbow", "hand"]
+  expect figure.bones[0] == Bone { from: 0, to: 1, length: 50 * grains_per_mm }
+  expect figure.motors().map(motor => Int(motor.home)) == [0, 2000, 1200]
+  expect figure.drag == 20
+}
+
+test "comments, tabs, CR LF and a byte-order mark change nothing" {
+  spaced = samples.arm.replace(" ", " \t").replace("\n", " # ñawi\r\n\r\n")
+  expect parse("\u{feff}# Maki\n{spaced}") == parse(samples.arm)
+}
+
+test "a mistake is explained" {
+  expect objection_to("drag 5") == "none"
+  expect objection_to("drag 5 6") == `expected the end of the line, but found "6"`
+  expect objection_to("drag 1001") == `expected a whole number from 0 to 1000, but found "1001"`
+  expect objection_to("bone body") == "expected a joint's name, but the line ends"
+  expect objection_to("bone body foot") == `no joint is named "foot"`
+  expect objection_to("bone body body") == "a bone is 1 to 2000 mm long"
+  expect objection_to("bar") == "there's already a bar"
+  expect objection_to("joint hand at 0 0 mass 1") == `"hand" is already a joint`
+  expect objection_to("joint foot 0 0") == `expected "at", but found "0"`
+  expect objection_to("joint foot at 0 -1 mass 1")
+    == `expected millimeters from 0 to 2000, with up to 5 decimals, but found "-1"`
+  expect objection_to("joint f\u{1b}t at 0 0 mass 1") == "there's a control character"
+  expect objection_to("string bar") == `"bar" is already the name of a motor`
+  expect objection_to("string back") == `"back" is already the name of a motor`
+  expect objection_to("string s to body hook 0 length 10 199 speed 100 step 1")
+    == "the starting position is outside the range: as drawn, it's 200.00 mm"
+  expect objection_to("string s to body hook 0 length 10 300 speed 99 step 1")
+    == "the speed is less than one step a tick"
+}
+
+test "a figure needs its bar first, and a string" {
+  expect parse("") fails Mistake { line_number: none, .. }
+  expect parse(samples.arm.lines()[0]) fails Mistake { line_number: none, .. }
+  expect parse(samples.arm.lines()[1..].join("\n")) fails Mistake { line_number: 6, .. }
+}
+
+test "a damaged figure is read or refused, with no panic" (position: u16, patch: Text) {
+  at = Int(position) % samples.arm.size
+  _ = parse(samples.arm[..at] + patch + samples.arm[at + 1..]) catch _ { return }
+}
