@@ -1,4 +1,4 @@
-// Small figures that the tests of several modules use.
+// Small figures and scripts that the tests of several modules use.
 
 // A weight on a string of 250 mm.
 pub const pendulum = """
@@ -17,4 +17,13 @@ pub const arm = """
   bone elbow hand
   string back to body hook 0 length 50 600 speed 300 step 0.1
   string wrist to hand hook 80 length 50 600 speed 500 step 0.2
+  """
+
+// The arm lifts its hand, and then steps to the right.
+pub const wave = """
+  pose raised
+    put hand at 60 310
+  at 30 strike raised until 35
+  at 30 say napay to greet
+  at 70 strike rest shift 30 0
   """

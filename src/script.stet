@@ -1,0 +1,133 @@
+// A storyteller's timed poses and words, as read from a script file.
+import ./figure { Figure }
+import ./lines { Line, Mistake }
+import ./units { Offset, Point, ticks_per_second }
+
+const max_tick = 24 * 60 * 60 * ticks_per_second
+
+// The show goes on for this long after its last pose or word.
+const closing_ticks = ticks_per_second
+
+// Where a pose wants one joint to be.
+pub data Mark { joint: Size, place: Point }
+
+pub data Shift { x: Offset = 0, y: Offset = 0 }
+
+// A pose that's held from tick `first` to tick `last`. Its marks have already been shifted.
+pub data Strike { pose: Text, first: Size, last: Size, shift: Shift, marks: List<Mark> }
+
+pub data Cue { tick: Size, word: Text, gloss: Text }
+
+// Both lists are in order of time. No two strikes share a tick, and nor do two cues.
+pub data Script { strikes: List<Strike>, cues: List<Cue>, last_tick: Size }
+
+pub fn Strike.ticks(self) -> Int { @last - @first + 1 }
+
+pub fn Shift.apply(self, place: Point) -> Point { Point { x: place.x + @x, y: place.y + @y } }
+
+// What's been read so far. Each strike and cue has its line's number.
+type Draft {
+  poses: Map<Text, List<Mark>>,
+  open_pose: Text? = none,  // the pose that a `put` adds to
+  strikes: List<(Size, Strike)> = [],
+  cues: List<(Size, Cue)> = [],
+}
+
+pub fn parse(text: Str, shape: Figure) -> Script {
+  as_drawn =
+    List.filled_by(shape.joints.size, joint => Mark { joint, place: shape.joints[joint].place })
+  var draft = Draft { poses: Map.of_pairs([("rest", as_drawn)]) }
+  lines.each_line(text, (edit line) => {
+    if line.accept("pose") {
+      draft.read_pose(edit line)
+    } else if line.accept("put") {
+      draft.read_mark(edit line, shape)
+    } else if line.accept("at") {
+      draft.read_event(edit line)
+    } else {
+      fail line.expected("pose, put or at")
+    }
+  })
+
+  strikes = strikes_in_order(draft.strikes)
+  cues = cues_in_order(draft.cues)
+  finale = strikes.last()
+    else fail Mistake { line_number: none, message: "a script has to strike at least one pose" }
+
+  last_event = max(finale.last, cues.last()?.tick else 0)
+  Script { strikes, cues, last_tick: last_event + closing_ticks }
+}
+
+fn Draft.read_pose(edit self, edit line: Line) {
+  name = line.word("the pose's name")
+  if @poses.has(name) { fail line.mistake("\"{name}\" is already a pose") }
+  @poses[name] = []
+  @open_pose = name
+}
+
+fn Draft.read_mark(edit self, edit line: Line, shape: Figure) {
+  name = @open_pose else fail line.mistake("a put has to follow a pose or another put")
+  edit marks = @poses.get(name) else panic("the open pose has been added")
+  joint = figure.read_joint_name(edit line, shape.joints)
+  if marks.any(mark => mark.joint == joint) {
+    fail line.mistake("this pose has already put \"{shape.joints[joint].name}\" somewhere")
+  }
+
+  marks.push(Mark { joint, place: figure.read_place(edit line) })
+}
+
+fn Draft.read_event(edit self, edit line: Line) {
+  @open_pose = none
+  tick = line.whole_number(0, max_tick)
+  if line.accept("say") {
+    word = line.word("a word")
+    @cues.push((line.number, Cue { tick, word, gloss: line.remainder() }))
+  } else if line.accept("strike") {
+    @strikes.push((line.number, @read_strike(edit line, tick)))
+  } else {
+    fail line.expected("say or strike")
+  }
+}
+
+// Reads "POSE [until TICK] [shift X Y]".
+fn Draft.read_strike(self, edit line: Line, first: Size) -> Strike {
+  pose = line.word("a pose's name")
+  marks = @poses.get(pose) else fail line.mistake("no pose above is named \"{pose}\"")
+  if marks.is_empty() { fail line.mistake("\"{pose}\" puts no joint anywhere") }
+
+  last = if line.accept("until") { line.whole_number(first, max_tick) } else { first }
+  var shift = Shift {}
+  if line.accept("shift") {
+    shift.x = line.offset()
+    shift.y = line.offset()
+  }
+
+  shifted = marks.map(mark => Mark { ..mark, place: shift.apply(mark.place) })
+  Strike { pose, first, last, shift, marks: shifted }
+}
+
+fn strikes_in_order(numbered: [(Size, Strike)]) -> List<Strike> {
+  var strikes = List<Strike>()
+  for (line_number, strike) in numbered.sorted_by(entry => entry.1.first) {
+    if strikes.last() is some(earlier) and earlier.last >= strike.first {
+      fail Mistake { line_number, message: "\"{earlier.pose}\" is held at tick {strike.first}" }
+    }
+
+    strikes.push(strike)
+  }
+
+  strikes
+}
+
+fn cues_in_order(numbered: [(Size, Cue)]) -> List<Cue> {
+  var cues = List<Cue>()
+  for (line_number, cue) in numbered.sorted_by(entry => entry.1.tick) {
+    if cues.last() is some(earlier) and earlier.tick == cue.tick {
+      fail Mistake { line_number, message: "\"{earlier.word}\" is said at tick {cue.tick}" }
+    }
+
+    cues.push(cue)
+  }
+
+  cues
+}
