@@ -1,4 +1,7 @@
 // Small figures and scripts that the tests of several modules use.
+import ./figure
+import ./plan
+import ./script
 
 // A weight on a string of 250 mm.
 pub const pendulum = """
@@ -27,3 +30,8 @@ pub const wave = """
   at 30 say napay to greet
   at 70 strike rest shift 30 0
   """
+
+pub fn show(figure_text: Str, script_text: Str) -> plan.Show {
+  shape = figure.parse(figure_text)
+  plan.Show(shape, script.parse(script_text, shape))
+}

@@ -1,0 +1,116 @@
+// Turns poses into a first guess at the commands, by geometry alone. The guess knows nothing of
+// swing or slack, which are left to rehearsals.
+import ./figure { Figure }
+import ./forces
+import ./motor { Track }
+import ./puppets
+import ./script { Script, Strike }
+import ./units { Place, Point }
+
+// Enough passes for a posed joint to drag a long chain of bones after it.
+const posing_passes = 200
+
+// A figure and its script. `stances` has a place for every joint, for each of the script's strikes.
+pub type Show {
+  pub readonly figure: Figure,
+  pub readonly script: Script,
+  stances: List<List<Point>>,
+}
+
+pub fn Show.new(take shape: Figure, take script: Script) -> Show {
+  stances = script.strikes.map(strike => stance(shape, strike))
+  Show { figure: shape, script, stances }
+}
+
+// Completes a pose. The joints that it leaves out stay as they're drawn, apart from the strike's
+// shift, unless a bone drags them.
+fn stance(shape: Figure, strike: Strike) -> List<Point> {
+  rods = shape.bones.map(bone => puppets.rod_for(shape, bone))
+  var places = shape.joints.map(joint => strike.shift.apply(joint.place))
+  for _ in 0..posing_passes {
+    for index, bone in shape.bones {
+      (places[bone.from], places[bone.to]) =
+        forces.braced(places[bone.from], places[bone.to], rods[index])
+    }
+
+    for mark in strike.marks { places[mark.joint] = mark.place }
+  }
+
+  places
+}
+
+// The index of the strike that's held at this tick, or else of the next one, or else the number of
+// strikes.
+pub fn Show.coming_strike(self, tick: Size) -> Size {
+  @script.strikes.partition_point(strike => strike.last < tick)
+}
+
+// Where the joints would ideally be at this tick, as they ease from each stance to the next.
+pub fn Show.path(self, tick: Size) -> List<Point> {
+  coming = @coming_strike(tick)
+  if coming == @stances.size { return @stances[coming - 1] }
+
+  arrival = @script.strikes[coming].first
+  if tick >= arrival { return @stances[coming] }
+
+  departure = if coming == 0 { 0 } else { @script.strikes[coming - 1].last }
+  progress = eased(tick - departure, arrival - departure)
+  List.filled_by(@figure.joints.size, joint => {
+    from = if coming == 0 { @figure.joints[joint].place } else { @stances[coming - 1][joint] }
+    to = @stances[coming][joint]
+    Point { x: blend(from.x, to.x, progress), y: blend(from.y, to.y, progress) }
+  })
+}
+
+// The unit of `eased`.
+pub const whole = 1 << 16
+
+// Rises from 0 to `whole` as `elapsed` goes from 0 to `duration`, and starts and stops gently.
+pub fn eased(elapsed: Int, duration: Int) -> Int {
+  require 0 <= elapsed <= duration, duration > 0
+
+  part = elapsed * whole / duration
+  part * part * (3 * whole - 2 * part) / (whole * whole)
+}
+
+fn blend(from: Place, to: Place, progress: Int) -> Place {
+  i32(from + (Int(to) - from) * progress / whole)
+}
+
+// The position that's wished of each motor at each tick, in grains. A wish may be more than its
+// motor can do. `wishes` is flat, with all of a tick's motors together.
+pub data Plan { motors: Size, wishes: List<i32> }
+
+pub fn Plan.wish(self, tick: Size, motor: Size) -> edit i32 { @wishes[tick * @motors + motor] }
+
+// Keeps the bar over the path's center of mass, and each string just long enough to reach its
+// joint.
+pub fn first_plan(show: Show) -> Plan {
+  shape = show.figure
+  rail = shape.bar.motor.rating
+  total_mass = shape.joints.sum(joint => Int(joint.mass))
+  var wishes = List<i32>()
+  for tick in 0..=show.script.last_tick {
+    path = show.path(tick)
+    var moment = 0
+    for index, joint in shape.joints { moment += (Int(path[index].x) - joint.place.x) * joint.mass }
+    bar = i32((moment / total_mass).clamp(rail.low, rail.high))
+    wishes.push(bar)
+    for winch in shape.winches {
+      reach = shape.bar.hook_place(bar, winch.hook).distance(path[winch.joint])
+      wishes.push(i32(reach.clamp(winch.motor.rating.low, winch.motor.rating.high)))
+    }
+  }
+
+  Plan { motors: 1 + shape.winches.size, wishes }
+}
+
+// The commands that come as near to the plan as the motors can.
+pub fn Plan.tracks(self, show: Show) -> List<Track> {
+  var tracks = show.figure.motors().map(motor => Track(motor))
+  for tick in 1..=show.script.last_tick {
+    for motor, edit track in tracks { track.follow(@wish(tick, motor)) }
+  }
+
+  tracks
+}
