@@ -1,0 +1,76 @@
+// Acts out a set of commands, and measures how far the puppet is from each pose.
+import ./motor { Track }
+import ./plan { Plan, Show }
+import ./puppets { Puppet }
+import ./units { Offset, Point }
+
+// Calls `watch` with the puppet at each tick of the show. Whatever is measured or drawn comes from
+// here, so it all follows from the whole steps that the motors really take.
+pub fn act<E>(show: Show, tracks: [Track], watch: fn(Size, Puppet) fails E) {
+  var puppet = puppets.settled(show.figure), goals = List.filled(tracks.size, [Offset(0)])
+  watch(0, puppet)
+  for tick in 1..=show.script.last_tick {
+    for motor, track in tracks { goals[motor][0] = track.grains(tick) }
+    puppet.tick(goals)
+    watch(tick, puppet)
+  }
+}
+
+// How a joint did against its mark, on average over the ticks for which the pose is held.
+pub data Miss { reached: Point, squared_distance: Int }
+
+pub fn Miss.distance(self) -> Int { @squared_distance.isqrt() }
+
+data Totals { x: Int = 0, y: Int = 0, squared_distance: i128 = 0 }
+
+// Returns a Miss for each mark of each strike.
+pub fn misses(show: Show, tracks: [Track]) -> List<List<Miss>> {
+  strikes = show.script.strikes
+  var totals = strikes.map(strike => List.filled(strike.marks.size, Totals {}))
+  act(show, tracks, (tick, puppet) => {
+    coming = show.coming_strike(tick)
+    if strikes.get(coming) is some(strike) and tick >= strike.first {
+      for index, mark in strike.marks {
+        place = puppet.place(mark.joint)
+        edit total = totals[coming][index]
+        total.x += place.x
+        total.y += place.y
+        total.squared_distance += place.squared_distance(mark.place)
+      }
+    }
+  })
+
+  List.filled_by(strikes.size, index => {
+    ticks = strikes[index].ticks()
+    totals[index].map(total => Miss {
+      reached: Point { x: i32(total.x / ticks), y: i32(total.y / ticks) },
+      squared_distance: Int(total.squared_distance / ticks),
+    })
+  })
+}
+
+// The root mean square of the misses, in grains.
+pub fn measured_error(show: Show, tracks: [Track]) -> Int {
+  var total: i128 = 0, count = 0
+  for strike_misses in misses(show, tracks) {
+    for miss in strike_misses { total += miss.squared_distance }
+    count += strike_misses.size
+  }
+
+  Int(total / count).isqrt()
+}
+
+// A plan, the commands that it gives, and their measured error.
+pub type Performance {
+  pub readonly plan: Plan,
+  pub readonly tracks: List<Track>,
+  pub readonly error: Int,
+}
+
+pub fn Performance.new(show: Show, take plan: Plan) -> Performance {
+  claim result.error == measured_error(show, result.tracks)
+
+  tracks = plan.tracks(show)
+  error = measured_error(show, tracks)
+  Performance { plan, tracks, error }
+}
