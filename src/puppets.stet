@@ -71,6 +71,17 @@ pub fn settled(figure: Figure) -> Puppet {
 
 pub fn Puppets.place(self, joint: Size, lane: Size = 0) -> Point { @joints[joint].point(lane) }
 
+// Where a winch's string leaves the bar.
+pub fn Puppets.hook(self, winch: Size) -> Point {
+  Point { x: @motors[0][0] + @cords[winch].hook, y: @bar_height }
+}
+
+// How much longer a winch's string is than the distance to its joint. A load stretches it a little,
+// which makes this negative.
+pub fn Puppets.slack(self, winch: Size) -> Int {
+  @motors[winch + 1][0] - @hook(winch).distance(@place(@cords[winch].joint))
+}
+
 // Moves on by a tick, during which each motor goes steadily to its row of `goals`, in grains.
 pub simd fn Puppets.tick(edit self, goals: [[Offset; n]]) {
   require goals.size == @motors.size
