@@ -45,3 +45,24 @@ string back_hand      to back_hand      hook -130 length 100 600 speed 700 step 
 string front_hand     to front_hand     hook  130 length 100 600 speed 700 step 0.1
 string back_knee      to back_knee      hook   70 length 200 650 speed 500 step 0.1
 string front_knee     to front_knee     hook  105 length 200 650 speed 500 step 0.1
+
+# Later paint covers earlier paint.
+paint 2b3a67 width 20 over back_hip back_knee
+paint 2b3a67 width 16 over back_knee back_foot
+paint 5b3a21 width 19 over back_foot
+paint 3d5294 width 20 over front_hip front_knee
+paint 3d5294 width 16 over front_knee front_foot
+paint 7a4f2c width 19 over front_foot
+paint f2e6cf width 16 over back_shoulder back_elbow
+paint f2e6cf width 13 over back_elbow back_hand
+paint f2e6cf width 16 over front_shoulder front_elbow
+paint f2e6cf width 13 over front_elbow front_hand
+paint b9784a width 17 over back_hand
+paint b9784a width 17 over front_hand
+paint b9784a width 16 over neck head
+paint c0392b width 20 over back_shoulder neck front_shoulder front_hip back_hip
+paint f1b434 width 7 over back_shoulder back_hip
+paint f1b434 width 7 over front_shoulder front_hip
+paint 1f8a70 width 9 over back_hip front_hip
+paint 2a1a12 width 56 over head
+paint c98a5b width 46 over head

@@ -25,12 +25,17 @@ pub data Winch { name: Text, joint: Size, hook: Offset, motor: Motor }
 
 pub data Bar { height: Offset, motor: Motor }
 
+// A shape with a corner at each of some joints, and a round edge that's `width` thick. It's only
+// for the picture, and weighs nothing. `color` is six hex digits.
+pub data Paint { color: Text, width: Offset, joints: List<Size> }
+
 pub data Figure {
   bar: Bar,
   joints: List<Joint>,
   bones: List<Bone>,
   winches: List<Winch>,
   drag: Drag,
+  paints: List<Paint>,
 }
 
 // Wherever there's a list with an item for each motor, the bar's is first, and then the winches'.
@@ -43,6 +48,7 @@ pub fn Bar.hook_place(self, position: Offset, hook: Offset) -> Point {
 pub fn parse(text: Str) -> Figure {
   var bar: Bar? = none, drag: Drag? = none
   var joints = List<Joint>(), bones = List<Bone>(), winches = List<Winch>()
+  var paints = List<Paint>()
   lines.each_line(text, (edit line) => {
     if line.accept("bar") {
       if bar is not none { fail line.mistake("there's already a bar") }
@@ -57,13 +63,15 @@ pub fn parse(text: Str) -> Figure {
     } else if line.accept("string") {
       overhead = bar else fail line.mistake("the bar has to come before its strings")
       winches.push(read_winch(edit line, overhead, joints, winches))
+    } else if line.accept("paint") {
+      paints.push(read_paint(edit line, joints))
     } else {
-      fail line.expected("bar, drag, joint, bone or string")
+      fail line.expected("bar, drag, joint, bone, string or paint")
     }
   })
 
   if bar is some(overhead) and not winches.is_empty() {
-    return Figure { bar: overhead, joints, bones, winches, drag: drag else default_drag }
+    return Figure { bar: overhead, joints, bones, winches, drag: drag else default_drag, paints }
   }
 
   fail Mistake { line_number: none, message: "a figure needs a bar and at least one string" }
@@ -122,6 +130,20 @@ fn read_winch(edit line: Line, bar: Bar, joints: [Joint], winches: [Winch]) -> W
   line.keyword("length")
   drawn_length = bar.hook_place(0, hook).distance(joints[joint].place)
   Winch { name, joint, hook, motor: read_motor(edit line, min_length, drawn_length) }
+}
+
+fn read_paint(edit line: Line, joints: [Joint]) -> Paint {
+  color = line.word("a color")
+  if color.size != 6 or color.parse_digits(16) is none {
+    fail line.mistake("a color is six hex digits, such as c0392b")
+  }
+
+  line.keyword("width")
+  width = i32(line.millimeters(0, max_length))
+  line.keyword("over")
+  var corners: List<Size> = [read_joint_name(edit line, joints)]
+  while not line.is_finished() { corners.push(read_joint_name(edit line, joints)) }
+  Paint { color, width, joints: corners }
 }
 
 // Reads "LOW HIGH speed SPEED step STEP", where LOW is at least `least`.

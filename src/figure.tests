@@ -36,6 +36,9 @@ test "a mistake is explained" {
   expect objection_to("joint foot at 0 -1 mass 1")
     == `expected millimeters from 0 to 2000, with up to 5 decimals, but found "-1"`
   expect objection_to("joint f\u{1b}t at 0 0 mass 1") == "there's a control character"
+  expect objection_to("paint C0392b width 9 over body hand") == "none"
+  expect objection_to(`paint "/><a> width 9 over body`)
+    == "a color is six hex digits, such as c0392b"
   expect objection_to("string bar") == `"bar" is already the name of a motor`
   expect objection_to("string back") == `"back" is already the name of a motor`
   expect objection_to("string s to body hook 0 length 10 199 speed 100 step 1")

@@ -7,6 +7,7 @@ import system
 import ./figure
 import ./lines { Mistake }
 import ./performance { Performance }
+import ./picture
 import ./plan { Show }
 import ./script
 import ./tables
@@ -31,6 +32,7 @@ table Output | file_name: Str {
   frames     | "frames.csv"
   errors     | "errors.csv"
   cues       | "cues.csv"
+  picture    | "stage.svg"
 }
 
 fn Output.path(self, options: Options) -> Path { "{options.out.path()}/{@file_name}" }
@@ -68,6 +70,7 @@ fn write_outputs(show: Show, best: Performance, options: Options) {
       :frames => tables.frames(show, best.tracks, add)
       :errors => tables.errors(show, best.tracks, add)
       :cues => tables.cues(show, add)
+      :picture => picture.draw(show, best.tracks, add)
     })
   }
 }

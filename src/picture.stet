@@ -1,0 +1,153 @@
+// Draws a performance as an SVG file that a browser plays in a loop. Its units are millimeters.
+import markup
+import ./figure { Figure }
+import ./motor { Track }
+import ./performance
+import ./plan { Show }
+import ./puppets { Puppet }
+import ./units { Point, grains_per_mm, mm, ticks_per_second }
+
+// The browser fills in between frames.
+const ticks_per_frame = 4
+
+// A pose's marks are shown for this long on each side of it, and a word for this long after its
+// cue.
+const mark_ticks = 12
+const caption_ticks = 2 * ticks_per_second
+
+const margin = 40 * grains_per_mm
+const apron = 70 * grains_per_mm
+
+// The shapes that move, in the order that they're drawn.
+type Part = bar | string(winch: Size) | bone(Size) | paint(Size)
+
+fn parts(shape: Figure) -> List<Part> {
+  List.filled_by(shape.winches.size, index => Part.string(index))
+    + [Part.bar]
+    + List.filled_by(shape.bones.size, index => Part.bone(index))
+    + List.filled_by(shape.paints.size, index => Part.paint(index))
+}
+
+fn Part.style(self, shape: Figure) -> Text {
+  match self {
+    :bar => `stroke="#c89b5c" stroke-width="10"`
+    :string(_) => `stroke="#e8e2d0" stroke-width="0.8" opacity="0.7"`
+    :bone(_) => `stroke="#c89b5c" stroke-width="4"`
+    :paint(index) => {
+      paint = shape.paints[index]
+      "fill=\"#{paint.color}\" stroke=\"#{paint.color}\" stroke-width=\"{mm(paint.width)}\""
+    }
+  }
+}
+
+fn Part.outline(self, shape: Figure, puppet: Puppet) -> Text {
+  match self {
+    :bar => polygon(List.filled_by(shape.winches.size, winch => puppet.hook(winch)))
+    :string(winch) => {
+      string_curve(
+        puppet.hook(winch),
+        puppet.place(shape.winches[winch].joint),
+        puppet.slack(winch),
+      )
+    }
+    :bone(index) =>
+      polygon([puppet.place(shape.bones[index].from), puppet.place(shape.bones[index].to)])
+    :paint(index) => polygon(shape.paints[index].joints.map(joint => puppet.place(joint)))
+  }
+}
+
+// In SVG, y grows downward.
+fn coordinates(x: Int, y: Int) -> Text { "{mm(x)},{mm(-y)}" }
+
+fn polygon(corners: [Point]) -> Text {
+  "M{corners.map(corner => coordinates(corner.x, corner.y)).join("L")}Z"
+}
+
+// A slack string sags as a parabola of about its length.
+fn string_curve(hook: Point, joint: Point, slack: Int) -> Text {
+  span = max(hook.distance(joint), 1)
+  bulge = (3 * span * max(slack, 0) / 2).isqrt()
+  across = Int(hook.x) - joint.x
+  side = if across < 0 { -1 } else { 1 }
+  control_x = (Int(hook.x) + joint.x) / 2 + side * bulge * (Int(hook.y) - joint.y) / span
+  control_y = (Int(hook.y) + joint.y) / 2 - bulge * across.abs() / span
+  "M{coordinates(hook.x, hook.y)}Q{coordinates(control_x, control_y)} {coordinates(joint.x, joint.y)}"
+}
+
+// The part of the stage that the show uses.
+data Bounds { left: Int = 0, right: Int = 0, top: Int }
+
+fn Bounds.include(edit self, point: Point) {
+  @left = min(@left, point.x)
+  @right = max(@right, point.x)
+  @top = max(@top, point.y)
+}
+
+pub fn draw<E>(show: Show, tracks: [Track], add: fn([u8]) fails E) {
+  shape = show.figure
+  moving = parts(shape)
+  var outlines = List.filled(moving.size, Text("")), bounds = Bounds { top: shape.bar.height }
+  performance.act(show, tracks, (tick, puppet) => {
+    if tick % ticks_per_frame != 0 { return }
+    for index, part in moving {
+      if tick > 0 { outlines[index].add(";") }
+      outlines[index].add(part.outline(shape, puppet))
+    }
+
+    for joint in 0..shape.joints.size { bounds.include(puppet.place(joint)) }
+    for winch in 0..shape.winches.size { bounds.include(puppet.hook(winch)) }
+  })
+
+  duration = show.script.last_tick.round_down(ticks_per_frame)
+  add(backdrop(bounds, shape.bar.height))
+  for index, part in moving {
+    add("<path {part.style(shape)} d=\"{outlines[index].cut(';').0}\">")
+    add("<animate attributeName=\"d\" {looping(duration)} values=\"{outlines[index]}\"/></path>\n")
+  }
+
+  for strike in show.script.strikes {
+    add("<g stroke=\"#7ee0c3\" stroke-width=\"1.5\" opacity=\"0\">")
+    for mark in strike.marks {
+      add("<circle cx=\"{mm(mark.place.x)}\" cy=\"{mm(-mark.place.y)}\" r=\"5\"/>")
+    }
+
+    add("{shown(strike.first - mark_ticks, strike.last + mark_ticks, duration)}</g>\n")
+  }
+
+  for index, cue in show.script.cues {
+    end = min(cue.tick + caption_ticks, show.script.cues.get(index + 1)?.tick else duration)
+    caption: Html = "<tspan font-weight='bold'>{cue.word}</tspan> {cue.gloss}"
+    add(
+      "<text x=\"{mm((bounds.left + bounds.right) / 2)}\" y=\"50\" fill=\"#fff4dc\" opacity=\"0\">"
+    )
+    add("{caption.xml()}{shown(cue.tick, end, duration)}</text>\n")
+  }
+
+  add("</svg>\n")
+}
+
+fn backdrop(bounds: Bounds, rail_height: Int) -> Text {
+  (left, top) = (mm(bounds.left - margin), mm(-bounds.top - margin))
+  width = mm(bounds.right - bounds.left + 2 * margin)
+  height = mm(bounds.top + margin + apron)
+  """
+    <svg xmlns="http://www.w3.org/2000/svg" viewBox="{left} {top} {width} {height}" fill="none"
+     stroke-linecap="round" stroke-linejoin="round"
+     font-family="sans-serif" font-size="26" text-anchor="middle">
+    <rect x="{left}" y="{top}" width="{width}" height="{height}" fill="#1c2333"/>
+    <rect x="{left}" y="0" width="{width}" height="{mm(apron)}" fill="#4a3222"/>
+    <rect x="{left}" y="{mm(-rail_height - grains_per_mm)}" width="{width}" height="2" fill="#59627a"/>
+
+    """
+}
+
+fn looping(duration: Size) -> Text {
+  "dur=\"{units.seconds(duration)}s\" repeatCount=\"indefinite\""
+}
+
+// Makes its parent visible from one tick to another, in each loop.
+fn shown(from: Int, to: Int, duration: Size) -> Text {
+  times = [from, to].map(tick => (F64(max(tick, 0)) / F64(duration)).to_fixed(9)).join(";")
+  "<animate attributeName=\"opacity\" {looping(duration)} calcMode=\"discrete\" "
+    + "values=\"0;1;0\" keyTimes=\"0;{times}\"/>"
+}

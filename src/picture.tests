@@ -1,0 +1,30 @@
+import ./samples
+
+fn drawn(figure_text: Str, script_text: Str) -> Text {
+  show = samples.show(figure_text, script_text)
+  var svg = List<u8>()
+  draw(show, plan.first_plan(show).tracks(show), bytes => svg.extend(bytes))
+  svg.into_text() else panic("the picture isn't UTF-8")
+}
+
+test "paint follows its joint, with a frame for every fourth tick" {
+  svg = drawn("{samples.pendulum}\npaint c0392b width 30 over bob", "at 20 strike rest shift 0 10")
+  line = svg.lines().first_where(line => line.contains("#c0392b")) else panic("there's no paint")
+  expect line.contains(`stroke-width="30.00" d="M0.00,-250.00Z"`) and line.contains(`dur="1.20s"`)
+  expect line.count(";") == 30 and line.ends_with(`;M0.00,-260.00Z"/></path>`)
+}
+
+test "a caption is escaped, and lasts from its cue until the next" {
+  svg = drawn(samples.pendulum, "at 100 strike rest\nat 50 say a<b & c\nat 100 say d")
+  expect svg.contains("a&lt;b</tspan> &amp; c<animate")
+  expect svg.contains(`keyTimes="0;0.250000000;0.500000000"`)
+  expect svg.contains(`keyTimes="0;0.500000000;1.000000000"`)
+}
+
+test "a taut string is straight, and a slack one sags" {
+  hook = Point { x: 0, y: 8_000_000 }
+  joint = Point { x: 6_000_000, y: 0 }
+  expect string_curve(hook, joint, -5) == "M0.00,-80.00Q30.00,-40.00 60.00,0.00"
+  expect string_curve(hook, joint, 600_000) == "M0.00,-80.00Q6.00,-22.00 60.00,0.00"
+  expect string_curve(hook, hook, 600_000) == "M0.00,-80.00Q0.00,-80.00 0.00,-80.00"
+}
