@@ -5,7 +5,7 @@ import ./forces
 import ./motor { Track }
 import ./puppets
 import ./script { Script, Strike }
-import ./units { Place, Point }
+import ./units { Point }
 
 // Enough passes for a posed joint to drag a long chain of bones after it.
 const posing_passes = 200
@@ -23,17 +23,23 @@ pub fn Show.new(take shape: Figure, take script: Script) -> Show {
 }
 
 // Completes a pose. The joints that it leaves out stay as they're drawn, apart from the strike's
-// shift, unless a bone drags them.
+// shift, unless a bone moves them. The posed joints travel to their marks over the first half of
+// the passes, since a jump could turn a bone inside out.
 fn stance(shape: Figure, strike: Strike) -> List<Point> {
   rods = shape.bones.map(bone => puppets.rod_for(shape, bone))
   var places = shape.joints.map(joint => strike.shift.apply(joint.place))
-  for _ in 0..posing_passes {
+  start = places
+  for pass in 0..posing_passes {
     for index, bone in shape.bones {
       (places[bone.from], places[bone.to]) =
         forces.braced(places[bone.from], places[bone.to], rods[index])
     }
 
-    for mark in strike.marks { places[mark.joint] = mark.place }
+    for edit place in places { place = forces.grounded(place, place) }
+    progress = eased(min(2 * pass, posing_passes), posing_passes)
+    for mark in strike.marks {
+      places[mark.joint] = blend(start[mark.joint], mark.place, progress)
+    }
   }
 
   places
@@ -57,8 +63,7 @@ pub fn Show.path(self, tick: Size) -> List<Point> {
   progress = eased(tick - departure, arrival - departure)
   List.filled_by(@figure.joints.size, joint => {
     from = if coming == 0 { @figure.joints[joint].place } else { @stances[coming - 1][joint] }
-    to = @stances[coming][joint]
-    Point { x: blend(from.x, to.x, progress), y: blend(from.y, to.y, progress) }
+    blend(from, @stances[coming][joint], progress)
   })
 }
 
@@ -73,8 +78,11 @@ pub fn eased(elapsed: Int, duration: Int) -> Int {
   part * part * (3 * whole - 2 * part) / (whole * whole)
 }
 
-fn blend(from: Place, to: Place, progress: Int) -> Place {
-  i32(from + (Int(to) - from) * progress / whole)
+fn blend(from: Point, to: Point, progress: Int) -> Point {
+  Point {
+    x: i32(from.x + (Int(to.x) - from.x) * progress / whole),
+    y: i32(from.y + (Int(to.y) - from.y) * progress / whole),
+  }
 }
 
 // The position that's wished of each motor at each tick, in grains. A wish may be more than its

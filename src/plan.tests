@@ -13,6 +13,12 @@ test "a raised hand drags its elbow, and hardly moves the body" {
   expect body.distance(show.figure.joints[0].place) < grains_per_mm
 }
 
+test "a head that's lowered by more than its neck's length stays above the body" {
+  doll = "{samples.pendulum}\njoint body at 0 210 mass 50\nbone bob body"
+  show = samples.show(doll, "pose low\nput bob at 0 150\nat 50 strike low")
+  expect show.path(50).map(place => mm(place.y)) == ["150.00", "110.00"]
+}
+
 test "the path eases from the drawing to each pose, holds it, and stays on the last" {
   show = samples.show(samples.pendulum, """
     at 40 strike rest until 50 shift 64 0
