@@ -16,11 +16,13 @@ pose front_step
 
 pose hand_high
   put head at 2 312
+  put back_hip at -18 156
   put front_hand at 112 325
 
 pose hand_low
   put head at 2 312
-  put front_hand at 112 262
+  put back_hip at -18 156
+  put front_hand at 106 275
 
 pose crouch
   put head at 2 270
@@ -47,11 +49,15 @@ pose sway_front
   put back_knee at 46 120
 
 pose seated
-  put head at 2 240
-  put back_knee at 56 80
-  put front_knee at 92 80
-  put back_foot at 56 6
-  put front_foot at 92 6
+  put head at 2 238
+  put back_shoulder at -34 188
+  put front_shoulder at 34 188
+  put back_hand at -62 90
+  put front_hand at 76 100
+  put back_knee at 56 78
+  put front_knee at 92 78
+  put back_foot at 56 4
+  put front_foot at 92 4
 
 at 20 strike rest until 40
 

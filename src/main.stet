@@ -9,6 +9,7 @@ import ./lines { Mistake }
 import ./performance { Performance }
 import ./picture
 import ./plan { Show }
+import ./rehearsals
 import ./script
 import ./tables
 import ./units { mm }
@@ -17,11 +18,15 @@ import ./units { mm }
 data Options {
   figure: cli.File,
   script: cli.File,
-  out: cli.File,  // the folder to write to
+  out: cli.File,          // the folder to write to
+  rehearsals: Size = 20,  // how many revisions to try
 }
 
 Options is cli.Cli {
-  figure as "FIGURE", script as "SCRIPT", out as "-o --out FOLDER"
+  figure as "FIGURE"
+  script as "SCRIPT"
+  out as "-o --out FOLDER"
+  rehearsals as "-n --rehearsals"
 }
 
 // The ways that a run can fail. Each one holds the message for the user.
@@ -78,9 +83,15 @@ fn write_outputs(show: Show, best: Performance, options: Options) {
 fn run(options: Options) {
   shape = parse_file(options.figure, options, text => figure.parse(text))
   show = Show(shape, parse_file(options.script, options, text => script.parse(text, shape)))
-  best = Performance(show, plan.first_plan(show))
-  Console.print("first plan: error {mm(best.error)} mm")
+  first = Performance(show, plan.first_plan(show))
+  Console.print("first plan: error {mm(first.error)} mm")
+  best = rehearsals.rehearse(show, first, options.rehearsals, verdict => {
+    outcome = if verdict.is_kept { "kept" } else { "dropped" }
+    Console.print("rehearsal {verdict.rehearsal}: error {mm(verdict.error)} mm, {outcome}")
+  })
+
   write_outputs(show, best, options) catch e { fail Failure.write_failed("{e}") }
+  Console.print("performance: {units.seconds(show.script.last_tick)} s, error {mm(best.error)} mm")
 }
 
 // Prints the message on standard error, with any control characters escaped, and returns the code.

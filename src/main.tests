@@ -30,7 +30,8 @@ fn refusal(exit_code: u8, message: Str) -> CommandResult {
 
 test "a small lift, in each table" with scenarios {
   with_tool(() => {
-    expect run_command("bob lift --out o").exit_code == 0
+    expect run_command("bob lift --out o -n 0")
+      == CommandResult { stdout: "first plan: error 0.00 mm\nperformance: 1.05 s, error 0.00 mm\n" }
     expect lines_of("o/winches.csv")[..6] == [
       "tick,bar_steps,bar_mm,line_steps,line_mm",
       "0,0,0,0,250",
@@ -53,7 +54,7 @@ test "a small lift, in each table" with scenarios {
 
 test "the winch steps, played again, give the frames" with scenarios {
   with_tool(() => {
-    expect run_command("arm wave --out o").exit_code == 0
+    expect run_command("arm wave --out o -n 1").stdout.lines()[1].ends_with("kept")
     shape = figure.parse(samples.arm)
     var puppet = puppets.settled(shape), counts = shape.motors().map(motor => Int(motor.home))
     frames = csv.rows(read_file("o/frames.csv") else "", ',')
@@ -91,6 +92,6 @@ test "each failure has its message and its exit code" with scenarios {
     expect read_file("o/winches.csv") is none
 
     write_file("full/frames.csv/file", "")
-    expect run_command("bob lift --out full").exit_code == 3
+    expect run_command("bob lift --out full -n 0").exit_code == 3
   })
 }

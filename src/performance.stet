@@ -28,11 +28,10 @@ pub fn misses(show: Show, tracks: [Track]) -> List<List<Miss>> {
   strikes = show.script.strikes
   var totals = strikes.map(strike => List.filled(strike.marks.size, Totals {}))
   act(show, tracks, (tick, puppet) => {
-    coming = show.coming_strike(tick)
-    if strikes.get(coming) is some(strike) and tick >= strike.first {
-      for index, mark in strike.marks {
+    if show.held_strike(tick) is some(held) {
+      for index, mark in strikes[held].marks {
         place = puppet.place(mark.joint)
-        edit total = totals[coming][index]
+        edit total = totals[held][index]
         total.x += place.x
         total.y += place.y
         total.squared_distance += place.squared_distance(mark.place)

@@ -47,8 +47,14 @@ fn stance(shape: Figure, strike: Strike) -> List<Point> {
 
 // The index of the strike that's held at this tick, or else of the next one, or else the number of
 // strikes.
-pub fn Show.coming_strike(self, tick: Size) -> Size {
+fn Show.coming_strike(self, tick: Size) -> Size {
   @script.strikes.partition_point(strike => strike.last < tick)
+}
+
+// The index of the strike that's held at this tick.
+pub fn Show.held_strike(self, tick: Size) -> Size? {
+  coming = @coming_strike(tick)
+  if (try @script.strikes.get(coming)).first <= tick { coming } else { none }
 }
 
 // Where the joints would ideally be at this tick, as they ease from each stance to the next.
