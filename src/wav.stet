@@ -1,0 +1,102 @@
+// Reads and writes uncompressed WAV files. Samples are only ever copied, so they stay as bytes.
+must not panic
+
+import cursor
+
+const integer_tag = 1
+const float_tag = 3
+const extensible_tag = 0xfffe
+
+pub const header_size = 44
+
+// The most bytes of samples that a header's 32-bit sizes can describe, with a byte of padding.
+pub const max_sound_size = (1 << 32) - header_size
+
+// `rate` is in frames a second, and is enough for each tick to have one. A frame has a sample for
+// each channel.
+pub type Rate = u32 where it >= 100
+pub type FrameSize = u16 where it > 0
+
+pub data Format {
+  is_float: Bool,
+  channels: u16,
+  rate: Rate,
+  bytes_per_second: u32,
+  frame_size: FrameSize,
+  bits: u16,
+}
+
+pub data Recording { format: Format, sound: List<u8> }
+
+pub table Problem | message: Str {
+  not_wav         | "it isn't a WAV file"
+  damaged         | "it's cut short or damaged"
+  compressed      | "it's compressed, and only plain PCM or float samples can be used"
+}
+
+pub fn decode(file: [u8]) -> Recording fails Problem {
+  if file.slice(0, 4) != "RIFF".bytes or file.slice(8, 12) != "WAVE".bytes { fail :not_wav }
+
+  format = read_format(chunk(file[12..], "fmt ") catch _ { fail :damaged })
+  sound = chunk(file[12..], "data") catch _ { fail :damaged }
+  if sound.size % Int(format.frame_size) != 0 { fail :damaged }
+  Recording { format, sound }
+}
+
+// Returns the body of the first chunk that has this name.
+fn chunk(chunks: [u8], name: Str) -> [u8] fails cursor.Error {
+  var input = cursor.new(chunks)
+  loop {
+    found = input.bytes(4)
+    size = input.le32()
+    body = input.bytes(size)
+    if found == name.bytes { return body }
+    _ = input.bytes(size % 2)
+  }
+}
+
+fn read_format(body: [u8]) -> Format fails Problem {
+  if body.size < 16 { fail :damaged }
+
+  var tag = body.load_le16(0)
+  if tag == extensible_tag { tag = body.le16(24) else fail :damaged }
+  if tag != integer_tag and tag != float_tag { fail :compressed }
+
+  format = Format {
+    is_float: tag == float_tag,
+    channels: body.load_le16(2),
+    rate: Rate.of(body.load_le32(4)) else fail :damaged,
+    bytes_per_second: body.load_le32(8),
+    frame_size: FrameSize.of(body.load_le16(12)) else fail :damaged,
+    bits: body.load_le16(14),
+  }
+
+  if Int(format.frame_size) != Int(format.channels) * Int(format.bits).ceil_div(8) { fail :damaged }
+  format
+}
+
+// The byte that silence is made of. Only samples of one byte are unsigned.
+pub fn Format.silence(self) -> u8 {
+  if @bits <= 8 { 0x80 } else { 0 }
+}
+
+// The start of a file, to be followed by `sound_size` bytes, and one more if that's odd.
+pub fn Format.header(self, sound_size: Size) -> List<u8> {
+  require sound_size <= max_sound_size
+  claim result.size == header_size
+
+  var header = List<u8>()
+  header.extend("RIFF")
+  header.put_le32(u32(header_size - 8 + sound_size + sound_size % 2))
+  header.extend("WAVEfmt ")
+  header.put_le32(16)
+  header.put_le16(if @is_float { float_tag } else { integer_tag })
+  header.put_le16(@channels)
+  header.put_le32(@rate)
+  header.put_le32(@bytes_per_second)
+  header.put_le16(@frame_size)
+  header.put_le16(@bits)
+  header.extend("data")
+  header.put_le32(u32(sound_size))
+  header
+}
