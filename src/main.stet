@@ -1,4 +1,4 @@
-// marionette FIGURE SCRIPT --out FOLDER
+// marionette FIGURE SCRIPT --out FOLDER [--recordings FOLDER] [--rehearsals N]
 //
 // This is the only module that reads or writes anything.
 import cli
@@ -10,15 +10,18 @@ import ./performance { Performance }
 import ./picture
 import ./plan { Show }
 import ./rehearsals
-import ./script
+import ./script { Script }
+import ./soundtrack { Word }
 import ./tables
 import ./units { mm }
+import ./wav
 
 // Works out the winch steps and bar moves that make a string puppet act out a script.
 data Options {
   figure: cli.File,
   script: cli.File,
   out: cli.File,          // the folder to write to
+  recordings: cli.File?,  // the folder that has WORD.wav for each word, to make a soundtrack
   rehearsals: Size = 20,  // how many revisions to try
 }
 
@@ -26,6 +29,7 @@ Options is cli.Cli {
   figure as "FIGURE"
   script as "SCRIPT"
   out as "-o --out FOLDER"
+  recordings as "-r --recordings FOLDER"
   rehearsals as "-n --rehearsals"
 }
 
@@ -38,6 +42,7 @@ table Output | file_name: Str {
   errors     | "errors.csv"
   cues       | "cues.csv"
   picture    | "stage.svg"
+  soundtrack | "soundtrack.wav"
 }
 
 fn Output.path(self, options: Options) -> Path { "{options.out.path()}/{@file_name}" }
@@ -67,22 +72,58 @@ fn parse_file<T: Owned>(file: cli.File, options: Options, parse: fn(Str) -> T fa
   }
 }
 
-fn write_outputs(show: Show, best: Performance, options: Options) {
-  io.make_folders(options.out.path())
-  for output in Output.all {
-    io.save_with(output.path(options), add => match output {
-      :winches => tables.winches(show, best.tracks, add)
-      :frames => tables.frames(show, best.tracks, add)
-      :errors => tables.errors(show, best.tracks, add)
-      :cues => tables.cues(show, add)
-      :picture => picture.draw(show, best.tracks, add)
+// Returns none if there are no recordings or no words.
+fn make_soundtrack(story: Script, options: Options) -> List<u8>? {
+  folder = (try options.recordings).path()
+  cues = story.cues
+  var words = List<Word>()
+  for cue in cues {
+    recording = wav.decode(
+      read_input("{folder}/{cue.word}.wav", options)
+    ) catch wav.Problem(problem) {
+      fail Failure.bad_input("{cue.word}.wav: {problem.message}")
+    }
+
+    words.push(Word { tick: u32(cue.tick), recording })
+  }
+
+  format = (try words.first()).recording.format
+  soundtrack.lay_out(format, words, u32(story.last_tick)) catch clash {
+    fail Failure.bad_input(match clash {
+      :different_format(index) => {
+        "{cues[index].word}.wav: its rate, channels or bits differ from those of {cues[0].word}.wav"
+      }
+      :interrupts(index) => {
+        "{cues[index - 1].word}.wav is still playing at tick {cues[index].tick}, when the next word begins"
+      }
+      :too_long => "the soundtrack would be over 4 GiB, which a WAV file can't hold"
     })
+  }
+}
+
+fn write_outputs(show: Show, best: Performance, sound: List<u8>?, options: Options) {
+  io.make_folders(options.out.path())
+
+  // The old files go first, so that a run that fails or has no soundtrack can't leave one show's
+  // sound beside another's steps.
+  for output in Output.all { io.remove(output.path(options)) }
+  for output in Output.all {
+    path = output.path(options)
+    match output {
+      :winches => io.save_with(path, add => tables.winches(show, best.tracks, add))
+      :frames => io.save_with(path, add => tables.frames(show, best.tracks, add))
+      :errors => io.save_with(path, add => tables.errors(show, best.tracks, add))
+      :cues => io.save_with(path, add => tables.cues(show, add))
+      :picture => io.save_with(path, add => picture.draw(show, best.tracks, add))
+      :soundtrack => if sound is some(bytes) { io.save(path, bytes) }
+    }
   }
 }
 
 fn run(options: Options) {
   shape = parse_file(options.figure, options, text => figure.parse(text))
   show = Show(shape, parse_file(options.script, options, text => script.parse(text, shape)))
+  sound = make_soundtrack(show.script, options)
   first = Performance(show, plan.first_plan(show))
   Console.print("first plan: error {mm(first.error)} mm")
   best = rehearsals.rehearse(show, first, options.rehearsals, verdict => {
@@ -90,7 +131,7 @@ fn run(options: Options) {
     Console.print("rehearsal {verdict.rehearsal}: error {mm(verdict.error)} mm, {outcome}")
   })
 
-  write_outputs(show, best, options) catch e { fail Failure.write_failed("{e}") }
+  write_outputs(show, best, sound, options) catch e { fail Failure.write_failed("{e}") }
   Console.print("performance: {units.seconds(show.script.last_tick)} s, error {mm(best.error)} mm")
 }
 

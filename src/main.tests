@@ -1,6 +1,6 @@
 // These tests run the real main on a simulated machine.
 import csv
-import server/scenarios { CommandResult, read_file, run_command, write_file }
+import server/scenarios { CommandResult, read_file, read_file_bytes, run_command, write_file }
 import ./puppets
 import ./samples
 
@@ -93,5 +93,59 @@ test "each failure has its message and its exit code" with scenarios {
 
     write_file("full/frames.csv/file", "")
     expect run_command("bob lift --out full -n 0").exit_code == 3
+  })
+}
+
+// Writes a recording with two samples of a byte to a tick, unless the rate says otherwise.
+fn record(path: Str, sound: [u8], rate: wav.Rate = 200) {
+  format = wav.Format {
+    is_float: false,
+    channels: 1,
+    rate,
+    bytes_per_second: rate,
+    frame_size: 1,
+    bits: 8,
+  }
+
+  write_file(path, format.header(sound.size) + sound)
+}
+
+test "a word is on its cue, even if the puppet is late and has been rehearsed" with scenarios {
+  with_tool(() => {
+    write_file("late", "at 2 strike rest shift 150 0\nat 9 say ñawi\nat 2 say t'inkuy")
+    record("r/t'inkuy.wav", [1, 2])
+    record("r/ñawi.wav", [3, 4])
+    expect run_command("bob late --out o -r r -n 1").exit_code == 0
+
+    var expected = List.filled(218, u8(128))
+    expected[4..6].copy_from([1, 2])
+    expected[18..20].copy_from([3, 4])
+    expect wav.decode(read_file_bytes("o/soundtrack.wav") else []).sound == expected
+    expect lines_of("o/cues.csv")[1..] == ["2,0.02,t'inkuy,", "9,0.09,ñawi,"]
+
+    expect run_command("bob lift --out o -n 0").exit_code == 0
+    expect read_file_bytes("o/soundtrack.wav") is none
+  })
+}
+
+test "a recording that can't be used stops the run before it writes anything" with scenarios {
+  with_tool(() => {
+    command = "bob two --out o -r r"
+    write_file("two", "at 0 strike rest\nat 0 say a\nat 1 say b")
+    record("r/a.wav", [1, 2, 3, 4])
+    expect run_command(command) == refusal(2, `"r/b.wav": no such file or folder`)
+    write_file("r/b.wav", "OggS")
+    expect run_command(command) == refusal(1, "b.wav: it isn't a WAV file")
+    record("r/b.wav", [1, 2], 400)
+    expect run_command(command)
+      == refusal(1, "b.wav: its rate, channels or bits differ from those of a.wav")
+    record("r/b.wav", [1, 2])
+    expect run_command(command)
+      == refusal(1, "a.wav is still playing at tick 1, when the next word begins")
+
+    record("outside.wav", [1, 2])
+    write_file("two", "at 0 strike rest\nat 0 say ../outside")
+    expect run_command(command).exit_code == 2
+    expect read_file("o/winches.csv") is none
   })
 }
