@@ -133,6 +133,8 @@ fn run(options: Options) {
 
   write_outputs(show, best, sound, options) catch e { fail Failure.write_failed("{e}") }
   Console.print("performance: {units.seconds(show.script.last_tick)} s, error {mm(best.error)} mm")
+  strain = performance.worst_strain(show, best.tracks)
+  Console.print("worst strain: {mm(strain.amount)} mm, at tick {strain.tick}")
 }
 
 // Prints the message on standard error, with any control characters escaped, and returns the code.

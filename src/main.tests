@@ -30,8 +30,15 @@ fn refusal(exit_code: u8, message: Str) -> CommandResult {
 
 test "a small lift, in each table" with scenarios {
   with_tool(() => {
-    expect run_command("bob lift --out o -n 0")
-      == CommandResult { stdout: "first plan: error 0.00 mm\nperformance: 1.05 s, error 0.00 mm\n" }
+    expect run_command("bob lift --out o -n 0") == CommandResult {
+      stdout: """
+        first plan: error 0.00 mm
+        performance: 1.05 s, error 0.00 mm
+        worst strain: 0.00 mm, at tick 2
+
+        """,
+    }
+
     expect lines_of("o/winches.csv")[..6] == [
       "tick,bar_steps,bar_mm,line_steps,line_mm",
       "0,0,0,0,250",

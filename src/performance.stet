@@ -59,6 +59,27 @@ pub fn measured_error(show: Show, tracks: [Track]) -> Int {
   Int(total / count).isqrt()
 }
 
+// The most that any bone or string is off its length, in grains, and the first tick when it is.
+pub data Strain { amount: Int, tick: Size }
+
+// The simulation gives way where a real stage would stall or snap, as when two strings pull against
+// each other. This shows whether a performance relies on that.
+pub fn worst_strain(show: Show, tracks: [Track]) -> Strain {
+  var worst = Strain { amount: 0, tick: 0 }
+  act(show, tracks, (tick, puppet) => {
+    var amount = 0
+    for winch in 0..show.figure.winches.size { amount = max(amount, -puppet.slack(winch)) }
+    for bone in show.figure.bones {
+      length = puppet.place(bone.from).distance(puppet.place(bone.to))
+      amount = max(amount, (length - bone.length).abs())
+    }
+
+    if amount > worst.amount { worst = Strain { amount, tick } }
+  })
+
+  worst
+}
+
 // A plan, the commands that it gives, and their measured error.
 pub type Performance {
   pub readonly plan: Plan,
