@@ -17,6 +17,7 @@ const caption_ticks = 2 * ticks_per_second
 
 const margin = 40 * grains_per_mm
 const apron = 70 * grains_per_mm
+const caption_room = 400 * grains_per_mm
 
 // The shapes that move, in the order that they're drawn.
 type Part = bar | string(winch: Size) | bone(Size) | paint(Size)
@@ -75,7 +76,7 @@ fn string_curve(hook: Point, joint: Point, slack: Int) -> Text {
 }
 
 // The part of the stage that the show uses.
-data Bounds { left: Int = 0, right: Int = 0, top: Int }
+data Bounds { left: Int = -caption_room / 2, right: Int = caption_room / 2, top: Int }
 
 fn Bounds.include(edit self, point: Point) {
   @left = min(@left, point.x)
