@@ -28,3 +28,31 @@ test "a taut string is straight, and a slack one sags" {
   expect string_curve(hook, joint, 600_000) == "M0.00,-80.00Q6.00,-22.00 60.00,0.00"
   expect string_curve(hook, hook, 600_000) == "M0.00,-80.00Q0.00,-80.00 0.00,-80.00"
 }
+
+type Millimeters = Int where -2000 <= it <= 2000
+type Height = Int where 0 <= it <= 2000
+type BarHeight = Int where 0 <= it <= 1000
+
+// The figure is valid by construction. Its masses and marks may be absurd, and its strings may
+// fight.
+test "no figure or pose within the limits overflows the simulation or its picture" (
+  bar_height: BarHeight,
+  masses: [figure.Grams; 2],
+  drag: figure.Drag,
+  mark: (Millimeters, Height),
+  shift: (Millimeters, Millimeters),
+) {
+  svg = drawn(
+    """
+      bar height {bar_height} travel -2000 2000 speed 20000 step 0.00001
+      drag {drag}
+      joint a at 1999 0 mass {masses[0]}
+      joint b at 2000 0 mass {masses[1]}
+      bone a b
+      string s to a hook 500 length 1 2000 speed 20000 step 200
+      string t to b hook 1999 length 1 2000 speed 20000 step 0.00001
+      """,
+    "pose p\nput a at {mark.0} {mark.1}\nat 1 strike p shift {shift.0} {shift.1}",
+  )
+  expect svg.ends_with("</svg>\n")
+}

@@ -3,7 +3,7 @@
 set -eu
 examples=$(dirname "$0")/../examples
 
-"$PROGRAM" "$examples/runa.figure" "$examples/verbs.script" --out show
+"$PROGRAM" "$examples/runa.figure" "$examples/verbs.script" --out show --rehearsals 0
 for file in winches.csv frames.csv errors.csv cues.csv stage.svg; do test -s "show/$file"; done
 grep -qx '290,2.90,puriy,to walk' show/cues.csv
 
