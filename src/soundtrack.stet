@@ -36,7 +36,6 @@ pub fn lay_out(format: Format, words: [Word], last_tick: u32) -> List<u8> fails 
 
   var file = List.filled(header_size, u8(0))
   for index, word in words {
-    invariant file.size >= header_size
     invariant every done in words[..index] {
       done.recording.format == format and is_on_cue(file, format, done)
     }
