@@ -34,4 +34,5 @@ SPEC.md is a short brief. These are the readings that the program takes, for the
 - Errors are compared to 10 nm, so two that print alike may differ.
 - Every input is checked before anything is written, and an output never replaces an input.
 - A run removes the six outputs of an earlier run, including its soundtrack, before it writes its
-  own. If writing fails, some files are missing, but they're never from two shows.
+  own. If writing fails, some files are missing, but they're never from two shows. Two runs into one
+  folder take turns to write.

@@ -103,6 +103,7 @@ fn make_soundtrack(story: Script, options: Options) -> List<u8>? {
 
 fn write_outputs(show: Show, best: Performance, sound: List<u8>?, options: Options) {
   io.make_folders(options.out.path())
+  _lock = io.lock("{options.out.path()}/")
 
   // The old files go first, so that a run that fails or has no soundtrack can't leave one show's
   // sound beside another's steps.

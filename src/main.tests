@@ -1,6 +1,8 @@
 // These tests run the real main on a simulated machine.
 import csv
-import server/scenarios { CommandResult, read_file, read_file_bytes, run_command, write_file }
+import server/scenarios {
+  CommandResult, check_concurrent, read_file, read_file_bytes, run_command, write_file,
+}
 import ./puppets
 import ./samples
 
@@ -154,5 +156,12 @@ test "a recording that can't be used stops the run before it writes anything" wi
     write_file("two", "at 0 strike rest\nat 0 say ../outside")
     expect run_command(command).exit_code == 2
     expect read_file("o/winches.csv") is none
+  })
+}
+
+test "two runs into one folder don't mix their files" with scenarios {
+  with_tool(() => {
+    write_file("drop", "at 1 strike rest shift 0 -9\nat 0 say urmay")
+    check_concurrent("bob lift --out o -n 0", "bob drop --out o -n 0")
   })
 }
