@@ -7,7 +7,7 @@ and its slack strings, and then rehearses to bring it nearer to the poses.
     stet build -o tmp/marionette
     tmp/marionette examples/runa.figure examples/verbs.script --out tmp/show
 
-In about a second, that takes five Quechua verbs from an error of 15 mm to under 3 mm. Open
+In about a second, that takes five Quechua verbs from an error of 13 mm to under 3 mm. Open
 tmp/show/stage.svg in a browser to watch them. Green rings show where each pose wants its joints.
 
 - `--rehearsals N` sets how many revisions to try, 20 by default. For the example's figure, each
@@ -60,11 +60,12 @@ other, or that a very light joint carries a heavy one, so don't run those steps 
 
 ## What's proved
 - In a Verlet step, a slack string leaves its joint where it is, and a taut one never moves it away
-  from its hook or past it. That each string is given the right joint, hook and length is only tested.
+  from its hook or past it. That it pulls hard enough, and is given the right joint, hook and
+  length, is only tested.
 - The steps of each winch, and of the bar, never exceed its speed or take it out of its range,
   whatever the plan asks for. Reading those limits and printing the steps are only tested.
-- A revision is kept exactly when its measured error is lower, and the error that's reported is the
-  measure of the steps that were kept. That the measure is calculated rightly is only tested.
+- A revision is kept exactly when its measured error is lower, so rehearsals end with the first plan
+  or a better one. Calculating that measure, and that rehearsals improve anything, are only tested.
 - A soundtrack has every recording whole and unchanged, starting with the first sample of its cue
   tick. Reading the cues, the file's header, and which recordings are refused are only tested.
 - No WAV file can make its reader panic.
