@@ -9,7 +9,7 @@ import ./units { Offset, Place, Point, grains_per_mm, ticks_per_second, wall }
 pub const steps_per_tick = 8
 
 // 9,807 mm/s², in grains for each step squared.
-const gravity = i32(9807 * grains_per_mm / (ticks_per_second * steps_per_tick).pow(2))
+pub const gravity = i32(9807 * grains_per_mm / (ticks_per_second * steps_per_tick).pow(2))
 
 // A fraction from -1/2 to 1/2, in units of 2^-31.
 const half = 1 << 30
@@ -42,7 +42,7 @@ pub fn Rod.new(length: Offset, from_mass: Grams, to_mass: Grams) -> Rod {
   Rod { length, shift: gauge.shift, from_gain, to_gain: gauge.gain - from_gain }
 }
 
-inline fn in_room(place: i32) -> Place { place.clamp(-wall, wall) }
+pub inline fn in_room(place: i32) -> Place { place.clamp(-wall, wall) }
 
 inline fn part_of(amount: Gap, fraction: Fraction) -> Place {
   i32((Int(amount) * Int(fraction) + half) >> 31)

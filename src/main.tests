@@ -73,9 +73,9 @@ test "the winch steps, played again, give the frames" with scenarios {
       }
 
       if tick > 0 {
-        puppet.tick(List.filled_by(3, at => [
-          units.Offset(i32(counts[at] * shape.motors()[at].rating.step)),
-        ]))
+        puppet.tick(
+          List.filled_by(3, at => units.Offset(i32(counts[at] * shape.motors()[at].rating.step)))
+        )
       }
 
       expect frames[tick + 1][5..7] == [mm(puppet.place(2).x), mm(puppet.place(2).y)]

@@ -27,9 +27,9 @@ pub table Unfit | message: Str {
 pub type Motor {
   pub readonly rating: Rating,
   pub readonly home: Offset,
-  lowest: Offset,
-  highest: Offset,
-  steps_per_tick: Size,
+  pub readonly lowest: Offset,
+  pub readonly highest: Offset,
+  pub readonly steps_per_tick: Size,
 }
   claim @lowest <= @home <= @highest
   claim @rating.allows_position(@lowest) and @rating.allows_position(@highest)

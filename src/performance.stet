@@ -7,10 +7,10 @@ import ./units { Offset, Point }
 // Calls `watch` with the puppet at each tick of the show. Whatever is measured or drawn comes from
 // here, so it all follows from the whole steps that the motors really take.
 pub fn act<E>(show: Show, tracks: [Track], watch: fn(Size, Puppet) fails E) {
-  var puppet = puppets.settled(show.figure), goals = List.filled(tracks.size, [Offset(0)])
+  var puppet = puppets.settled(show.figure), goals = List.filled(tracks.size, Offset(0))
   watch(0, puppet)
   for tick in 1..=show.script.last_tick {
-    for motor, track in tracks { goals[motor][0] = track.grains(tick) }
+    for motor, track in tracks { goals[motor] = track.grains(tick) }
     puppet.tick(goals)
     watch(tick, puppet)
   }

@@ -4,8 +4,8 @@ import ./units { grains_per_mm }
 
 fn in_mm(grains: Int) -> F64 { F64(grains) / F64(grains_per_mm) }
 
-fn goals_in_mm(positions: [Int]) -> List<[Offset; 1]> {
-  positions.map(position => [Offset(i32(position * grains_per_mm))])
+fn goals_in_mm(positions: [Int]) -> List<Offset> {
+  positions.map(position => Offset(i32(position * grains_per_mm)))
 }
 
 // The sample pendulum with no drag, released at this place under a string that's taut there.
@@ -64,27 +64,6 @@ fn swayed(sways: [Sway; 3], tick: Int) -> List<Offset> {
     millimeters = F64(homes[motor]) + F64(sways[motor]) * wave
     Offset(i32((millimeters * F64(grains_per_mm)).to_int() else panic("it's under 2 m")))
   })
-}
-
-test "each lane moves just as a puppet would alone" (sways: [[Sway; 3]; 16]) {
-  start = released(figure.parse(samples.arm))
-  var together = copies<16>(start), alone = List.filled(16, start)
-  for tick in 1..=12 {
-    var goals = List.filled(3, [Offset(0); 16])
-    for lane in 0..16 {
-      positions = swayed(sways[lane], tick)
-      for motor, position in positions { goals[motor][lane] = position }
-      alone[lane].tick(positions.map(position => [position]))
-    }
-
-    together.tick(goals)
-  }
-
-  for lane in 0..16 {
-    for joint in 0..3 {
-      expect together.place(joint, lane) == alone[lane].place(joint)
-    }
-  }
 }
 
 // The plain version is position-based dynamics in millimeters and floats. The textbook's method
@@ -152,12 +131,12 @@ test "each tick agrees with the plain version" (sways: [Sway; 3], method: Method
   var puppet = released(shape)
   for tick in 1..=50 {
     var particles = List.filled_by(3, joint => {
-      (now, last) = (puppet.place(joint), puppet.previous[joint].point(0))
+      (now, last) = (puppet.place(joint), puppet.previous[joint])
       Particle { x: in_mm(now.x), y: in_mm(now.y), last_x: in_mm(last.x), last_y: in_mm(last.y) }
     })
 
     (from, to) = (swayed(sways, tick - 1), swayed(sways, tick))
-    puppet.tick(to.map(position => [position]))
+    puppet.tick(to)
     plain_tick(shape, method, edit particles, from.map(at => in_mm(at)), to.map(at => in_mm(at)))
     for joint, particle in particles {
       place = puppet.place(joint)

@@ -1,7 +1,10 @@
 // Small figures and scripts that the tests of several modules use.
+import sim
 import ./figure
 import ./plan
 import ./script
+
+pub const runa: Str = embed "../examples/runa.figure"
 
 // A weight on a string of 250 mm.
 pub const pendulum = """
@@ -34,4 +37,49 @@ pub const wave = """
 pub fn show(figure_text: Str, script_text: Str) -> plan.Show {
   shape = figure.parse(figure_text)
   plan.Show(shape, script.parse(script_text, shape))
+}
+
+// A figure that's valid by construction. A wild one may be meters wide, have absurd masses and
+// motors, and have bones of a millimeter. A tame one is like a real puppet.
+pub fn any_figure(is_wild: Bool) -> Text {
+  size = if is_wild { sim.one_of([3, 300, 1300]) } else { 150 }
+  middle = if is_wild { sim.one_of([0, size - 2000, 2000 - size]) } else { 0 }
+  height = if is_wild { Sim.below(1400) } else { 450 }
+  joints = 1 + Sim.below(5)
+  var text = "bar height {height} travel {any_travel(is_wild)} {any_gearing(is_wild)}\n"
+  text.add("drag {sim.one_of([0, 20, 20, 999, 1000])}\n")
+
+  // No two joints have the same height, so a bone can join any pair.
+  var places = List<(Int, Int)>()
+  for joint in 0..joints {
+    x = middle + Sim.below(size) - size / 2
+    y = joint * (size / 5 + 1) + if is_wild { 0 } else { Sim.below(10) }
+    mass = if is_wild { sim.one_of([1, 7, 100_000]) } else { 5 + Sim.below(20) }
+    text.add("joint j{joint} at {x} {y} mass {mass}\n")
+    places.push((x, y))
+    for _ in 0..min(joint, 1 + Sim.below(2)) {
+      other = Sim.below(joint)
+      text.add(sim.one_of(["bone j{joint} j{other}\n", "bone j{other} j{joint}\n"]))
+    }
+  }
+
+  for winch in 0..sim.one_of([1, 2, 3, 7, 8]) {
+    joint = Sim.below(joints)
+    hook = places[joint].0 + sim.one_of([-1, 1]) * (1 + Sim.below(size / 3))
+    text.add("string s{winch} to j{joint} hook {hook} length 1 2000 {any_gearing(is_wild)}\n")
+  }
+
+  text + "paint c0392b width 9 over j0 j{joints - 1}\n"
+}
+
+fn any_travel(is_wild: Bool) -> Str {
+  if is_wild { sim.one_of(["0 0", "-2000 2000", "-0.5 70.3"]) } else { "-200 200" }
+}
+
+fn any_gearing(is_wild: Bool) -> Str {
+  if not is_wild {
+    return sim.one_of(["speed 400 step 0.1", "speed 300 step 0.00625"])
+  }
+
+  sim.one_of(["speed 20000 step 0.00001", "speed 20000 step 200", "speed 70 step 0.30001"])
 }

@@ -5,11 +5,11 @@
 import parallel
 import ./motor { Motor }
 import ./plan { Plan, Show, eased, whole }
-import ./puppets { Puppet, Puppets }
+import ./drive { Drive }
+import ./puppets { Puppet }
+import ./rows { lanes }
+import ./troupe { Rig, Troupe }
 import ./units { Offset, Point, grains_per_mm }
-
-// Sixteen 32-bit lanes fill the widest vector.
-const lanes = 16
 
 // A trial runs on for this long after its bump, to see the swing that it leaves behind.
 const aftermath_ticks = 50
@@ -27,21 +27,30 @@ pub type Playhead {
   puppet: Puppet,
   motors: List<Motor>,
   positions: List<Offset>,
+  rig: Rig,
+  drives: List<Drive>,
 }
 
 pub fn Playhead.new(show: Show) -> Playhead {
   motors = show.figure.motors()
   positions = motors.map(motor => motor.home)
-  Playhead { tick: 0, puppet: puppets.settled(show.figure), motors, positions }
+  Playhead {
+    tick: 0,
+    puppet: puppets.settled(show.figure),
+    motors,
+    positions,
+    rig: Rig(show.figure),
+    drives: motors.map(motor => Drive(motor)),
+  }
 }
 
 pub fn Playhead.play_to(edit self, plan: Plan, end: Size) {
-  var goals = List.filled(@motors.size, [Offset(0)])
+  var goals = List.filled(@motors.size, Offset(0))
   while @tick < end {
     @tick += 1
     for index, motor in @motors {
       @positions[index] = motor.follow(@positions[index], plan.wish(@tick, index))
-      goals[index][0] = motor.grains(@positions[index])
+      goals[index] = motor.grains(@positions[index])
     }
 
     @puppet.tick(goals)
@@ -78,16 +87,11 @@ fn aims(show: Show, tick: Size) -> List<Aim> {
   found
 }
 
-// A wish is kept in its motor's range, or a later nudge would have no effect on it.
-fn nudged(wish: i32, motor: Motor, height: Int, bump: Int) -> i32 {
-  i32((wish + height * bump / whole).clamp(motor.rating.low, motor.rating.high))
-}
-
 pub fn Passage.apply(self, nudge: Nudge, edit plan: Plan) {
   for beat in @beats {
-    for index, motor in @start.motors {
+    for index, drive in @start.drives {
       edit wish = plan.wish(beat.tick, index)
-      wish = nudged(wish, motor, nudge[index], beat.bump)
+      wish = drive.nudged(wish, i32(nudge[index]), i32(beat.bump))
     }
   }
 }
@@ -95,38 +99,43 @@ pub fn Passage.apply(self, nudge: Nudge, edit plan: Plan) {
 // Returns the cost of each nudge, in square millimeters.
 pub fn Passage.costs(self, plan: Plan, nudges: [Nudge]) -> List<F64> {
   batches = parallel.filled_by(nudges.size.ceil_div(lanes), batch => {
-    @batch_costs(plan, nudges[batch * lanes..].first_items(lanes))
+    some_nudges = nudges[batch * lanes..].first_items(lanes)
+    @batch_costs(plan, some_nudges, is_careful: false)
+      else @batch_costs(plan, some_nudges, is_careful: true)
+      else panic("care is always enough")
   })
 
   List.filled_by(nudges.size, index => batches[index / lanes][index % lanes])
 }
 
-simd fn Passage.batch_costs(self, plan: Plan, nudges: [Nudge]) -> [F64; lanes] {
+// Returns none if the batch needed more care.
+simd fn Passage.batch_costs(self, plan: Plan, nudges: [Nudge], is_careful: Bool) -> [F64; lanes]? {
   require nudges.size <= lanes
 
-  motors = @start.motors
-  var troupe = puppets.copies<lanes>(@start.puppet), costs = [0.0; lanes]
+  var heights = List.filled(plan.motors, [Offset(0); lanes])
+  for lane, nudge in nudges {
+    for index, height in nudge { heights[index][lane] = i32(height) }
+  }
+
+  var troupe = Troupe(@start.puppet), costs = [0.0; lanes]
   var positions = @start.positions.map(position => [position; lanes])
-  var goals =
-    List.filled_by(motors.size, index => [motors[index].grains(@start.positions[index]); lanes])
+  var goals = List.filled(plan.motors, [Offset(0); lanes])
   for beat in @beats {
-    for index, motor in motors {
-      wish = plan.wish(beat.tick, index)
-      for lane, nudge in nudges {
-        edit position = positions[index][lane]
-        position = motor.follow(position, nudged(wish, motor, nudge[index], beat.bump))
-        goals[index][lane] = motor.grains(position)
-      }
+    for index, drive in @start.drives {
+      positions[index] =
+        drive.follow(positions[index], plan.wish(beat.tick, index), heights[index], i32(beat.bump))
+      goals[index] = drive.grains(positions[index])
     }
 
-    troupe.tick(goals)
+    if is_careful {
+      troupe.tick_carefully(@start.rig, goals)
+    } else if not troupe.tick(@start.rig, goals) {
+      return none
+    }
+
     for aim in beat.aims {
-      row = troupe.joints[aim.joint]
       weight = aim.weight / F64(grains_per_mm * grains_per_mm)
-      for lane in 0..lanes {
-        (across, up) = (F64(row.x[lane] - aim.place.x), F64(row.y[lane] - aim.place.y))
-        costs[lane] += weight * (across * across + up * up)
-      }
+      rows.add_misses(edit costs, troupe.joint(aim.joint), aim.place, weight)
     }
   }
 
