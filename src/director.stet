@@ -2,8 +2,10 @@
 //
 // The director is free to guess, since a revision is measured before it's kept.
 import random
-import ./plan { Plan, Show }
-import ./trials { Nudge, Passage, Playhead }
+import ./performance { Performance }
+import ./plan { Plan }
+import ./trail { Trail }
+import ./trials { Nudge, Passage, Stage, Trials }
 import ./units { grains_per_mm }
 
 // How far a bump reaches each way, in ticks. Rehearsals take turns at broad and fine changes.
@@ -16,42 +18,48 @@ const probe_sizes = 6
 const blend_count = 16
 
 // The same arguments always give the same revision, and each rehearsal's number gives another.
-pub fn revise(show: Show, take plan: Plan, rehearsal: Size) -> Plan {
-  var rng = random.new(rehearsal), playhead = Playhead(show)
+pub fn revise(stage: Stage, take plan: Plan, rehearsal: Size) -> Performance {
+  show = stage.show
   reach = reaches[rehearsal % reaches.size]
-  for peak in reach + rng.below(reach)..=show.script.last_tick by reach {
-    playhead.play_to(plan, peak - reach)
-    passage = Passage(show, playhead, peak, reach)
-    passage.apply(best_nudge(passage, plan, edit rng), edit plan)
+  var rng = random.new(rehearsal), trials = Trials()
+  offset = rng.below(reach)
+  var trail = Trail(show, stage.puppet, reach, offset)
+  trail.play_to(plan, offset)
+  for start in offset..=show.script.last_tick - reach by reach {
+    trail.leave(show, start)
+    improve(stage, Passage(show, start, reach), edit plan, edit trail, edit trials, edit rng)
   }
 
-  plan
+  trail.leave(show, show.script.last_tick)
+  Performance { plan, error: trail.tally.error() }
 }
 
 // Probes each motor alone, up and down, and then tries blends of what the probes suggest.
-fn best_nudge(passage: Passage, plan: Plan, edit rng: random.Rng) -> Nudge {
-  still = List.filled(plan.motors, 0)
+fn improve(
+  stage: Stage,
+  passage: Passage,
+  edit plan: Plan,
+  edit trail: Trail,
+  edit trials: Trials,
+  edit rng: random.Rng,
+) {
   heights = List.filled_by(plan.motors, _ => min_probe << rng.below(probe_sizes))
-  var nudges: List<Nudge> = [still]
+  var probes = List<Nudge>()
   for motor, height in heights {
     for signed in [height, -height] {
-      var probe = still
-      probe[motor] = signed
-      nudges.push(probe)
+      probes.push(List.filled_by(plan.motors, index => if index == motor { signed } else { 0 }))
     }
   }
 
-  var costs = passage.costs(plan, nudges)
+  costs = trials.costs(stage, plan, passage, probes, edit trail)
+  still = trail.cost()
   suggested = List.filled_by(plan.motors, motor => {
-    suggestion(heights[motor], costs[2 * motor + 2], costs[0], costs[2 * motor + 1])
+    suggestion(heights[motor], costs[2 * motor + 1], still, costs[2 * motor])
   })
 
   blends = List.filled_by(blend_count, index => blend(suggested, index, edit rng))
-  costs.extend(passage.costs(plan, blends))
-  nudges.extend(blends)
-
-  // On a tie this is the first, which changes nothing.
-  nudges[costs.find_min_by(cost => cost) else panic("there are costs")]
+  _ = trials.costs(stage, plan, passage, blends, edit trail)
+  trials.conclude(stage, passage, still, edit plan, edit trail)
 }
 
 // The height at the bottom of the parabola through three costs, but not too far beyond them.

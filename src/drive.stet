@@ -9,13 +9,11 @@ pub type Bump = i32 where 0 <= it <= whole
 
 type Shift = Int where 30 <= it <= 60
 
-// A Motor's numbers in 32 bits. To divide by the step, a wish is counted from the step at `base`,
-// which makes it positive and under 2^30, and is then multiplied by `reciprocal` and shifted.
+// A Motor, with its numbers in 32 bits. To divide by the step, a wish is counted from the step at
+// `base`, which makes it positive and under 2^30, and is then multiplied by `reciprocal` and
+// shifted.
 pub type Drive {
-  low: Offset,
-  high: Offset,
-  lowest: Offset,
-  highest: Offset,
+  pub readonly motor: Motor,
   stride: i32 where 0 <= it <= 20_000_000,
   step: Offset,
   base: Offset,
@@ -29,10 +27,7 @@ pub fn Drive.new(motor: Motor) -> Drive {
   base = Int(motor.rating.low).floor_div(step)
   shift = 30 + (step - 1).bit_width()
   Drive {
-    low: motor.rating.low,
-    high: motor.rating.high,
-    lowest: motor.lowest,
-    highest: motor.highest,
+    motor,
     stride: i32(motor.steps_per_tick),
     step: i32(step),
     base: i32(base),
@@ -44,7 +39,7 @@ pub fn Drive.new(motor: Motor) -> Drive {
 
 // A wish is kept in its motor's range, or a later nudge would have no effect on it.
 pub inline fn Drive.nudged(self, wish: Offset, height: Offset, bump: Bump) -> Offset {
-  max(min(wish + i32(Int(height) * Int(bump) / whole), @high), @low)
+  max(min(wish + i32(Int(height) * Int(bump) / whole), @motor.rating.high), @motor.rating.low)
 }
 
 // What Motor.follow returns for each lane's nudged wish.
@@ -59,7 +54,7 @@ pub inline fn Drive.follow(
   for lane in 0..lanes {
     rounded = @nudged(wish, heights[lane], bump) + @rounding
     nearest = @base + i32((Int(rounded) * Int(@reciprocal)) >> @shift)
-    goal = max(min(nearest, @highest), @lowest)
+    goal = max(min(nearest, @motor.highest), @motor.lowest)
     found[lane] = max(min(goal, from[lane] + @stride), from[lane] - @stride)
   }
 

@@ -6,6 +6,7 @@ import io
 import system
 import ./figure
 import ./lines { Mistake }
+import ./motor { Track }
 import ./performance { Performance }
 import ./picture
 import ./plan { Show }
@@ -13,6 +14,7 @@ import ./rehearsals
 import ./script { Script }
 import ./soundtrack { Word }
 import ./tables
+import ./trials
 import ./units { mm }
 import ./wav
 
@@ -101,7 +103,7 @@ fn make_soundtrack(story: Script, options: Options) -> List<u8>? {
   }
 }
 
-fn write_outputs(show: Show, best: Performance, sound: List<u8>?, options: Options) {
+fn write_outputs(show: Show, tracks: [Track], sound: List<u8>?, options: Options) {
   io.make_folders(options.out.path())
   _lock = io.lock("{options.out.path()}/")
 
@@ -111,11 +113,11 @@ fn write_outputs(show: Show, best: Performance, sound: List<u8>?, options: Optio
   for output in Output.all {
     path = output.path(options)
     match output {
-      :winches => io.save_with(path, add => tables.winches(show, best.tracks, add))
-      :frames => io.save_with(path, add => tables.frames(show, best.tracks, add))
-      :errors => io.save_with(path, add => tables.errors(show, best.tracks, add))
+      :winches => io.save_with(path, add => tables.winches(show, tracks, add))
+      :frames => io.save_with(path, add => tables.frames(show, tracks, add))
+      :errors => io.save_with(path, add => tables.errors(show, tracks, add))
       :cues => io.save_with(path, add => tables.cues(show, add))
-      :picture => io.save_with(path, add => picture.draw(show, best.tracks, add))
+      :picture => io.save_with(path, add => picture.draw(show, tracks, add))
       :soundtrack => if sound is some(bytes) { io.save(path, bytes) }
     }
   }
@@ -127,14 +129,15 @@ fn run(options: Options) {
   sound = make_soundtrack(show.script, options)
   first = Performance(show, plan.first_plan(show))
   Console.print("first plan: error {mm(first.error)} mm")
-  best = rehearsals.rehearse(show, first, options.rehearsals, verdict => {
+  best = rehearsals.rehearse(trials.Stage(show), first, options.rehearsals, verdict => {
     outcome = if verdict.is_kept { "kept" } else { "dropped" }
     Console.print("rehearsal {verdict.rehearsal}: error {mm(verdict.error)} mm, {outcome}")
   })
 
-  write_outputs(show, best, sound, options) catch e { fail Failure.write_failed("{e}") }
+  tracks = best.plan.tracks(show)
+  write_outputs(show, tracks, sound, options) catch e { fail Failure.write_failed("{e}") }
   Console.print("performance: {units.seconds(show.script.last_tick)} s, error {mm(best.error)} mm")
-  strain = performance.worst_strain(show, best.tracks)
+  strain = performance.worst_strain(show, tracks)
   Console.print("worst strain: {mm(strain.amount)} mm, at tick {strain.tick}")
 }
 

@@ -59,6 +59,27 @@ pub fn measured_error(show: Show, tracks: [Track]) -> Int {
   Int(total / count).isqrt()
 }
 
+// The same measure, taken a tick at a time. `total` adds up the mean squared distances of `count`
+// marks, and `held` has a sum for each mark of the strike that's being held.
+pub data Tally { total: i128 = 0, count: Size = 0, held: List<i128> = [] }
+
+// `places` has each joint's place at this tick. Ticks have to be added in order.
+pub fn Tally.add(edit self, show: Show, tick: Size, places: [Point]) {
+  strike = show.script.strikes[show.held_strike(tick) else return]
+  @held.grow_to(strike.marks.size, 0)
+  for index, mark in strike.marks {
+    @held[index] += places[mark.joint].squared_distance(mark.place)
+  }
+
+  if tick < strike.last { return }
+
+  for sum in @held { @total += sum / strike.ticks() }
+  @count += @held.size
+  @held.clear()
+}
+
+pub fn Tally.error(self) -> Int { Int(@total / @count).isqrt() }
+
 // The most that any bone or string is off its length, in grains, and the first tick when it is.
 pub data Strain { amount: Int, tick: Size }
 
@@ -80,17 +101,12 @@ pub fn worst_strain(show: Show, tracks: [Track]) -> Strain {
   worst
 }
 
-// A plan, the commands that it gives, and their measured error.
-pub type Performance {
-  pub readonly plan: Plan,
-  pub readonly tracks: List<Track>,
-  pub readonly error: Int,
-}
+// A plan, and the measured error of the commands that it gives.
+pub data Performance { plan: Plan, error: Int }
 
 pub fn Performance.new(show: Show, take plan: Plan) -> Performance {
-  claim result.error == measured_error(show, result.tracks)
+  claim result.error == measured_error(show, result.plan.tracks(show))
 
-  tracks = plan.tracks(show)
-  error = measured_error(show, tracks)
-  Performance { plan, tracks, error }
+  error = measured_error(show, plan.tracks(show))
+  Performance { plan, error }
 }

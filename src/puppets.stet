@@ -9,16 +9,16 @@ const settling_ticks = 3 * ticks_per_second
 
 data Link { from: Size, to: Size, rod: Rod }
 
-data Cord { joint: Size, hook: Offset, gauge: Gauge }
+pub data Cord { joint: Size, hook: Offset, gauge: Gauge }
 
 pub type Puppet {
   pub readonly joints: List<Point>,
   pub readonly previous: List<Point>,
   pub readonly motors: List<Offset>,  // each one's position, in grains
   links: List<Link>,
-  cords: List<Cord>,
-  bar_height: Offset,
-  friction: Friction,
+  pub readonly cords: List<Cord>,
+  pub readonly bar_height: Offset,
+  pub readonly friction: Friction,
 }
 
 // The figure just as it's drawn, and not moving.
@@ -66,6 +66,16 @@ pub fn Puppet.slack(self, winch: Size) -> Int {
   @motors[winch + 1] - @hook(winch).distance(@place(@cords[winch].joint))
 }
 
+// Puts the puppet where a copy of it got to. `places` returns a joint's place and its previous one.
+pub inline fn Puppet.pose(
+  edit self,
+  places: fn(Size) -> (Point, Point),
+  grains: fn(Size) -> Offset,
+) {
+  for index in 0..@joints.size { (@joints[index], @previous[index]) = places(index) }
+  for index, edit motor in @motors { motor = grains(index) }
+}
+
 // Moves on by a tick, during which each motor goes steadily to its goal, in grains.
 pub fn Puppet.tick(edit self, goals: [Offset]) {
   require goals.size == @motors.size
@@ -75,28 +85,34 @@ pub fn Puppet.tick(edit self, goals: [Offset]) {
     cord.gauge = Gauge(max(@motors[index + 1], goals[index + 1]))
   }
 
-  for index, edit previous in @previous {
-    previous = forces.slowed(@joints[index], previous, @friction)
+  edit joints = @joints[..]
+  edit previous = @previous[..joints.size]
+  for index, joint in joints {
+    previous[index] = forces.slowed(joint, previous[index], @friction)
   }
 
   for step in 1..=steps_per_tick {
-    for index, edit joint in @joints {
-      (joint, @previous[index]) = (forces.coasted(joint, @previous[index]), joint)
+    for index in 0..joints.size {
+      now = joints[index]
+      joints[index] = forces.coasted(now, previous[index])
+      previous[index] = now
     }
 
     for link in @links {
-      (@joints[link.from], @joints[link.to]) =
-        forces.braced(@joints[link.from], @joints[link.to], link.rod)
+      (joints[link.from], joints[link.to]) =
+        forces.braced(joints[link.from], joints[link.to], link.rod)
     }
 
     bar = partway(@motors[0], goals[0], step)
     for index, cord in @cords {
       hook = Point { x: bar + cord.hook, y: @bar_height }
       length = partway(@motors[index + 1], goals[index + 1], step)
-      @joints[cord.joint] = forces.pulled(@joints[cord.joint], hook, length, cord.gauge)
+      joints[cord.joint] = forces.pulled(joints[cord.joint], hook, length, cord.gauge)
     }
 
-    for index, edit joint in @joints { joint = forces.grounded(joint, @previous[index]) }
+    for index in 0..joints.size {
+      joints[index] = forces.grounded(joints[index], previous[index])
+    }
   }
 
   @motors.copy_from(goals)

@@ -2,27 +2,26 @@
 // decides.
 import ./director
 import ./performance { Performance, measured_error }
-import ./plan { Show }
+import ./trials { Stage }
 
 // Rehearsals are numbered from 1. `error` is that of the revision, in grains.
 pub data Verdict { rehearsal: Size, error: Int, is_kept: Bool }
 
 // Calls `announce` after each rehearsal, and returns the best performance.
 pub fn rehearse(
-  show: Show,
+  stage: Stage,
   take first: Performance,
   count: Size,
   announce: fn(Verdict),
 ) -> Performance {
-  proved require first.error == measured_error(show, first.tracks)
-  claim result.error == measured_error(show, result.tracks)
+  tested claim result.error == measured_error(stage.show, result.plan.tracks(stage.show))
 
   // Whatever the director does, the show is either the first one or a better one.
   claim result == old first or result.error < (old first).error
 
   var best = first
   for done in 0..count {
-    revised = Performance(show, director.revise(show, best.plan, done))
+    revised = director.revise(stage, best.plan, done)
     error = revised.error
     announce(Verdict { rehearsal: done + 1, error, is_kept: keep_if_better(edit best, revised) })
   }

@@ -62,7 +62,7 @@ pub data Alarm {
 const max_push = 1300 * grains_per_mm
 
 // An excess has to be under 2 to this power, which is half of its cap.
-const excess_bits = 29
+pub const excess_bits = 29
 
 pub inline fn Alarm.is_raised(self) -> Bool {
   var far: i32 = 0, strained = 0

@@ -83,3 +83,17 @@ fn any_gearing(is_wild: Bool) -> Str {
 
   sim.one_of(["speed 20000 step 0.00001", "speed 20000 step 200", "speed 70 step 0.30001"])
 }
+
+// A short script for `any_figure`, with marks that may be out of reach.
+pub fn any_script(is_wild: Bool) -> Text {
+  far = if is_wild { 2000 } else { 60 }
+  var text = "pose p\nput j0 at {Sim.below(2 * far) - far} {Sim.below(far)}\n", tick = Sim.below(3)
+  for _ in 0..=Sim.below(3) {
+    last = tick + sim.one_of([0, 0, 9])
+    shift = "{Sim.below(2 * far) - far} {Sim.below(far) - far / 4}"
+    text.add("at {tick} strike {sim.one_of(["p", "rest"])} until {last} shift {shift}\n")
+    tick = last + 1 + Sim.below(20)
+  }
+
+  text + "at {Sim.below(9)} say a<b one, two\n"
+}

@@ -2,142 +2,189 @@
 //
 // A change is a nudge: a smooth bump that's added to the wishes of each motor, with a height for
 // each. Costs only guide the director. They have no say in whether its revision is kept.
-import parallel
-import ./motor { Motor }
-import ./plan { Plan, Show, eased, whole }
-import ./drive { Drive }
+import ./drive { Bump, Drive }
+import ./plan { Plan, Show, eased }
 import ./puppets { Puppet }
-import ./rows { lanes }
+import ./rows { Joint, lanes }
+import ./trail { Trail }
 import ./troupe { Rig, Troupe }
-import ./units { Offset, Point, grains_per_mm }
+import ./units { Offset }
 
 // A trial runs on for this long after its bump, to see the swing that it leaves behind.
 const aftermath_ticks = 50
 
-// What straying from the path costs for a joint and a tick, beside missing a mark. It's enough to
-// keep the puppet from flailing between poses.
-const path_weight = 0.001
-
 // The height of the bump for each motor, in grains.
 pub type Nudge = List<Int>
 
-// The puppet and its motors' positions, in steps, at some tick of a plan.
-pub type Playhead {
-  pub readonly tick: Size,
-  puppet: Puppet,
-  motors: List<Motor>,
-  positions: List<Offset>,
-  rig: Rig,
-  drives: List<Drive>,
+// A show, with what all of its rehearsals need. `puppet` is the one at tick 0.
+pub data Stage { show: Show, puppet: Puppet, rig: Rig, drives: List<Drive> }
+
+pub fn Stage.new(take show: Show) -> Stage {
+  shape = show.figure
+  drives = shape.motors().map(motor => Drive(motor))
+  Stage { puppet: puppets.settled(shape), rig: Rig(shape), drives, show }
 }
 
-pub fn Playhead.new(show: Show) -> Playhead {
-  motors = show.figure.motors()
-  positions = motors.map(motor => motor.home)
-  Playhead {
-    tick: 0,
-    puppet: puppets.settled(show.figure),
-    motors,
-    positions,
-    rig: Rig(show.figure),
-    drives: motors.map(motor => Drive(motor)),
-  }
+// The ticks after `start` and up to `end`, with a bump that reaches `reach` each way from its peak.
+pub data Passage { start: Size, reach: Size, end: Size }
+
+pub fn Passage.new(show: Show, start: Size, reach: Size) -> Passage {
+  Passage { start, reach, end: min(start + 2 * reach + aftermath_ticks, show.script.last_tick) }
 }
 
-pub fn Playhead.play_to(edit self, plan: Plan, end: Size) {
-  var goals = List.filled(@motors.size, Offset(0))
-  while @tick < end {
-    @tick += 1
-    for index, motor in @motors {
-      @positions[index] = motor.follow(@positions[index], plan.wish(@tick, index))
-      goals[index] = motor.grains(@positions[index])
-    }
+pub fn Passage.peak(self) -> Size { @start + @reach }
 
-    @puppet.tick(goals)
-  }
+fn Passage.bump(self, tick: Size) -> Bump {
+  i32(eased(max(@reach - (tick - @peak()).abs(), 0), @reach))
 }
 
-data Aim { joint: Size, place: Point, weight: F64 }
-
-// One tick of a passage. `bump` is the part of a nudge's height that applies, out of `whole`.
-data Beat { tick: Size, bump: Int, aims: List<Aim> }
-
-// The ticks after a playhead, with a bump that peaks at tick `peak` and reaches `reach` each way.
-pub type Passage { start: read Playhead, beats: List<Beat> }
-
-pub fn Passage.new(show: Show, start: Playhead, peak: Size, reach: Size) -> Passage {
-  var beats = List<Beat>()
-  for tick in start.tick + 1..=min(peak + reach + aftermath_ticks, show.script.last_tick) {
-    bump = eased(max(reach - (tick - peak).abs(), 0), reach)
-    beats.push(Beat { tick, bump, aims: aims(show, tick) })
-  }
-
-  Passage { start, beats }
-}
-
-fn aims(show: Show, tick: Size) -> List<Aim> {
-  path = show.path(tick)
-  var found =
-    List.filled_by(path.size, joint => Aim { joint, place: path[joint], weight: path_weight })
-  if show.held_strike(tick) is some(index) {
-    strike = show.script.strikes[index]
-    for mark in strike.marks { found[mark.joint].weight += 1.0 / F64(strike.ticks()) }
-  }
-
-  found
-}
-
-pub fn Passage.apply(self, nudge: Nudge, edit plan: Plan) {
-  for beat in @beats {
-    for index, drive in @start.drives {
-      edit wish = plan.wish(beat.tick, index)
-      wish = drive.nudged(wish, i32(nudge[index]), i32(beat.bump))
+fn Passage.apply(self, nudge: Nudge, drives: [Drive], edit plan: Plan) {
+  for tick in @start + 1..=min(@peak() + @reach, @end) {
+    bump = @bump(tick)
+    for index, drive in drives {
+      edit wish = plan.wish(tick, index)
+      wish = drive.nudged(wish, i32(nudge[index]), bump)
     }
   }
 }
 
-// Returns the cost of each nudge, in square millimeters.
-pub fn Passage.costs(self, plan: Plan, nudges: [Nudge]) -> List<F64> {
-  batches = parallel.filled_by(nudges.size.ceil_div(lanes), batch => {
-    some_nudges = nudges[batch * lanes..].first_items(lanes)
-    @batch_costs(plan, some_nudges, is_careful: false)
-      else @batch_costs(plan, some_nudges, is_careful: true)
+// What a batch of trials did. `places` has every tick's joints. The other lists have a troupe's
+// joints and its motors' positions, at each of the trail's stops after the start, and at the end.
+data Footage {
+  places: List<Joint> = [],
+  joints: List<Joint> = [],
+  positions: List<[Offset; lanes]> = [],
+}
+
+data Leader { nudge: Nudge, cost: F64, lane: Size }
+
+// The trials of one passage so far. The leader is the first of the cheapest, and `best` has its
+// batch. A Trials is used again for the next passage, to save allocating its footage.
+pub type Trials { leader: Leader?, best: Footage, latest: Footage }
+
+pub fn Trials.new() -> Trials {
+  Trials { leader: none, best: Footage {}, latest: Footage {} }
+}
+
+// Returns the cost of each nudge, in square millimeters, and takes the trail to the passage's end.
+pub fn Trials.costs(
+  edit self,
+  stage: Stage,
+  plan: Plan,
+  passage: Passage,
+  nudges: [Nudge],
+  edit trail: Trail,
+) -> List<F64> {
+  trail.aim_to(stage.show, passage.end)
+  var costs = List<F64>()
+  for batch in nudges.chunks(lanes) {
+    var heights = List.filled(plan.motors, [Offset(0); lanes])
+    for lane, nudge in batch {
+      for index, height in nudge { heights[index][lane] = i32(height) }
+    }
+
+    found = @latest.shoot(stage, plan, passage, heights, edit trail, is_careful: false)
+      else @latest.shoot(stage, plan, passage, heights, edit trail, is_careful: true)
       else panic("care is always enough")
-  })
+    costs.extend(found[..batch.size])
 
-  List.filled_by(nudges.size, index => batches[index / lanes][index % lanes])
-}
-
-// Returns none if the batch needed more care.
-simd fn Passage.batch_costs(self, plan: Plan, nudges: [Nudge], is_careful: Bool) -> [F64; lanes]? {
-  require nudges.size <= lanes
-
-  var heights = List.filled(plan.motors, [Offset(0); lanes])
-  for lane, nudge in nudges {
-    for index, height in nudge { heights[index][lane] = i32(height) }
+    lane = found[..batch.size].find_min_by(cost => cost) else panic("a batch isn't empty")
+    if found[lane] < (@leader?.cost else F64.infinity()) {
+      @leader = Leader { nudge: batch[lane], cost: found[lane], lane }
+      swap(edit @best, edit @latest)
+    }
   }
 
-  var troupe = Troupe(@start.puppet), costs = [0.0; lanes]
-  var positions = @start.positions.map(position => [position; lanes])
+  trail.play_to(plan, passage.end)
+  costs
+}
+
+// Ends the passage. If the leader costs less than `to_beat`, the plan and its trail get its nudge.
+pub fn Trials.conclude(
+  edit self,
+  stage: Stage,
+  passage: Passage,
+  to_beat: F64,
+  edit plan: Plan,
+  edit trail: Trail,
+) {
+  Leader { nudge, cost, lane } = @leader.take() else return
+  if cost >= to_beat { return }
+
+  passage.apply(nudge, stage.drives, edit plan)
+  trail.follow(
+    index => @best.places[index].point(lane),
+    (stop, edit playhead) => {
+      for index, edit position in playhead.positions {
+        position = @best.positions[stop * plan.motors + index][lane]
+      }
+
+      first = stop * 2 * stage.puppet.joints.size
+      playhead.puppet.pose(
+        joint => (
+          @best.joints[first + 2 * joint].point(lane),
+          @best.joints[first + 2 * joint + 1].point(lane),
+        ),
+        index => stage.drives[index].motor.grains(playhead.positions[index]),
+      )
+    },
+  )
+}
+
+// Runs a batch, and returns its costs, or none if it needed more care. While the trail is short of
+// the passage's end, its puppet rides along.
+simd fn Footage.shoot(
+  edit self,
+  stage: Stage,
+  plan: Plan,
+  passage: Passage,
+  heights: [[Offset; lanes]],
+  edit trail: Trail,
+  is_careful: Bool,
+) -> [F64; lanes]? {
+  var troupe = Troupe(trail.start().puppet), costs = [0.0; lanes]
+  var positions = trail.start().positions.map(position => [position; lanes])
   var goals = List.filled(plan.motors, [Offset(0); lanes])
-  for beat in @beats {
-    for index, drive in @start.drives {
+  joints = stage.puppet.joints.size
+  @places.grow_to(trail.aims.size, Joint {})
+  @joints.clear()
+  @positions.clear()
+  for tick in passage.start + 1..=passage.end {
+    bump = passage.bump(tick)
+    for index, drive in stage.drives {
       positions[index] =
-        drive.follow(positions[index], plan.wish(beat.tick, index), heights[index], i32(beat.bump))
+        drive.follow(positions[index], plan.wish(tick, index), heights[index], bump)
       goals[index] = drive.grains(positions[index])
     }
 
     if is_careful {
-      troupe.tick_carefully(@start.rig, goals)
-    } else if not troupe.tick(@start.rig, goals) {
-      return none
+      troupe.tick_carefully(stage.rig, goals)
+    } else if trail.head.tick < passage.end {
+      trail.step(plan, (edit rider, rider_goals) => {
+        troupe.tick_beside(stage.rig, goals, edit rider, rider_goals)
+      })
+    } else {
+      troupe.tick(stage.rig, goals)
     }
 
-    for aim in beat.aims {
-      weight = aim.weight / F64(grains_per_mm * grains_per_mm)
-      rows.add_misses(edit costs, troupe.joint(aim.joint), aim.place, weight)
+    if troupe.needs_care { return none }
+    first = (tick - passage.start - 1) * joints
+    edit places = @places[first..][..joints]
+    for index, aim in trail.aims[first..][..joints] {
+      joint = troupe.joint(index)
+      rows.add_misses(edit costs, joint, aim.place, aim.weight)
+      places[index].x = joint.x
+      places[index].y = joint.y
     }
+
+    if trail.is_stop(tick) { @add_stop(troupe, positions) }
   }
 
+  @add_stop(troupe, positions)
   costs
+}
+
+fn Footage.add_stop(edit self, troupe: Troupe, positions: [[Offset; lanes]]) {
+  @joints.extend(troupe.joints)
+  @positions.extend(positions)
 }

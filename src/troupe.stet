@@ -6,6 +6,7 @@
 import ./figure { Figure }
 import ./forces { Friction, steps_per_tick }
 import ./puppets { Puppet }
+import ./rider { Rider }
 import ./routine
 import ./rows { Alarm, Bone, Cord, Joint, lanes, row_of }
 import ./units { Offset, Point }
@@ -20,7 +21,7 @@ type Move =
   | pull(row: u32, winch: u32, step: Step, hook: Offset)
 
 // What every troupe of one figure shares.
-pub type Rig { moves: List<Move>, bar_height: Offset, friction: Friction }
+pub type Rig { moves: List<Move>, bar_height: Offset, friction: Friction, takes_rider: Bool }
 
 pub fn Rig.new(shape: Figure) -> Rig {
   bits = rows.bone_excess_bits(shape.bones.map(bone => bone.length))
@@ -40,13 +41,20 @@ pub fn Rig.new(shape: Figure) -> Rig {
     }
   })
 
-  Rig { moves, bar_height: shape.bar.height, friction: forces.friction(shape.drag) }
+  Rig {
+    moves,
+    bar_height: shape.bar.height,
+    friction: forces.friction(shape.drag),
+    takes_rider: bits == rows.excess_bits,
+  }
 }
 
 pub type Troupe {
-  joints: List<Joint>,            // each one's place, and then its previous place
-  motors: List<[Offset; lanes]>,  // each one's position, in grains
+  pub readonly joints: List<Joint>,  // each one's place, and then its previous place
+  motors: List<[Offset; lanes]>,     // each one's position, in grains
   cords: List<Cord>,
+  rider: Rider,
+  pub readonly needs_care: Bool = false,  // if so, its joints mean nothing
 }
 
 pub fn Troupe.new(puppet: Puppet) -> Troupe {
@@ -56,23 +64,59 @@ pub fn Troupe.new(puppet: Puppet) -> Troupe {
     }),
     motors: puppet.motors.map(grains => [grains; lanes]),
     cords: List.filled(puppet.motors.size - 1, Cord {}),
+    rider: Rider(puppet),
   }
 }
 
-pub inline fn Troupe.joint(self, joint: Size) -> read Joint { @joints[2 * joint] }
+pub inline fn Troupe.joint(self, joint: Size) -> Joint { load(@joints, 2 * joint) }
 
 // Moves on by a tick, during which each motor goes steadily to its row of `goals`, in grains.
-// Returns false if it needed more care, and then the troupe is of no more use.
-pub simd fn Troupe.tick(edit self, rig: Rig, goals: [[Offset; lanes]]) -> Bool {
-  @play(rig, goals, is_careful: false)
+pub simd fn Troupe.tick(edit self, rig: Rig, goals: [[Offset; lanes]]) {
+  @play(rig, goals, is_careful: false, _ => {})
 }
 
-// The same for any figure in any state, but slower.
+// The same, but slower, and it never needs more care.
 pub simd fn Troupe.tick_carefully(edit self, rig: Rig, goals: [[Offset; lanes]]) {
-  _ = @play(rig, goals, is_careful: true)
+  @play(rig, goals, is_careful: true, _ => {})
 }
 
-inline fn Troupe.play(edit self, rig: Rig, goals: [[Offset; lanes]], is_careful: Bool) -> Bool {
+// Ticks another puppet of the same figure too, in little more time.
+pub simd fn Troupe.tick_beside(
+  edit self,
+  rig: Rig,
+  goals: [[Offset; lanes]],
+  edit puppet: Puppet,
+  puppet_goals: [Offset],
+) {
+  if not rig.takes_rider {
+    puppet.tick(puppet_goals)
+    return @tick(rig, goals)
+  }
+
+  var seat = replace(edit @rider, Rider { spots: [], lines: [] })
+  var alarm = seat.mount(puppet, puppet_goals)
+  edit spots = seat.spots[..]
+  lines = seat.lines[..]
+  @play(rig, goals, is_careful: false, move => {
+    match move {
+      :brace(from, to, bone) => rider.brace(edit spots, from, to, bone.rod, edit alarm)
+      :fall(row, other) => rider.fall(edit spots, row, other, edit alarm)
+      :pull(row, winch, step, _) =>
+        rider.pull(edit spots, row, lines[Int(winch) * steps_per_tick + step], edit alarm)
+    }
+  })
+
+  seat.dismount(edit puppet, puppet_goals, alarm)
+  @rider = seat
+}
+
+inline fn Troupe.play(
+  edit self,
+  rig: Rig,
+  goals: [[Offset; lanes]],
+  is_careful: Bool,
+  also: fn(Move),
+) {
   require goals.size == @motors.size
 
   var bars = [[i32(0); lanes]; steps_per_tick], alarm = Alarm {}
@@ -131,6 +175,8 @@ inline fn Troupe.play(edit self, rig: Rig, goals: [[Offset; lanes]], is_careful:
         )
       }
     }
+
+    also(move)
   }
 
   for row in 0..joints.size by 2 {
@@ -141,7 +187,7 @@ inline fn Troupe.play(edit self, rig: Rig, goals: [[Offset; lanes]], is_careful:
   }
 
   @motors.copy_from(goals)
-  not alarm.is_raised()
+  @needs_care = @needs_care or alarm.is_raised()
 }
 
 inline fn coasted(joint: Joint, previous: Joint, is_careful: Bool, edit alarm: Alarm) -> Joint {

@@ -27,9 +27,17 @@ fn ticks_in_step(figure_text: Str, ticks: Size, sway_mm: Int, is_careful: Bool) 
 
     if is_careful {
       together.tick_carefully(rig, goals)
-    } else if not together.tick(rig, goals) {
-      return tick
+    } else if tick % 2 == 0 {
+      together.tick(rig, goals)
+    } else {
+      var rider = copy alone[0], plain = copy alone[0]
+      together.tick_beside(rig, goals, edit rider, goals.map(row => row[1]))
+      plain.tick(goals.map(row => row[1]))
+      expect rider.joints == plain.joints and rider.previous == plain.previous
+      expect rider.motors == plain.motors
     }
+
+    if together.needs_care { return tick }
 
     for lane, edit puppet in alone {
       puppet.tick(goals.map(row => row[lane]))
