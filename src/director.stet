@@ -2,8 +2,8 @@
 //
 // The director is free to guess, since a revision is measured before it's kept.
 import random
-import ./performance { Performance }
-import ./plan { Plan }
+import ./performance { Page }
+import ./plan { Plan, Show }
 import ./trail { Trail }
 import ./trials { Nudge, Passage, Stage, Trials }
 import ./units { grains_per_mm }
@@ -17,22 +17,69 @@ const probe_sizes = 6
 
 const blend_count = 16
 
-// The same arguments always give the same revision, and each rehearsal's number gives another.
-pub fn revise(stage: Stage, take plan: Plan, rehearsal: Size) -> Performance {
-  show = stage.show
-  reach = reaches[rehearsal % reaches.size]
-  var rng = random.new(rehearsal), trials = Trials()
-  offset = rng.below(reach)
-  var trail = Trail(show, stage.puppet, reach, offset)
-  trail.play_to(plan, offset)
-  for start in offset..=show.script.last_tick - reach by reach {
-    trail.leave(show, start)
-    improve(stage, Passage(show, start, reach), edit plan, edit trail, edit trials, edit rng)
+// A rehearsal that's under way. It has read the pages up to the end of `plan`, and has handed on
+// those before it. `start` is that of its next passage, and `handed_on` is the total of their
+// misses.
+pub type Revision {
+  reach: Size?,
+  rng: random.Rng,
+  start: Size,
+  plan: Plan,
+  trail: Trail,
+  handed_on: i128 = 0,
+}
+
+// The same pages always get the same revision, and each rehearsal's number gives another. Rehearsal
+// 0 changes nothing, and so only measures the plan.
+pub fn Revision.new(stage: Stage, rehearsal: Size) -> Revision {
+  plan = Plan { motors: stage.drives.size, wishes: [] }
+  if rehearsal == 0 {
+    trail = Trail(stage.show, stage.puppet, stage.show.script.last_tick + 1, 0)
+    return Revision { reach: none, rng: random.new(0), start: 0, plan, trail }
   }
 
-  trail.leave(show, show.script.last_tick)
-  Performance { plan, error: trail.tally.error() }
+  reach = reaches[(rehearsal - 1) % reaches.size]
+  var rng = random.new(rehearsal - 1)
+  start = rng.below(reach)
+  Revision { reach, rng, start, plan, trail: Trail(stage.show, stage.puppet, reach, start) }
 }
+
+// Takes the next page of the plan, and returns any pages whose revision is now finished.
+pub fn Revision.read(edit self, stage: Stage, page: Plan) -> List<Page> {
+  show = stage.show
+  var finished = List<Page>(), trials = Trials()
+  @plan.wishes.extend(page.wishes)
+  while @reach is some(reach) and @start + reach <= show.script.last_tick {
+    passage = Passage(show, @start, reach)
+    if passage.end >= @plan.end() { return finished }
+
+    @leave(show, @start, edit finished)
+    improve(stage, passage, edit @plan, edit @trail, edit trials, edit @rng)
+    @start += reach
+  }
+
+  @leave(show, @plan.end() - 1, edit finished)
+  finished
+}
+
+// Leaves the ticks up to `last` as they are, and adds any pages that they finish.
+fn Revision.leave(edit self, show: Show, last: Size, edit finished: List<Page>) {
+  @trail.play_to(@plan, last)
+  while @plan.first <= show.script.last_tick {
+    end = min(@plan.first + performance.page_ticks(show), show.script.last_tick + 1)
+    if end > last + 1 { break }
+
+    @trail.leave(show, end - 1)
+    total = @trail.tally.total
+    finished.push(Page { plan: Frozen.of(@plan.tear_off(end)), misses: F64(total - @handed_on) })
+    @handed_on = total
+  }
+
+  @trail.leave(show, last)
+}
+
+// The measured error, once every page has been read.
+pub fn Revision.error(self) -> Int { @trail.tally.error() }
 
 // Probes each motor alone, up and down, and then tries blends of what the probes suggest.
 fn improve(

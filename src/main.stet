@@ -2,6 +2,7 @@
 //
 // This is the only module that reads or writes anything.
 import cli
+import cores
 import io
 import system
 import ./figure
@@ -11,6 +12,7 @@ import ./performance { Performance }
 import ./picture
 import ./plan { Show }
 import ./rehearsals
+import ./schedule { Schedule }
 import ./script { Script }
 import ./soundtrack { Word }
 import ./tables
@@ -127,14 +129,17 @@ fn run(options: Options) {
   shape = parse_file(options.figure, options, text => figure.parse(text))
   show = Show(shape, parse_file(options.script, options, text => script.parse(text, shape)))
   sound = make_soundtrack(show.script, options)
-  first = Performance(show, plan.first_plan(show))
+  stage = trials.Stage(show)
+  var schedule = Schedule(performance.first_pages(show), options.rehearsals, cores.count())
+  first = schedule.perform(stage)
+  schedule.settle(is_kept: true)
   Console.print("first plan: error {mm(first.error)} mm")
-  best = rehearsals.rehearse(trials.Stage(show), first, options.rehearsals, verdict => {
+  best = rehearsals.rehearse(stage, edit schedule, first, options.rehearsals, verdict => {
     outcome = if verdict.is_kept { "kept" } else { "dropped" }
     Console.print("rehearsal {verdict.rehearsal}: error {mm(verdict.error)} mm, {outcome}")
   })
 
-  tracks = best.plan.tracks(show)
+  tracks = best.tracks(show)
   write_outputs(show, tracks, sound, options) catch e { fail Failure.write_failed("{e}") }
   Console.print("performance: {units.seconds(show.script.last_tick)} s, error {mm(best.error)} mm")
   strain = performance.worst_strain(show, tracks)

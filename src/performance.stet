@@ -1,4 +1,5 @@
 // Acts out a set of commands, and measures how far the puppet is from each pose.
+import parallel
 import ./motor { Track }
 import ./plan { Plan, Show }
 import ./puppets { Puppet }
@@ -101,12 +102,25 @@ pub fn worst_strain(show: Show, tracks: [Track]) -> Strain {
   worst
 }
 
+// A plan is kept in pages, which rehearsals hand to each other. `misses` is what a page added to
+// its rehearsal's Tally.
+pub data Page { plan: Frozen<Plan>, misses: F64 = 0.0 }
+
+// Enough pages for rehearsals to follow each other closely, and few enough to be worth a job each.
+pub fn page_ticks(show: Show) -> Size { (show.script.last_tick / 200).clamp(64, 512) }
+
+pub fn first_pages(show: Show) -> List<Page> {
+  ticks = page_ticks(show)
+  parallel.filled_by((show.script.last_tick + 1).ceil_div(ticks), page => {
+    Page { plan: Frozen.of(plan.first_plan(show, page * ticks, (page + 1) * ticks)) }
+  })
+}
+
 // A plan, and the measured error of the commands that it gives.
-pub data Performance { plan: Plan, error: Int }
+pub data Performance { pages: List<Page>, error: Int }
 
-pub fn Performance.new(show: Show, take plan: Plan) -> Performance {
-  claim result.error == measured_error(show, result.plan.tracks(show))
-
-  error = measured_error(show, plan.tracks(show))
-  Performance { plan, error }
+pub fn Performance.tracks(self, show: Show) -> List<Track> {
+  var tracks = show.figure.motors().map(motor => Track(motor))
+  for page in @pages { page.plan.command(edit tracks) }
+  tracks
 }

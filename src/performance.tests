@@ -1,3 +1,4 @@
+import ./plain
 import ./samples
 import ./units { mm }
 
@@ -33,10 +34,10 @@ test "a pose is measured on its own ticks, and no others" {
 
 test "the first plan meets a slow lift, but leaves the weight swinging after a quick move" {
   lift = samples.show(samples.pendulum, "at 100 strike rest until 150 shift 0 50")
-  expect mm(Performance(lift, plan.first_plan(lift)).error) == "0.00"
+  expect mm(plain.error(lift, plan.first_plan(lift))) == "0.00"
 
   dash = samples.show(samples.pendulum, "at 40 strike rest until 100 shift 80 0")
-  expect Performance(dash, plan.first_plan(dash)).error > 20 * units.grains_per_mm
+  expect plain.error(dash, plan.first_plan(dash)) > 20 * units.grains_per_mm
 }
 
 test "strings that pull a bone apart show up as strain" {
@@ -52,5 +53,6 @@ test "strings that pull a bone apart show up as strain" {
   show =
     samples.show(trapeze, "pose wide\nput left at -70 500\nput right at 70 500\nat 50 strike wide")
   expect worst_strain(show, standing_still(show)).amount < units.grains_per_mm / 20
-  expect worst_strain(show, plan.first_plan(show).tracks(show)).amount > 20 * units.grains_per_mm
+  expect worst_strain(show, plain.tracks(show, plan.first_plan(show))).amount
+    > 20 * units.grains_per_mm
 }

@@ -1,9 +1,10 @@
+import ./plain
 import ./samples
 
 fn drawn(figure_text: Str, script_text: Str) -> Text {
   show = samples.show(figure_text, script_text)
   var svg = List<u8>()
-  draw(show, plan.first_plan(show).tracks(show), bytes => svg.extend(bytes))
+  draw(show, plain.tracks(show, plan.first_plan(show)), bytes => svg.extend(bytes))
   svg.into_text() else panic("the picture isn't UTF-8")
 }
 

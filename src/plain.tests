@@ -1,6 +1,8 @@
 // The director in its plain form, which the real one has to match exactly. It acts out each trial
 // with one puppet, and shares no code with the real one.
 import random
+import ./motor { Track }
+import ./performance
 import ./plan { Plan, Show, eased, whole }
 import ./puppets { Puppet }
 import ./units { Offset }
@@ -50,6 +52,7 @@ fn cost(show: Show, plan: Plan, take playhead: Playhead, end: Size) -> F64 {
   total
 }
 
+// Rehearsals are numbered from 0 here.
 pub fn revise(show: Show, take plan: Plan, rehearsal: Size) -> Plan {
   homes = show.figure.motors().map(motor => motor.home)
   var playhead = Playhead { tick: 0, puppet: puppets.settled(show.figure), positions: homes }
@@ -91,3 +94,11 @@ pub fn revise(show: Show, take plan: Plan, rehearsal: Size) -> Plan {
 
   plan
 }
+
+pub fn tracks(show: Show, plan: Plan) -> List<Track> {
+  var found = show.figure.motors().map(motor => Track(motor))
+  plan.command(edit found)
+  found
+}
+
+pub fn error(show: Show, plan: Plan) -> Int { performance.measured_error(show, tracks(show, plan)) }

@@ -1,5 +1,6 @@
 // Turns poses into a first guess at the commands, by geometry alone. The guess knows nothing of
 // swing or slack, which are left to rehearsals.
+import parallel
 import ./figure { Figure }
 import ./forces
 import ./motor { Track }
@@ -18,7 +19,7 @@ pub type Show {
 }
 
 pub fn Show.new(take shape: Figure, take script: Script) -> Show {
-  stances = script.strikes.map(strike => stance(shape, strike))
+  stances = parallel.map(script.strikes, strike => stance(shape, strike))
   Show { figure: shape, script, stances }
 }
 
@@ -91,20 +92,36 @@ fn blend(from: Point, to: Point, progress: Int) -> Point {
   }
 }
 
-// The position that's wished of each motor at each tick, in grains. A wish may be more than its
-// motor can do. `wishes` is flat, with all of a tick's motors together.
-pub data Plan { motors: Size, wishes: List<i32> }
+// The position that's wished of each motor at each tick from `first`, in grains. A wish may be more
+// than its motor can do. `wishes` is flat, with all of a tick's motors together.
+pub data Plan { motors: Size, first: Size = 0, wishes: List<i32> }
 
-pub fn Plan.wish(self, tick: Size, motor: Size) -> edit i32 { @wishes[tick * @motors + motor] }
+pub fn Plan.wish(self, tick: Size, motor: Size) -> edit i32 {
+  @wishes[(tick - @first) * @motors + motor]
+}
+
+// The tick after its last.
+pub fn Plan.end(self) -> Size { @first + @wishes.size / @motors }
+
+// Removes the ticks before `end`, and returns them.
+pub fn Plan.tear_off(edit self, end: Size) -> Plan {
+  size = (end - @first) * @motors
+  front = Plan { motors: @motors, first: @first, wishes: copy @wishes[..size] }
+  @wishes.remove_range(0, size)
+  @first = end
+  front
+}
 
 // Keeps the bar over the path's center of mass, and each string just long enough to reach its
-// joint.
-pub fn first_plan(show: Show) -> Plan {
+// joint. It covers the ticks from `first` and before `end`, or as many as the show has.
+pub fn first_plan(show: Show, first: Size = 0, end: Int = Int.max_value()) -> Plan {
   shape = show.figure
   rail = shape.bar.motor.rating
   total_mass = shape.joints.sum(joint => Int(joint.mass))
+  last = min(end - 1, show.script.last_tick)
   var wishes = List<i32>()
-  for tick in 0..=show.script.last_tick {
+  wishes.reserve((last + 1 - first) * (1 + shape.winches.size))
+  for tick in first..=last {
     path = show.path(tick)
     var moment = 0
     for index, joint in shape.joints { moment += (Int(path[index].x) - joint.place.x) * joint.mass }
@@ -116,15 +133,12 @@ pub fn first_plan(show: Show) -> Plan {
     }
   }
 
-  Plan { motors: 1 + shape.winches.size, wishes }
+  Plan { motors: 1 + shape.winches.size, first, wishes }
 }
 
-// The commands that come as near to the plan as the motors can.
-pub fn Plan.tracks(self, show: Show) -> List<Track> {
-  var tracks = show.figure.motors().map(motor => Track(motor))
-  for tick in 1..=show.script.last_tick {
-    for motor, edit track in tracks { track.follow(@wish(tick, motor)) }
+// Adds the commands that come as near to the plan as the motors can.
+pub fn Plan.command(self, edit tracks: [Track]) {
+  for motor, edit track in tracks {
+    for tick in max(@first, 1)..@end() { track.follow(@wish(tick, motor)) }
   }
-
-  tracks
 }

@@ -1,3 +1,4 @@
+import ./plain
 import ./samples
 import ./units { grains_per_mm, mm }
 
@@ -46,7 +47,7 @@ test "the bar follows the figure, and past the rail's end the string makes up th
 
 test "the tracks lag behind a plan that's too quick for the motors" {
   show = samples.show(samples.pendulum, "at 1 strike rest shift -10 9")
-  tracks = first_plan(show).tracks(show)
+  tracks = plain.tracks(show, first_plan(show))
   expect tracks[0].positions[..5] == [0, -40, -80, -100, -100]
   expect tracks[1].positions[..5] == [2500, 2460, 2420, 2410, 2410]
   expect tracks.all(track => track.positions.size == 102)

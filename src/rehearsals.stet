@@ -1,7 +1,7 @@
 // Improves a performance, one revision at a time. The director proposes, and the measured error
 // decides.
-import ./director
 import ./performance { Performance, measured_error }
+import ./schedule { Schedule }
 import ./trials { Stage }
 
 // Rehearsals are numbered from 1. `error` is that of the revision, in grains.
@@ -10,20 +10,23 @@ pub data Verdict { rehearsal: Size, error: Int, is_kept: Bool }
 // Calls `announce` after each rehearsal, and returns the best performance.
 pub fn rehearse(
   stage: Stage,
+  edit schedule: Schedule,
   take first: Performance,
   count: Size,
   announce: fn(Verdict),
 ) -> Performance {
-  tested claim result.error == measured_error(stage.show, result.plan.tracks(stage.show))
+  tested claim result.error == measured_error(stage.show, result.tracks(stage.show))
 
   // Whatever the director does, the show is either the first one or a better one.
   claim result == old first or result.error < (old first).error
 
   var best = first
   for done in 0..count {
-    revised = director.revise(stage, best.plan, done)
+    revised = schedule.perform(stage)
     error = revised.error
-    announce(Verdict { rehearsal: done + 1, error, is_kept: keep_if_better(edit best, revised) })
+    is_kept = keep_if_better(edit best, revised)
+    schedule.settle(is_kept)
+    announce(Verdict { rehearsal: done + 1, error, is_kept })
   }
 
   best

@@ -1,26 +1,31 @@
 import ./samples
+import ./plain
 import ./plan
 
 test "a revision with the same error isn't kept" {
   show = samples.show(samples.pendulum, "at 0 strike rest shift 5 0")
-  first = Performance(show, plan.first_plan(show))
-  var other_plan = first.plan, best = copy first
-  other_plan.wish(50, 0) = 0
-  other = Performance(show, other_plan)
-  expect other.error == first.error and other.plan.tracks(show) != first.plan.tracks(show)
+  pages = performance.first_pages(show)
+  first = Performance { pages, error: plain.error(show, plan.first_plan(show)) }
+  var other = copy first, best = copy first
+  other.pages[0].plan.edit_value(page => { page.wish(50, 0) = 0 })
+  expect measured_error(show, other.tracks(show)) == first.error
+  expect other.tracks(show) != first.tracks(show)
   expect not keep_if_better(edit best, other) and best == first
 }
 
 test "a revision is kept just when it beats all before it" {
   show = samples.show(samples.pendulum, "at 20 strike rest shift 20 5")
-  first = Performance(show, plan.first_plan(show))
+  stage = Stage(show)
+  var schedule = Schedule(performance.first_pages(show), 10, cores: 1)
+  first = schedule.perform(stage)
+  schedule.settle(is_kept: true)
   var verdicts = List<Verdict>(), lowest = first.error
-  best = rehearse(Stage(show), first, 10, verdict => verdicts.push(verdict))
+  best = rehearse(stage, edit schedule, first, 10, verdict => verdicts.push(verdict))
   for verdict in verdicts {
     expect verdict.is_kept == (verdict.error < lowest)
     lowest = min(lowest, verdict.error)
   }
 
   expect verdicts.any(verdict => verdict.is_kept) and verdicts.any(verdict => not verdict.is_kept)
-  expect measured_error(show, best.plan.tracks(show)) == lowest
+  expect measured_error(show, best.tracks(show)) == lowest
 }

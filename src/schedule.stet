@@ -1,0 +1,187 @@
+// Runs several rehearsals at once, with the results that they'd have one after another.
+//
+// A rehearsal revises the best plan so far, a page at a time, so the next can follow a few pages
+// behind it. But it's not known until its end whether it will be kept, and so which plan the next
+// should revise. Each free core takes the work that's likeliest to be needed, going by the errors
+// so far. A wrong guess only wastes time.
+import parallel
+import ./director { Revision }
+import ./performance { Page, Performance }
+import ./trials { Stage }
+
+// Work that's less likely to be needed isn't worth its memory.
+const least_chance = 0.1
+
+// More rehearsals than this can't be guessed well enough to run at once.
+const most_cores = 8
+
+// One rehearsal of the plan that `base` makes. Rehearsal 0 only measures the first plan.
+data Take {
+  rehearsal: Size,
+  base: Size,
+  revision: Revision?,  // none while a job has it, and once it's finished
+  pages_read: Size = 0,
+  pages: List<Page> = [],
+  error: Int? = none,
+  lead: F64 = 0.0,    // how far its pages' misses are below its base's
+  spread: F64 = 0.0,  // the sum of the square of each page's part in that
+}
+
+// `best` is the take that has the best plan, and `due` is the next rehearsal to be judged.
+pub type Schedule {
+  takes: Map<Size, Take>,
+  takes_begun: Size,
+  best: Size,
+  due: Size,
+  last: Size,
+  page_count: Size,
+  cores: Int,
+}
+
+// A revision, and the next page for it to read.
+data Job { take_id: Size, revision: Revision, page: Page }
+
+data Outcome { take_id: Size, revision: Revision, pages: List<Page> }
+
+pub fn Schedule.new(take first_plan: List<Page>, rehearsals: Size, cores: Int) -> Schedule {
+  page_count = first_plan.size
+  draft = Take { rehearsal: 0, base: 0, revision: none, pages: first_plan }
+  Schedule {
+    takes: Map.of_pairs([(0, draft)]),
+    takes_begun: 1,
+    best: 0,
+    due: 0,
+    last: rehearsals,
+    page_count,
+    cores: min(cores, most_cores),
+  }
+}
+
+fn Schedule.get(self, id: Size) -> edit Take {
+  @takes.get(id) else panic("the take is still needed")
+}
+
+// The first take is only a base, and isn't found.
+fn Schedule.find(self, rehearsal: Size, base: Size) -> Size? {
+  for id, found in @takes {
+    if id > 0 and found.rehearsal == rehearsal and found.base == base { return id }
+  }
+
+  none
+}
+
+// Treats the rest of the show as more of the same pages.
+fn Schedule.chance_of_keeping(self, candidate: Take) -> F64 {
+  if candidate.rehearsal == 0 { return 1.0 }
+  if candidate.error is some(error) and @get(candidate.base).error is some(to_beat) {
+    return if error < to_beat { 1.0 } else { 0.0 }
+  }
+
+  if candidate.spread == 0.0 { return 0.6 }
+  unseen = F64(@page_count - candidate.pages.size) / F64(@page_count)
+  deviations = candidate.lead / (candidate.spread * unseen).sqrt()
+  (-deviations / 1.414).erfc() / 2.0
+}
+
+data Choice { rehearsal: Size, base: Size, chance: F64 }
+
+// The likeliest work that's ready, in this rehearsal or any that may follow it.
+fn Schedule.choose(self, choice: Choice) -> Choice? {
+  if choice.rehearsal > @last or choice.chance < least_chance { return none }
+
+  written = @get(choice.base).pages.size
+  id = @find(choice.rehearsal, choice.base) else return if written > 0 { choice } else { none }
+  found = @get(id)
+  if found.revision is not none and found.pages_read < written { return choice }
+
+  keeping = @chance_of_keeping(found)
+  rehearsal = choice.rehearsal + 1
+  if_kept = @choose(Choice { rehearsal, base: id, chance: choice.chance * keeping })
+  if_dropped =
+    @choose(Choice { rehearsal, base: choice.base, chance: choice.chance * (1.0 - keeping) })
+  if (if_kept?.chance else 0.0) >= (if_dropped?.chance else 0.0) { if_kept } else { if_dropped }
+}
+
+fn Schedule.next_job(edit self, stage: Stage) -> Job? {
+  Choice { rehearsal, base, .. } = try @choose(Choice { rehearsal: @due, base: @best, chance: 1.0 })
+  take_id = @find(rehearsal, base) else {
+    @takes[@takes_begun] = Take { rehearsal, base, revision: Revision(stage, rehearsal) }
+    @takes_begun += 1
+    @takes_begun - 1
+  }
+
+  page = copy @get(base).pages[@get(take_id).pages_read]
+  edit chosen = @get(take_id)
+  chosen.pages_read += 1
+  Job { take_id, revision: chosen.revision.take() else panic("it was ready"), page }
+}
+
+fn Job.run(take self, stage: Stage) -> Outcome {
+  var revision = take @revision
+  pages = revision.read(stage, @page.plan)
+  Outcome { take_id: @take_id, revision, pages }
+}
+
+fn Schedule.add(edit self, take outcome: Outcome) {
+  Outcome { take_id, revision, pages } = take outcome
+  for page in take pages {
+    gain = @get(@get(take_id).base).pages[@get(take_id).pages.size].misses - page.misses
+    edit done = @get(take_id)
+    done.lead += gain
+    done.spread += gain * gain
+    done.pages.push(page)
+  }
+
+  page_count = @page_count
+  edit done = @get(take_id)
+  if done.pages.size == page_count {
+    done.error = revision.error()
+  } else {
+    done.revision = revision
+  }
+}
+
+// The rehearsal that's due, if it has finished.
+fn Schedule.finished(self) -> read Take? {
+  found = @get(try @find(@due, @best))
+  if found.error is none { none } else { found }
+}
+
+// Works until the rehearsal that's due has finished, and returns its performance.
+pub fn Schedule.perform(edit self, stage: Stage) -> Performance {
+  require @due <= @last
+
+  cores = @cores
+  self = parallel.work_through(
+    replace(edit self, Schedule([], 0, cores)),
+    at_once: cores,
+    next: (edit schedule) => if schedule.finished() is none {
+      schedule.next_job(stage)
+    } else {
+      none
+    },
+    run: (take job) => job.run(stage),
+    finish: (edit schedule, take outcome) => schedule.add(outcome),
+  )
+
+  done = @finished() else panic("a rehearsal that's due is always ready")
+  Performance { pages: done.pages, error: done.error else panic("it has finished") }
+}
+
+// Moves on to the next rehearsal, and forgets the work that this verdict makes useless.
+pub fn Schedule.settle(edit self, is_kept: Bool) {
+  if is_kept {
+    @best = @find(@due, @best) else panic("it has been performed")
+  }
+
+  @due += 1
+
+  // A take comes after its base.
+  (best, due) = (@best, @due)
+  var needed = Set.of([best])
+  for id, found in @takes {
+    if found.rehearsal >= due and needed.has(found.base) { needed.add(id) }
+  }
+
+  @takes.retain((id, _) => needed.has(id))
+}
