@@ -2,7 +2,7 @@
 //
 // The director is free to guess, since a revision is measured before it's kept.
 import random
-import ./performance { Page }
+import ./performance { Checkpoint, Page, Performance }
 import ./plan { Plan, Show }
 import ./trail { Trail }
 import ./trials { Nudge, Passage, Stage, Trials }
@@ -27,6 +27,7 @@ pub type Revision {
   plan: Plan,
   trail: Trail,
   handed_on: i128 = 0,
+  checkpoints: List<Checkpoint> = [],
 }
 
 // The same pages always get the same revision, and each rehearsal's number gives another. Rehearsal
@@ -34,7 +35,8 @@ pub type Revision {
 pub fn Revision.new(stage: Stage, rehearsal: Size) -> Revision {
   plan = Plan { motors: stage.drives.size, wishes: [] }
   if rehearsal == 0 {
-    trail = Trail(stage.show, stage.puppet, stage.show.script.last_tick + 1, 0)
+    ticks = performance.page_ticks(stage.show)
+    trail = Trail(stage.show, stage.puppet, ticks, ticks - 1)
     return Revision { reach: none, rng: random.new(0), start: 0, plan, trail }
   }
 
@@ -73,13 +75,16 @@ fn Revision.leave(edit self, show: Show, last: Size, edit finished: List<Page>) 
     total = @trail.tally.total
     finished.push(Page { plan: Frozen.of(@plan.tear_off(end)), misses: F64(total - @handed_on) })
     @handed_on = total
+    if @trail.stops.first() is some(stop) { @checkpoints.push(Checkpoint(stop.tick, stop.puppet)) }
   }
 
   @trail.leave(show, last)
 }
 
-// The measured error, once every page has been read.
-pub fn Revision.error(self) -> Int { @trail.tally.error() }
+// `pages` are all those that it has returned, once it has read the last.
+pub fn Revision.finish(take self, take pages: List<Page>) -> Performance {
+  Performance { pages, error: @trail.tally.error(), checkpoints: take @checkpoints }
+}
 
 // Probes each motor alone, up and down, and then tries blends of what the probes suggest.
 fn improve(

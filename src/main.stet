@@ -7,16 +7,16 @@ import io
 import system
 import ./figure
 import ./lines { Mistake }
-import ./motor { Track }
 import ./performance { Performance }
 import ./picture
 import ./plan { Show }
 import ./rehearsals
+import ./replay { Review, Strain }
 import ./schedule { Schedule }
 import ./script { Script }
 import ./soundtrack { Word }
 import ./tables
-import ./trials
+import ./trials { Stage }
 import ./units { mm }
 import ./wav
 
@@ -105,44 +105,64 @@ fn make_soundtrack(story: Script, options: Options) -> List<u8>? {
   }
 }
 
-fn write_outputs(show: Show, tracks: [Track], sound: List<u8>?, options: Options) {
+// Returns the worst strain.
+fn write_outputs(
+  stage: Stage,
+  take best: Performance,
+  sound: List<u8>?,
+  options: Options,
+) -> Strain {
   io.make_folders(options.out.path())
   _lock = io.lock("{options.out.path()}/")
 
   // The old files go first, so that a run that fails or has no soundtrack can't leave one show's
   // sound beside another's steps.
   for output in Output.all { io.remove(output.path(options)) }
-  for output in Output.all {
+
+  // The frames use every core, and then each of the other files has one.
+  show = stage.show
+  tracks = best.tracks(show)
+  best.pages = []
+  var review = Review {}
+  io.save_with(Output.frames.path(options), add => {
+    review = replay.act_out(stage, best, tracks, add)
+  })
+
+  _ = cores.map(Output.all, output => {
     path = output.path(options)
     match output {
       :winches => io.save_with(path, add => tables.winches(show, tracks, add))
-      :frames => io.save_with(path, add => tables.frames(show, tracks, add))
-      :errors => io.save_with(path, add => tables.errors(show, tracks, add))
+      :frames => {}
+      :errors => io.save_with(path, add => tables.errors(show, review.misses, add))
       :cues => io.save_with(path, add => tables.cues(show, add))
-      :picture => io.save_with(path, add => picture.draw(show, tracks, add))
+      :picture => io.save_with(path, add => picture.draw(show, tracks, review.stills, add))
       :soundtrack => if sound is some(bytes) { io.save(path, bytes) }
     }
-  }
+  })
+
+  review.strain
+}
+
+fn rehearse(stage: Stage, count: Size) -> Performance {
+  var schedule = Schedule(performance.first_pages(stage.show), count, cores.count())
+  first = schedule.perform(stage)
+  schedule.settle(is_kept: true)
+  Console.print("first plan: error {mm(first.error)} mm")
+  rehearsals.rehearse(stage, edit schedule, first, count, verdict => {
+    outcome = if verdict.is_kept { "kept" } else { "dropped" }
+    Console.print("rehearsal {verdict.rehearsal}: error {mm(verdict.error)} mm, {outcome}")
+  })
 }
 
 fn run(options: Options) {
   shape = parse_file(options.figure, options, text => figure.parse(text))
-  show = Show(shape, parse_file(options.script, options, text => script.parse(text, shape)))
-  sound = make_soundtrack(show.script, options)
-  stage = trials.Stage(show)
-  var schedule = Schedule(performance.first_pages(show), options.rehearsals, cores.count())
-  first = schedule.perform(stage)
-  schedule.settle(is_kept: true)
-  Console.print("first plan: error {mm(first.error)} mm")
-  best = rehearsals.rehearse(stage, edit schedule, first, options.rehearsals, verdict => {
-    outcome = if verdict.is_kept { "kept" } else { "dropped" }
-    Console.print("rehearsal {verdict.rehearsal}: error {mm(verdict.error)} mm, {outcome}")
-  })
-
-  tracks = best.tracks(show)
-  write_outputs(show, tracks, sound, options) catch e { fail Failure.write_failed("{e}") }
-  Console.print("performance: {units.seconds(show.script.last_tick)} s, error {mm(best.error)} mm")
-  strain = performance.worst_strain(show, tracks)
+  story = parse_file(options.script, options, text => script.parse(text, shape))
+  sound = make_soundtrack(story, options)
+  stage = Stage(Show(shape, story))
+  best = rehearse(stage, options.rehearsals)
+  error = best.error
+  strain = write_outputs(stage, best, sound, options) catch e { fail Failure.write_failed("{e}") }
+  Console.print("performance: {units.seconds(stage.show.script.last_tick)} s, error {mm(error)} mm")
   Console.print("worst strain: {mm(strain.amount)} mm, at tick {strain.tick}")
 }
 

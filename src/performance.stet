@@ -5,8 +5,7 @@ import ./plan { Plan, Show }
 import ./puppets { Puppet }
 import ./units { Offset, Point }
 
-// Calls `watch` with the puppet at each tick of the show. Whatever is measured or drawn comes from
-// here, so it all follows from the whole steps that the motors really take.
+// Calls `watch` with the plain puppet at each tick of the show.
 pub fn act<E>(show: Show, tracks: [Track], watch: fn(Size, Puppet) fails E) {
   var puppet = puppets.settled(show.figure), goals = List.filled(tracks.size, Offset(0))
   watch(0, puppet)
@@ -24,41 +23,54 @@ pub fn Miss.distance(self) -> Int { @squared_distance.isqrt() }
 
 data Totals { x: Int = 0, y: Int = 0, squared_distance: i128 = 0 }
 
-// Returns a Miss for each mark of each strike.
-pub fn misses(show: Show, tracks: [Track]) -> List<List<Miss>> {
-  strikes = show.script.strikes
-  var totals = strikes.map(strike => List.filled(strike.marks.size, Totals {}))
-  act(show, tracks, (tick, puppet) => {
-    if show.held_strike(tick) is some(held) {
-      for index, mark in strikes[held].marks {
-        place = puppet.place(mark.joint)
-        edit total = totals[held][index]
-        total.x += place.x
-        total.y += place.y
-        total.squared_distance += place.squared_distance(mark.place)
-      }
-    }
-  })
+// The totals for each mark of each strike, as a show is acted out.
+pub type Misses { totals: List<List<Totals>> }
 
-  List.filled_by(strikes.size, index => {
-    ticks = strikes[index].ticks()
-    totals[index].map(total => Miss {
+pub fn Misses.new(show: Show) -> Misses {
+  Misses { totals: show.script.strikes.map(strike => List.filled(strike.marks.size, Totals {})) }
+}
+
+// `places` has each joint's place at this tick.
+pub fn Misses.add(edit self, show: Show, tick: Size, places: [Point]) {
+  held = show.held_strike(tick) else return
+  for index, mark in show.script.strikes[held].marks {
+    place = places[mark.joint]
+    edit total = @totals[held][index]
+    total.x += place.x
+    total.y += place.y
+    total.squared_distance += place.squared_distance(mark.place)
+  }
+}
+
+pub fn Misses.means(self, show: Show) -> List<List<Miss>> {
+  List.filled_by(@totals.size, index => {
+    ticks = show.script.strikes[index].ticks()
+    @totals[index].map(total => Miss {
       reached: Point { x: i32(total.x / ticks), y: i32(total.y / ticks) },
       squared_distance: Int(total.squared_distance / ticks),
     })
   })
 }
 
+// Returns a Miss for each mark of each strike.
+pub fn misses(show: Show, tracks: [Track]) -> List<List<Miss>> {
+  var found = Misses(show)
+  act(show, tracks, (tick, puppet) => found.add(show, tick, puppet.joints))
+  found.means(show)
+}
+
 // The root mean square of the misses, in grains.
-pub fn measured_error(show: Show, tracks: [Track]) -> Int {
+pub fn error_of(all: [List<Miss>]) -> Int {
   var total: i128 = 0, count = 0
-  for strike_misses in misses(show, tracks) {
+  for strike_misses in all {
     for miss in strike_misses { total += miss.squared_distance }
     count += strike_misses.size
   }
 
   Int(total / count).isqrt()
 }
+
+pub fn measured_error(show: Show, tracks: [Track]) -> Int { error_of(misses(show, tracks)) }
 
 // The same measure, taken a tick at a time. `total` adds up the mean squared distances of `count`
 // marks, and `held` has a sum for each mark of the strike that's being held.
@@ -81,25 +93,13 @@ pub fn Tally.add(edit self, show: Show, tick: Size, places: [Point]) {
 
 pub fn Tally.error(self) -> Int { Int(@total / @count).isqrt() }
 
-// The most that any bone or string is off its length, in grains, and the first tick when it is.
-pub data Strain { amount: Int, tick: Size }
+// Each joint's place and its previous one, at some tick.
+pub data Checkpoint { tick: Size, places: List<(Point, Point)> }
 
-// The simulation gives way where a real stage would stall or snap, as when two strings pull against
-// each other. This shows whether a performance relies on that.
-pub fn worst_strain(show: Show, tracks: [Track]) -> Strain {
-  var worst = Strain { amount: 0, tick: 0 }
-  act(show, tracks, (tick, puppet) => {
-    var amount = 0
-    for winch in 0..show.figure.winches.size { amount = max(amount, -puppet.slack(winch)) }
-    for bone in show.figure.bones {
-      length = puppet.place(bone.from).distance(puppet.place(bone.to))
-      amount = max(amount, (length - bone.length).abs())
-    }
-
-    if amount > worst.amount { worst = Strain { amount, tick } }
-  })
-
-  worst
+pub fn Checkpoint.new(tick: Size, puppet: Puppet) -> Checkpoint {
+  places =
+    List.filled_by(puppet.joints.size, joint => (puppet.joints[joint], puppet.previous[joint]))
+  Checkpoint { tick, places }
 }
 
 // A plan is kept in pages, which rehearsals hand to each other. `misses` is what a page added to
@@ -116,8 +116,9 @@ pub fn first_pages(show: Show) -> List<Page> {
   })
 }
 
-// A plan, and the measured error of the commands that it gives.
-pub data Performance { pages: List<Page>, error: Int }
+// A plan, the measured error of the commands that it gives, and where they take the puppet by the
+// end of each page or so.
+pub data Performance { pages: List<Page>, error: Int, checkpoints: List<Checkpoint> = [] }
 
 pub fn Performance.tracks(self, show: Show) -> List<Track> {
   var tracks = show.figure.motors().map(motor => Track(motor))

@@ -39,20 +39,3 @@ test "the first plan meets a slow lift, but leaves the weight swinging after a q
   dash = samples.show(samples.pendulum, "at 40 strike rest until 100 shift 80 0")
   expect plain.error(dash, plan.first_plan(dash)) > 20 * units.grains_per_mm
 }
-
-test "strings that pull a bone apart show up as strain" {
-  // The bone is 100 mm long, and its hooks are 300 mm apart.
-  trapeze = """
-    bar height 500 travel 0 0 speed 100 step 0.1
-    joint left at -50 400 mass 10
-    joint right at 50 400 mass 10
-    bone left right
-    string a to left hook -150 length 10 400 speed 500 step 0.1
-    string b to right hook 150 length 10 400 speed 500 step 0.1
-    """
-  show =
-    samples.show(trapeze, "pose wide\nput left at -70 500\nput right at 70 500\nat 50 strike wide")
-  expect worst_strain(show, standing_still(show)).amount < units.grains_per_mm / 20
-  expect worst_strain(show, plain.tracks(show, plan.first_plan(show))).amount
-    > 20 * units.grains_per_mm
-}

@@ -2,13 +2,11 @@
 import markup
 import ./figure { Figure }
 import ./motor { Track }
-import ./performance
 import ./plan { Show }
-import ./puppets { Puppet }
-import ./units { Point, grains_per_mm, mm, ticks_per_second }
+import ./units { Point, add_mm, grains_per_mm, mm, ticks_per_second }
 
 // The browser fills in between frames.
-const ticks_per_frame = 4
+pub const ticks_per_frame = 4
 
 // A pose's marks are shown for this long on each side of it, and a word for this long after its
 // cue.
@@ -41,38 +39,65 @@ fn Part.style(self, shape: Figure) -> Text {
   }
 }
 
-fn Part.outline(self, shape: Figure, puppet: Puppet) -> Text {
+// One frame of the picture. `places` has each joint's.
+data Still { shape: read Figure, tracks: [Track], tick: Size, places: [Point] }
+
+fn Still.hook(self, winch: Size) -> Point {
+  @shape.bar.hook_place(@tracks[0].grains(@tick), @shape.winches[winch].hook)
+}
+
+fn Part.add_outline(self, edit out: List<u8>, still: Still) {
+  shape = still.shape
   match self {
-    :bar => polygon(List.filled_by(shape.winches.size, winch => puppet.hook(winch)))
+    :bar => add_polygon(edit out, shape.winches.size, winch => still.hook(winch))
     :string(winch) => {
-      string_curve(
-        puppet.hook(winch),
-        puppet.place(shape.winches[winch].joint),
-        puppet.slack(winch),
+      (hook, joint) = (still.hook(winch), still.places[shape.winches[winch].joint])
+      add_string(
+        edit out,
+        hook,
+        joint,
+        still.tracks[winch + 1].grains(still.tick) - hook.distance(joint),
       )
     }
-    :bone(index) =>
-      polygon([puppet.place(shape.bones[index].from), puppet.place(shape.bones[index].to)])
-    :paint(index) => polygon(shape.paints[index].joints.map(joint => puppet.place(joint)))
+    :bone(index) => {
+      bone = shape.bones[index]
+      add_polygon(edit out, 2, end => still.places[if end == 0 { bone.from } else { bone.to }])
+    }
+    :paint(index) => {
+      corners = shape.paints[index].joints
+      add_polygon(edit out, corners.size, corner => still.places[corners[corner]])
+    }
   }
 }
 
 // In SVG, y grows downward.
-fn coordinates(x: Int, y: Int) -> Text { "{mm(x)},{mm(-y)}" }
+fn add_coordinates(edit out: List<u8>, before: u8, x: Int, y: Int) {
+  out.push(before)
+  add_mm(edit out, x)
+  out.push(',')
+  add_mm(edit out, -y)
+}
 
-fn polygon(corners: [Point]) -> Text {
-  "M{corners.map(corner => coordinates(corner.x, corner.y)).join("L")}Z"
+inline fn add_polygon(edit out: List<u8>, corners: Size, corner: fn(Size) -> Point) {
+  for index in 0..corners {
+    Point { x, y } = corner(index)
+    add_coordinates(edit out, if index == 0 { 'M' } else { 'L' }, x, y)
+  }
+
+  out.push('Z')
 }
 
 // A slack string sags as a parabola of about its length.
-fn string_curve(hook: Point, joint: Point, slack: Int) -> Text {
+fn add_string(edit out: List<u8>, hook: Point, joint: Point, slack: Int) {
   span = max(hook.distance(joint), 1)
   bulge = (3 * span * max(slack, 0) / 2).isqrt()
   across = Int(hook.x) - joint.x
   side = if across < 0 { -1 } else { 1 }
   control_x = (Int(hook.x) + joint.x) / 2 + side * bulge * (Int(hook.y) - joint.y) / span
   control_y = (Int(hook.y) + joint.y) / 2 - bulge * across.abs() / span
-  "M{coordinates(hook.x, hook.y)}Q{coordinates(control_x, control_y)} {coordinates(joint.x, joint.y)}"
+  add_coordinates(edit out, 'M', hook.x, hook.y)
+  add_coordinates(edit out, 'Q', control_x, control_y)
+  add_coordinates(edit out, ' ', joint.x, joint.y)
 }
 
 // The part of the stage that the show uses.
@@ -84,26 +109,36 @@ fn Bounds.include(edit self, point: Point) {
   @top = max(@top, point.y)
 }
 
-pub fn draw<E>(show: Show, tracks: [Track], add: fn([u8]) fails E) {
+// `stills` is flat, with every joint's place at each frame.
+pub fn draw<E>(show: Show, tracks: [Track], stills: [Point], add: fn([u8]) fails E) {
   shape = show.figure
-  moving = parts(shape)
-  var outlines = List.filled(moving.size, Text("")), bounds = Bounds { top: shape.bar.height }
-  performance.act(show, tracks, (tick, puppet) => {
-    if tick % ticks_per_frame != 0 { return }
-    for index, part in moving {
-      if tick > 0 { outlines[index].add(";") }
-      outlines[index].add(part.outline(shape, puppet))
-    }
-
-    for joint in 0..shape.joints.size { bounds.include(puppet.place(joint)) }
-    for winch in 0..shape.winches.size { bounds.include(puppet.hook(winch)) }
-  })
+  joints = shape.joints.size
+  frames = stills.size / joints
+  var bounds = Bounds { top: shape.bar.height }
+  for place in stills { bounds.include(place) }
+  for frame in 0..frames {
+    bar = tracks[0].grains(frame * ticks_per_frame)
+    for winch in shape.winches { bounds.include(shape.bar.hook_place(bar, winch.hook)) }
+  }
 
   duration = show.script.last_tick.round_down(ticks_per_frame)
   add(backdrop(bounds, shape.bar.height))
-  for index, part in moving {
-    add("<path {part.style(shape)} d=\"{outlines[index].cut(';').0}\">")
-    add("<animate attributeName=\"d\" {looping(duration)} values=\"{outlines[index]}\"/></path>\n")
+  var outline = List<u8>()
+  for part in parts(shape) {
+    for frame in 0..frames {
+      outline.clear()
+      if frame > 0 { outline.push(';') }
+      places = stills[frame * joints..][..joints]
+      part.add_outline(edit outline, Still { shape, tracks, tick: frame * ticks_per_frame, places })
+      if frame == 0 {
+        add(concat(["<path {part.style(shape)} d=\"", outline, "\">"]))
+        add("<animate attributeName=\"d\" {looping(duration)} values=\"")
+      }
+
+      add(outline)
+    }
+
+    add("\"/></path>\n")
   }
 
   for strike in show.script.strikes {

@@ -1,10 +1,13 @@
 import ./plain
 import ./samples
+import ./puppets
+import ./performance
 
 fn drawn(figure_text: Str, script_text: Str) -> Text {
   show = samples.show(figure_text, script_text)
   var svg = List<u8>()
-  draw(show, plain.tracks(show, plan.first_plan(show)), bytes => svg.extend(bytes))
+  tracks = plain.tracks(show, plan.first_plan(show))
+  draw(show, tracks, plain.stills(show, tracks), bytes => svg.extend(bytes))
   svg.into_text() else panic("the picture isn't UTF-8")
 }
 
@@ -20,6 +23,48 @@ test "a caption is escaped, and lasts from its cue until the next" {
   expect svg.contains("a&lt;b</tspan> &amp; c<animate")
   expect svg.contains(`keyTimes="0;0.250000000;0.500000000"`)
   expect svg.contains(`keyTimes="0;0.500000000;1.000000000"`)
+}
+
+fn string_curve(hook: Point, joint: Point, slack: Int) -> Text {
+  var curve = List<u8>()
+  add_string(edit curve, hook, joint, slack)
+  curve.utf8_lossy()
+}
+
+fn plain_outline(part: Part, shape: Figure, puppet: puppets.Puppet) -> Text {
+  corners: List<Point> = match part {
+    :string(winch) => return string_curve(
+      puppet.hook(winch),
+      puppet.place(shape.winches[winch].joint),
+      puppet.slack(winch),
+    )
+    :bar => List.filled_by(shape.winches.size, winch => puppet.hook(winch))
+    :bone(index) => [puppet.place(shape.bones[index].from), puppet.place(shape.bones[index].to)]
+    :paint(index) => shape.paints[index].joints.map(joint => puppet.place(joint))
+  }
+
+  "M{corners.map(corner => "{mm(corner.x)},{mm(-corner.y)}").join("L")}Z"
+}
+
+test "each part has the plain puppet's outline in each frame" (is_wild: Bool) {
+  (figure_text, script_text) = (samples.any_figure(is_wild), samples.any_script(is_wild))
+  show = samples.show(figure_text, script_text)
+  moving = parts(show.figure)
+  var outlines = List.filled(moving.size, List<Text>())
+  performance.act(show, plain.tracks(show, plan.first_plan(show)), (tick, puppet) => {
+    if tick % 4 != 0 { return }
+    for index, part in moving {
+      outlines[index].push(plain_outline(part, show.figure, puppet))
+    }
+  })
+
+  svg = drawn(figure_text, script_text)
+  for index, line in svg.lines().filter(line => line.starts_with("<path")) {
+    expect line.contains(" d=\"{outlines[index][0]}\">")
+    expect line.ends_with(" values=\"{outlines[index].join(";")}\"/></path>")
+  }
+
+  expect svg.count("<path") == moving.size
 }
 
 test "a taut string is straight, and a slack one sags" {

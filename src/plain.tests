@@ -5,7 +5,7 @@ import ./motor { Track }
 import ./performance
 import ./plan { Plan, Show, eased, whole }
 import ./puppets { Puppet }
-import ./units { Offset }
+import ./units { Offset, Point }
 
 data Playhead { tick: Size, puppet: Puppet, positions: List<Offset> }
 
@@ -102,3 +102,13 @@ pub fn tracks(show: Show, plan: Plan) -> List<Track> {
 }
 
 pub fn error(show: Show, plan: Plan) -> Int { performance.measured_error(show, tracks(show, plan)) }
+
+// Every joint's place at every fourth tick.
+pub fn stills(show: Show, commands: [Track]) -> List<Point> {
+  var found = List<Point>()
+  performance.act(show, commands, (tick, puppet) => {
+    if tick % 4 == 0 { found.extend(puppet.joints) }
+  })
+
+  found
+}

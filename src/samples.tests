@@ -5,6 +5,7 @@ import ./plan
 import ./script
 
 pub const runa: Str = embed "../examples/runa.figure"
+pub const verbs: Str = embed "../examples/verbs.script"
 
 // A weight on a string of 250 mm.
 pub const pendulum = """

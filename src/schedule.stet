@@ -22,7 +22,7 @@ data Take {
   revision: Revision?,  // none while a job has it, and once it's finished
   pages_read: Size = 0,
   pages: List<Page> = [],
-  error: Int? = none,
+  performance: Performance? = none,
   lead: F64 = 0.0,    // how far its pages' misses are below its base's
   spread: F64 = 0.0,  // the sum of the square of each page's part in that
 }
@@ -73,7 +73,8 @@ fn Schedule.find(self, rehearsal: Size, base: Size) -> Size? {
 // Treats the rest of the show as more of the same pages.
 fn Schedule.chance_of_keeping(self, candidate: Take) -> F64 {
   if candidate.rehearsal == 0 { return 1.0 }
-  if candidate.error is some(error) and @get(candidate.base).error is some(to_beat) {
+  if candidate.performance?.error is some(error)
+      and @get(candidate.base).performance?.error is some(to_beat) {
     return if error < to_beat { 1.0 } else { 0.0 }
   }
 
@@ -135,16 +136,14 @@ fn Schedule.add(edit self, take outcome: Outcome) {
   page_count = @page_count
   edit done = @get(take_id)
   if done.pages.size == page_count {
-    done.error = revision.error()
+    done.performance = revision.finish(done.pages)
   } else {
     done.revision = revision
   }
 }
 
-// The rehearsal that's due, if it has finished.
-fn Schedule.finished(self) -> read Take? {
-  found = @get(try @find(@due, @best))
-  if found.error is none { none } else { found }
+fn Schedule.is_due_finished(self) -> Bool {
+  @find(@due, @best) is some(id) and @get(id).performance is not none
 }
 
 // Works until the rehearsal that's due has finished, and returns its performance.
@@ -155,7 +154,7 @@ pub fn Schedule.perform(edit self, stage: Stage) -> Performance {
   self = parallel.work_through(
     replace(edit self, Schedule([], 0, cores)),
     at_once: cores,
-    next: (edit schedule) => if schedule.finished() is none {
+    next: (edit schedule) => if not schedule.is_due_finished() {
       schedule.next_job(stage)
     } else {
       none
@@ -164,8 +163,8 @@ pub fn Schedule.perform(edit self, stage: Stage) -> Performance {
     finish: (edit schedule, take outcome) => schedule.add(outcome),
   )
 
-  done = @finished() else panic("a rehearsal that's due is always ready")
-  Performance { pages: done.pages, error: done.error else panic("it has finished") }
+  id = @find(@due, @best) else panic("a rehearsal that's due is always ready")
+  @get(id).performance else panic("it has finished")
 }
 
 // Moves on to the next rehearsal, and forgets the work that this verdict makes useless.

@@ -11,7 +11,7 @@ fn perform_all(stage: Stage, cores: Size, seed: u8) -> (List<Performance>, Size)
   var lowest = Int.max_value()
   for _ in 0..=rehearsals {
     loop {
-      while running.size < cores and schedule.finished() is none {
+      while running.size < cores and not schedule.is_due_finished() {
         running.push(schedule.next_job(stage) else break)
       }
 
@@ -19,7 +19,7 @@ fn perform_all(stage: Stage, cores: Size, seed: u8) -> (List<Performance>, Size)
       schedule.add(running.swap_remove(rng.below(running.size)).run(stage))
     }
 
-    expect schedule.finished() is not none
+    expect schedule.is_due_finished()
     done = schedule.perform(stage)
     schedule.settle(is_kept: done.error < lowest)
     lowest = min(lowest, done.error)

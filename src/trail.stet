@@ -26,7 +26,7 @@ pub type Trail {
   pub readonly tally: Tally,  // of the ticks before `first`
   first: Size,
   places: List<Point>,
-  stops: List<Playhead>,
+  pub readonly stops: List<Playhead>,
   spacing: Size,
   offset: Size,
   motors: List<Motor>,

@@ -40,6 +40,29 @@ pub fn mm(grains: Int) -> Text {
   ShownMm.units(divide_to_nearest(grains, grains_per_mm / 100)).text()
 }
 
+// Appends what `exact_mm` returns, more quickly.
+pub fn add_exact_mm(edit out: List<u8>, grains: Int) {
+  if grains < 0 { out.push('-') }
+  out.extend_number(grains.abs() / grains_per_mm, 10)
+  var rest = grains.abs() % grains_per_mm
+  if rest > 0 { out.push('.') }
+  while rest > 0 {
+    out.push(digit(10 * rest / grains_per_mm))
+    rest = 10 * rest % grains_per_mm
+  }
+}
+
+// Appends what `mm` returns, more quickly.
+pub inline fn add_mm(edit out: List<u8>, grains: Int) {
+  hundredths = divide_to_nearest(grains, grains_per_mm / 100)
+  size = hundredths.abs()
+  if hundredths < 0 { out.push('-') }
+  out.extend_number(size / 100, 10)
+  out.extend([u8('.'), digit(size / 10 % 10), digit(size % 10)])
+}
+
+inline fn digit(value: Int) -> u8 { u8(value) + '0' }
+
 pub fn seconds(ticks: Size) -> Text {
   "{ticks / ticks_per_second}.{(ticks % ticks_per_second).zero_pad(2)}"
 }
@@ -57,3 +80,11 @@ expect exact_mm(-1_250_000) == "-12.5" and exact_mm(625) == "0.00625" and exact_
 expect mm(-1_250_000) == "-12.50" and mm(1500) == "0.02" and mm(-499) == "0.00"
 expect seconds(1205) == "12.05"
 expect Point { x: -1, y: 2 }.distance(Point { x: 2, y: 6 }) == 5
+
+test "millimeters are appended just as they're written" (grains: i32, scale: u8) {
+  var out = List<u8>()
+  number = Int(grains) / 10.pow(scale % 9) * each(1, 100)
+  add_mm(edit out, number)
+  add_exact_mm(edit out, number)
+  expect out == (mm(number) + exact_mm(number)).bytes
+}

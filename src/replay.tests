@@ -1,0 +1,85 @@
+import ./plain
+import ./plan { Show }
+import ./samples
+import ./schedule { Schedule }
+import ./units { exact_mm, mm }
+
+// The performance that this rehearsal gives, if all before it are kept.
+fn rehearsed(stage: Stage, rehearsal: Size) -> Performance {
+  var schedule = Schedule(performance.first_pages(stage.show), rehearsal, cores: 1)
+  for _ in 0..rehearsal {
+    _ = schedule.perform(stage)
+    schedule.settle(is_kept: true)
+  }
+
+  schedule.perform(stage)
+}
+
+// Acts the show out in one run, and prints it in the plain way.
+fn expect_plain_outputs(show: Show, rehearsal: Size) {
+  stage = Stage(show)
+  best = rehearsed(stage, rehearsal)
+  tracks = best.tracks(show)
+  var frames = List<u8>(), winches = List<u8>()
+  review = act_out(stage, best, tracks, bytes => frames.extend(bytes))
+  tables.winches(show, tracks, bytes => winches.extend(bytes))
+
+  var plain_frames = "", plain_winches = "", strain = Strain {}
+  performance.act(show, tracks, (tick, puppet) => {
+    slacks = List.filled_by(tracks.size - 1, winch => puppet.slack(winch))
+    numbers = puppet.joints.flat_map(place => [place.x, place.y].map(at => Int(at))) + slacks
+    plain_frames.add("{tick},{numbers.map(grains => mm(grains)).join(",")}\n")
+    cells = tracks.map(track => "{track.steps(tick)},{exact_mm(track.grains(tick))}")
+    plain_winches.add("{tick},{cells.join(",")}\n")
+
+    strains = slacks.map(slack => -slack) + show.figure.bones.map(bone => {
+      (puppet.place(bone.from).distance(puppet.place(bone.to)) - bone.length).abs()
+    })
+
+    for amount in strains {
+      if amount > strain.amount { strain = Strain { amount, tick } }
+    }
+  })
+
+  expect frames.cut('\n').1 == plain_frames.bytes and winches.cut('\n').1 == plain_winches.bytes
+  expect review == Review {
+    misses: performance.misses(show, tracks),
+    strain,
+    stills: plain.stills(show, tracks),
+  }
+}
+
+test "the example's scenes are those of one plain run" {
+  set_time_limit(120s)
+  expect_plain_outputs(samples.show(samples.runa, samples.verbs), 0)
+}
+
+test "any show's scenes are those of one plain run" (is_wild: Bool, is_rehearsed: Bool) {
+  (figure_text, script_text) = (samples.any_figure(is_wild), samples.any_script(is_wild))
+  trace(figure_text + script_text)
+  expect_plain_outputs(samples.show(figure_text, script_text), Int(is_rehearsed))
+}
+
+fn worst_strain(stage: Stage, plan: plan.Plan) -> Strain {
+  best = Performance { pages: [], error: plain.error(stage.show, plan) }
+  act_out(stage, best, plain.tracks(stage.show, plan), _ => {}).strain
+}
+
+test "strings that pull a bone apart show up as strain" {
+  // The bone is 100 mm long, and its hooks are 300 mm apart.
+  trapeze = """
+    bar height 500 travel 0 0 speed 100 step 0.1
+    joint left at -50 400 mass 10
+    joint right at 50 400 mass 10
+    bone left right
+    string a to left hook -150 length 10 400 speed 500 step 0.1
+    string b to right hook 150 length 10 400 speed 500 step 0.1
+    """
+  show =
+    samples.show(trapeze, "pose wide\nput left at -70 500\nput right at 70 500\nat 50 strike wide")
+  first = plan.first_plan(show)
+  homes = List.filled_by(first.wishes.size, index => first.wishes[index % first.motors])
+  expect worst_strain(Stage(show), plan.Plan { ..first, wishes: homes }).amount
+    < units.grains_per_mm / 20
+  expect worst_strain(Stage(show), first).amount > 20 * units.grains_per_mm
+}
