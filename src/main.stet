@@ -14,11 +14,11 @@ import ./rehearsals
 import ./replay { Review, Strain }
 import ./schedule { Schedule }
 import ./script { Script }
-import ./soundtrack { Word }
+import ./soundtrack { Layout, Word }
 import ./tables
 import ./trials { Stage }
 import ./units { mm }
-import ./wav
+import ./wav { Recording }
 
 // Works out the winch steps and bar moves that make a string puppet act out a script.
 data Options {
@@ -76,8 +76,9 @@ fn parse_file<T: Owned>(file: cli.File, options: Options, parse: fn(Str) -> T fa
   }
 }
 
-// Returns none if there are no recordings or no words.
-fn make_soundtrack(story: Script, options: Options) -> List<u8>? {
+// Checks every recording, but keeps only its format and size. Returns none if there are no
+// recordings or no words.
+fn lay_out_soundtrack(story: Script, options: Options) -> Layout? {
   folder = (try options.recordings).path()
   cues = story.cues
   var words = List<Word>()
@@ -88,10 +89,10 @@ fn make_soundtrack(story: Script, options: Options) -> List<u8>? {
       fail Failure.bad_input("{cue.word}.wav: {problem.message}")
     }
 
-    words.push(Word { tick: u32(cue.tick), recording })
+    words.push(Word { tick: u32(cue.tick), format: recording.format, size: recording.sound.size })
   }
 
-  format = (try words.first()).recording.format
+  format = (try words.first()).format
   soundtrack.lay_out(format, words, u32(story.last_tick)) catch clash {
     fail Failure.bad_input(match clash {
       :different_format(index) => {
@@ -105,13 +106,27 @@ fn make_soundtrack(story: Script, options: Options) -> List<u8>? {
   }
 }
 
+// Reads each recording again, so that only one is held at a time.
+fn save_soundtrack(layout: Layout, story: Script, options: Options) {
+  folder = (options.recordings else return).path()
+  io.save_with(Output.soundtrack.path(options), add => {
+    layout.write(index => {
+      path: Path = "{folder}/{story.cues[index].word}.wav"
+      Recording { format, sound } = wav.decode(io.read(path)) catch wav.Problem(_) {
+        fail io.error(path, :changed)
+      }
+
+      if format != layout.format or sound.size != layout.words[index].size {
+        fail io.error(path, :changed)
+      }
+
+      sound
+    }, add)
+  })
+}
+
 // Returns the worst strain.
-fn write_outputs(
-  stage: Stage,
-  take best: Performance,
-  sound: List<u8>?,
-  options: Options,
-) -> Strain {
+fn write_outputs(stage: Stage, take best: Performance, sound: Layout?, options: Options) -> Strain {
   io.make_folders(options.out.path())
   _lock = io.lock("{options.out.path()}/")
 
@@ -136,7 +151,7 @@ fn write_outputs(
       :errors => io.save_with(path, add => tables.errors(show, review.misses, add))
       :cues => io.save_with(path, add => tables.cues(show, add))
       :picture => io.save_with(path, add => picture.draw(show, tracks, review.stills, add))
-      :soundtrack => if sound is some(bytes) { io.save(path, bytes) }
+      :soundtrack => if sound is some(layout) { save_soundtrack(layout, show.script, options) }
     }
   })
 
@@ -157,7 +172,7 @@ fn rehearse(stage: Stage, count: Size) -> Performance {
 fn run(options: Options) {
   shape = parse_file(options.figure, options, text => figure.parse(text))
   story = parse_file(options.script, options, text => script.parse(text, shape))
-  sound = make_soundtrack(story, options)
+  sound = lay_out_soundtrack(story, options)
   stage = Stage(Show(shape, story))
   best = rehearse(stage, options.rehearsals)
   error = best.error

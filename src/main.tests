@@ -1,5 +1,6 @@
 // These tests run the real main on a simulated machine.
 import csv
+import sim
 import server/scenarios {
   CommandResult, check_concurrent, read_file, read_file_bytes, run_command, write_file,
 }
@@ -156,6 +157,35 @@ test "a recording that can't be used stops the run before it writes anything" wi
     write_file("two", "at 0 strike rest\nat 0 say ../outside")
     expect run_command(command).exit_code == 2
     expect read_file("o/winches.csv") is none
+  })
+}
+
+test "a recording that grows during a run is heard whole, or stops the run" with scenarios {
+  with_tool(() => {
+    var outcomes = List<Text>()
+    for operation in 1..1000 by 4 {
+      record("r/wichay.wav", [1, 2])
+      (run, change) = sim.pause_at_file_operation(
+        operation,
+        1m,
+        () => run_command("bob lift --out o -r r -n 0"),
+        _ => record("r/wichay.wav", [3, 4, 5]),
+      )
+
+      if change is none { break }
+      outcomes.push(match read_file_bytes("o/soundtrack.wav") {
+        some(file) => "{run.exit_code} {wav.decode(file).sound[8..12].map(byte => Int(byte))}"
+        none => "{run.exit_code} {run.stderr}"
+      })
+    }
+
+    // It grows before it's checked, before it's copied, or after.
+    outcomes.dedup()
+    expect outcomes == [
+      "0 [3, 4, 5, 128]",
+      "3 marionette: \"r/wichay.wav\": it has changed since it was read\n",
+      "0 [1, 2, 128, 128]",
+    ]
   })
 }
 

@@ -1,3 +1,6 @@
+import sim
+import ./wav { Recording }
+
 fn mono(rate: wav.Rate, bits: u16) -> Format {
   frame_size = bits / 8
   Format {
@@ -13,13 +16,26 @@ fn mono(rate: wav.Rate, bits: u16) -> Format {
 // Two frames to a tick, of one byte each.
 const tiny = mono(200, 8)
 
-fn word(tick: u32, sound: [u8], format: Format = tiny) -> Word {
-  Word { tick, recording: Recording { format, sound } }
+data Spoken { tick: u32, recording: Recording }
+
+fn word(tick: u32, sound: [u8], format: Format = tiny) -> Spoken {
+  Spoken { tick, recording: Recording { format, sound } }
 }
 
-fn sound_of(words: [Word], last_tick: u32) -> List<u8> {
+fn file_of(format: Format, words: [Spoken], last_tick: u32) -> List<u8> {
+  sizes = words.map(spoken => {
+    Word { tick: spoken.tick, format: spoken.recording.format, size: spoken.recording.sound.size }
+  })
+
+  var file = List<u8>()
+  lay_out(format, sizes, last_tick)
+    .write(index => words[index].recording.sound, bytes => file.extend(bytes))
+  file
+}
+
+fn sound_of(words: [Spoken], last_tick: u32) -> List<u8> {
   format = words[0].recording.format
-  recording = wav.decode(lay_out(format, words, last_tick))
+  recording = wav.decode(file_of(format, words, last_tick))
   expect recording.format == format
   recording.sound
 }
@@ -30,7 +46,7 @@ test "words begin on their ticks, with silence around them" {
 
 test "a word may begin just as another ends, but no sooner" {
   expect sound_of([word(0, [1, 2]), word(1, [3])], 2) == [1, 2, 3, 128]
-  expect lay_out(tiny, [word(0, [1, 2, 3]), word(1, [4])], 2) fails :interrupts(1)
+  expect file_of(tiny, [word(0, [1, 2, 3]), word(1, [4])], 2) fails :interrupts(1)
 }
 
 test "a last word that outlasts the show is heard whole" {
@@ -45,6 +61,34 @@ test "where a tick isn't a whole number of frames, the cues don't drift" (tick: 
 }
 
 test "mixed formats, and more than a WAV file can hold, are refused" {
-  expect lay_out(tiny, [word(0, [1]), word(5, [2], mono(400, 8))], 9) fails :different_format(1)
-  expect lay_out(mono(48_000, 16), [], 8_640_000) fails :too_long
+  expect file_of(tiny, [word(0, [1]), word(5, [2], mono(400, 8))], 9) fails :different_format(1)
+  expect file_of(mono(48_000, 16), [], 8_640_000) fails :too_long
+}
+
+// The plain version makes the whole file in memory.
+fn plain_file(format: Format, words: [Spoken], last_tick: u32) -> List<u8> {
+  var sound = List<u8>()
+  for spoken in words {
+    sound.grow_to(
+      (Int(spoken.tick) * format.rate).ceil_div(100) * format.frame_size,
+      format.silence(),
+    )
+    sound.extend(spoken.recording.sound)
+  }
+
+  sound.grow_to((Int(last_tick) * format.rate).ceil_div(100) * format.frame_size, format.silence())
+  format.header(sound.size) + sound + List.filled(sound.size % 2, u8(0))
+}
+
+test "the pieces make up the plain version's file" (sounds: List<List<u8>>, is_wide: Bool) {
+  format = if is_wide { mono(44_101, 16) } else { mono(100, 8) }
+  var words = List<Spoken>(), tick: u32 = 0
+  for sound in sounds.first_items(3) {
+    tick += u32(sim.one_of([0, 1, 160]))
+    words.push(word(tick, sound, format))
+    tick += u32(sound.size + 1)
+  }
+
+  last_tick = u32(Sim.below(tick + 100))
+  expect file_of(format, words, last_tick) == plain_file(format, words, last_tick)
 }
