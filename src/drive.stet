@@ -2,36 +2,40 @@
 import ./motor { Motor }
 import ./plan { whole }
 import ./rows { lanes }
-import ./units { Offset }
+import ./units { Offset, max_length }
 
 // The part of a nudge's height that applies at a tick.
 pub type Bump = i32 where 0 <= it <= whole
 
 type Shift = Int where 30 <= it <= 60
 
-// A Motor, with its numbers in 32 bits. To divide by the step, a wish is counted from the step at
-// `base`, which makes it positive and under 2^30, and is then multiplied by `reciprocal` and
-// shifted.
+// A Motor, with its numbers in grains and in 32 bits. To find the nearest step, `rounding` is added
+// to a wish, which counts it from `base` and makes it positive and under 2^30. Multiplying that by
+// `reciprocal`, and shifting it, divides it by the step.
 pub type Drive {
-  pub readonly motor: Motor,
-  stride: i32 where 0 <= it <= 20_000_000,
+  motor: Motor,
+  lowest: Offset,
+  highest: Offset,
+  stride: Offset,
   step: Offset,
-  base: Offset,
-  rounding: i32 where -(1 << 30) <= it <= 1 << 30,
+  base: i32 where -2 * max_length <= it <= max_length,
+  rounding: i32 where -max_length <= it <= 3 * max_length,
   reciprocal: i32,
   shift: Shift,
 }
 
 pub fn Drive.new(motor: Motor) -> Drive {
   step = motor.rating.step
-  base = Int(motor.rating.low).floor_div(step)
+  base = Int(motor.rating.low).floor_div(step) * step
   shift = 30 + (step - 1).bit_width()
   Drive {
     motor,
-    stride: i32(motor.steps_per_tick),
+    lowest: motor.grains(motor.lowest),
+    highest: motor.grains(motor.highest),
+    stride: i32(motor.steps_per_tick * step),
     step: i32(step),
     base: i32(base),
-    rounding: i32(step / 2 - base * step),
+    rounding: i32(step / 2 - base),
     reciprocal: i32((1 << shift) / step + 1),
     shift,
   }
@@ -42,27 +46,24 @@ pub inline fn Drive.nudged(self, wish: Offset, height: Offset, bump: Bump) -> Of
   max(min(wish + i32(Int(height) * Int(bump) / whole), @motor.rating.high), @motor.rating.low)
 }
 
-// What Motor.follow returns for each lane's nudged wish.
-pub inline fn Drive.follow(
+// Motor.follow, in grains, for a wish that's in the motor's range.
+pub inline fn Drive.follow(self, from: Offset, wish: Offset) -> Offset {
+  steps = i32((Int(wish + @rounding) * Int(@reciprocal)) >> @shift)
+
+  // The steps come to no more than what was divided, so they can't wrap.
+  nearest = @base +% steps *% @step
+  max(min(max(min(nearest, from + @stride), from - @stride), @highest), @lowest)
+}
+
+pub inline fn Drive.follow_nudged(
   self,
   from: [Offset; lanes],
   wish: Offset,
   heights: [Offset; lanes],
   bump: Bump,
 ) -> [Offset; lanes] {
-  var found = [Offset(0); lanes]
-  for lane in 0..lanes {
-    rounded = @nudged(wish, heights[lane], bump) + @rounding
-    nearest = @base + i32((Int(rounded) * Int(@reciprocal)) >> @shift)
-    goal = max(min(nearest, @motor.highest), @motor.lowest)
-    found[lane] = max(min(goal, from[lane] + @stride), from[lane] - @stride)
-  }
-
-  found
-}
-
-pub inline fn Drive.grains(self, positions: [Offset; lanes]) -> [Offset; lanes] {
-  var found = [Offset(0); lanes]
-  for lane in 0..lanes { found[lane] = positions[lane] * @step }
+  var wishes = [Offset(0); lanes], found = [Offset(0); lanes]
+  for lane in 0..lanes { wishes[lane] = @nudged(wish, heights[lane], bump) }
+  for lane in 0..lanes { found[lane] = @follow(from[lane], wishes[lane]) }
   found
 }

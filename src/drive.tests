@@ -10,12 +10,11 @@ test "each lane follows its nudged wish as the motor does" (
 ) {
   motor = Motor(rating, (Int(rating.low) + rating.high) / 2) catch _ { return }
   from = arrays.map(earlier_wishes, earlier => motor.follow(motor.home, earlier))
-  drive = Drive(motor)
-  found = drive.follow(from, wish, heights, bump)
+  found =
+    Drive(motor).follow_nudged(arrays.map(from, steps => motor.grains(steps)), wish, heights, bump)
   for lane, height in heights {
     nudged = (wish + Int(height) * bump / whole).clamp(rating.low, rating.high)
-    expect found[lane] == motor.follow(from[lane], nudged)
-    expect drive.grains(found)[lane] == motor.grains(found[lane])
+    expect found[lane] == motor.grains(motor.follow(from[lane], nudged))
   }
 }
 
@@ -31,8 +30,8 @@ test "a wish is rounded to the nearest step, for a step of any size" (step: moto
   for whole_steps in [0, -1, motor.lowest, motor.highest - 1] {
     for beyond in -1..=1 {
       wish = i32((whole_steps * step + step / 2 + beyond).clamp(-longest, longest))
-      found = Drive(motor).follow([i32(whole_steps); lanes], wish, [0; lanes], 0)
-      expect found[0] == motor.follow(i32(whole_steps), wish)
+      from = i32(whole_steps)
+      expect Drive(motor).follow(motor.grains(from), wish) == motor.grains(motor.follow(from, wish))
     }
   }
 }

@@ -2,7 +2,7 @@
 //
 // Passages overlap, and the trial that wins one has already acted out most of the next. So a trail
 // is copied from that trial, and only its last few ticks have to be simulated.
-import ./motor { Motor }
+import ./drive { Drive }
 import ./performance { Tally }
 import ./plan { Plan, Show }
 import ./puppets { Puppet }
@@ -12,8 +12,8 @@ import ./units { Offset, Point, grains_per_mm }
 // keep the puppet from flailing between poses.
 const path_weight = 0.001
 
-// The puppet and its motors' positions, in steps, at some tick of a plan.
-pub data Playhead { tick: Size, puppet: Puppet, positions: List<Offset> }
+// The puppet at some tick of a plan.
+pub data Playhead { tick: Size, puppet: Puppet }
 
 // Where a joint should be at a tick, and the cost of each square grain by which it isn't.
 pub data Aim { place: Point, weight: F64 }
@@ -29,13 +29,13 @@ pub type Trail {
   pub readonly stops: List<Playhead>,
   spacing: Size,
   offset: Size,
-  motors: List<Motor>,
+  drives: List<Drive>,
 }
 
 // `puppet` is the one at tick 0.
 pub fn Trail.new(show: Show, puppet: Puppet, spacing: Size, offset: Size) -> Trail {
-  motors = show.figure.motors()
-  head = Playhead { tick: 0, puppet, positions: motors.map(motor => motor.home) }
+  drives = show.figure.motors().map(motor => Drive(motor))
+  head = Playhead { tick: 0, puppet }
   var trail = Trail {
     head,
     aims: [],
@@ -45,7 +45,7 @@ pub fn Trail.new(show: Show, puppet: Puppet, spacing: Size, offset: Size) -> Tra
     stops: [],
     spacing,
     offset,
-    motors,
+    drives,
   }
 
   trail.note_head()
@@ -65,14 +65,11 @@ fn Trail.note_head(edit self) {
 // Adds a tick, in which `play` takes the puppet to its motors' goals.
 pub inline fn Trail.step(edit self, plan: Plan, play: fn(edit Puppet, [Offset])) {
   @head.tick += 1
-  for index, edit position in @head.positions {
-    position = @motors[index].follow(position, plan.wish(@head.tick, index))
-  }
+  goals = List.filled_by(@drives.size, index => {
+    @drives[index].follow(@head.puppet.motors[index], plan.wish(@head.tick, index))
+  })
 
-  play(
-    edit @head.puppet,
-    List.filled_by(@motors.size, at => @motors[at].grains(@head.positions[at])),
-  )
+  play(edit @head.puppet, goals)
   @note_head()
 }
 

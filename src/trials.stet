@@ -49,11 +49,11 @@ fn Passage.apply(self, nudge: Nudge, drives: [Drive], edit plan: Plan) {
 }
 
 // What a batch of trials did. `places` has every tick's joints. The other lists have a troupe's
-// joints and its motors' positions, at each of the trail's stops after the start, and at the end.
+// joints and its motors, at each of the trail's stops after the start, and at the end.
 data Footage {
   places: List<Joint> = [],
   joints: List<Joint> = [],
-  positions: List<[Offset; lanes]> = [],
+  motors: List<[Offset; lanes]> = [],
 }
 
 data Leader { nudge: Nudge, cost: F64, lane: Size }
@@ -115,17 +115,13 @@ pub fn Trials.conclude(
   trail.follow(
     index => @best.places[index].point(lane),
     (stop, edit playhead) => {
-      for index, edit position in playhead.positions {
-        position = @best.positions[stop * plan.motors + index][lane]
-      }
-
       first = stop * 2 * stage.puppet.joints.size
       playhead.puppet.pose(
         joint => (
           @best.joints[first + 2 * joint].point(lane),
           @best.joints[first + 2 * joint + 1].point(lane),
         ),
-        index => stage.drives[index].motor.grains(playhead.positions[index]),
+        index => @best.motors[stop * plan.motors + index][lane],
       )
     },
   )
@@ -143,18 +139,16 @@ simd fn Footage.shoot(
   is_careful: Bool,
 ) -> [F64; lanes]? {
   var troupe = Troupe(trail.start().puppet), costs = [0.0; lanes]
-  var positions = trail.start().positions.map(position => [position; lanes])
   var goals = List.filled(plan.motors, [Offset(0); lanes])
   joints = stage.puppet.joints.size
   @places.grow_to(trail.aims.size, Joint {})
   @joints.clear()
-  @positions.clear()
+  @motors.clear()
   for tick in passage.start + 1..=passage.end {
     bump = passage.bump(tick)
     for index, drive in stage.drives {
-      positions[index] =
-        drive.follow(positions[index], plan.wish(tick, index), heights[index], bump)
-      goals[index] = drive.grains(positions[index])
+      goals[index] =
+        drive.follow_nudged(troupe.motors[index], plan.wish(tick, index), heights[index], bump)
     }
 
     if is_careful {
@@ -177,14 +171,14 @@ simd fn Footage.shoot(
       places[index].y = joint.y
     }
 
-    if trail.is_stop(tick) { @add_stop(troupe, positions) }
+    if trail.is_stop(tick) { @add_stop(troupe) }
   }
 
-  @add_stop(troupe, positions)
+  @add_stop(troupe)
   costs
 }
 
-fn Footage.add_stop(edit self, troupe: Troupe, positions: [[Offset; lanes]]) {
+fn Footage.add_stop(edit self, troupe: Troupe) {
   @joints.extend(troupe.joints)
-  @positions.extend(positions)
+  @motors.extend(troupe.motors)
 }

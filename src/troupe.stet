@@ -50,8 +50,8 @@ pub fn Rig.new(shape: Figure) -> Rig {
 }
 
 pub type Troupe {
-  pub readonly joints: List<Joint>,  // each one's place, and then its previous place
-  motors: List<[Offset; lanes]>,     // each one's position, in grains
+  pub readonly joints: List<Joint>,            // each one's place, and then its previous place
+  pub readonly motors: List<[Offset; lanes]>,  // each one's position, in grains
   cords: List<Cord>,
   rider: Rider,
   pub readonly needs_care: Bool = false,  // if so, its joints mean nothing
