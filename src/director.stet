@@ -73,7 +73,11 @@ fn Revision.leave(edit self, show: Show, last: Size, edit finished: List<Page>) 
 
     @trail.leave(show, end - 1)
     total = @trail.tally.total
-    finished.push(Page { plan: Frozen.of(@plan.tear_off(end)), misses: F64(total - @handed_on) })
+    finished.push(Page {
+      plan: Frozen.of(@plan.tear_off(end).packed()),
+      misses: F64(total - @handed_on),
+    })
+
     @handed_on = total
     if @trail.stops.first() is some(stop) { @checkpoints.push(Checkpoint(stop.tick, stop.puppet)) }
   }

@@ -71,7 +71,12 @@ pub type Track { pub readonly motor: Motor, pub readonly positions: List<Offset>
     @motor.rating.allows_move(@positions[tick - 1], @positions[tick])
   }
 
-pub fn Track.new(motor: Motor) -> Track { Track { motor, positions: [motor.home] } }
+// It has room for `ticks` more.
+pub fn Track.new(motor: Motor, ticks: Size = 0) -> Track {
+  var positions: List<Offset> = [motor.home]
+  positions.reserve(ticks)
+  Track { motor, positions }
+}
 
 // Adds a tick, in which the motor heads for `wish`.
 pub fn Track.follow(edit self, wish: Int) {

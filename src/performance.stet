@@ -1,7 +1,7 @@
 // Acts out a set of commands, and measures how far the puppet is from each pose.
 import parallel
 import ./motor { Track }
-import ./plan { Plan, Show }
+import ./plan { PackedPlan, Show }
 import ./puppets { Puppet }
 import ./units { Offset, Point }
 
@@ -104,7 +104,7 @@ pub fn Checkpoint.new(tick: Size, puppet: Puppet) -> Checkpoint {
 
 // A plan is kept in pages, which rehearsals hand to each other. `misses` is what a page added to
 // its rehearsal's Tally.
-pub data Page { plan: Frozen<Plan>, misses: F64 = 0.0 }
+pub data Page { plan: Frozen<PackedPlan>, misses: F64 = 0.0 }
 
 // Enough pages for rehearsals to follow each other closely, and few enough to be worth a job each.
 pub fn page_ticks(show: Show) -> Size { (show.script.last_tick / 200).clamp(64, 512) }
@@ -112,7 +112,7 @@ pub fn page_ticks(show: Show) -> Size { (show.script.last_tick / 200).clamp(64, 
 pub fn first_pages(show: Show) -> List<Page> {
   ticks = page_ticks(show)
   parallel.filled_by((show.script.last_tick + 1).ceil_div(ticks), page => {
-    Page { plan: Frozen.of(plan.first_plan(show, page * ticks, (page + 1) * ticks)) }
+    Page { plan: Frozen.of(plan.first_plan(show, page * ticks, (page + 1) * ticks).packed()) }
   })
 }
 
@@ -121,7 +121,7 @@ pub fn first_pages(show: Show) -> List<Page> {
 pub data Performance { pages: List<Page>, error: Int, checkpoints: List<Checkpoint> = [] }
 
 pub fn Performance.tracks(self, show: Show) -> List<Track> {
-  var tracks = show.figure.motors().map(motor => Track(motor))
-  for page in @pages { page.plan.command(edit tracks) }
+  var tracks = show.figure.motors().map(motor => Track(motor, show.script.last_tick))
+  for page in @pages { page.plan.unpacked().command(edit tracks) }
   tracks
 }

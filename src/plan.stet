@@ -1,5 +1,6 @@
 // Turns poses into a first guess at the commands, by geometry alone. The guess knows nothing of
 // swing or slack, which are left to rehearsals.
+import leb128
 import parallel
 import ./figure { Figure }
 import ./forces
@@ -110,6 +111,45 @@ pub fn Plan.tear_off(edit self, end: Size) -> Plan {
   @wishes.remove_range(0, size)
   @first = end
   front
+}
+
+// A Plan in about half the bytes. Wishes change smoothly, so each is stored as its difference from
+// the parabola through the three before it.
+pub type PackedPlan { motors: Size, first: Size, ticks: Size, bytes: List<u8> }
+
+pub fn Plan.packed(self) -> PackedPlan {
+  var bytes = List<u8>()
+  bytes.reserve(3 * @wishes.size)
+  for motor in 0..@motors {
+    var last = 0, speed = 0, acceleration = 0
+    for at in motor..@wishes.size by @motors {
+      jerk = @wishes[at] - (last + speed + acceleration)
+      leb128.put_zigzag(edit bytes, jerk)
+      acceleration += jerk
+      speed += acceleration
+      last += speed
+    }
+  }
+
+  // A copy has no spare room.
+  PackedPlan { motors: @motors, first: @first, ticks: @end() - @first, bytes: copy bytes[..] }
+}
+
+pub fn PackedPlan.unpacked(self) -> Plan {
+  var wishes = List.filled(@ticks * @motors, i32(0)), cursor = 0
+  for motor in 0..@motors {
+    var last = 0, speed = 0, acceleration = 0
+    for at in motor..wishes.size by @motors {
+      acceleration += leb128.from_zigzag(
+        leb128.read(@bytes, edit cursor) else panic("it was packed")
+      )
+      speed += acceleration
+      last += speed
+      wishes[at] = i32(last)
+    }
+  }
+
+  Plan { motors: @motors, first: @first, wishes }
 }
 
 // Keeps the bar over the path's center of mass, and each string just long enough to reach its

@@ -52,3 +52,8 @@ test "the tracks lag behind a plan that's too quick for the motors" {
   expect tracks[1].positions[..5] == [2500, 2460, 2420, 2410, 2410]
   expect tracks.all(track => track.positions.size == 102)
 }
+
+test "any plan is the same after it's packed" (ticks: List<[i32; 3]>, first: u16) {
+  plan = Plan { motors: 3, first, wishes: ticks.flat_map(wishes => wishes.map(wish => wish)) }
+  expect plan.packed().unpacked() == plan
+}

@@ -7,7 +7,9 @@ test "a revision with the same error isn't kept" {
   pages = performance.first_pages(show)
   first = Performance { pages, error: plain.error(show, plan.first_plan(show)) }
   var other = copy first, best = copy first
-  other.pages[0].plan.edit_value(page => { page.wish(50, 0) = 0 })
+  var page = pages[0].plan.unpacked()
+  page.wish(50, 0) = 0
+  other.pages[0].plan = Frozen.of(page.packed())
   expect measured_error(show, other.tracks(show)) == first.error
   expect other.tracks(show) != first.tracks(show)
   expect not keep_if_better(edit best, other) and best == first

@@ -13,7 +13,7 @@ import ./trials { Stage }
 import ./units { Offset, Point }
 
 // This many scenes are held at a time.
-const scenes_at_once = 12
+const scenes_at_once = 8
 
 // The most that any bone or string is off its length, in grains, and the first tick when it is.
 //
@@ -62,8 +62,10 @@ fn act_scene(stage: Stage, tracks: [Track], from: read Checkpoint?, to: read Che
     scene.add(stage, 0, puppet)
   }
 
+  last = to?.tick else stage.show.script.last_tick
+  scene.places.reserve((last + 1 - scene.first) * puppet.joints.size)
   var goals = List.filled(tracks.size, Offset(0))
-  for tick in max(scene.first, 1)..=(to?.tick else stage.show.script.last_tick) {
+  for tick in max(scene.first, 1)..=last {
     for motor, track in tracks { goals[motor] = track.grains(tick) }
     puppet.tick(goals)
     scene.add(stage, tick, puppet)

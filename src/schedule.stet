@@ -119,7 +119,7 @@ fn Schedule.next_job(edit self, stage: Stage) -> Job? {
 
 fn Job.run(take self, stage: Stage) -> Outcome {
   var revision = take @revision
-  pages = revision.read(stage, @page.plan)
+  pages = revision.read(stage, @page.plan.unpacked())
   Outcome { take_id: @take_id, revision, pages }
 }
 
