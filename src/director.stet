@@ -75,7 +75,7 @@ fn Revision.leave(edit self, show: Show, last: Size, edit finished: List<Page>) 
     total = @trail.tally.total
     finished.push(Page {
       plan: Frozen.of(@plan.tear_off(end).packed()),
-      misses: F64(total - @handed_on),
+      misses: total - @handed_on,
     })
 
     @handed_on = total

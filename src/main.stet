@@ -89,7 +89,11 @@ fn lay_out_soundtrack(story: Script, options: Options) -> Layout? {
       fail Failure.bad_input("{cue.word}.wav: {problem.message}")
     }
 
-    words.push(Word { tick: u32(cue.tick), format: recording.format, size: recording.sound.size })
+    words.push(Word {
+      tick: u32(cue.tick),
+      format: recording.format,
+      size: u32(recording.sound.size),
+    })
   }
 
   format = (try words.first()).format

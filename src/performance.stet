@@ -104,7 +104,7 @@ pub fn Checkpoint.new(tick: Size, puppet: Puppet) -> Checkpoint {
 
 // A plan is kept in pages, which rehearsals hand to each other. `misses` is what a page added to
 // its rehearsal's Tally.
-pub data Page { plan: Frozen<PackedPlan>, misses: F64 = 0.0 }
+pub data Page { plan: Frozen<PackedPlan>, misses: i128 = 0 }
 
 // Enough pages for rehearsals to follow each other closely, and few enough to be worth a job each.
 pub fn page_ticks(show: Show) -> Size { (show.script.last_tick / 200).clamp(64, 512) }

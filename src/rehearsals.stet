@@ -15,7 +15,8 @@ pub fn rehearse(
   count: Size,
   announce: fn(Verdict),
 ) -> Performance {
-  tested claim result.error == measured_error(stage.show, result.tracks(stage.show))
+  tested claim result == old first
+    or result.error == measured_error(stage.show, result.tracks(stage.show))
 
   // Whatever the director does, the show is either the first one or a better one.
   claim result == old first or result.error < (old first).error

@@ -10,7 +10,7 @@ import ./units { Offset, Place, Point, grains_per_mm }
 
 // Sixteen 32-bit lanes fill the widest vector.
 pub const lanes = 16
-pub type Lane = Int where 0 <= it < lanes
+type Lane = Int where 0 <= it < lanes
 pub type Row = [i32; lanes]
 
 pub inline fn row_of(number: fn(Lane) -> i32) -> Row {
@@ -199,6 +199,8 @@ pub inline fn Cord.start(edit self, from: [Offset; lanes], to: [Offset; lanes]) 
     var shifts = [WideShift(4); pairs], divisors = [0; pairs], gains = [WideGain(0); pairs]
     for pair in 0..pairs { shifts[pair] = Int(widths[2 * pair + side] & 31) + 4 }
     for pair in 0..pairs { divisors[pair] = squares[side][pair] >> (shifts[pair] - 4) }
+
+    // A float's quotient may round up to the next whole number, which the product shows.
     for pair in 0..pairs {
       gain = (F64(1 << 60) / F64(divisors[pair])).to_int_clamped(1, 1 << 30)
       gains[pair] = gain - Int(gain * low_half(divisors[pair]) > 1 << 60)
@@ -209,6 +211,7 @@ pub inline fn Cord.start(edit self, from: [Offset; lanes], to: [Offset; lanes]) 
   }
 }
 
+// Moves on by a Verlet step.
 pub inline fn Cord.wind(edit self) { @eighths = row_of(lane => @eighths[lane] +% @change[lane]) }
 
 pub inline fn pulled(joint: Joint, hook: Joint, cord: Cord, edit alarm: Alarm) -> Joint {
@@ -244,8 +247,7 @@ pub inline fn pulled_carefully(joint: Joint, hook: Joint, cord: Cord) -> Joint {
     (xs[lane], ys[lane]) = (x, y)
   }
 
-  found = Joint { x: row_of(lane => stored(xs[lane])), y: row_of(lane => stored(ys[lane])) }
-  found
+  Joint { x: row_of(lane => stored(xs[lane])), y: row_of(lane => stored(ys[lane])) }
 }
 
 // Where a joint gets to by keeping its speed and falling.

@@ -12,6 +12,9 @@ import ./trials { Stage }
 // Work that's less likely to be needed isn't worth its memory.
 const least_chance = 0.1
 
+// Before there's any evidence, a rehearsal is a little likelier to be kept than not.
+const first_chance = 0.6
+
 // More rehearsals than this can't be guessed well enough to run at once.
 const most_cores = 8
 
@@ -70,7 +73,7 @@ fn Schedule.find(self, rehearsal: Size, base: Size) -> Size? {
   none
 }
 
-// Treats the rest of the show as more of the same pages.
+// Takes the pages so far as a sample of all of them, and their mean gain as normally distributed.
 fn Schedule.chance_of_keeping(self, candidate: Take) -> F64 {
   if candidate.rehearsal == 0 { return 1.0 }
   if candidate.performance?.error is some(error)
@@ -78,10 +81,10 @@ fn Schedule.chance_of_keeping(self, candidate: Take) -> F64 {
     return if error < to_beat { 1.0 } else { 0.0 }
   }
 
-  if candidate.spread == 0.0 { return 0.6 }
+  if candidate.spread == 0.0 { return first_chance }
   unseen = F64(@page_count - candidate.pages.size) / F64(@page_count)
   deviations = candidate.lead / (candidate.spread * unseen).sqrt()
-  (-deviations / 1.414).erfc() / 2.0
+  (-deviations / 2.0.sqrt()).erfc() / 2.0
 }
 
 data Choice { rehearsal: Size, base: Size, chance: F64 }
@@ -103,7 +106,10 @@ fn Schedule.choose(self, choice: Choice) -> Choice? {
   if (if_kept?.chance else 0.0) >= (if_dropped?.chance else 0.0) { if_kept } else { if_dropped }
 }
 
+// No job starts once the rehearsal that's due has finished, so that it can be judged and announced.
 fn Schedule.next_job(edit self, stage: Stage) -> Job? {
+  if @is_due_finished() { return none }
+
   Choice { rehearsal, base, .. } = try @choose(Choice { rehearsal: @due, base: @best, chance: 1.0 })
   take_id = @find(rehearsal, base) else {
     @takes[@takes_begun] = Take { rehearsal, base, revision: Revision(stage, rehearsal) }
@@ -126,7 +132,7 @@ fn Job.run(take self, stage: Stage) -> Outcome {
 fn Schedule.add(edit self, take outcome: Outcome) {
   Outcome { take_id, revision, pages } = take outcome
   for page in take pages {
-    gain = @get(@get(take_id).base).pages[@get(take_id).pages.size].misses - page.misses
+    gain = F64(@get(@get(take_id).base).pages[@get(take_id).pages.size].misses - page.misses)
     edit done = @get(take_id)
     done.lead += gain
     done.spread += gain * gain
@@ -154,11 +160,7 @@ pub fn Schedule.perform(edit self, stage: Stage) -> Performance {
   self = parallel.work_through(
     replace(edit self, Schedule([], 0, cores)),
     at_once: cores,
-    next: (edit schedule) => if not schedule.is_due_finished() {
-      schedule.next_job(stage)
-    } else {
-      none
-    },
+    next: (edit schedule) => schedule.next_job(stage),
     run: (take job) => job.run(stage),
     finish: (edit schedule, take outcome) => schedule.add(outcome),
   )

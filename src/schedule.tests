@@ -11,9 +11,7 @@ fn perform_all(stage: Stage, cores: Size, seed: u8) -> (List<Performance>, Size)
   var lowest = Int.max_value()
   for _ in 0..=rehearsals {
     loop {
-      while running.size < cores and not schedule.is_due_finished() {
-        running.push(schedule.next_job(stage) else break)
-      }
+      while running.size < cores { running.push(schedule.next_job(stage) else break) }
 
       if running.is_empty() { break }
       schedule.add(running.swap_remove(rng.below(running.size)).run(stage))

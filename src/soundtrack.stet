@@ -5,7 +5,7 @@ import ./units { ticks_per_second }
 import ./wav { Format, header_size, max_sound_size }
 
 // `size` is that of its recording's sound, in bytes. The sound itself isn't held.
-pub data Word { tick: u32, format: Format, size: Size }
+pub data Word { tick: u32, format: Format, size: u32 }
 
 // Each number is an index of a word.
 pub type Clash = different_format(Size) | interrupts(Size) | too_long

@@ -24,7 +24,11 @@ fn word(tick: u32, sound: [u8], format: Format = tiny) -> Spoken {
 
 fn file_of(format: Format, words: [Spoken], last_tick: u32) -> List<u8> {
   sizes = words.map(spoken => {
-    Word { tick: spoken.tick, format: spoken.recording.format, size: spoken.recording.sound.size }
+    Word {
+      tick: spoken.tick,
+      format: spoken.recording.format,
+      size: u32(spoken.recording.sound.size),
+    }
   })
 
   var file = List<u8>()

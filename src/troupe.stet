@@ -20,7 +20,7 @@ type Move =
   | brace(from: u32, to: u32, bone: Bone)
   | pull(row: u32, winch: u32, step: Step, hook: Offset)
 
-// What every troupe of one figure shares.
+// What every troupe of one figure shares. A rider's alarm has only the usual limit on an excess.
 pub type Rig { moves: List<Move>, bar_height: Offset, friction: Friction, takes_rider: Bool }
 
 pub fn Rig.new(shape: Figure) -> Rig {
@@ -110,6 +110,7 @@ pub simd fn Troupe.tick_beside(
   @rider = seat
 }
 
+// Calls `also` after each move.
 inline fn Troupe.play(
   edit self,
   rig: Rig,
@@ -164,15 +165,13 @@ inline fn Troupe.play(
         hook = Joint { x: row_of(lane => bars[step][lane] +% 2 * offset), y: row_of(_ => height) }
         edit cord = cords[winch]
         cord.wind()
-        store(
-          edit joints,
-          row,
-          if is_careful {
-            rows.pulled_carefully(joint, hook, cord)
-          } else {
-            rows.pulled(joint, hook, cord, edit alarm)
-          },
-        )
+        pulled = if is_careful {
+          rows.pulled_carefully(joint, hook, cord)
+        } else {
+          rows.pulled(joint, hook, cord, edit alarm)
+        }
+
+        store(edit joints, row, pulled)
       }
     }
 
