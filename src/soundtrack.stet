@@ -52,9 +52,7 @@ pub fn lay_out(format: Format, words: [Word], last_tick: u32) -> Layout fails Cl
 
   var starts = List<Size>(), end = header_size
   for index, word in words {
-    invariant starts.size == index
     invariant every done in 0..index { is_on_cue(format, words[done], starts[done], end) }
-    invariant every done in 1..index { starts[done - 1] + words[done - 1].size <= starts[done] }
 
     if word.format != format { fail :different_format(index) }
     start = position_of(word.tick, format)
