@@ -7,11 +7,11 @@ and its slack strings, and then rehearses to bring it nearer to the poses.
     stet build -o tmp/marionette
     tmp/marionette examples/runa.figure examples/verbs.script --out tmp/show
 
-In about a second, that takes five Quechua verbs from an error of 13 mm to under 3 mm. Open
+In a fifth of a second, that takes five Quechua verbs from an error of 13 mm to under 3 mm. Open
 tmp/show/stage.svg in a browser to watch them. Green rings show where each pose wants its joints.
 
-- `--rehearsals N` sets how many revisions to try, 20 by default. For the example's figure, each
-  takes about 0.2 s for a minute of show. The same input always gives the same output.
+- `--rehearsals N` sets how many revisions to try, 20 by default. The same input always gives the
+  same output, on any number of cores.
 - `--recordings FOLDER` makes a soundtrack from WORD.wav for each word. The files have to be
   uncompressed and of one format, and each has to end by the next word's cue.
 
@@ -58,19 +58,31 @@ It also prints the *worst strain*, the most that a bone or a string is off its l
 or so is normal when a string snaps taut. Much more means that strings are pulling against each
 other, or that a very light joint carries a heavy one, so don't run those steps on a real stage.
 
+## Speed
+Ten minutes of the example's figure, with 200 recorded verbs and 20 rehearsals, take about 6 s and
+19 MB on four cores with AVX-512. That's 18 s on one core, and 14 s on four with only AVX2.
+slow/dictionary.py writes that load. Rehearsals overlap on up to eight cores, and `STET_CORES=1`
+keeps them to one, which also takes less memory.
+
 ## What's proved
 - In a Verlet step, a slack string leaves its joint where it is, and a taut one never moves it away
   from its hook or past it. That it pulls hard enough, and is given the right joint, hook and
-  length, is only tested.
+  length, is only tested. So is the quicker string that rehearsals use, but every frame that's
+  written comes from the proved one.
 - The steps of each winch, and of the bar, never exceed its speed or take it out of its range,
   whatever the plan asks for. Reading those limits and printing the steps are only tested.
 - A revision is kept exactly when its measured error is lower, so rehearsals end with the first plan
-  or a better one. Calculating that measure, and that rehearsals improve anything, are only tested.
-- A soundtrack has every recording whole and unchanged, starting with the first sample of its cue
-  tick. Reading the cues, the file's header, and which recordings are refused are only tested.
+  or a better one. Calculating that measure, revising the right plan when rehearsals overlap, and
+  that rehearsals improve anything, are only tested. Each run checks that the final steps have the
+  error that their rehearsal measured.
+- A soundtrack is laid out with every recording starting on the first sample of its cue tick, and
+  ending by the next. Reading the cues, copying the recordings to those places, the file's header,
+  and which recordings are refused are only tested.
 - No WAV file can make its reader panic.
 
 The rest is tested. The simulation is compared with a plain version in floats, a pendulum's period
-and a free fall, and its sixteen-lane trials with a single puppet. Nothing guarantees that
-rehearsals find the best performance. Outside the WAV module, indexes and arithmetic that aren't
-proved safe are checked at run time. It hasn't been compared with a real puppet.
+and a free fall. The sixteen-lane trials, the director and the outputs have to match plain versions
+exactly, on generated shows. Nothing guarantees that rehearsals find the best performance. Outside
+the WAV module, indexes and arithmetic that aren't proved safe are checked at run time, apart from
+the trials' inner loops. Those watch for values that are large enough to wrap, and then start again
+with the plain forces. It hasn't been compared with a real puppet.

@@ -1,5 +1,5 @@
 #!/bin/sh
-# Runs the longest show that a script allows, which is a day. It takes about a minute, and writes
+# Runs the longest show that a script allows, which is a day. It takes about 15 s, and writes
 # 500 MB to a temporary folder. PROGRAM names the built program.
 set -eu
 work=$(mktemp -d)
