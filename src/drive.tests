@@ -1,4 +1,3 @@
-import arrays
 import ./motor { Rating }
 
 test "each lane follows its nudged wish as the motor does" (
@@ -9,9 +8,10 @@ test "each lane follows its nudged wish as the motor does" (
   bump: Bump,
 ) {
   motor = Motor(rating, (Int(rating.low) + rating.high) / 2) catch _ { return }
-  from = arrays.map(earlier_wishes, earlier => motor.follow(motor.home, earlier))
-  found =
-    Drive(motor).follow_nudged(arrays.map(from, steps => motor.grains(steps)), wish, heights, bump)
+  from = earlier_wishes.map(earlier => motor.follow(motor.home, earlier))
+  var grains = [Offset(0); lanes]
+  for lane, steps in from { grains[lane] = motor.grains(steps) }
+  found = Drive(motor).follow_nudged(grains, wish, heights, bump)
   for lane, height in heights {
     nudged = (wish + Int(height) * bump / whole).clamp(rating.low, rating.high)
     expect found[lane] == motor.grains(motor.follow(from[lane], nudged))

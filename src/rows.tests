@@ -1,4 +1,3 @@
-import arrays
 import ./figure { Grams, min_length }
 import ./units { max_length }
 
@@ -89,7 +88,9 @@ test "a move of exactly half a grain rounds as the plain one does" {
 
 test "each lane of a string has the plain gauge" (from: [Length; lanes], to: [Length; lanes]) {
   var cord = Cord {}
-  cord.start(arrays.map(from, length => Offset(length)), arrays.map(to, length => Offset(length)))
+  var first = [Offset(0); lanes], last = [Offset(0); lanes]
+  for lane in 0..lanes { (first[lane], last[lane]) = (from[lane], to[lane]) }
+  cord.start(first, last)
   for lane in 0..lanes {
     gauge = Gauge(max(from[lane], to[lane]))
     expect cord.shifts[lane % 2][lane / 2] == gauge.shift + 4
