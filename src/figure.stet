@@ -29,17 +29,34 @@ pub data Bar { height: Offset, motor: Motor }
 // for the picture, and weighs nothing. `color` is six hex digits.
 pub data Paint { color: Text, width: Offset, joints: List<Size> }
 
-pub data Figure {
-  bar: Bar,
-  joints: List<Joint>,
-  bones: List<Bone>,
-  winches: List<Winch>,
-  drag: Drag,
-  paints: List<Paint>,
+pub type Figure {
+  pub readonly bar: Bar,
+  pub readonly joints: List<Joint>,
+  pub readonly bones: List<Bone>,
+  pub readonly winches: List<Winch>,
+  pub readonly drag: Drag,
+  pub readonly paints: List<Paint>,
 }
+  claim every bone in @bones {
+    bone.from < @joints.size and bone.to < @joints.size and bone.length >= min_length
+  }
+  claim every winch in @winches {
+    winch.joint < @joints.size and winch.motor.rating.low >= min_length
+  }
 
 // Wherever there's a list with an item for each motor, the bar's is first, and then the winches'.
-pub fn Figure.motors(self) -> List<Motor> { [@bar.motor] + @winches.map(winch => winch.motor) }
+pub spec fn Figure.motor(self, index: Int) -> Motor {
+  require 0 <= index <= @winches.size
+
+  if index == 0 { @bar.motor } else { @winches[index - 1].motor }
+}
+
+pub fn Figure.motors(self) -> List<Motor> {
+  claim result.size == @winches.size + 1
+  claim every index in 0..result.size { result[index] == @motor(index) }
+
+  [@bar.motor] + @winches.map(winch => winch.motor)
+}
 
 pub fn Bar.hook_place(self, position: Offset, hook: Offset) -> Point {
   Point { x: position + hook, y: @height }
@@ -50,6 +67,14 @@ pub fn parse(text: Str) -> Figure {
   var joints = List<Joint>(), bones = List<Bone>(), winches = List<Winch>()
   var paints = List<Paint>()
   lines.each_line(text, (edit line) => {
+    invariant every bone in bones {
+      bone.from < joints.size and bone.to < joints.size and bone.length >= min_length
+    }
+
+    invariant every winch in winches {
+      winch.joint < joints.size and winch.motor.rating.low >= min_length
+    }
+
     if line.accept("bar") {
       if bar is not none { fail line.mistake("there's already a bar") }
       bar = read_bar(edit line)
@@ -79,6 +104,8 @@ pub fn parse(text: Str) -> Figure {
 
 // Reads a joint's name, and returns its index.
 pub fn read_joint_name(edit line: Line, joints: [Joint]) -> Size {
+  claim if succeeds { result < joints.size }
+
   name = line.word("a joint's name")
   joints.find_where(joint => joint.name == name)
     else fail line.mistake("no joint is named \"{name}\"")
@@ -148,6 +175,8 @@ fn read_paint(edit line: Line, joints: [Joint]) -> Paint {
 
 // Reads "LOW HIGH speed SPEED step STEP", where LOW is at least `least`.
 fn read_motor(edit line: Line, least: Offset, start: Int) -> Motor {
+  claim if succeeds { result.rating.low >= least }
+
   low = line.millimeters(least, max_length)
   high = line.millimeters(low, max_length)
   line.keyword("speed")

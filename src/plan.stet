@@ -55,6 +55,11 @@ fn Show.coming_strike(self, tick: Size) -> Size {
 
 // The index of the strike that's held at this tick.
 pub fn Show.held_strike(self, tick: Size) -> Size? {
+  claim if result is some(index) { index < @script.strikes.size }
+  claim every index, strike in @script.strikes {
+    (result == index) == (strike.first <= tick <= strike.last)
+  }
+
   coming = @coming_strike(tick)
   if (try @script.strikes.get(coming)).first <= tick { coming } else { none }
 }

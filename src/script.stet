@@ -18,8 +18,23 @@ pub data Strike { pose: Text, first: Size, last: Size, shift: Shift, marks: List
 
 pub data Cue { tick: Size, word: Text, gloss: Text }
 
-// Both lists are in order of time. No two strikes share a tick, and nor do two cues.
-pub data Script { strikes: List<Strike>, cues: List<Cue>, last_tick: Size }
+pub type Script {
+  pub readonly strikes: List<Strike>,
+  pub readonly cues: List<Cue>,
+  pub readonly last_tick: Size,
+}
+  // Both lists are in order of time. No two strikes share a tick, and nor do two cues.
+  claim are_apart(@strikes)
+  claim every index in 1..@cues.size { @cues[index - 1].tick < @cues[index].tick }
+  // The show lasts for all of them.
+  claim every strike in @strikes { strike.first <= strike.last <= @last_tick }
+  claim every cue in @cues { cue.tick <= @last_tick }
+
+pub spec fn are_apart(strikes: [Strike]) -> Bool {
+  every later in 0..strikes.size {
+    every earlier in 0..later { strikes[earlier].last < strikes[later].first }
+  }
+}
 
 pub fn Strike.ticks(self) -> Int { @last - @first + 1 }
 
@@ -32,6 +47,7 @@ type Draft {
   strikes: List<(Size, Strike)> = [],
   cues: List<(Size, Cue)> = [],
 }
+  claim every entry in @strikes { entry.1.first <= entry.1.last }
 
 pub fn parse(text: Str, shape: Figure) -> Script {
   as_drawn =
@@ -107,8 +123,15 @@ fn Draft.read_strike(self, edit line: Line, first: Size) -> Strike {
 }
 
 fn strikes_in_order(numbered: [(Size, Strike)]) -> List<Strike> {
+  proved require every entry in numbered { entry.1.first <= entry.1.last }
+  claim if succeeds {
+    are_apart(result) and every strike in result { strike.first <= strike.last }
+  }
+
   var strikes = List<Strike>()
   for (line_number, strike) in numbered.sorted_by(entry => entry.1.first) {
+    invariant are_apart(strikes) and every done in strikes { done.first <= done.last }
+
     if strikes.last() is some(earlier) and earlier.last >= strike.first {
       fail Mistake { line_number, message: "\"{earlier.pose}\" is held at tick {strike.first}" }
     }
@@ -120,8 +143,22 @@ fn strikes_in_order(numbered: [(Size, Strike)]) -> List<Strike> {
 }
 
 fn cues_in_order(numbered: [(Size, Cue)]) -> List<Cue> {
+  // No cue is lost, added or moved to another tick.
+  claim if succeeds { is_permutation(result, numbered.map(entry => entry.1)) }
+  claim if succeeds {
+    every later in 0..result.size {
+      every earlier in 0..later { result[earlier].tick < result[later].tick }
+    }
+  }
+
   var cues = List<Cue>()
-  for (line_number, cue) in numbered.sorted_by(entry => entry.1.tick) {
+  sorted = numbered.sorted_by(entry => entry.1.tick)
+  for index, (line_number, cue) in sorted {
+    invariant cues == sorted[..index].map(entry => entry.1)
+    invariant every later in 0..cues.size {
+      every earlier in 0..later { cues[earlier].tick < cues[later].tick }
+    }
+
     if cues.last() is some(earlier) and earlier.tick == cue.tick {
       fail Mistake { line_number, message: "\"{earlier.word}\" is said at tick {cue.tick}" }
     }
