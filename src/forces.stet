@@ -27,6 +27,8 @@ pub data Gauge { shift: Shift, gain: Gain }
 
 pub fn Gauge.new(length: Offset) -> Gauge {
   require length >= min_length
+  claim never panics
+  claim half <= (Int(length) * length) >> result.shift < 2 * half and result.gain >= half / 2
 
   squared = Int(length) * length
   shift = squared.bit_width() - 31
@@ -37,6 +39,9 @@ pub fn Gauge.new(length: Offset) -> Gauge {
 pub data Rod { length: Offset, shift: Shift, from_gain: Gain, to_gain: Gain }
 
 pub fn Rod.new(length: Offset, from_mass: Grams, to_mass: Grams) -> Rod {
+  require length >= min_length
+  claim never panics
+
   gauge = Gauge(length)
   from_gain = i32(Int(gauge.gain) * to_mass / (from_mass + to_mass))
   Rod { length, shift: gauge.shift, from_gain, to_gain: gauge.gain - from_gain }
@@ -104,6 +109,25 @@ pub inline fn pulled(joint: Point, hook: Point, length: Offset, gauge: Gauge) ->
     x: in_room(joint.x + part_of(across, tension)),
     y: in_room(joint.y + part_of(up, tension)),
   }
+}
+
+// A string that's stretched 1% past the length that it's gauged for does move its joint.
+pub proof fn a_taut_string_pulls(joint: Point, hook: Point, length: Offset, longest: Offset) {
+  require 0 <= length <= longest, longest >= min_length
+  require 50 * squared_span(joint, hook) >= 51 * Int(longest) * longest
+  claim pulled(joint, hook, length, Gauge(longest)) != joint
+
+  gauge = Gauge(longest)
+  across = i32(hook.x - joint.x)
+  up = i32(hook.y - joint.y)
+  prove Int(length) * length <= Int(longest) * longest
+  prove Int(longest) * longest >= half * (1 << gauge.shift)
+  prove squared_span(joint, hook) - Int(length) * length >= (1 << 24) * (1 << gauge.shift)
+  prove excess(across, up, length, gauge.shift) >= 1 << 24
+  tension = gauged(max(excess(across, up, length, gauge.shift), 0), gauge.gain)
+  prove tension >= 1 << 23
+  prove across.abs() >= 1000 or up.abs() >= 1000
+  prove part_of(across, tension) != 0 or part_of(up, tension) != 0
 }
 
 // Where the floor leaves a joint. Friction takes back up to half as much sliding as the floor had

@@ -2,6 +2,7 @@
 // director's quicker troupes are tested against it.
 import ./figure { Figure }
 import ./forces { Friction, Gauge, Rod, steps_per_tick }
+import ./motion { Motion, Sweep }
 import ./units { Offset, Point, ticks_per_second }
 
 // The figure hangs from still motors for this long before tick 0, as the real one would.
@@ -19,7 +20,28 @@ pub type Puppet {
   pub readonly cords: List<Cord>,
   pub readonly bar_height: Offset,
   pub readonly friction: Friction,
+  pub readonly shape: ProofOnly<Figure>,
 }
+  claim @joints.size == @shape.joints.size and @previous.size == @joints.size
+  claim @motors.size == @shape.winches.size + 1
+  claim @bar_height == @shape.bar.height and @friction == forces.friction(@shape.drag)
+  claim are_bones(@links, @shape) and are_strings(@cords, @shape)
+
+spec fn are_bones(links: [Link], shape: Figure) -> Bool {
+  links.size == shape.bones.size and every index, link in links {
+    link.from == shape.bones[index].from
+      and link.to == shape.bones[index].to
+      and link.rod == motion.rod_of(shape, index)
+  }
+}
+
+spec fn are_strings(cords: [Cord], shape: Figure) -> Bool {
+  cords.size == shape.winches.size and every index, cord in cords {
+    cord.joint == shape.winches[index].joint and cord.hook == shape.winches[index].hook
+  }
+}
+
+pub spec fn Puppet.motion(self) -> Motion { Motion { joints: @joints, previous: @previous } }
 
 // The figure just as it's drawn, and not moving.
 pub fn released(figure: Figure) -> Puppet {
@@ -38,6 +60,7 @@ pub fn released(figure: Figure) -> Puppet {
     }),
     bar_height: figure.bar.height,
     friction: forces.friction(figure.drag),
+    shape: proof_only(figure),
   }
 }
 
@@ -80,8 +103,16 @@ pub inline fn Puppet.pose(
 pub fn Puppet.tick(edit self, goals: [Offset]) {
   require goals.size == @motors.size
 
+  spec sweep = Sweep { from: old @motors, to: goals }
+  spec start = (old self).motion()
+  claim @motion() == motion.after_tick(@shape, sweep, start)
+  claim @motors == goals and @shape == old @shape
+
   // A string's gauge is set once a tick, for its longest length, so it never pulls too hard.
   for index, edit cord in @cords {
+    invariant are_strings(@cords, @shape)
+    invariant every done in 0..index { @cords[done].gauge == sweep.gauge(done + 1) }
+
     cord.gauge = Gauge(max(@motors[index + 1], goals[index + 1]))
   }
 
@@ -91,28 +122,55 @@ pub fn Puppet.tick(edit self, goals: [Offset]) {
     previous[index] = forces.slowed(joint, previous[index], @friction)
   }
 
-  for step in 1..=steps_per_tick {
+  for step in 1..steps_per_tick + 1 {
+    invariant Motion { joints, previous } == motion.after_steps(@shape, sweep, start, step - 1)
+
+    spec before = Motion { joints, previous }
     for index in 0..joints.size {
+      invariant every done in 0..index {
+        joints[done] == forces.coasted(before.joints[done], before.previous[done])
+          and previous[done] == before.joints[done]
+      }
+
+      invariant every left in index..joints.size {
+        joints[left] == before.joints[left] and previous[left] == before.previous[left]
+      }
+
       now = joints[index]
       joints[index] = forces.coasted(now, previous[index])
       previous[index] = now
     }
 
-    for link in @links {
+    spec coasted = joints
+    prove every index in 0..joints.size {
+      coasted[index] == forces.coasted(before.joints[index], before.previous[index])
+    }
+
+    prove coasted == motion.after_coasting(before.joints, before.previous)
+    prove previous == before.joints
+    for index, link in @links {
+      invariant joints == motion.after_bones(@shape, coasted, index)
+
       (joints[link.from], joints[link.to]) =
         forces.braced(joints[link.from], joints[link.to], link.rod)
     }
 
     bar = partway(@motors[0], goals[0], step)
+    spec braced = joints
     for index, cord in @cords {
+      invariant joints == motion.after_strings(@shape, sweep, step, braced, index)
+
       hook = Point { x: bar + cord.hook, y: @bar_height }
       length = partway(@motors[index + 1], goals[index + 1], step)
       joints[cord.joint] = forces.pulled(joints[cord.joint], hook, length, cord.gauge)
     }
 
+    spec pulled = joints
     for index in 0..joints.size {
       joints[index] = forces.grounded(joints[index], previous[index])
     }
+
+    prove joints == motion.after_floor(pulled, previous)
   }
 
   @motors.copy_from(goals)
