@@ -34,6 +34,9 @@ pub type Motor {
   claim @lowest <= @home <= @highest
   claim @rating.allows_position(@lowest) and @rating.allows_position(@highest)
   claim @rating.allows_move(0, @steps_per_tick)
+  // These limits are the rating's own, and no tighter.
+  claim not @rating.allows_position(@lowest - 1) and not @rating.allows_position(@highest + 1)
+  claim not @rating.allows_move(0, @steps_per_tick + 1)
 
 // `start` is in grains, and the motor's home is the allowed position that's nearest to it.
 pub fn Motor.new(rating: Rating, start: Int) -> Motor {
@@ -55,6 +58,13 @@ pub fn Motor.new(rating: Rating, start: Int) -> Motor {
 pub fn Motor.follow(self, from: Offset, wish: Int) -> Offset {
   claim if @rating.allows_position(from) {
     @rating.allows_position(result) and @rating.allows_move(from, result)
+  }
+
+  // A wish that the rating allows is met.
+  claim every to: Offset {
+    if wish == to * @rating.step and @rating.allows_position(to) and @rating.allows_move(from, to) {
+      result == to
+    }
   }
 
   goal = divide_to_nearest(wish, @rating.step).clamp(@lowest, @highest)
@@ -80,12 +90,27 @@ pub fn Track.new(motor: Motor, ticks: Size = 0) -> Track {
 
 // Adds a tick, in which the motor heads for `wish`.
 pub fn Track.follow(edit self, wish: Int) {
+  claim @motor == old @motor and @positions.size == old @positions.size + 1
+
   @positions.push(@motor.follow(@positions[@positions.size - 1], wish))
 }
 
 // The steps to take between the tick before and this one.
+pub spec fn Track.steps_at(self, tick: Int) -> Int {
+  if 0 < tick < @positions.size { @positions[tick] - @positions[tick - 1] } else { 0 }
+}
+
+// All the steps up to this tick. They lead from the motor's home to its position then.
+pub spec fn Track.steps_by(self, tick: Int) -> Int {
+  decreases tick
+  claim if 0 <= tick < @positions.size { @motor.home + result == @positions[tick] }
+
+  if tick <= 0 { 0 } else { @steps_by(tick - 1) + @steps_at(tick) }
+}
+
 pub fn Track.steps(self, tick: Size) -> Int {
   require tick < @positions.size
+  claim result == @steps_at(tick)
   claim -@motor.rating.speed
     <= result * @motor.rating.step * ticks_per_second
     <= @motor.rating.speed
@@ -96,6 +121,7 @@ pub fn Track.steps(self, tick: Size) -> Int {
 
 pub fn Track.grains(self, tick: Size) -> Offset {
   require tick < @positions.size
+  claim result == @positions[tick] * @motor.rating.step
   claim @motor.rating.low <= result <= @motor.rating.high
 
   @motor.grains(@positions[tick])

@@ -97,7 +97,7 @@ pub fn revise(show: Show, take plan: Plan, rehearsal: Size) -> Plan {
 
 pub fn tracks(show: Show, plan: Plan) -> List<Track> {
   var found = show.figure.motors().map(motor => Track(motor))
-  plan.command(edit found)
+  plan.command(edit found, plan.end())
   found
 }
 

@@ -181,9 +181,28 @@ pub fn first_plan(show: Show, first: Size = 0, end: Int = Int.max_value()) -> Pl
   Plan { motors: 1 + shape.winches.size, first, wishes }
 }
 
-// Adds the commands that come as near to the plan as the motors can.
-pub fn Plan.command(self, edit tracks: [Track]) {
-  for motor, edit track in tracks {
-    for tick in max(@first, 1)..@end() { track.follow(@wish(tick, motor)) }
+// Takes each track up to the tick before `end`, as near to the plan as its motor can get.
+pub fn Plan.command(self, edit tracks: [Track], end: Size) {
+  claim every motor, track in tracks {
+    track.motor == (old tracks)[motor].motor
+      and track.positions.size == max((old tracks)[motor].positions.size, end)
   }
+
+  for motor, edit track in tracks {
+    invariant every done in 0..motor {
+      tracks[done].motor == (old tracks)[done].motor
+        and tracks[done].positions.size == max((old tracks)[done].positions.size, end)
+    }
+
+    invariant every left in motor..tracks.size { tracks[left] == (old tracks)[left] }
+
+    @command_motor(motor, edit track, end)
+  }
+}
+
+fn Plan.command_motor(self, motor: Size, edit track: Track, end: Size) {
+  claim track.motor == old track.motor
+    and track.positions.size == max(old track.positions.size, end)
+
+  while track.positions.size < end { track.follow(@wish(track.positions.size, motor)) }
 }
