@@ -5,6 +5,7 @@ import cli
 import cores
 import io
 import system
+import ./commands { Commands }
 import ./figure
 import ./lines { Mistake }
 import ./performance { Performance }
@@ -140,7 +141,8 @@ fn write_outputs(stage: Stage, take best: Performance, sound: Layout?, options: 
 
   // The frames use every core, and then each of the other files has one.
   show = stage.show
-  tracks = best.tracks(show)
+  commands = Commands(stage, best.pages)
+  tracks = commands.tracks
   best.pages = []
   var review = Review {}
   io.save_with(Output.frames.path(options), add => {
@@ -150,7 +152,7 @@ fn write_outputs(stage: Stage, take best: Performance, sound: Layout?, options: 
   _ = cores.map(Output.all, output => {
     path = output.path(options)
     match output {
-      :winches => io.save_with(path, add => tables.winches(show, tracks, add))
+      :winches => io.save_with(path, add => { _ = tables.winches(commands, add) })
       :frames => {}
       :errors => io.save_with(path, add => tables.errors(show, review.misses, add))
       :cues => io.save_with(path, add => tables.cues(show, add))

@@ -3,28 +3,7 @@ import parallel
 import ./motor { Track }
 import ./plan { PackedPlan, Show }
 import ./puppets { Puppet }
-import ./units { Offset, Point, ticks_per_second }
-
-// Whether there's a track for each of the figure's motors, with a position for each tick.
-pub spec fn are_commands(show: Show, tracks: [Track]) -> Bool {
-  tracks.size == show.figure.winches.size + 1 and every motor, track in tracks {
-    track.motor == show.figure.motor(motor) and track.positions.size == show.script.last_tick + 1
-  }
-}
-
-// A driver that counts a motor's steps from its home stays inside the range that the figure gives
-// that motor, and is never asked for more than its speed.
-pub proof fn no_motor_is_overdriven(show: Show, tracks: [Track], motor: Size, tick: Size) {
-  require are_commands(show, tracks), motor <= show.figure.winches.size
-  require tick <= show.script.last_tick
-
-  spec rating = show.figure.motor(motor).rating
-  spec count = show.figure.motor(motor).home + tracks[motor].steps_by(tick)
-  claim -rating.speed
-    <= tracks[motor].steps_at(tick) * rating.step * ticks_per_second
-    <= rating.speed
-  claim rating.low <= count * rating.step <= rating.high
-}
+import ./units { Offset, Point }
 
 // Calls `watch` with the plain puppet at each tick of the show.
 pub fn act<E>(show: Show, tracks: [Track], watch: fn(Size, Puppet) fails E) {
@@ -140,22 +119,3 @@ pub fn first_pages(show: Show) -> List<Page> {
 // A plan, the measured error of the commands that it gives, and where they take the puppet by the
 // end of each page or so.
 pub data Performance { pages: List<Page>, error: Int, checkpoints: List<Checkpoint> = [] }
-
-pub fn Performance.tracks(self, show: Show) -> List<Track> {
-  claim are_commands(show, result)
-
-  (ticks, end) = (page_ticks(show), show.script.last_tick + 1)
-  var tracks = show.figure.motors().map(motor => Track(motor, end - 1)), first = 0
-  while first < end {
-    invariant tracks.size == show.figure.winches.size + 1 and 0 <= first <= end
-    invariant every motor, track in tracks {
-      track.motor == show.figure.motor(motor) and track.positions.size == max(first, 1)
-    }
-
-    page = @pages[first / ticks].plan.unpacked()
-    first = min(first + ticks, end)
-    page.command(edit tracks, first)
-  }
-
-  tracks
-}

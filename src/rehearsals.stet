@@ -1,5 +1,6 @@
 // Improves a performance, one revision at a time. The director proposes, and the measured error
 // decides.
+import ./commands { Commands }
 import ./performance { Performance, measured_error }
 import ./schedule { Schedule }
 import ./trials { Stage }
@@ -16,7 +17,7 @@ pub fn rehearse(
   announce: fn(Verdict),
 ) -> Performance {
   tested claim result == old first
-    or result.error == measured_error(stage.show, result.tracks(stage.show))
+    or result.error == measured_error(stage.show, Commands(stage, result.pages).tracks)
 
   // Whatever the director does, the show is either the first one or a better one.
   claim result == old first or result.error < (old first).error

@@ -10,8 +10,9 @@ test "a revision with the same error isn't kept" {
   var page = pages[0].plan.unpacked()
   page.wish(50, 0) = 0
   other.pages[0].plan = Frozen.of(page.packed())
-  expect measured_error(show, other.tracks(show)) == first.error
-  expect other.tracks(show) != first.tracks(show)
+  stage = Stage(show)
+  expect measured_error(show, Commands(stage, other.pages).tracks) == first.error
+  expect Commands(stage, other.pages).tracks != Commands(stage, first.pages).tracks
   expect not keep_if_better(edit best, other) and best == first
 }
 
@@ -29,5 +30,5 @@ test "a revision is kept just when it beats all before it" {
   }
 
   expect verdicts.any(verdict => verdict.is_kept) and verdicts.any(verdict => not verdict.is_kept)
-  expect measured_error(show, best.tracks(show)) == lowest
+  expect measured_error(show, Commands(stage, best.pages).tracks) == lowest
 }

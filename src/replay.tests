@@ -1,3 +1,4 @@
+import ./commands { Commands }
 import ./plain
 import ./plan { Show }
 import ./samples
@@ -19,10 +20,11 @@ fn rehearsed(stage: Stage, rehearsal: Size) -> Performance {
 fn expect_plain_outputs(show: Show, rehearsal: Size) {
   stage = Stage(show)
   best = rehearsed(stage, rehearsal)
-  tracks = best.tracks(show)
+  commands = Commands(stage, best.pages)
+  tracks = commands.tracks
   var frames = List<u8>(), winches = List<u8>()
   review = act_out(stage, best, tracks, bytes => frames.extend(bytes))
-  tables.winches(show, tracks, bytes => winches.extend(bytes))
+  _ = tables.winches(commands, bytes => winches.extend(bytes))
 
   var plain_frames = "", plain_winches = "", strain = Strain {}
   performance.act(show, tracks, (tick, puppet) => {

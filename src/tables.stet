@@ -1,10 +1,12 @@
 // The CSV files that describe a performance. Lengths in them are in millimeters.
 import csv
+import ./commands { Commands }
 import ./figure { Figure }
 import ./motor { Track }
 import ./performance { Miss }
 import ./plan { Show }
-import ./units { Point, add_exact_mm, add_mm, mm }
+import ./units { Point, add_exact_mm, add_mm, exact_mm_text, mm }
+import ./written { Written }
 
 fn row(cells: [Text]) -> Text {
   var line = ""
@@ -12,25 +14,62 @@ fn row(cells: [Text]) -> Text {
   line
 }
 
-// For each tick and motor, the steps to take since the tick before, and where they leave it.
-pub fn winches<E>(show: Show, tracks: [Track], add: fn([u8]) fails E) {
+fn winches_header(shape: Figure) -> Text {
   var header: List<Text> = ["tick", "bar_steps", "bar_mm"]
-  for winch in show.figure.winches { header.extend(["{winch.name}_steps", "{winch.name}_mm"]) }
-  add(row(header))
-  var line = List<u8>()
-  for tick in 0..=show.script.last_tick {
-    line.clear()
-    line.extend_number(tick, 10)
-    for track in tracks {
-      line.push(',')
-      line.extend_number(track.steps(tick), 10)
-      line.push(',')
-      add_exact_mm(edit line, track.grains(tick))
-    }
+  for winch in shape.winches { header.extend(["{winch.name}_steps", "{winch.name}_mm"]) }
+  row(header)
+}
 
-    line.push('\n')
-    add(line)
+spec fn motor_cells(track: Track, tick: Int) -> List<u8> {
+  grains = (track.motor.home + track.steps_by(tick)) * track.motor.rating.step
+  [','] + signed_decimal(track.steps_at(tick)) + [','] + exact_mm_text(grains)
+}
+
+pub spec fn winches_line(tracks: [Track], tick: Int) -> List<u8> {
+  signed_decimal(tick) + tracks.flat_map(track => motor_cells(track, tick)) + ['\n']
+}
+
+// For each tick and motor, the steps to take since the tick before, and where they leave it.
+pub fn winches<E>(commands: Commands, add: fn([u8]) fails E) -> Written {
+  claim if succeeds {
+    result.bytes
+      == winches_header(commands.stage.show.figure).bytes
+        + range_list(0, commands.stage.show.script.last_tick + 1)
+          .flat_map(tick => winches_line(commands.tracks, tick))
   }
+
+  show = commands.stage.show
+  tracks = commands.tracks
+  var file = Written(), line = List<u8>()
+  file.add(winches_header(show.figure), add)
+  spec header = file.bytes
+  for tick in 0..show.script.last_tick + 1 {
+    invariant file.bytes
+      == header + range_list(0, tick).flat_map(done => winches_line(tracks, done))
+
+    line.clear()
+    add_commands(edit line, tracks, tick)
+    file.add(line, add)
+  }
+
+  file
+}
+
+fn add_commands(edit line: List<u8>, tracks: [Track], tick: Size) {
+  claim line == old line + winches_line(tracks, tick)
+
+  line.extend_number(tick, 10)
+  spec start = line
+  for index, track in tracks {
+    invariant line == start + tracks[..index].flat_map(done => motor_cells(done, tick))
+
+    line.push(',')
+    line.extend_number(track.steps(tick), 10)
+    line.push(',')
+    add_exact_mm(edit line, track.grains(tick))
+  }
+
+  line.push('\n')
 }
 
 // For each tick, where each joint is, and how much longer each string is than it needs to be.

@@ -40,20 +40,67 @@ pub fn mm(grains: Int) -> Text {
   ShownMm.units(divide_to_nearest(grains, grains_per_mm / 100)).text()
 }
 
+spec fn sign_of(number: Int) -> List<u8> {
+  if number < 0 { ['-'] } else { [] }
+}
+
+spec fn last_digit(number: Int) -> u8 { u8('0' + number.floor_mod(10)) }
+
+// The digits of `grains` from the one that counts `unit`s down to the last that isn't 0.
+spec fn decimals(grains: Int, unit: Int) -> List<u8> {
+  decreases unit
+
+  if unit <= 0 or grains % (10 * unit) == 0 { return [] }
+  [last_digit(grains / unit)] + decimals(grains, unit / 10)
+}
+
+// What `exact_mm` and `mm` return, for claims.
+pub spec fn exact_mm_text(grains: Int) -> List<u8> {
+  opaque
+
+  size = max(grains, -grains)
+  point: List<u8> = if size % grains_per_mm == 0 { [] } else { ['.'] }
+  sign_of(grains)
+    + signed_decimal(size / grains_per_mm)
+    + point
+    + decimals(size % grains_per_mm, 10_000)
+}
+
+pub spec fn mm_text(grains: Int) -> List<u8> {
+  opaque
+
+  hundredths = (grains + 500).floor_div(1000)
+  size = max(hundredths, -hundredths)
+  sign_of(hundredths) + signed_decimal(size / 100) + ['.', last_digit(size / 10), last_digit(size)]
+}
+
 // Appends what `exact_mm` returns, more quickly.
 pub fn add_exact_mm(edit out: List<u8>, grains: Int) {
+  claim out == old out + exact_mm_text(grains)
+
   if grains < 0 { out.push('-') }
   out.extend_number(grains.abs() / grains_per_mm, 10)
   var rest = grains.abs() % grains_per_mm
   if rest > 0 { out.push('.') }
+  spec start = out
+  spec fraction = rest
+  spec var unit = 10_000
   while rest > 0 {
+    invariant unit is 10_000 | 1000 | 100 | 10 | 1 | 0
+    invariant rest == if unit == 0 { 0 } else { fraction % (10 * unit) * (10_000 / unit) }
+    invariant out + decimals(fraction, unit) == start + decimals(fraction, 10_000)
+
+    prove digit(10 * rest / grains_per_mm) == last_digit(fraction / unit) by { cases unit }
     out.push(digit(10 * rest / grains_per_mm))
     rest = 10 * rest % grains_per_mm
+    spec unit = unit / 10
   }
 }
 
 // Appends what `mm` returns, more quickly.
 pub inline fn add_mm(edit out: List<u8>, grains: Int) {
+  claim out == old out + mm_text(grains)
+
   hundredths = divide_to_nearest(grains, grains_per_mm / 100)
   size = hundredths.abs()
   if hundredths < 0 { out.push('-') }
