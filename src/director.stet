@@ -2,7 +2,8 @@
 //
 // The director is free to guess, since a revision is measured before it's kept.
 import random
-import ./performance { Checkpoint, Page, Performance }
+import ./commands { Checkpoint }
+import ./performance { Page, Performance }
 import ./plan { Plan, Show }
 import ./trail { Trail }
 import ./trials { Nudge, Passage, Stage, Trials }

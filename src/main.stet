@@ -145,9 +145,7 @@ fn write_outputs(stage: Stage, take best: Performance, sound: Layout?, options: 
   tracks = commands.tracks
   best.pages = []
   var review = Review {}
-  io.save_with(Output.frames.path(options), add => {
-    review = replay.act_out(stage, best, tracks, add)
-  })
+  io.save_with(Output.frames.path(options), add => { review = replay.act_out(best, commands, add) })
 
   _ = cores.map(Output.all, output => {
     path = output.path(options)

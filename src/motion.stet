@@ -5,7 +5,7 @@
 // numbers. It shares nothing else with that code, so that one slip can't change both.
 import ./figure { Figure, min_length }
 import ./forces { Gauge, Rod, is_between, squared_span, steps_per_tick }
-import ./units { Offset, Point }
+import ./units { Offset, Point, ticks_per_second }
 
 // Each joint's place, and its place a Verlet step earlier.
 pub spec data Motion { joints: List<Point>, previous: List<Point> }
@@ -164,4 +164,35 @@ pub spec fn after_tick(shape: Figure, sweep: Sweep, start: Motion) -> Motion {
   claim result.suits(shape)
 
   after_steps(shape, sweep, start, steps_per_tick)
+}
+
+// Each motor's position at tick 0, in grains.
+pub spec fn homes(shape: Figure) -> List<Offset> {
+  claim result.size == shape.winches.size + 1
+
+  range_list(0, shape.winches.size + 1).map(index => home_of(shape, index))
+}
+
+pub spec fn home_of(shape: Figure, index: Int) -> Offset {
+  if not 0 <= index <= shape.winches.size { return 0 }
+  i32(shape.motor(index).home * shape.motor(index).rating.step)
+}
+
+// The figure is let go just as it's drawn, and hangs from still motors for this many ticks.
+pub spec fn after_hanging(shape: Figure, ticks: Int) -> Motion {
+  decreases ticks
+  claim result.suits(shape)
+
+  drawn = shape.joints.map(joint => joint.place)
+  if ticks <= 0 { return Motion { joints: drawn, previous: drawn } }
+  after_tick(shape, Sweep { from: homes(shape), to: homes(shape) }, after_hanging(shape, ticks - 1))
+}
+
+// The figure at tick 0.
+pub spec fn settled(shape: Figure) -> Motion {
+  opaque
+
+  claim result.suits(shape)
+
+  after_hanging(shape, 3 * ticks_per_second)
 }

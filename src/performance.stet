@@ -1,5 +1,6 @@
 // Acts out a set of commands, and measures how far the puppet is from each pose.
 import parallel
+import ./commands { Checkpoint }
 import ./motor { Track }
 import ./plan { PackedPlan, Show }
 import ./puppets { Puppet }
@@ -92,15 +93,6 @@ pub fn Tally.add(edit self, show: Show, tick: Size, places: [Point]) {
 }
 
 pub fn Tally.error(self) -> Int { Int(@total / @count).isqrt() }
-
-// Each joint's place and its previous one, at some tick.
-pub data Checkpoint { tick: Size, places: List<(Point, Point)> }
-
-pub fn Checkpoint.new(tick: Size, puppet: Puppet) -> Checkpoint {
-  places =
-    List.filled_by(puppet.joints.size, joint => (puppet.joints[joint], puppet.previous[joint]))
-  Checkpoint { tick, places }
-}
 
 // A plan is kept in pages, which rehearsals hand to each other. `misses` is what a page added to
 // its rehearsal's Tally.

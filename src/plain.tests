@@ -101,6 +101,17 @@ pub fn tracks(show: Show, plan: Plan) -> List<Track> {
   found
 }
 
+// Cuts a whole plan into pages.
+pub fn pages(show: Show, take plan: Plan) -> List<performance.Page> {
+  var found = List<performance.Page>()
+  while not plan.wishes.is_empty() {
+    page = plan.tear_off(min(plan.first + performance.page_ticks(show), plan.end()))
+    found.push(performance.Page { plan: Frozen.of(page.packed()) })
+  }
+
+  found
+}
+
 pub fn error(show: Show, plan: Plan) -> Int { performance.measured_error(show, tracks(show, plan)) }
 
 // Every joint's place at every fourth tick.

@@ -45,6 +45,9 @@ pub spec fn Puppet.motion(self) -> Motion { Motion { joints: @joints, previous: 
 
 // The figure just as it's drawn, and not moving.
 pub fn released(figure: Figure) -> Puppet {
+  claim result.shape == figure and result.motors == motion.homes(figure)
+  claim result.motion() == motion.after_hanging(figure, 0)
+
   joints = figure.joints.map(joint => joint.place)
   Puppet {
     joints,
@@ -70,9 +73,18 @@ pub fn rod_for(figure: Figure, bone: figure.Bone) -> Rod {
 
 // The puppet at tick 0.
 pub fn settled(figure: Figure) -> Puppet {
+  claim result.shape == figure and result.motors == motion.homes(figure)
+  claim result.motion() == motion.settled(figure)
+
   var puppet = released(figure)
   homes = puppet.motors
-  for _ in 0..settling_ticks { puppet.tick(homes) }
+  for ticks in 0..settling_ticks {
+    invariant puppet.shape == figure and puppet.motors == homes
+    invariant puppet.motion() == motion.after_hanging(figure, ticks)
+
+    puppet.tick(homes)
+  }
+
   puppet
 }
 
@@ -97,6 +109,13 @@ pub inline fn Puppet.pose(
 ) {
   for index in 0..@joints.size { (@joints[index], @previous[index]) = places(index) }
   for index, edit motor in @motors { motor = grains(index) }
+}
+
+// The same figure, somewhere else.
+pub fn Puppet.placed(self, joints: [Point], previous: [Point], motors: [Offset]) -> Puppet {
+  require joints.size == @joints.size, previous.size == joints.size, motors.size == @motors.size
+
+  Puppet { ..self, joints, previous, motors }
 }
 
 // Moves on by a tick, during which each motor goes steadily to its goal, in grains.

@@ -4,13 +4,13 @@
 // side by side. Each scene is checked to end just as the next begins. So it all follows from the
 // whole steps that the motors really take, as if from one run.
 import parallel
-import ./motor { Track }
-import ./performance { Checkpoint, Miss, Misses, Performance }
+import ./commands { Checkpoint, Commands }
+import ./performance { Miss, Misses, Performance }
 import ./picture { ticks_per_frame }
 import ./puppets { Puppet }
 import ./tables
 import ./trials { Stage }
-import ./units { Offset, Point }
+import ./units { Point }
 
 // This many scenes are held at a time.
 const scenes_at_once = 8
@@ -53,10 +53,11 @@ fn Scene.add(edit self, stage: Stage, tick: Size, puppet: Puppet) {
 }
 
 // With no `from`, it begins with the show, and with no `to`, it ends with it.
-fn act_scene(stage: Stage, tracks: [Track], from: read Checkpoint?, to: read Checkpoint?) -> Scene {
+fn act_scene(commands: Commands, from: read Checkpoint?, to: read Checkpoint?) -> Scene {
+  stage = commands.stage
   var puppet = copy stage.puppet, scene = Scene { first: 0 }
   if from is some(start) {
-    puppet.pose(joint => start.places[joint], motor => tracks[motor].grains(start.tick))
+    puppet = commands.puppet_at(start)
     scene.first = start.tick + 1
   } else {
     scene.add(stage, 0, puppet)
@@ -64,10 +65,8 @@ fn act_scene(stage: Stage, tracks: [Track], from: read Checkpoint?, to: read Che
 
   last = to?.tick else stage.show.script.last_tick
   scene.places.reserve((last + 1 - scene.first) * puppet.joints.size)
-  var goals = List.filled(tracks.size, Offset(0))
   for tick in max(scene.first, 1)..=last {
-    for motor, track in tracks { goals[motor] = track.grains(tick) }
-    puppet.tick(goals)
+    commands.play(edit puppet, tick)
     scene.add(stage, tick, puppet)
   }
 
@@ -78,14 +77,9 @@ fn act_scene(stage: Stage, tracks: [Track], from: read Checkpoint?, to: read Che
   scene
 }
 
-// Passes frames.csv to `add`, and returns what the other outputs need. `tracks` are `best`'s.
-pub fn act_out<E>(
-  stage: Stage,
-  best: Performance,
-  tracks: [Track],
-  add: fn([u8]) fails E,
-) -> Review {
-  show = stage.show
+// Passes frames.csv to `add`, and returns what the other outputs need. `commands` are `best`'s.
+pub fn act_out<E>(best: Performance, commands: Commands, add: fn([u8]) fails E) -> Review {
+  show = commands.stage.show
   joints = show.figure.joints.size
   cuts = best.checkpoints
   var misses = Misses(show), strain = Strain {}, stills = List<Point>()
@@ -93,7 +87,7 @@ pub fn act_out<E>(
   add(tables.frames_header(show.figure))
   for first in 0..=cuts.size by scenes_at_once {
     scenes = parallel.filled_by(min(scenes_at_once, cuts.size + 1 - first), index => {
-      act_scene(stage, tracks, cuts.get(first + index - 1), cuts.get(first + index))
+      act_scene(commands, cuts.get(first + index - 1), cuts.get(first + index))
     })
 
     for scene in scenes {

@@ -23,7 +23,7 @@ fn expect_plain_outputs(show: Show, rehearsal: Size) {
   commands = Commands(stage, best.pages)
   tracks = commands.tracks
   var frames = List<u8>(), winches = List<u8>()
-  review = act_out(stage, best, tracks, bytes => frames.extend(bytes))
+  review = act_out(best, commands, bytes => frames.extend(bytes))
   _ = tables.winches(commands, bytes => winches.extend(bytes))
 
   var plain_frames = "", plain_winches = "", strain = Strain {}
@@ -64,7 +64,7 @@ test "any show's scenes are those of one plain run" (is_wild: Bool, is_rehearsed
 
 fn worst_strain(stage: Stage, plan: plan.Plan) -> Strain {
   best = Performance { pages: [], error: plain.error(stage.show, plan) }
-  act_out(stage, best, plain.tracks(stage.show, plan), _ => {}).strain
+  act_out(best, Commands(stage, plain.pages(stage.show, plan)), _ => {}).strain
 }
 
 test "strings that pull a bone apart show up as strain" {

@@ -3,6 +3,7 @@
 // A change is a nudge: a smooth bump that's added to the wishes of each motor, with a height for
 // each. Costs only guide the director. They have no say in whether its revision is kept.
 import ./drive { Bump, Drive }
+import ./motion
 import ./plan { Plan, Show, eased }
 import ./puppets { Puppet }
 import ./rows { Joint, lanes }
@@ -17,7 +18,14 @@ const aftermath_ticks = 50
 pub type Nudge = List<Int>
 
 // A show, with what all of its rehearsals need. `puppet` is the one at tick 0.
-pub data Stage { show: Show, puppet: Puppet, rig: Rig, drives: List<Drive> }
+pub type Stage {
+  pub readonly show: Show,
+  pub readonly puppet: Puppet,
+  pub readonly rig: Rig,
+  pub readonly drives: List<Drive>,
+}
+  claim @puppet.shape == @show.figure and @puppet.motors == motion.homes(@show.figure)
+  claim @puppet.motion() == motion.settled(@show.figure)
 
 pub fn Stage.new(take show: Show) -> Stage {
   shape = show.figure
