@@ -3,7 +3,7 @@
 // The director is free to guess, since a revision is measured before it's kept.
 import random
 import ./commands { Checkpoint }
-import ./performance { Page, Performance }
+import ./performance { Draft, Page }
 import ./plan { Plan, Show }
 import ./trail { Trail }
 import ./trials { Nudge, Passage, Stage, Trials }
@@ -87,8 +87,8 @@ fn Revision.leave(edit self, show: Show, last: Size, edit finished: List<Page>) 
 }
 
 // `pages` are all those that it has returned, once it has read the last.
-pub fn Revision.finish(take self, take pages: List<Page>) -> Performance {
-  Performance { pages, error: @trail.tally.error(), checkpoints: take @checkpoints }
+pub fn Revision.finish(take self, take pages: List<Page>) -> Draft {
+  Draft { pages, estimate: @trail.tally.error(), guesses: take @checkpoints }
 }
 
 // Probes each motor alone, up and down, and then tries blends of what the probes suggest.

@@ -17,7 +17,7 @@ fn revise(show: Show, plan: Plan, rehearsal: Size, page_ticks: Size = 64) -> (Pl
     for finished in revision.read(stage, page) { wishes.extend(finished.plan.unpacked().wishes) }
   }
 
-  (Plan { motors: plan.motors, wishes }, revision.finish([]).error)
+  (Plan { motors: plan.motors, wishes }, revision.finish([]).estimate)
 }
 
 test "the director learns to stop a weight from swinging after a quick move" {

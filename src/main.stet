@@ -5,7 +5,6 @@ import cli
 import cores
 import io
 import system
-import ./commands { Commands }
 import ./figure
 import ./lines { Mistake }
 import ./performance { Performance }
@@ -131,7 +130,7 @@ fn save_soundtrack(layout: Layout, story: Script, options: Options) {
 }
 
 // Returns the worst strain.
-fn write_outputs(stage: Stage, take best: Performance, sound: Layout?, options: Options) -> Strain {
+fn write_outputs(best: Performance, sound: Layout?, options: Options) -> Strain {
   io.make_folders(options.out.path())
   _lock = io.lock("{options.out.path()}/")
 
@@ -140,21 +139,19 @@ fn write_outputs(stage: Stage, take best: Performance, sound: Layout?, options: 
   for output in Output.all { io.remove(output.path(options)) }
 
   // The frames use every core, and then each of the other files has one.
-  show = stage.show
-  commands = Commands(stage, best.pages)
-  tracks = commands.tracks
-  best.pages = []
+  commands = best.commands
+  show = commands.stage.show
   var review = Review {}
-  io.save_with(Output.frames.path(options), add => { review = replay.act_out(best, commands, add) })
+  io.save_with(Output.frames.path(options), add => { review = replay.act_out(best, add) })
 
   _ = cores.map(Output.all, output => {
     path = output.path(options)
     match output {
       :winches => io.save_with(path, add => { _ = tables.winches(commands, add) })
       :frames => {}
-      :errors => io.save_with(path, add => tables.errors(show, review.misses, add))
+      :errors => io.save_with(path, add => tables.errors(show, best.misses, add))
       :cues => io.save_with(path, add => tables.cues(show, add))
-      :picture => io.save_with(path, add => picture.draw(show, tracks, review.stills, add))
+      :picture => io.save_with(path, add => picture.draw(show, commands.tracks, review.stills, add))
       :soundtrack => if sound is some(layout) { save_soundtrack(layout, show.script, options) }
     }
   })
@@ -164,10 +161,10 @@ fn write_outputs(stage: Stage, take best: Performance, sound: Layout?, options: 
 
 fn rehearse(stage: Stage, count: Size) -> Performance {
   var schedule = Schedule(performance.first_pages(stage.show), count, cores.count())
-  first = schedule.perform(stage)
+  first = Performance(stage, schedule.perform(stage))
   schedule.settle(is_kept: true)
   Console.print("first plan: error {mm(first.error)} mm")
-  rehearsals.rehearse(stage, edit schedule, first, count, verdict => {
+  rehearsals.rehearse(edit schedule, first, count, verdict => {
     outcome = if verdict.is_kept { "kept" } else { "dropped" }
     Console.print("rehearsal {verdict.rehearsal}: error {mm(verdict.error)} mm, {outcome}")
   })
@@ -179,9 +176,10 @@ fn run(options: Options) {
   sound = lay_out_soundtrack(story, options)
   stage = Stage(Show(shape, story))
   best = rehearse(stage, options.rehearsals)
-  error = best.error
-  strain = write_outputs(stage, best, sound, options) catch e { fail Failure.write_failed("{e}") }
-  Console.print("performance: {units.seconds(stage.show.script.last_tick)} s, error {mm(error)} mm")
+  strain = write_outputs(best, sound, options) catch e { fail Failure.write_failed("{e}") }
+  Console.print(
+    "performance: {units.seconds(stage.show.script.last_tick)} s, error {mm(best.error)} mm"
+  )
   Console.print("worst strain: {mm(strain.amount)} mm, at tick {strain.tick}")
 }
 

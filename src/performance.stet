@@ -1,80 +1,15 @@
-// Acts out a set of commands, and measures how far the puppet is from each pose.
+// A plan's pages, and what's known of the performance that they give.
 import parallel
-import ./commands { Checkpoint }
-import ./motor { Track }
+import ./commands { Checkpoint, Commands }
+import ./measure { Miss }
 import ./plan { PackedPlan, Show }
-import ./puppets { Puppet }
-import ./units { Offset, Point }
+import ./scenes
+import ./trials { Stage }
+import ./units { Point }
 
-// Calls `watch` with the plain puppet at each tick of the show.
-pub fn act<E>(show: Show, tracks: [Track], watch: fn(Size, Puppet) fails E) {
-  var puppet = puppets.settled(show.figure), goals = List.filled(tracks.size, Offset(0))
-  watch(0, puppet)
-  for tick in 1..=show.script.last_tick {
-    for motor, track in tracks { goals[motor] = track.grains(tick) }
-    puppet.tick(goals)
-    watch(tick, puppet)
-  }
-}
-
-// How a joint did against its mark, on average over the ticks for which the pose is held.
-pub data Miss { reached: Point, squared_distance: Int }
-
-pub fn Miss.distance(self) -> Int { @squared_distance.isqrt() }
-
-data Totals { x: Int = 0, y: Int = 0, squared_distance: i128 = 0 }
-
-// The totals for each mark of each strike, as a show is acted out.
-pub type Misses { totals: List<List<Totals>> }
-
-pub fn Misses.new(show: Show) -> Misses {
-  Misses { totals: show.script.strikes.map(strike => List.filled(strike.marks.size, Totals {})) }
-}
-
-// `places` has each joint's place at this tick.
-pub fn Misses.add(edit self, show: Show, tick: Size, places: [Point]) {
-  held = show.held_strike(tick) else return
-  for index, mark in show.script.strikes[held].marks {
-    place = places[mark.joint]
-    edit total = @totals[held][index]
-    total.x += place.x
-    total.y += place.y
-    total.squared_distance += place.squared_distance(mark.place)
-  }
-}
-
-pub fn Misses.means(self, show: Show) -> List<List<Miss>> {
-  List.filled_by(@totals.size, index => {
-    ticks = show.script.strikes[index].ticks()
-    @totals[index].map(total => Miss {
-      reached: Point { x: i32(total.x / ticks), y: i32(total.y / ticks) },
-      squared_distance: Int(total.squared_distance / ticks),
-    })
-  })
-}
-
-// Returns a Miss for each mark of each strike.
-pub fn misses(show: Show, tracks: [Track]) -> List<List<Miss>> {
-  var found = Misses(show)
-  act(show, tracks, (tick, puppet) => found.add(show, tick, puppet.joints))
-  found.means(show)
-}
-
-// The root mean square of the misses, in grains.
-pub fn error_of(all: [List<Miss>]) -> Int {
-  var total: i128 = 0, count = 0
-  for strike_misses in all {
-    for miss in strike_misses { total += miss.squared_distance }
-    count += strike_misses.size
-  }
-
-  Int(total / count).isqrt()
-}
-
-pub fn measured_error(show: Show, tracks: [Track]) -> Int { error_of(misses(show, tracks)) }
-
-// The same measure, taken a tick at a time. `total` adds up the mean squared distances of `count`
-// marks, and `held` has a sum for each mark of the strike that's being held.
+// The director's own reckoning of the measured error, a tick at a time. `total` adds up the mean
+// squared distances of `count` marks, and `held` has a sum for each mark of the strike that's being
+// held.
 pub data Tally { total: i128 = 0, count: Size = 0, held: List<i128> = [] }
 
 // `places` has each joint's place at this tick. Ticks have to be added in order.
@@ -108,6 +43,26 @@ pub fn first_pages(show: Show) -> List<Page> {
   })
 }
 
-// A plan, the measured error of the commands that it gives, and where they take the puppet by the
-// end of each page or so.
-pub data Performance { pages: List<Page>, error: Int, checkpoints: List<Checkpoint> = [] }
+// A plan, with the director's reckoning of its error, and of where it takes the puppet by the end
+// of each page or so. They come from its quick simulation, and no rule relies on them.
+pub data Draft { pages: List<Page>, estimate: Int, guesses: List<Checkpoint> = [] }
+
+// The commands that a plan gives, and how they do. `cuts` divide the show into scenes.
+pub type Performance {
+  pub readonly commands: Commands,
+  pub readonly misses: List<List<Miss>>,
+  pub readonly error: Int,  // in grains
+  pub readonly cuts: List<Checkpoint>,
+}
+  claim measure.are_misses(@commands, @misses)
+  claim measure.is_error(@commands, @error)
+  claim scenes.are_cuts(@commands, @cuts, @commands.stage.show.script.last_tick)
+
+pub fn Performance.new(stage: Stage, draft: Draft) -> Performance {
+  from stage
+  claim result.commands.stage == stage
+
+  commands = Commands(stage, draft.pages)
+  (misses, cuts) = scenes.act_all(commands, draft.guesses)
+  Performance { error: measure.error_of(commands, misses), commands, misses, cuts }
+}

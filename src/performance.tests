@@ -1,35 +1,58 @@
+import sim
 import ./plain
 import ./samples
 import ./units { mm }
 
-// Commands that leave every motor at its home.
-fn standing_still(show: Show) -> List<Track> {
-  var tracks = show.figure.motors().map(motor => Track(motor))
-  for edit track in tracks {
-    for _ in 0..show.script.last_tick { track.follow(track.grains(0)) }
-  }
-
-  tracks
+// A plan for the sample pendulum, in which the winch lifts the weight by this much in each tick.
+fn lifting(show: Show, grains: Int) -> plan.Plan {
+  var wishes = List<i32>()
+  for tick in 0..=show.script.last_tick { wishes.extend([0, i32(25_000_000 - tick * grains)]) }
+  plan.Plan { motors: 2, wishes }
 }
 
 test "each mark counts once, however long it's held" {
-  show = samples.show(samples.pendulum, """
+  stage = Stage(samples.show(samples.pendulum, """
     at 0 strike rest shift 6 8
     at 10 strike rest until 90 shift 0 -70
-    """)
-  found = misses(show, standing_still(show))
-  expect found.map(marks => mm(marks[0].distance())) == ["10.00", "70.00"]
-  expect mm(found[1][0].reached.y) == "250.00"
-  expect mm(measured_error(show, standing_still(show))) == "50.00"
+    """))
+  found = plain.performance_of(stage, lifting(stage.show, 0))
+  expect found.misses.map(marks => mm(marks[0].distance())) == ["10.00", "70.00"]
+  expect mm(found.misses[1][0].reached.y) == "250.00"
+  expect mm(found.error) == "50.00"
 }
 
 test "a pose is measured on its own ticks, and no others" {
-  // The winch lifts the weight by 0.2 mm a tick.
-  show = samples.show(samples.pendulum, "at 50 strike rest\nat 60 strike rest until 62")
-  var tracks = standing_still(show)
-  tracks[1] = Track(tracks[1].motor)
-  for tick in 1..=show.script.last_tick { tracks[1].follow(25_000_000 - tick * 20_000) }
-  expect misses(show, tracks).map(marks => mm(marks[0].reached.y)) == ["260.00", "262.20"]
+  stage = Stage(samples.show(samples.pendulum, "at 50 strike rest\nat 60 strike rest until 62"))
+  found = plain.performance_of(stage, lifting(stage.show, 20_000))
+  expect found.misses.map(marks => mm(marks[0].reached.y)) == ["260.00", "262.20"]
+}
+
+test "a performance has the plain misses, whatever the director guessed" (
+  is_wild: Bool,
+  wrong: u8?,
+) {
+  (figure_text, script_text) = (samples.any_figure(is_wild), samples.any_script(is_wild))
+  trace(figure_text + script_text)
+  stage = Stage(samples.show(figure_text, script_text))
+  tracks = plain.tracks(stage.show, plan.first_plan(stage.show))
+  var guesses = List<Checkpoint>()
+  rarity = sim.one_of([1, 5, 50])
+  plain.act(stage.show, tracks, (tick, puppet) => {
+    if Sim.below(rarity) == 0 { guesses.push(Checkpoint(tick, puppet)) }
+  })
+
+  trusted = if wrong is some(number) and number < guesses.size { number } else { guesses.size }
+  if edit guesses.get(trusted) is some(guess) {
+    guess.previous[0].x += if guess.previous[0].x > 0 { -1 } else { 1 }
+  }
+
+  found = Performance(stage, Draft { pages: first_pages(stage.show), estimate: 0, guesses })
+  expect found.commands.tracks == tracks
+  expect found.misses == plain.misses(stage.show, tracks)
+  expect found.error == plain.measured_error(stage.show, tracks)
+
+  // The right guesses aren't wasted.
+  expect found.cuts[1..][..trusted] == guesses[..trusted]
 }
 
 test "the first plan meets a slow lift, but leaves the weight swinging after a quick move" {

@@ -1,7 +1,6 @@
 import ./plain
 import ./samples
 import ./puppets
-import ./performance
 
 fn drawn(figure_text: Str, script_text: Str) -> Text {
   show = samples.show(figure_text, script_text)
@@ -51,7 +50,7 @@ test "each part has the plain puppet's outline in each frame" (is_wild: Bool) {
   show = samples.show(figure_text, script_text)
   moving = parts(show.figure)
   var outlines = List.filled(moving.size, List<Text>())
-  performance.act(show, plain.tracks(show, plan.first_plan(show)), (tick, puppet) => {
+  plain.act(show, plain.tracks(show, plan.first_plan(show)), (tick, puppet) => {
     if tick % 4 != 0 { return }
     for index, part in moving {
       outlines[index].push(plain_outline(part, show.figure, puppet))

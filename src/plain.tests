@@ -1,10 +1,12 @@
 // The director in its plain form, which the real one has to match exactly. It acts out each trial
 // with one puppet, and shares no code with the real one.
 import random
+import ./measure { Miss }
 import ./motor { Track }
 import ./performance
 import ./plan { Plan, Show, eased, whole }
 import ./puppets { Puppet }
+import ./trials { Stage }
 import ./units { Offset, Point }
 
 data Playhead { tick: Size, puppet: Puppet, positions: List<Offset> }
@@ -112,12 +114,46 @@ pub fn pages(show: Show, take plan: Plan) -> List<performance.Page> {
   found
 }
 
-pub fn error(show: Show, plan: Plan) -> Int { performance.measured_error(show, tracks(show, plan)) }
+// Calls `watch` with one puppet at each tick of the show.
+pub fn act<E>(show: Show, commands: [Track], watch: fn(Size, Puppet) fails E) {
+  var puppet = puppets.settled(show.figure)
+  watch(0, puppet)
+  for tick in 1..=show.script.last_tick {
+    puppet.tick(commands.map(track => track.grains(tick)))
+    watch(tick, puppet)
+  }
+}
+
+pub fn misses(show: Show, commands: [Track]) -> List<List<Miss>> {
+  var frames = List<List<Point>>()
+  act(show, commands, (_, puppet) => frames.push(puppet.joints))
+  show.script.strikes.map(strike => strike.marks.map(mark => {
+    places = frames[strike.first..strike.last + 1].map(frame => frame[mark.joint])
+    x = places.sum(place => Int(place.x)) / places.size
+    y = places.sum(place => Int(place.y)) / places.size
+    squares = places.sum(place => i128(place.squared_distance(mark.place)))
+    Miss { reached: Point { x: i32(x), y: i32(y) }, squared_distance: Int(squares / places.size) }
+  }))
+}
+
+pub fn measured_error(show: Show, commands: [Track]) -> Int {
+  all = misses(show, commands).flat_map(marks => marks)
+  Int(all.sum(miss => i128(miss.squared_distance)) / all.size).isqrt()
+}
+
+pub fn error(show: Show, plan: Plan) -> Int { measured_error(show, tracks(show, plan)) }
+
+// The real code's performance of a whole plan, with no guesses to go by.
+pub fn performance_of(stage: Stage, plan: Plan) -> performance.Performance {
+  from stage
+
+  performance.Performance(stage, performance.Draft { pages: pages(stage.show, plan), estimate: 0 })
+}
 
 // Every joint's place at every fourth tick.
 pub fn stills(show: Show, commands: [Track]) -> List<Point> {
   var found = List<Point>()
-  performance.act(show, commands, (tick, puppet) => {
+  act(show, commands, (tick, puppet) => {
     if tick % 4 == 0 { found.extend(puppet.joints) }
   })
 

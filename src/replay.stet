@@ -5,7 +5,7 @@
 // whole steps that the motors really take, as if from one run.
 import parallel
 import ./commands { Checkpoint, Commands }
-import ./performance { Miss, Misses, Performance }
+import ./performance { Performance }
 import ./picture { ticks_per_frame }
 import ./puppets { Puppet }
 import ./tables
@@ -21,13 +21,8 @@ const scenes_at_once = 8
 // each other. This shows whether a performance relies on that.
 pub data Strain { amount: Int = 0, tick: Size = 0 }
 
-// `misses` has one for each mark of each strike. `stills` has the joints at each frame of the
-// picture.
-pub data Review {
-  misses: List<List<Miss>> = [],
-  strain: Strain = Strain {},
-  stills: List<Point> = [],
-}
+// `stills` has the joints at each frame of the picture.
+pub data Review { strain: Strain = Strain {}, stills: List<Point> = [] }
 
 // The ticks from `first`, as lines of frames.csv and as every joint's place.
 data Scene {
@@ -77,12 +72,13 @@ fn act_scene(commands: Commands, from: read Checkpoint?, to: read Checkpoint?) -
   scene
 }
 
-// Passes frames.csv to `add`, and returns what the other outputs need. `commands` are `best`'s.
-pub fn act_out<E>(best: Performance, commands: Commands, add: fn([u8]) fails E) -> Review {
+// Passes frames.csv to `add`, and returns what the other outputs need.
+pub fn act_out<E>(best: Performance, add: fn([u8]) fails E) -> Review {
+  commands = best.commands
   show = commands.stage.show
   joints = show.figure.joints.size
-  cuts = best.checkpoints
-  var misses = Misses(show), strain = Strain {}, stills = List<Point>()
+  cuts = best.cuts[1..best.cuts.size - 1]
+  var strain = Strain {}, stills = List<Point>()
   stills.reserve((show.script.last_tick / ticks_per_frame + 1) * joints)
   add(tables.frames_header(show.figure))
   for first in 0..=cuts.size by scenes_at_once {
@@ -95,16 +91,10 @@ pub fn act_out<E>(best: Performance, commands: Commands, add: fn([u8]) fails E) 
       if scene.strain.amount > strain.amount { strain = scene.strain }
       for index in 0..scene.places.size / joints {
         places = scene.places[index * joints..][..joints]
-        misses.add(show, scene.first + index, places)
         if (scene.first + index) % ticks_per_frame == 0 { stills.extend(places) }
       }
     }
   }
 
-  review = Review { misses: misses.means(show), strain, stills }
-  if performance.error_of(review.misses) != best.error {
-    panic("the commands don't have the error that their rehearsal measured")
-  }
-
-  review
+  Review { strain, stills }
 }

@@ -1,4 +1,3 @@
-import ./commands { Commands }
 import ./plain
 import ./plan { Show }
 import ./samples
@@ -13,21 +12,26 @@ fn rehearsed(stage: Stage, rehearsal: Size) -> Performance {
     schedule.settle(is_kept: true)
   }
 
-  schedule.perform(stage)
+  draft = schedule.perform(stage)
+  found = Performance(stage, draft)
+
+  // The director's quick simulation agrees with the proved one.
+  expect draft.estimate == found.error and found.cuts[1..found.cuts.size - 1] == draft.guesses
+  found
 }
 
 // Acts the show out in one run, and prints it in the plain way.
 fn expect_plain_outputs(show: Show, rehearsal: Size) {
   stage = Stage(show)
   best = rehearsed(stage, rehearsal)
-  commands = Commands(stage, best.pages)
+  commands = best.commands
   tracks = commands.tracks
   var frames = List<u8>(), winches = List<u8>()
-  review = act_out(best, commands, bytes => frames.extend(bytes))
+  review = act_out(best, bytes => frames.extend(bytes))
   _ = tables.winches(commands, bytes => winches.extend(bytes))
 
   var plain_frames = "", plain_winches = "", strain = Strain {}
-  performance.act(show, tracks, (tick, puppet) => {
+  plain.act(show, tracks, (tick, puppet) => {
     slacks = List.filled_by(tracks.size - 1, winch => puppet.slack(winch))
     numbers = puppet.joints.flat_map(place => [place.x, place.y].map(at => Int(at))) + slacks
     plain_frames.add("{tick},{numbers.map(grains => mm(grains)).join(",")}\n")
@@ -44,11 +48,8 @@ fn expect_plain_outputs(show: Show, rehearsal: Size) {
   })
 
   expect frames.cut('\n').1 == plain_frames.bytes and winches.cut('\n').1 == plain_winches.bytes
-  expect review == Review {
-    misses: performance.misses(show, tracks),
-    strain,
-    stills: plain.stills(show, tracks),
-  }
+  expect review == Review { strain, stills: plain.stills(show, tracks) }
+  expect best.misses == plain.misses(show, tracks)
 }
 
 test "the example's scenes are those of one plain run" {
@@ -63,8 +64,7 @@ test "any show's scenes are those of one plain run" (is_wild: Bool, is_rehearsed
 }
 
 fn worst_strain(stage: Stage, plan: plan.Plan) -> Strain {
-  best = Performance { pages: [], error: plain.error(stage.show, plan) }
-  act_out(best, Commands(stage, plain.pages(stage.show, plan)), _ => {}).strain
+  act_out(plain.performance_of(stage, plan), _ => {}).strain
 }
 
 test "strings that pull a bone apart show up as strain" {

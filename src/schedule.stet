@@ -6,7 +6,7 @@
 // so far. A wrong guess only wastes time.
 import parallel
 import ./director { Revision }
-import ./performance { Page, Performance }
+import ./performance { Draft, Page }
 import ./trials { Stage }
 
 // Work that's less likely to be needed isn't worth its memory.
@@ -25,7 +25,7 @@ data Take {
   revision: Revision?,  // none while a job has it, and once it's finished
   pages_read: Size = 0,
   pages: List<Page> = [],
-  performance: Performance? = none,
+  draft: Draft? = none,
   lead: F64 = 0.0,    // how far its pages' misses are below its base's
   spread: F64 = 0.0,  // the sum of the square of each page's part in that
 }
@@ -48,9 +48,9 @@ data Outcome { take_id: Size, revision: Revision, pages: List<Page> }
 
 pub fn Schedule.new(take first_plan: List<Page>, rehearsals: Size, cores: Int) -> Schedule {
   page_count = first_plan.size
-  draft = Take { rehearsal: 0, base: 0, revision: none, pages: first_plan }
+  first = Take { rehearsal: 0, base: 0, revision: none, pages: first_plan }
   Schedule {
-    takes: Map.of_pairs([(0, draft)]),
+    takes: Map.of_pairs([(0, first)]),
     takes_begun: 1,
     best: 0,
     due: 0,
@@ -76,8 +76,8 @@ fn Schedule.find(self, rehearsal: Size, base: Size) -> Size? {
 // Takes the pages so far as a sample of all of them, and their mean gain as normally distributed.
 fn Schedule.chance_of_keeping(self, candidate: Take) -> F64 {
   if candidate.rehearsal == 0 { return 1.0 }
-  if candidate.performance?.error is some(error)
-      and @get(candidate.base).performance?.error is some(to_beat) {
+  if candidate.draft?.estimate is some(error)
+      and @get(candidate.base).draft?.estimate is some(to_beat) {
     return if error < to_beat { 1.0 } else { 0.0 }
   }
 
@@ -142,18 +142,18 @@ fn Schedule.add(edit self, take outcome: Outcome) {
   page_count = @page_count
   edit done = @get(take_id)
   if done.pages.size == page_count {
-    done.performance = revision.finish(done.pages)
+    done.draft = revision.finish(done.pages)
   } else {
     done.revision = revision
   }
 }
 
 fn Schedule.is_due_finished(self) -> Bool {
-  @find(@due, @best) is some(id) and @get(id).performance is not none
+  @find(@due, @best) is some(id) and @get(id).draft is not none
 }
 
-// Works until the rehearsal that's due has finished, and returns its performance.
-pub fn Schedule.perform(edit self, stage: Stage) -> Performance {
+// Works until the rehearsal that's due has finished, and returns its draft.
+pub fn Schedule.perform(edit self, stage: Stage) -> Draft {
   require @due <= @last
 
   cores = @cores
@@ -166,7 +166,7 @@ pub fn Schedule.perform(edit self, stage: Stage) -> Performance {
   )
 
   id = @find(@due, @best) else panic("a rehearsal that's due is always ready")
-  @get(id).performance else panic("it has finished")
+  @get(id).draft else panic("it has finished")
 }
 
 // Moves on to the next rehearsal, and forgets the work that this verdict makes useless.

@@ -4,10 +4,10 @@ import ./samples
 const rehearsals = 7
 
 // A test has only one thread, so this plays the part of several cores, whose jobs end in any order.
-// Returns each rehearsal's performance, and the number of takes that were begun.
-fn perform_all(stage: Stage, cores: Size, seed: u8) -> (List<Performance>, Size) {
+// Returns each rehearsal's draft, and the number of takes that were begun.
+fn perform_all(stage: Stage, cores: Size, seed: u8) -> (List<Draft>, Size) {
   var schedule = Schedule(performance.first_pages(stage.show), rehearsals, cores)
-  var running = List<Job>(), found = List<Performance>(), rng = random.new(seed)
+  var running = List<Job>(), found = List<Draft>(), rng = random.new(seed)
   var lowest = Int.max_value()
   for _ in 0..=rehearsals {
     loop {
@@ -19,8 +19,8 @@ fn perform_all(stage: Stage, cores: Size, seed: u8) -> (List<Performance>, Size)
 
     expect schedule.is_due_finished()
     done = schedule.perform(stage)
-    schedule.settle(is_kept: done.error < lowest)
-    lowest = min(lowest, done.error)
+    schedule.settle(is_kept: done.estimate < lowest)
+    lowest = min(lowest, done.estimate)
     found.push(done)
   }
 
@@ -34,7 +34,7 @@ test "rehearsals that overlap have the results that they would one after another
   stage = Stage(samples.show(samples.pendulum, script))
   (alone, needed) = perform_all(stage, 1, 0)
   expect needed == rehearsals + 2
-  expect any index in 1..=rehearsals { alone[index].error >= alone[index - 1].error }
+  expect any index in 1..=rehearsals { alone[index].estimate >= alone[index - 1].estimate }
 
   (overlapped, begun) = perform_all(stage, 8, each(0, 1, 2))
   expect overlapped == alone

@@ -3,7 +3,7 @@ import csv
 import ./commands { Commands }
 import ./figure { Figure }
 import ./motor { Track }
-import ./performance { Miss }
+import ./measure { Miss }
 import ./plan { Show }
 import ./units { Point, add_exact_mm, add_mm, exact_mm_text, mm }
 import ./written { Written }

@@ -1,11 +1,10 @@
-import ./performance
 import ./plain
 import ./samples
 
 // Acts out the whole plan with one puppet, and adds up the passage's aims.
 fn plain_cost(show: Show, plan: Plan, passage: Passage, aims: [trail.Aim]) -> F64 {
   var cost = 0.0
-  performance.act(show, plain.tracks(show, plan), (tick, puppet) => {
+  plain.act(show, plain.tracks(show, plan), (tick, puppet) => {
     if not passage.start < tick <= passage.end { return }
     for joint, place in puppet.joints {
       aim = aims[(tick - passage.start - 1) * puppet.joints.size + joint]
