@@ -142,7 +142,7 @@ fn write_outputs(best: Performance, sound: Layout?, options: Options) -> Strain 
   commands = best.commands
   show = commands.stage.show
   var review = Review {}
-  io.save_with(Output.frames.path(options), add => { review = replay.act_out(best, add) })
+  io.save_with(Output.frames.path(options), add => { review = replay.act_out(best, add).0 })
 
   _ = cores.map(Output.all, output => {
     path = output.path(options)

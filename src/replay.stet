@@ -1,16 +1,16 @@
-// Acts out the final commands once, with the plain puppet, for everything that's written out.
+// Acts out the final commands with the plain puppet, for the frames and the picture.
 //
-// The show is cut into scenes at the places that its rehearsal noted, so that they can be acted out
-// side by side. Each scene is checked to end just as the next begins. So it all follows from the
-// whole steps that the motors really take, as if from one run.
+// The show is cut into scenes at the performance's checkpoints, so that they can be acted out side
+// by side. It all follows from the whole steps that the motors really take, as if from one run.
 import parallel
 import ./commands { Checkpoint, Commands }
+import ./figure { Figure }
 import ./performance { Performance }
 import ./picture { ticks_per_frame }
 import ./puppets { Puppet }
 import ./tables
-import ./trials { Stage }
 import ./units { Point }
+import ./written { Written }
 
 // This many scenes are held at a time.
 const scenes_at_once = 8
@@ -24,77 +24,124 @@ pub data Strain { amount: Int = 0, tick: Size = 0 }
 // `stills` has the joints at each frame of the picture.
 pub data Review { strain: Strain = Strain {}, stills: List<Point> = [] }
 
-// The ticks from `first`, as lines of frames.csv and as every joint's place.
-data Scene {
-  first: Size,
-  lines: List<u8> = [],
-  places: List<Point> = [],
-  strain: Strain = Strain {},
+// Some ticks, as lines of frames.csv and as what the other outputs need.
+data Scene { lines: List<u8> = [], review: Review = Review {} }
+
+// How much longer a winch's string is than the distance from its hook to its joint.
+spec fn slack_at(commands: Commands, tick: Int, index: Int) -> Int {
+  shape = commands.stage.show.figure
+  winch = shape.winches.get(index) else return 0
+  positions = commands.positions_at(tick)
+  hook = Point { x: i32(positions[0] + winch.hook), y: shape.bar.height }
+  positions[index + 1] - hook.distance(commands.motion_at(tick).joints[winch.joint])
 }
 
-fn Scene.add(edit self, stage: Stage, tick: Size, puppet: Puppet) {
-  slacks = List.filled_by(puppet.cords.size, winch => puppet.slack(winch))
-  tables.add_frame(edit @lines, tick, puppet.joints, slacks)
-  @places.extend(puppet.joints)
+spec fn line_at(commands: Commands, tick: Int) -> List<u8> {
+  slacks = range_list(0, commands.tracks.size - 1).map(winch => slack_at(commands, tick, winch))
+  tables.frame_line(tick, commands.motion_at(tick).joints, slacks)
+}
 
+spec fn lines_for(commands: Commands, first: Int, end: Int) -> List<u8> {
+  range_list(first, end).flat_map(tick => line_at(commands, tick))
+}
+
+fn Scene.add(edit self, commands: Commands, tick: Size, puppet: Puppet) {
+  proved require commands.lead_to(puppet, tick)
+  claim @lines == old @lines + line_at(commands, tick)
+
+  slacks = List.filled_by(puppet.cords.size, winch => puppet.slack(winch))
+  prove every winch in 0..slacks.size { slacks[winch] == slack_at(commands, tick, winch) }
+  tables.add_frame(edit @lines, tick, puppet.joints, slacks)
+  if tick % ticks_per_frame == 0 { @review.stills.extend(puppet.joints) }
+
+  amount = strain_of(commands.stage.show.figure, puppet, slacks)
+  if amount > @review.strain.amount { @review.strain = Strain { amount, tick } }
+}
+
+fn strain_of(shape: Figure, puppet: Puppet, slacks: [Int]) -> Int {
   var amount = 0
   for slack in slacks { amount = max(amount, -slack) }
-  for bone in stage.show.figure.bones {
+  for bone in shape.bones {
     length = puppet.place(bone.from).distance(puppet.place(bone.to))
     amount = max(amount, (length - bone.length).abs())
   }
 
-  if amount > @strain.amount { @strain = Strain { amount, tick } }
+  amount
 }
 
-// With no `from`, it begins with the show, and with no `to`, it ends with it.
-fn act_scene(commands: Commands, from: read Checkpoint?, to: read Checkpoint?) -> Scene {
-  stage = commands.stage
-  var puppet = copy stage.puppet, scene = Scene { first: 0 }
-  if from is some(start) {
-    puppet = commands.puppet_at(start)
-    scene.first = start.tick + 1
-  } else {
-    scene.add(stage, 0, puppet)
+// The first tick of the scene that ends at a cut. The first scene is only tick 0.
+spec fn first_tick(cuts: [Checkpoint], cut: Int) -> Int {
+  if 0 < cut <= cuts.size { cuts[cut - 1].tick + 1 } else { 0 }
+}
+
+fn act_scene(best: Performance, cut: Size) -> Scene {
+  require cut < best.cuts.size
+  claim result.lines
+    == lines_for(best.commands, first_tick(best.cuts, cut), first_tick(best.cuts, cut + 1))
+
+  commands = best.commands
+  start = best.cuts[max(cut - 1, 0)]
+  var puppet = commands.puppet_at(start), scene = Scene {}
+  if cut == 0 {
+    scene.add(commands, 0, puppet)
+    return scene
   }
 
-  last = to?.tick else stage.show.script.last_tick
-  scene.places.reserve((last + 1 - scene.first) * puppet.joints.size)
-  for tick in max(scene.first, 1)..=last {
+  for tick in start.tick + 1..best.cuts[cut].tick + 1 {
+    invariant commands.lead_to(puppet, tick - 1)
+    invariant scene.lines == lines_for(commands, start.tick + 1, tick)
+
     commands.play(edit puppet, tick)
-    scene.add(stage, tick, puppet)
-  }
-
-  if to is some(end) and Checkpoint(end.tick, puppet) != end {
-    panic("the commands don't lead to where their rehearsal did")
+    scene.add(commands, tick, puppet)
   }
 
   scene
 }
 
 // Passes frames.csv to `add`, and returns what the other outputs need.
-pub fn act_out<E>(best: Performance, add: fn([u8]) fails E) -> Review {
-  commands = best.commands
-  show = commands.stage.show
-  joints = show.figure.joints.size
-  cuts = best.cuts[1..best.cuts.size - 1]
-  var strain = Strain {}, stills = List<Point>()
-  stills.reserve((show.script.last_tick / ticks_per_frame + 1) * joints)
-  add(tables.frames_header(show.figure))
-  for first in 0..=cuts.size by scenes_at_once {
-    scenes = parallel.filled_by(min(scenes_at_once, cuts.size + 1 - first), index => {
-      act_scene(commands, cuts.get(first + index - 1), cuts.get(first + index))
-    })
-
-    for scene in scenes {
-      add(scene.lines)
-      if scene.strain.amount > strain.amount { strain = scene.strain }
-      for index in 0..scene.places.size / joints {
-        places = scene.places[index * joints..][..joints]
-        if (scene.first + index) % ticks_per_frame == 0 { stills.extend(places) }
-      }
-    }
+pub fn act_out<E>(best: Performance, add: fn([u8]) fails E) -> (Review, Written) {
+  // After its header, the file has each tick's frame, just as the commands produce it.
+  claim if succeeds {
+    result.1.bytes
+      == tables.frames_header(best.commands.stage.show.figure).bytes
+        + lines_for(best.commands, 0, best.commands.stage.show.script.last_tick + 1)
   }
 
-  Review { strain, stills }
+  show = best.commands.stage.show
+  var review = Review {}, file = Written(), first = 0
+  review.stills.reserve((show.script.last_tick / ticks_per_frame + 1) * show.figure.joints.size)
+  file.add(tables.frames_header(show.figure), add)
+  spec header = file.bytes
+  while first < best.cuts.size {
+    invariant 0 <= first <= best.cuts.size
+    invariant file.bytes == header + lines_for(best.commands, 0, first_tick(best.cuts, first))
+
+    count = min(scenes_at_once, best.cuts.size - first)
+    scenes = parallel.filled_by(count, index => act_scene(best, first + index))
+    for index, scene in scenes {
+      invariant file.bytes
+        == header + lines_for(best.commands, 0, first_tick(best.cuts, first + index))
+
+      proof lines_join(
+        best.commands,
+        first_tick(best.cuts, first + index),
+        first_tick(best.cuts, first + index + 1),
+      )
+      file.add(scene.lines, add)
+      review.stills.extend(scene.review.stills)
+      if scene.review.strain.amount > review.strain.amount { review.strain = scene.review.strain }
+    }
+
+    first += count
+  }
+
+  (review, file)
+}
+
+proof fn lines_join(commands: Commands, middle: Int, end: Int) {
+  require 0 <= middle <= end
+  claim lines_for(commands, 0, middle) + lines_for(commands, middle, end)
+    == lines_for(commands, 0, end)
+
+  prove range_list(0, middle) + range_list(middle, end) == range_list(0, end)
 }

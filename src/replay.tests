@@ -1,6 +1,7 @@
 import ./plain
 import ./plan { Show }
 import ./samples
+import ./trials { Stage }
 import ./schedule { Schedule }
 import ./units { exact_mm, mm }
 
@@ -27,7 +28,7 @@ fn expect_plain_outputs(show: Show, rehearsal: Size) {
   commands = best.commands
   tracks = commands.tracks
   var frames = List<u8>(), winches = List<u8>()
-  review = act_out(best, bytes => frames.extend(bytes))
+  review = act_out(best, bytes => frames.extend(bytes)).0
   _ = tables.winches(commands, bytes => winches.extend(bytes))
 
   var plain_frames = "", plain_winches = "", strain = Strain {}
@@ -64,7 +65,7 @@ test "any show's scenes are those of one plain run" (is_wild: Bool, is_rehearsed
 }
 
 fn worst_strain(stage: Stage, plan: plan.Plan) -> Strain {
-  act_out(plain.performance_of(stage, plan), _ => {}).strain
+  act_out(plain.performance_of(stage, plan), _ => {}).0.strain
 }
 
 test "strings that pull a bone apart show up as strain" {

@@ -5,7 +5,7 @@ import ./figure { Figure }
 import ./motor { Track }
 import ./measure { Miss }
 import ./plan { Show }
-import ./units { Point, add_exact_mm, add_mm, exact_mm_text, mm }
+import ./units { Point, add_exact_mm, add_mm, exact_mm_text, mm, mm_text }
 import ./written { Written }
 
 fn row(cells: [Text]) -> Text {
@@ -80,18 +80,44 @@ pub fn frames_header(shape: Figure) -> Text {
   row(header)
 }
 
+spec fn mm_cell(grains: Int) -> List<u8> { [','] + mm_text(grains) }
+
+spec fn place_cells(place: Point) -> List<u8> { mm_cell(place.x) + mm_cell(place.y) }
+
+pub spec fn frame_line(tick: Int, places: [Point], slacks: [Int]) -> List<u8> {
+  opaque
+
+  signed_decimal(tick)
+    + places.flat_map(place => place_cells(place))
+    + slacks.flat_map(slack => mm_cell(slack))
+    + ['\n']
+}
+
 pub fn add_frame(edit lines: List<u8>, tick: Size, places: [Point], slacks: [Int]) {
+  claim lines == old lines + frame_line(tick, places, slacks)
+
   lines.extend_number(tick, 10)
-  for place in places {
+  spec before_places = lines
+  for index, place in places {
+    invariant lines == before_places + places[..index].flat_map(done => place_cells(done))
+
     add_cell(edit lines, place.x)
     add_cell(edit lines, place.y)
   }
 
-  for slack in slacks { add_cell(edit lines, slack) }
+  spec before_slacks = lines
+  for index, slack in slacks {
+    invariant lines == before_slacks + slacks[..index].flat_map(done => mm_cell(done))
+
+    add_cell(edit lines, slack)
+  }
+
   lines.push('\n')
 }
 
 inline fn add_cell(edit lines: List<u8>, grains: Int) {
+  claim lines == old lines + mm_cell(grains)
+
   lines.push(',')
   add_mm(edit lines, grains)
 }

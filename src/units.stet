@@ -24,7 +24,11 @@ pub fn Point.squared_distance(self, other: Point) -> Int {
   across * across + up * up
 }
 
-pub fn Point.distance(self, other: Point) -> Int { @squared_distance(other).isqrt() }
+pub fn Point.distance(self, other: Point) -> Int {
+  claim never panics
+
+  @squared_distance(other).isqrt()
+}
 
 type ExactMm = Decimal(5)
 type ShownMm = Decimal(2)
