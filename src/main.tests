@@ -86,6 +86,18 @@ test "the winch steps, played again, give the frames" with scenarios {
   })
 }
 
+test "a name with a comma or a quote is quoted in each table" with scenarios {
+  with_tool(() => {
+    write_file("odd", samples.pendulum.replace("bob", "a,b").replace("line", `"`))
+    write_file("bow", "pose p\"\nput a,b at 0 250\nat 0 strike p\"\nat 7 say w,x \"y\"")
+    expect run_command("odd bow --out o -n 0").exit_code == 0
+    expect lines_of("o/winches.csv")[0] == `tick,bar_steps,bar_mm,"""_steps","""_mm"`
+    expect lines_of("o/frames.csv")[0] == `tick,"a,b_x","a,b_y","""_slack"`
+    expect lines_of("o/errors.csv")[1] == `0,0,"p""","a,b",0.00,250.00,0.00,250.00,0.00`
+    expect lines_of("o/cues.csv")[1] == `7,0.07,"w,x","""y"""`
+  })
+}
+
 test "each failure has its message and its exit code" with scenarios {
   with_tool(() => {
     write_file("binary", [u8(255)])

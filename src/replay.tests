@@ -1,6 +1,7 @@
 import ./plain
 import ./plan { Show }
 import ./samples
+import ./script { Mark }
 import ./trials { Stage }
 import ./schedule { Schedule }
 import ./units { exact_mm, mm }
@@ -51,6 +52,21 @@ fn expect_plain_outputs(show: Show, rehearsal: Size) {
   expect frames.cut('\n').1 == plain_frames.bytes and winches.cut('\n').1 == plain_winches.bytes
   expect review == Review { strain, stills: plain.stills(show, tracks) }
   expect best.misses == plain.misses(show, tracks)
+
+  var errors = List<u8>(), plain_errors = ""
+  _ = tables.errors(best, bytes => errors.extend(bytes))
+  for index, strike in show.script.strikes {
+    for at, Mark { joint, place } in strike.marks {
+      miss = best.misses[index][at]
+      numbers: [Int] = [place.x, place.y, miss.reached.x, miss.reached.y, miss.distance()]
+      plain_errors.add(
+        "{strike.first},{strike.last},{strike.pose},{show.figure.joints[joint].name},"
+      )
+      plain_errors.add("{numbers.map(grains => mm(grains)).join(",")}\n")
+    }
+  }
+
+  expect errors.cut('\n').1 == plain_errors.bytes
 }
 
 test "the example's scenes are those of one plain run" {

@@ -4,11 +4,15 @@ import ./commands { Commands }
 import ./figure { Figure }
 import ./motor { Track }
 import ./measure { Miss }
+import ./performance { Performance }
 import ./plan { Show }
-import ./units { Point, add_exact_mm, add_mm, exact_mm_text, mm, mm_text }
+import ./script { Strike }
+import ./units { Point, add_exact_mm, add_mm, exact_mm_text, mm_text }
 import ./written { Written }
 
 fn row(cells: [Text]) -> Text {
+  claim result.bytes == csv.format_row(cells, cells.size, ',') + ['\n']
+
   var line = ""
   csv.add_exact_row(edit line, cells, ',', :lf)
   line
@@ -101,8 +105,7 @@ pub fn add_frame(edit lines: List<u8>, tick: Size, places: [Point], slacks: [Int
   for index, place in places {
     invariant lines == before_places + places[..index].flat_map(done => place_cells(done))
 
-    add_cell(edit lines, place.x)
-    add_cell(edit lines, place.y)
+    add_place(edit lines, place)
   }
 
   spec before_slacks = lines
@@ -115,6 +118,13 @@ pub fn add_frame(edit lines: List<u8>, tick: Size, places: [Point], slacks: [Int
   lines.push('\n')
 }
 
+inline fn add_place(edit lines: List<u8>, place: Point) {
+  claim lines == old lines + place_cells(place)
+
+  add_cell(edit lines, place.x)
+  add_cell(edit lines, place.y)
+}
+
 inline fn add_cell(edit lines: List<u8>, grains: Int) {
   claim lines == old lines + mm_cell(grains)
 
@@ -122,26 +132,86 @@ inline fn add_cell(edit lines: List<u8>, grains: Int) {
   add_mm(edit lines, grains)
 }
 
+// Appends two names, in quotes where they need them.
+fn add_names(edit line: List<u8>, first: Text, second: Text) {
+  claim line == old line + names_text(first, second)
+
+  line.extend(row([first, second]))
+  _ = line.pop()  // the line's ending
+}
+
+spec fn names_text(first: Text, second: Text) -> List<u8> {
+  csv.format_row([first, second], 2, ',')
+}
+
+const errors_header =
+  "first_tick,last_tick,pose,joint,wanted_x,wanted_y,reached_x,reached_y,error\n"
+
+spec fn error_line(shape: Figure, strike: Strike, at: Int, misses: [Miss]) -> List<u8> {
+  mark = strike.marks.get(at) else return []
+  miss = misses.get(at) else return []
+  joint = shape.joints.get(mark.joint) else return []
+  signed_decimal(strike.first)
+    + [',']
+    + signed_decimal(strike.last)
+    + [',']
+    + names_text(strike.pose, joint.name)
+    + place_cells(mark.place)
+    + place_cells(miss.reached)
+    + mm_cell(max(miss.squared_distance, 0).isqrt())
+    + ['\n']
+}
+
+spec fn error_lines(best: Performance, index: Int, marks: Int) -> List<u8> {
+  show = best.commands.stage.show
+  strike = show.script.strikes.get(index) else return []
+  misses = best.misses.get(index) else return []
+  range_list(0, marks).flat_map(at => error_line(show.figure, strike, at, misses))
+}
+
+spec fn all_error_lines(best: Performance, strikes: Int) -> List<u8> {
+  range_list(0, strikes)
+    .flat_map(index => error_lines(best, index, best.misses.get(index)?.size else 0))
+}
+
 // For each mark of each strike, where the joint should have been, and where it was.
-pub fn errors<E>(show: Show, all_misses: [List<Miss>], add: fn([u8]) fails E) {
-  add("first_tick,last_tick,pose,joint,wanted_x,wanted_y,reached_x,reached_y,error\n")
-  for index, misses in all_misses {
-    strike = show.script.strikes[index]
-    for at, miss in misses {
-      mark = strike.marks[at]
-      add(row([
-        "{strike.first}",
-        "{strike.last}",
-        strike.pose,
-        show.figure.joints[mark.joint].name,
-        mm(mark.place.x),
-        mm(mark.place.y),
-        mm(miss.reached.x),
-        mm(miss.reached.y),
-        mm(miss.distance()),
-      ]))
+pub fn errors<E>(best: Performance, add: fn([u8]) fails E) -> Written {
+  claim if succeeds {
+    result.bytes == errors_header.bytes + all_error_lines(best, best.misses.size)
+  }
+
+  show = best.commands.stage.show
+  var file = Written()
+  file.add(errors_header, add)
+  for index, misses in best.misses {
+    invariant file.bytes == errors_header.bytes + all_error_lines(best, index)
+
+    spec earlier = file.bytes
+    for at in 0..misses.size {
+      invariant file.bytes == earlier + error_lines(best, index, at)
+
+      file.add(error_row(show.figure, show.script.strikes[index], at, misses), add)
     }
   }
+
+  file
+}
+
+fn error_row(shape: Figure, strike: Strike, at: Size, misses: [Miss]) -> List<u8> {
+  claim result == error_line(shape, strike, at, misses)
+
+  (mark, miss) = (strike.marks[at], misses[at])
+  var line = List<u8>()
+  line.extend_number(strike.first, 10)
+  line.push(',')
+  line.extend_number(strike.last, 10)
+  line.push(',')
+  add_names(edit line, strike.pose, shape.joints[mark.joint].name)
+  add_place(edit line, mark.place)
+  add_place(edit line, miss.reached)
+  add_cell(edit line, miss.distance())
+  line.push('\n')
+  line
 }
 
 pub fn cues<E>(show: Show, add: fn([u8]) fails E) {
