@@ -13,7 +13,7 @@ import ./plan { Show }
 import ./rehearsals
 import ./replay { Review, Strain }
 import ./schedule { Schedule }
-import ./script { Script }
+import ./script { Cue, Script }
 import ./soundtrack { Layout, Word }
 import ./tables
 import ./trials { Stage }
@@ -76,20 +76,40 @@ fn parse_file<T: Owned>(file: cli.File, options: Options, parse: fn(Str) -> T fa
   }
 }
 
+fn recording_path(folder: Path, word: Str) -> Path { "{folder}/{word}.wav" }
+
+spec fn are_words_of(words: [Word], cues: [Cue]) -> Bool {
+  words.size == cues.size and every index, word in words {
+    word.name == cues[index].word and word.tick == cues[index].tick
+  }
+}
+
 // Checks every recording, but keeps only its format and size. Returns none if there are no
 // recordings or no words.
 fn lay_out_soundtrack(story: Script, options: Options) -> Layout? {
+  // Each of the script's cues is laid out, with its own word and tick.
+  claim if succeeds {
+    if result is some(layout) {
+      are_words_of(layout.words, story.cues)
+    } else {
+      options.recordings is none or story.cues.is_empty()
+    }
+  }
+
   folder = (try options.recordings).path()
   cues = story.cues
   var words = List<Word>()
-  for cue in cues {
+  for index, cue in cues {
+    invariant are_words_of(words, cues[..index])
+
     recording = wav.decode(
-      read_input("{folder}/{cue.word}.wav", options)
+      read_input(recording_path(folder, cue.word), options)
     ) catch wav.Problem(problem) {
       fail Failure.bad_input("{cue.word}.wav: {problem.message}")
     }
 
     words.push(Word {
+      name: cue.word,
       tick: u32(cue.tick),
       format: recording.format,
       size: u32(recording.sound.size),
@@ -111,22 +131,28 @@ fn lay_out_soundtrack(story: Script, options: Options) -> Layout? {
 }
 
 // Reads each recording again, so that only one is held at a time.
-fn save_soundtrack(layout: Layout, story: Script, options: Options) {
+fn save_soundtrack(layout: Layout, options: Options) {
   folder = (options.recordings else return).path()
   io.save_with(Output.soundtrack.path(options), add => {
-    layout.write(index => {
-      path: Path = "{folder}/{story.cues[index].word}.wav"
-      Recording { format, sound } = wav.decode(io.read(path)) catch wav.Problem(_) {
-        fail io.error(path, :changed)
-      }
-
-      if format != layout.format or sound.size != layout.words[index].size {
-        fail io.error(path, :changed)
-      }
-
-      sound
-    }, add)
+    _ = layout.write(word => read_sound(folder, word), add)
   })
+}
+
+fn read_sound(folder: Path, word: Word) -> List<u8> {
+  claim if succeeds {
+    any io.read(path, _) returned file {
+      path == recording_path(folder, word.name)
+        and wav.decode(file) == Recording { format: word.format, sound: result }
+    }
+  }
+
+  path = recording_path(folder, word.name)
+  Recording { format, sound } = wav.decode(io.read(path)) catch wav.Problem(_) {
+    fail io.error(path, :changed)
+  }
+
+  if format != word.format or sound.size != word.size { fail io.error(path, :changed) }
+  sound
 }
 
 // Returns the worst strain.
@@ -152,7 +178,7 @@ fn write_outputs(best: Performance, sound: Layout?, options: Options) -> Strain 
       :errors => io.save_with(path, add => { _ = tables.errors(best, add) })
       :cues => io.save_with(path, add => tables.cues(show, add))
       :picture => io.save_with(path, add => picture.draw(show, commands.tracks, review.stills, add))
-      :soundtrack => if sound is some(layout) { save_soundtrack(layout, show.script, options) }
+      :soundtrack => if sound is some(layout) { save_soundtrack(layout, options) }
     }
   })
 

@@ -3,9 +3,10 @@
 // Nothing here depends on the puppet or on rehearsals, so they can't move a word.
 import ./units { ticks_per_second }
 import ./wav { Format, header_size, max_sound_size }
+import ./written { Written }
 
 // `size` is that of its recording's sound, in bytes. The sound itself isn't held.
-pub data Word { tick: u32, format: Format, size: u32 }
+pub data Word { name: Text, tick: u32, format: Format, size: u32 }
 
 // Each number is an index of a word.
 pub type Clash = different_format(Size) | interrupts(Size) | too_long
@@ -18,37 +19,35 @@ fn first_frame(tick: u32, format: Format) -> Size {
   Int((i128(tick) * format.rate + ticks_per_second - 1) / ticks_per_second)
 }
 
+// Where the first frame of a tick is in the file.
+pub spec fn cue_position(format: Format, tick: Int) -> Int {
+  header_size + (tick * format.rate).ceil_div(ticks_per_second) * format.frame_size
+}
+
 // `starts` has where each word begins in the file, and `end` is where the sound ends.
-pub data Layout { format: Format, words: List<Word>, starts: List<Size>, end: Size }
+pub type Layout {
+  pub readonly format: Format,
+  pub readonly words: List<Word>,
+  starts: List<Size>,
+  end: Size,
+}
+  claim @starts.size == @words.size and header_size <= @end <= header_size + max_sound_size
+  claim every index, word in @words { is_on_cue(@format, word, @starts[index], @end) }
+  // No word is cut short by the next.
+  claim every index in 1..@words.size {
+    @starts[index - 1] + @words[index - 1].size <= @starts[index]
+  }
 
 // Whether a word that begins at `start` does so with the first frame of its tick, and is over by
 // `end`.
 spec fn is_on_cue(format: Format, word: Word, start: Size, end: Size) -> Bool {
-  frame = (Int(word.tick) * format.rate).ceil_div(ticks_per_second)
-  word.format == format
-    and start == header_size + frame * format.frame_size
-    and start + word.size <= end
+  word.format == format and start == cue_position(format, word.tick) and start + word.size <= end
 }
 
 // `words` are in order of time. The file lasts until `last_tick`, or until the last word ends if
 // that's later.
 pub fn lay_out(format: Format, words: [Word], last_tick: u32) -> Layout fails Clash {
-  claim if succeeds {
-    result.format == format and result.words == words and result.starts.size == words.size
-  }
-
-  claim if succeeds {
-    every index in 0..words.size {
-      is_on_cue(format, words[index], result.starts[index], result.end)
-    }
-  }
-
-  // No word is cut short by the next.
-  claim if succeeds {
-    every index in 1..words.size {
-      result.starts[index - 1] + words[index - 1].size <= result.starts[index]
-    }
-  }
+  claim if succeeds { result.format == format and result.words == words }
 
   var starts = List<Size>(), end = header_size
   for index, word in words {
@@ -66,27 +65,76 @@ pub fn lay_out(format: Format, words: [Word], last_tick: u32) -> Layout fails Cl
   Layout { format, words, starts, end }
 }
 
-// Passes the file to `add`, a piece at a time. `sound_of` returns the sound of the word at an
-// index.
-pub fn Layout.write<E>(self, sound_of: fn(Size) -> List<u8> fails E, add: fn([u8]) fails E) {
-  sound_size = @end - header_size
-  silence = List.filled(min(sound_size, 1 << 16), @format.silence())
-  add(@format.header(sound_size))
-  var written = header_size
-  for index, start in @starts {
-    add_silence(silence, start - written, add)
-    sound = sound_of(index)
-    if sound.size != @words[index].size { panic("a word's sound isn't the one that was laid out") }
-    add(sound)
-    written = start + sound.size
+// Passes the file to `add`, a piece at a time. `sound_of` returns a word's sound.
+pub fn Layout.write<E>(
+  self,
+  sound_of: fn(Word) -> List<u8> fails E,
+  add: fn([u8]) fails E,
+) -> Written {
+  // The file has the whole of each word's sound, starting with the first frame of its tick.
+  claim if succeeds {
+    every word in @words {
+      any fetch(asked, _) returned sound {
+        asked == word and appears_at(result.bytes, sound, cue_position(@format, word.tick))
+      }
+    }
   }
 
-  add_silence(silence, @end - written, add)
-  if sound_size % 2 == 1 { add([0]) }
+  // Its header gives the recordings' format, and counts all of that as sound.
+  claim if succeeds {
+    result.bytes.size == @end + @end % 2
+      and appears_at(result.bytes, @format.header(@end - header_size), 0)
+  }
+
+  sound_size = @end - header_size
+  silence = List.filled(sound_size.clamp(1, 1 << 16), @format.silence())
+  var file = Written(), written = header_size
+  header = @format.header(sound_size)
+  file.add(header, add)
+  for index, word in @words {
+    invariant file.bytes.size == written and appears_at(file.bytes, header, 0)
+    invariant written
+      == if index == 0 { header_size } else { @starts[index - 1] + @words[index - 1].size }
+    invariant every done in 0..index {
+      any fetch(asked, _) returned sound {
+        asked == @words[done] and appears_at(file.bytes, sound, @starts[done])
+      }
+    }
+
+    add_silence(edit file, silence, @starts[index] - written, add)
+    file.add(fetch(word, sound_of), add)
+    written = @starts[index] + word.size
+  }
+
+  add_silence(edit file, silence, @end - written, add)
+  if sound_size % 2 == 1 { file.add([0], add) }
+  file
 }
 
-fn add_silence<E>(silence: [u8], size: Size, add: fn([u8]) fails E) {
-  for done in 0..size by max(silence.size, 1) { add(silence.first_items(size - done)) }
+// Claims can name the calls of this function, but not those of `sound_of`.
+fn fetch<E>(word: Word, sound_of: fn(Word) -> List<u8> fails E) -> List<u8> {
+  claim if succeeds { result.size == word.size }
+
+  sound = sound_of(word)
+  if sound.size != word.size { panic("a word's sound isn't the one that was laid out") }
+  sound
+}
+
+fn add_silence<E>(edit file: Written, silence: [u8], size: Size, add: fn([u8]) fails E) {
+  require silence.size > 0
+  claim if succeeds {
+    (old file.bytes).is_prefix_of(file.bytes) and file.bytes.size == old file.bytes.size + size
+  }
+
+  var left = size
+  while left > 0 {
+    invariant (old file.bytes).is_prefix_of(file.bytes)
+    invariant file.bytes.size == old file.bytes.size + size - left
+
+    piece = silence.first_items(left)
+    file.add(piece, add)
+    left -= piece.size
+  }
 }
 
 // Where a tick begins in the file.

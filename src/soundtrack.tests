@@ -25,6 +25,7 @@ fn word(tick: u32, sound: [u8], format: Format = tiny) -> Spoken {
 fn file_of(format: Format, words: [Spoken], last_tick: u32) -> List<u8> {
   sizes = words.map(spoken => {
     Word {
+      name: "said at {spoken.tick}",
       tick: spoken.tick,
       format: spoken.recording.format,
       size: u32(spoken.recording.sound.size),
@@ -32,8 +33,11 @@ fn file_of(format: Format, words: [Spoken], last_tick: u32) -> List<u8> {
   })
 
   var file = List<u8>()
-  lay_out(format, sizes, last_tick)
-    .write(index => words[index].recording.sound, bytes => file.extend(bytes))
+  _ = lay_out(format, sizes, last_tick).write(
+    asked => words[sizes.find(asked) else panic("it wasn't laid out")].recording.sound,
+    bytes => file.extend(bytes),
+  )
+
   file
 }
 

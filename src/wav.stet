@@ -84,6 +84,9 @@ pub fn Format.silence(self) -> u8 {
 pub fn Format.header(self, sound_size: Size) -> List<u8> {
   require sound_size <= max_sound_size
   claim result.size == header_size
+  claim result.le32(24) == @rate
+    and result.le16(32) == @frame_size
+    and result.le32(40) == sound_size
 
   var header = List<u8>()
   header.extend("RIFF")
