@@ -63,7 +63,9 @@ pub fn Line.remainder(edit self) -> Text {
 }
 
 pub fn Line.whole_number(edit self, low: Int, high: Int) -> Int {
-  claim if succeeds { low <= result <= high }
+  claim if succeeds {
+    low <= result <= high and (old self).peek().to_int() == result
+  }
 
   if @peek().to_int() is some(number) and low <= number <= high {
     @skip_word()

@@ -176,7 +176,7 @@ fn write_outputs(best: Performance, sound: Layout?, options: Options) -> Strain 
       :winches => io.save_with(path, add => { _ = tables.winches(commands, add) })
       :frames => {}
       :errors => io.save_with(path, add => { _ = tables.errors(best, add) })
-      :cues => io.save_with(path, add => tables.cues(show, add))
+      :cues => io.save_with(path, add => { _ = tables.cues(show.script, add) })
       :picture => io.save_with(path, add => picture.draw(show, commands.tracks, review.stills, add))
       :soundtrack => if sound is some(layout) { save_soundtrack(layout, options) }
     }

@@ -48,6 +48,8 @@ type Draft {
   cues: List<(Size, Cue)> = [],
 }
   claim every entry in @strikes { entry.1.first <= entry.1.last }
+  // No later line changes or drops a cue.
+  claim every method { (old @cues).is_prefix_of(@cues) }
 
 pub fn parse(text: Str, shape: Figure) -> Script {
   as_drawn =
@@ -65,8 +67,15 @@ pub fn parse(text: Str, shape: Figure) -> Script {
     }
   })
 
-  strikes = strikes_in_order(draft.strikes)
-  cues = cues_in_order(draft.cues)
+  draft.finish()
+}
+
+fn Draft.finish(self) -> Script {
+  // The script has each cue that was read, just as it was read, and no others.
+  claim if succeeds { is_permutation(result.cues, @cues.map(entry => entry.1)) }
+
+  strikes = strikes_in_order(@strikes)
+  cues = cues_in_order(@cues)
   finale = strikes.last()
     else fail Mistake { line_number: none, message: "a script has to strike at least one pose" }
 
@@ -93,16 +102,27 @@ fn Draft.read_mark(edit self, edit line: Line, shape: Figure) {
 }
 
 fn Draft.read_event(edit self, edit line: Line) {
+  // A cue's tick is the number that its line gives.
+  claim before read_cue(_, tick) { last Line.whole_number returned number and number == tick }
+  claim every read_cue(_, _) returned cue { @cues == old @cues + [(line.number, cue)] }
+
   @open_pose = none
   tick = line.whole_number(0, max_tick)
   if line.accept("say") {
-    word = line.word("a word")
-    @cues.push((line.number, Cue { tick, word, gloss: line.remainder() }))
+    @cues.push((line.number, read_cue(edit line, tick)))
   } else if line.accept("strike") {
     @strikes.push((line.number, @read_strike(edit line, tick)))
   } else {
     fail line.expected("say or strike")
   }
+}
+
+// Reads "WORD [GLOSS]".
+fn read_cue(edit line: Line, tick: Size) -> Cue {
+  claim if succeeds { result.tick == tick }
+
+  word = line.word("a word")
+  Cue { tick, word, gloss: line.remainder() }
 }
 
 // Reads "POSE [until TICK] [shift X Y]".

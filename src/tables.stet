@@ -5,9 +5,8 @@ import ./figure { Figure }
 import ./motor { Track }
 import ./measure { Miss }
 import ./performance { Performance }
-import ./plan { Show }
-import ./script { Strike }
-import ./units { Point, add_exact_mm, add_mm, exact_mm_text, mm_text }
+import ./script { Cue, Script, Strike }
+import ./units { Point, add_exact_mm, add_mm, exact_mm_text, mm_text, seconds_text }
 import ./written { Written }
 
 fn row(cells: [Text]) -> Text {
@@ -214,9 +213,39 @@ fn error_row(shape: Figure, strike: Strike, at: Size, misses: [Miss]) -> List<u8
   line
 }
 
-pub fn cues<E>(show: Show, add: fn([u8]) fails E) {
-  add("tick,seconds,word,gloss\n")
-  for cue in show.script.cues {
-    add(row(["{cue.tick}", units.seconds(cue.tick), cue.word, cue.gloss]))
+const cues_header = "tick,seconds,word,gloss\n"
+
+spec fn cue_line(cue: Cue) -> List<u8> {
+  signed_decimal(cue.tick)
+    + [',']
+    + seconds_text(cue.tick)
+    + [',']
+    + names_text(cue.word, cue.gloss)
+    + ['\n']
+}
+
+pub fn cues<E>(story: Script, add: fn([u8]) fails E) -> Written {
+  claim if succeeds {
+    result.bytes == cues_header.bytes + story.cues.flat_map(cue => cue_line(cue))
   }
+
+  var file = Written()
+  file.add(cues_header, add)
+  for index, cue in story.cues {
+    invariant file.bytes == cues_header.bytes + story.cues[..index].flat_map(done => cue_line(done))
+
+    file.add(cue_row(cue), add)
+  }
+
+  file
+}
+
+fn cue_row(cue: Cue) -> List<u8> {
+  claim result == cue_line(cue)
+
+  var line = List<u8>()
+  line.extend("{cue.tick},{units.seconds(cue.tick)},")
+  add_names(edit line, cue.word, cue.gloss)
+  line.push('\n')
+  line
 }

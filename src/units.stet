@@ -114,7 +114,13 @@ pub inline fn add_mm(edit out: List<u8>, grains: Int) {
 
 inline fn digit(value: Int) -> u8 { u8(value) + '0' }
 
+pub spec fn seconds_text(ticks: Size) -> List<u8> {
+  signed_decimal(ticks / 100) + ['.', last_digit(ticks / 10), last_digit(ticks)]
+}
+
 pub fn seconds(ticks: Size) -> Text {
+  claim result.bytes == seconds_text(ticks)
+
   "{ticks / ticks_per_second}.{(ticks % ticks_per_second).zero_pad(2)}"
 }
 
