@@ -157,6 +157,13 @@ fn read_sound(folder: Path, word: Word) -> List<u8> {
 
 // Returns the worst strain.
 fn write_outputs(best: Performance, sound: Layout?, options: Options) -> Strain {
+  // The frames, the steps and the errors are all of this one performance.
+  claim before replay.act_out(acted, _) { acted == best }
+  claim before tables.winches(commands, _) { commands == best.commands }
+  claim before tables.errors(measured, _) { measured == best }
+  claim before tables.cues(story, _) { story == best.commands.stage.show.script }
+  claim before save_soundtrack(layout, _) { sound == layout }
+
   io.make_folders(options.out.path())
   _lock = io.lock("{options.out.path()}/")
 
@@ -197,6 +204,16 @@ fn rehearse(stage: Stage, count: Size) -> Performance {
 }
 
 fn run(options: Options) {
+  // What's written is the best performance, of the figure and the script that were read, and the
+  // soundtrack is that script's.
+  claim before write_outputs(best, sound, _) {
+    show = best.commands.stage.show
+    (last rehearsals.rehearse returned kept and kept == best)
+      and (last figure.parse returned shape and shape == show.figure)
+      and (last script.parse returned story and story == show.script)
+      and if sound is some(layout) { are_words_of(layout.words, show.script.cues) }
+  }
+
   shape = parse_file(options.figure, options, text => figure.parse(text))
   story = parse_file(options.script, options, text => script.parse(text, shape))
   sound = lay_out_soundtrack(story, options)
