@@ -3,7 +3,7 @@
 // The director is free to guess, since a revision is measured before it's kept.
 import random
 import ./commands { Checkpoint }
-import ./performance { Draft, Page }
+import ./performance { Draft, Origin, Page }
 import ./plan { Plan, Show }
 import ./trail { Trail }
 import ./trials { Nudge, Passage, Stage, Trials }
@@ -22,6 +22,7 @@ const blend_count = 16
 // those before it. `start` is that of its next passage, and `handed_on` is the total of their
 // misses.
 pub type Revision {
+  pub readonly origin: Origin,
   reach: Size?,
   rng: random.Rng,
   start: Size,
@@ -34,24 +35,30 @@ pub type Revision {
 // The same pages always get the same revision, and each rehearsal's number gives another. Rehearsal
 // 0 changes nothing, and so only measures the plan.
 pub fn Revision.new(stage: Stage, rehearsal: Size) -> Revision {
+  claim result.origin == Origin { rehearsal }
+
+  origin = Origin { rehearsal }
   plan = Plan { motors: stage.drives.size, wishes: [] }
   if rehearsal == 0 {
     ticks = performance.page_ticks(stage.show)
     trail = Trail(stage.show, stage.puppet, ticks, ticks - 1)
-    return Revision { reach: none, rng: random.new(0), start: 0, plan, trail }
+    return Revision { origin, reach: none, rng: random.new(0), start: 0, plan, trail }
   }
 
   reach = reaches[(rehearsal - 1) % reaches.size]
   var rng = random.new(rehearsal - 1)
   start = rng.below(reach)
-  Revision { reach, rng, start, plan, trail: Trail(stage.show, stage.puppet, reach, start) }
+  Revision { origin, reach, rng, start, plan, trail: Trail(stage.show, stage.puppet, reach, start) }
 }
 
 // Takes the next page of the plan, and returns any pages whose revision is now finished.
-pub fn Revision.read(edit self, stage: Stage, page: Plan) -> List<Page> {
+pub fn Revision.read(edit self, stage: Stage, page: Page) -> List<Page> {
+  claim @origin.rehearsal == old @origin.rehearsal and @origin.pages == old @origin.pages + [page]
+
   show = stage.show
   var finished = List<Page>(), trials = Trials()
-  @plan.wishes.extend(page.wishes)
+  @origin.pages.push(page)
+  @plan.wishes.extend(page.plan.unpacked().wishes)
   while @reach is some(reach) and @start + reach <= show.script.last_tick {
     passage = Passage(show, @start, reach)
     if passage.end >= @plan.end() { return finished }

@@ -14,7 +14,9 @@ fn revise(show: Show, plan: Plan, rehearsal: Size, page_ticks: Size = 64) -> (Pl
   var revision = Revision(stage, rehearsal), unread = copy plan, wishes = List<i32>()
   while not unread.wishes.is_empty() {
     page = unread.tear_off(min(unread.first + page_ticks, unread.end()))
-    for finished in revision.read(stage, page) { wishes.extend(finished.plan.unpacked().wishes) }
+    for finished in revision.read(stage, Page { plan: Frozen.of(page.packed()) }) {
+      wishes.extend(finished.plan.unpacked().wishes)
+    }
   }
 
   (Plan { motors: plan.motors, wishes }, revision.finish([]).estimate)

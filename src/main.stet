@@ -194,7 +194,7 @@ fn write_outputs(best: Performance, sound: Layout?, options: Options) -> Strain 
 
 fn rehearse(stage: Stage, count: Size) -> Performance {
   var schedule = Schedule(performance.first_pages(stage.show), count, cores.count())
-  first = Performance(stage, schedule.perform(stage))
+  first = Performance(stage, schedule.perform(stage).0)
   schedule.settle(is_kept: true)
   Console.print("first plan: error {mm(first.error)} mm")
   rehearsals.rehearse(edit schedule, first, count, verdict => {

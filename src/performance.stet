@@ -47,8 +47,12 @@ pub fn first_pages(show: Show) -> List<Page> {
 // of each page or so. They come from its quick simulation, and no rule relies on them.
 pub data Draft { pages: List<Page>, estimate: Int, guesses: List<Checkpoint> = [] }
 
+// The rehearsal that made a draft, and the pages that it read.
+pub data Origin { rehearsal: Size, pages: List<Page> = [] }
+
 // The commands that a plan gives, and how they do. `cuts` divide the show into scenes.
 pub type Performance {
+  pub readonly pages: List<Page>,
   pub readonly commands: Commands,
   pub readonly misses: List<List<Miss>>,
   pub readonly error: Int,  // in grains
@@ -60,9 +64,10 @@ pub type Performance {
 
 pub fn Performance.new(stage: Stage, draft: Draft) -> Performance {
   from stage
-  claim result.commands.stage == stage
+  claim result.commands.stage == stage and result.pages == draft.pages
 
   commands = Commands(stage, draft.pages)
   (misses, cuts) = scenes.act_all(commands, draft.guesses)
-  Performance { error: measure.error_of(commands, misses), commands, misses, cuts }
+  error = measure.error_of(commands, misses)
+  Performance { pages: draft.pages, commands, misses, error, cuts }
 }

@@ -1,7 +1,6 @@
 import ./samples
 import ./plain
 import ./plan
-import ./trials { Stage }
 
 test "a revision with the same error isn't kept" {
   stage = Stage(samples.show(samples.pendulum, "at 0 strike rest shift 5 0"))
@@ -19,7 +18,7 @@ test "a revision is kept just when it beats all before it" {
   show = samples.show(samples.pendulum, "at 20 strike rest shift 20 5")
   stage = Stage(show)
   var schedule = Schedule(performance.first_pages(show), 10, cores: 1)
-  first = Performance(stage, schedule.perform(stage))
+  first = Performance(stage, schedule.perform(stage).0)
   schedule.settle(is_kept: true)
   var verdicts = List<Verdict>(), lowest = first.error
   best = rehearse(edit schedule, first, 10, verdict => verdicts.push(verdict))

@@ -14,7 +14,7 @@ fn rehearsed(stage: Stage, rehearsal: Size) -> Performance {
     schedule.settle(is_kept: true)
   }
 
-  draft = schedule.perform(stage)
+  (draft, _) = schedule.perform(stage)
   found = Performance(stage, draft)
 
   // The director's quick simulation agrees with the proved one.

@@ -6,7 +6,7 @@
 // so far. A wrong guess only wastes time.
 import parallel
 import ./director { Revision }
-import ./performance { Draft, Page }
+import ./performance { Draft, Origin, Page }
 import ./trials { Stage }
 
 // Work that's less likely to be needed isn't worth its memory.
@@ -26,8 +26,9 @@ data Take {
   pages_read: Size = 0,
   pages: List<Page> = [],
   draft: Draft? = none,
-  lead: F64 = 0.0,    // how far its pages' misses are below its base's
-  spread: F64 = 0.0,  // the sum of the square of each page's part in that
+  origin: Origin? = none,  // the draft's, until it's performed
+  lead: F64 = 0.0,         // how far its pages' misses are below its base's
+  spread: F64 = 0.0,       // the sum of the square of each page's part in that
 }
 
 // `best` is the take that has the best plan, and `due` is the next rehearsal to be judged.
@@ -125,7 +126,7 @@ fn Schedule.next_job(edit self, stage: Stage) -> Job? {
 
 fn Job.run(take self, stage: Stage) -> Outcome {
   var revision = take @revision
-  pages = revision.read(stage, @page.plan.unpacked())
+  pages = revision.read(stage, @page)
   Outcome { take_id: @take_id, revision, pages }
 }
 
@@ -142,6 +143,7 @@ fn Schedule.add(edit self, take outcome: Outcome) {
   page_count = @page_count
   edit done = @get(take_id)
   if done.pages.size == page_count {
+    done.origin = revision.origin
     done.draft = revision.finish(done.pages)
   } else {
     done.revision = revision
@@ -152,8 +154,9 @@ fn Schedule.is_due_finished(self) -> Bool {
   @find(@due, @best) is some(id) and @get(id).draft is not none
 }
 
-// Works until the rehearsal that's due has finished, and returns its draft.
-pub fn Schedule.perform(edit self, stage: Stage) -> Draft {
+// Works until the rehearsal that's due has finished, and returns its draft and where that came
+// from.
+pub fn Schedule.perform(edit self, stage: Stage) -> (Draft, Origin) {
   require @due <= @last
 
   cores = @cores
@@ -166,7 +169,8 @@ pub fn Schedule.perform(edit self, stage: Stage) -> Draft {
   )
 
   id = @find(@due, @best) else panic("a rehearsal that's due is always ready")
-  @get(id).draft else panic("it has finished")
+  edit done = @get(id)
+  (done.draft else panic("it has finished"), done.origin.take() else panic("it's performed once"))
 }
 
 // Moves on to the next rehearsal, and forgets the work that this verdict makes useless.
