@@ -4,6 +4,8 @@
 // They leave out the caps on a correction and on a place, which a real show never meets. Instead
 // they raise an Alarm whenever a cap could have mattered. While it's quiet, nothing here wraps.
 // Once it's raised the rows mean nothing, and have to be worked out again by the `careful` moves.
+part proofs/rows
+
 import masks
 import ./forces { Friction, Gain, Gauge, Rod, Shift, gravity, steps_per_tick }
 import ./units { Offset, Place, Point, grains_per_mm }
@@ -44,6 +46,22 @@ pub inline fn Joint.point(self, lane: Size) -> Point {
   Point { x: place_of(@x[lane]), y: place_of(@y[lane]) }
 }
 
+// Whether each lane holds a place, and isn't what's left of a wrap.
+pub spec fn Joint.is_stored(self) -> Bool {
+  every lane in 0..lanes { @holds(lane, @point(lane)) }
+}
+
+pub spec fn Joint.holds(self, lane: Int, point: Point) -> Bool {
+  0 <= lane < lanes and @x[lane] == stored(point.x) and @y[lane] == stored(point.y)
+}
+
+// Whether no lane's place is farther than this from the middle, along either axis.
+pub spec fn Joint.is_within(self, limit: Int) -> Bool {
+  every lane in 0..lanes {
+    @holds(lane, @point(lane)) and is_within(@point(lane), limit)
+  }
+}
+
 inline fn Joint.set(edit self, lane: Size, point: Point) {
   @x[lane] = stored(point.x)
   @y[lane] = stored(point.y)
@@ -59,33 +77,80 @@ pub data Alarm {
   strings: [Int; pairs] = [0; pairs],
 }
 
+pub const reach = 2 * units.max_length
+
+pub spec fn is_within(point: Point, limit: Int) -> Bool {
+  -limit <= point.x <= limit and -limit <= point.y <= limit
+}
+
+pub spec fn is_near(point: Point, other: Point, limit: Int) -> Bool {
+  -limit <= point.x - other.x <= limit and -limit <= point.y - other.y <= limit
+}
+
 const max_push = 1300 * grains_per_mm
 
 // An excess has to be under 2 to this power, which is half of its cap.
 pub const excess_bits = 29
 
+pub spec fn Alarm.is_quiet(self) -> Bool {
+  (every lane in 0..lanes { 0 <= @places[lane] < 1 << 30 })
+    and every pair in 0..pairs { @bones[pair] == 0 and 0 <= @strings[pair] < 1 << excess_bits }
+}
+
 pub inline fn Alarm.is_raised(self) -> Bool {
+  claim result or @is_quiet()
+
   var far: i32 = 0, strained = 0
-  for lane in 0..lanes { far |= @places[lane] }
-  for pair in 0..pairs { strained |= @bones[pair] | (@strings[pair] >> excess_bits) }
+  for lane in 0..lanes {
+    invariant if (far & far_bits) == 0 {
+      every done in 0..lane { 0 <= @places[done] < 1 << 30 }
+    }
+
+    far |= @places[lane]
+  }
+
+  for pair in 0..pairs {
+    invariant if strained == 0 {
+      every done in 0..pair { @bones[done] == 0 and 0 <= @strings[done] < 1 << excess_bits }
+    }
+
+    strained |= @bones[pair] | (@strings[pair] >> excess_bits)
+  }
+
   (far & far_bits) != 0 or strained != 0
 }
 
+// The most that a bone moves an end while its excess is under 2^bits. It may be a quarter too long
+// then, and closes 2^(bits - 31) of its gap.
+pub fn push_of(length: Offset, bits: Size) -> Int {
+  require bits <= excess_bits
+
+  (((5 * Int(length) / 4 + 1) * (1 << bits)) >> 31) + 1
+}
+
 // The lower limit that a figure's bones need, if they're long enough together to push a joint
-// farther than `max_push`. An excess under 2^n moves an end by at most 2^(n - 31) of the bone.
+// farther than `max_push`.
 pub fn bone_excess_bits(lengths: [Offset]) -> Size {
   var bits = excess_bits
-  while bits > 0 and lengths.sum(length => (Int(length) >> (31 - bits)) + 1) > max_push {
-    bits -= 1
-  }
+  while bits > 0 and lengths.sum(length => push_of(length, bits)) > max_push { bits -= 1 }
 
   bits
 }
 
 // Four times the gap from one place to another.
-inline fn gaps(from: Row, to: Row) -> Row { row_of(lane => (to[lane] -% from[lane]) <<% 1) }
+inline fn gaps(from: Row, to: Row) -> Row {
+  claim every lane in 0..lanes { result[lane] == gap_of(from[lane], to[lane]) }
+
+  row_of(lane => (to[lane] -% from[lane]) <<% 1)
+}
 
 inline fn products(a: Row, b: Row) -> Wide {
+  claim every side in 0..2 {
+    every pair in 0..pairs {
+      result[side][pair] == Int(a[2 * pair + side]) * b[2 * pair + side]
+    }
+  }
+
   var found = [[0; pairs]; 2]
   for side in 0..2 {
     for pair in 0..pairs {
@@ -100,6 +165,10 @@ inline fn low_half(number: Int) -> Int { Int(i32.wrap(number)) }
 
 // Twice a fraction of each gap, rounded down.
 inline fn parts_of(gap: Row, fractions: Wide) -> Row {
+  claim every lane in 0..lanes {
+    result[lane] == part_in(gap[lane], fractions[lane % 2][lane / 2])
+  }
+
   var even = [0; pairs], odd = [0; pairs], found = [i32(0); lanes]
   for pair in 0..pairs {
     even[pair] = Int(gap[2 * pair]) * low_half(fractions[0][pair])
@@ -117,9 +186,15 @@ inline fn parts_of(gap: Row, fractions: Wide) -> Row {
 }
 
 // Setting the spare bit again rounds half of `part` to the nearest grain, as `forces` does.
-inline fn plus(places: Row, part: Row) -> Row { row_of(lane => (places[lane] +% part[lane]) | 1) }
+inline fn plus(places: Row, part: Row) -> Row {
+  claim every lane in 0..lanes { result[lane] == odd(places[lane] + part[lane]) }
+
+  row_of(lane => (places[lane] +% part[lane]) | 1)
+}
 
 inline fn minus(places: Row, part: Row) -> Row {
+  claim every lane in 0..lanes { result[lane] == odd(places[lane] - 1 - part[lane]) }
+
   row_of(lane => (places[lane] -% 1 -% part[lane]) | 1)
 }
 
@@ -129,10 +204,24 @@ type WideGain = Int where 0 <= it <= 1 << 30
 
 // A Rod, with its numbers scaled for `gaps`. `alarm_bits` are those that have to be copies of the
 // sign in d² - L².
-pub data Bone { rod: Rod, minus_square: Int, shift: WideShift, alarm_bits: Int }
+pub type Bone {
+  pub readonly rod: Rod,
+  minus_square: Int,
+  shift: WideShift,
+  alarm_bits: Int,
+  pub readonly bits: ProofOnly<Size>,
+}
+  claim @rod.length > 0 and @minus_square == -16 * Int(@rod.length) * @rod.length
+  claim @shift == @rod.shift + 4 and @rod.shift <= 25
+  claim (1 << 30) * (1 << @rod.shift) <= Int(@rod.length) * @rod.length
+  claim @bits <= excess_bits and @alarm_bits == -1 << (@shift + @bits)
+
+pub spec fn Bone.push(self) -> Int { push_of(@rod.length, @bits) }
 
 pub fn Bone.new(rod: Rod, bits: Size) -> Bone {
   require bits <= excess_bits
+  require rod.length > 0, rod.shift <= 25, (Int(rod.length) * rod.length) >> rod.shift >= 1 << 30
+  claim result.rod == rod and result.bits == bits
 
   shift = Int(rod.shift) + 4
   Bone {
@@ -140,31 +229,94 @@ pub fn Bone.new(rod: Rod, bits: Size) -> Bone {
     minus_square: -16 * Int(rod.length) * rod.length,
     shift,
     alarm_bits: -1 << (shift + bits),
+    bits: proof_only(bits),
   }
 }
 
 pub inline fn braced(from: Joint, to: Joint, bone: Bone, edit alarm: Alarm) -> (Joint, Joint) {
-  (across, up) = (gaps(from.x, to.x), gaps(from.y, to.y))
-  (across_squares, up_squares) = (products(across, across), products(up, up))
-  var from_parts = [[0; pairs]; 2], to_parts = [[0; pairs]; 2], strays = [0; pairs]
-  for side in 0..2 {
-    for pair in 0..pairs {
-      unscaled = across_squares[side][pair] +% bone.minus_square +% up_squares[side][pair]
-      excess = unscaled >> bone.shift
-      strays[pair] |= unscaled ^ excess
-      from_parts[side][pair] = (low_half(excess) * Int(bone.rod.from_gain)) >> 30
-      to_parts[side][pair] = (low_half(excess) * Int(bone.rod.to_gain)) >> 30
-    }
+  claim if alarm.is_quiet() { (old alarm).is_quiet() }
+  claim if alarm.is_quiet() and from.is_within(reach) and to.is_within(reach) {
+    every lane in 0..lanes { is_braced(from, to, bone, result, lane) }
   }
 
-  for pair in 0..pairs { alarm.bones[pair] |= strays[pair] & bone.alarm_bits }
-  (
+  (across, up) = (gaps(from.x, to.x), gaps(from.y, to.y))
+  (from_parts, to_parts) = bone_fractions(across, up, bone, edit alarm)
+  ends = (
     Joint {
       x: plus(from.x, parts_of(across, from_parts)),
       y: plus(from.y, parts_of(up, from_parts)),
     },
     Joint { x: minus(to.x, parts_of(across, to_parts)), y: minus(to.y, parts_of(up, to_parts)) },
   )
+
+  prove if alarm.is_quiet() and from.is_within(reach) and to.is_within(reach) {
+    every lane in 0..lanes { is_braced(from, to, bone, ends, lane) }
+  } by {
+    prove every lane in 0..lanes { is_braced(from, to, bone, ends, lane) } by {
+      prove from.holds(lane, from.point(lane)) and to.holds(lane, to.point(lane))
+      prove squares_of(across[lane], up[lane]) == span_of(from.point(lane), to.point(lane))
+      a_quiet_bone_is_exact(from.point(lane), to.point(lane), bone)
+    }
+  }
+
+  ends
+}
+
+// Whether a lane's ends are where the plain bone leaves them, and haven't moved far.
+pub spec fn is_braced(
+  from: Joint,
+  to: Joint,
+  bone: Bone,
+  ends: (Joint, Joint),
+  lane: Size,
+) -> Bool {
+  require lane < lanes
+
+  plain = forces.braced(from.point(lane), to.point(lane), bone.rod)
+  ends.0.holds(lane, plain.0)
+    and ends.1.holds(lane, plain.1)
+    and is_near(plain.0, from.point(lane), bone.push())
+    and is_near(plain.1, to.point(lane), bone.push())
+}
+
+// The fraction of its gap that each end of a bone closes.
+inline fn bone_fractions(across: Row, up: Row, bone: Bone, edit alarm: Alarm) -> (Wide, Wide) {
+  claim if alarm.is_quiet() { (old alarm).is_quiet() }
+  claim every lane in 0..lanes {
+    are_fractions(across, up, bone, result, lane % 2, lane / 2)
+      and if alarm.is_quiet() { strays_in(across[lane], up[lane], bone) == 0 }
+  }
+
+  (across_squares, up_squares) = (products(across, across), products(up, up))
+  var from_parts = [[0; pairs]; 2], to_parts = [[0; pairs]; 2], strays = [0; pairs]
+  for side in 0..2 {
+    invariant is_gauged(across, up, bone, (from_parts, to_parts), strays, side, 0)
+
+    for pair in 0..pairs {
+      invariant is_gauged(across, up, bone, (from_parts, to_parts), strays, side, pair)
+
+      unscaled = across_squares[side][pair] +% bone.minus_square +% up_squares[side][pair]
+      prove unscaled == squares_of(across[2 * pair + side], up[2 * pair + side]) + bone.minus_square
+      excess = unscaled >> bone.shift
+      proof masked_or(strays[pair], unscaled ^ excess, bone.alarm_bits)
+      strays[pair] |= unscaled ^ excess
+      from_parts[side][pair] = (low_half(excess) * Int(bone.rod.from_gain)) >> 30
+      to_parts[side][pair] = (low_half(excess) * Int(bone.rod.to_gain)) >> 30
+    }
+  }
+
+  for pair in 0..pairs {
+    invariant alarm.places == old alarm.places and alarm.strings == old alarm.strings
+    invariant every other in 0..pairs {
+      if alarm.bones[other] == 0 {
+        (old alarm).bones[other] == 0 and (other >= pair or strays[other] & bone.alarm_bits == 0)
+      }
+    }
+
+    alarm.bones[pair] |= strays[pair] & bone.alarm_bits
+  }
+
+  (from_parts, to_parts)
 }
 
 pub inline fn braced_carefully(from: Joint, to: Joint, bone: Bone) -> (Joint, Joint) {
@@ -185,6 +337,25 @@ pub data Cord {
   change: Row = [0; lanes],
   shifts: [[WideShift; pairs]; 2] = [[4; pairs]; 2],
   gains: [[WideGain; pairs]; 2] = [[0; pairs]; 2],
+}
+
+pub spec fn Cord.length(self, lane: Size) -> Offset {
+  require lane < lanes
+
+  (@eighths[lane] >> 3).clamp(0, units.max_length)
+}
+
+pub spec fn Cord.gauge(self, lane: Size) -> Gauge {
+  require lane < lanes
+
+  Gauge { shift: i32(@shifts[lane % 2][lane / 2] - 4), gain: i32(@gains[lane % 2][lane / 2]) }
+}
+
+// Whether each lane has a length that a string can have, and a gauge for one.
+pub spec fn Cord.is_sound(self) -> Bool {
+  every lane in 0..lanes {
+    8 <= @eighths[lane] <= 8 * units.max_length and @shifts[lane % 2][lane / 2] <= 29
+  }
 }
 
 // Starts a tick in which the string's length goes steadily from one row to the other.
@@ -215,21 +386,85 @@ pub inline fn Cord.start(edit self, from: [Offset; lanes], to: [Offset; lanes]) 
 pub inline fn Cord.wind(edit self) { @eighths = row_of(lane => @eighths[lane] +% @change[lane]) }
 
 pub inline fn pulled(joint: Joint, hook: Joint, cord: Cord, edit alarm: Alarm) -> Joint {
+  claim if alarm.is_quiet() { (old alarm).is_quiet() }
+  claim if alarm.is_quiet()
+      and cord.is_sound()
+      and joint.is_within(reach)
+      and hook.is_within(reach) {
+    every lane in 0..lanes { is_pulled(joint, hook, cord, result, lane) }
+  }
+
   (across, up) = (gaps(joint.x, hook.x), gaps(joint.y, hook.y))
+  tensions = tensions_of(across, up, cord, edit alarm)
+  end = Joint {
+    x: plus(joint.x, parts_of(across, tensions)),
+    y: plus(joint.y, parts_of(up, tensions)),
+  }
+
+  prove if alarm.is_quiet()
+      and cord.is_sound()
+      and joint.is_within(reach)
+      and hook.is_within(reach) {
+    every lane in 0..lanes { is_pulled(joint, hook, cord, end, lane) }
+  } by {
+    prove every lane in 0..lanes { is_pulled(joint, hook, cord, end, lane) } by {
+      prove joint.holds(lane, joint.point(lane)) and hook.holds(lane, hook.point(lane))
+      prove stretch_in(across, up, cord, lane % 2, lane / 2)
+        == stretch_of(joint.point(lane), hook.point(lane), cord.length(lane), cord.gauge(lane))
+      a_quiet_string_is_exact(
+        joint.point(lane),
+        hook.point(lane),
+        cord.length(lane),
+        cord.gauge(lane),
+      )
+    }
+  }
+
+  end
+}
+
+// Whether a lane's joint is where the plain string leaves it, and is still within reach.
+pub spec fn is_pulled(joint: Joint, hook: Joint, cord: Cord, end: Joint, lane: Size) -> Bool {
+  require lane < lanes
+
+  plain = forces.pulled(joint.point(lane), hook.point(lane), cord.length(lane), cord.gauge(lane))
+  end.holds(lane, plain) and is_within(plain, reach)
+}
+
+// The fraction of its gap that a string closes.
+inline fn tensions_of(across: Row, up: Row, cord: Cord, edit alarm: Alarm) -> Wide {
+  claim if alarm.is_quiet() { (old alarm).is_quiet() }
+  claim if cord.is_sound() and alarm.is_quiet() {
+    every lane in 0..lanes { is_tension(across, up, cord, result, lane % 2, lane / 2) }
+  }
+
   lengths = row_of(lane => (cord.eighths[lane] >> 1) & -4)
+  prove every lane in 0..lanes { lengths[lane] == 4 * (cord.eighths[lane] >> 3) }
   (across_squares, up_squares) = (products(across, across), products(up, up))
   length_squares = products(lengths, lengths)
   var tensions = [[0; pairs]; 2]
   for side in 0..2 {
+    invariant is_tensed(across, up, cord, tensions, old alarm, alarm, side, 0)
+
     for pair in 0..pairs {
+      invariant is_tensed(across, up, cord, tensions, old alarm, alarm, side, pair)
+
       unscaled = across_squares[side][pair] -% length_squares[side][pair] +% up_squares[side][pair]
       excess = max(unscaled >> cord.shifts[side][pair], 0)
+      prove if cord.is_sound() { excess == stretch_in(across, up, cord, side, pair) } by {
+        prove 16 <= length_squares[side][pair] <= 1 << 60
+        prove 0 <= across_squares[side][pair] <= 1 << 62 and 0 <= up_squares[side][pair] <= 1 << 62
+        prove length_squares[side][pair]
+          == 16 * Int(cord.length(2 * pair + side)) * cord.length(2 * pair + side)
+      }
+
+      proof small_or(alarm.strings[pair], excess)
       alarm.strings[pair] |= excess
       tensions[side][pair] = (low_half(excess) * cord.gains[side][pair]) >> 30
     }
   }
 
-  Joint { x: plus(joint.x, parts_of(across, tensions)), y: plus(joint.y, parts_of(up, tensions)) }
+  tensions
 }
 
 pub inline fn pulled_carefully(joint: Joint, hook: Joint, cord: Cord) -> Joint {
