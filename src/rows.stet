@@ -43,12 +43,16 @@ pub fn Joint.new(point: Point) -> Joint {
 }
 
 pub inline fn Joint.point(self, lane: Size) -> Point {
+  require lane < lanes
+
   Point { x: place_of(@x[lane]), y: place_of(@y[lane]) }
 }
 
 // Whether each lane holds a place, and isn't what's left of a wrap.
-pub spec fn Joint.is_stored(self) -> Bool {
-  every lane in 0..lanes { @holds(lane, @point(lane)) }
+pub spec fn Joint.is_stored(self) -> Bool { @is_stored_before(lanes) }
+
+spec fn Joint.is_stored_before(self, end: Int) -> Bool {
+  every lane in 0..min(end, lanes) { @holds(lane, @point(lane)) }
 }
 
 pub spec fn Joint.holds(self, lane: Int, point: Point) -> Bool {
@@ -67,16 +71,17 @@ inline fn Joint.set(edit self, lane: Size, point: Point) {
   @y[lane] = stored(point.y)
 }
 
-// It's raised if a joint coasts over 2.68 m from the middle, or an excess is over its limit. Until
-// then, bones push joints at most `max_push` farther in a step, and a hook is at most 4 m out. So
-// no joint meets a wall, and a gap that's too wide for `gaps` still wraps to one that's over 2.7 m,
-// which is too much of an excess for any bone or string.
+// It's raised if a joint coasts beyond `coasting_reach`, or an excess is over its limit. Until
+// then, bones push joints at most `max_push` farther in a step, so that they stay within `reach`,
+// as the hooks do. No joint meets a wall then, and a gap that's too wide for `gaps` still wraps to
+// one that's over 2.7 m, which is too much of an excess for any bone or string.
 pub data Alarm {
   places: Row = [0; lanes],
   bones: [Int; pairs] = [0; pairs],
   strings: [Int; pairs] = [0; pairs],
 }
 
+pub const coasting_reach = 1 << 28
 pub const reach = 2 * units.max_length
 
 pub spec fn is_within(point: Point, limit: Int) -> Bool {
@@ -234,9 +239,9 @@ pub fn Bone.new(rod: Rod, bits: Size) -> Bone {
 }
 
 pub inline fn braced(from: Joint, to: Joint, bone: Bone, edit alarm: Alarm) -> (Joint, Joint) {
-  claim if alarm.is_quiet() { (old alarm).is_quiet() }
-  claim if alarm.is_quiet() and from.is_within(reach) and to.is_within(reach) {
-    every lane in 0..lanes { is_braced(from, to, bone, result, lane) }
+  proved require if alarm.is_quiet() { from.is_within(reach) and to.is_within(reach) }
+  claim if alarm.is_quiet() {
+    (old alarm).is_quiet() and every lane in 0..lanes { is_braced(from, to, bone, result, lane) }
   }
 
   (across, up) = (gaps(from.x, to.x), gaps(from.y, to.y))
@@ -249,7 +254,7 @@ pub inline fn braced(from: Joint, to: Joint, bone: Bone, edit alarm: Alarm) -> (
     Joint { x: minus(to.x, parts_of(across, to_parts)), y: minus(to.y, parts_of(up, to_parts)) },
   )
 
-  prove if alarm.is_quiet() and from.is_within(reach) and to.is_within(reach) {
+  prove if alarm.is_quiet() {
     every lane in 0..lanes { is_braced(from, to, bone, ends, lane) }
   } by {
     prove every lane in 0..lanes { is_braced(from, to, bone, ends, lane) } by {
@@ -320,8 +325,12 @@ inline fn bone_fractions(across: Row, up: Row, bone: Bone, edit alarm: Alarm) ->
 }
 
 pub inline fn braced_carefully(from: Joint, to: Joint, bone: Bone) -> (Joint, Joint) {
+  claim result.0.is_stored() and result.1.is_stored()
+
   var new_from = Joint {}, new_to = Joint {}
   for lane in 0..lanes {
+    invariant new_from.is_stored_before(lane) and new_to.is_stored_before(lane)
+
     (from_point, to_point) = forces.braced(from.point(lane), to.point(lane), bone.rod)
     new_from.set(lane, from_point)
     new_to.set(lane, to_point)
@@ -358,15 +367,37 @@ pub spec fn Cord.is_sound(self) -> Bool {
   }
 }
 
+// Whether it's this many steps into such a tick.
+pub spec fn Cord.is_wound(self, from: [Offset; lanes], to: [Offset; lanes], steps: Int) -> Bool {
+  every lane in 0..lanes {
+    from[lane] > 0
+      and to[lane] > 0
+      and @change[lane] == to[lane] - from[lane]
+      and @eighths[lane] == steps_per_tick * from[lane] + steps * @change[lane]
+      and @shifts[lane % 2][lane / 2] <= 29
+  }
+}
+
 // Starts a tick in which the string's length goes steadily from one row to the other.
 pub inline fn Cord.start(edit self, from: [Offset; lanes], to: [Offset; lanes]) {
+  claim @is_wound(from, to, 0)
+
+  if masks.bitmask_x16(lane => min(from[lane], to[lane]) <= 0) != 0 {
+    panic("a string has a length")
+  }
+
   @eighths = row_of(lane => steps_per_tick * from[lane])
   @change = row_of(lane => to[lane] - from[lane])
   longest = row_of(lane => max(from[lane], to[lane]))
   squares = products(longest, longest)
   widths =
     row_of(lane => i32(u32.wrap((Int(longest[lane]) * Int(longest[lane])) >> 31).bit_width()))
+  prove every lane in 0..lanes { 0 <= widths[lane] <= 25 }
   for side in 0..2 {
+    invariant every done in 0..side {
+      every pair in 0..pairs { @shifts[done][pair] <= 29 }
+    }
+
     var shifts = [WideShift(4); pairs], divisors = [0; pairs], gains = [WideGain(0); pairs]
     for pair in 0..pairs { shifts[pair] = Int(widths[2 * pair + side] & 31) + 4 }
     for pair in 0..pairs { divisors[pair] = squares[side][pair] >> (shifts[pair] - 4) }
@@ -383,15 +414,27 @@ pub inline fn Cord.start(edit self, from: [Offset; lanes], to: [Offset; lanes]) 
 }
 
 // Moves on by a Verlet step.
-pub inline fn Cord.wind(edit self) { @eighths = row_of(lane => @eighths[lane] +% @change[lane]) }
+pub inline fn Cord.wind(
+  edit self,
+  from: ProofOnly<[Offset; lanes]>,
+  to: ProofOnly<[Offset; lanes]>,
+  steps: ProofOnly<Int>,
+) {
+  proved require @is_wound(from, to, steps) and 0 <= steps < steps_per_tick
+  claim @is_wound(from, to, steps + 1) and @is_sound()
+
+  prove every lane in 0..lanes { 8 <= @eighths[lane] + @change[lane] <= 8 * units.max_length } by {
+    cases steps
+  }
+
+  @eighths = row_of(lane => @eighths[lane] +% @change[lane])
+}
 
 pub inline fn pulled(joint: Joint, hook: Joint, cord: Cord, edit alarm: Alarm) -> Joint {
-  claim if alarm.is_quiet() { (old alarm).is_quiet() }
-  claim if alarm.is_quiet()
-      and cord.is_sound()
-      and joint.is_within(reach)
-      and hook.is_within(reach) {
-    every lane in 0..lanes { is_pulled(joint, hook, cord, result, lane) }
+  proved require cord.is_sound() and hook.is_within(reach)
+  proved require if alarm.is_quiet() { joint.is_within(reach) }
+  claim if alarm.is_quiet() {
+    (old alarm).is_quiet() and every lane in 0..lanes { is_pulled(joint, hook, cord, result, lane) }
   }
 
   (across, up) = (gaps(joint.x, hook.x), gaps(joint.y, hook.y))
@@ -401,10 +444,7 @@ pub inline fn pulled(joint: Joint, hook: Joint, cord: Cord, edit alarm: Alarm) -
     y: plus(joint.y, parts_of(up, tensions)),
   }
 
-  prove if alarm.is_quiet()
-      and cord.is_sound()
-      and joint.is_within(reach)
-      and hook.is_within(reach) {
+  prove if alarm.is_quiet() {
     every lane in 0..lanes { is_pulled(joint, hook, cord, end, lane) }
   } by {
     prove every lane in 0..lanes { is_pulled(joint, hook, cord, end, lane) } by {
@@ -468,6 +508,8 @@ inline fn tensions_of(across: Row, up: Row, cord: Cord, edit alarm: Alarm) -> Wi
 }
 
 pub inline fn pulled_carefully(joint: Joint, hook: Joint, cord: Cord) -> Joint {
+  claim result.is_stored()
+
   var shifts = [Shift(0); lanes], gains = [Gain(0); lanes], lengths = [Offset(0); lanes]
   for lane in 0..lanes {
     shifts[lane] = i32(cord.shifts[lane % 2][lane / 2] - 4)
@@ -487,19 +529,46 @@ pub inline fn pulled_carefully(joint: Joint, hook: Joint, cord: Cord) -> Joint {
 
 // Where a joint gets to by keeping its speed and falling.
 pub inline fn coasted(joint: Joint, previous: Joint, edit alarm: Alarm) -> Joint {
+  proved require if alarm.is_quiet() { joint.is_stored() and previous.is_stored() }
+  claim if alarm.is_quiet() {
+    (old alarm).is_quiet() and every lane in 0..lanes { is_coasted(joint, previous, result, lane) }
+  }
+
   var next = Joint {}
   for lane in 0..lanes {
+    invariant if alarm.is_quiet() {
+      (old alarm).is_quiet() and every done in 0..lane { is_coasted(joint, previous, next, done) }
+    }
+
     next.x[lane] = joint.x[lane] +% (joint.x[lane] -% previous.x[lane])
     next.y[lane] = joint.y[lane] +% (joint.y[lane] -% (previous.y[lane] +% 2 * gravity))
+    proof near_or(alarm.places[lane], next.x[lane], next.y[lane])
+    spec was = alarm
     alarm.places[lane] |= next.x[lane] | next.y[lane]
+    prove if alarm.is_quiet() { was.is_quiet() and is_coasted(joint, previous, next, lane) } by {
+      prove 0 <= alarm.places[lane] < 1 << 30
+      prove was.is_quiet()
+      prove joint.holds(lane, joint.point(lane)) and previous.holds(lane, previous.point(lane))
+    }
   }
 
   next
 }
 
+pub spec fn is_coasted(joint: Joint, previous: Joint, next: Joint, lane: Size) -> Bool {
+  require lane < lanes
+
+  plain = forces.coasted(joint.point(lane), previous.point(lane))
+  next.holds(lane, plain) and is_within(plain, coasting_reach)
+}
+
 pub inline fn coasted_carefully(joint: Joint, previous: Joint) -> Joint {
+  claim result.is_stored()
+
   var next = Joint {}
   for lane in 0..lanes {
+    invariant next.is_stored_before(lane)
+
     next.set(lane, forces.coasted(joint.point(lane), previous.point(lane)))
   }
 
@@ -511,7 +580,14 @@ pub inline fn Joint.is_under_floor(self) -> Bool {
 }
 
 // This has no cap to leave out, since it only moves a joint toward its previous place.
-pub inline fn grounded(joint: Joint, previous: Joint) -> Joint {
+pub inline fn grounded(joint: Joint, previous: Joint, alarm: ProofOnly<Alarm>) -> Joint {
+  proved require if alarm.is_quiet() { joint.is_stored() and previous.is_stored() }
+  claim if alarm.is_quiet() {
+    every lane in 0..lanes {
+      result.holds(lane, forces.grounded(joint.point(lane), previous.point(lane)))
+    }
+  }
+
   Joint {
     x: row_of(lane => {
       grip = (max(origin -% joint.y[lane], 0) >> 1) & -2
@@ -522,8 +598,19 @@ pub inline fn grounded(joint: Joint, previous: Joint) -> Joint {
 }
 
 pub inline fn slowed(joint: Joint, previous: Joint, loss: Friction) -> Joint {
+  proved require joint.is_stored() and previous.is_stored()
+  claim every lane in 0..lanes {
+    result.holds(lane, forces.slowed(joint.point(lane), previous.point(lane), loss))
+  }
+
   var found = Joint {}
   for lane in 0..lanes {
+    invariant every done in 0..lane {
+      found.holds(done, forces.slowed(joint.point(done), previous.point(done), loss))
+    }
+
+    prove joint.holds(lane, joint.point(lane)) and previous.holds(lane, previous.point(lane))
+    proof slowing_is_exact(joint.point(lane), previous.point(lane), loss)
     found.x[lane] = slowed_place(joint.x[lane], previous.x[lane], loss)
     found.y[lane] = slowed_place(joint.y[lane], previous.y[lane], loss)
   }
@@ -538,10 +625,19 @@ inline fn slowed_place(place: i32, previous: i32, loss: Friction) -> i32 {
 
 // Adds `weight` times the square of each lane's distance from a place, in grains.
 pub inline fn add_misses(edit costs: [F64; lanes], joint: Joint, place: Point, weight: F64) {
+  proved require joint.is_stored()
+
   // The gaps are doubled, which changes no rounding.
   (x, y, quarter) = (stored(place.x), stored(place.y), weight / 4.0)
   for lane in 0..lanes {
-    (across, up) = (F64(joint.x[lane] -% x), F64(joint.y[lane] -% y))
+    (across, up) = (F64(doubled_gap(x, joint.x[lane])), F64(doubled_gap(y, joint.y[lane])))
     costs[lane] += quarter * (across * across + up * up)
   }
+}
+
+inline fn doubled_gap(from: i32, to: i32) -> i32 {
+  proved require stored(-units.wall) <= min(from, to) and max(from, to) <= stored(units.wall)
+  claim result == to - from
+
+  to -% from
 }

@@ -3,12 +3,14 @@
 //
 // The state is in flat arrays. A row has one number for each copy, or lane, so a loop over the
 // lanes is a few vector instructions, and no lane affects another.
+part proofs/troupe
+
 import ./figure { Figure }
 import ./forces { Friction, steps_per_tick }
 import ./puppets { Puppet }
 import ./rider { Rider }
 import ./routine
-import ./rows { Alarm, Bone, Cord, Joint, lanes, row_of }
+import ./rows { Alarm, Bone, Cord, Joint, Row, lanes, row_of }
 import ./units { Offset, Point }
 
 type Step = u8 where it < steps_per_tick
@@ -22,6 +24,7 @@ type Move =
 
 // What every troupe of one figure shares. A rider's alarm has only the usual limit on an excess.
 pub type Rig { moves: List<Move>, bar_height: Offset, friction: Friction, takes_rider: Bool }
+  claim every index in 0..@moves.size { is_safe(@moves, index) }
 
 pub fn Rig.new(shape: Figure) -> Rig {
   bits = rows.bone_excess_bits(shape.bones.map(bone => bone.length))
@@ -41,12 +44,56 @@ pub fn Rig.new(shape: Figure) -> Rig {
     }
   })
 
+  if not are_safe(moves, bits, shape) { panic("the routine lets a joint get out of reach") }
   Rig {
     moves,
     bar_height: shape.bar.height,
     friction: forces.friction(shape.drag),
     takes_rider: bits == rows.excess_bits,
   }
+}
+
+// Checks that while the alarm is quiet, no bone or string can be given a joint that's beyond
+// `rows.reach`, and that each string pulls in the order of its steps.
+fn are_safe(moves: [Move], bits: Size, shape: Figure) -> Bool {
+  require bits <= rows.excess_bits
+  proved require every move in moves {
+    if move is :brace(_, _, bone) { bone.bits == bits }
+  }
+
+  claim if result {
+    every index in 0..moves.size { is_safe(moves, index) }
+  }
+
+  var bounds = List.filled_by(2 * shape.joints.size, row => {
+    if row % 2 == 1 { rows.coasting_reach } else { units.wall }
+  })
+
+  var steps = List.filled(shape.winches.size, 0)
+  for index, move in moves {
+    invariant every row in 0..bounds.size { bounds[row] == bound(moves, index, row) }
+    invariant every winch in 0..steps.size { steps[winch] == winds(moves, index, winch) }
+    invariant every done in 0..index { is_safe(moves, done) }
+
+    match move {
+      :fall(row, other) => {
+        bounds[row] = units.wall
+        bounds[other] = rows.coasting_reach
+      }
+      :brace(from, to, bone) => {
+        if from == to or max(bounds[from], bounds[to]) > rows.reach { return false }
+        bounds[from] += rows.push_of(bone.rod.length, bits)
+        bounds[to] += rows.push_of(bone.rod.length, bits)
+      }
+      :pull(row, winch, step, _) => {
+        if bounds[row] > rows.reach or steps[winch] != step { return false }
+        bounds[row] = rows.reach
+        steps[winch] += 1
+      }
+    }
+  }
+
+  true
 }
 
 pub type Troupe {
@@ -56,6 +103,8 @@ pub type Troupe {
   rider: Rider,
   pub readonly needs_care: Bool = false,  // if so, its joints mean nothing
 }
+  claim @joints.size % 2 == 0 and @motors.size == @cords.size + 1
+  claim @needs_care or are_stored(@joints)
 
 pub fn Troupe.new(puppet: Puppet) -> Troupe {
   Troupe {
@@ -68,7 +117,11 @@ pub fn Troupe.new(puppet: Puppet) -> Troupe {
   }
 }
 
-pub inline fn Troupe.joint(self, joint: Size) -> Joint { load(@joints, 2 * joint) }
+pub inline fn Troupe.joint(self, joint: Size) -> Joint {
+  claim @needs_care or result.is_stored()
+
+  load(@joints, 2 * joint)
+}
 
 // Moves on by a tick, during which each motor goes steadily to its row of `goals`, in grains.
 pub simd fn Troupe.tick(edit self, rig: Rig, goals: [[Offset; lanes]]) {
@@ -111,6 +164,9 @@ pub simd fn Troupe.tick_beside(
 }
 
 // Calls `also` after each move.
+//
+// Each quick move is proved to be the plain one as long as it's given joints that are within reach,
+// and the alarm is quiet after it. The invariants show that they are, so no wrap goes unnoticed.
 inline fn Troupe.play(
   edit self,
   rig: Rig,
@@ -118,11 +174,13 @@ inline fn Troupe.play(
   is_careful: Bool,
   also: fn(Move),
 ) {
-  require goals.size == @motors.size
+  require goals.size == @motors.size, not @needs_care
 
   var bars = [[i32(0); lanes]; steps_per_tick], alarm = Alarm {}
   (bar_from, bar_to) = (@motors[0], goals[0])
   for step in 0..steps_per_tick {
+    invariant every done in 0..step { is_on_rail(bars[done]) }
+
     bars[step] =
       row_of(lane => rows.stored(puppets.partway(bar_from[lane], bar_to[lane], step + 1)))
   }
@@ -130,14 +188,31 @@ inline fn Troupe.play(
   height = rows.stored(rig.bar_height)
   edit joints = @joints[..]
   edit cords = @cords[..]
-  for index, edit cord in cords { cord.start(@motors[index + 1], goals[index + 1]) }
-  for row in 0..joints.size by 2 {
+  for index, edit cord in cords {
+    invariant every done in 0..index { cords[done].is_wound(@motors[done + 1], goals[done + 1], 0) }
+
+    cord.start(@motors[index + 1], goals[index + 1])
+  }
+
+  for index in 0..joints.size / 2 {
+    invariant every row in 2 * index..joints.size { joints[row].is_stored() }
+    invariant if alarm.is_quiet() {
+      every row in 0..2 * index { is_held(joints[row], rig.moves, 0, row, is_careful) }
+    }
+
+    row = 2 * index
     joint = load(joints, row)
     previous = rows.slowed(joint, load(joints, row + 1), rig.friction)
     store(edit joints, row + 1, coasted(joint, previous, is_careful, edit alarm))
   }
 
-  for move in rig.moves {
+  for index, move in rig.moves {
+    invariant if alarm.is_quiet() { are_held(joints, rig.moves, index, is_careful) }
+    invariant every winch, cord in cords {
+      cord.is_wound(@motors[winch + 1], goals[winch + 1], winds(rig.moves, index, winch))
+    }
+
+    prove is_safe(rig.moves, index)
     match move {
       :brace(from_row, to_row, bone) => {
         (from, to) = (load(joints, from_row), load(joints, to_row))
@@ -147,6 +222,11 @@ inline fn Troupe.play(
           rows.braced(from, to, bone, edit alarm)
         }
 
+        prove if alarm.is_quiet() {
+          is_held(new_from, rig.moves, index + 1, from_row, is_careful)
+            and is_held(new_to, rig.moves, index + 1, to_row, is_careful)
+        }
+
         store(edit joints, from_row, new_from)
         store(edit joints, to_row, new_to)
       }
@@ -154,23 +234,25 @@ inline fn Troupe.play(
         var joint = load(joints, row)
         previous = load(joints, other)
         if joint.is_under_floor() {
-          joint = rows.grounded(joint, previous)
+          joint = rows.grounded(joint, previous, proof_only(alarm))
           store(edit joints, row, joint)
         }
 
+        prove if alarm.is_quiet() { joint.is_stored() }
         store(edit joints, other, coasted(joint, previous, is_careful, edit alarm))
       }
       :pull(row, winch, step, offset) => {
         joint = load(joints, row)
-        hook = Joint { x: row_of(lane => bars[step][lane] +% 2 * offset), y: row_of(_ => height) }
+        hook = hook_on(bars[step], offset, height)
         edit cord = cords[winch]
-        cord.wind()
+        cord.wind(proof_only(@motors[winch + 1]), proof_only(goals[winch + 1]), proof_only(step))
         pulled = if is_careful {
           rows.pulled_carefully(joint, hook, cord)
         } else {
           rows.pulled(joint, hook, cord, edit alarm)
         }
 
+        prove if alarm.is_quiet() { is_held(pulled, rig.moves, index + 1, row, is_careful) }
         store(edit joints, row, pulled)
       }
     }
@@ -179,17 +261,34 @@ inline fn Troupe.play(
   }
 
   for row in 0..joints.size by 2 {
+    invariant if alarm.is_quiet() { are_stored(joints) }
+
     joint = load(joints, row)
     if joint.is_under_floor() {
-      store(edit joints, row, rows.grounded(joint, load(joints, row + 1)))
+      store(edit joints, row, rows.grounded(joint, load(joints, row + 1), proof_only(alarm)))
     }
   }
 
   @motors.copy_from(goals)
-  @needs_care = @needs_care or alarm.is_raised()
+  @needs_care = alarm.is_raised()
+}
+
+inline fn hook_on(bar: Row, offset: Offset, height: i32) -> Joint {
+  proved require is_on_rail(bar) and is_offset(height)
+  claim every lane in 0..lanes { result.x[lane] == bar[lane] + 2 * offset }
+  claim result.is_within(rows.reach)
+
+  Joint { x: row_of(lane => bar[lane] +% 2 * offset), y: row_of(_ => height) }
 }
 
 inline fn coasted(joint: Joint, previous: Joint, is_careful: Bool, edit alarm: Alarm) -> Joint {
+  proved require if alarm.is_quiet() { joint.is_stored() and previous.is_stored() }
+  claim if alarm.is_quiet() {
+    (old alarm).is_quiet()
+      and result.is_stored()
+      and (is_careful or result.is_within(rows.coasting_reach))
+  }
+
   if is_careful {
     rows.coasted_carefully(joint, previous)
   } else {
@@ -199,10 +298,14 @@ inline fn coasted(joint: Joint, previous: Joint, is_careful: Bool, edit alarm: A
 
 // A row at a time, since a whole Joint would be copied by way of the stack.
 inline fn load(joints: [Joint], row: Size) -> Joint {
+  claim row < joints.size and result == joints[row]
+
   Joint { x: row_of(lane => joints[row].x[lane]), y: row_of(lane => joints[row].y[lane]) }
 }
 
 inline fn store(edit joints: [Joint], row: Size, joint: Joint) {
+  claim row < joints.size and joints == (old joints).with_item_at(row, joint)
+
   joints[row].x = joint.x
   joints[row].y = joint.y
 }

@@ -278,3 +278,28 @@ proof fn small_or(a: Int, b: Int) {
   claim (0 <= (a | b) < 1 << excess_bits)
     == (0 <= a < 1 << excess_bits and 0 <= b < 1 << excess_bits)
 }
+
+proof fn near_or(a: i32, b: i32, c: i32) {
+  claim (0 <= (a | (b | c)) < 1 << 30)
+    == (0 <= a < 1 << 30 and 0 <= b < 1 << 30 and 0 <= c < 1 << 30)
+}
+
+proof fn slowing_is_exact(joint: Point, previous: Point, loss: Friction) {
+  spec plain = forces.slowed(joint, previous, loss)
+  claim slowed_place(stored(joint.x), stored(previous.x), loss) == stored(plain.x)
+  claim slowed_place(stored(joint.y), stored(previous.y), loss) == stored(plain.y)
+
+  slowing_one_axis(joint.x, previous.x, loss)
+  slowing_one_axis(joint.y, previous.y, loss)
+}
+
+proof fn slowing_one_axis(place: Place, previous: Place, loss: Friction) {
+  spec part = ((Int(place) - previous) * loss + (1 << 30)) >> 31
+  claim slowed_place(stored(place), stored(previous), loss)
+    == 2 * max(min(Int(previous) + 2 * part, units.wall), -units.wall) + origin
+
+  gap = Int(place) - previous
+  prove min(gap, 0) * (1 << 30) <= gap * loss <= max(gap, 0) * (1 << 30)
+  prove min(gap, 0) - 1 <= 2 * part <= max(gap, 0) + 1
+  prove Int(stored(place) -% stored(previous)) * loss == 2 * (gap * loss)
+}
