@@ -8,7 +8,7 @@ part proofs/troupe
 import ./figure { Figure }
 import ./forces { Friction, steps_per_tick }
 import ./puppets { Puppet }
-import ./rider { Rider }
+import ./rider { Line, Rider, Spot }
 import ./routine
 import ./rows { Alarm, Bone, Cord, Joint, Row, lanes, row_of }
 import ./units { Offset, Point }
@@ -25,6 +25,11 @@ type Move =
 // What every troupe of one figure shares. A rider's alarm has only the usual limit on an excess.
 pub type Rig { moves: List<Move>, bar_height: Offset, friction: Friction, takes_rider: Bool }
   claim every index in 0..@moves.size { is_safe(@moves, index) }
+  claim if @takes_rider {
+    every move in @moves {
+      if move is :brace(_, _, bone) { bone.bits == rows.excess_bits }
+    }
+  }
 
 pub fn Rig.new(shape: Figure) -> Rig {
   bits = rows.bone_excess_bits(shape.bones.map(bone => bone.length))
@@ -124,13 +129,11 @@ pub inline fn Troupe.joint(self, joint: Size) -> Joint {
 }
 
 // Moves on by a tick, during which each motor goes steadily to its row of `goals`, in grains.
-pub simd fn Troupe.tick(edit self, rig: Rig, goals: [[Offset; lanes]]) {
-  @play(rig, goals, is_careful: false, _ => {})
-}
+pub simd fn Troupe.tick(edit self, rig: Rig, goals: [[Offset; lanes]]) { @play(rig, goals, :quick) }
 
 // The same, but slower, and it never needs more care.
 pub simd fn Troupe.tick_carefully(edit self, rig: Rig, goals: [[Offset; lanes]]) {
-  @play(rig, goals, is_careful: true, _ => {})
+  @play(rig, goals, :careful)
 }
 
 // Ticks another puppet of the same figure too, in little more time.
@@ -146,36 +149,22 @@ pub simd fn Troupe.tick_beside(
     return @tick(rig, goals)
   }
 
-  var seat = replace(edit @rider, Rider { spots: [], lines: [] })
-  var alarm = seat.mount(puppet, puppet_goals)
-  edit spots = seat.spots[..]
-  lines = seat.lines[..]
-  @play(rig, goals, is_careful: false, move => {
-    match move {
-      :brace(from, to, bone) => rider.brace(edit spots, from, to, bone.rod, edit alarm)
-      :fall(row, other) => rider.fall(edit spots, row, other, edit alarm)
-      :pull(row, winch, step, _) =>
-        rider.pull(edit spots, row, lines[Int(winch) * steps_per_tick + step], edit alarm)
-    }
-  })
-
-  seat.dismount(edit puppet, puppet_goals, alarm)
-  @rider = seat
+  @rider.mount(puppet, puppet_goals)
+  @play(rig, goals, :beside)
+  @rider.dismount(edit puppet, puppet_goals)
 }
 
-// Calls `also` after each move.
-//
+type Mode = quick | careful | beside
+
 // Each quick move is proved to be the plain one as long as it's given joints that are within reach,
 // and the alarm is quiet after it. The invariants show that they are, so no wrap goes unnoticed.
-inline fn Troupe.play(
-  edit self,
-  rig: Rig,
-  goals: [[Offset; lanes]],
-  is_careful: Bool,
-  also: fn(Move),
-) {
+inline fn Troupe.play(edit self, rig: Rig, goals: [[Offset; lanes]], mode: Mode) {
   require goals.size == @motors.size, not @needs_care
+  proved require if mode is :beside {
+    rig.takes_rider and is_riding(@rider.spots, @rider.alarm, rig.moves, 0)
+  }
 
+  is_careful = mode is :careful
   var bars = [[i32(0); lanes]; steps_per_tick], alarm = Alarm {}
   (bar_from, bar_to) = (@motors[0], goals[0])
   for step in 0..steps_per_tick {
@@ -206,58 +195,28 @@ inline fn Troupe.play(
     store(edit joints, row + 1, coasted(joint, previous, is_careful, edit alarm))
   }
 
+  edit spots = @rider.spots[..]
+  lines = @rider.lines[..]
+  var rider_alarm = @rider.alarm
   for index, move in rig.moves {
     invariant if alarm.is_quiet() { are_held(joints, rig.moves, index, is_careful) }
-    invariant every winch, cord in cords {
-      cord.is_wound(@motors[winch + 1], goals[winch + 1], winds(rig.moves, index, winch))
+    invariant are_wound(cords, @motors, goals, rig.moves, index)
+    invariant if mode is :beside { is_riding(spots, rider_alarm, rig.moves, index) }
+
+    make(
+      edit joints,
+      edit cords,
+      move,
+      bars,
+      height,
+      is_careful,
+      edit alarm,
+      proof_only(Progress { moves: rig.moves, done: index, from: @motors, to: goals }),
+    )
+
+    if mode is :beside {
+      ride(edit spots, lines, move, edit rider_alarm, proof_only(rig.moves), proof_only(index))
     }
-
-    prove is_safe(rig.moves, index)
-    match move {
-      :brace(from_row, to_row, bone) => {
-        (from, to) = (load(joints, from_row), load(joints, to_row))
-        (new_from, new_to) = if is_careful {
-          rows.braced_carefully(from, to, bone)
-        } else {
-          rows.braced(from, to, bone, edit alarm)
-        }
-
-        prove if alarm.is_quiet() {
-          is_held(new_from, rig.moves, index + 1, from_row, is_careful)
-            and is_held(new_to, rig.moves, index + 1, to_row, is_careful)
-        }
-
-        store(edit joints, from_row, new_from)
-        store(edit joints, to_row, new_to)
-      }
-      :fall(row, other) => {
-        var joint = load(joints, row)
-        previous = load(joints, other)
-        if joint.is_under_floor() {
-          joint = rows.grounded(joint, previous, proof_only(alarm))
-          store(edit joints, row, joint)
-        }
-
-        prove if alarm.is_quiet() { joint.is_stored() }
-        store(edit joints, other, coasted(joint, previous, is_careful, edit alarm))
-      }
-      :pull(row, winch, step, offset) => {
-        joint = load(joints, row)
-        hook = hook_on(bars[step], offset, height)
-        edit cord = cords[winch]
-        cord.wind(proof_only(@motors[winch + 1]), proof_only(goals[winch + 1]), proof_only(step))
-        pulled = if is_careful {
-          rows.pulled_carefully(joint, hook, cord)
-        } else {
-          rows.pulled(joint, hook, cord, edit alarm)
-        }
-
-        prove if alarm.is_quiet() { is_held(pulled, rig.moves, index + 1, row, is_careful) }
-        store(edit joints, row, pulled)
-      }
-    }
-
-    also(move)
   }
 
   for row in 0..joints.size by 2 {
@@ -271,6 +230,91 @@ inline fn Troupe.play(
 
   @motors.copy_from(goals)
   @needs_care = alarm.is_raised()
+  @rider.alarm = rider_alarm
+}
+
+// Makes the next move, in every lane.
+inline fn make(
+  edit joints: [Joint],
+  edit cords: [Cord],
+  move: Move,
+  bars: [Row; steps_per_tick],
+  height: i32,
+  is_careful: Bool,
+  edit alarm: Alarm,
+  tick: ProofOnly<Progress>,
+) {
+  proved require is_next(move, tick.moves, tick.done)
+  proved require is_offset(height) and every bar in bars { is_on_rail(bar) }
+  proved require if alarm.is_quiet() { are_held(joints, tick.moves, tick.done, is_careful) }
+  proved require are_wound(cords, tick.from, tick.to, tick.moves, tick.done)
+  claim if alarm.is_quiet() { are_held(joints, tick.moves, tick.done + 1, is_careful) }
+  claim are_wound(cords, tick.from, tick.to, tick.moves, tick.done + 1)
+
+  match move {
+    :brace(from_row, to_row, bone) => {
+      (from, to) = (load(joints, from_row), load(joints, to_row))
+      (new_from, new_to) = if is_careful {
+        rows.braced_carefully(from, to, bone)
+      } else {
+        rows.braced(from, to, bone, edit alarm)
+      }
+
+      prove if alarm.is_quiet() {
+        is_held(new_from, tick.moves, tick.done + 1, from_row, is_careful)
+          and is_held(new_to, tick.moves, tick.done + 1, to_row, is_careful)
+      }
+
+      store(edit joints, from_row, new_from)
+      store(edit joints, to_row, new_to)
+    }
+    :fall(row, other) => {
+      var joint = load(joints, row)
+      previous = load(joints, other)
+      if joint.is_under_floor() {
+        joint = rows.grounded(joint, previous, proof_only(alarm))
+        store(edit joints, row, joint)
+      }
+
+      prove if alarm.is_quiet() { joint.is_stored() }
+      store(edit joints, other, coasted(joint, previous, is_careful, edit alarm))
+    }
+    :pull(row, winch, step, offset) => {
+      joint = load(joints, row)
+      hook = hook_on(bars[step], offset, height)
+      edit cord = cords[winch]
+      cord.wind(proof_only(tick.from[winch + 1]), proof_only(tick.to[winch + 1]), proof_only(step))
+      pulled = if is_careful {
+        rows.pulled_carefully(joint, hook, cord)
+      } else {
+        rows.pulled(joint, hook, cord, edit alarm)
+      }
+
+      prove if alarm.is_quiet() { is_held(pulled, tick.moves, tick.done + 1, row, is_careful) }
+      store(edit joints, row, pulled)
+    }
+  }
+}
+
+// Makes the next move for the rider.
+inline fn ride(
+  edit spots: [Spot],
+  lines: [Line],
+  move: Move,
+  edit alarm: Int,
+  moves: ProofOnly<List<Move>>,
+  done: ProofOnly<Int>,
+) {
+  proved require is_next(move, moves, done) and is_riding(spots, alarm, moves, done)
+  proved require if move is :brace(_, _, bone) { bone.bits == rows.excess_bits }
+  claim is_riding(spots, alarm, moves, done + 1)
+
+  match move {
+    :brace(from, to, bone) => rider.brace(edit spots, from, to, bone, edit alarm)
+    :fall(row, other) => rider.fall(edit spots, row, other, edit alarm)
+    :pull(row, winch, step, _) =>
+      rider.pull(edit spots, row, lines[Int(winch) * steps_per_tick + step], edit alarm)
+  }
 }
 
 inline fn hook_on(bar: Row, offset: Offset, height: i32) -> Joint {

@@ -158,6 +158,37 @@ proof fn a_push_is_small(gap: Int, length: Offset, excess: Int, gain: Gain, bits
   prove -most * (1 << bits) <= gap * fraction <= most * (1 << bits)
 }
 
+// While its excess is under the alarm's limit, a plain bone meets no cap, and moves its ends
+// little.
+pub proof fn a_quiet_bone_meets_no_cap(from: Point, to: Point, bone: Bone, excess: Int) {
+  require is_within(from, reach), is_within(to, reach)
+  require excess
+    == (forces.squared_span(from, to) - Int(bone.rod.length) * bone.rod.length) >> bone.rod.shift
+  require -(1 << bone.bits) <= excess < 1 << bone.bits
+
+  spec from_part = (excess * bone.rod.from_gain) >> 30
+  spec to_part = (excess * bone.rod.to_gain) >> 30
+  spec across = Int(to.x) - from.x
+  spec up = Int(to.y) - from.y
+  spec ends = forces.braced(from, to, bone.rod)
+  claim ends.0.x == from.x + ((across * from_part + (1 << 30)) >> 31)
+  claim ends.0.y == from.y + ((up * from_part + (1 << 30)) >> 31)
+  claim ends.1.x == to.x - ((across * to_part + (1 << 30)) >> 31)
+  claim ends.1.y == to.y - ((up * to_part + (1 << 30)) >> 31)
+  claim is_near(ends.0, from, bone.push()) and is_near(ends.1, to, bone.push())
+
+  length = Int(bone.rod.length)
+  prove forces.squared_span(from, to) == across * across + up * up
+  prove -(1 << 29) <= excess < 1 << 29
+  prove across * across + up * up - length * length < (1 << 29) * (1 << bone.rod.shift)
+  prove 2 * (across * across + up * up) <= 3 * length * length
+  a_push_is_small(across, bone.rod.length, excess, bone.rod.from_gain, bone.bits)
+  a_push_is_small(up, bone.rod.length, excess, bone.rod.from_gain, bone.bits)
+  a_push_is_small(across, bone.rod.length, excess, bone.rod.to_gain, bone.bits)
+  a_push_is_small(up, bone.rod.length, excess, bone.rod.to_gain, bone.bits)
+  prove bone.push() <= 100_000_000
+}
+
 proof fn a_quiet_bone_is_exact(from: Point, to: Point, bone: Bone) {
   require is_within(from, reach), is_within(to, reach), strays_of(from, to, bone) == 0
 

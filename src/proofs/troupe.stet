@@ -67,3 +67,33 @@ spec fn is_offset(number: i32) -> Bool {
 spec fn is_on_rail(bar: Row) -> Bool {
   every lane in 0..lanes { is_offset(bar[lane]) }
 }
+
+// A tick that has made `done` of its moves, while its motors go from one position to another.
+spec data Progress {
+  moves: List<Move>,
+  done: Int,
+  from: List<[Offset; lanes]>,
+  to: List<[Offset; lanes]>,
+}
+
+spec fn is_next(move: Move, moves: [Move], done: Int) -> Bool {
+  0 <= done < moves.size and move == moves[done] and is_safe(moves, done)
+}
+
+spec fn are_wound(
+  cords: [Cord],
+  from: [[Offset; lanes]],
+  to: [[Offset; lanes]],
+  moves: [Move],
+  count: Int,
+) -> Bool {
+  from.size == cords.size + 1 and to.size == from.size and every winch, cord in cords {
+    cord.is_wound(from[winch + 1], to[winch + 1], winds(moves, count, winch))
+  }
+}
+
+spec fn is_riding(spots: [Spot], alarm: Int, moves: [Move], count: Int) -> Bool {
+  if rider.is_quiet(alarm) {
+    every row, spot in spots { spot.is_within(bound(moves, count, row)) }
+  }
+}
