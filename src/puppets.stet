@@ -8,7 +8,7 @@ import ./units { Offset, Point, ticks_per_second }
 // The figure hangs from still motors for this long before tick 0, as the real one would.
 const settling_ticks = 3 * ticks_per_second
 
-data Link { from: Size, to: Size, rod: Rod }
+pub data Link { from: Size, to: Size, rod: Rod }
 
 pub data Cord { joint: Size, hook: Offset, gauge: Gauge }
 
@@ -16,7 +16,7 @@ pub type Puppet {
   pub readonly joints: List<Point>,
   pub readonly previous: List<Point>,
   pub readonly motors: List<Offset>,  // each one's position, in grains
-  links: List<Link>,
+  pub readonly links: List<Link>,
   pub readonly cords: List<Cord>,
   pub readonly bar_height: Offset,
   pub readonly friction: Friction,

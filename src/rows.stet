@@ -12,7 +12,7 @@ import ./units { Offset, Place, Point, grains_per_mm }
 
 // Sixteen 32-bit lanes fill the widest vector.
 pub const lanes = 16
-type Lane = Int where 0 <= it < lanes
+pub type Lane = Int where 0 <= it < lanes
 pub type Row = [i32; lanes]
 
 pub inline fn row_of(number: fn(Lane) -> i32) -> Row {

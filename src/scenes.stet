@@ -1,11 +1,14 @@
 // Acts out stretches of a show, each from a checkpoint, so that they can be acted side by side.
 import parallel
-import ./commands { Checkpoint, Commands }
+import ./chorus { Chorus, Positions }
+import ./commands { Checkpoint, Commands, position_at }
 import ./measure { Miss, Misses, are_misses, are_places }
-import ./units { Point }
+import ./motor { Track }
+import ./rows { lanes }
+import ./units { Offset, Point }
 
-// This many scenes are held at a time.
-const scenes_at_once = 64
+// Each core acts out a scene in each lane of a chorus, and this many scenes are held at a time.
+const scenes_at_once = 4 * lanes
 
 // `places` has the joints at each tick after the start, but is empty where no pose is held.
 pub data Scene { start: Checkpoint, places: List<List<Point>>, end: Checkpoint }
@@ -36,6 +39,162 @@ fn act(commands: Commands, start: Checkpoint, last: Size) -> Scene {
   }
 
   Scene { start, places, end: Checkpoint(last, puppet) }
+}
+
+// Acts out the scene from each of these checkpoints to the tick of the next, each in its own lane.
+fn act_together(commands: Commands, cuts: [Checkpoint]) -> List<Scene> {
+  require 2 <= cuts.size <= lanes + 1
+  require every index in 1..cuts.size {
+    cuts[index - 1].tick <= cuts[index].tick <= commands.stage.show.script.last_tick
+  }
+
+  claim every scene in result { scene.follows(commands) }
+
+  starts = cuts[..cuts.size - 1]
+  var players = chorus_at(commands, starts), motors = positions_after(commands, starts, 0)
+  var scenes = starts.map(start => Scene { start, places: [], end: start }), longest = 0
+  for lane, start in starts {
+    invariant every done in 0..lane { cuts[done + 1].tick - cuts[done].tick <= longest }
+
+    longest = max(longest, cuts[lane + 1].tick - start.tick)
+  }
+
+  for elapsed in 0..longest {
+    invariant scenes.size == starts.size
+    invariant every lane, scene in scenes {
+      scene.start == starts[lane]
+        and scene.is_under_way(commands, cuts[lane + 1].tick, elapsed)
+        and is_playing(commands, players, lane, starts[lane], elapsed)
+        and chorus.positions_in(motors, lane)
+          == commands.positions_at(tick_after(commands, starts[lane], elapsed))
+    }
+
+    goals = positions_after(commands, starts, elapsed + 1)
+    players.tick(commands.stage.puppet, motors, goals)
+    motors = goals
+    prove every lane, start in starts { is_playing(commands, players, lane, start, elapsed + 1) }
+    for lane, edit scene in scenes {
+      invariant every other in 0..scenes.size {
+        scenes[other].start == starts[other]
+          and scenes[other].is_under_way(
+            commands,
+            cuts[other + 1].tick,
+            if other < lane { elapsed + 1 } else { elapsed },
+          )
+      }
+
+      scene.film(commands, players, lane, cuts[lane + 1].tick, elapsed + 1)
+    }
+  }
+
+  scenes
+}
+
+// A lane that has finished its scene plays on, but not past the end of the show.
+fn tick_after(commands: Commands, start: Checkpoint, elapsed: Size) -> Size {
+  min(start.tick + elapsed, commands.stage.show.script.last_tick)
+}
+
+spec fn is_playing(
+  commands: Commands,
+  players: Chorus,
+  lane: Size,
+  start: Checkpoint,
+  elapsed: Int,
+) -> Bool {
+  lane < lanes
+    and if commands.pass_through(start)
+        and start.tick + elapsed <= commands.stage.show.script.last_tick {
+          players.motion(lane) == commands.motion_at(start.tick + elapsed)
+        }
+}
+
+// Whether a scene that ends at `last` has the ticks that have elapsed so far.
+spec fn Scene.is_under_way(self, commands: Commands, last: Int, elapsed: Int) -> Bool {
+  @places.size == min(elapsed, last - @start.tick)
+    and (if commands.pass_through(@start) {
+      every index, places in @places { are_places(commands, @start.tick + 1 + index, places) }
+    })
+    and if @start.tick + elapsed >= last {
+      @end.tick == last and if commands.pass_through(@start) { commands.pass_through(@end) }
+    }
+}
+
+// Adds the tick that a lane has just played, if it's part of the scene.
+fn Scene.film(
+  edit self,
+  commands: Commands,
+  players: Chorus,
+  lane: Size,
+  last: Size,
+  elapsed: Size,
+) {
+  proved require elapsed > 0 and last <= commands.stage.show.script.last_tick
+  proved require @is_under_way(commands, last, elapsed - 1)
+    and is_playing(commands, players, lane, @start, elapsed)
+  claim @start == old @start and @is_under_way(commands, last, elapsed)
+
+  tick = @start.tick + elapsed
+  if tick > last { return }
+
+  is_held = commands.stage.show.held_strike(tick) is not none
+  @places.push(if is_held { chorus.points(players.joints, lane) } else { [] })
+  if tick == last {
+    (joints, previous) =
+      (chorus.points(players.joints, lane), chorus.points(players.previous, lane))
+    @end = Checkpoint { tick, joints, previous }
+  }
+}
+
+// The lanes that are left over copy the last start.
+fn chorus_at(commands: Commands, starts: [Checkpoint]) -> Chorus {
+  require 1 <= starts.size <= lanes
+  claim every lane, start in starts { is_playing(commands, result, lane, start, 0) }
+
+  (count, last) = (commands.stage.puppet.joints.size, starts.size - 1)
+  Chorus {
+    joints: List.filled_by(
+      count,
+      joint => chorus.places_of(lane => starts[min(lane, last)].joints[joint]),
+    ),
+    previous: List.filled_by(
+      count,
+      joint => chorus.places_of(lane => starts[min(lane, last)].previous[joint]),
+    ),
+  }
+}
+
+fn positions_after(commands: Commands, starts: [Checkpoint], elapsed: Size) -> List<Positions> {
+  require 1 <= starts.size <= lanes
+  claim every lane, start in starts {
+    chorus.positions_in(result, lane) == commands.positions_at(tick_after(commands, start, elapsed))
+  }
+
+  commands.tracks.map(track => track_after(commands, track, starts, elapsed))
+}
+
+inline fn track_after(
+  commands: Commands,
+  track: Track,
+  starts: [Checkpoint],
+  elapsed: Size,
+) -> Positions {
+  require 1 <= starts.size <= lanes
+  claim every lane, start in starts {
+    result[lane] == position_at(track, tick_after(commands, start, elapsed))
+  }
+
+  var positions = [Offset(0); lanes]
+  for lane in 0..lanes {
+    invariant every done in 0..min(lane, starts.size) {
+      positions[done] == position_at(track, tick_after(commands, starts[done], elapsed))
+    }
+
+    positions[lane] =
+      track.grains(tick_after(commands, starts[min(lane, starts.size - 1)], elapsed))
+  }
+
+  positions
 }
 
 // Whether these are true checkpoints, in order, from the show's first tick to `last`.
@@ -86,17 +245,23 @@ pub fn act_all(commands: Commands, guesses: [Checkpoint]) -> (List<List<Miss>>, 
   start = commands.start()
   var reel = Reel { misses: Misses(commands), cuts: [start] }
   reel.misses.add(commands, 0, start.joints)
+  cuts = [start] + guesses
   for first in 0..guesses.size by scenes_at_once {
     invariant reel.is_of(commands)
 
-    scenes = parallel.filled_by(min(scenes_at_once, guesses.size - first), index => {
-      act(commands, guesses.get(first + index - 1) else start, guesses[first + index].tick)
+    batch = cuts[first..].first_items(scenes_at_once + 1)
+    groups = parallel.filled_by((batch.size - 1).ceil_div(lanes), index => {
+      act_together(commands, batch[index * lanes..].first_items(lanes + 1))
     })
 
-    for scene in scenes {
+    for group in groups {
       invariant reel.is_of(commands)
 
-      reel.join(commands, scene)
+      for scene in group {
+        invariant reel.is_of(commands)
+
+        reel.join(commands, scene)
+      }
     }
   }
 
