@@ -158,10 +158,10 @@ fn read_sound(folder: Path, word: Word) -> List<u8> {
 // Returns the worst strain.
 fn write_outputs(best: Performance, sound: Layout?, options: Options) -> Strain {
   // The frames, the steps and the errors are all of this one performance.
-  claim before replay.act_out(acted, _) { acted == best }
-  claim before tables.winches(commands, _) { commands == best.commands }
+  claim before replay.act_out(acted, _, _) { acted == best }
+  claim before tables.winches(written, _) { written == best.commands }
   claim before tables.errors(measured, _) { measured == best }
-  claim before tables.cues(story, _) { story == best.commands.stage.show.script }
+  claim before tables.cues(story, _) { story == best.stage.show.script }
   claim before save_soundtrack(layout, _) { sound == layout }
 
   io.make_folders(options.out.path())
@@ -172,10 +172,12 @@ fn write_outputs(best: Performance, sound: Layout?, options: Options) -> Strain 
   for output in Output.all { io.remove(output.path(options)) }
 
   // The frames use every core, and then each of the other files has one.
-  commands = best.commands
-  show = commands.stage.show
+  commands = best.make_commands()
+  show = best.stage.show
   var review = Review {}
-  io.save_with(Output.frames.path(options), add => { review = replay.act_out(best, add).0 })
+  io.save_with(Output.frames.path(options), add => {
+    review = replay.act_out(best, commands, add).0
+  })
 
   _ = cores.map(Output.all, output => {
     path = output.path(options)
@@ -207,7 +209,7 @@ fn run(options: Options) {
   // What's written is the best performance, of the figure and the script that were read, and the
   // soundtrack is that script's.
   claim before write_outputs(best, sound, _) {
-    show = best.commands.stage.show
+    show = best.stage.show
     (last rehearsals.rehearse returned kept and kept == best)
       and (last figure.parse returned shape and shape == show.figure)
       and (last script.parse returned story and story == show.script)

@@ -50,24 +50,35 @@ pub data Draft { pages: List<Page>, estimate: Int, guesses: List<Checkpoint> = [
 // The rehearsal that made a draft, and the pages that it read.
 pub data Origin { rehearsal: Size, pages: List<Page> = [] }
 
-// The commands that a plan gives, and how they do. `cuts` divide the show into scenes.
+// A plan, and how the commands that it gives do. `cuts` divide the show into scenes.
+//
+// Commands take several times the memory of their pages, so they're only kept here for proofs.
 pub type Performance {
+  pub readonly stage: read Stage,
   pub readonly pages: List<Page>,
-  pub readonly commands: Commands,
+  pub readonly commands: ProofOnly<Commands>,
   pub readonly misses: List<List<Miss>>,
   pub readonly error: Int,  // in grains
   pub readonly cuts: List<Checkpoint>,
 }
+  claim @commands.stage == @stage
+  claim if Commands(@stage, @pages) returns made { made == @commands }
   claim measure.are_misses(@commands, @misses)
   claim measure.is_error(@commands, @error)
-  claim scenes.are_cuts(@commands, @cuts, @commands.stage.show.script.last_tick)
+  claim scenes.are_cuts(@commands, @cuts, @stage.show.script.last_tick)
 
 pub fn Performance.new(stage: Stage, draft: Draft) -> Performance {
   from stage
-  claim result.commands.stage == stage and result.pages == draft.pages
+  claim result.stage == stage and result.pages == draft.pages
 
   commands = Commands(stage, draft.pages)
   (misses, cuts) = scenes.act_all(commands, draft.guesses)
   error = measure.error_of(commands, misses)
-  Performance { pages: draft.pages, commands, misses, error, cuts }
+  Performance { stage, pages: draft.pages, commands: proof_only(commands), misses, error, cuts }
+}
+
+pub fn Performance.make_commands(self) -> Commands {
+  claim result == @commands
+
+  Commands(@stage, @pages)
 }

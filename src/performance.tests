@@ -47,7 +47,7 @@ test "a performance has the plain misses, whatever the director guessed" (
   }
 
   found = Performance(stage, Draft { pages: first_pages(stage.show), estimate: 0, guesses })
-  expect found.commands.tracks == tracks
+  expect found.make_commands().tracks == tracks
   expect found.misses == plain.misses(stage.show, tracks)
   expect found.error == plain.measured_error(stage.show, tracks)
 

@@ -19,7 +19,7 @@ pub fn rehearse(
   count: Size,
   announce: fn(Verdict),
 ) -> Performance {
-  claim result.commands.stage == old first.commands.stage
+  claim result.stage == old first.stage
 
   // Whatever the director does, the show is either the first one or a better one.
   claim result == old first
@@ -38,10 +38,10 @@ pub fn rehearse(
         })
   }
 
-  stage = first.commands.stage
+  stage = first.stage
   var best = first
   for done in 0..count {
-    invariant perform.calls.size == done and is_unbeaten(best) and best.commands.stage == stage
+    invariant perform.calls.size == done and is_unbeaten(best) and best.stage == stage
     invariant best == old first
       or (best.error < old first.error and any perform(_, _, _, _) returned kept { kept == best })
 
@@ -60,7 +60,7 @@ pub fn rehearse(
 // A proof can't follow a job to another core and back, so each revision notes what it really read.
 fn perform(edit schedule: Schedule, stage: Stage, rehearsal: Size, pages: [Page]) -> Performance {
   from stage
-  claim result.commands.stage == stage
+  claim result.stage == stage
   claim last Schedule.perform returned made
     and made.1.rehearsal == rehearsal
     and made.1.pages == pages

@@ -9,9 +9,9 @@ test "a revision with the same error isn't kept" {
   changed.wish(50, 0) = 0
   other = plain.performance_of(stage, changed)
   var best = copy first
-  expect other.error == first.error and other.commands.tracks != first.commands.tracks
+  expect other.error == first.error and other.make_commands().tracks != first.make_commands().tracks
   expect not keep_if_better(edit best, other)
-  expect best.commands.tracks == first.commands.tracks and best.cuts == first.cuts
+  expect best.make_commands().tracks == first.make_commands().tracks and best.cuts == first.cuts
 }
 
 test "a revision is kept just when it beats all before it" {
@@ -28,5 +28,5 @@ test "a revision is kept just when it beats all before it" {
   }
 
   expect verdicts.any(verdict => verdict.is_kept) and verdicts.any(verdict => not verdict.is_kept)
-  expect plain.measured_error(show, best.commands.tracks) == lowest
+  expect plain.measured_error(show, best.make_commands().tracks) == lowest
 }

@@ -74,12 +74,12 @@ spec fn first_tick(cuts: [Checkpoint], cut: Int) -> Int {
   if 0 < cut <= cuts.size { cuts[cut - 1].tick + 1 } else { 0 }
 }
 
-fn act_scene(best: Performance, cut: Size) -> Scene {
+fn act_scene(best: Performance, commands: Commands, cut: Size) -> Scene {
   require cut < best.cuts.size
+  proved require commands == best.commands
   claim result.lines
-    == lines_for(best.commands, first_tick(best.cuts, cut), first_tick(best.cuts, cut + 1))
+    == lines_for(commands, first_tick(best.cuts, cut), first_tick(best.cuts, cut + 1))
 
-  commands = best.commands
   start = best.cuts[max(cut - 1, 0)]
   var puppet = commands.puppet_at(start), scene = Scene {}
   if cut == 0 {
@@ -99,31 +99,36 @@ fn act_scene(best: Performance, cut: Size) -> Scene {
 }
 
 // Passes frames.csv to `add`, and returns what the other outputs need.
-pub fn act_out<E>(best: Performance, add: fn([u8]) fails E) -> (Review, Written) {
+pub fn act_out<E>(
+  best: Performance,
+  commands: Commands,
+  add: fn([u8]) fails E,
+) -> (Review, Written) {
+  proved require commands == best.commands
+
   // After its header, the file has each tick's frame, just as the commands produce it.
   claim if succeeds {
     result.1.bytes
-      == tables.frames_header(best.commands.stage.show.figure).bytes
-        + lines_for(best.commands, 0, best.commands.stage.show.script.last_tick + 1)
+      == tables.frames_header(best.stage.show.figure).bytes
+        + lines_for(commands, 0, best.stage.show.script.last_tick + 1)
   }
 
-  show = best.commands.stage.show
+  show = best.stage.show
   var review = Review {}, file = Written(), first = 0
   review.stills.reserve((show.script.last_tick / ticks_per_frame + 1) * show.figure.joints.size)
   file.add(tables.frames_header(show.figure), add)
   spec header = file.bytes
   while first < best.cuts.size {
     invariant 0 <= first <= best.cuts.size
-    invariant file.bytes == header + lines_for(best.commands, 0, first_tick(best.cuts, first))
+    invariant file.bytes == header + lines_for(commands, 0, first_tick(best.cuts, first))
 
     count = min(scenes_at_once, best.cuts.size - first)
-    scenes = parallel.filled_by(count, index => act_scene(best, first + index))
+    scenes = parallel.filled_by(count, index => act_scene(best, commands, first + index))
     for index, scene in scenes {
-      invariant file.bytes
-        == header + lines_for(best.commands, 0, first_tick(best.cuts, first + index))
+      invariant file.bytes == header + lines_for(commands, 0, first_tick(best.cuts, first + index))
 
       proof lines_join(
-        best.commands,
+        commands,
         first_tick(best.cuts, first + index),
         first_tick(best.cuts, first + index + 1),
       )

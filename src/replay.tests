@@ -26,10 +26,10 @@ fn rehearsed(stage: Stage, rehearsal: Size) -> Performance {
 fn expect_plain_outputs(show: Show, rehearsal: Size) {
   stage = Stage(show)
   best = rehearsed(stage, rehearsal)
-  commands = best.commands
+  commands = best.make_commands()
   tracks = commands.tracks
   var frames = List<u8>(), winches = List<u8>()
-  review = act_out(best, bytes => frames.extend(bytes)).0
+  review = act_out(best, commands, bytes => frames.extend(bytes)).0
   _ = tables.winches(commands, bytes => winches.extend(bytes))
 
   var plain_frames = "", plain_winches = "", strain = Strain {}
@@ -81,7 +81,8 @@ test "any show's scenes are those of one plain run" (is_wild: Bool, is_rehearsed
 }
 
 fn worst_strain(stage: Stage, plan: plan.Plan) -> Strain {
-  act_out(plain.performance_of(stage, plan), _ => {}).0.strain
+  best = plain.performance_of(stage, plan)
+  act_out(best, best.make_commands(), _ => {}).0.strain
 }
 
 test "strings that pull a bone apart show up as strain" {

@@ -162,7 +162,7 @@ spec fn error_line(shape: Figure, strike: Strike, at: Int, misses: [Miss]) -> Li
 }
 
 spec fn error_lines(best: Performance, index: Int, marks: Int) -> List<u8> {
-  show = best.commands.stage.show
+  show = best.stage.show
   strike = show.script.strikes.get(index) else return []
   misses = best.misses.get(index) else return []
   range_list(0, marks).flat_map(at => error_line(show.figure, strike, at, misses))
@@ -179,7 +179,7 @@ pub fn errors<E>(best: Performance, add: fn([u8]) fails E) -> Written {
     result.bytes == errors_header.bytes + all_error_lines(best, best.misses.size)
   }
 
-  show = best.commands.stage.show
+  show = best.stage.show
   var file = Written()
   file.add(errors_header, add)
   for index, misses in best.misses {
