@@ -18,6 +18,44 @@ test "bones and strings are as long as they're drawn" {
   expect figure.drag == 20
 }
 
+type Rail = i32 where 0 <= it <= max_length
+type Shortest = i32 where min_length <= it <= 200 * grains_per_mm
+type Longest = i32 where 400 * grains_per_mm <= it <= max_length
+type Step = Int where 1 <= it <= 100 * grains_per_mm
+
+fn rating_text(rating: Rating) -> Text {
+  (low, high) = (exact_mm(rating.low), exact_mm(rating.high))
+  "{low} {high} speed {exact_mm(rating.speed)} step {exact_mm(rating.step)}"
+}
+
+// Rules 2 and 3 are proved of a Rating, so they're only as good as its reading.
+test "each motor has just the limits that its line gives" (
+  rail: (Rail, Rail),
+  lengths: [(Shortest, Longest); 2],
+  steps: [Step; 3],
+  speeds: [motor.Speed; 3],
+) {
+  ranges: [(Offset, Offset)] = [
+    (-rail.0, rail.1),
+    (lengths[0].0, lengths[0].1),
+    (lengths[1].0, lengths[1].1),
+  ]
+  ratings = List.filled_by(3, index => Rating {
+    low: ranges[index].0,
+    high: ranges[index].1,
+    speed: max(speeds[index], 100 * steps[index]),
+    step: steps[index],
+  })
+
+  figure = parse("""
+    bar height 500 travel {rating_text(ratings[0])}
+    joint bob at 0 250 mass 10
+    string a to bob hook -9 length {rating_text(ratings[1])}
+    string b to bob hook 9 length {rating_text(ratings[2])}
+    """)
+  expect figure.motors().map(found => found.rating) == ratings
+}
+
 test "comments, tabs, CR LF and a byte-order mark change nothing" {
   spaced = samples.arm.replace(" ", " \t").replace("\n", " # ñawi\r\n\r\n")
   expect parse("\u{feff}# Maki\n{spaced}") == parse(samples.arm)

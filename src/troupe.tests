@@ -77,3 +77,27 @@ test "a figure that's dragged over 2.68 m from the middle needs care" {
   expect 8 < ticks_in_step(far, 150, 2000, is_careful: false) < 150
   expect ticks_in_step(far, 150, 2000, is_careful: true) == 150
 }
+
+// A hub with this many bones of 2 m.
+fn star(bones: Size) -> Figure {
+  var text = "{samples.pendulum}\njoint end at 2000 250 mass 1\n"
+  for _ in 0..bones { text.add("bone bob end\n") }
+  figure.parse(text)
+}
+
+test "however many long bones meet at a joint, the rig keeps it within reach" {
+  bones = each(1, 2, 3, 5, 6, 300)
+  expect Rig(star(bones)).takes_rider == (bones <= 2)
+}
+
+test "a routine that could take a joint out of reach, or wind a string twice, is refused" {
+  shape = star(2)
+  moves = Rig(shape).moves
+  expect are_safe(moves, rows.excess_bits, shape)
+  for extra in [
+    moves.first_where(move => move is :brace(_, _, _)),
+    moves.first_where(move => move is :pull(_, _, _, _)),
+  ] {
+    expect not are_safe([extra else panic("it has one")] + moves, rows.excess_bits, shape)
+  }
+}
