@@ -60,29 +60,55 @@ other, or that a very light joint carries a heavy one, so don't run those steps 
 
 ## Speed
 Ten minutes of the example's figure, with 200 recorded verbs and 20 rehearsals, take about 6 s and
-19 MB on four cores with AVX-512. That's 18 s on one core, and 14 s on four with only AVX2.
+21 MB on four cores with AVX-512. That's 18 s on one core, and 14 s on four with only AVX2.
 slow/dictionary.py writes that load. Rehearsals overlap on up to eight cores, and `STET_CORES=1`
 keeps them to one, which also takes less memory.
 
 ## What's proved
-- In a Verlet step, a slack string leaves its joint where it is, and a taut one never moves it away
-  from its hook or past it. That it pulls hard enough, and is given the right joint, hook and
-  length, is only tested. So is the quicker string that rehearsals use, but every frame that's
-  written comes from the proved one.
-- The steps of each winch, and of the bar, never exceed its speed or take it out of its range,
-  whatever the plan asks for. Reading those limits and printing the steps are only tested.
-- A revision is kept exactly when its measured error is lower, so rehearsals end with the first plan
-  or a better one. Calculating that measure, revising the right plan when rehearsals overlap, and
-  that rehearsals improve anything, are only tested. Each run checks that the final steps have the
-  error that their rehearsal measured.
-- A soundtrack is laid out with every recording starting on the first sample of its cue tick, and
-  ending by the next. Reading the cues, copying the recordings to those places, the file's header,
-  and which recordings are refused are only tested.
-- No WAV file can make its reader panic.
+The numbers are those of the rules in NOTES.md. src/motion.stet says what a figure does under its
+commands, and src/measure.stet what its error is. The proofs tie the code to those two.
 
-The rest is tested. The simulation is compared with a plain version in floats, a pendulum's period
-and a free fall. The sixteen-lane trials, the director and the outputs have to match plain versions
-exactly, on generated shows. Nothing guarantees that rehearsals find the best performance. Outside
-the WAV module, indexes and arithmetic that aren't proved safe are checked at run time, apart from
-the trials' inner loops. Those watch for values that are large enough to wrap, and then start again
-with the plain forces. It hasn't been compared with a real puppet.
+1. **Strings only pull.** In every Verlet step of every tick that's measured or written, a string
+   moves no joint but the one that the figure ties it to, and never moves that one away from its
+   hook or past it. It does nothing if its winch has let out enough to reach the joint. It does
+   move the joint if it's stretched 1% past its longest length in that tick. That it pulls by the
+   right amount is only tested.
+2. **No motor is too fast.** winches.csv has a line for each tick, with steps for each of the
+   figure's motors. They never exceed that motor's speed, whatever the plan asks for. A motor does
+   go to any whole step that it's asked for, if its limits allow that.
+3. **No motor leaves its range.** A driver that counts those steps stays in the range, and gets to
+   just the positions that are printed. For both rules, reading the limits from the figure's file
+   is only tested.
+4. **Rehearsing never makes the show worse.** The first performance and every revision are judged
+   by the measured error of their own winch steps. A revision is kept exactly when that's lower, and
+   what's written is the first performance or a better one, which no rehearsal beat. That each
+   rehearsal revised the best plan so far is checked on every call, since no proof can follow a job
+   between cores. That rehearsals improve anything, that the first performance is the plan made by
+   geometry, and that any number of cores gives the same bytes, are only tested.
+5. **Words are on cue.** A cue has the tick that its line gives, and sorting the script loses none.
+   cues.csv lists each with that tick. The soundtrack has the whole of the sound in each word's own
+   file, starting on the first sample of its tick, and its header has the right rate and size.
+   Splitting the script into lines and words, finding the sound in a WAV file, the silence between
+   words, the rest of the header, and which recordings are refused are only tested. That a
+   recording's size and format haven't changed is checked as it's copied.
+6. **The frames and the errors are the steps' own.** Each line of frames.csv and errors.csv is what
+   the steps in winches.csv produce, for the figure and the script that were read. The picture, the
+   worst strain, and the errors that are printed on the terminal are only tested.
+
+Where those proofs stop:
+- The moves in src/forces.stet are the meaning of gravity, bones, drag and the floor, so a mistake
+  there would be in the claims too. They're tested against a plain version in floats, a pendulum's
+  period and a free fall. It hasn't been compared with a real puppet.
+- A claim about a file covers the pieces that go through `Written.add`. That there are no others,
+  that they're saved under the right name, and the tables' headers are only tested.
+- They're about runs that finish. No WAV file can make its reader panic, but elsewhere, indexes and
+  arithmetic that aren't proved safe are checked at run time.
+
+No rule relies on the director's quick simulation, which only proposes revisions. It uses wrapping
+arithmetic, and it's proved that no wrap goes unnoticed: each quick move gives just the plain
+force's answer, or an alarm is raised by the end of the tick. That needs the moves to be in a safe
+order, which is checked once in each run. Its motors are proved to move as the real ones do, for a
+wish that's in their range. That it makes the right moves with the right numbers, and starts again
+with the plain forces after an alarm, is only tested: the trials, the director and the outputs have
+to match plain versions exactly, on generated shows. Nothing guarantees that rehearsals find the best
+performance.

@@ -1,5 +1,5 @@
-// Simulates one puppet, in the plain way. Whatever is written out comes from here, and the
-// director's quicker troupes are tested against it.
+// Simulates one puppet, in the plain way, and is proved to follow motion.stet. The frames come from
+// here, and the director's quicker troupes are tested against it.
 import ./figure { Figure }
 import ./forces { Friction, Gauge, Rod, steps_per_tick }
 import ./motion { Motion, Sweep }
