@@ -25,8 +25,6 @@ pub inline fn places_of(point: fn(Lane) -> Point) -> Places {
 
   var found = Places {}
   for lane in 0..lanes {
-    invariant every done in 0..lane { found.point(done) == point(done) }
-
     Point { x, y } = point(lane)
     (found.x[lane], found.y[lane]) = (x, y)
   }
@@ -96,11 +94,6 @@ fn Gauges.new(from: Positions, to: Positions) -> Gauges {
 
   var found = Gauges {}
   for lane in 0..lanes {
-    invariant every done in 0..lane {
-      max(from[done], to[done]) >= figure.min_length
-        and found.gauge(done) == Gauge(max(from[done], to[done]))
-    }
-
     Gauge { shift, gain } = Gauge(max(from[lane], to[lane]))
     found.shifts[lane] = shift
     found.gains[lane] = gain
@@ -121,10 +114,8 @@ pub simd fn Chorus.tick(edit self, model: Puppet, from: [Positions], to: [Positi
   }
 
   gauges = List.filled_by(model.cords.size, winch => Gauges(from[winch + 1], to[winch + 1]))
-  prove are_gauges(gauges, from, to)
   @slow(model)
   for step in 1..steps_per_tick + 1 {
-    invariant @suits(model.shape)
     invariant every lane in 0..lanes {
       @motion(lane) == motion.after_steps(
         model.shape,
@@ -202,8 +193,6 @@ inline fn coast(joints: [Places], edit others: [Places]) {
       }
     }
 
-    invariant every left in index..others.size { others[left] == (old others)[left] }
-
     others[index] = coasted(joint, others[index])
   }
 }
@@ -222,8 +211,6 @@ inline fn ground(edit joints: [Places], previous: [Places]) {
           == forces.grounded((old joints)[done].point(lane), previous[done].point(lane))
       }
     }
-
-    invariant every left in index..joints.size { joints[left] == (old joints)[left] }
 
     joints[index] = grounded(joints[index], before)
   }
@@ -347,11 +334,6 @@ inline fn braced(from: Places, to: Places, rod: Rod) -> (Places, Places) {
 
   var new_from = Places {}, new_to = Places {}
   for lane in 0..lanes {
-    invariant every done in 0..lane {
-      (new_from.point(done), new_to.point(done))
-        == forces.braced(from.point(done), to.point(done), rod)
-    }
-
     (from_point, to_point) = forces.braced(from.point(lane), to.point(lane), rod)
     (new_from.x[lane], new_from.y[lane]) = (from_point.x, from_point.y)
     (new_to.x[lane], new_to.y[lane]) = (to_point.x, to_point.y)

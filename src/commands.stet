@@ -24,7 +24,6 @@ pub fn Commands.new(stage: Stage, pages: [Page]) -> Commands {
   (ticks, end) = (page_ticks(show), show.script.last_tick + 1)
   var tracks = show.figure.motors().map(motor => Track(motor, end - 1)), first = 0
   while first < end {
-    invariant tracks.size == show.figure.winches.size + 1 and 0 <= first <= end
     invariant every motor, track in tracks {
       track.motor == show.figure.motor(motor) and track.positions.size == max(first, 1)
     }

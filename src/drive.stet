@@ -75,8 +75,6 @@ pub inline fn Drive.follow(self, from: Offset, wish: Offset) -> Offset {
   } by {
     multiplying_divides(wish + @rounding, @step, 1 << @shift)
     prove steps == (wish + @rounding) / @step
-    prove 0 <= steps * @step <= wish + @rounding
-    prove nearest == @base + steps * @step
     counting_from(wish + @step / 2, Int(@motor.rating.low).floor_div(@step), @step)
   }
 

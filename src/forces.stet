@@ -120,10 +120,7 @@ pub proof fn a_taut_string_pulls(joint: Point, hook: Point, length: Offset, long
   gauge = Gauge(longest)
   across = i32(hook.x - joint.x)
   up = i32(hook.y - joint.y)
-  prove Int(length) * length <= Int(longest) * longest
-  prove Int(longest) * longest >= half * (1 << gauge.shift)
   prove squared_span(joint, hook) - Int(length) * length >= (1 << 24) * (1 << gauge.shift)
-  prove excess(across, up, length, gauge.shift) >= 1 << 24
   tension = gauged(max(excess(across, up, length, gauge.shift), 0), gauge.gain)
   prove tension >= 1 << 23
   prove across.abs() >= 1000 or up.abs() >= 1000

@@ -99,9 +99,7 @@ fn lay_out_soundtrack(story: Script, options: Options) -> Layout? {
   folder = (try options.recordings).path()
   cues = story.cues
   var words = List<Word>()
-  for index, cue in cues {
-    invariant are_words_of(words, cues[..index])
-
+  for cue in cues {
     recording = wav.decode(
       read_input(recording_path(folder, cue.word), options)
     ) catch wav.Problem(problem) {

@@ -114,12 +114,6 @@ fn add_marks(edit totals: [Totals], marks: [Mark], places: [Point]) {
   claim every at, mark in marks { is_added((old totals)[at], totals[at], mark, places) }
 
   for at, mark in marks {
-    invariant every done in 0..at {
-      is_added((old totals)[done], totals[done], marks[done], places)
-    }
-
-    invariant every left in at..marks.size { totals[left] == (old totals)[left] }
-
     place = places[mark.joint]
     edit total = totals[at]
     total.x += place.x

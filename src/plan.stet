@@ -188,16 +188,7 @@ pub fn Plan.command(self, edit tracks: [Track], end: Size) {
       and track.positions.size == max((old tracks)[motor].positions.size, end)
   }
 
-  for motor, edit track in tracks {
-    invariant every done in 0..motor {
-      tracks[done].motor == (old tracks)[done].motor
-        and tracks[done].positions.size == max((old tracks)[done].positions.size, end)
-    }
-
-    invariant every left in motor..tracks.size { tracks[left] == (old tracks)[left] }
-
-    @command_motor(motor, edit track, end)
-  }
+  for motor, edit track in tracks { @command_motor(motor, edit track, end) }
 }
 
 fn Plan.command_motor(self, motor: Size, edit track: Track, end: Size) {

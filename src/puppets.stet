@@ -129,7 +129,6 @@ pub fn Puppet.tick(edit self, goals: [Offset]) {
 
   // A string's gauge is set once a tick, for its longest length, so it never pulls too hard.
   for index, edit cord in @cords {
-    invariant are_strings(@cords, @shape)
     invariant every done in 0..index { @cords[done].gauge == sweep.gauge(done + 1) }
 
     cord.gauge = Gauge(max(@motors[index + 1], goals[index + 1]))
@@ -151,22 +150,12 @@ pub fn Puppet.tick(edit self, goals: [Offset]) {
           and previous[done] == before.joints[done]
       }
 
-      invariant every left in index..joints.size {
-        joints[left] == before.joints[left] and previous[left] == before.previous[left]
-      }
-
       now = joints[index]
       joints[index] = forces.coasted(now, previous[index])
       previous[index] = now
     }
 
     spec coasted = joints
-    prove every index in 0..joints.size {
-      coasted[index] == forces.coasted(before.joints[index], before.previous[index])
-    }
-
-    prove coasted == motion.after_coasting(before.joints, before.previous)
-    prove previous == before.joints
     for index, link in @links {
       invariant joints == motion.after_bones(@shape, coasted, index)
 
@@ -184,12 +173,9 @@ pub fn Puppet.tick(edit self, goals: [Offset]) {
       joints[cord.joint] = forces.pulled(joints[cord.joint], hook, length, cord.gauge)
     }
 
-    spec pulled = joints
     for index in 0..joints.size {
       joints[index] = forces.grounded(joints[index], previous[index])
     }
-
-    prove joints == motion.after_floor(pulled, previous)
   }
 
   @motors.copy_from(goals)

@@ -119,7 +119,6 @@ pub fn act_out<E>(
   file.add(tables.frames_header(show.figure), add)
   spec header = file.bytes
   while first < best.cuts.size {
-    invariant 0 <= first <= best.cuts.size
     invariant file.bytes == header + lines_for(commands, 0, first_tick(best.cuts, first))
 
     count = min(scenes_at_once, best.cuts.size - first)
@@ -147,6 +146,4 @@ proof fn lines_join(commands: Commands, middle: Int, end: Int) {
   require 0 <= middle <= end
   claim lines_for(commands, 0, middle) + lines_for(commands, middle, end)
     == lines_for(commands, 0, end)
-
-  prove range_list(0, middle) + range_list(middle, end) == range_list(0, end)
 }

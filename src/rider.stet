@@ -99,7 +99,6 @@ pub inline fn Rider.mount(edit self, puppet: Puppet, goals: [Offset]) {
       Spot(forces.coasted(joint, forces.slowed(joint, puppet.previous[index], puppet.friction)))
     @spots[2 * index] = Spot(joint)
     @spots[2 * index + 1] = next
-    proof quiet_or(alarm, next.alarm())
     alarm |= next.alarm()
   }
 
@@ -149,10 +148,7 @@ pub inline fn brace(edit spots: [Spot], from_row: Size, to_row: Size, bone: Bone
     prove across == starts.1.x - starts.0.x and up == starts.1.y - starts.0.y
     a_span_is_exact(across, up, Int(rod.length) * rod.length)
     prove -(1 << excess_bits) <= excess < 1 << excess_bits
-    a_part_is_exact(across, excess, rod.from_gain)
     a_part_is_exact(up, excess, rod.from_gain)
-    a_part_is_exact(across, excess, rod.to_gain)
-    a_part_is_exact(up, excess, rod.to_gain)
     rows.a_quiet_bone_meets_no_cap(starts.0, starts.1, bone, excess)
   }
 
@@ -217,15 +213,12 @@ pub inline fn fall(edit spots: [Spot], row: Size, other: Size, edit alarm: Int) 
     spots[row] = joint
   }
 
-  prove if is_quiet(alarm) { joint.holds(landed) and previous.holds(before) }
   next = Spot {
     x: joint.x +% (joint.x -% previous.x),
     y: joint.y +% (joint.y -% previous.y) -% Int(gravity),
   }
 
-  proof quiet_or(alarm, next.alarm())
   alarm |= next.alarm()
-  prove if is_quiet(alarm) { next.holds(end) and is_within(end, coasting_reach) }
   spots[other].x = next.x
   spots[other].y = next.y
 }

@@ -106,22 +106,8 @@ pub inline fn Alarm.is_raised(self) -> Bool {
   claim result or @is_quiet()
 
   var far: i32 = 0, strained = 0
-  for lane in 0..lanes {
-    invariant if (far & far_bits) == 0 {
-      every done in 0..lane { 0 <= @places[done] < 1 << 30 }
-    }
-
-    far |= @places[lane]
-  }
-
-  for pair in 0..pairs {
-    invariant if strained == 0 {
-      every done in 0..pair { @bones[done] == 0 and 0 <= @strings[done] < 1 << excess_bits }
-    }
-
-    strained |= @bones[pair] | (@strings[pair] >> excess_bits)
-  }
-
+  for lane in 0..lanes { far |= @places[lane] }
+  for pair in 0..pairs { strained |= @bones[pair] | (@strings[pair] >> excess_bits) }
   (far & far_bits) != 0 or strained != 0
 }
 
@@ -311,7 +297,6 @@ inline fn bone_fractions(across: Row, up: Row, bone: Bone, edit alarm: Alarm) ->
   }
 
   for pair in 0..pairs {
-    invariant alarm.places == old alarm.places and alarm.strings == old alarm.strings
     invariant every other in 0..pairs {
       if alarm.bones[other] == 0 {
         (old alarm).bones[other] == 0 and (other >= pair or strays[other] & bone.alarm_bits == 0)
@@ -329,8 +314,6 @@ pub inline fn braced_carefully(from: Joint, to: Joint, bone: Bone) -> (Joint, Jo
 
   var new_from = Joint {}, new_to = Joint {}
   for lane in 0..lanes {
-    invariant new_from.is_stored_before(lane) and new_to.is_stored_before(lane)
-
     (from_point, to_point) = forces.braced(from.point(lane), to.point(lane), bone.rod)
     new_from.set(lane, from_point)
     new_to.set(lane, to_point)
@@ -423,10 +406,6 @@ pub inline fn Cord.wind(
   proved require @is_wound(from, to, steps) and 0 <= steps < steps_per_tick
   claim @is_wound(from, to, steps + 1) and @is_sound()
 
-  prove every lane in 0..lanes { 8 <= @eighths[lane] + @change[lane] <= 8 * units.max_length } by {
-    cases steps
-  }
-
   @eighths = row_of(lane => @eighths[lane] +% @change[lane])
 }
 
@@ -448,7 +427,6 @@ pub inline fn pulled(joint: Joint, hook: Joint, cord: Cord, edit alarm: Alarm) -
     every lane in 0..lanes { is_pulled(joint, hook, cord, end, lane) }
   } by {
     prove every lane in 0..lanes { is_pulled(joint, hook, cord, end, lane) } by {
-      prove joint.holds(lane, joint.point(lane)) and hook.holds(lane, hook.point(lane))
       prove stretch_in(across, up, cord, lane % 2, lane / 2)
         == stretch_of(joint.point(lane), hook.point(lane), cord.length(lane), cord.gauge(lane))
       a_quiet_string_is_exact(
@@ -484,19 +462,12 @@ inline fn tensions_of(across: Row, up: Row, cord: Cord, edit alarm: Alarm) -> Wi
   length_squares = products(lengths, lengths)
   var tensions = [[0; pairs]; 2]
   for side in 0..2 {
-    invariant is_tensed(across, up, cord, tensions, old alarm, alarm, side, 0)
-
     for pair in 0..pairs {
       invariant is_tensed(across, up, cord, tensions, old alarm, alarm, side, pair)
 
       unscaled = across_squares[side][pair] -% length_squares[side][pair] +% up_squares[side][pair]
       excess = max(unscaled >> cord.shifts[side][pair], 0)
-      prove if cord.is_sound() { excess == stretch_in(across, up, cord, side, pair) } by {
-        prove 16 <= length_squares[side][pair] <= 1 << 60
-        prove 0 <= across_squares[side][pair] <= 1 << 62 and 0 <= up_squares[side][pair] <= 1 << 62
-        prove length_squares[side][pair]
-          == 16 * Int(cord.length(2 * pair + side)) * cord.length(2 * pair + side)
-      }
+      prove if cord.is_sound() { excess == stretch_in(across, up, cord, side, pair) }
 
       proof small_or(alarm.strings[pair], excess)
       alarm.strings[pair] |= excess
@@ -543,13 +514,7 @@ pub inline fn coasted(joint: Joint, previous: Joint, edit alarm: Alarm) -> Joint
     next.x[lane] = joint.x[lane] +% (joint.x[lane] -% previous.x[lane])
     next.y[lane] = joint.y[lane] +% (joint.y[lane] -% (previous.y[lane] +% 2 * gravity))
     proof near_or(alarm.places[lane], next.x[lane], next.y[lane])
-    spec was = alarm
     alarm.places[lane] |= next.x[lane] | next.y[lane]
-    prove if alarm.is_quiet() { was.is_quiet() and is_coasted(joint, previous, next, lane) } by {
-      prove 0 <= alarm.places[lane] < 1 << 30
-      prove was.is_quiet()
-      prove joint.holds(lane, joint.point(lane)) and previous.holds(lane, previous.point(lane))
-    }
   }
 
   next
@@ -567,8 +532,6 @@ pub inline fn coasted_carefully(joint: Joint, previous: Joint) -> Joint {
 
   var next = Joint {}
   for lane in 0..lanes {
-    invariant next.is_stored_before(lane)
-
     next.set(lane, forces.coasted(joint.point(lane), previous.point(lane)))
   }
 
@@ -605,10 +568,6 @@ pub inline fn slowed(joint: Joint, previous: Joint, loss: Friction) -> Joint {
 
   var found = Joint {}
   for lane in 0..lanes {
-    invariant every done in 0..lane {
-      found.holds(done, forces.slowed(joint.point(done), previous.point(done), loss))
-    }
-
     prove joint.holds(lane, joint.point(lane)) and previous.holds(lane, previous.point(lane))
     proof slowing_is_exact(joint.point(lane), previous.point(lane), loss)
     found.x[lane] = slowed_place(joint.x[lane], previous.x[lane], loss)

@@ -28,7 +28,6 @@ fn act(commands: Commands, start: Checkpoint, last: Size) -> Scene {
 
   var puppet = commands.puppet_at(start), places = List<List<Point>>()
   for tick in start.tick + 1..last + 1 {
-    invariant places.size == tick - start.tick - 1
     invariant if commands.pass_through(start) {
       commands.lead_to(puppet, tick - 1)
         and every index, done in places { are_places(commands, start.tick + 1 + index, done) }
@@ -60,7 +59,6 @@ fn act_together(commands: Commands, cuts: [Checkpoint]) -> List<Scene> {
   }
 
   for elapsed in 0..longest {
-    invariant scenes.size == starts.size
     invariant every lane, scene in scenes {
       scene.start == starts[lane]
         and scene.is_under_way(commands, cuts[lane + 1].tick, elapsed)
@@ -186,10 +184,6 @@ inline fn track_after(
 
   var positions = [Offset(0); lanes]
   for lane in 0..lanes {
-    invariant every done in 0..min(lane, starts.size) {
-      positions[done] == position_at(track, tick_after(commands, starts[done], elapsed))
-    }
-
     positions[lane] =
       track.grains(tick_after(commands, starts[min(lane, starts.size - 1)], elapsed))
   }
@@ -224,11 +218,7 @@ fn Reel.join(edit self, commands: Commands, scene: Scene) {
   claim if scene.start == (old self).end() { @end() == scene.end }
 
   if scene.start != @end() { return }
-  for index, places in scene.places {
-    invariant @misses.cover(commands, scene.start.tick + 1 + index)
-
-    @misses.add(commands, scene.start.tick + 1 + index, places)
-  }
+  for index, places in scene.places { @misses.add(commands, scene.start.tick + 1 + index, places) }
 
   @cuts.push(scene.end)
 }
@@ -247,21 +237,13 @@ pub fn act_all(commands: Commands, guesses: [Checkpoint]) -> (List<List<Miss>>, 
   reel.misses.add(commands, 0, start.joints)
   cuts = [start] + guesses
   for first in 0..guesses.size by scenes_at_once {
-    invariant reel.is_of(commands)
-
     batch = cuts[first..].first_items(scenes_at_once + 1)
     groups = parallel.filled_by((batch.size - 1).ceil_div(lanes), index => {
       act_together(commands, batch[index * lanes..].first_items(lanes + 1))
     })
 
     for group in groups {
-      invariant reel.is_of(commands)
-
-      for scene in group {
-        invariant reel.is_of(commands)
-
-        reel.join(commands, scene)
-      }
+      for scene in group { reel.join(commands, scene) }
     }
   }
 

@@ -175,9 +175,6 @@ fn cues_in_order(numbered: [(Size, Cue)]) -> List<Cue> {
   sorted = numbered.sorted_by(entry => entry.1.tick)
   for index, (line_number, cue) in sorted {
     invariant cues == sorted[..index].map(entry => entry.1)
-    invariant every later in 0..cues.size {
-      every earlier in 0..later { cues[earlier].tick < cues[later].tick }
-    }
 
     if cues.last() is some(earlier) and earlier.tick == cue.tick {
       fail Mistake { line_number, message: "\"{earlier.word}\" is said at tick {cue.tick}" }

@@ -93,8 +93,6 @@ pub fn Layout.write<E>(
   file.add(header, add)
   for index, word in @words {
     invariant file.bytes.size == written and appears_at(file.bytes, header, 0)
-    invariant written
-      == if index == 0 { header_size } else { @starts[index - 1] + @words[index - 1].size }
     invariant every done in 0..index {
       any fetch(asked, _) returned sound {
         asked == @words[done] and appears_at(file.bytes, sound, @starts[done])
@@ -128,9 +126,6 @@ fn add_silence<E>(edit file: Written, silence: [u8], size: Size, add: fn([u8]) f
 
   var left = size
   while left > 0 {
-    invariant (old file.bytes).is_prefix_of(file.bytes)
-    invariant file.bytes.size == old file.bytes.size + size - left
-
     piece = silence.first_items(left)
     file.add(piece, add)
     left -= piece.size

@@ -45,11 +45,7 @@ pub fn winches<E>(commands: Commands, add: fn([u8]) fails E) -> Written {
   tracks = commands.tracks
   var file = Written(), line = List<u8>()
   file.add(winches_header(show.figure), add)
-  spec header = file.bytes
   for tick in 0..show.script.last_tick + 1 {
-    invariant file.bytes
-      == header + range_list(0, tick).flat_map(done => winches_line(tracks, done))
-
     line.clear()
     add_commands(edit line, tracks, tick)
     file.add(line, add)
@@ -231,11 +227,7 @@ pub fn cues<E>(story: Script, add: fn([u8]) fails E) -> Written {
 
   var file = Written()
   file.add(cues_header, add)
-  for index, cue in story.cues {
-    invariant file.bytes == cues_header.bytes + story.cues[..index].flat_map(done => cue_line(done))
-
-    file.add(cue_row(cue), add)
-  }
+  for cue in story.cues { file.add(cue_row(cue), add) }
 
   file
 }

@@ -78,7 +78,6 @@ fn are_safe(moves: [Move], bits: Size, shape: Figure) -> Bool {
   for index, move in moves {
     invariant every row in 0..bounds.size { bounds[row] == bound(moves, index, row) }
     invariant every winch in 0..steps.size { steps[winch] == winds(moves, index, winch) }
-    invariant every done in 0..index { is_safe(moves, done) }
 
     match move {
       :fall(row, other) => {
@@ -168,8 +167,6 @@ inline fn Troupe.play(edit self, rig: Rig, goals: [[Offset; lanes]], mode: Mode)
   var bars = [[i32(0); lanes]; steps_per_tick], alarm = Alarm {}
   (bar_from, bar_to) = (@motors[0], goals[0])
   for step in 0..steps_per_tick {
-    invariant every done in 0..step { is_on_rail(bars[done]) }
-
     bars[step] =
       row_of(lane => rows.stored(puppets.partway(bar_from[lane], bar_to[lane], step + 1)))
   }
@@ -177,14 +174,9 @@ inline fn Troupe.play(edit self, rig: Rig, goals: [[Offset; lanes]], mode: Mode)
   height = rows.stored(rig.bar_height)
   edit joints = @joints[..]
   edit cords = @cords[..]
-  for index, edit cord in cords {
-    invariant every done in 0..index { cords[done].is_wound(@motors[done + 1], goals[done + 1], 0) }
-
-    cord.start(@motors[index + 1], goals[index + 1])
-  }
+  for index, edit cord in cords { cord.start(@motors[index + 1], goals[index + 1]) }
 
   for index in 0..joints.size / 2 {
-    invariant every row in 2 * index..joints.size { joints[row].is_stored() }
     invariant if alarm.is_quiet() {
       every row in 0..2 * index { is_held(joints[row], rig.moves, 0, row, is_careful) }
     }
@@ -199,9 +191,12 @@ inline fn Troupe.play(edit self, rig: Rig, goals: [[Offset; lanes]], mode: Mode)
   lines = @rider.lines[..]
   var rider_alarm = @rider.alarm
   for index, move in rig.moves {
+    // While its alarm is quiet, each row is within the bound that the Rig checked for this move.
     invariant if alarm.is_quiet() { are_held(joints, rig.moves, index, is_careful) }
-    invariant are_wound(cords, @motors, goals, rig.moves, index)
+
+    // So is each of the rider's.
     invariant if mode is :beside { is_riding(spots, rider_alarm, rig.moves, index) }
+    invariant are_wound(cords, @motors, goals, rig.moves, index)
 
     make(
       edit joints,
@@ -276,7 +271,6 @@ inline fn make(
         store(edit joints, row, joint)
       }
 
-      prove if alarm.is_quiet() { joint.is_stored() }
       store(edit joints, other, coasted(joint, previous, is_careful, edit alarm))
     }
     :pull(row, winch, step, offset) => {

@@ -94,7 +94,7 @@ pub fn add_exact_mm(edit out: List<u8>, grains: Int) {
     invariant rest == if unit == 0 { 0 } else { fraction % (10 * unit) * (10_000 / unit) }
     invariant out + decimals(fraction, unit) == start + decimals(fraction, 10_000)
 
-    prove digit(10 * rest / grains_per_mm) == last_digit(fraction / unit) by { cases unit }
+    prove digit(10 * rest / grains_per_mm) == last_digit(fraction / unit)
     out.push(digit(10 * rest / grains_per_mm))
     rest = 10 * rest % grains_per_mm
     spec unit = unit / 10

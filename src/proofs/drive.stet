@@ -4,8 +4,6 @@ part of drive
 proof fn counting_from(number: Int, base: Int, step: Int) {
   require step > 0, number >= base * step
   claim base * step + (number - base * step) / step * step == number.floor_div(step) * step
-
-  prove (number - base * step) / step == number.floor_div(step) - base
 }
 
 proof fn clamping_in_grains(motor: Motor, from: Int, goal: Int) {
@@ -16,13 +14,6 @@ proof fn clamping_in_grains(motor: Motor, from: Int, goal: Int) {
   spec near = max(min(goal * step, from * step + most * step), from * step - most * step)
   claim max(min(near, motor.highest * step), motor.lowest * step)
     == max(min(max(min(goal, motor.highest), motor.lowest), from + most), from - most) * step
-
-  steps = max(min(goal, from + most), from - most)
-  prove near == steps * step
-  prove max(min(steps * step, motor.highest * step), motor.lowest * step)
-    == max(min(steps, motor.highest), motor.lowest) * step
-  prove max(min(steps, motor.highest), motor.lowest)
-    == max(min(max(min(goal, motor.highest), motor.lowest), from + most), from - most)
 }
 
 proof fn multiplying_divides(number: Int, step: Int, scale: Int) {
@@ -31,10 +22,7 @@ proof fn multiplying_divides(number: Int, step: Int, scale: Int) {
 
   reciprocal = scale / step + 1
   quotient = number / step
-  prove scale < reciprocal * step <= scale + step
-  prove number * step < scale
   prove number * scale <= number * reciprocal * step < (number + 1) * scale
   prove quotient * step * scale <= number * scale
     and (number + 1) * scale <= (quotient + 1) * step * scale
-  prove quotient * scale <= number * reciprocal < (quotient + 1) * scale
 }

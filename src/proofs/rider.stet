@@ -11,17 +11,12 @@ proof fn a_part_is_exact(gap: Int, excess: Int, gain: Gain) {
   claim -(1 << 30) <= fraction <= 1 << 30 and (excess *% Int(gain)) >> 30 == fraction
   claim part_of(gap, fraction) == part_in(gap, fraction)
   claim -reach <= part_in(gap, fraction) <= reach
-
-  prove -(1 << 60) <= excess * gain <= 1 << 60
-  prove -2 * reach * (1 << 30) <= gap * fraction <= 2 * reach * (1 << 30)
 }
 
 proof fn a_span_is_exact(across: Int, up: Int, square: Int) {
   require -2 * reach <= across <= 2 * reach, -2 * reach <= up <= 2 * reach, 0 <= square <= 1 << 56
   claim across *% across -% square +% up *% up == across * across + up * up - square
   claim -(1 << 56) <= across * across + up * up - square <= 1 << 61
-
-  prove 0 <= across * across <= 1 << 60 and 0 <= up * up <= 1 << 60
 }
 
 proof fn quiet_or(a: Int, b: Int) {

@@ -22,8 +22,6 @@ proof fn a_gap_is_true_or_wide(from: Place, to: Place) {
   spec gap = Int(gap_of(stored(from), stored(to)))
   claim gap == 4 * (to - from) or gap * gap >= 16 * 70_000_000_000_000_000
   claim 0 <= gap * gap <= 1 << 62
-
-  prove gap == 4 * (to - from) or gap >= 4 * 270_000_000 or gap <= -4 * 270_000_000
 }
 
 proof fn a_short_span_is_true(from: Point, to: Point) {
@@ -34,7 +32,6 @@ proof fn a_short_span_is_true(from: Point, to: Point) {
   claim span_of(from, to) == 16 * forces.squared_span(from, to)
 
   a_gap_is_true_or_wide(from.x, to.x)
-  a_gap_is_true_or_wide(from.y, to.y)
 }
 
 // Setting the spare bit rounds a move just as the plain one does.
@@ -46,16 +43,12 @@ proof fn a_move_rounds(place: Place, gap: Int, fraction: Int) {
   claim -(1 << 26) <= move <= 1 << 26
   claim odd(stored(place) + part) == 2 * (place + move) + origin
   claim odd(stored(place) - 1 - part) == 2 * (place - move) + origin
-
-  prove -(1 << 57) <= gap * fraction <= 1 << 57
-  prove part == (gap * fraction) >> 30
-  prove move == (part + 1) >> 1
 }
 
 proof fn same_under_mask(a: Int, b: Int, count: Int) {
   require -(1 << 63) <= a < 1 << 63, -(1 << 63) <= b < 1 << 63, 0 <= count < 63
   require (a ^ b) & (-1 << count) == 0
-  claim a >> count == b >> count by { cases count }
+  claim a >> count == b >> count
 }
 
 // The alarm's bits show whether d² - L² is under its limit.
@@ -66,9 +59,7 @@ proof fn quiet_means_small(unscaled: Int, shift: Int, bits: Int) {
 
   top = unscaled >> (shift + bits)
   same_under_mask(unscaled, unscaled >> shift, shift + bits)
-  prove top == (unscaled >> shift) >> (shift + bits)
-  prove top == top >> shift
-  prove top == 0 or top == -1 by { cases shift }
+  prove top == 0 or top == -1
   prove top == (unscaled >> shift) >> bits
 }
 
@@ -150,12 +141,8 @@ proof fn a_push_is_small(gap: Int, length: Offset, excess: Int, gain: Gain, bits
   claim -push_of(length, bits) <= move <= push_of(length, bits)
 
   most = 5 * length / 4 + 1
-  prove 4 * most > 5 * length
-  prove 16 * most * most > 25 * length * length
   prove -most <= gap <= most
-  prove -(1 << bits) * (1 << 30) <= excess * gain <= (1 << bits) * (1 << 30)
   prove -(1 << bits) <= fraction <= 1 << bits
-  prove -most * (1 << bits) <= gap * fraction <= most * (1 << bits)
 }
 
 // While its excess is under the alarm's limit, a plain bone meets no cap, and moves its ends
@@ -181,7 +168,6 @@ pub proof fn a_quiet_bone_meets_no_cap(from: Point, to: Point, bone: Bone, exces
   prove forces.squared_span(from, to) == across * across + up * up
   prove -(1 << 29) <= excess < 1 << 29
   prove across * across + up * up - length * length < (1 << 29) * (1 << bone.rod.shift)
-  prove 2 * (across * across + up * up) <= 3 * length * length
   a_push_is_small(across, bone.rod.length, excess, bone.rod.from_gain, bone.bits)
   a_push_is_small(up, bone.rod.length, excess, bone.rod.from_gain, bone.bits)
   a_push_is_small(across, bone.rod.length, excess, bone.rod.to_gain, bone.bits)
@@ -205,16 +191,11 @@ proof fn a_quiet_bone_is_exact(from: Point, to: Point, bone: Bone) {
   length = Int(bone.rod.length)
   unscaled = unscaled_of(from, to, length)
   (across, up) = (Int(to.x) - from.x, Int(to.y) - from.y)
-  a_gap_is_true_or_wide(from.x, to.x)
-  a_gap_is_true_or_wide(from.y, to.y)
-  prove 0 < length * length <= 40_000_000_000_000_000
   quiet_means_small(unscaled, bone.shift, bone.bits)
   prove -(1 << 29) <= excess < 1 << 29
   prove unscaled < (1 << 29) * (1 << bone.shift)
   prove 1 << bone.shift == 16 * (1 << bone.rod.shift)
-  prove unscaled <= 8 * length * length
   a_short_span_is_true(from, to)
-  prove unscaled == 16 * (across * across + up * up - length * length)
   prove excess == (across * across + up * up - length * length) >> bone.rod.shift
   a_push_is_small(across, bone.rod.length, excess, bone.rod.from_gain, bone.bits)
   a_push_is_small(up, bone.rod.length, excess, bone.rod.from_gain, bone.bits)
@@ -227,7 +208,6 @@ proof fn a_quiet_bone_is_exact(from: Point, to: Point, bone: Bone) {
   a_move_rounds(to.x, across, to_part)
   a_move_rounds(to.y, up, to_part)
   prove ends.0.x == from.x + ((across * from_part + (1 << 30)) >> 31)
-  prove ends.0.y == from.y + ((up * from_part + (1 << 30)) >> 31)
   prove ends.1.x == to.x - ((across * to_part + (1 << 30)) >> 31)
   prove ends.1.y == to.y - ((up * to_part + (1 << 30)) >> 31)
 }
@@ -250,20 +230,12 @@ proof fn a_quiet_string_is_exact(joint: Point, hook: Point, length: Offset, gaug
   unscaled = unscaled_of(joint, hook, length)
   excess = stretch_of(joint, hook, length, gauge)
   (across, up) = (Int(hook.x) - joint.x, Int(hook.y) - joint.y)
-  prove 0 <= square <= 40_000_000_000_000_000
-  prove unscaled < (1 << 29) * (1 << (gauge.shift + 4))
-  prove unscaled < 1 << 58
   a_short_span_is_true(joint, hook)
   prove unscaled == 16 * (across * across + up * up - square)
   prove excess == max((across * across + up * up - square) >> gauge.shift, 0)
-  prove across * across <= 60_000_000_000_000_000 and up * up <= 60_000_000_000_000_000
-  prove -(1 << 28) <= across <= 1 << 28 and -(1 << 28) <= up <= 1 << 28
-  prove 0 <= excess * gauge.gain <= 1 << 59
   prove tension == (excess * gauge.gain) >> 30
   a_move_rounds(joint.x, across, tension)
   a_move_rounds(joint.y, up, tension)
-  prove end.x == joint.x + ((across * tension + (1 << 30)) >> 31)
-  prove end.y == joint.y + ((up * tension + (1 << 30)) >> 31)
 }
 
 spec fn stretch_in(across: Row, up: Row, cord: Cord, side: Int, pair: Int) -> Int {
@@ -319,18 +291,4 @@ proof fn slowing_is_exact(joint: Point, previous: Point, loss: Friction) {
   spec plain = forces.slowed(joint, previous, loss)
   claim slowed_place(stored(joint.x), stored(previous.x), loss) == stored(plain.x)
   claim slowed_place(stored(joint.y), stored(previous.y), loss) == stored(plain.y)
-
-  slowing_one_axis(joint.x, previous.x, loss)
-  slowing_one_axis(joint.y, previous.y, loss)
-}
-
-proof fn slowing_one_axis(place: Place, previous: Place, loss: Friction) {
-  spec part = ((Int(place) - previous) * loss + (1 << 30)) >> 31
-  claim slowed_place(stored(place), stored(previous), loss)
-    == 2 * max(min(Int(previous) + 2 * part, units.wall), -units.wall) + origin
-
-  gap = Int(place) - previous
-  prove min(gap, 0) * (1 << 30) <= gap * loss <= max(gap, 0) * (1 << 30)
-  prove min(gap, 0) - 1 <= 2 * part <= max(gap, 0) + 1
-  prove Int(stored(place) -% stored(previous)) * loss == 2 * (gap * loss)
 }
