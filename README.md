@@ -60,7 +60,7 @@ other, or that a very light joint carries a heavy one, so don't run those steps 
 
 ## Speed
 Ten minutes of the example's figure, with 200 recorded verbs and 20 rehearsals, take about 6 s and
-21 MB on four cores with AVX-512. That's 18 s on one core, and 14 s on four with only AVX2.
+22 MB on four cores with AVX-512. That's 18 s on one core, and 14 s on four with only AVX2.
 slow/dictionary.py writes that load. Rehearsals overlap on up to eight cores, and `STET_CORES=1`
 keeps them to one, which also takes less memory.
 
@@ -110,5 +110,5 @@ force's answer, or an alarm is raised by the end of the tick. That needs the mov
 order, which is checked once in each run. Its motors are proved to move as the real ones do, for a
 wish that's in their range. That it makes the right moves with the right numbers, and starts again
 with the plain forces after an alarm, is only tested: the trials, the director and the outputs have
-to match plain versions exactly, on generated shows. Nothing guarantees that rehearsals find the best
-performance.
+to match plain versions exactly, on generated shows. Nothing guarantees that rehearsals find the
+best performance.
