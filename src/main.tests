@@ -172,6 +172,15 @@ test "a recording that can't be used stops the run before it writes anything" wi
   })
 }
 
+test "a recording whose header was never finished isn't taken for silence" with scenarios {
+  with_tool(() => {
+    record("r/wichay.wav", [])
+    write_file("r/wichay.wav", (read_file_bytes("r/wichay.wav") else []) + [1, 2, 3, 4])
+    expect run_command("bob lift --out o -r r -n 0")
+      == refusal(1, "wichay.wav: it goes on past the end that its header gives")
+  })
+}
+
 test "a recording that grows during a run is heard whole, or stops the run" with scenarios {
   with_tool(() => {
     var outcomes = List<Text>()
