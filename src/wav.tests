@@ -1,4 +1,6 @@
 import codec
+import random
+import sim
 
 fn from_hex(digits: Str) -> List<u8> {
   codec.from_hex(digits.replace(" ", "")) else panic("not hex")
@@ -41,4 +43,71 @@ test "a file that can't be used is refused" {
   expect decode(patched(32, 4)) fails :damaged  // A frame is larger than its samples.
   expect decode(patched(40, 3)) fails :damaged  // The sound ends inside a frame.
   for size in 12..plain_file().size { expect decode(plain_file()[..size]) fails :damaged }
+}
+
+// `size` is what the chunk says that its body has.
+fn chunk_of(name: Str, body: [u8], size: Size) -> List<u8> {
+  concat([name, u32(size).le_bytes(), body])
+}
+
+// A mono file at 8,000 Hz, with these bytes after its format.
+fn file_with(sample_size: Size, rest: [u8]) -> List<u8> {
+  var format = from_hex("0100 0100 401f0000")
+  format.put_le32(u32(8000 * sample_size))
+  format.put_le16(u16(sample_size))
+  format.put_le16(u16(8 * sample_size))
+  body = concat(["WAVE", chunk_of("fmt ", format, 16), rest])
+  chunk_of("RIFF", body, body.size)
+}
+
+// Noise, a quiet hum whose bytes are all letters, or noise after a pause.
+fn any_sound(size: Size) -> List<u8> {
+  var rng = random.new(Sim.below(1 << 30))
+  (kind, pause) = (Sim.below(3), Sim.below(size))
+  List.filled_by(size, at => match kind {
+    0 => u8(rng.between(1, 255))
+    1 => u8(rng.between('a', 'z'))
+    else => if at < pause { 0 } else { u8(rng.between(1, 255)) }
+  })
+}
+
+// What editors and taggers leave after the sound. Some don't pad a chunk of an odd size.
+fn any_ending(sound_size: Size) -> List<u8> {
+  pad = List.filled(sound_size % 2 * Sim.below(2), sim.one_of([u8(0), 0x80]))
+  notes = chunk_of("LIST", "INFO1", 5) + List.filled(Sim.below(2), u8(0))
+  labels = chunk_of("cue ", [0; 4], 4)
+  tags: List<List<u8>> = [
+    [],
+    List.filled(1 + Sim.below(9), u8(0)),
+    concat(["TAG", "napay".pad_end(125)]),
+    from_hex("494433 0400 00 00000102") + List.filled(130, u8(7)),
+  ]
+
+  concat([pad, notes.first_items(99 * Sim.below(2)), labels.first_items(99 * Sim.below(2))])
+    + sim.one_of(tags)
+}
+
+type SampleSize = Int where 1 <= it <= 4
+
+test "a finished recording is read whole, whatever follows it" (sample: SampleSize, count: u8) {
+  sound = any_sound(sample * (1 + Int(count)))
+  file = file_with(sample, chunk_of("data", sound, sound.size) + any_ending(sound.size))
+  expect decode(file).sound == sound
+}
+
+// One byte more than an odd size can't be told from padding, so at least two samples are left out.
+test "no recording is read in part" (sample: SampleSize, counted: u8, left_out: u8) {
+  first = sample * Int(counted)
+  sound = any_sound(first + sample * (2 + Int(left_out)))
+  (start, rest) = (chunk_of("data", sound[..first], first), sound[first..])
+  pad = List.filled(first % 2, u8(0))
+  files: List<List<u8>> = [
+    file_with(sample, start + rest + any_ending(sound.size)),
+    file_with(sample, start) + rest,
+    file_with(sample, start + pad + chunk_of("data", rest, rest.size)),
+    file_with(sample, start + pad) + file_with(sample, chunk_of("data", rest, rest.size)),
+  ]
+
+  found = decode(files[each(0..4)]) catch _ { return }
+  expect found.sound == sound
 }
