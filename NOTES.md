@@ -33,6 +33,8 @@ SPEC.md is a short brief. These are the readings that the program takes, for the
   motor's speed is from one step a tick to 20 m a second. Walls and a ceiling are 5 m away.
 - Errors are compared to 10 nm, so two that print alike may differ.
 - Every input is checked before anything is written, and an output never replaces an input.
+- A recording is refused if anything follows its sound but padding, chunks of notes and an ID3 tag,
+  since that may be more of the word.
 - A recording is read twice: to check it, before the rehearsals, and to copy it, after them. If it
   has gone by then, or has another length or format, that's a failure to write the soundtrack.
 - A run removes the six outputs of an earlier run, including its soundtrack, before it writes its

@@ -31,28 +31,61 @@ pub data Recording { format: Format, sound: List<u8> }
 pub table Problem | message: Str {
   not_wav         | "it isn't a WAV file"
   damaged         | "it's cut short or damaged"
+  unfinished      | "it goes on past the end that its header gives"
   compressed      | "it's compressed, and only plain PCM or float samples can be used"
 }
 
 pub fn decode(file: [u8]) -> Recording fails Problem {
   if file.slice(0, 4) != "RIFF".bytes or file.slice(8, 12) != "WAVE".bytes { fail :not_wav }
 
-  format = read_format(chunk(file[12..], "fmt ") catch _ { fail :damaged })
-  sound = chunk(file[12..], "data") catch _ { fail :damaged }
+  format = read_format(chunk(file[12..], "fmt ").body catch _ { fail :damaged })
+  Chunk { body: sound, rest } = chunk(file[12..], "data") catch _ { fail :damaged }
   if sound.size % Int(format.frame_size) != 0 { fail :damaged }
+
+  // Not every writer pads a chunk of an odd size.
+  if may_hold_sound(rest) and may_hold_sound(rest.slice(sound.size % 2, rest.size) else rest) {
+    fail :unfinished
+  }
+
   Recording { format, sound }
 }
 
-// Returns the body of the first chunk that has this name.
-fn chunk(chunks: [u8], name: Str) -> [u8] fails cursor.Error {
+// `rest` is all of the file after the chunk's body.
+data Chunk { body: [u8], rest: [u8] }
+
+// Returns the first chunk that has this name.
+fn chunk(chunks: [u8], name: Str) -> Chunk fails cursor.Error {
   var input = cursor.new(chunks)
   loop {
     found = input.bytes(4)
     size = input.le32()
     body = input.bytes(size)
-    if found == name.bytes { return body }
+    if found == name.bytes { return Chunk { body, rest: input.rest } }
     _ = input.bytes(size % 2)
   }
+}
+
+const padding = ascii_set("\0")
+
+// Whether the end of a file has anything but padding, chunks of notes and an ID3 tag. A recorder
+// that's stopped abruptly leaves sound there that its header doesn't count.
+fn may_hold_sound(ending: [u8]) -> Bool {
+  var rest = ending
+  loop {
+    rest = rest[rest.skip(0, padding)..]
+    if rest.is_empty() or is_id3_tag(rest) { return false }
+
+    name = rest.first_items(4)
+    if name == "data".bytes or name == "RIFF".bytes { return true }
+    if not name.all(byte => byte is ' '..='~') { return true }
+    size = rest.le32(4) else return true
+    rest = rest.slice(8 + Int(size), rest.size) else return true
+  }
+}
+
+// Version 1 has a fixed size, and version 2 begins with its number.
+fn is_id3_tag(bytes: [u8]) -> Bool {
+  (bytes.size == 128 and bytes.starts_with("TAG")) or bytes is ['I', 'D', '3', 2..=4, 0, ..]
 }
 
 fn read_format(body: [u8]) -> Format fails Problem {

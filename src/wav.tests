@@ -108,6 +108,5 @@ test "no recording is read in part" (sample: SampleSize, counted: u8, left_out: 
     file_with(sample, start + pad) + file_with(sample, chunk_of("data", rest, rest.size)),
   ]
 
-  found = decode(files[each(0..4)]) catch _ { return }
-  expect found.sound == sound
+  expect decode(files[each(0..4)]) fails :unfinished
 }
