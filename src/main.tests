@@ -181,6 +181,18 @@ test "a recording whose header was never finished isn't taken for silence" with 
   })
 }
 
+test "a wrong byte rate is neither copied nor taken for another format" with scenarios {
+  with_tool(() => {
+    write_file("two", "at 0 strike rest\nat 0 say a\nat 1 say b")
+    record("r/b.wav", [1, 2])
+    var file = read_file_bytes("r/b.wav") else []
+    file.store_le32(28, 400)
+    write_file("r/a.wav", file)
+    expect run_command("bob two --out o -r r -n 0").stderr == ""
+    expect (read_file_bytes("o/soundtrack.wav") else []).le32(28) == 200
+  })
+}
+
 test "a recording that grows during a run is heard whole, or stops the run" with scenarios {
   with_tool(() => {
     var outcomes = List<Text>()
