@@ -121,6 +121,9 @@ pub fn Format.header(self, sound_size: Size) -> List<u8> {
     and result.le16(32) == @frame_size
     and result.le32(40) == sound_size
 
+  // A player that counts bytes keeps the same time as one that counts frames.
+  claim result.le32(28) is some(bytes_per_second) and bytes_per_second == Int(@rate) * @frame_size
+
   var header = List<u8>()
   header.extend("RIFF")
   header.put_le32(u32(header_size - 8 + sound_size + sound_size % 2))
