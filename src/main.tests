@@ -120,15 +120,7 @@ test "each failure has its message and its exit code" with scenarios {
 
 // Writes a recording with two samples of a byte to a tick, unless the rate says otherwise.
 fn record(path: Str, sound: [u8], rate: wav.Rate = 200) {
-  format = wav.Format {
-    is_float: false,
-    channels: 1,
-    rate,
-    bytes_per_second: rate,
-    frame_size: 1,
-    bits: 8,
-  }
-
+  format = wav.Format { is_float: false, channels: 1, rate, frame_size: 1, bits: 8 }
   write_file(path, format.header(sound.size) + sound)
 }
 

@@ -2,15 +2,7 @@ import sim
 import ./wav { Recording }
 
 fn mono(rate: wav.Rate, bits: u16) -> Format {
-  frame_size = bits / 8
-  Format {
-    is_float: false,
-    channels: 1,
-    rate,
-    bytes_per_second: rate * frame_size,
-    frame_size,
-    bits,
-  }
+  Format { is_float: false, channels: 1, rate, frame_size: bits / 8, bits }
 }
 
 // Two frames to a tick, of one byte each.

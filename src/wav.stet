@@ -17,14 +17,9 @@ pub const max_sound_size = (1 << 32) - header_size
 pub type Rate = u32 where it >= 100
 pub type FrameSize = u16 where it > 0
 
-pub data Format {
-  is_float: Bool,
-  channels: u16,
-  rate: Rate,
-  bytes_per_second: u32,
-  frame_size: FrameSize,
-  bits: u16,
-}
+// A header has 32 bits for the bytes in a second.
+pub data Format { is_float: Bool, channels: u16, rate: Rate, frame_size: FrameSize, bits: u16 }
+  where Int(rate) * frame_size < 1 << 32
 
 pub data Recording { format: Format, sound: List<u8> }
 
@@ -95,17 +90,13 @@ fn read_format(body: [u8]) -> Format fails Problem {
   if tag == extensible_tag { tag = body.le16(24) else fail :damaged }
   if tag != integer_tag and tag != float_tag { fail :compressed }
 
-  format = Format {
-    is_float: tag == float_tag,
-    channels: body.load_le16(2),
-    rate: Rate.of(body.load_le32(4)) else fail :damaged,
-    bytes_per_second: body.load_le32(8),
-    frame_size: FrameSize.of(body.load_le16(12)) else fail :damaged,
-    bits: body.load_le16(14),
-  }
-
-  if Int(format.frame_size) != Int(format.channels) * Int(format.bits).ceil_div(8) { fail :damaged }
-  format
+  // The bytes in a second aren't read. They follow from the rest, and some tools get them wrong.
+  (channels, bits) = (body.load_le16(2), body.load_le16(14))
+  rate = Rate.of(body.load_le32(4)) else fail :damaged
+  frame_size = FrameSize.of(body.load_le16(12)) else fail :damaged
+  if Int(frame_size) != Int(channels) * Int(bits).ceil_div(8) { fail :damaged }
+  if Int(rate) * frame_size >= 1 << 32 { fail :damaged }
+  Format { is_float: tag == float_tag, channels, rate, frame_size, bits }
 }
 
 // The byte that silence is made of. Only samples of one byte are unsigned.
@@ -132,7 +123,7 @@ pub fn Format.header(self, sound_size: Size) -> List<u8> {
   header.put_le16(if @is_float { float_tag } else { integer_tag })
   header.put_le16(@channels)
   header.put_le32(@rate)
-  header.put_le32(@bytes_per_second)
+  header.put_le32(u32(Int(@rate) * @frame_size))
   header.put_le16(@frame_size)
   header.put_le16(@bits)
   header.extend("data")

@@ -39,9 +39,10 @@ fn patched(at: Size, byte: u8) -> List<u8> {
 test "a file that can't be used is refused" {
   expect decode("ID3") fails :not_wav
   expect decode(patched(20, 7)) fails :compressed
-  expect decode(patched(25, 0)) fails :damaged  // The rate is 64.
-  expect decode(patched(32, 4)) fails :damaged  // A frame is larger than its samples.
-  expect decode(patched(40, 3)) fails :damaged  // The sound ends inside a frame.
+  expect decode(patched(25, 0)) fails :damaged     // The rate is 64.
+  expect decode(patched(27, 0x80)) fails :damaged  // A second has over 4 GiB.
+  expect decode(patched(32, 4)) fails :damaged     // A frame is larger than its samples.
+  expect decode(patched(40, 3)) fails :damaged     // The sound ends inside a frame.
   for size in 12..plain_file().size { expect decode(plain_file()[..size]) fails :damaged }
 }
 
