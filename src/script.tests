@@ -55,6 +55,13 @@ test "a mistake is explained" {
   expect read("at 5 say napay") fails Mistake { line_number: none, .. }
 }
 
+test "a comment or a gloss doesn't swallow the lines after an unusual line break" {
+  expect objection_to("at 80 say tusuy # fast\rat 90 say tiyay")
+    == "6: a line has to end with LF or CR LF"
+  expect objection_to("at 80 say tusuy to dance\u{2028}at 90 say tiyay")
+    == "6: a line has to end with LF or CR LF"
+}
+
 test "a damaged script is read or refused, with no panic" (position: u16, patch: Text) {
   at = Int(position) % samples.wave.size
   _ = read(samples.wave[..at] + patch + samples.wave[at + 1..]) catch _ { return }
