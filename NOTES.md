@@ -26,6 +26,7 @@ SPEC.md is a short brief. These are the readings that the program takes, for the
   its last pose or cue, and the soundtrack runs on if its last word is longer.
 - A pose that can't be reached, or not in time, isn't refused. It shows in errors.csv.
 - Events may be written in any order, but two poses can't share a tick, and nor can two words.
+- A line ends with LF or CR LF. Any other line break inside one is refused, even in a comment.
 - A script needs a pose to strike, and a figure needs a string. No string may be named `bar`.
 - Joints that a pose leaves out stay near where they're drawn, apart from its shift.
 - The floor stops joints and has friction. Limbs pass through each other, and strings weigh nothing.

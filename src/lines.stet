@@ -12,12 +12,20 @@ pub type Line { pub readonly number: Size, rest: Str }
 pub fn each_line(text: Str, read: fn(edit Line) fails Mistake) {
   for index, whole in text.trim_prefix("\u{feff}").lines() {
     var line = Line { number: index + 1, rest: whole.cut('#').0.trim() }
+    if whole.trim().chars.any(is_line_break) {
+      fail line.mistake("a line has to end with LF or CR LF")
+    }
+
     if line.is_finished() { continue }
     if line.rest.chars.any(is_unprintable) { fail line.mistake("there's a control character") }
     read(edit line)
     if not line.is_finished() { fail line.expected("the end of the line") }
   }
 }
+
+// An editor may start a new line at these, so what follows one mustn't pass for a comment or a
+// gloss.
+fn is_line_break(c: Char) -> Bool { c is '\u{b}'..='\r' | '\u{85}' | '\u{2028}' | '\u{2029}' }
 
 // These can't be in the names that are written to an SVG file.
 fn is_unprintable(c: Char) -> Bool { (c < ' ' and c != '\t') or c is '\u{fffe}' | '\u{ffff}' }
