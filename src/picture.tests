@@ -24,6 +24,43 @@ test "a caption is escaped, and lasts from its cue until the next" {
   expect svg.contains(`keyTimes="0;0.500000000;1.000000000"`)
 }
 
+// The text after each `start`, up to the next quote.
+fn values_after(svg: Str, start: Str) -> List<Text> {
+  svg.split_text(start).list()[1..].map(rest => Text(rest.cut('"').0))
+}
+
+fn numbers_in(text: Str) -> List<F64> {
+  text.split_in(ascii_set("MLQZ, ")).filter_map(word => word.to_float())
+}
+
+fn numbers_after(svg: Str, start: Str) -> List<F64> {
+  values_after(svg, start).flat_map(value => numbers_in(value))
+}
+
+// Whether the picture has this point, and `radius` around it, to the hundredth that it's written
+// in.
+fn is_in_view(view: [F64], x: F64, y: F64, radius: F64) -> Bool {
+  room = radius - 0.02
+  view[0] + room <= x <= view[0] + view[2] - room
+    and view[1] + room <= y <= view[1] + view[3] - room
+}
+
+// A usual sans-serif font's letters average under 0.7 of its size, even in bold.
+fn does_caption_fit(svg: Str, caption: Str) -> Bool {
+  size = numbers_after(svg, `font-size="`).last() else panic("there's no font size")
+  0.7 * size * F64(caption.char_count()) <= numbers_after(svg, `viewBox="`)[2]
+}
+
+test "the ring of a pose that's out of reach is in view" {
+  svg = drawn(samples.pendulum, "at 100 strike rest shift 400 0")
+  expect is_in_view(numbers_after(svg, `viewBox="`), 400.0, -250.0, 5.0)
+}
+
+test "a long gloss doesn't push its word out of view" {
+  caption = "napaykuy to greet, to salute, to pay one's respects to someone"
+  expect does_caption_fit(drawn(samples.pendulum, "at 9 strike rest\nat 9 say {caption}"), caption)
+}
+
 fn string_curve(hook: Point, joint: Point, slack: Int) -> Text {
   var curve = List<u8>()
   add_string(edit curve, hook, joint, slack)
