@@ -1,3 +1,4 @@
+import sim
 import ./plain
 import ./samples
 import ./puppets
@@ -59,6 +60,42 @@ test "the ring of a pose that's out of reach is in view" {
 test "a long gloss doesn't push its word out of view" {
   caption = "napaykuy to greet, to salute, to pay one's respects to someone"
   expect does_caption_fit(drawn(samples.pendulum, "at 9 strike rest\nat 9 say {caption}"), caption)
+}
+
+// Some points along an outline, which is a polygon or one curve.
+fn points_along(outline: Str) -> List<(F64, F64)> {
+  numbers = numbers_in(outline)
+  points = List.filled_by(numbers.size / 2, at => (numbers[2 * at], numbers[2 * at + 1]))
+  if not outline.contains("Q") { return points }
+
+  List.filled_by(9, eighths => {
+    part = F64(eighths) / 8.0
+    (first, middle, last) = ((1.0 - part).powi(2), 2.0 * part * (1.0 - part), part * part)
+    (
+      first * points[0].0 + middle * points[1].0 + last * points[2].0,
+      first * points[0].1 + middle * points[1].1 + last * points[2].1,
+    )
+  })
+}
+
+test "all that's drawn is in view" (is_wild: Bool) {
+  caption = "a {"to go ".repeat(Sim.below(40))}far"
+  svg = drawn(
+    "{samples.any_figure(is_wild)}paint 2b3a67 width {sim.one_of([0, 150, 2000])} over j0",
+    "{samples.any_script(is_wild)}at 9 say {caption}",
+  )
+
+  view = numbers_after(svg, `viewBox="`)
+  for line in svg.lines().filter(line => line.starts_with("<path")) {
+    radius = numbers_after(line, `stroke-width="`)[0] / 2.0
+    for outline in values_after(line, `values="`)[0].split(';') {
+      for (x, y) in points_along(outline) { expect is_in_view(view, x, y, radius) }
+    }
+  }
+
+  ys = numbers_after(svg, `cy="`)
+  for ring, x in numbers_after(svg, `cx="`) { expect is_in_view(view, x, ys[ring], 6.0) }
+  expect does_caption_fit(svg, caption)
 }
 
 fn string_curve(hook: Point, joint: Point, slack: Int) -> Text {
