@@ -32,6 +32,8 @@ SPEC.md is a short brief. These are the readings that the program takes, for the
 - The floor stops joints and has friction. Limbs pass through each other, and strings weigh nothing.
 - To fit the integers, a bone or a string is at least 1 mm long, a joint weighs 1 g to 100 kg, and a
   motor's speed is from one step a tick to 20 m a second. Walls and a ceiling are 5 m away.
+- The picture is framed to show every pose's rings, even far out of reach. A long caption is made
+  smaller to fit on one line.
 - Errors are compared to 10 nm, so two that print alike may differ.
 - Every input is checked before anything is written, and an output never replaces an input.
 - A recording is refused if anything follows its sound but padding, chunks of notes and an ID3 tag,
