@@ -19,6 +19,7 @@ import ./tables
 import ./trials { Stage }
 import ./units { mm }
 import ./wav { Recording }
+import ./written { Written }
 
 // Works out the winch steps and bar moves that make a string puppet act out a script.
 data Options {
@@ -131,9 +132,22 @@ fn lay_out_soundtrack(story: Script, options: Options) -> Layout? {
 // Reads each recording again, so that only one is held at a time.
 fn save_soundtrack(layout: Layout, options: Options) {
   folder = (options.recordings else return).path()
-  io.save_with(Output.soundtrack.path(options), add => {
-    _ = layout.write(word => read_sound(folder, word), add)
-  })
+  io.save_with(Output.soundtrack.path(options), add => { _ = copy_sounds(layout, folder, add) })
+}
+
+fn copy_sounds(layout: Layout, folder: Path, add: fn([u8]) fails io.Error) -> Written {
+  // What's heard at each word's cue is that word's own recording.
+  claim if succeeds {
+    every word in layout.words {
+      any read_sound(source, asked) returned sound {
+        source == folder
+          and asked == word
+          and appears_at(result.bytes, sound, soundtrack.cue_position(layout.format, word.tick))
+      }
+    }
+  }
+
+  layout.write(word => read_sound(folder, word), add)
 }
 
 fn read_sound(folder: Path, word: Word) -> List<u8> {
@@ -211,7 +225,11 @@ fn run(options: Options) {
     (last rehearsals.rehearse returned kept and kept == best)
       and (last figure.parse returned shape and shape == show.figure)
       and (last script.parse returned story and story == show.script)
-      and if sound is some(layout) { are_words_of(layout.words, show.script.cues) }
+      and if sound is some(layout) {
+        are_words_of(layout.words, show.script.cues)
+      } else {
+        options.recordings is none or show.script.cues.is_empty()
+      }
   }
 
   shape = parse_file(options.figure, options, text => figure.parse(text))

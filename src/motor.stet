@@ -92,6 +92,15 @@ pub fn Track.new(motor: Motor, ticks: Size = 0) -> Track {
 pub fn Track.follow(edit self, wish: Int) {
   claim @motor == old @motor and @positions.size == old @positions.size + 1
 
+  // A wish that the rating allows is met.
+  spec rating = (old @motor).rating
+  spec last = (old @positions)[old @positions.size - 1]
+  claim every to: Offset {
+    if wish == to * rating.step and rating.allows_position(to) and rating.allows_move(last, to) {
+      @positions.last() == to
+    }
+  }
+
   @positions.push(@motor.follow(@positions[@positions.size - 1], wish))
 }
 
