@@ -4,14 +4,21 @@
 SPEC.md is a short brief. These are the readings that the program takes, for the owner to confirm.
 - **Does the bar tilt?** It's taken only to travel left and right, with each winch fixed to it.
 - **Do the motors have limits on acceleration or force?** Only speed and length are limited, so a
-  motor may change speed sharply, and strings may pull against each other. The worst strain is
-  printed, but doesn't stop a run.
+  motor may change speed sharply. In the example, a winch changes by 350 mm a second in one tick.
+- **Should a run fail if it would tear the figure?** Strings may pull against each other. The worst
+  strain is printed, but doesn't stop a run, and rehearsals don't avoid it. If a pose puts the ends
+  of a 100 mm bone 240 mm apart, two strings can stretch it by 120 mm. The run then succeeds with an
+  error of 23 mm, where a real figure couldn't get under 70. To refuse that takes a limit on strain.
 - **What is the measured error?** The root mean square of the distance between each posed joint and
   its place in the pose. Each joint of each pose counts once, however long the pose is held.
 - **How long is a tick?** A hundredth of a second.
 - **Who speaks the words?** The program lists the cues, and lays the project's recordings out on
   one soundtrack. It doesn't drive motors or play sound itself.
 - **Where does a word begin?** At its recording's first sample. Silence before the voice isn't trimmed.
+- **Is a recording with no samples a mistake?** It's accepted, so it can stand in for a word that
+  hasn't been recorded yet. Nothing warns that the word is silent.
+- **May a recording be a link to a file outside its folder?** It's refused, with "access is denied",
+  so that a folder from someone else can't bring in other files. So is such a link in an output's place.
 
 ## Rules that must always hold
 1. A string only pulls. It never pushes a joint away, and a slack one does nothing.

@@ -54,9 +54,10 @@ A **script** names poses, and says when to strike them and when to speak.
 | stage.svg | The show as a looping animation, with captions |
 | soundtrack.wav | The recordings, to be started at tick 0 |
 
-It also prints the *worst strain*, the most that a bone or a string is off its length. A millimeter
-or so is normal when a string snaps taut. Much more means that strings are pulling against each
-other, or that a very light joint carries a heavy one, so don't run those steps on a real stage.
+It also prints the *worst strain*, the most that a bone or a string is off its length at any tick. A
+millimeter or so is normal when a string snaps taut. Much more means that strings are pulling against
+each other, or that a very light joint carries a heavy one. Then don't run those steps on a real
+stage, and don't trust the errors, since a stretched figure reaches poses that a real one can't.
 
 ## Speed
 Ten minutes of the example's figure, with 200 recorded verbs and 20 rehearsals, take about 6 s and
@@ -75,7 +76,8 @@ commands, and src/measure.stet what its error is. The proofs tie the code to tho
    right amount is only tested.
 2. **No motor is too fast.** winches.csv has a line for each tick, with steps for each of the
    figure's motors. They never exceed that motor's speed, whatever the plan asks for. A motor does
-   go to any whole step that it's asked for, if its limits allow that.
+   go to any whole step that it's asked for, if its limits allow that. That it's asked for what the
+   plan says is only tested.
 3. **No motor leaves its range.** A driver that counts those steps stays in the range, and gets to
    just the positions that are printed. For both rules, reading the limits from the figure's file
    is only tested.
@@ -92,15 +94,17 @@ commands, and src/measure.stet what its error is. The proofs tie the code to tho
    words, the rest of the header, and which recordings are refused are only tested. That a
    recording's size and format haven't changed is checked as it's copied.
 6. **The frames and the errors are the steps' own.** Each line of frames.csv and errors.csv is what
-   the steps in winches.csv produce, for the figure and the script that were read. The picture, the
-   worst strain, and the errors that are printed on the terminal are only tested.
+   the steps in winches.csv produce, for the figure and the script that were read. Reading the joints,
+   bones and poses from their files, the picture, the worst strain, and the errors that are printed
+   on the terminal are only tested.
 
 Where those proofs stop:
 - The moves in src/forces.stet are the meaning of gravity, bones, drag and the floor, so a mistake
   there would be in the claims too. They're tested against a plain version in floats, a pendulum's
   period and a free fall. It hasn't been compared with a real puppet.
 - A claim about a file covers the pieces that go through `Written.add`. That there are no others,
-  that they're saved under the right name, and the tables' headers are only tested.
+  that each file is saved and has the right name, that the recordings come from the right folder,
+  and the tables' headers are only tested.
 - They're about runs that finish. No WAV file can make its reader panic, but elsewhere, indexes and
   arithmetic that aren't proved safe are checked at run time.
 
