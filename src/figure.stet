@@ -8,6 +8,8 @@ pub const min_length = grains_per_mm
 
 const max_grams = 100_000
 const default_drag = 20
+const least_strain_limit = grains_per_mm / 10
+const default_strain_limit = 5 * grains_per_mm
 
 pub type Grams = Int where 1 <= it <= max_grams
 
@@ -35,6 +37,7 @@ pub type Figure {
   pub readonly bones: List<Bone>,
   pub readonly winches: List<Winch>,
   pub readonly drag: Drag,
+  pub readonly strain_limit: Int,  // how far a bone or a string may be off its length, in grains
   pub readonly paints: List<Paint>,
 }
   claim every bone in @bones {
@@ -63,7 +66,7 @@ pub fn Bar.hook_place(self, position: Offset, hook: Offset) -> Point {
 }
 
 pub fn parse(text: Str) -> Figure {
-  var bar: Bar? = none, drag: Drag? = none
+  var bar: Bar? = none, drag: Drag? = none, strain_limit: Int? = none
   var joints = List<Joint>(), bones = List<Bone>(), winches = List<Winch>()
   var paints = List<Paint>()
   lines.each_line(text, (edit line) => {
@@ -81,6 +84,9 @@ pub fn parse(text: Str) -> Figure {
     } else if line.accept("drag") {
       if drag is not none { fail line.mistake("the drag is already given") }
       drag = line.whole_number(0, 1000)
+    } else if line.accept("strain") {
+      if strain_limit is not none { fail line.mistake("the limit on strain is already given") }
+      strain_limit = line.millimeters(least_strain_limit, max_length)
     } else if line.accept("joint") {
       joints.push(read_joint(edit line, joints))
     } else if line.accept("bone") {
@@ -91,12 +97,20 @@ pub fn parse(text: Str) -> Figure {
     } else if line.accept("paint") {
       paints.push(read_paint(edit line, joints))
     } else {
-      fail line.expected("bar, drag, joint, bone, string or paint")
+      fail line.expected("bar, drag, strain, joint, bone, string or paint")
     }
   })
 
   if bar is some(overhead) and not winches.is_empty() {
-    return Figure { bar: overhead, joints, bones, winches, drag: drag else default_drag, paints }
+    return Figure {
+      bar: overhead,
+      joints,
+      bones,
+      winches,
+      drag: drag else default_drag,
+      strain_limit: strain_limit else default_strain_limit,
+      paints,
+    }
   }
 
   fail Mistake { line_number: none, message: "a figure needs a bar and at least one string" }

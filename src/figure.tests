@@ -56,6 +56,28 @@ test "each motor has just the limits that its line gives" (
   expect figure.motors().map(found => found.rating) == ratings
 }
 
+type StrainLimit = Int where 10_000 <= it <= 200_000_000
+
+// Rule 7 is proved of the figure's limit, so it's only as good as its reading.
+test "the limit on strain is just what its line gives, wherever that is" (limit: StrainLimit) {
+  var statements = samples.arm.lines().map(line => Text(line))
+  statements.insert(each(0, 4, 8), "strain {exact_mm(limit)}")
+  expect parse(statements.join("\n")).strain_limit == limit
+}
+
+test "a figure has one limit on strain, from 0.1 to 2,000 mm, which is 5 unless it's given" {
+  expect exact_mm(parse(samples.arm).strain_limit) == "5"
+  expect objection_to("strain {each("0.1", "2000")}") == "none"
+
+  wrong = each("0.09999", "2000.00001", "0", "-5", "5mm")
+  expect objection_to("strain {wrong}")
+    == "expected millimeters from 0.1 to 2000, with up to 5 decimals, but found \"{wrong}\""
+  expect parse("{samples.arm}\nstrain 5\nstrain 5") fails Mistake {
+    line_number: 10,
+    message: "the limit on strain is already given",
+  }
+}
+
 test "comments, tabs, CR LF and a byte-order mark change nothing" {
   spaced = samples.arm.replace(" ", " \t").replace("\n", " # ñawi\r\n\r\n")
   expect parse("\u{feff}# Maki\n{spaced}") == parse(samples.arm)
