@@ -70,6 +70,15 @@ pub spec fn Commands.motion_at(self, tick: Int) -> Motion {
   motion.after_tick(@stage.show.figure, sweep, @motion_at(tick - 1))
 }
 
+// How much longer a winch's string is than the distance from its hook to its joint.
+pub spec fn Commands.slack_at(self, tick: Int, index: Int) -> Int {
+  shape = @stage.show.figure
+  winch = shape.winches.get(index) else return 0
+  positions = @positions_at(tick)
+  hook = Point { x: i32(positions[0] + winch.hook), y: shape.bar.height }
+  positions[index + 1] - hook.distance(@motion_at(tick).joints[winch.joint])
+}
+
 // Whether this is the puppet at a tick.
 pub spec fn Commands.lead_to(self, puppet: Puppet, tick: Int) -> Bool {
   puppet.shape == @stage.show.figure

@@ -11,13 +11,13 @@ import ./performance { Performance }
 import ./picture
 import ./plan { Show }
 import ./rehearsals
-import ./replay { Review, Strain }
+import ./replay
 import ./schedule { Schedule }
 import ./script { Cue, Script }
 import ./soundtrack { Layout, Word }
 import ./tables
 import ./trials { Stage }
-import ./units { mm }
+import ./units { Point, mm }
 import ./wav { Recording }
 import ./written { Written }
 
@@ -167,8 +167,7 @@ fn read_sound(folder: Path, word: Word) -> List<u8> {
   sound
 }
 
-// Returns the worst strain.
-fn write_outputs(best: Performance, sound: Layout?, options: Options) -> Strain {
+fn write_outputs(best: Performance, sound: Layout?, options: Options) {
   // The frames, the steps and the errors are all of this one performance.
   claim before replay.act_out(acted, _, _) { acted == best }
   claim before tables.winches(written, _) { written == best.commands }
@@ -186,9 +185,9 @@ fn write_outputs(best: Performance, sound: Layout?, options: Options) -> Strain 
   // The frames use every core, and then each of the other files has one.
   commands = best.make_commands()
   show = best.stage.show
-  var review = Review {}
+  var stills = List<Point>()
   io.save_with(Output.frames.path(options), add => {
-    review = replay.act_out(best, commands, add).0
+    stills = replay.act_out(best, commands, add).0
   })
 
   _ = cores.map(Output.all, output => {
@@ -198,12 +197,10 @@ fn write_outputs(best: Performance, sound: Layout?, options: Options) -> Strain 
       :frames => {}
       :errors => io.save_with(path, add => { _ = tables.errors(best, add) })
       :cues => io.save_with(path, add => { _ = tables.cues(show.script, add) })
-      :picture => io.save_with(path, add => picture.draw(show, commands.tracks, review.stills, add))
+      :picture => io.save_with(path, add => picture.draw(show, commands.tracks, stills, add))
       :soundtrack => if sound is some(layout) { save_soundtrack(layout, options) }
     }
   })
-
-  review.strain
 }
 
 fn rehearse(stage: Stage, count: Size) -> Performance {
@@ -237,11 +234,11 @@ fn run(options: Options) {
   sound = lay_out_soundtrack(story, options)
   stage = Stage(Show(shape, story))
   best = rehearse(stage, options.rehearsals)
-  strain = write_outputs(best, sound, options) catch e { fail Failure.write_failed("{e}") }
+  write_outputs(best, sound, options) catch e { fail Failure.write_failed("{e}") }
   Console.print(
     "performance: {units.seconds(stage.show.script.last_tick)} s, error {mm(best.error)} mm"
   )
-  Console.print("worst strain: {mm(strain.amount)} mm, at tick {strain.tick}")
+  Console.print("worst strain: {mm(best.strain.amount)} mm, at tick {best.strain.tick}")
 }
 
 // Prints the message on standard error, with any control characters escaped, and returns the code.

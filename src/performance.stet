@@ -4,6 +4,7 @@ import ./commands { Checkpoint, Commands }
 import ./measure { Miss }
 import ./plan { PackedPlan, Show }
 import ./scenes
+import ./strains { Strain }
 import ./trials { Stage }
 import ./units { Point }
 
@@ -59,12 +60,14 @@ pub type Performance {
   pub readonly commands: ProofOnly<Commands>,
   pub readonly misses: List<List<Miss>>,
   pub readonly error: Int,  // in grains
+  pub readonly strain: Strain,
   pub readonly cuts: List<Checkpoint>,
 }
   claim @commands.stage == @stage
   claim if Commands(@stage, @pages) returns made { made == @commands }
   claim measure.are_misses(@commands, @misses)
   claim measure.is_error(@commands, @error)
+  claim @strain.is_worst(@commands, 0, @stage.show.script.last_tick + 1)
   claim scenes.are_cuts(@commands, @cuts, @stage.show.script.last_tick)
 
 pub fn Performance.new(stage: Stage, draft: Draft) -> Performance {
@@ -72,9 +75,17 @@ pub fn Performance.new(stage: Stage, draft: Draft) -> Performance {
   claim result.stage == stage and result.pages == draft.pages
 
   commands = Commands(stage, draft.pages)
-  (misses, cuts) = scenes.act_all(commands, draft.guesses)
+  (misses, strain, cuts) = scenes.act_all(commands, draft.guesses)
   error = measure.error_of(commands, misses)
-  Performance { stage, pages: draft.pages, commands: proof_only(commands), misses, error, cuts }
+  Performance {
+    stage,
+    pages: draft.pages,
+    commands: proof_only(commands),
+    misses,
+    error,
+    strain,
+    cuts,
+  }
 }
 
 pub fn Performance.make_commands(self) -> Commands {

@@ -27,7 +27,7 @@ test "a pose is measured on its own ticks, and no others" {
   expect found.misses.map(marks => mm(marks[0].reached.y)) == ["260.00", "262.20"]
 }
 
-test "a performance has the plain misses, whatever the director guessed" (
+test "a performance has the plain misses and strain, whatever the director guessed" (
   is_wild: Bool,
   wrong: u8?,
 ) {
@@ -50,6 +50,7 @@ test "a performance has the plain misses, whatever the director guessed" (
   expect found.make_commands().tracks == tracks
   expect found.misses == plain.misses(stage.show, tracks)
   expect found.error == plain.measured_error(stage.show, tracks)
+  expect found.strain == plain.worst_strain(stage.show, tracks)
 
   // The right guesses aren't wasted.
   expect found.cuts[1..][..trusted] == guesses[..trusted]
@@ -61,4 +62,23 @@ test "the first plan meets a slow lift, but leaves the weight swinging after a q
 
   dash = samples.show(samples.pendulum, "at 40 strike rest until 100 shift 80 0")
   expect plain.error(dash, plan.first_plan(dash)) > 20 * units.grains_per_mm
+}
+
+test "strings that pull a bone apart show up as strain" {
+  // The bone is 100 mm long, and its hooks are 300 mm apart.
+  trapeze = """
+    bar height 500 travel 0 0 speed 100 step 0.1
+    joint left at -50 400 mass 10
+    joint right at 50 400 mass 10
+    bone left right
+    string a to left hook -150 length 10 400 speed 500 step 0.1
+    string b to right hook 150 length 10 400 speed 500 step 0.1
+    """
+  show =
+    samples.show(trapeze, "pose wide\nput left at -70 500\nput right at 70 500\nat 50 strike wide")
+  (stage, first) = (Stage(show), plan.first_plan(show))
+  homes = List.filled_by(first.wishes.size, index => first.wishes[index % first.motors])
+  expect plain.performance_of(stage, plan.Plan { ..first, wishes: homes }).strain.amount
+    < units.grains_per_mm / 20
+  expect plain.performance_of(stage, first).strain.amount > 20 * units.grains_per_mm
 }

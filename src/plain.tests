@@ -6,6 +6,7 @@ import ./motor { Track }
 import ./performance
 import ./plan { Plan, Show, eased, whole }
 import ./puppets { Puppet }
+import ./strains { Strain }
 import ./trials { Stage }
 import ./units { Offset, Point }
 
@@ -142,6 +143,24 @@ pub fn measured_error(show: Show, commands: [Track]) -> Int {
 }
 
 pub fn error(show: Show, plan: Plan) -> Int { measured_error(show, tracks(show, plan)) }
+
+// On a tie, it's the first tick's, and then the first part's, with the bones before the strings.
+pub fn worst_strain(show: Show, commands: [Track]) -> Strain {
+  var worst = Strain {}
+  act(show, commands, (tick, puppet) => {
+    for index, bone in show.figure.bones {
+      amount = (puppet.place(bone.from).distance(puppet.place(bone.to)) - bone.length).abs()
+      if amount > worst.amount { worst = Strain { amount, tick, part: :bone(index) } }
+    }
+
+    for index in 0..show.figure.winches.size {
+      amount = -puppet.slack(index)
+      if amount > worst.amount { worst = Strain { amount, tick, part: :string(index) } }
+    }
+  })
+
+  worst
+}
 
 // The real code's performance of a whole plan, with no guesses to go by.
 pub fn performance_of(stage: Stage, plan: Plan) -> performance.Performance {

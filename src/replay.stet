@@ -4,7 +4,6 @@
 // by side. It all follows from the whole steps that the motors really take, as if from one run.
 import parallel
 import ./commands { Checkpoint, Commands }
-import ./figure { Figure }
 import ./performance { Performance }
 import ./picture { ticks_per_frame }
 import ./puppets { Puppet }
@@ -15,29 +14,11 @@ import ./written { Written }
 // This many scenes are held at a time.
 const scenes_at_once = 8
 
-// The most that any bone or string is off its length, in grains, and the first tick when it is.
-//
-// The simulation gives way where a real stage would stall or snap, as when two strings pull against
-// each other. This shows whether a performance relies on that.
-pub data Strain { amount: Int = 0, tick: Size = 0 }
-
-// `stills` has the joints at each frame of the picture.
-pub data Review { strain: Strain = Strain {}, stills: List<Point> = [] }
-
-// Some ticks, as lines of frames.csv and as what the other outputs need.
-data Scene { lines: List<u8> = [], review: Review = Review {} }
-
-// How much longer a winch's string is than the distance from its hook to its joint.
-spec fn slack_at(commands: Commands, tick: Int, index: Int) -> Int {
-  shape = commands.stage.show.figure
-  winch = shape.winches.get(index) else return 0
-  positions = commands.positions_at(tick)
-  hook = Point { x: i32(positions[0] + winch.hook), y: shape.bar.height }
-  positions[index + 1] - hook.distance(commands.motion_at(tick).joints[winch.joint])
-}
+// Some ticks, as lines of frames.csv, and as the joints at each frame of the picture.
+data Scene { lines: List<u8> = [], stills: List<Point> = [] }
 
 spec fn line_at(commands: Commands, tick: Int) -> List<u8> {
-  slacks = range_list(0, commands.tracks.size - 1).map(winch => slack_at(commands, tick, winch))
+  slacks = range_list(0, commands.tracks.size - 1).map(winch => commands.slack_at(tick, winch))
   tables.frame_line(tick, commands.motion_at(tick).joints, slacks)
 }
 
@@ -50,23 +31,9 @@ fn Scene.add(edit self, commands: Commands, tick: Size, puppet: Puppet) {
   claim @lines == old @lines + line_at(commands, tick)
 
   slacks = List.filled_by(puppet.cords.size, winch => puppet.slack(winch))
-  prove every winch in 0..slacks.size { slacks[winch] == slack_at(commands, tick, winch) }
+  prove every winch in 0..slacks.size { slacks[winch] == commands.slack_at(tick, winch) }
   tables.add_frame(edit @lines, tick, puppet.joints, slacks)
-  if tick % ticks_per_frame == 0 { @review.stills.extend(puppet.joints) }
-
-  amount = strain_of(commands.stage.show.figure, puppet, slacks)
-  if amount > @review.strain.amount { @review.strain = Strain { amount, tick } }
-}
-
-fn strain_of(shape: Figure, puppet: Puppet, slacks: [Int]) -> Int {
-  var amount = 0
-  for slack in slacks { amount = max(amount, -slack) }
-  for bone in shape.bones {
-    length = puppet.place(bone.from).distance(puppet.place(bone.to))
-    amount = max(amount, (length - bone.length).abs())
-  }
-
-  amount
+  if tick % ticks_per_frame == 0 { @stills.extend(puppet.joints) }
 }
 
 // The first tick of the scene that ends at a cut. The first scene is only tick 0.
@@ -98,12 +65,12 @@ fn act_scene(best: Performance, commands: Commands, cut: Size) -> Scene {
   scene
 }
 
-// Passes frames.csv to `add`, and returns what the other outputs need.
+// Passes frames.csv to `add`, and returns the joints at each frame of the picture.
 pub fn act_out<E>(
   best: Performance,
   commands: Commands,
   add: fn([u8]) fails E,
-) -> (Review, Written) {
+) -> (List<Point>, Written) {
   proved require commands == best.commands
 
   // After its header, the file has each tick's frame, just as the commands produce it.
@@ -114,8 +81,8 @@ pub fn act_out<E>(
   }
 
   show = best.stage.show
-  var review = Review {}, file = Written(), first = 0
-  review.stills.reserve((show.script.last_tick / ticks_per_frame + 1) * show.figure.joints.size)
+  var stills = List<Point>(), file = Written(), first = 0
+  stills.reserve((show.script.last_tick / ticks_per_frame + 1) * show.figure.joints.size)
   file.add(tables.frames_header(show.figure), add)
   spec header = file.bytes
   while first < best.cuts.size {
@@ -132,14 +99,13 @@ pub fn act_out<E>(
         first_tick(best.cuts, first + index + 1),
       )
       file.add(scene.lines, add)
-      review.stills.extend(scene.review.stills)
-      if scene.review.strain.amount > review.strain.amount { review.strain = scene.review.strain }
+      stills.extend(scene.stills)
     }
 
     first += count
   }
 
-  (review, file)
+  (stills, file)
 }
 
 proof fn lines_join(commands: Commands, middle: Int, end: Int) {

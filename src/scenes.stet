@@ -5,19 +5,22 @@ import ./commands { Checkpoint, Commands, position_at }
 import ./measure { Miss, Misses, are_misses, are_places }
 import ./motor { Track }
 import ./rows { lanes }
+import ./strains { Strain }
 import ./units { Offset, Point }
 
 // Each core acts out a scene in each lane of a chorus, and this many scenes are held at a time.
 const scenes_at_once = 4 * lanes
 
 // `places` has the joints at each tick after the start, but is empty where no pose is held.
-pub data Scene { start: Checkpoint, places: List<List<Point>>, end: Checkpoint }
+// `strain` is the worst in those ticks.
+pub data Scene { start: Checkpoint, places: List<List<Point>>, strain: Strain, end: Checkpoint }
 
 // Whether the rest of it is true, as long as its start is.
 pub spec fn Scene.follows(self, commands: Commands) -> Bool {
   @end.tick == @start.tick + @places.size
     and if commands.pass_through(@start) {
       commands.pass_through(@end)
+        and @strain.is_worst(commands, @start.tick + 1, @end.tick + 1)
         and every index, places in @places { are_places(commands, @start.tick + 1 + index, places) }
     }
 }
@@ -26,18 +29,20 @@ fn act(commands: Commands, start: Checkpoint, last: Size) -> Scene {
   require start.tick <= last <= commands.stage.show.script.last_tick
   claim result.start == start and result.end.tick == last and result.follows(commands)
 
-  var puppet = commands.puppet_at(start), places = List<List<Point>>()
+  var puppet = commands.puppet_at(start), places = List<List<Point>>(), strain = Strain {}
   for tick in start.tick + 1..last + 1 {
     invariant if commands.pass_through(start) {
       commands.lead_to(puppet, tick - 1)
+        and strain.is_worst(commands, start.tick + 1, tick)
         and every index, done in places { are_places(commands, start.tick + 1 + index, done) }
     }
 
     commands.play(edit puppet, tick)
     places.push(if commands.stage.show.held_strike(tick) is none { [] } else { puppet.joints })
+    strain.add(strains.at_tick(commands, tick, puppet.joints))
   }
 
-  Scene { start, places, end: Checkpoint(last, puppet) }
+  Scene { start, places, strain, end: Checkpoint(last, puppet) }
 }
 
 // Acts out the scene from each of these checkpoints to the tick of the next, each in its own lane.
@@ -51,7 +56,8 @@ fn act_together(commands: Commands, cuts: [Checkpoint]) -> List<Scene> {
 
   starts = cuts[..cuts.size - 1]
   var players = chorus_at(commands, starts), motors = positions_after(commands, starts, 0)
-  var scenes = starts.map(start => Scene { start, places: [], end: start }), longest = 0
+  var scenes = starts.map(start => Scene { start, places: [], strain: Strain {}, end: start })
+  var longest = 0
   for lane, start in starts {
     invariant every done in 0..lane { cuts[done + 1].tick - cuts[done].tick <= longest }
 
@@ -111,7 +117,8 @@ spec fn is_playing(
 spec fn Scene.is_under_way(self, commands: Commands, last: Int, elapsed: Int) -> Bool {
   @places.size == min(elapsed, last - @start.tick)
     and (if commands.pass_through(@start) {
-      every index, places in @places { are_places(commands, @start.tick + 1 + index, places) }
+      @strain.is_worst(commands, @start.tick + 1, @start.tick + 1 + @places.size)
+        and every index, places in @places { are_places(commands, @start.tick + 1 + index, places) }
     })
     and if @start.tick + elapsed >= last {
       @end.tick == last and if commands.pass_through(@start) { commands.pass_through(@end) }
@@ -135,12 +142,11 @@ fn Scene.film(
   tick = @start.tick + elapsed
   if tick > last { return }
 
-  is_held = commands.stage.show.held_strike(tick) is not none
-  @places.push(if is_held { chorus.points(players.joints, lane) } else { [] })
+  joints = chorus.points(players.joints, lane)
+  @places.push(if commands.stage.show.held_strike(tick) is none { [] } else { joints })
+  @strain.add(strains.at_tick(commands, tick, joints))
   if tick == last {
-    (joints, previous) =
-      (chorus.points(players.joints, lane), chorus.points(players.previous, lane))
-    @end = Checkpoint { tick, joints, previous }
+    @end = Checkpoint { tick, joints, previous: chorus.points(players.previous, lane) }
   }
 }
 
@@ -201,12 +207,13 @@ pub spec fn are_cuts(commands: Commands, cuts: [Checkpoint], last: Int) -> Bool 
 }
 
 // The scenes so far, joined end to end. `cuts` has where each begins, and where the last ends.
-type Reel { misses: Misses, cuts: List<Checkpoint> }
+type Reel { misses: Misses, strain: Strain, cuts: List<Checkpoint> }
 
 spec fn Reel.is_of(self, commands: Commands) -> Bool {
   @cuts.last() is some(end)
     and are_cuts(commands, @cuts, end.tick)
     and @misses.cover(commands, end.tick + 1)
+    and @strain.is_worst(commands, 0, end.tick + 1)
 }
 
 fn Reel.end(self) -> read Checkpoint { @cuts[@cuts.size - 1] }
@@ -220,20 +227,27 @@ fn Reel.join(edit self, commands: Commands, scene: Scene) {
   if scene.start != @end() { return }
   for index, places in scene.places { @misses.add(commands, scene.start.tick + 1 + index, places) }
 
+  @strain.add(scene.strain)
   @cuts.push(scene.end)
 }
 
-// Acts out the whole show. Returns its misses, and checkpoints that cut it into scenes.
+// Acts out the whole show. Returns its misses, its worst strain, and checkpoints that cut it into
+// scenes.
 //
 // `guesses` are where a rehearsal found the puppet to be, in order of time. They only save time.
 // The scenes that begin at them are acted side by side, and if one doesn't begin just where the
 // last ended, the rest of the show is acted in one run.
-pub fn act_all(commands: Commands, guesses: [Checkpoint]) -> (List<List<Miss>>, List<Checkpoint>) {
+pub fn act_all(
+  commands: Commands,
+  guesses: [Checkpoint],
+) -> (List<List<Miss>>, Strain, List<Checkpoint>) {
   claim are_misses(commands, result.0)
-  claim are_cuts(commands, result.1, commands.stage.show.script.last_tick)
+  claim result.1.is_worst(commands, 0, commands.stage.show.script.last_tick + 1)
+  claim are_cuts(commands, result.2, commands.stage.show.script.last_tick)
 
   start = commands.start()
-  var reel = Reel { misses: Misses(commands), cuts: [start] }
+  strain = strains.at_tick(commands, 0, start.joints)
+  var reel = Reel { misses: Misses(commands), strain, cuts: [start] }
   reel.misses.add(commands, 0, start.joints)
   cuts = [start] + guesses
   for first in 0..guesses.size by scenes_at_once {
@@ -248,5 +262,5 @@ pub fn act_all(commands: Commands, guesses: [Checkpoint]) -> (List<List<Miss>>, 
   }
 
   reel.join(commands, act(commands, reel.end(), commands.stage.show.script.last_tick))
-  (reel.misses.means(commands), reel.cuts)
+  (reel.misses.means(commands), reel.strain, reel.cuts)
 }
