@@ -118,6 +118,24 @@ test "each failure has its message and its exit code" with scenarios {
   })
 }
 
+// Runs the sample bone, with some more lines in its figure, and its ends posed `width` apart.
+fn run_bone(more_lines: Str, width: Int, rehearsals: Size) -> CommandResult {
+  write_file("bone.figure", "{samples.bone}\n{more_lines}")
+  write_file("wide.script", samples.spread(width))
+  run_command("bone.figure wide.script --out show --rehearsals {rehearsals}")
+}
+
+test "a show that would tear the figure is refused" with scenarios {
+  with_tool(() => {
+    expect run_bone("", 240, 0) == CommandResult {
+      ..refusal(1, "bone a b is 105.54 mm off its length at tick 92, over the limit of 5.00 mm"),
+      stdout: "first plan: error 67.43 mm\n",
+    }
+
+    expect read_file("show/winches.csv") is none
+  })
+}
+
 // Writes a recording with two samples of a byte to a tick, unless the rate says otherwise.
 fn record(path: Str, sound: [u8], rate: wav.Rate = 200) {
   format = wav.Format { is_float: false, channels: 1, rate, frame_size: 1, bits: 8 }

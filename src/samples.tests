@@ -35,6 +35,26 @@ pub const wave = """
   at 70 strike rest shift 30 0
   """
 
+// A bone of 100 mm, on two strings whose hooks are 300 mm apart.
+pub const bone = """
+  bar height 500 travel -200 200 speed 300 step 0.1
+  joint a at -50 300 mass 20
+  joint b at 50 300 mass 20
+  bone a b
+  string left to a hook -150 length 50 600 speed 500 step 0.1
+  string right to b hook 150 length 50 600 speed 500 step 0.1
+  """
+
+// A script that lifts `bone`, and puts its ends this many millimeters apart.
+pub fn spread(width: Int) -> Text {
+  """
+    pose wide
+    put a at {-width / 2} 450
+    put b at {width / 2} 450
+    at 100 strike wide until 150
+    """
+}
+
 pub fn show(figure_text: Str, script_text: Str) -> plan.Show {
   shape = figure.parse(figure_text)
   plan.Show(shape, script.parse(script_text, shape))
