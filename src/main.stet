@@ -15,11 +15,15 @@ import ./replay
 import ./schedule { Schedule }
 import ./script { Cue, Script }
 import ./soundtrack { Layout, Word }
+import ./strains
 import ./tables
 import ./trials { Stage }
 import ./units { Point, mm }
 import ./wav { Recording }
 import ./written { Written }
+
+// Nobody is given steps that would tear the figure.
+claim before tables.winches(commands, _) { strains.are_safe(commands) }
 
 // Works out the winch steps and bar moves that make a string puppet act out a script.
 data Options {

@@ -40,6 +40,12 @@ spec fn is_within(commands: Commands, tick: Int, limit: Int) -> Bool {
     and every winch in 0..shape.winches.size { string_strain(commands, tick, winch) <= limit }
 }
 
+// Whether the commands keep every bone and string within the figure's limit, all through the show.
+pub spec fn are_safe(commands: Commands) -> Bool {
+  show = commands.stage.show
+  every tick in 0..show.script.last_tick + 1 { is_within(commands, tick, show.figure.strain_limit) }
+}
+
 // Whether its part really has this strain at its tick, which is from `first` and before `end`.
 spec fn Strain.is_found_in(self, commands: Commands, first: Int, end: Int) -> Bool {
   (@amount == 0 and @tick == 0)

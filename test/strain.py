@@ -1,0 +1,66 @@
+#!/usr/bin/env python3
+"""Pulls a bone apart in many ways, and measures the strain from the files, in floats.
+
+A run either gives steps that keep within the figure's limit, or is refused and changes no file.
+"""
+import csv
+import math
+import os
+import random
+import re
+import subprocess
+from collections import Counter
+from pathlib import Path
+
+FIGURE = """bar height 500 travel -200 200 speed 300 step 0.1
+joint a at -50 300 mass {mass}
+joint b at 50 300 mass 20
+bone a b
+string left to a hook -150 length 50 600 speed {speed} step 0.1
+string right to b hook 150 length 50 600 speed {speed} step 0.1
+strain {limit}
+"""
+SCRIPT = "pose wide\nput a at -{half} {y}\nput b at {half} 450\nat 100 strike wide until 150\n"
+ROUNDING = 0.02  # frames.csv has hundredths of a millimeter
+
+
+def files():
+    return {file.name: file.read_bytes() for file in Path("show").glob("*")}
+
+
+def run(rehearsals):
+    command = [os.environ["PROGRAM"], "figure", "script", "-o", "show", "-n", str(rehearsals)]
+    return subprocess.run(command, capture_output=True, text=True)
+
+
+def strains():
+    winches, frames = (Path("show", name).read_text() for name in ("winches.csv", "frames.csv"))
+    for motors, frame in zip(csv.DictReader(winches.split()), csv.DictReader(frames.split())):
+        a, b = ((float(frame[f"{joint}_x"]), float(frame[f"{joint}_y"])) for joint in "ab")
+        bar = float(motors["bar_mm"])
+        yield abs(math.dist(a, b) - 100)
+        yield math.dist(a, (bar - 150, 500)) - float(motors["left_mm"])
+        yield math.dist(b, (bar + 150, 500)) - float(motors["right_mm"])
+
+
+rng, outcomes = random.Random(1), Counter()
+for _ in range(150):
+    limit = rng.choice([0.1, 1, 5, 20, 100])
+    figure = FIGURE.format(mass=rng.choice([1, 20, 900]), speed=rng.choice([500, 20000]), limit=limit)
+    script = SCRIPT.format(half=rng.randint(40, 100), y=rng.choice([0, 300, 450, 450]))
+    Path("figure").write_text(figure)
+    Path("script").write_text(script)
+
+    for rehearsals in 0, 5:
+        before = files()
+        result = run(rehearsals)
+        case = figure, script, result
+        outcomes[result.returncode] += 1
+        if result.returncode == 0:
+            worst, printed = max(strains()), re.search(r"worst strain: (\S+)", result.stdout)[1]
+            assert worst <= limit + ROUNDING and abs(worst - float(printed)) <= ROUNDING, case
+        else:
+            found = re.search(r"is (\S+) mm off its length", result.stderr)
+            assert result.returncode == 1 and float(found[1]) >= limit and files() == before, case
+
+assert min(outcomes[0], outcomes[1]) > 50, outcomes
