@@ -16,6 +16,9 @@ pub type Grams = Int where 1 <= it <= max_grams
 // The thousandths of its speed that a joint loses in each tick, to the air and to friction.
 pub type Drag = Int where 0 <= it <= 1000
 
+// How far a bone or a string may be off its length, in grains.
+pub type StrainLimit = Int where least_strain_limit <= it <= max_length
+
 // `place` is where the joint is drawn, with the bar at 0.
 pub data Joint { name: Text, place: Point, mass: Grams }
 
@@ -37,7 +40,7 @@ pub type Figure {
   pub readonly bones: List<Bone>,
   pub readonly winches: List<Winch>,
   pub readonly drag: Drag,
-  pub readonly strain_limit: Int,  // how far a bone or a string may be off its length, in grains
+  pub readonly strain_limit: StrainLimit,
   pub readonly paints: List<Paint>,
 }
   claim every bone in @bones {
@@ -66,7 +69,7 @@ pub fn Bar.hook_place(self, position: Offset, hook: Offset) -> Point {
 }
 
 pub fn parse(text: Str) -> Figure {
-  var bar: Bar? = none, drag: Drag? = none, strain_limit: Int? = none
+  var bar: Bar? = none, drag: Drag? = none, strain_limit: StrainLimit? = none
   var joints = List<Joint>(), bones = List<Bone>(), winches = List<Winch>()
   var paints = List<Paint>()
   lines.each_line(text, (edit line) => {

@@ -56,8 +56,6 @@ test "each motor has just the limits that its line gives" (
   expect figure.motors().map(found => found.rating) == ratings
 }
 
-type StrainLimit = Int where 10_000 <= it <= 200_000_000
-
 // Rule 7 is proved of the figure's limit, so it's only as good as its reading.
 test "the limit on strain is just what its line gives, wherever that is" (limit: StrainLimit) {
   var statements = samples.arm.lines().map(line => Text(line))

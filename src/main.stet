@@ -5,7 +5,7 @@ import cli
 import cores
 import io
 import system
-import ./figure
+import ./figure { Figure }
 import ./lines { Mistake }
 import ./performance { Performance }
 import ./picture
@@ -15,7 +15,7 @@ import ./replay
 import ./schedule { Schedule }
 import ./script { Cue, Script }
 import ./soundtrack { Layout, Word }
-import ./strains
+import ./strains { Strain }
 import ./tables
 import ./trials { Stage }
 import ./units { Point, mm }
@@ -43,7 +43,7 @@ Options is cli.Cli {
 }
 
 // The ways that a run can fail. Each one holds the message for the user.
-type Failure = bad_input(Text) | cannot_start(Text) | write_failed(Text)
+type Failure = bad_input(Text) | over_limit(Text) | cannot_start(Text) | write_failed(Text)
 
 table Output | file_name: Str {
   winches    | "winches.csv"
@@ -218,6 +218,11 @@ fn rehearse(stage: Stage, count: Size) -> Performance {
   })
 }
 
+fn explain_strain(shape: Figure, strain: Strain) -> Text {
+  "{strain.part.describe(shape)} is {mm(strain.amount)} mm off its length at tick {strain.tick}, "
+    + "over the limit of {mm(shape.strain_limit)} mm"
+}
+
 fn run(options: Options) {
   // What's written is the best performance, of the figure and the script that were read, and the
   // soundtrack is that script's.
@@ -238,6 +243,10 @@ fn run(options: Options) {
   sound = lay_out_soundtrack(story, options)
   stage = Stage(Show(shape, story))
   best = rehearse(stage, options.rehearsals)
+  if best.is_over() {
+    fail Failure.over_limit(explain_strain(stage.show.figure, best.strain))
+  }
+
   write_outputs(best, sound, options) catch e { fail Failure.write_failed("{e}") }
   Console.print(
     "performance: {units.seconds(stage.show.script.last_tick)} s, error {mm(best.error)} mm"
@@ -254,7 +263,7 @@ fn main() -> u8 {
   options = cli.read<Options>("marionette") catch e { return cli.report(e) }
   run(options) catch failure {
     return match failure {
-      :bad_input(message) => report_error(1, message)
+      :bad_input(message) | :over_limit(message) => report_error(1, message)
       :cannot_start(message) => report_error(2, message)
       :write_failed(message) => report_error(3, message)
     }

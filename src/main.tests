@@ -4,6 +4,7 @@ import sim
 import server/scenarios {
   CommandResult, check_concurrent, read_file, read_file_bytes, run_command, write_file,
 }
+import ./plain
 import ./puppets
 import ./samples
 
@@ -133,6 +134,75 @@ test "a show that would tear the figure is refused" with scenarios {
     }
 
     expect read_file("show/winches.csv") is none
+
+    rehearsed = run_bone("", 240, 20)
+    expect rehearsed.exit_code == 1 and rehearsed.stdout.lines().size == 21
+  })
+}
+
+test "a figure sets its own limit on strain, once" with scenarios {
+  with_tool(() => {
+    expect run_bone("strain 105.6", 240, 0) == CommandResult {
+      stdout: """
+        first plan: error 67.43 mm
+        performance: 2.50 s, error 67.43 mm
+        worst strain: 105.54 mm, at tick 92
+
+        """,
+    }
+
+    expect run_bone("strain 105.5", 240, 0) == CommandResult {
+      ..refusal(1, "bone a b is 105.54 mm off its length at tick 92, over the limit of 105.50 mm"),
+      stdout: "first plan: error 67.43 mm\n",
+    }
+
+    expect run_bone("strain 5\nstrain 6", 130, 0)
+      == refusal(1, "bone.figure:8: the limit on strain is already given")
+  })
+}
+
+test "a strain that equals the limit isn't over it, and a grain more is" with scenarios {
+  show = samples.show(samples.bone, samples.spread(240))
+  amount = plain.worst_strain(show, plain.tracks(show, plan.first_plan(show))).amount
+  with_tool(() => {
+    expect run_bone("strain {units.exact_mm(amount)}", 240, 0).exit_code == 0
+    expect run_bone("strain {units.exact_mm(amount - 1)}", 240, 0).exit_code == 1
+  })
+}
+
+test "a refused show leaves an earlier run's files as they were" with scenarios {
+  with_tool(() => {
+    record("r/wichay.wav", [1, 2])
+    expect run_command("bob lift --out show -r r -n 0").exit_code == 0
+    earlier = Output.all.map(output => read_file_bytes("show/{output.file_name}"))
+    expect earlier.all(file => file is not none)
+    expect run_bone("", 240, 0).exit_code == 1
+    expect Output.all.map(output => read_file_bytes("show/{output.file_name}")) == earlier
+  })
+}
+
+test "a refusal names a string if that's what is most strained" with scenarios {
+  with_tool(() => {
+    write_file(
+      "tug",
+      """
+        bar height 500 travel 0 0 speed 100 step 0.1
+        joint bob at 0 400 mass 10
+        string left to bob hook -150 length 10 400 speed 500 step 0.1
+        string right to bob hook 150 length 10 400 speed 500 step 0.1
+        string stay to bob hook 0 length 100 100 speed 500 step 0.1
+        """,
+    )
+    write_file("pull", "at 100 strike rest shift 120 90")
+    expect run_command("tug pull --out o -n 0").stderr
+      == "marionette: string right is 22.16 mm off its length at tick 98, over the limit of 5.00 mm\n"
+  })
+}
+
+test "a pose that's only out of reach isn't refused" with scenarios {
+  with_tool(() => {
+    write_file("far", "at 100 strike rest shift 1500 0")
+    expect run_command("bob far --out o -n 1").exit_code == 0
   })
 }
 

@@ -88,6 +88,13 @@ pub fn Performance.new(stage: Stage, draft: Draft) -> Performance {
   }
 }
 
+// Whether its worst strain is greater than the figure's limit.
+pub fn Performance.is_over(self) -> Bool {
+  claim result == not strains.are_safe(@commands)
+
+  @strain.amount > @stage.show.figure.strain_limit
+}
+
 pub fn Performance.make_commands(self) -> Commands {
   claim result == @commands
 

@@ -3,11 +3,22 @@
 // The simulation gives way where a real stage would stall or snap, as when two strings pull against
 // each other. Strain shows whether a performance relies on that.
 import ./commands { Commands }
+import ./figure { Figure }
 import ./forces { squared_span }
 import ./units { Point }
 
 // Each number is an index of the figure's bones or of its winches.
 pub type Part = bone(Size) | string(Size)
+
+pub fn Part.describe(self, shape: Figure) -> Text {
+  match self {
+    :bone(index) => {
+      bone = shape.bones[index]
+      "bone {shape.joints[bone.from].name} {shape.joints[bone.to].name}"
+    }
+    :string(index) => "string {shape.winches[index].name}"
+  }
+}
 
 // The most that any part is off its length in some ticks, in grains, and the first tick when it is.
 // `part` means nothing if there's no strain at all.

@@ -21,12 +21,13 @@ string b to right hook 150 length 10 400 speed 500 step 0.1
 """
 
 # Each show's figure, its number of poses, and how far they're shifted in millimeters. The whip and
-# the trapeze are too violent for the director's quickest moves.
+# the trapeze are too violent for the director's quickest moves, and have the loosest limit on
+# strain, so that it doesn't tame them.
 SHOWS = {
     "runa": (RUNA, 15, 40),
     "pendulum": (PENDULUM.format("50 700 speed 400"), 80, 90),
-    "whip": (PENDULUM.format("1 2000 speed 20000"), 40, 1500),
-    "trapeze": (TRAPEZE, 30, 120),
+    "whip": (PENDULUM.format("1 2000 speed 20000") + "strain 2000", 40, 1500),
+    "trapeze": (TRAPEZE + "strain 2000", 30, 120),
 }
 
 
