@@ -206,6 +206,20 @@ test "a pose that's only out of reach isn't refused" with scenarios {
   })
 }
 
+test "a revision that would take a show over the limit is dropped" with scenarios {
+  with_tool(() => {
+    expect run_bone("strain 20", 140, 1) == CommandResult {
+      stdout: """
+        first plan: error 51.61 mm
+        rehearsal 1: error 50.57 mm, dropped for strain 56.94 mm at tick 204
+        performance: 2.50 s, error 51.61 mm
+        worst strain: 13.01 mm, at tick 103
+
+        """,
+    }
+  })
+}
+
 // Writes a recording with two samples of a byte to a tick, unless the rate says otherwise.
 fn record(path: Str, sound: [u8], rate: wav.Rate = 200) {
   format = wav.Format { is_float: false, channels: 1, rate, frame_size: 1, bits: 8 }
