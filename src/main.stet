@@ -238,6 +238,13 @@ fn run(options: Options) {
       }
   }
 
+  // A show is only refused for strain if its first plan and its best are both over the limit.
+  claim if fails Failure.over_limit(_) {
+    last rehearsals.rehearse(_, first, _, _) returned best
+      and not strains.are_safe(first.commands)
+      and not strains.are_safe(best.commands)
+  }
+
   shape = parse_file(options.figure, options, text => figure.parse(text))
   story = parse_file(options.script, options, text => script.parse(text, shape))
   sound = lay_out_soundtrack(story, options)

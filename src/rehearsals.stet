@@ -3,6 +3,7 @@
 import ./measure { mean_square_error }
 import ./performance { Page, Performance }
 import ./schedule { Schedule }
+import ./strains { are_safe }
 import ./trials { Stage }
 
 // Rehearsals are numbered from 1. `error` is that of the revision, in grains.
@@ -24,6 +25,9 @@ pub fn rehearse(
   // Whatever the director does, the show is either the first one or a better one.
   claim result == old first
     or mean_square_error(result.commands) < mean_square_error(old first.commands)
+
+  // Rehearsing never tears a figure that the first plan spared.
+  claim if are_safe(old first.commands) { are_safe(result.commands) }
 
   // Every rehearsal is measured, and none did better than the one that's returned.
   claim perform.calls.size == count

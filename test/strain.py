@@ -51,16 +51,21 @@ for _ in range(150):
     Path("figure").write_text(figure)
     Path("script").write_text(script)
 
+    codes = []
     for rehearsals in 0, 5:
         before = files()
         result = run(rehearsals)
         case = figure, script, result
-        outcomes[result.returncode] += 1
+        codes.append(result.returncode)
         if result.returncode == 0:
             worst, printed = max(strains()), re.search(r"worst strain: (\S+)", result.stdout)[1]
             assert worst <= limit + ROUNDING and abs(worst - float(printed)) <= ROUNDING, case
         else:
             found = re.search(r"is (\S+) mm off its length", result.stderr)
             assert result.returncode == 1 and float(found[1]) >= limit and files() == before, case
+
+    # No show is refused because it was rehearsed.
+    assert codes != [0, 1], case
+    outcomes.update(codes)
 
 assert min(outcomes[0], outcomes[1]) > 50, outcomes
