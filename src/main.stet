@@ -213,7 +213,12 @@ fn rehearse(stage: Stage, count: Size) -> Performance {
   schedule.settle(is_kept: true)
   Console.print("first plan: error {mm(first.error)} mm")
   rehearsals.rehearse(edit schedule, first, count, verdict => {
-    outcome = if verdict.is_kept { "kept" } else { "dropped" }
+    outcome = match verdict.outcome {
+      :kept => "kept"
+      :no_better => "dropped"
+      :too_strained(strain) => "dropped for strain {mm(strain.amount)} mm at tick {strain.tick}"
+    }
+
     Console.print("rehearsal {verdict.rehearsal}: error {mm(verdict.error)} mm, {outcome}")
   })
 }

@@ -220,6 +220,26 @@ test "a revision that would take a show over the limit is dropped" with scenario
   })
 }
 
+test "a first plan that's over is still rehearsed, and may come within the limit" with scenarios {
+  with_tool(() => {
+    expect run_bone("", 140, 1) == CommandResult {
+      ..refusal(1, "bone a b is 56.94 mm off its length at tick 204, over the limit of 5.00 mm"),
+      stdout: "first plan: error 51.61 mm\nrehearsal 1: error 50.57 mm, kept\n",
+    }
+
+    expect run_bone("strain 1", 130, 0).exit_code == 1
+    expect run_bone("strain 1", 130, 1) == CommandResult {
+      stdout: """
+        first plan: error 50.84 mm
+        rehearsal 1: error 30.69 mm, kept
+        performance: 2.50 s, error 30.69 mm
+        worst strain: 0.63 mm, at tick 151
+
+        """,
+    }
+  })
+}
+
 // Writes a recording with two samples of a byte to a tick, unless the rate says otherwise.
 fn record(path: Str, sound: [u8], rate: wav.Rate = 200) {
   format = wav.Format { is_float: false, channels: 1, rate, frame_size: 1, bits: 8 }

@@ -1,16 +1,24 @@
 // Improves a performance, one revision at a time. The director proposes, and the measured error
-// decides.
+// and strain decide.
 import ./measure { mean_square_error }
 import ./performance { Page, Performance }
 import ./schedule { Schedule }
-import ./strains { are_safe }
+import ./strains { Strain, are_safe }
 import ./trials { Stage }
 
+// A revision is `too_strained` if its error is lower, but it would take the show over the limit.
+pub type Outcome = kept | no_better | too_strained(Strain)
+
 // Rehearsals are numbered from 1. `error` is that of the revision, in grains.
-pub data Verdict { rehearsal: Size, error: Int, is_kept: Bool }
+pub data Verdict { rehearsal: Size, error: Int, outcome: Outcome }
+
+// A lower error doesn't count if it comes from tearing a figure that's safe.
+spec fn beats(revised: Performance, best: Performance) -> Bool {
+  revised.error < best.error and (are_safe(revised.commands) or not are_safe(best.commands))
+}
 
 spec fn is_unbeaten(performance: Performance) -> Bool {
-  every perform(_, _, _, _) returned revised { performance.error <= revised.error }
+  every perform(_, _, _, _) returned revised { not beats(revised, performance) }
 }
 
 // Calls `announce` after each rehearsal, and returns the best performance.
@@ -38,7 +46,7 @@ pub fn rehearse(
     rehearsal == perform.calls.size + 1
       and ((pages == old first.pages and is_unbeaten(old first))
         or any perform(_, _, _, _) returned kept {
-          pages == kept.pages and kept.error < old first.error and is_unbeaten(kept)
+          pages == kept.pages and beats(kept, old first) and is_unbeaten(kept)
         })
   }
 
@@ -47,13 +55,13 @@ pub fn rehearse(
   for done in 0..count {
     invariant perform.calls.size == done and is_unbeaten(best) and best.stage == stage
     invariant best == old first
-      or (best.error < old first.error and any perform(_, _, _, _) returned kept { kept == best })
+      or (beats(best, old first) and any perform(_, _, _, _) returned kept { kept == best })
 
     revised = perform(edit schedule, stage, done + 1, best.pages)
     error = revised.error
-    is_kept = keep_if_better(edit best, revised)
-    schedule.settle(is_kept)
-    announce(Verdict { rehearsal: done + 1, error, is_kept })
+    outcome = keep_if_better(edit best, revised)
+    schedule.settle(is_kept: outcome is :kept)
+    announce(Verdict { rehearsal: done + 1, error, outcome })
   }
 
   best
@@ -78,14 +86,16 @@ fn perform(edit schedule: Schedule, stage: Stage, rehearsal: Size, pages: [Page]
   Performance(stage, draft)
 }
 
-fn keep_if_better(edit best: Performance, take revised: Performance) -> Bool {
-  claim result == ((old revised).error < (old best).error)
-  claim best == if result { old revised } else { old best }
-  claim if result {
+fn keep_if_better(edit best: Performance, take revised: Performance) -> Outcome {
+  claim (result is :kept) == beats(old revised, old best)
+  claim (result is :no_better) == ((old revised).error >= (old best).error)
+  claim best == if result is :kept { old revised } else { old best }
+  claim if result is :kept {
     mean_square_error(best.commands) < mean_square_error(old best.commands)
   }
 
-  if revised.error >= best.error { return false }
+  if revised.error >= best.error { return :no_better }
+  if revised.is_over() and not best.is_over() { return :too_strained(revised.strain) }
   best = revised
-  true
+  :kept
 }

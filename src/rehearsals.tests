@@ -1,6 +1,7 @@
 import ./samples
 import ./plain
 import ./plan
+import ./motor
 
 test "a revision with the same error isn't kept" {
   stage = Stage(samples.show(samples.pendulum, "at 0 strike rest shift 5 0"))
@@ -10,7 +11,7 @@ test "a revision with the same error isn't kept" {
   other = plain.performance_of(stage, changed)
   var best = copy first
   expect other.error == first.error and other.make_commands().tracks != first.make_commands().tracks
-  expect not keep_if_better(edit best, other)
+  expect keep_if_better(edit best, other) == :no_better
   expect best.make_commands().tracks == first.make_commands().tracks and best.cuts == first.cuts
 }
 
@@ -23,10 +24,53 @@ test "a revision is kept just when it beats all before it" {
   var verdicts = List<Verdict>(), lowest = first.error
   best = rehearse(edit schedule, first, 10, verdict => verdicts.push(verdict))
   for verdict in verdicts {
-    expect verdict.is_kept == (verdict.error < lowest)
+    expect verdict.outcome == if verdict.error < lowest { :kept } else { :no_better }
     lowest = min(lowest, verdict.error)
   }
 
-  expect verdicts.any(verdict => verdict.is_kept) and verdicts.any(verdict => not verdict.is_kept)
+  expect verdicts.any(verdict => verdict.outcome is :kept)
+  expect verdicts.any(verdict => verdict.outcome is :no_better)
   expect plain.measured_error(show, best.make_commands().tracks) == lowest
+}
+
+// The verdicts of the plain director's revisions, and the steps that they end with.
+fn plain_rehearsals(show: plan.Show, count: Size) -> (List<Verdict>, List<motor.Track>) {
+  var best = plan.first_plan(show), verdicts = List<Verdict>()
+  limit = show.figure.strain_limit
+  for done in 0..count {
+    revised = plain.revise(show, best, done)
+    error = plain.error(show, revised)
+    strain = plain.worst_strain(show, plain.tracks(show, revised))
+    was_within = plain.worst_strain(show, plain.tracks(show, best)).amount <= limit
+    outcome: Outcome = if error >= plain.error(show, best) {
+      :no_better
+    } else if was_within and strain.amount > limit {
+      :too_strained(strain)
+    } else {
+      :kept
+    }
+
+    if outcome is :kept { best = revised }
+    verdicts.push(Verdict { rehearsal: done + 1, error, outcome })
+  }
+
+  (verdicts, plain.tracks(show, best))
+}
+
+test "a show that comes within the limit stays there, and is still improved" {
+  set_time_limit(120s)
+
+  // The first plan's strain is 105.54 mm, and the first revision's is 90.21.
+  show = samples.show("{samples.bone}\nstrain 97", samples.spread(240))
+  stage = Stage(show)
+  var schedule = Schedule(performance.first_pages(show), 3, cores: 1)
+  first = Performance(stage, schedule.perform(stage).0)
+  schedule.settle(is_kept: true)
+  expect first.is_over()
+
+  var verdicts = List<Verdict>()
+  best = rehearse(edit schedule, first, 3, verdict => verdicts.push(verdict))
+  expect verdicts.map(verdict => verdict.outcome) is [:kept, :too_strained(_), :kept]
+  expect (verdicts, best.make_commands().tracks) == plain_rehearsals(show, 3)
+  expect not best.is_over()
 }

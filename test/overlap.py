@@ -22,12 +22,14 @@ string b to right hook 150 length 10 400 speed 500 step 0.1
 
 # Each show's figure, its number of poses, and how far they're shifted in millimeters. The whip and
 # the trapeze are too violent for the director's quickest moves, and have the loosest limit on
-# strain, so that it doesn't tame them.
+# strain, so that it doesn't tame them. The schedule's guesses go by errors alone, so they're wrong
+# whenever the strained trapeze has a revision dropped for its strain.
 SHOWS = {
     "runa": (RUNA, 15, 40),
     "pendulum": (PENDULUM.format("50 700 speed 400"), 80, 90),
     "whip": (PENDULUM.format("1 2000 speed 20000") + "strain 2000", 40, 1500),
     "trapeze": (TRAPEZE + "strain 2000", 30, 120),
+    "strained": (TRAPEZE + "strain 40", 15, 30),
 }
 
 
@@ -49,5 +51,6 @@ for name, (figure, poses, far) in SHOWS.items():
     alone = run(1)
     verdicts = re.findall(r"(kept|dropped)$", alone[0], re.M)
     assert "kept" in verdicts[verdicts.index("dropped") :], (name, verdicts)
+    assert name != "strained" or re.search(r"for strain .*\n.*kept", alone[0]), alone[0]
     for cores in 2, 3, 4, 8:
         assert run(cores) == alone, (name, cores)
