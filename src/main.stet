@@ -133,6 +133,16 @@ fn lay_out_soundtrack(story: Script, options: Options) -> Layout? {
   }
 }
 
+// A recording with no samples may stand in for a word, but the user has to know.
+fn warn_of_empty_recordings(words: [Word]) {
+  var named = Set<Text>()
+  for word in words {
+    if word.size > 0 or named.has(word.name) { continue }
+    named.add(word.name)
+    print_message("{word.name}.wav has no sound")
+  }
+}
+
 // Reads each recording again, so that only one is held at a time.
 fn save_soundtrack(layout: Layout, options: Options) {
   folder = (options.recordings else return).path()
@@ -253,6 +263,7 @@ fn run(options: Options) {
   shape = parse_file(options.figure, options, text => figure.parse(text))
   story = parse_file(options.script, options, text => script.parse(text, shape))
   sound = lay_out_soundtrack(story, options)
+  if sound is some(layout) { warn_of_empty_recordings(layout.words) }
   stage = Stage(Show(shape, story))
   best = rehearse(stage, options.rehearsals)
   if best.is_over() {
@@ -266,9 +277,12 @@ fn run(options: Options) {
   Console.print("worst strain: {mm(best.strain.amount)} mm, at tick {best.strain.tick}")
 }
 
-// Prints the message on standard error, with any control characters escaped, and returns the code.
+// Prints the message on standard error, with any control characters escaped.
+fn print_message(message: Str) { Log.line("marionette: {system.unquoted_line(message)}") }
+
 fn report_error(exit_code: u8, message: Str) -> u8 {
-  io.report(exit_code, "marionette: {system.unquoted_line(message)}")
+  print_message(message)
+  exit_code
 }
 
 fn main() -> u8 {

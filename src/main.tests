@@ -286,6 +286,52 @@ test "a recording that can't be used stops the run before it writes anything" wi
   })
 }
 
+test "each recording with no samples is named once, and the run goes on" with scenarios {
+  with_tool(() => {
+    command = "bone.figure lift.script --out show --rehearsals 0 --recordings words"
+    script = """
+      pose wide
+      put a at -50 350
+      put b at 50 350
+      at 100 strike wide until 150
+      at 10 say puriy to walk
+      at 120 say puriy to walk
+      """
+    write_file("bone.figure", samples.bone)
+    write_file("lift.script", script)
+    record("words/puriy.wav", [], 8000)
+    expect run_command(command) == CommandResult {
+      stdout: """
+        first plan: error 0.04 mm
+        performance: 2.50 s, error 0.04 mm
+        worst strain: 0.02 mm, at tick 94
+
+        """,
+      stderr: "marionette: puriy.wav has no sound\n",
+    }
+
+    // A recording of silence has samples.
+    write_file("lift.script", "{script}\nat 20 say ñawi\nat 30 say upallay")
+    record("words/ñawi.wav", [], 8000)
+    record("words/upallay.wav", [128], 8000)
+    expect run_command(command).stderr
+      == "marionette: puriy.wav has no sound\nmarionette: ñawi.wav has no sound\n"
+    expect read_file_bytes("show/soundtrack.wav") is not none
+  })
+}
+
+test "an empty recording is named even if the show is then refused" with scenarios {
+  with_tool(() => {
+    write_file("bone", samples.bone)
+    write_file("wide", "{samples.spread(240)}\nat 10 say puriy")
+    record("r/puriy.wav", [])
+    expect run_command("bone wide --out o -r r -n 0").stderr.lines() == [
+      "marionette: puriy.wav has no sound",
+      "marionette: bone a b is 105.54 mm off its length at tick 92, over the limit of 5.00 mm",
+    ]
+  })
+}
+
 test "a recording whose header was never finished isn't taken for silence" with scenarios {
   with_tool(() => {
     record("r/wichay.wav", [])
