@@ -13,10 +13,11 @@ tmp/show/stage.svg in a browser to watch them. Green rings show where each pose 
 - `--rehearsals N` sets how many revisions to try, 20 by default. The same input always gives the
   same output, on any number of cores.
 - `--recordings FOLDER` makes a soundtrack from WORD.wav for each word. The files have to be
-  uncompressed and of one format, and each has to end by the next word's cue.
+  uncompressed and of one format, and each has to end by the next word's cue. One with no
+  samples may stand in for a word, and is named on standard error.
 
-It exits with 1 for a mistake in an input, 2 for a wrong option or a file that can't be read, and 3
-if it can't write.
+It exits with 1 for a mistake in an input or a show that would tear the figure, 2 for a wrong option
+or a file that can't be read, and 3 if it can't write.
 
 ## Input
 Lengths are in millimeters, up to 2,000. x grows to the right, and y upward from the floor. A tick
@@ -27,6 +28,7 @@ A **figure** is drawn with the bar at 0, and its bones and strings start as long
 
     bar height 500 travel -200 200 speed 300 step 0.1   # mm a second, and mm a motor step
     drag 20                           # thousandths of speed lost in a tick (optional)
+    strain 5                          # mm that a bone or a string may be off its length (optional)
     joint body at 0 300 mass 50       # whole grams
     joint elbow at 30 260 mass 5
     joint hand at 80 260 mass 5
@@ -54,10 +56,24 @@ A **script** names poses, and says when to strike them and when to speak.
 | stage.svg | The show as a looping animation, with captions |
 | soundtrack.wav | The recordings, to be started at tick 0 |
 
-It also prints the *worst strain*, the most that a bone or a string is off its length at any tick. A
-millimeter or so is normal when a string snaps taut. Much more means that strings are pulling against
-each other, or that a very light joint carries a heavy one. Then don't run those steps on a real
-stage, and don't trust the errors, since a stretched figure reaches poses that a real one can't.
+A motor may change speed sharply, since neither its acceleration nor its force is limited. In the
+example, a winch changes by 350 mm a second in one tick.
+
+## Strain
+A run also prints the *worst strain*, the most that a bone or a string is off its length at any tick.
+A millimeter or so is normal when a string snaps taut. Much more means that strings are pulling
+against each other, or that a very light joint carries a heavy one. So a figure has a limit, which is
+5 mm unless its `strain` line gives another, from 0.1 to 2,000. Under a loose limit, don't trust the
+errors, since a stretched figure reaches poses that a real one can't.
+
+A revision that would take the show over the limit is dropped, even if its error is lower:
+
+    rehearsal 1: error 50.57 mm, dropped for strain 56.94 mm at tick 204
+
+A first plan that's over the limit is still rehearsed, and may come within it. If the show is still
+over after the last rehearsal, the run fails. It writes nothing, and leaves an earlier run's files.
+
+    marionette: bone a b is 105.54 mm off its length at tick 92, over the limit of 5.00 mm
 
 ## Speed
 Ten minutes of the example's figure, with 200 recorded verbs and 20 rehearsals, take about 6 s and
@@ -67,7 +83,8 @@ keeps them to one, which also takes less memory.
 
 ## What's proved
 The numbers are those of the rules in NOTES.md. src/motion.stet says what a figure does under its
-commands, and src/measure.stet what its error is. The proofs tie the code to those two.
+commands, src/measure.stet what its error is, and src/strains.stet what its strain is. The proofs tie
+the code to those three.
 
 1. **Strings only pull.** In every Verlet step of every tick that's measured or written, a string
    moves no joint but the one that the figure ties it to, and never moves that one away from its
@@ -82,11 +99,12 @@ commands, and src/measure.stet what its error is. The proofs tie the code to tho
    just the positions that are printed. For both rules, reading the limits from the figure's file
    is only tested.
 4. **Rehearsing never makes the show worse.** The first performance and every revision are judged
-   by the measured error of their own winch steps. A revision is kept exactly when that's lower, and
-   what's written is the first performance or a better one, which no rehearsal beat. That each
-   rehearsal revised the best plan so far is checked on every call, since no proof can follow a job
-   between cores. That rehearsals improve anything, that the first performance is the plan made by
-   geometry, and that any number of cores gives the same bytes, are only tested.
+   by the measured error of their own winch steps. A revision is kept exactly when that's lower and
+   it doesn't take the show over the limit on strain. What's written is the first performance or a
+   better one, which no rehearsal beat by that rule. That each rehearsal revised the best plan so far
+   is checked on every call, since no proof can follow a job between cores. That rehearsals improve
+   anything, that the first performance is the plan made by geometry, and that any number of cores
+   gives the same bytes, are only tested.
 5. **Words are on cue.** A cue has the tick that its line gives, and sorting the script loses none.
    cues.csv lists each with that tick. The soundtrack has the whole of the sound in each word's own
    file, starting on the first sample of its tick, and its header has the right rate and size.
@@ -95,8 +113,15 @@ commands, and src/measure.stet what its error is. The proofs tie the code to tho
    recording's size and format haven't changed is checked as it's copied.
 6. **The frames and the errors are the steps' own.** Each line of frames.csv and errors.csv is what
    the steps in winches.csv produce, for the figure and the script that were read. Reading the joints,
-   bones and poses from their files, the picture, the worst strain, and the errors that are printed
-   on the terminal are only tested.
+   bones and poses from their files, the picture, and the errors that are printed on the terminal are
+   only tested.
+7. **The steps never tear the figure.** The steps in winches.csv keep every bone and string within
+   the figure's limit, to 10 nm, at each tick from 0 to the last. A performance's worst strain is
+   that of its own steps, with the first tick that has it, and a bone or a string that has it then.
+   Reading the limit from the figure's file, printing the strain and the part's name, and that a
+   refused run exits with 1 and changes no file are only tested.
+8. **Rehearsing never gets a show refused.** A run is refused for strain only if both its first
+   performance and its best one really are over the limit.
 
 Where those proofs stop:
 - The moves in src/forces.stet are the meaning of gravity, bones, drag and the floor, so a mistake
