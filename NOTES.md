@@ -1,7 +1,8 @@
 # Notes
 
 ## Open questions
-None.
+- May a clip's 50 ticks at home begin before its acting and its last recording have ended? The
+  program takes it that they may, so a clip that's already at home by then ends at once.
 
 ## Rules that must always hold
 1. A string only pulls. It never pushes a joint away, and a slack one does nothing.
@@ -13,7 +14,11 @@ None.
 6. The frames and the errors that I'm given are what the winch steps that I'm given produce.
 7. I'm never given steps that put a bone or a string further off its length than the figure's limit
    on strain, at any tick of the show.
-8. If the first plan is within that limit, no number of rehearsals gets the show refused.
+8. If the first plan of a show or a clip isn't over, no number of rehearsals gets it refused.
+9. Every clip that I'm given ends at home, with its words finished, so any clip can follow any
+   other. Rules 1 to 7 hold to its last tick.
+10. Adding, changing or moving one clip never changes a byte of another's files, on any number of
+    cores.
 
 ## Other rules
 - The bar doesn't tilt. It only travels left and right, with each winch fixed to it.
@@ -55,6 +60,27 @@ None.
   since that may be more of the word.
 - A recording is read twice: to check it, before the rehearsals, and to copy it, after them. If it
   has gone by then, or has another length or format, that's a failure to write the soundtrack.
-- A run removes the six outputs of an earlier run, including its soundtrack, before it writes its
-  own. If writing fails, some files are missing, but they're never from two shows. Two runs into one
-  folder take turns to write.
+- A show's run removes the six outputs of an earlier run, including its soundtrack, before it
+  writes its own. If writing fails, some files are missing, but they're never from two shows. Two
+  runs into one folder take turns to write.
+
+## Other rules for clips
+- `clip NAME` begins a clip, which has the `at` lines up to the next one, with ticks that count from
+  0. A pose serves every line below it. An `at` before the first `clip`, a clip that strikes no
+  pose, and a name that's repeated or has `/`, `\` or `.` are mistakes.
+- A clip is planned, revised and acted as a script with only its events is. Then it goes home.
+- It's *at home* when every motor is on its step of tick 0, and every joint is within 5 mm of its
+  place at tick 0. A figure's one line `home MM`, from 0.1 to 2,000, replaces the 5. A joint that's
+  just that far away is at home.
+- A clip can't end before its acting and its last recording have. From then, it ends at the first
+  tick when it's been at home for 50 ticks running. It has 30 seconds from then to manage that.
+- A clip's performance includes the way home, where strain counts too. One that doesn't get home in
+  time is also *over*, and the rules above decide what's kept and refused.
+- If any clip is over, no file changes, and each such clip has a line on standard error. That gives
+  its strain if that's over, or else the first motor or the farthest joint that was last astray.
+- Every input is checked before any clip is rehearsed. So a clip's soundtrack has to fit in a WAV
+  file even if the clip takes all of its 30 seconds.
+- One clip's recordings have to be of one format, but two clips' may differ. A clip with no words
+  has no soundtrack.
+- An earlier clips.csv is removed before any other file changes, and the new one is written last.
+  In each clip's folder, the six outputs are replaced as a show's are. All else is left alone.
