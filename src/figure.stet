@@ -8,16 +8,16 @@ pub const min_length = grains_per_mm
 
 const max_grams = 100_000
 const default_drag = 20
-const least_strain_limit = grains_per_mm / 10
-const default_strain_limit = 5 * grains_per_mm
+const least_limit = grains_per_mm / 10
+const default_limit = 5 * grains_per_mm
 
 pub type Grams = Int where 1 <= it <= max_grams
 
 // The thousandths of its speed that a joint loses in each tick, to the air and to friction.
 pub type Drag = Int where 0 <= it <= 1000
 
-// How far a bone or a string may be off its length, in grains.
-pub type StrainLimit = Int where least_strain_limit <= it <= max_length
+// How far something may be from what it should be, in grains.
+pub type Limit = Int where least_limit <= it <= max_length
 
 // `place` is where the joint is drawn, with the bar at 0.
 pub data Joint { name: Text, place: Point, mass: Grams }
@@ -40,7 +40,8 @@ pub type Figure {
   pub readonly bones: List<Bone>,
   pub readonly winches: List<Winch>,
   pub readonly drag: Drag,
-  pub readonly strain_limit: StrainLimit,
+  pub readonly strain_limit: Limit,  // for a bone or a string, from its length
+  pub readonly home_limit: Limit,    // for a joint that's at home, from its place at tick 0
   pub readonly paints: List<Paint>,
 }
   claim every bone in @bones {
@@ -69,7 +70,8 @@ pub fn Bar.hook_place(self, position: Offset, hook: Offset) -> Point {
 }
 
 pub fn parse(text: Str) -> Figure {
-  var bar: Bar? = none, drag: Drag? = none, strain_limit: StrainLimit? = none
+  var bar: Bar? = none, drag: Drag? = none
+  var strain_limit: Limit? = none, home_limit: Limit? = none
   var joints = List<Joint>(), bones = List<Bone>(), winches = List<Winch>()
   var paints = List<Paint>()
   lines.each_line(text, (edit line) => {
@@ -89,7 +91,10 @@ pub fn parse(text: Str) -> Figure {
       drag = line.whole_number(0, 1000)
     } else if line.accept("strain") {
       if strain_limit is not none { fail line.mistake("the limit on strain is already given") }
-      strain_limit = line.millimeters(least_strain_limit, max_length)
+      strain_limit = line.millimeters(least_limit, max_length)
+    } else if line.accept("home") {
+      if home_limit is not none { fail line.mistake("the distance from home is already given") }
+      home_limit = line.millimeters(least_limit, max_length)
     } else if line.accept("joint") {
       joints.push(read_joint(edit line, joints))
     } else if line.accept("bone") {
@@ -100,7 +105,7 @@ pub fn parse(text: Str) -> Figure {
     } else if line.accept("paint") {
       paints.push(read_paint(edit line, joints))
     } else {
-      fail line.expected("bar, drag, strain, joint, bone, string or paint")
+      fail line.expected("bar, drag, strain, home, joint, bone, string or paint")
     }
   })
 
@@ -111,7 +116,8 @@ pub fn parse(text: Str) -> Figure {
       bones,
       winches,
       drag: drag else default_drag,
-      strain_limit: strain_limit else default_strain_limit,
+      strain_limit: strain_limit else default_limit,
+      home_limit: home_limit else default_limit,
       paints,
     }
   }

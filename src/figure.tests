@@ -57,7 +57,7 @@ test "each motor has just the limits that its line gives" (
 }
 
 // Rule 7 is proved of the figure's limit, so it's only as good as its reading.
-test "the limit on strain is just what its line gives, wherever that is" (limit: StrainLimit) {
+test "the limit on strain is just what its line gives, wherever that is" (limit: Limit) {
   var statements = samples.arm.lines().map(line => Text(line))
   statements.insert(each(0, 4, 8), "strain {exact_mm(limit)}")
   expect parse(statements.join("\n")).strain_limit == limit
@@ -73,6 +73,27 @@ test "a figure has one limit on strain, from 0.1 to 2,000 mm, which is 5 unless 
   expect parse("{samples.arm}\nstrain 5\nstrain 5") fails Mistake {
     line_number: 10,
     message: "the limit on strain is already given",
+  }
+}
+
+// Rule 9 is proved of the figure's distance from home, so it's only as good as its reading.
+test "the distance from home is just what its line gives, wherever that is" (limit: Limit) {
+  var statements = samples.arm.lines().map(line => Text(line))
+  statements.insert(each(0, 4, 8), "home {exact_mm(limit)}")
+  figure = parse(statements.join("\n"))
+  expect figure.home_limit == limit and exact_mm(figure.strain_limit) == "5"
+}
+
+test "a figure has one distance from home, from 0.1 to 2,000 mm, which is 5 unless it's given" {
+  expect exact_mm(parse("{samples.arm}\nstrain 9").home_limit) == "5"
+  expect objection_to("home {each("0.1", "2000")}") == "none"
+
+  wrong = each("0.09999", "2000.00001", "0", "-5", "5mm")
+  expect objection_to("home {wrong}")
+    == "expected millimeters from 0.1 to 2000, with up to 5 decimals, but found \"{wrong}\""
+  expect parse("{samples.arm}\nhome 5\nhome 5") fails Mistake {
+    line_number: 10,
+    message: "the distance from home is already given",
   }
 }
 
