@@ -2,23 +2,31 @@
 import ./motion { Motion, Sweep }
 import ./motor { Track }
 import ./performance { Page, page_ticks }
+import ./plan { Plan }
 import ./puppets { Puppet }
 import ./trials { Stage }
 import ./units { Offset, Point, ticks_per_second }
 
-pub type Commands { pub readonly stage: read Stage, pub readonly tracks: List<Track> }
+pub type Commands {
+  pub readonly stage: read Stage,
+  pub readonly tracks: List<Track>,
+  pub readonly last_tick: Size,
+}
   // There's a track for each of the figure's motors, with a position for each tick.
   claim @tracks.size == @stage.show.figure.winches.size + 1
   claim every motor, track in @tracks {
-    track.motor == @stage.show.figure.motor(motor)
-      and track.positions.size == @stage.show.script.last_tick + 1
+    track.motor == @stage.show.figure.motor(motor) and track.positions.size == @last_tick + 1
   }
+  // They last for all of the script.
+  claim @last_tick >= @stage.show.script.last_tick
 
-// The commands that come as near to a plan as the motors can.
-pub fn Commands.new(stage: Stage, pages: [Page]) -> Commands {
+// The commands that come as near to a plan as the motors can. `way_home` is a plan for the ticks
+// after the script's last.
+pub fn Commands.new(stage: Stage, pages: [Page], way_home: Plan? = none) -> Commands {
   from stage
 
   claim result.stage == stage
+  claim if way_home is none { result.last_tick == stage.show.script.last_tick }
 
   show = stage.show
   (ticks, end) = (page_ticks(show), show.script.last_tick + 1)
@@ -33,14 +41,15 @@ pub fn Commands.new(stage: Stage, pages: [Page]) -> Commands {
     page.command(edit tracks, first)
   }
 
-  Commands { stage, tracks }
+  if way_home is some(way) { way.command(edit tracks, way.end()) }
+  Commands { stage, tracks, last_tick: tracks[0].positions.size - 1 }
 }
 
 // A driver that counts a motor's steps from its home stays inside the range that the figure gives
 // that motor, and is never asked for more than its speed.
 pub proof fn no_motor_is_overdriven(commands: Commands, motor: Size, tick: Size) {
   require motor <= commands.stage.show.figure.winches.size
-  require tick <= commands.stage.show.script.last_tick
+  require tick <= commands.last_tick
 
   spec rated = commands.stage.show.figure.motor(motor)
   spec track = commands.tracks[motor]
@@ -108,7 +117,7 @@ pub fn Checkpoint.new(tick: Size, puppet: Puppet) -> Checkpoint {
 }
 
 pub spec fn Commands.pass_through(self, checkpoint: Checkpoint) -> Bool {
-  checkpoint.tick <= @stage.show.script.last_tick
+  checkpoint.tick <= @last_tick
     and Motion { joints: checkpoint.joints, previous: checkpoint.previous }
       == @motion_at(checkpoint.tick)
 }

@@ -131,7 +131,7 @@ spec fn is_added(before: Totals, after: Totals, mark: Mark, places: [Point]) -> 
 
 // Returns a Miss for each mark of each strike.
 pub fn Misses.means(self, commands: Commands) -> List<List<Miss>> {
-  proved require @cover(commands, commands.stage.show.script.last_tick + 1)
+  proved require @cover(commands, commands.last_tick + 1)
   claim are_misses(commands, result)
 
   List.filled_by(@totals.size, index => {

@@ -67,8 +67,8 @@ pub type Performance {
   claim if Commands(@stage, @pages) returns made { made == @commands }
   claim measure.are_misses(@commands, @misses)
   claim measure.is_error(@commands, @error)
-  claim @strain.is_worst(@commands, 0, @stage.show.script.last_tick + 1)
-  claim scenes.are_cuts(@commands, @cuts, @stage.show.script.last_tick)
+  claim @strain.is_worst(@commands, 0, @commands.last_tick + 1)
+  claim scenes.are_cuts(@commands, @cuts, @commands.last_tick)
 
 pub fn Performance.new(stage: Stage, draft: Draft) -> Performance {
   from stage

@@ -164,7 +164,7 @@ pub fn draw<E>(show: Show, tracks: [Track], stills: [Point], add: fn([u8]) fails
     for mark in strike.marks { view.include(mark.place.x, mark.place.y) }
   }
 
-  duration = show.script.last_tick.round_down(ticks_per_frame)
+  duration = (frames - 1) * ticks_per_frame
   add(backdrop(view, shape.bar.height))
   var outline = List<u8>()
   for part in parts(shape) {

@@ -115,11 +115,11 @@ pub fn pages(show: Show, take plan: Plan) -> List<performance.Page> {
   found
 }
 
-// Calls `watch` with one puppet at each tick of the show.
+// Calls `watch` with one puppet at each tick of the commands.
 pub fn act<E>(show: Show, commands: [Track], watch: fn(Size, Puppet) fails E) {
   var puppet = puppets.settled(show.figure)
   watch(0, puppet)
-  for tick in 1..=show.script.last_tick {
+  for tick in 1..commands[0].positions.size {
     puppet.tick(commands.map(track => track.grains(tick)))
     watch(tick, puppet)
   }

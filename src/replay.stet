@@ -77,13 +77,13 @@ pub fn act_out<E>(
   claim if succeeds {
     result.1.bytes
       == tables.frames_header(best.stage.show.figure).bytes
-        + lines_for(commands, 0, best.stage.show.script.last_tick + 1)
+        + lines_for(commands, 0, commands.last_tick + 1)
   }
 
-  show = best.stage.show
+  shape = best.stage.show.figure
   var stills = List<Point>(), file = Written(), first = 0
-  stills.reserve((show.script.last_tick / ticks_per_frame + 1) * show.figure.joints.size)
-  file.add(tables.frames_header(show.figure), add)
+  stills.reserve((commands.last_tick / ticks_per_frame + 1) * shape.joints.size)
+  file.add(tables.frames_header(shape), add)
   spec header = file.bytes
   while first < best.cuts.size {
     invariant file.bytes == header + lines_for(commands, 0, first_tick(best.cuts, first))

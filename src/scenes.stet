@@ -26,7 +26,7 @@ pub spec fn Scene.follows(self, commands: Commands) -> Bool {
 }
 
 fn act(commands: Commands, start: Checkpoint, last: Size) -> Scene {
-  require start.tick <= last <= commands.stage.show.script.last_tick
+  require start.tick <= last <= commands.last_tick
   claim result.start == start and result.end.tick == last and result.follows(commands)
 
   var puppet = commands.puppet_at(start), places = List<List<Point>>(), strain = Strain {}
@@ -49,7 +49,7 @@ fn act(commands: Commands, start: Checkpoint, last: Size) -> Scene {
 fn act_together(commands: Commands, cuts: [Checkpoint]) -> List<Scene> {
   require 2 <= cuts.size <= lanes + 1
   require every index in 1..cuts.size {
-    cuts[index - 1].tick <= cuts[index].tick <= commands.stage.show.script.last_tick
+    cuts[index - 1].tick <= cuts[index].tick <= commands.last_tick
   }
 
   claim every scene in result { scene.follows(commands) }
@@ -96,7 +96,7 @@ fn act_together(commands: Commands, cuts: [Checkpoint]) -> List<Scene> {
 
 // A lane that has finished its scene plays on, but not past the end of the show.
 fn tick_after(commands: Commands, start: Checkpoint, elapsed: Size) -> Size {
-  min(start.tick + elapsed, commands.stage.show.script.last_tick)
+  min(start.tick + elapsed, commands.last_tick)
 }
 
 spec fn is_playing(
@@ -107,10 +107,9 @@ spec fn is_playing(
   elapsed: Int,
 ) -> Bool {
   lane < lanes
-    and if commands.pass_through(start)
-        and start.tick + elapsed <= commands.stage.show.script.last_tick {
-          players.motion(lane) == commands.motion_at(start.tick + elapsed)
-        }
+    and if commands.pass_through(start) and start.tick + elapsed <= commands.last_tick {
+      players.motion(lane) == commands.motion_at(start.tick + elapsed)
+    }
 }
 
 // Whether a scene that ends at `last` has the ticks that have elapsed so far.
@@ -134,7 +133,7 @@ fn Scene.film(
   last: Size,
   elapsed: Size,
 ) {
-  proved require elapsed > 0 and last <= commands.stage.show.script.last_tick
+  proved require elapsed > 0 and last <= commands.last_tick
   proved require @is_under_way(commands, last, elapsed - 1)
     and is_playing(commands, players, lane, @start, elapsed)
   claim @start == old @start and @is_under_way(commands, last, elapsed)
@@ -242,8 +241,8 @@ pub fn act_all(
   guesses: [Checkpoint],
 ) -> (List<List<Miss>>, Strain, List<Checkpoint>) {
   claim are_misses(commands, result.0)
-  claim result.1.is_worst(commands, 0, commands.stage.show.script.last_tick + 1)
-  claim are_cuts(commands, result.2, commands.stage.show.script.last_tick)
+  claim result.1.is_worst(commands, 0, commands.last_tick + 1)
+  claim are_cuts(commands, result.2, commands.last_tick)
 
   start = commands.start()
   strain = strains.at_tick(commands, 0, start.joints)
@@ -261,6 +260,6 @@ pub fn act_all(
     }
   }
 
-  reel.join(commands, act(commands, reel.end(), commands.stage.show.script.last_tick))
+  reel.join(commands, act(commands, reel.end(), commands.last_tick))
   (reel.misses.means(commands), reel.strain, reel.cuts)
 }

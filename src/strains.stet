@@ -53,8 +53,8 @@ spec fn is_within(commands: Commands, tick: Int, limit: Int) -> Bool {
 
 // Whether the commands keep every bone and string within the figure's limit, all through the show.
 pub spec fn are_safe(commands: Commands) -> Bool {
-  show = commands.stage.show
-  every tick in 0..show.script.last_tick + 1 { is_within(commands, tick, show.figure.strain_limit) }
+  limit = commands.stage.show.figure.strain_limit
+  every tick in 0..commands.last_tick + 1 { is_within(commands, tick, limit) }
 }
 
 // Whether its part really has this strain at its tick, which is from `first` and before `end`.

@@ -37,15 +37,14 @@ pub fn winches<E>(commands: Commands, add: fn([u8]) fails E) -> Written {
   claim if succeeds {
     result.bytes
       == winches_header(commands.stage.show.figure).bytes
-        + range_list(0, commands.stage.show.script.last_tick + 1)
+        + range_list(0, commands.last_tick + 1)
           .flat_map(tick => winches_line(commands.tracks, tick))
   }
 
-  show = commands.stage.show
   tracks = commands.tracks
   var file = Written(), line = List<u8>()
-  file.add(winches_header(show.figure), add)
-  for tick in 0..show.script.last_tick + 1 {
+  file.add(winches_header(commands.stage.show.figure), add)
+  for tick in 0..commands.last_tick + 1 {
     line.clear()
     add_commands(edit line, tracks, tick)
     file.add(line, add)
