@@ -225,7 +225,7 @@ fn rehearse(stage: Stage, count: Size) -> Performance {
   rehearsals.rehearse(edit schedule, first, count, verdict => {
     outcome = match verdict.outcome {
       :kept => "kept"
-      :no_better => "dropped"
+      :no_better | :astray => "dropped"
       :too_strained(strain) => "dropped for strain {mm(strain.amount)} mm at tick {strain.tick}"
     }
 

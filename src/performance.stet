@@ -1,8 +1,10 @@
 // A plan's pages, and what's known of the performance that they give.
 import parallel
 import ./commands { Checkpoint, Commands }
+import ./homecoming { Stray }
 import ./measure { Miss }
-import ./plan { PackedPlan, Show }
+import ./plan { PackedPlan, Plan, Show }
+import ./routes
 import ./scenes
 import ./strains { Strain }
 import ./trials { Stage }
@@ -51,52 +53,74 @@ pub data Draft { pages: List<Page>, estimate: Int, guesses: List<Checkpoint> = [
 // The rehearsal that made a draft, and the pages that it read.
 pub data Origin { rehearsal: Size, pages: List<Page> = [] }
 
-// A plan, and how the commands that it gives do. `cuts` divide the show into scenes.
+// A plan, and how the commands that it gives do. `cuts` divide the show into scenes. Only a
+// clip has a `way_home`, and `stray` is what that leaves astray.
 //
 // Commands take several times the memory of their pages, so they're only kept here for proofs.
 pub type Performance {
   pub readonly stage: read Stage,
   pub readonly pages: List<Page>,
+  pub readonly way_home: Plan?,
   pub readonly commands: ProofOnly<Commands>,
   pub readonly misses: List<List<Miss>>,
   pub readonly error: Int,  // in grains
   pub readonly strain: Strain,
+  pub readonly stray: Stray?,
   pub readonly cuts: List<Checkpoint>,
 }
   claim @commands.stage == @stage
-  claim if Commands(@stage, @pages) returns made { made == @commands }
+  claim if Commands(@stage, @pages, @way_home) returns made { made == @commands }
   claim measure.are_misses(@commands, @misses)
   claim measure.is_error(@commands, @error)
   claim @strain.is_worst(@commands, 0, @commands.last_tick + 1)
+  claim homecoming.ends_on_time(@commands) and (@stray is none) == homecoming.gets_home(@commands)
   claim scenes.are_cuts(@commands, @cuts, @commands.last_tick)
 
 pub fn Performance.new(stage: Stage, draft: Draft) -> Performance {
   from stage
   claim result.stage == stage and result.pages == draft.pages
 
-  commands = Commands(stage, draft.pages)
+  way_home = stage.earliest_end.map(tick => {
+    routes.way_home(Commands(stage, draft.pages), draft.guesses, tick)
+  })
+
+  commands = Commands(stage, draft.pages, way_home)
   (misses, strain, cuts) = scenes.act_all(commands, draft.guesses)
   error = measure.error_of(commands, misses)
+  stray = homecoming.judge(commands, cuts)
   Performance {
     stage,
     pages: draft.pages,
+    way_home,
     commands: proof_only(commands),
     misses,
     error,
     strain,
+    stray,
     cuts,
   }
 }
 
 // Whether its worst strain is greater than the figure's limit.
-pub fn Performance.is_over(self) -> Bool {
+pub fn Performance.is_too_strained(self) -> Bool {
   claim result == not strains.are_safe(@commands)
 
   @strain.amount > @stage.show.figure.strain_limit
 }
 
+// Whether commands tear the figure, or are a clip's and don't get it home in time.
+pub spec fn are_over(commands: Commands) -> Bool {
+  not strains.are_safe(commands) or not homecoming.gets_home(commands)
+}
+
+pub fn Performance.is_over(self) -> Bool {
+  claim result == are_over(@commands)
+
+  @is_too_strained() or @stray is not none
+}
+
 pub fn Performance.make_commands(self) -> Commands {
   claim result == @commands
 
-  Commands(@stage, @pages)
+  Commands(@stage, @pages, @way_home)
 }

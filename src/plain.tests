@@ -178,3 +178,41 @@ pub fn stills(show: Show, commands: [Track]) -> List<Point> {
 
   found
 }
+
+// A clip's last tick by the ticket's words, or none if it doesn't get home in time. The motors stay
+// where they are once the commands run out.
+pub fn end_of_clip(show: Show, commands: [Track], words_end: Size) -> Size? {
+  held = commands.map(track => {
+    var longer = copy track
+    for _ in 0..words_end + 3000 { longer.follow(longer.grains(longer.positions.size - 1)) }
+    longer
+  })
+
+  first = puppets.settled(show.figure)
+  earliest = max(show.script.last_tick, words_end)
+  var puppet = copy first, at_home: List<Bool> = [true]
+  for tick in 1..=earliest + 3000 {
+    puppet.tick(held.map(track => track.grains(tick)))
+    farthest = List
+        .filled_by(first.joints.size, joint => {
+          first.place(joint).squared_distance(puppet.place(joint))
+        })
+        .max()
+      else 0
+
+    at_home.push(
+      held.all(track => track.positions[tick] == track.positions[0])
+        and farthest <= show.figure.home_limit.pow(2)
+    )
+    if tick >= earliest and at_home.last_items(50).all(is_home => is_home) { return tick }
+  }
+
+  none
+}
+
+// The real code's performance of a clip's first plan.
+pub fn first_performance(stage: Stage) -> performance.Performance {
+  from stage
+
+  performance_of(stage, plan.first_plan(stage.show))
+}

@@ -1,20 +1,21 @@
-// Improves a performance, one revision at a time. The director proposes, and the measured error
-// and strain decide.
+// Improves a performance, one revision at a time. The director proposes, and the measured error,
+// the strain and a clip's homecoming decide.
 import ./measure { mean_square_error }
-import ./performance { Page, Performance }
+import ./performance { Page, Performance, are_over }
 import ./schedule { Schedule }
-import ./strains { Strain, are_safe }
+import ./strains { Strain }
 import ./trials { Stage }
 
 // A revision is `too_strained` if its error is lower, but it would take the show over the limit.
-pub type Outcome = kept | no_better | too_strained(Strain)
+// It's `astray` if the only trouble is that the clip would no longer get home.
+pub type Outcome = kept | no_better | too_strained(Strain) | astray
 
 // Rehearsals are numbered from 1. `error` is that of the revision, in grains.
 pub data Verdict { rehearsal: Size, error: Int, outcome: Outcome }
 
-// A lower error doesn't count if it comes from tearing a figure that's safe.
+// A lower error doesn't count if it comes from making a performance over that wasn't.
 spec fn beats(revised: Performance, best: Performance) -> Bool {
-  revised.error < best.error and (are_safe(revised.commands) or not are_safe(best.commands))
+  revised.error < best.error and (not are_over(revised.commands) or are_over(best.commands))
 }
 
 spec fn is_unbeaten(performance: Performance) -> Bool {
@@ -34,8 +35,8 @@ pub fn rehearse(
   claim result == old first
     or mean_square_error(result.commands) < mean_square_error(old first.commands)
 
-  // Rehearsing never tears a figure that the first plan spared.
-  claim if are_safe(old first.commands) { are_safe(result.commands) }
+  // Rehearsing never tears a figure that the first plan spared and, in a clip, brought home.
+  claim if are_over(result.commands) { are_over(old first.commands) }
 
   // Every rehearsal is measured, and none did better than the one that's returned.
   claim perform.calls.size == count
@@ -95,7 +96,10 @@ fn keep_if_better(edit best: Performance, take revised: Performance) -> Outcome 
   }
 
   if revised.error >= best.error { return :no_better }
-  if revised.is_over() and not best.is_over() { return :too_strained(revised.strain) }
+  if revised.is_over() and not best.is_over() {
+    return if revised.is_too_strained() { :too_strained(revised.strain) } else { :astray }
+  }
+
   best = revised
   :kept
 }

@@ -2,6 +2,7 @@ import ./samples
 import ./plain
 import ./plan
 import ./motor
+import ./units
 
 test "a revision with the same error isn't kept" {
   stage = Stage(samples.show(samples.pendulum, "at 0 strike rest shift 5 0"))
@@ -73,4 +74,22 @@ test "a show that comes within the limit stays there, and is still improved" {
   expect verdicts.map(verdict => verdict.outcome) is [:kept, :too_strained(_), :kept]
   expect (verdicts, best.make_commands().tracks) == plain_rehearsals(show, 3)
   expect not best.is_over()
+}
+
+test "a revision that would keep a clip from getting home is dropped, unless it's over already" {
+  // The winch winds 1 mm a second, so it can get back from 20 mm in time, and not from 35.
+  slow = samples.pendulum.replace("700 speed 400 step 0.1", "700 speed 1 step 0.01")
+  stage = Stage.for_clip(samples.show(slow, "at 4000 strike rest shift 0 40"), 0)
+  [near, far, farther] = [20, 35, 38].map(lift => {
+    wishes = List.filled(4101, [0, i32((250 - lift) * units.grains_per_mm)]).flat_map(tick => tick)
+    plain.performance_of(stage, plan.Plan { motors: 2, wishes })
+  }) else panic("there are three")
+
+  expect far.error < near.error and not near.is_over() and far.is_over()
+  var best = copy near
+  expect keep_if_better(edit best, far) == :astray and best.error == near.error
+
+  best = copy far
+  expect keep_if_better(edit best, near) == :no_better
+  expect keep_if_better(edit best, farther) == :kept
 }

@@ -17,20 +17,29 @@ const aftermath_ticks = 50
 // The height of the bump for each motor, in grains.
 pub type Nudge = List<Int>
 
-// A show, with what all of its rehearsals need. `puppet` is the one at tick 0.
+// A show, with what all of its rehearsals need. `puppet` is the one at tick 0. Only a clip has an
+// `earliest_end`, which is the tick when its acting and its words are both done.
 pub type Stage {
   pub readonly show: Show,
   pub readonly puppet: Puppet,
   pub readonly rig: Rig,
   pub readonly drives: List<Drive>,
+  pub readonly earliest_end: Size? = none,
 }
   claim @puppet.shape == @show.figure and @puppet.motors == motion.homes(@show.figure)
   claim @puppet.motion() == motion.settled(@show.figure)
+  claim if @earliest_end is some(tick) { tick >= @show.script.last_tick }
 
 pub fn Stage.new(take show: Show) -> Stage {
   shape = show.figure
   drives = shape.motors().map(motor => Drive(motor))
   Stage { puppet: puppets.settled(shape), rig: Rig(shape), drives, show }
+}
+
+// `words_end` is the tick by which the clip's recordings have ended.
+pub fn Stage.for_clip(take show: Show, words_end: Size) -> Stage {
+  earliest_end = max(show.script.last_tick, words_end)
+  Stage { ..Stage(show), earliest_end }
 }
 
 // The ticks after `start` and up to `end`, with a bump that reaches `reach` each way from its peak.

@@ -1,0 +1,136 @@
+// Says when a clip is at home and when it ends, and judges a clip's commands by that.
+import ./commands { Checkpoint, Commands }
+import ./figure { Figure }
+import ./forces { squared_span }
+import ./puppets { Puppet }
+import ./scenes { are_cuts }
+import ./trials { Stage }
+import ./units { ticks_per_second }
+
+// A clip ends once it's been at home for this many ticks running.
+const resting_ticks = 50
+
+// It has this long to manage that, from its earliest end.
+pub const allowed_ticks = 30 * ticks_per_second
+
+// Something that keeps a clip from being at home. Each number is an index of the figure's motors or
+// of its joints.
+pub type Stray = motor(Size) | joint(Size)
+
+pub fn Stray.describe(self, shape: Figure) -> Text {
+  match self {
+    :motor(0) => "bar"
+    :motor(index) => "string {shape.winches[index - 1].name}"
+    :joint(index) => "joint {shape.joints[index].name}"
+  }
+}
+
+spec fn is_motor_astray(commands: Commands, tick: Int, motor: Int) -> Bool {
+  positions = commands.tracks.get(motor)?.positions else return false
+  positions.get(tick) != positions[0]
+}
+
+spec fn is_joint_astray(commands: Commands, tick: Int, joint: Int) -> Bool {
+  place = commands.motion_at(tick).joints.get(joint) else return false
+  limit = commands.stage.show.figure.home_limit
+  squared_span(place, commands.motion_at(0).joints[joint]) > limit * limit
+}
+
+spec fn Stray.is_astray(self, commands: Commands, tick: Int) -> Bool {
+  match self {
+    :motor(index) => is_motor_astray(commands, tick, index)
+    :joint(index) => is_joint_astray(commands, tick, index)
+  }
+}
+
+spec fn is_at_home(commands: Commands, tick: Int) -> Bool {
+  shape = commands.stage.show.figure
+  (every motor in 0..shape.winches.size + 1 { not is_motor_astray(commands, tick, motor) })
+    and every joint in 0..shape.joints.size { not is_joint_astray(commands, tick, joint) }
+}
+
+spec fn has_rested(commands: Commands, last: Int) -> Bool {
+  last >= 49 and every tick in last - 49..last + 1 { is_at_home(commands, tick) }
+}
+
+// Whether a clip is at home for its last 50 ticks. A show doesn't have to be.
+pub spec fn gets_home(commands: Commands) -> Bool {
+  commands.stage.earliest_end is none or has_rested(commands, commands.last_tick)
+}
+
+// Whether a clip ends at the first tick that it may, or else has had all of its 30 seconds. A show
+// ends with its script.
+pub spec fn ends_on_time(commands: Commands) -> Bool {
+  last = commands.last_tick
+  earliest = commands.stage.earliest_end else return last == commands.stage.show.script.last_tick
+  earliest <= last <= earliest + 3000
+    and (has_rested(commands, last) or last == earliest + 3000)
+    and every tick in earliest..last { not has_rested(commands, tick) }
+}
+
+// The first motor that's off its step, or else the farthest joint if that's too far.
+fn find_stray(stage: Stage, puppet: Puppet) -> Stray? {
+  home = stage.puppet
+  for index, grains in puppet.motors {
+    if grains != home.motors[index] { return :motor(index) }
+  }
+
+  limit = stage.show.figure.home_limit
+  var stray: Stray? = none, farthest = limit * limit
+  for index, place in puppet.joints {
+    squared = place.squared_distance(home.joints[index])
+    if squared > farthest { (stray, farthest) = (Stray.joint(index), squared) }
+  }
+
+  stray
+}
+
+// Follows a clip a tick at a time. `stray` is from the latest tick that had one.
+pub type Watch { ticks_at_home: Size = 0, stray: Stray? = none }
+
+pub fn Watch.new() -> Watch { Watch {} }
+
+pub fn Watch.add(edit self, stage: Stage, puppet: Puppet) {
+  if find_stray(stage, puppet) is some(stray) {
+    self = Watch { ticks_at_home: 0, stray }
+  } else {
+    @ticks_at_home += 1
+  }
+}
+
+pub fn Watch.is_rested(self) -> Bool { @ticks_at_home >= resting_ticks }
+
+// Whether the clip ends at this tick, which is the latest that was added.
+pub fn Watch.is_at_end(self, tick: Size, earliest_end: Size) -> Bool {
+  tick >= earliest_end + if @is_rested() { 0 } else { allowed_ticks }
+}
+
+// The latest place to start a Watch, for it to see all of the ticks that count.
+pub fn watch_from(commands: Commands, checkpoints: [Checkpoint], earliest_end: Size) -> Checkpoint {
+  checkpoints.last_where(found => found.tick + resting_ticks <= earliest_end) else commands.start()
+}
+
+// Returns what kept a clip from getting home, or none if it did.
+pub fn judge(commands: Commands, cuts: [Checkpoint]) -> Stray? {
+  proved require are_cuts(commands, cuts, commands.last_tick)
+  claim (result is none) == gets_home(commands)
+  claim if result is some(stray) {
+    any tick in commands.last_tick - 49..commands.last_tick + 1 { stray.is_astray(commands, tick) }
+  }
+
+  // This is checked on every call, since the way home is found by code that isn't proved.
+  claim commands.stage.earliest_end is none or ends_on_time(commands)
+
+  earliest_end = try commands.stage.earliest_end
+  start = watch_from(commands, cuts, earliest_end)
+  var puppet = commands.puppet_at(start), watch = Watch(), tick = start.tick
+  while not watch.is_at_end(tick, earliest_end) {
+    if tick == commands.last_tick { panic("a way home stops before its clip ends") }
+    tick += 1
+    commands.play(edit puppet, tick)
+    watch.add(commands.stage, puppet)
+  }
+
+  if tick != commands.last_tick { panic("a way home goes on after its clip ends") }
+  if watch.is_rested() { none } else { watch.stray }
+}
