@@ -245,7 +245,7 @@ fn run(options: Options) {
     show = best.stage.show
     (last rehearsals.rehearse returned kept and kept == best)
       and (last figure.parse returned shape and shape == show.figure)
-      and (last script.parse returned story and story == show.script)
+      and (last script.parse returned :show(story) and story == show.script)
       and if sound is some(layout) {
         are_words_of(layout.words, show.script.cues)
       } else {
@@ -261,7 +261,9 @@ fn run(options: Options) {
   }
 
   shape = parse_file(options.figure, options, text => figure.parse(text))
-  story = parse_file(options.script, options, text => script.parse(text, shape))
+  :show(story) = parse_file(options.script, options, text => script.parse(text, shape))
+    else fail Failure.bad_input("clips can't be performed yet")
+
   sound = lay_out_soundtrack(story, options)
   if sound is some(layout) { warn_of_empty_recordings(layout.words) }
   stage = Stage(Show(shape, story))

@@ -57,7 +57,8 @@ pub fn spread(width: Int) -> Text {
 
 pub fn show(figure_text: Str, script_text: Str) -> plan.Show {
   shape = figure.parse(figure_text)
-  plan.Show(shape, script.parse(script_text, shape))
+  :show(story) = script.parse(script_text, shape) else panic("the script has clips")
+  plan.Show(shape, story)
 }
 
 // A figure that's valid by construction. A wild one may be meters wide, have absurd masses and

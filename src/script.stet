@@ -30,6 +30,12 @@ pub type Script {
   claim every strike in @strikes { strike.first <= strike.last <= @last_tick }
   claim every cue in @cues { cue.tick <= @last_tick }
 
+// A name is never repeated, and can be that of a folder.
+pub data Clip { name: Text, script: Script }
+
+// What a script file holds. Its clips are in the order that they're written.
+pub type Contents = show(Script) | clips(List<Clip>)
+
 pub spec fn are_apart(strikes: [Strike]) -> Bool {
   every later in 0..strikes.size {
     every earlier in 0..later { strikes[earlier].last < strikes[later].first }
@@ -40,7 +46,8 @@ pub fn Strike.ticks(self) -> Int { @last - @first + 1 }
 
 pub fn Shift.apply(self, place: Point) -> Point { Point { x: place.x + @x, y: place.y + @y } }
 
-// What's been read so far. Each strike and cue has its line's number.
+// The poses that have been read so far, and the events since the latest `clip` line. Each strike
+// and cue has its line's number.
 type Draft {
   poses: Map<Text, List<Mark>>,
   open_pose: Text? = none,  // the pose that a `put` adds to
@@ -51,23 +58,63 @@ type Draft {
   // No later line changes or drops a cue.
   claim every method { (old @cues).is_prefix_of(@cues) }
 
-pub fn parse(text: Str, shape: Figure) -> Script {
+// A `clip` line.
+data Heading { name: Text, line_number: Size }
+
+pub fn parse(text: Str, shape: Figure) -> Contents {
   as_drawn =
     List.filled_by(shape.joints.size, joint => Mark { joint, place: shape.joints[joint].place })
   var draft = Draft { poses: Map.of_pairs([("rest", as_drawn)]) }
+  var clips = List<Clip>(), names = Set<Text>(), open_clip: Heading? = none
   lines.each_line(text, (edit line) => {
-    if line.accept("pose") {
+    if line.accept("clip") {
+      if open_clip is some(heading) {
+        clips.push(draft.finish_clip(heading))
+      } else if draft.first_event_line() is some(line_number) {
+        fail Mistake { line_number, message: "in a script with clips, an at has to follow a clip" }
+      }
+
+      open_clip = read_heading(edit line, edit names)
+      draft = Draft { poses: replace(edit draft.poses, Map()) }
+    } else if line.accept("pose") {
       draft.read_pose(edit line)
     } else if line.accept("put") {
       draft.read_mark(edit line, shape)
     } else if line.accept("at") {
       draft.read_event(edit line)
     } else {
-      fail line.expected("pose, put or at")
+      fail line.expected("clip, pose, put or at")
     }
   })
 
-  draft.finish()
+  heading = open_clip else return :show(draft.finish())
+  clips.push(draft.finish_clip(heading))
+  :clips(clips)
+}
+
+// Reads "NAME", and adds it to `names`.
+fn read_heading(edit line: Line, edit names: Set<Text>) -> Heading {
+  name = line.word("the clip's name")
+  if name.bytes.any(byte => byte is '/' | '\\' | '.') {
+    fail line.mistake("a clip's name can't have a slash, a backslash or a dot")
+  }
+
+  if names.has(name) { fail line.mistake("\"{name}\" is already a clip") }
+  names.add(name)
+  Heading { name, line_number: line.number }
+}
+
+fn Draft.first_event_line(self) -> Size? {
+  (@strikes.map(entry => entry.0) + @cues.map(entry => entry.0)).min()
+}
+
+fn Draft.finish_clip(self, heading: Heading) -> Clip {
+  Heading { name, line_number } = heading
+  if @strikes.is_empty() {
+    fail Mistake { line_number, message: "a clip has to strike at least one pose" }
+  }
+
+  Clip { name, script: @finish() }
 }
 
 fn Draft.finish(self) -> Script {

@@ -1,6 +1,14 @@
 import ./samples
 
-fn read(text: Str) -> Script { parse(text, figure.parse(samples.arm)) }
+fn read(text: Str) -> Script {
+  :show(story) = parse(text, figure.parse(samples.arm)) else panic("it has clips")
+  story
+}
+
+fn read_clips(text: Str) -> List<Clip> {
+  :clips(clips) = parse(text, figure.parse(samples.arm)) else panic("it has no clips")
+  clips
+}
 
 // The objection to lines that are added to the sample script, after its fifth.
 fn objection_to(more: Str) -> Text {
@@ -64,5 +72,43 @@ test "a comment or a gloss doesn't swallow the lines after an unusual line break
 
 test "a damaged script is read or refused, with no panic" (position: u16, patch: Text) {
   at = Int(position) % samples.wave.size
-  _ = read(samples.wave[..at] + patch + samples.wave[at + 1..]) catch _ { return }
+  damaged = samples.wave[..at] + patch + samples.wave[at + 1..]
+  text = each("{damaged}", "clip a\n{damaged}\nclip b\nat 0 strike rest")
+  _ = parse(text, figure.parse(samples.arm)) catch _ { return }
+}
+
+test "a clip is the script that has only its events, and a pose serves every line below it" {
+  (up, down) = ("pose up\nput hand at 60 310", "pose down\nput hand at 60 200")
+  first = "at 30 strike up until 35\nat 30 say napay to greet"
+  second = "at 30 say napay\nat 70 strike down\nat 5 strike up"
+  expect read_clips("{up}\nclip t'aqsay\n{down}\n{first}\nclip ñawi # two\n{second}") == [
+    Clip { name: "t'aqsay", script: read("{up}\n{first}") },
+    Clip { name: "ñawi", script: read("{up}\n{down}\n{second}") },
+  ]
+}
+
+fn objection_to_clips(text: Str) -> Text {
+  _ = read_clips(text) catch mistake { return "{mistake.line_number else 0}: {mistake.message}" }
+  "none"
+}
+
+test "a mistake in a script's clips is reported with its line" {
+  rest = "at 0 strike rest"
+  expect objection_to_clips("\n{each("at 9 say a\n{rest}", "{rest}\nat 9 say a")}\nclip a\n{rest}")
+    == "2: in a script with clips, an at has to follow a clip"
+  expect objection_to_clips("clip a\nat 0 say a\nclip b\n{rest}")
+    == "1: a clip has to strike at least one pose"
+  expect objection_to_clips("clip a\n{rest}\nclip b") == "3: a clip has to strike at least one pose"
+  expect objection_to_clips("clip a\n{rest}\nclip b\n{rest}\nclip a\n{rest}")
+    == `5: "a" is already a clip`
+  expect objection_to_clips("clip {each("a/b", "a\\b", "a.b", "..")}\n{rest}")
+    == "1: a clip's name can't have a slash, a backslash or a dot"
+  expect objection_to_clips("clip") == "1: expected the clip's name, but the line ends"
+  expect objection_to_clips("clip a b") == `1: expected the end of the line, but found "b"`
+  expect objection_to_clips("pose p\nclip a\nput hand at 0 0")
+    == "3: a put has to follow a pose or another put"
+  expect objection_to_clips("clip a\nat 0 strike p\nclip b\npose p\nput hand at 0 0")
+    == `2: no pose above is named "p"`
+  expect objection_to_clips("clip a\n{rest}\n{rest}\nclip b\n{rest}")
+    == `3: "rest" is held at tick 0`
 }
