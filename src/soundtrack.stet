@@ -24,6 +24,32 @@ pub spec fn cue_position(format: Format, tick: Int) -> Int {
   header_size + (tick * format.rate).ceil_div(ticks_per_second) * format.frame_size
 }
 
+// Whether a word's last frame has been played by the time that a tick begins.
+spec fn has_ended(word: Word, tick: Int) -> Bool {
+  bytes = cue_position(word.format, word.tick) - header_size + word.size
+  bytes * ticks_per_second <= tick * word.format.rate * word.format.frame_size
+}
+
+pub spec fn have_ended(words: [Word], tick: Int) -> Bool {
+  every word in words { has_ended(word, tick) }
+}
+
+// The first tick by which all of the words have ended.
+pub fn end_of(words: [Word]) -> Size {
+  claim every tick: Size { have_ended(words, tick) == (tick >= result) }
+
+  var end = 0
+  for word in words { end = max(end, word.end()) }
+  end
+}
+
+fn Word.end(self) -> Size {
+  claim every tick: Size { has_ended(self, tick) == (tick >= result) }
+
+  bytes = first_frame(@tick, @format) * @format.frame_size + @size
+  (bytes * ticks_per_second).ceil_div(Int(@format.rate) * @format.frame_size)
+}
+
 // `starts` has where each word begins in the file, and `end` is where the sound ends.
 pub type Layout {
   pub readonly format: Format,
@@ -63,6 +89,13 @@ pub fn lay_out(format: Format, words: [Word], last_tick: u32) -> Layout fails Cl
   end = max(end, position_of(last_tick, format))
   if end - header_size > max_sound_size { fail :too_long }
   Layout { format, words, starts, end }
+}
+
+// The same words in a file that lasts until another tick, or none if that would be too long.
+pub fn Layout.until(self, last_tick: Size) -> Layout? {
+  claim if result is some(layout) { layout.words == @words }
+
+  lay_out(@format, @words, try u32.of(last_tick)) catch _ { return none }
 }
 
 // Passes the file to `add`, a piece at a time. `sound_of` returns a word's sound.

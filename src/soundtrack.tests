@@ -92,3 +92,24 @@ test "the pieces make up the plain version's file" (sounds: List<List<u8>>, is_w
   last_tick = u32(Sim.below(tick + 100))
   expect file_of(format, words, last_tick) == plain_file(format, words, last_tick)
 }
+
+fn sized(tick: u32, size: u32, format: Format = tiny) -> Word {
+  Word { name: "", tick, format, size }
+}
+
+test "words have ended at the first tick that begins after their last frame" {
+  expect end_of([]) == 0 and end_of([sized(7, 0)]) == 7
+  expect [1, 2, 3].map(size => end_of([sized(0, 2), sized(7, u32(size))])) == [8, 8, 9]
+
+  // A tick is 220.5 frames, so a word at tick 1 begins half a frame after it.
+  expect [220, 221].map(frames => end_of([sized(0, u32(2 * frames), mono(22050, 16))])) == [1, 2]
+  expect [440, 441].map(frames => end_of([sized(1, u32(2 * frames), mono(22050, 16))])) == [3, 4]
+}
+
+test "a soundtrack can be made to last longer, as far as a WAV file allows" {
+  words = [sized(1, 3)]
+  layout = lay_out(tiny, words, 4)
+  expect layout.until(9) == lay_out(tiny, words, 9)
+  expect layout.until(max_sound_size / 2) is not none
+  expect layout.until(each(max_sound_size / 2 + 1, 1 << 32)) is none
+}
