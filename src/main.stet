@@ -12,7 +12,6 @@ import ./picture
 import ./plan { Show }
 import ./rehearsals
 import ./replay
-import ./schedule { Schedule }
 import ./script { Cue, Script }
 import ./soundtrack { Layout, Word }
 import ./strains { Strain }
@@ -218,9 +217,7 @@ fn write_outputs(best: Performance, sound: Layout?, options: Options) {
 }
 
 fn rehearse(stage: Stage, count: Size) -> Performance {
-  var schedule = Schedule(performance.first_pages(stage.show), count, cores.count())
-  first = Performance(stage, schedule.perform(stage).0)
-  schedule.settle(is_kept: true)
+  var (schedule, first) = rehearsals.begin(stage, count, cores.count())
   Console.print("first plan: error {mm(first.error)} mm")
   rehearsals.rehearse(edit schedule, first, count, verdict => {
     outcome = match verdict.outcome {

@@ -58,7 +58,7 @@ pub data Origin { rehearsal: Size, pages: List<Page> = [] }
 //
 // Commands take several times the memory of their pages, so they're only kept here for proofs.
 pub type Performance {
-  pub readonly stage: read Stage,
+  pub readonly stage: Stage,
   pub readonly pages: List<Page>,
   pub readonly way_home: Plan?,
   pub readonly commands: ProofOnly<Commands>,
@@ -77,7 +77,6 @@ pub type Performance {
   claim scenes.are_cuts(@commands, @cuts, @commands.last_tick)
 
 pub fn Performance.new(stage: Stage, draft: Draft) -> Performance {
-  from stage
   claim result.stage == stage and result.pages == draft.pages
 
   way_home = stage.earliest_end.map(tick => {

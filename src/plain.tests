@@ -164,8 +164,6 @@ pub fn worst_strain(show: Show, commands: [Track]) -> Strain {
 
 // The real code's performance of a whole plan, with no guesses to go by.
 pub fn performance_of(stage: Stage, plan: Plan) -> performance.Performance {
-  from stage
-
   performance.Performance(stage, performance.Draft { pages: pages(stage.show, plan), estimate: 0 })
 }
 
@@ -212,7 +210,5 @@ pub fn end_of_clip(show: Show, commands: [Track], words_end: Size) -> Size? {
 
 // The real code's performance of a clip's first plan.
 pub fn first_performance(stage: Stage) -> performance.Performance {
-  from stage
-
   performance_of(stage, plan.first_plan(stage.show))
 }

@@ -22,6 +22,16 @@ spec fn is_unbeaten(performance: Performance) -> Bool {
   every perform(_, _, _, _) returned revised { not beats(revised, performance) }
 }
 
+// Plans a show, and measures that first plan. The schedule is then ready for `rehearse`.
+pub fn begin(stage: Stage, count: Size, cores: Int) -> (Schedule, Performance) {
+  claim result.1.stage == stage
+
+  var schedule = Schedule(performance.first_pages(stage.show), count, cores)
+  first = Performance(stage, schedule.perform(stage).0)
+  schedule.settle(is_kept: true)
+  (schedule, first)
+}
+
 // Calls `announce` after each rehearsal, and returns the best performance.
 pub fn rehearse(
   edit schedule: Schedule,
@@ -72,7 +82,6 @@ pub fn rehearse(
 //
 // A proof can't follow a job to another core and back, so each revision notes what it really read.
 fn perform(edit schedule: Schedule, stage: Stage, rehearsal: Size, pages: [Page]) -> Performance {
-  from stage
   claim result.stage == stage
   claim last Schedule.perform returned made
     and made.1.rehearsal == rehearsal

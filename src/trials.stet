@@ -19,8 +19,10 @@ pub type Nudge = List<Int>
 
 // A show, with what all of its rehearsals need. `puppet` is the one at tick 0. Only a clip has an
 // `earliest_end`, which is the tick when its acting and its words are both done.
+//
+// Each performance has a copy, so that it can pass between cores, and they all share the show.
 pub type Stage {
-  pub readonly show: Show,
+  pub readonly show: Frozen<Show>,
   pub readonly puppet: Puppet,
   pub readonly rig: Rig,
   pub readonly drives: List<Drive>,
@@ -33,7 +35,7 @@ pub type Stage {
 pub fn Stage.new(take show: Show) -> Stage {
   shape = show.figure
   drives = shape.motors().map(motor => Drive(motor))
-  Stage { puppet: puppets.settled(shape), rig: Rig(shape), drives, show }
+  Stage { puppet: puppets.settled(shape), rig: Rig(shape), drives, show: Frozen.of(show) }
 }
 
 // `words_end` is the tick by which the clip's recordings have ended.
