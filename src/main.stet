@@ -5,14 +5,16 @@ import cli
 import cores
 import io
 import system
+import ./clips { Prepared, Rehearsed }
 import ./figure { Figure }
+import ./homecoming
 import ./lines { Mistake }
 import ./performance { Performance }
 import ./picture
 import ./plan { Show }
 import ./rehearsals
 import ./replay
-import ./script { Cue, Script }
+import ./script { Clip, Cue, Script }
 import ./soundtrack { Layout, Word }
 import ./strains { Strain }
 import ./tables
@@ -23,6 +25,11 @@ import ./written { Written }
 
 // Nobody is given steps that would tear the figure.
 claim before tables.winches(commands, _) { strains.are_safe(commands) }
+
+// Nobody is given a clip that doesn't end at home, or that ends too soon or too late.
+claim before tables.winches(commands, _) {
+  homecoming.gets_home(commands) and homecoming.ends_on_time(commands)
+}
 
 // Works out the winch steps and bar moves that make a string puppet act out a script.
 data Options {
@@ -41,8 +48,8 @@ Options is cli.Cli {
   rehearsals as "-n --rehearsals"
 }
 
-// The ways that a run can fail. Each one holds the message for the user.
-type Failure = bad_input(Text) | over_limit(Text) | cannot_start(Text) | write_failed(Text)
+// The ways that a run can fail. Each one holds its messages for the user.
+type Failure = bad_input(Text) | over_limit(List<Text>) | cannot_start(Text) | write_failed(Text)
 
 table Output | file_name: Str {
   winches    | "winches.csv"
@@ -53,13 +60,17 @@ table Output | file_name: Str {
   soundtrack | "soundtrack.wav"
 }
 
-fn Output.path(self, options: Options) -> Path { "{options.out.path()}/{@file_name}" }
+fn Output.path(self, folder: Path) -> Path { "{folder}/{@file_name}" }
+
+fn clip_folder(name: Str, options: Options) -> Path { "{options.out.path()}/{name}" }
+
+fn list_path(options: Options) -> Path { "{options.out.path()}/clips.csv" }
 
 // Reads an input, after making sure that the run won't write over it.
 fn read_input(path: Path, options: Options) -> List<u8> {
   {
     for output in Output.all {
-      if io.is_same_file(path, output.path(options)) {
+      if io.is_same_file(path, output.path(options.out.path())) {
         fail Failure.cannot_start("the output {output.file_name} would replace an input")
       }
     }
@@ -88,17 +99,19 @@ spec fn are_words_of(words: [Word], cues: [Cue]) -> Bool {
   }
 }
 
+// Whether this is the script's soundtrack, or it's not to have one.
+spec fn is_sound_of(sound: Layout?, story: Script, options: Options) -> Bool {
+  layout = sound else return options.recordings is none or story.cues.is_empty()
+  are_words_of(layout.words, story.cues)
+}
+
+const too_long = "the soundtrack would be over 4 GiB, which a WAV file can't hold"
+
 // Checks every recording, but keeps only its format and size. Returns none if there are no
 // recordings or no words.
 fn lay_out_soundtrack(story: Script, options: Options) -> Layout? {
   // Each of the script's cues is laid out, with its own word and tick.
-  claim if succeeds {
-    if result is some(layout) {
-      are_words_of(layout.words, story.cues)
-    } else {
-      options.recordings is none or story.cues.is_empty()
-    }
-  }
+  claim if succeeds { is_sound_of(result, story, options) }
 
   folder = (try options.recordings).path()
   cues = story.cues
@@ -127,7 +140,7 @@ fn lay_out_soundtrack(story: Script, options: Options) -> Layout? {
       :interrupts(index) => {
         "{cues[index - 1].word}.wav is still playing at tick {cues[index].tick}, when the next word begins"
       }
-      :too_long => "the soundtrack would be over 4 GiB, which a WAV file can't hold"
+      :too_long => too_long
     })
   }
 }
@@ -143,9 +156,9 @@ fn warn_of_empty_recordings(words: [Word]) {
 }
 
 // Reads each recording again, so that only one is held at a time.
-fn save_soundtrack(layout: Layout, options: Options) {
+fn save_soundtrack(layout: Layout, path: Path, options: Options) {
   folder = (options.recordings else return).path()
-  io.save_with(Output.soundtrack.path(options), add => { _ = copy_sounds(layout, folder, add) })
+  io.save_with(path, add => { _ = copy_sounds(layout, folder, add) })
 }
 
 fn copy_sounds(layout: Layout, folder: Path, add: fn([u8]) fails io.Error) -> Written {
@@ -180,38 +193,38 @@ fn read_sound(folder: Path, word: Word) -> List<u8> {
   sound
 }
 
-fn write_outputs(best: Performance, sound: Layout?, options: Options) {
+fn write_outputs(best: Performance, sound: Layout?, folder: Path, options: Options) {
   // The frames, the steps and the errors are all of this one performance.
   claim before replay.act_out(acted, _, _) { acted == best }
   claim before tables.winches(written, _) { written == best.commands }
   claim before tables.errors(measured, _) { measured == best }
   claim before tables.cues(story, _) { story == best.stage.show.script }
-  claim before save_soundtrack(layout, _) { sound == layout }
+  claim before save_soundtrack(layout, _, _) { sound == layout }
 
-  io.make_folders(options.out.path())
-  _lock = io.lock("{options.out.path()}/")
+  io.make_folders(folder)
+  _lock = io.lock("{folder}/")
 
   // The old files go first, so that a run that fails or has no soundtrack can't leave one show's
   // sound beside another's steps.
-  for output in Output.all { io.remove(output.path(options)) }
+  for output in Output.all { io.remove(output.path(folder)) }
 
   // The frames use every core, and then each of the other files has one.
   commands = best.make_commands()
   show = best.stage.show
   var stills = List<Point>()
-  io.save_with(Output.frames.path(options), add => {
+  io.save_with(Output.frames.path(folder), add => {
     stills = replay.act_out(best, commands, add).0
   })
 
   _ = cores.map(Output.all, output => {
-    path = output.path(options)
+    path = output.path(folder)
     match output {
       :winches => io.save_with(path, add => { _ = tables.winches(commands, add) })
       :frames => {}
       :errors => io.save_with(path, add => { _ = tables.errors(best, add) })
       :cues => io.save_with(path, add => { _ = tables.cues(show.script, add) })
       :picture => io.save_with(path, add => picture.draw(show, commands.tracks, stills, add))
-      :soundtrack => if sound is some(layout) { save_soundtrack(layout, options) }
+      :soundtrack => if sound is some(layout) { save_soundtrack(layout, path, options) }
     }
   })
 }
@@ -230,24 +243,26 @@ fn rehearse(stage: Stage, count: Size) -> Performance {
   })
 }
 
-fn explain_strain(shape: Figure, strain: Strain) -> Text {
+// Why a performance is over.
+fn explain_refusal(best: Performance) -> Text {
+  (shape, strain) = (best.stage.show.figure, best.strain)
+  if not best.is_too_strained() and best.stray is some(stray) {
+    return "{stray.describe(shape)} doesn't get home"
+  }
+
   "{strain.part.describe(shape)} is {mm(strain.amount)} mm off its length at tick {strain.tick}, "
     + "over the limit of {mm(shape.strain_limit)} mm"
 }
 
-fn run(options: Options) {
-  // What's written is the best performance, of the figure and the script that were read, and the
-  // soundtrack is that script's.
-  claim before write_outputs(best, sound, _) {
-    show = best.stage.show
+fn run_show(take shape: Figure, take story: Script, options: Options) {
+  // What's written is the best performance, of this figure and this script, and the soundtrack is
+  // that script's.
+  claim before write_outputs(best, sound, _, _) {
     (last rehearsals.rehearse returned kept and kept == best)
-      and (last figure.parse returned shape and shape == show.figure)
-      and (last script.parse returned :show(story) and story == show.script)
-      and if sound is some(layout) {
-        are_words_of(layout.words, show.script.cues)
-      } else {
-        options.recordings is none or show.script.cues.is_empty()
-      }
+      and best.stage.show.figure == old shape
+      and best.stage.show.script == old story
+      and best.stage.earliest_end is none
+      and is_sound_of(sound, old story, options)
   }
 
   // A show is only refused for strain if its first plan and its best are both over the limit.
@@ -257,23 +272,84 @@ fn run(options: Options) {
       and not strains.are_safe(best.commands)
   }
 
-  shape = parse_file(options.figure, options, text => figure.parse(text))
-  :show(story) = parse_file(options.script, options, text => script.parse(text, shape))
-    else fail Failure.bad_input("clips can't be performed yet")
-
   sound = lay_out_soundtrack(story, options)
   if sound is some(layout) { warn_of_empty_recordings(layout.words) }
   stage = Stage(Show(shape, story))
   best = rehearse(stage, options.rehearsals)
-  if best.is_over() {
-    fail Failure.over_limit(explain_strain(stage.show.figure, best.strain))
+  if best.is_over() { fail Failure.over_limit([explain_refusal(best)]) }
+
+  write_outputs(best, sound, options.out.path(), options) catch e {
+    fail Failure.write_failed("{e}")
   }
 
-  write_outputs(best, sound, options) catch e { fail Failure.write_failed("{e}") }
   Console.print(
     "performance: {units.seconds(stage.show.script.last_tick)} s, error {mm(best.error)} mm"
   )
   Console.print("worst strain: {mm(best.strain.amount)} mm, at tick {best.strain.tick}")
+}
+
+fn prepare(shape: Figure, clip: Clip, options: Options) -> Prepared {
+  sound = lay_out_soundtrack(clip.script, options) catch Failure.bad_input(message) {
+    fail Failure.bad_input("clip {clip.name}: {message}")
+  }
+
+  Prepared(shape, clip, sound) catch _ { fail Failure.bad_input("clip {clip.name}: {too_long}") }
+}
+
+fn write_clip(done: Rehearsed, options: Options) {
+  sound = done.clip.sound.map(layout => {
+    layout.until(done.best.last_tick()) else panic("there was room for the latest end")
+  })
+
+  write_outputs(done.best, sound, clip_folder(done.clip.name, options), options)
+}
+
+fn write_clips(all: [Rehearsed], options: Options) {
+  io.make_folders(options.out.path())
+  _lock = io.lock("{options.out.path()}/")
+
+  // A player trusts the list, so there's none while the clips are changing.
+  io.remove(list_path(options))
+  _ = cores.map(all, done => write_clip(done, options))
+  io.save_with(list_path(options), add => { _ = tables.clip_list(all, add) })
+}
+
+fn run_clips(shape: Figure, written: [Clip], options: Options) {
+  prepared = written.map(clip => prepare(shape, clip, options))
+  warn_of_empty_recordings(prepared.flat_map(clip => copy clip.sound?.words else []))
+
+  all = clips.rehearse_all(prepared, options.rehearsals)
+  var refusals = List<Text>()
+  for done in all {
+    (name, best) = (done.clip.name, done.best)
+    Console.print("{name}: error {mm(done.first_error)} mm, rehearsed to {mm(best.error)} mm")
+    if best.is_over() { refusals.push("clip {name}: {explain_refusal(best)}") }
+  }
+
+  if not refusals.is_empty() { fail Failure.over_limit(refusals) }
+
+  write_clips(all, options) catch e { fail Failure.write_failed("{e}") }
+  worst = all[clips.find_worst(all)]
+  Console.print("clips: {all.size}, worst error {mm(worst.best.error)} mm in {worst.clip.name}")
+}
+
+fn run(options: Options) {
+  // What's performed is the figure and the script that were read.
+  claim before run_show(shape, story, _) {
+    (last figure.parse returned drawn and drawn == shape)
+      and (last script.parse returned :show(read) and read == story)
+  }
+
+  claim before run_clips(shape, written, _) {
+    (last figure.parse returned drawn and drawn == shape)
+      and (last script.parse returned :clips(read) and read == written)
+  }
+
+  shape = parse_file(options.figure, options, text => figure.parse(text))
+  match take parse_file(options.script, options, text => script.parse(text, shape)) {
+    :show(story) => run_show(shape, story, options)
+    :clips(written) => run_clips(shape, written, options)
+  }
 }
 
 // Prints the message on standard error, with any control characters escaped.
@@ -288,7 +364,11 @@ fn main() -> u8 {
   options = cli.read<Options>("marionette") catch e { return cli.report(e) }
   run(options) catch failure {
     return match failure {
-      :bad_input(message) | :over_limit(message) => report_error(1, message)
+      :bad_input(message) => report_error(1, message)
+      :over_limit(messages) => {
+        for message in messages { print_message(message) }
+        1
+      }
       :cannot_start(message) => report_error(2, message)
       :write_failed(message) => report_error(3, message)
     }

@@ -388,3 +388,162 @@ test "two runs into one folder don't mix their files" with scenarios {
     check_concurrent("bob lift --out o -n 0", "bob drop --out o -n 0")
   })
 }
+
+const doll = """
+  bar height 500 travel -200 200 speed 300 step 0.1
+  joint body at 0 300 mass 20
+  string back to body hook 0 length 50 600 speed 500 step 0.1
+  """
+
+const up = "pose up\nput body at 0 360"
+const sayariy = "clip sayariy\nat 0 say sayariy to stand\nat 10 strike up until 40"
+const puriy = "clip puriy\nat 0 say puriy to walk\nat 60 strike rest until 90 shift 80 0"
+
+fn run_verbs(figure_text: Str, script_text: Str, more: Str = "--rehearsals 0") -> CommandResult {
+  write_file("puppet.figure", figure_text)
+  write_file("verbs.script", script_text)
+  run_command("puppet.figure verbs.script --out show {more}")
+}
+
+fn files_in(folder: Str) -> List<List<u8>?> {
+  Output.all.map(output => read_file_bytes("{folder}/{output.file_name}"))
+}
+
+test "each clip has a line, a folder and a place in the list" with scenarios {
+  with_tool(() => {
+    expect run_verbs(doll, "{up}\n{sayariy}\n{puriy}") == CommandResult {
+      stdout: """
+        sayariy: error 4.11 mm, rehearsed to 4.11 mm
+        puriy: error 25.49 mm, rehearsed to 25.49 mm
+        clips: 2, worst error 25.49 mm in puriy
+
+        """,
+    }
+
+    expect lines_of("show/clips.csv")
+      == ["clip,last_tick,error,strain", "sayariy,288,4.11,0.00", "puriy,441,25.49,0.00"]
+    expect lines_of("show/sayariy/winches.csv").last() == "288,0,0,0,200"
+    expect lines_of("show/sayariy/frames.csv").last() == "288,0.00,300.00,0.00"
+    expect lines_of("show/puriy/cues.csv")[1..] == ["0,0.00,puriy,to walk"]
+    expect (read_file("show/sayariy/stage.svg") else "").contains(`dur="2.88s"`)
+    expect files_in("show").all(file => file is none)
+  })
+}
+
+test "each clip is rehearsed, and the last line names the worst of the best" with scenarios {
+  set_time_limit(120s)
+  with_tool(() => {
+    third = "clip t'aqsay\nat 60 strike up until 90 shift -50 0"
+    script = "{puriy}\n{sayariy.replace("clip sayariy", "clip sayariy\n{up}")}\n{third}"
+    expect run_verbs(doll, script, "--rehearsals 3") == CommandResult {
+      stdout: """
+        puriy: error 25.49 mm, rehearsed to 1.92 mm
+        sayariy: error 4.11 mm, rehearsed to 4.11 mm
+        t'aqsay: error 13.73 mm, rehearsed to 1.32 mm
+        clips: 3, worst error 4.11 mm in sayariy
+
+        """,
+    }
+  })
+}
+
+test "a clip that doesn't get home is refused, and no file changes" with scenarios {
+  with_tool(() => {
+    expect run_verbs(doll, "clip suyay\nat 20 strike rest").exit_code == 0
+    earlier = (read_file("show/clips.csv"), files_in("show/suyay"))
+
+    slow = doll.replace("speed 500 step 0.1", "speed 1 step 0.01")
+    script = "{up}\nclip sayariy\nat 9000 strike up\nclip suyay\nat 10 strike rest"
+    expect run_verbs(slow, script) == CommandResult {
+      ..refusal(1, "clip sayariy: string back doesn't get home"),
+      stdout: """
+        sayariy: error 0.00 mm, rehearsed to 0.00 mm
+        suyay: error 0.00 mm, rehearsed to 0.00 mm
+
+        """,
+    }
+
+    expect (read_file("show/clips.csv"), files_in("show/suyay")) == earlier
+    expect files_in("show/sayariy").all(file => file is none)
+  })
+}
+
+test "each clip that's over is named, with its strain before anything astray" with scenarios {
+  with_tool(() => {
+    script = "clip mastay\n{samples.spread(240)}\n{puriy}"
+    torn = "marionette: clip mastay: bone a b is 105.54 mm off its length at tick 92, "
+      + "over the limit of 5.00 mm"
+    expect run_verbs(samples.bone, script) == CommandResult {
+      exit_code: 1,
+      stdout: """
+        mastay: error 67.43 mm, rehearsed to 67.43 mm
+        puriy: error 18.28 mm, rehearsed to 18.28 mm
+
+        """,
+      stderr: "{torn}\n",
+    }
+
+    // With no drag, neither clip gets home.
+    [first, second] = run_verbs("{samples.bone}\ndrag 0", script).stderr.lines()
+      else panic("there should be two lines")
+    expect first.starts_with("marionette: clip mastay: bone a b is ")
+    expect second == "marionette: clip puriy: joint a doesn't get home"
+  })
+}
+
+test "a figure sets how near it has to be to home" with scenarios {
+  with_tool(() => {
+    expect run_verbs("{doll}\ndrag 0\nhome 2000", puriy) == CommandResult {
+      stdout: """
+        puriy: error 40.82 mm, rehearsed to 40.82 mm
+        clips: 1, worst error 40.82 mm in puriy
+
+        """,
+    }
+
+    expect run_verbs("{doll}\ndrag 0", puriy).stderr
+      == "marionette: clip puriy: joint body doesn't get home\n"
+  })
+}
+
+test "a mistake in any clip stops the run before a clip is rehearsed" with scenarios {
+  with_tool(() => {
+    expect run_verbs(doll, "at 10 strike rest\n{puriy}")
+      == refusal(1, "verbs.script:1: in a script with clips, an at has to follow a clip")
+    expect run_verbs(doll, "{puriy}\n{puriy.replace("clip ", "clip ../")}")
+      == refusal(1, "verbs.script:4: a clip's name can't have a slash, a backslash or a dot")
+    expect run_verbs(doll, "clip rimay\nat 0 say rimay to speak\n{puriy}")
+      == refusal(1, "verbs.script:1: a clip has to strike at least one pose")
+
+    script = "{up}\n{sayariy}\n{puriy}\nat 1 say sayariy"
+    record("r/sayariy.wav", [1, 2])
+    expect run_verbs(doll, script, "-r r") == refusal(2, `"r/puriy.wav": no such file or folder`)
+    record("r/puriy.wav", [1, 2, 3, 4])
+    expect run_verbs(doll, script, "-r r")
+      == refusal(1, "clip puriy: puriy.wav is still playing at tick 1, when the next word begins")
+    expect files_in("show/sayariy").all(file => file is none)
+  })
+}
+
+test "a clip waits for its last word, and its soundtrack is as long as it is" with scenarios {
+  with_tool(() => {
+    record("r/unay.wav", List.filled(602, u8(7)))
+    record("r/sayariy.wav", [1, 2], 400)
+    script =
+      "{up}\nclip a,\"b\nat 10 strike rest\nat 5 say unay\n{sayariy}\nclip c\nat 0 strike rest"
+    expect run_verbs(doll, script, "-r r -n 0").exit_code == 0
+    expect lines_of("show/clips.csv")[1] == `"a,""b",306,0.00,0.00`
+    expect wav.decode(read_file_bytes(`show/a,"b/soundtrack.wav`) else []).sound
+      == List.filled(10, u8(128)) + List.filled(602, u8(7))
+    expect wav.decode(read_file_bytes("show/sayariy/soundtrack.wav") else []).sound.size == 4 * 288
+    expect read_file_bytes("show/c/soundtrack.wav") is none
+  })
+}
+
+test "an empty recording is named once, however many clips say it" with scenarios {
+  with_tool(() => {
+    record("r/puriy.wav", [])
+    script = "{puriy}\n{puriy.replace("clip puriy", "clip again")}"
+    expect run_verbs(doll, script, "-r r -n 0").stderr == "marionette: puriy.wav has no sound\n"
+  })
+}

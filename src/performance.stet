@@ -100,6 +100,12 @@ pub fn Performance.new(stage: Stage, draft: Draft) -> Performance {
   }
 }
 
+pub fn Performance.last_tick(self) -> Size {
+  claim result == @commands.last_tick
+
+  @cuts[@cuts.size - 1].tick
+}
+
 // Whether its worst strain is greater than the figure's limit.
 pub fn Performance.is_too_strained(self) -> Bool {
   claim result == not strains.are_safe(@commands)

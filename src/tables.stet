@@ -1,5 +1,6 @@
 // The CSV files that describe a performance. Lengths in them are in millimeters.
 import csv
+import ./clips { Rehearsed }
 import ./commands { Commands }
 import ./figure { Figure }
 import ./motor { Track }
@@ -237,6 +238,42 @@ fn cue_row(cue: Cue) -> List<u8> {
   var line = List<u8>()
   line.extend("{cue.tick},{units.seconds(cue.tick)},")
   add_names(edit line, cue.word, cue.gloss)
+  line.push('\n')
+  line
+}
+
+const clips_header = "clip,last_tick,error,strain\n"
+
+spec fn clip_line(done: Rehearsed) -> List<u8> {
+  csv.format_row([done.clip.name], 1, ',')
+    + [',']
+    + signed_decimal(done.best.commands.last_tick)
+    + mm_cell(done.best.error)
+    + mm_cell(done.best.strain.amount)
+    + ['\n']
+}
+
+pub fn clip_list<E>(all: [Rehearsed], add: fn([u8]) fails E) -> Written {
+  claim if succeeds {
+    result.bytes == clips_header.bytes + all.flat_map(done => clip_line(done))
+  }
+
+  var file = Written()
+  file.add(clips_header, add)
+  for done in all { file.add(clip_row(done), add) }
+
+  file
+}
+
+fn clip_row(done: Rehearsed) -> List<u8> {
+  claim result == clip_line(done)
+
+  var line = row([done.clip.name]).into_bytes()
+  _ = line.pop()  // the line's ending
+  line.push(',')
+  line.extend_number(done.best.last_tick(), 10)
+  add_cell(edit line, done.best.error)
+  add_cell(edit line, done.best.strain.amount)
   line.push('\n')
   line
 }
