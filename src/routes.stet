@@ -3,17 +3,45 @@
 // Like the director, this only proposes. The way that it gives is measured with the rest of the
 // performance.
 import ./commands { Checkpoint, Commands }
+import ./figure { Figure }
 import ./homecoming { Watch }
 import ./plan { Plan, eased, whole }
 import ./puppets { Puppet }
 import ./trials { Stage }
-import ./units { Offset }
+import ./units { Offset, grains_per_mm }
 
-// How long the motors take to ease from one place to the next, if they can keep up.
-const usual_ticks = 100
+// Where a route stops on its way, beside home. Each number is in millimeters.
+type Detour =
+  | direct
+  | loosen(Int)  // lets out the strings of the joints that went astray, so that a knee can unfold
+  | lift(Int)    // winds in every string, so that the feet can leave the floor
+
+// The motors take `ticks` to ease from one place to the next, if they can keep up, and stop at a
+// detour for as long again.
+data Route { detour: Detour, ticks: Size }
+
+const usual_route = Route { detour: :direct, ticks: 100 }
+
+// These are tried in order if the usual route fails. A slow one strains the figure less, and the
+// last has every motor at full speed, for one that has no time to spare.
+const other_routes = [
+  Route { detour: :loosen(30), ticks: 70 },
+  Route { detour: :direct, ticks: 400 },
+  Route { detour: :loosen(90), ticks: 150 },
+  Route { detour: :lift(30), ticks: 300 },
+  Route { detour: :direct, ticks: 1600 },
+  Route { detour: :direct, ticks: 1 },
+]
 
 // A way home so far, and the puppet at its last tick.
-data Walk { stage: read Stage, earliest_end: Size, way: Plan, puppet: Puppet, watch: Watch }
+data Walk {
+  stage: read Stage,
+  earliest_end: Size,
+  way: Plan,
+  puppet: Puppet,
+  watch: Watch,
+  has_torn: Bool = false,
+}
 
 // The walk that has yet to leave the end of the acting.
 fn Walk.new(acting: Commands, guesses: [Checkpoint], earliest_end: Size) -> Walk {
@@ -38,6 +66,18 @@ fn Walk.step(edit self, wishes: [Offset]) {
   @way.wishes.extend(wishes)
   @puppet.tick(goals)
   @watch.add(@stage, @puppet)
+  @has_torn = @has_torn or is_torn(@stage.show.figure, @puppet)
+}
+
+fn is_torn(shape: Figure, puppet: Puppet) -> Bool {
+  for winch in 0..shape.winches.size {
+    if -puppet.slack(winch) > shape.strain_limit { return true }
+  }
+
+  shape.bones.any(bone => {
+    length = puppet.place(bone.from).distance(puppet.place(bone.to))
+    (length - bone.length).abs() > shape.strain_limit
+  })
 }
 
 // Eases all of the motors together, so that their strings don't pull against each other.
@@ -52,17 +92,56 @@ fn Walk.glide(edit self, to: [Offset], ticks: Size) {
   }
 }
 
-// Winds the motors back, and waits for the clip to end.
-fn Walk.finish(take self, ticks: Size) -> Walk {
+// Takes a route, and waits for the clip to end. `stuck` is where the usual route left the puppet.
+fn Walk.along(self, route: Route, stuck: Puppet) -> Walk {
+  var walk = copy self
+  if route.detour.stop(@stage, stuck) is some(stop) {
+    walk.glide(stop, route.ticks)
+    walk.glide(stop, route.ticks)
+  }
+
   homes = @stage.puppet.motors
-  var walk = self
-  walk.glide(homes, ticks)
+  walk.glide(homes, route.ticks)
   while not walk.has_ended() { walk.step(homes) }
   walk
 }
 
-// A plan from the end of the acting to the end of the clip. `guesses` are where a rehearsal found
-// the puppet to be.
+// Each motor's position at the detour, in grains.
+fn Detour.stop(self, stage: Stage, stuck: Puppet) -> List<Offset>? {
+  (winches, home) = (stage.show.figure.winches, stage.puppet)
+  distances = winches.map(winch => stuck.place(winch.joint).distance(home.place(winch.joint)))
+
+  // A folded limb tugs the rest of the figure a little, and that has to stay where it hangs.
+  far = (distances.max() else panic("a figure has a string")) / 2
+  var stop = copy home.motors
+  for index, winch in winches {
+    change = match self {
+      :direct => return none
+      :loosen(length) => if distances[index] >= far { length } else { 0 }
+      :lift(length) => -length
+    }
+
+    rating = winch.motor.rating
+    stop[index + 1] = i32((stop[index + 1] + change * grains_per_mm).clamp(rating.low, rating.high))
+  }
+
+  stop
+}
+
+fn Walk.has_succeeded(self) -> Bool { @watch.is_rested() and not @has_torn }
+
+// A plan from the end of the acting to the end of the clip. It takes the first route that gets home
+// without tearing the figure, or else the usual one. `guesses` are where a rehearsal found the
+// puppet to be.
 pub fn way_home(acting: Commands, guesses: [Checkpoint], earliest_end: Size) -> Plan {
-  Walk(acting, guesses, earliest_end).finish(usual_ticks).way
+  start = Walk(acting, guesses, earliest_end)
+  usual = start.along(usual_route, start.puppet)
+  if usual.has_succeeded() { return usual.way }
+
+  for route in other_routes {
+    other = start.along(route, usual.puppet)
+    if other.has_succeeded() { return other.way }
+  }
+
+  usual.way
 }
