@@ -296,6 +296,54 @@ fn prepare(shape: Figure, clip: Clip, options: Options) -> Prepared {
   Prepared(shape, clip, sound) catch _ { fail Failure.bad_input("clip {clip.name}: {too_long}") }
 }
 
+// What tells a file or a folder from any other, whatever its name.
+data FileId { device: Int, inode: Int }
+
+fn file_id(path: Path) -> FileId? {
+  found = try io.stat(path)
+  FileId { device: found.device, inode: found.inode }
+}
+
+// Makes sure that the clips' files won't replace an input. There may be thousands of each, so they
+// aren't compared in pairs.
+fn protect_inputs(all: [Prepared], words: [Word], options: Options) {
+  var paths: List<Path> = [options.figure.path(), options.script.path()]
+  if options.recordings is some(folder) {
+    for word in words { paths.push(recording_path(folder.path(), word.name)) }
+  }
+
+  inputs = Set.of(paths.filter_map(path => file_id(path)))
+  protect(inputs, list_path(options), "clips.csv")
+  for clip in all {
+    folder = clip_folder(clip.name, options)
+    for output in Output.all {
+      protect(inputs, output.path(folder), "{clip.name}/{output.file_name}")
+    }
+  }
+}
+
+fn protect(inputs: Set<FileId>, output: Path, name: Str) {
+  if file_id(output) is some(id) and inputs.has(id) {
+    fail Failure.cannot_start("the output {name} would replace an input")
+  }
+}
+
+// Two names may lead to one folder, by a link or on a disk that ignores case. One clip's files
+// would then replace another's.
+fn make_clip_folders(all: [Rehearsed], options: Options) {
+  var seen = Set.of([file_id(options.out.path())])
+  for done in all {
+    folder = clip_folder(done.clip.name, options)
+    io.make_folders(folder)
+    id = file_id(folder)
+    if seen.has(id) {
+      fail Failure.write_failed("clip {done.clip.name}: its folder has another name in this run")
+    }
+
+    seen.add(id)
+  }
+}
+
 fn write_clip(done: Rehearsed, options: Options) {
   sound = done.clip.sound.map(layout => {
     layout.until(done.best.last_tick()) else panic("there was room for the latest end")
@@ -310,13 +358,16 @@ fn write_clips(all: [Rehearsed], options: Options) {
 
   // A player trusts the list, so there's none while the clips are changing.
   io.remove(list_path(options))
+  make_clip_folders(all, options)
   _ = cores.map(all, done => write_clip(done, options))
   io.save_with(list_path(options), add => { _ = tables.clip_list(all, add) })
 }
 
 fn run_clips(shape: Figure, written: [Clip], options: Options) {
   prepared = written.map(clip => prepare(shape, clip, options))
-  warn_of_empty_recordings(prepared.flat_map(clip => copy clip.sound?.words else []))
+  words = prepared.flat_map(clip => copy clip.sound?.words else [])
+  protect_inputs(prepared, words, options) catch io.Error(e) { fail Failure.cannot_start("{e}") }
+  warn_of_empty_recordings(words)
 
   all = clips.rehearse_all(prepared, options.rehearsals)
   var refusals = List<Text>()
@@ -328,7 +379,7 @@ fn run_clips(shape: Figure, written: [Clip], options: Options) {
 
   if not refusals.is_empty() { fail Failure.over_limit(refusals) }
 
-  write_clips(all, options) catch e { fail Failure.write_failed("{e}") }
+  write_clips(all, options) catch io.Error(e) { fail Failure.write_failed("{e}") }
   worst = all[clips.find_worst(all)]
   Console.print("clips: {all.size}, worst error {mm(worst.best.error)} mm in {worst.clip.name}")
 }

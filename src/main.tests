@@ -547,3 +547,82 @@ test "an empty recording is named once, however many clips say it" with scenario
     expect run_verbs(doll, script, "-r r -n 0").stderr == "marionette: puriy.wav has no sound\n"
   })
 }
+
+test "a clip's files never replace an input" with scenarios {
+  with_tool(() => {
+    name = each("clips.csv", "puriy/cues.csv")
+    write_file("o/{name}", puriy)
+    expect run_command("bob o/{name} --out o")
+      == refusal(2, "the output {name} would replace an input")
+    expect read_file("o/{name}") == puriy
+
+    record("show/puriy/soundtrack.wav", [1, 2])
+    script = "clip puriy\nat 0 strike rest\nclip other\nat 0 strike rest\nat 0 say soundtrack"
+    expect run_verbs(doll, script, "-r show/puriy")
+      == refusal(2, "the output puriy/soundtrack.wav would replace an input")
+  })
+}
+
+const two_clips = "clip a\nat 0 strike rest\nat 0 say a\nclip b\nat 1 strike rest"
+
+test "a run replaces its own clips' files, and leaves all else alone" with scenarios {
+  with_tool(() => {
+    others = ["show/winches.csv", "show/gone/winches.csv", "show/a/notes.txt"]
+    for path in others { write_file(path, "mine") }
+    write_file("show/a/soundtrack.wav", "old")
+    expect run_verbs(doll, two_clips).exit_code == 0
+    expect others.all(path => read_file(path) == "mine")
+    expect read_file("show/a/soundtrack.wav") is none
+  })
+}
+
+test "there's no list of clips if one can't be written" with scenarios {
+  with_tool(() => {
+    write_file("show/clips.csv", "old")
+    write_file(each("show/b", "show/b/stage.svg/file"), "in the way")
+    result = run_verbs(doll, two_clips)
+    expect result.exit_code == 3 and result.stdout.lines().size == 2
+    expect read_file("show/clips.csv") is none
+  })
+}
+
+fn list_and_clips() -> (Text?, List<List<u8>?>) {
+  (read_file("show/clips.csv"), files_in("show/a") + files_in("show/b"))
+}
+
+test "whenever there's a list of clips, they're all of its own run" with scenarios {
+  set_time_limit(120s)
+  with_tool(() => {
+    later = two_clips.replace("rest", "rest until 9")
+    expect run_verbs(doll, later).exit_code == 0
+    after = list_and_clips()
+
+    var seen = List<Text>()
+    for operation in 1..1000 by 7 {
+      expect run_verbs(doll, two_clips).exit_code == 0
+      before = list_and_clips()
+      write_file("verbs.script", later)
+      (_, midway) = sim.pause_at_file_operation(
+        operation,
+        1m,
+        () => run_command("puppet.figure verbs.script --out show -n 0"),
+        _ => list_and_clips(),
+      )
+
+      found = midway else break
+      expect found == before or found == after or found.0 is none
+      seen.push_unique(if found == before { "before" } else { "during" })
+    }
+
+    expect seen == ["before", "during"]
+  })
+}
+
+test "two runs of clips into one folder don't mix their files" with scenarios {
+  set_time_limit(120s)
+  with_tool(() => {
+    write_file("one", two_clips)
+    write_file("two", "clip b\nat 2 strike rest\nclip a\nat 3 strike rest")
+    check_concurrent("bob one --out o -n 0", "bob two --out o -n 0")
+  })
+}
