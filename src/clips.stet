@@ -17,12 +17,23 @@ pub type Prepared {
   pub readonly stage: Stage,
   pub readonly sound: Layout?,
 }
-  claim @stage.earliest_end is some(earliest)
-    and if @sound is some(layout) { soundtrack.have_ended(layout.words, earliest) }
+  // It may end at just the ticks when its acting and all of its words have.
+  claim @stage.earliest_end is some(earliest) and every tick: Size {
+    (tick >= earliest)
+      == (tick >= @stage.show.script.last_tick
+        and if @sound is some(layout) { soundtrack.have_ended(layout.words, tick) })
+  }
+
+// Whether it's made of this clip and this figure.
+pub spec fn Prepared.is_of(self, shape: Figure, clip: Clip) -> Bool {
+  @name == clip.name and @stage.show.figure == shape and @stage.show.script == clip.script
+}
 
 // Fails unless the soundtrack would fit however late the clip ends, so that no rehearsal can get it
 // refused for that.
 pub fn Prepared.new(shape: Figure, clip: Clip, take sound: Layout?) -> Prepared fails Clash {
+  claim if succeeds { result.is_of(shape, clip) and result.sound == old sound }
+
   words_end = if sound is some(layout) { soundtrack.end_of(layout.words) } else { 0 }
   stage = Stage.for_clip(Show(shape, clip.script), words_end)
   if sound is some(layout) and stage.earliest_end is some(earliest) {

@@ -68,8 +68,25 @@ pub spec fn ends_on_time(commands: Commands) -> Bool {
     and every tick in earliest..last { not has_rested(commands, tick) }
 }
 
+spec fn is_far(stage: Stage, puppet: Puppet, joint: Int) -> Bool {
+  place = puppet.joints.get(joint) else return false
+  home = stage.puppet.joints.get(joint) else return false
+  squared_span(place, home) > stage.show.figure.home_limit * stage.show.figure.home_limit
+}
+
 // The first motor that's off its step, or else the farthest joint if that's too far.
 fn find_stray(stage: Stage, puppet: Puppet) -> Stray? {
+  claim match result {
+    none => every joint in 0..puppet.joints.size { not is_far(stage, puppet, joint) }
+    some(:motor(index)) =>
+      index < puppet.motors.size and puppet.motors.get(index) != stage.puppet.motors.get(index)
+    some(:joint(index)) => is_far(stage, puppet, index)
+  }
+
+  claim if result is none {
+    every motor, grains in puppet.motors { stage.puppet.motors.get(motor) == grains }
+  }
+
   home = stage.puppet
   for index, grains in puppet.motors {
     if grains != home.motors[index] { return :motor(index) }
@@ -78,6 +95,12 @@ fn find_stray(stage: Stage, puppet: Puppet) -> Stray? {
   limit = stage.show.figure.home_limit
   var stray: Stray? = none, farthest = limit * limit
   for index, place in puppet.joints {
+    invariant if stray is some(found) {
+      farthest >= limit * limit and found is :joint(joint) and is_far(stage, puppet, joint)
+    } else {
+      farthest == limit * limit and every done in 0..index { not is_far(stage, puppet, done) }
+    }
+
     squared = place.squared_distance(home.joints[index])
     if squared > farthest { (stray, farthest) = (Stray.joint(index), squared) }
   }
@@ -96,6 +119,34 @@ pub fn Watch.add(edit self, stage: Stage, puppet: Puppet) {
   } else {
     @ticks_at_home += 1
   }
+}
+
+// Whether it has been given the ticks after `start` and up to `last`.
+spec fn Watch.covers(self, commands: Commands, start: Int, last: Int) -> Bool {
+  away = last - @ticks_at_home
+  (every tick in away + 1..last + 1 { is_at_home(commands, tick) })
+    and (away == start
+      or (away > start
+        and @stray is some(stray)
+        and stray.is_astray(commands, away)
+        and not is_at_home(commands, away)))
+}
+
+fn Watch.add_played(edit self, commands: Commands, start: Size, tick: Size, puppet: Puppet) {
+  proved require start < tick <= commands.last_tick and commands.lead_to(puppet, tick)
+  proved require @covers(commands, start, tick - 1)
+  claim @covers(commands, start, tick)
+
+  prove every motor in 0..commands.tracks.size {
+    is_motor_astray(commands, tick, motor)
+      == (puppet.motors[motor] != commands.stage.puppet.motors[motor])
+  }
+
+  prove every joint in 0..puppet.joints.size {
+    is_joint_astray(commands, tick, joint) == is_far(commands.stage, puppet, joint)
+  }
+
+  @add(commands.stage, puppet)
 }
 
 pub fn Watch.is_rested(self) -> Bool { @ticks_at_home >= resting_ticks }
@@ -125,10 +176,14 @@ pub fn judge(commands: Commands, cuts: [Checkpoint]) -> Stray? {
   start = watch_from(commands, cuts, earliest_end)
   var puppet = commands.puppet_at(start), watch = Watch(), tick = start.tick
   while not watch.is_at_end(tick, earliest_end) {
+    invariant start.tick <= tick <= min(commands.last_tick, earliest_end + allowed_ticks)
+    invariant commands.lead_to(puppet, tick) and watch.covers(commands, start.tick, tick)
+    invariant every done in earliest_end..tick { not has_rested(commands, done) }
+
     if tick == commands.last_tick { panic("a way home stops before its clip ends") }
     tick += 1
     commands.play(edit puppet, tick)
-    watch.add(commands.stage, puppet)
+    watch.add_played(commands, start.tick, tick, puppet)
   }
 
   if tick != commands.last_tick { panic("a way home goes on after its clip ends") }

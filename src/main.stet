@@ -288,7 +288,15 @@ fn run_show(take shape: Figure, take story: Script, options: Options) {
   Console.print("worst strain: {mm(best.strain.amount)} mm, at tick {best.strain.tick}")
 }
 
+spec fn is_prepared(ready: Prepared, shape: Figure, clip: Clip, options: Options) -> Bool {
+  opaque
+
+  ready.is_of(shape, clip) and is_sound_of(ready.sound, clip.script, options)
+}
+
 fn prepare(shape: Figure, clip: Clip, options: Options) -> Prepared {
+  claim if succeeds { is_prepared(result, shape, clip, options) }
+
   sound = lay_out_soundtrack(clip.script, options) catch Failure.bad_input(message) {
     fail Failure.bad_input("clip {clip.name}: {message}")
   }
@@ -345,6 +353,16 @@ fn make_clip_folders(all: [Rehearsed], options: Options) {
 }
 
 fn write_clip(done: Rehearsed, options: Options) {
+  require not done.best.is_over()
+
+  // The clip's own folder gets its best performance and its words, which end by its last tick.
+  claim before write_outputs(best, sound, folder, _) {
+    best == done.best
+      and folder == clip_folder(done.clip.name, options)
+      and sound?.words == done.clip.sound?.words
+      and if sound is some(layout) { soundtrack.have_ended(layout.words, best.commands.last_tick) }
+  }
+
   sound = done.clip.sound.map(layout => {
     layout.until(done.best.last_tick()) else panic("there was room for the latest end")
   })
@@ -353,6 +371,9 @@ fn write_clip(done: Rehearsed, options: Options) {
 }
 
 fn write_clips(all: [Rehearsed], options: Options) {
+  proved require every done in all { not performance.are_over(done.best.commands) }
+  claim before tables.clip_list(listed, _) { listed == all }
+
   io.make_folders(options.out.path())
   _lock = io.lock("{options.out.path()}/")
 
@@ -364,7 +385,28 @@ fn write_clips(all: [Rehearsed], options: Options) {
 }
 
 fn run_clips(shape: Figure, written: [Clip], options: Options) {
-  prepared = written.map(clip => prepare(shape, clip, options))
+  // What's written is each of these clips, in order, with its own words.
+  claim before write_clips(all, _) {
+    all.size == written.size
+      and every index, done in all { is_prepared(done.clip, shape, written[index], options) }
+  }
+
+  // Clips are only refused if one's first plan and its best are both over, and then none is
+  // written.
+  claim if fails Failure.over_limit(_) {
+    write_clips never called and last clips.rehearse_all returned all and any done in all {
+      performance.are_over(done.first) and performance.are_over(done.best.commands)
+    }
+  }
+
+  var prepared = List<Prepared>()
+  for at, clip in written {
+    invariant prepared.size == at
+    invariant every index, ready in prepared { is_prepared(ready, shape, written[index], options) }
+
+    prepared.push(prepare(shape, clip, options))
+  }
+
   words = prepared.flat_map(clip => copy clip.sound?.words else [])
   protect_inputs(prepared, words, options) catch io.Error(e) { fail Failure.cannot_start("{e}") }
   warn_of_empty_recordings(words)

@@ -29,6 +29,7 @@ pub type Script {
   // The show lasts for all of them.
   claim every strike in @strikes { strike.first <= strike.last <= @last_tick }
   claim every cue in @cues { cue.tick <= @last_tick }
+  claim @last_tick >= closing_ticks
 
 // A name is never repeated, and can be that of a folder.
 pub data Clip { name: Text, script: Script }
