@@ -177,6 +177,8 @@ pub fn judge(commands: Commands, cuts: [Checkpoint]) -> Stray? {
   var puppet = commands.puppet_at(start), watch = Watch(), tick = start.tick
   while not watch.is_at_end(tick, earliest_end) {
     invariant start.tick <= tick <= min(commands.last_tick, earliest_end + allowed_ticks)
+
+    // The watch has seen the true puppet, and there was no earlier tick for the clip to end at.
     invariant commands.lead_to(puppet, tick) and watch.covers(commands, start.tick, tick)
     invariant every done in earliest_end..tick { not has_rested(commands, done) }
 

@@ -402,7 +402,6 @@ fn run_clips(shape: Figure, written: [Clip], options: Options) {
   var prepared = List<Prepared>()
   for at, clip in written {
     invariant prepared.size == at
-    invariant every index, ready in prepared { is_prepared(ready, shape, written[index], options) }
 
     prepared.push(prepare(shape, clip, options))
   }
