@@ -80,7 +80,13 @@
   its strain if that's over, or else the first motor or the farthest joint that was last astray.
 - Every input is checked before any clip is rehearsed. So a clip's soundtrack has to fit in a WAV
   file even if the clip takes all of its 30 seconds.
+- A recording has ended at the first tick that begins no sooner than its last sample is over.
+- The next clip's frames start from the puppet of tick 0, though the last may leave it up to `home`
+  away, and still swinging within that.
 - One clip's recordings have to be of one format, but two clips' may differ. A clip with no words
   has no soundtrack.
 - An earlier clips.csv is removed before any other file changes, and the new one is written last.
   In each clip's folder, the six outputs are replaced as a show's are. All else is left alone.
+- Two clips whose names lead to one folder, by a link or on a disk that ignores case, are a failure
+  to write.
+- An input that's in the place of one of a show's six outputs is refused even if the script has clips.

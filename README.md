@@ -9,6 +9,7 @@ and its slack strings, and then rehearses to bring it nearer to the poses.
 
 In a fifth of a second, that takes five Quechua verbs from an error of 13 mm to under 3 mm. Open
 tmp/show/stage.svg in a browser to watch them. Green rings show where each pose wants its joints.
+examples/clips.script has the same verbs as [clips](#clips), which can be played in any order.
 
 - `--rehearsals N` sets how many revisions to try, 20 by default. The same input always gives the
   same output, on any number of cores.
@@ -16,8 +17,8 @@ tmp/show/stage.svg in a browser to watch them. Green rings show where each pose 
   uncompressed and of one format, and each has to end by the next word's cue. One with no
   samples may stand in for a word, and is named on standard error.
 
-It exits with 1 for a mistake in an input or a show that would tear the figure, 2 for a wrong option
-or a file that can't be read, and 3 if it can't write.
+It exits with 1 for a mistake in an input, steps that would tear the figure or a clip that doesn't
+get home, 2 for a wrong option or a file that can't be read, and 3 if it can't write.
 
 ## Input
 Lengths are in millimeters, up to 2,000. x grows to the right, and y upward from the floor. A tick
@@ -29,6 +30,7 @@ A **figure** is drawn with the bar at 0, and its bones and strings start as long
     bar height 500 travel -200 200 speed 300 step 0.1   # mm a second, and mm a motor step
     drag 20                           # thousandths of speed lost in a tick (optional)
     strain 5                          # mm that a bone or a string may be off its length (optional)
+    home 5                            # mm that a joint may be from home as a clip ends (optional)
     joint body at 0 300 mass 50       # whole grams
     joint elbow at 30 260 mass 5
     joint hand at 80 260 mass 5
@@ -75,16 +77,51 @@ over after the last rehearsal, the run fails. It writes nothing, and leaves an e
 
     marionette: bone a b is 105.54 mm off its length at tick 92, over the limit of 5.00 mm
 
+## Clips
+A line `clip NAME` begins a clip, which has the `at` lines up to the next one. Its ticks count from
+0, and a pose serves every line below it. A name can't be repeated, or have `/`, `\` or `.`.
+
+    $ tmp/marionette examples/runa.figure examples/clips.script --out tmp/clips
+    napaykuy: error 6.20 mm, rehearsed to 1.82 mm
+    puriy: error 11.71 mm, rehearsed to 1.89 mm
+    phinkiy: error 14.26 mm, rehearsed to 3.56 mm
+    tusuy: error 17.67 mm, rehearsed to 2.98 mm
+    tiyay: error 17.85 mm, rehearsed to 2.64 mm
+    clips: 5, worst error 3.56 mm in phinkiy
+
+Each clip is rehearsed and acted as a script of its own would be, and then goes home. It's *at home*
+when every motor is on its step of tick 0, and every joint is within 5 mm of its place then, or as
+far as the figure's `home` line allows, from 0.1 to 2,000. Once its acting and its last recording are
+done, it ends as soon as it's been at home for 50 ticks running, and has 30 seconds to manage that.
+
+The motors usually ease back in a second, and wait for the swing to die down. If that leaves the
+puppet astray or tears it, other routes are tried: letting a folded limb down, lifting the feet off
+the floor, and going slower or faster. None of them steadies a swing, so a figure with almost no
+drag needs a wider `home`, and so may one that stands on the floor.
+
+Each clip gets the files above, to its own end, in a folder of its name. Beside the folders,
+clips.csv lists each clip's `last_tick`, `error` and worst `strain`. It's removed first and written
+last, so a player can trust it. Other folders, even of clips that have left the script, are left alone.
+
+Strain counts on the way home too, and a clip that doesn't get home is over, just as one that tears
+is. If any clip is still over after its rehearsals, each such is named, and no file changes.
+
+    marionette: clip tiyay: joint front_knee doesn't get home
+
 ## Speed
 Ten minutes of the example's figure, with 200 recorded verbs and 20 rehearsals, take about 6 s and
 22 MB on four cores with AVX-512. That's 18 s on one core, and 14 s on four with only AVX2.
 slow/dictionary.py writes that load. Rehearsals overlap on up to eight cores, and `STET_CORES=1`
 keeps them to one, which also takes less memory.
 
+The same 200 verbs as clips take about as long, and 27 MB. A clip that can't get home takes about six
+times as long as one that can, since every rehearsal tries every route.
+
 ## What's proved
 The numbers are those of the rules in NOTES.md. src/motion.stet says what a figure does under its
-commands, src/measure.stet what its error is, and src/strains.stet what its strain is. The proofs tie
-the code to those three.
+commands, src/measure.stet what its error is, src/strains.stet what its strain is, and
+src/homecoming.stet when it's at home. The proofs tie the code to those four. What's said of a show
+holds for each clip too, with its way home.
 
 1. **Strings only pull.** In every Verlet step of every tick that's measured or written, a string
    moves no joint but the one that the figure ties it to, and never moves that one away from its
@@ -100,7 +137,7 @@ the code to those three.
    is only tested.
 4. **Rehearsing never makes the show worse.** The first performance and every revision are judged
    by the measured error of their own winch steps. A revision is kept exactly when that's lower and
-   it doesn't take the show over the limit on strain. What's written is the first performance or a
+   it doesn't make a performance over that wasn't. What's written is the first performance or a
    better one, which no rehearsal beat by that rule. That each rehearsal revised the best plan so far
    is checked on every call, since no proof can follow a job between cores. That rehearsals improve
    anything, that the first performance is the plan made by geometry, and that any number of cores
@@ -120,8 +157,20 @@ the code to those three.
    that of its own steps, with the first tick that has it, and a bone or a string that has it then.
    Reading the limit from the figure's file, printing the strain and the part's name, and that a
    refused run exits with 1 and changes no file are only tested.
-8. **Rehearsing never gets a show refused.** A run is refused for strain only if both its first
-   performance and its best one really are over the limit.
+8. **Rehearsing never gets a show refused.** A run is refused as over only if both the first
+   performance and the best one, of its show or of one of its clips, really are over. Such a run
+   writes no clip. That it names the right clips, and that a soundtrack that was checked still fits
+   its file at the clip's end, are only tested.
+9. **Every clip ends at home.** The steps in a clip's winches.csv have every motor on its first step,
+   and every joint within the figure's distance, for their last 50 ticks. Each of its words has ended
+   by its last tick. That it ends at the first tick that it may, and within its 30 seconds, is
+   checked on every call. clips.csv has each clip's name, last tick, error and strain, in order.
+   Reading `home` and the `clip` lines, finding a way home, that a clip is acted as its own script
+   would be, its soundtrack's length, what's printed, and that clips.csv is removed first and written
+   last are only tested. A clip that's refused may have a way home that wasn't tried.
+10. **Clips don't affect each other.** Each clip's stage is made of just the figure, its own events
+    and its own words, and its best performance is written to the folder of its name. That its bytes
+    are the same whatever the other clips are, and on any number of cores, is only tested.
 
 Where those proofs stop:
 - The moves in src/forces.stet are the meaning of gravity, bones, drag and the floor, so a mistake
