@@ -114,7 +114,7 @@ Ten minutes of the example's figure, with 200 recorded verbs and 20 rehearsals, 
 slow/dictionary.py writes that load. Rehearsals overlap on up to eight cores, and `STET_CORES=1`
 keeps them to one, which also takes less memory.
 
-The same 200 verbs as clips take about as long, and 27 MB. A clip that can't get home takes about six
+The same 200 verbs as clips take about as long, and 27 MB. A clip that can't get home takes about seven
 times as long as one that can, since every rehearsal tries every route.
 
 ## What's proved
