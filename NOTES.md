@@ -1,8 +1,10 @@
 # Notes
 
 ## Open questions
-- May a clip's 50 ticks at home begin before its acting and its last recording have ended? The
-  program takes it that they may, so a clip that's already at home by then ends at once.
+- How far may the figure change between a whole run and `--only`? By rule 9, any clip can follow any
+  other, so the program refuses a figure that gives the clip another home or another size of step
+  than a listed clip has. It allows any other change, such as a lower speed or another drag, though
+  the other clips are then still the old figure's.
 
 ## Rules that must always hold
 1. A string only pulls. It never pushes a joint away, and a slack one does nothing.
@@ -19,6 +21,9 @@
    other. Rules 1 to 7 hold to its last tick.
 10. Adding, changing or moving one clip never changes a byte of another's files, on any number of
     cores.
+11. A clip that's redone with `--only` has just the files and the line in the list that a whole run
+    with the same options would give it.
+12. `--only` never changes a byte of another clip's files, or its line in the list.
 
 ## Other rules
 - The bar doesn't tilt. It only travels left and right, with each winch fixed to it.
@@ -74,6 +79,8 @@
   just that far away is at home.
 - A clip can't end before its acting and its last recording have. From then, it ends at the first
   tick when it's been at home for 50 ticks running. It has 30 seconds from then to manage that.
+- Those 50 ticks may begin before the acting and the words have ended, so a clip that's already at
+  home by then ends at once.
 - A clip's performance includes the way home, where strain counts too. One that doesn't get home in
   time is also *over*, and the rules above decide what's kept and refused.
 - If any clip is over, no file changes, and each such clip has a line on standard error. That gives
@@ -90,3 +97,23 @@
 - Two clips whose names lead to one folder, by a link or on a disk that ignores case, are a failure
   to write.
 - An input that's in the place of one of a show's six outputs is refused even if the script has clips.
+
+## Other rules for redoing one clip
+- `--only NAME` rehearses and writes just that clip. The whole script is checked, but only that
+  clip's recordings are read. It starts from the first plan, and replaces the clip even by a worse one.
+- Its line in clips.csv is replaced where it stands, or added at the end. The other lines stay, even
+  those of clips that have left the script. The list is removed first and written last.
+- It exits with 2, before rehearsing and with no file changed, if the script has no such clip, or
+  `--out` has no clips.csv or can't be added to. It can't be added to if:
+  - clips.csv isn't the header and then a line of four cells for each clip, with no name repeated.
+    Its lines may end in CR LF, and a last line with no ending is given one.
+  - a file is in the place of the clip's folder, or a folder is in the place of one of its files, or
+    the user may not write to `--out` or to the clip's folder.
+  - the clip's folder is also `--out` or another listed clip's, by a link or on a disk that ignores case.
+  - another listed clip's winches.csv or frames.csv has other columns or another tick 0 than this
+    figure gives, or a motor in it takes steps of another size. A table that's gone, or has no tick
+    0, isn't compared.
+- `--out` is checked and its list is read again when it's the run's turn to write, so runs at the same
+  time keep each other's lines.
+- If the clip's files can't be written, the list is put back without that clip's line. A run that's
+  killed as it writes, or can't write the list, leaves none, and then a whole run is needed.
