@@ -242,7 +242,7 @@ fn cue_row(cue: Cue) -> List<u8> {
   line
 }
 
-const clips_header = "clip,last_tick,error,strain\n"
+pub const clips_header = "clip,last_tick,error,strain\n"
 
 spec fn clip_line(done: Rehearsed) -> List<u8> {
   csv.format_row([done.clip.name], 1, ',')

@@ -1,0 +1,52 @@
+// A clips.csv that's been read back, so that one clip's line can change and the others keep their
+// bytes.
+import csv
+import ./lines { Mistake }
+import ./tables
+
+// `line` includes its ending.
+pub data Entry { name: Text, line: List<u8> }
+
+pub type Listing { pub readonly header: List<u8>, pub readonly entries: List<Entry> }
+
+// A clip's name has no line break, so each line is a whole row.
+pub fn parse(text: Str) -> Listing {
+  written = text.trim_suffix("\n").split('\n').list()
+  if cells_of(written[0]) != cells_of(tables.clips_header) {
+    fail Mistake { line_number: 1, message: "expected {tables.clips_header.trim()}" }
+  }
+
+  var entries = List<Entry>(), names = Set<Text>()
+  for index, line in written[1..] {
+    line_number = index + 2
+    [name, _, _, _] = cells_of(line) else fail Mistake {
+      line_number,
+      message: "expected a clip's name, last tick, error and strain",
+    }
+
+    if names.has(name) {
+      fail Mistake { line_number, message: "\"{name}\" is already listed" }
+    }
+
+    names.add(name)
+    entries.push(Entry { name, line: concat([line, "\n"]) })
+  }
+
+  Listing { header: concat([written[0], "\n"]), entries }
+}
+
+// A line that isn't CSV has no cells.
+fn cells_of(line: Str) -> List<Text> {
+  rows = csv.rows(line.trim_suffix("\r"), ',') catch csv.ParseError(_) { return [] }
+  rows.first() else []
+}
+
+// Replaces the clip's line where it stands, or adds it at the end.
+pub fn Listing.put(edit self, take entry: Entry) {
+  match @entries.find_where(listed => listed.name == entry.name) {
+    some(index) => @entries[index] = entry
+    none => @entries.push(entry)
+  }
+}
+
+pub fn Listing.bytes(self) -> List<u8> { @header + @entries.flat_map(entry => entry.line) }
