@@ -1,4 +1,4 @@
-// marionette FIGURE SCRIPT --out FOLDER [--recordings FOLDER] [--rehearsals N]
+// marionette FIGURE SCRIPT --out FOLDER [--recordings FOLDER] [--rehearsals N] [--only NAME]
 //
 // This is the only module that reads or writes anything.
 import cli
@@ -9,6 +9,7 @@ import ./clips { Prepared, Rehearsed }
 import ./figure { Figure }
 import ./homecoming
 import ./lines { Mistake }
+import ./listing { Entry, Listing }
 import ./performance { Performance }
 import ./picture
 import ./plan { Show }
@@ -38,6 +39,7 @@ data Options {
   out: cli.File,          // the folder to write to
   recordings: cli.File?,  // the folder that has WORD.wav for each word, to make a soundtrack
   rehearsals: Size = 20,  // how many revisions to try
+  only: Text?,            // the one clip to redo, beside those that are already in --out
 }
 
 Options is cli.Cli {
@@ -46,6 +48,7 @@ Options is cli.Cli {
   out as "-o --out FOLDER"
   recordings as "-r --recordings FOLDER"
   rehearsals as "-n --rehearsals"
+  only as "--only NAME"
 }
 
 // The ways that a run can fail. Each one holds its messages for the user.
@@ -86,9 +89,13 @@ fn parse_file<T: Owned>(file: cli.File, options: Options, parse: fn(Str) -> T fa
     else fail Failure.bad_input("{file.text()}: it isn't UTF-8")
 
   parse(text) catch mistake {
-    line = if mistake.line_number is some(number) { ":{number}" } else { "" }
-    fail Failure.bad_input("{file.text()}{line}: {mistake.message}")
+    fail Failure.bad_input(describe_mistake(file.text(), mistake))
   }
+}
+
+fn describe_mistake(file_name: Str, mistake: Mistake) -> Text {
+  line = if mistake.line_number is some(number) { ":{number}" } else { "" }
+  "{file_name}{line}: {mistake.message}"
 }
 
 fn recording_path(folder: Path, word: Str) -> Path { "{folder}/{word}.wav" }
@@ -314,13 +321,19 @@ fn file_id(path: Path) -> FileId? {
 
 // Makes sure that the clips' files won't replace an input. There may be thousands of each, so they
 // aren't compared in pairs.
-fn protect_inputs(all: [Prepared], words: [Word], options: Options) {
+fn protect_inputs(all: [Prepared], written: [Clip], options: Options) {
   var paths: List<Path> = [options.figure.path(), options.script.path()]
   if options.recordings is some(folder) {
-    for word in words { paths.push(recording_path(folder.path(), word.name)) }
+    for clip in written {
+      for cue in clip.script.cues { paths.push(recording_path(folder.path(), cue.word)) }
+    }
   }
 
-  inputs = Set.of(paths.filter_map(path => file_id(path)))
+  // With --only, the other clips' recordings are protected too, but needn't be within reach.
+  inputs = Set.of(paths.filter_map(path => {
+    file_id(path) catch io.Error { reason: :invalid | :denied, .. } { none }
+  }))
+
   protect(inputs, list_path(options), "clips.csv")
   for clip in all {
     folder = clip_folder(clip.name, options)
@@ -384,6 +397,22 @@ fn write_clips(all: [Rehearsed], options: Options) {
   io.save_with(list_path(options), add => { _ = tables.clip_list(all, add) })
 }
 
+// Prints each clip's line, and fails if any is over.
+fn rehearse_clips(prepared: [Prepared], options: Options) -> List<Rehearsed> {
+  warn_of_empty_recordings(prepared.flat_map(clip => copy clip.sound?.words else []))
+
+  all = clips.rehearse_all(prepared, options.rehearsals)
+  var refusals = List<Text>()
+  for done in all {
+    (name, best) = (done.clip.name, done.best)
+    Console.print("{name}: error {mm(done.first_error)} mm, rehearsed to {mm(best.error)} mm")
+    if best.is_over() { refusals.push("clip {name}: {explain_refusal(best)}") }
+  }
+
+  if not refusals.is_empty() { fail Failure.over_limit(refusals) }
+  all
+}
+
 fn run_clips(shape: Figure, written: [Clip], options: Options) {
   // What's written is each of these clips, in order, with its own words.
   claim before write_clips(all, _) {
@@ -406,23 +435,63 @@ fn run_clips(shape: Figure, written: [Clip], options: Options) {
     prepared.push(prepare(shape, clip, options))
   }
 
-  words = prepared.flat_map(clip => copy clip.sound?.words else [])
-  protect_inputs(prepared, words, options) catch io.Error(e) { fail Failure.cannot_start("{e}") }
-  warn_of_empty_recordings(words)
-
-  all = clips.rehearse_all(prepared, options.rehearsals)
-  var refusals = List<Text>()
-  for done in all {
-    (name, best) = (done.clip.name, done.best)
-    Console.print("{name}: error {mm(done.first_error)} mm, rehearsed to {mm(best.error)} mm")
-    if best.is_over() { refusals.push("clip {name}: {explain_refusal(best)}") }
-  }
-
-  if not refusals.is_empty() { fail Failure.over_limit(refusals) }
-
+  protect_inputs(prepared, written, options) catch io.Error(e) { fail Failure.cannot_start("{e}") }
+  all = rehearse_clips(prepared, options)
   write_clips(all, options) catch io.Error(e) { fail Failure.write_failed("{e}") }
   worst = all[clips.find_worst(all)]
   Console.print("clips: {all.size}, worst error {mm(worst.best.error)} mm in {worst.clip.name}")
+}
+
+fn cannot_add(reason: Str, options: Options) -> Failure {
+  :cannot_start("can't add to {options.out.text()}: {reason}")
+}
+
+const no_list = "it has no clips.csv, so run once without --only"
+
+// Waits for a turn at --out, since a run that's writing there has removed the list.
+fn open_list(options: Options) -> (io.Lock, Listing) {
+  {
+    lock = io.lock("{options.out.path()}/")
+    (lock, listing.parse(io.read_text(list_path(options))))
+  } catch failure {
+    fail cannot_add(
+      match failure {
+        io.Error { reason: :missing, .. } => no_list
+        io.Error(e) => "{e}"
+        Mistake(mistake) => describe_mistake("clips.csv", mistake)
+      },
+      options,
+    )
+  }
+}
+
+// Writes one clip beside those that are listed, and returns how many there now are.
+fn add_clip(done: Rehearsed, options: Options) -> Size {
+  // Another run may have written since the rehearsals began, so the list is read again.
+  var (_lock, list) = open_list(options)
+  io.remove(list_path(options))
+  write_clip(done, options)
+  list.put(Entry { name: done.clip.name, line: tables.clip_row(done) })
+  io.save(list_path(options), list.bytes())
+  list.entries.size
+}
+
+fn no_such_clip(name: Str, options: Options) -> Failure {
+  :cannot_start("{options.script.text()}: no clip is named \"{name}\"")
+}
+
+fn redo_clip(shape: Figure, written: [Clip], name: Str, options: Options) {
+  clip = written.first_where(found => found.name == name) else fail no_such_clip(name, options)
+  ready = prepare(shape, clip, options)
+  protect_inputs([ready], written, options) catch io.Error(e) { fail Failure.cannot_start("{e}") }
+
+  // Other runs may write while this one rehearses.
+  (lock, _) = open_list(options)
+  _ = take lock
+
+  done = rehearse_clips([ready], options)[0]
+  count = add_clip(done, options) catch io.Error(e) { fail Failure.write_failed("{e}") }
+  Console.print("clips: {count}, redone {name}")
 }
 
 fn run(options: Options) {
@@ -439,8 +508,14 @@ fn run(options: Options) {
 
   shape = parse_file(options.figure, options, text => figure.parse(text))
   match take parse_file(options.script, options, text => script.parse(text, shape)) {
-    :show(story) => run_show(shape, story, options)
-    :clips(written) => run_clips(shape, written, options)
+    :show(story) => match options.only {
+      none => run_show(shape, story, options)
+      some(name) => fail no_such_clip(name, options)
+    }
+    :clips(written) => match options.only {
+      none => run_clips(shape, written, options)
+      some(name) => redo_clip(shape, written, name, options)
+    }
   }
 }
 

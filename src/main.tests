@@ -2,7 +2,7 @@
 import csv
 import sim
 import server/scenarios {
-  CommandResult, check_concurrent, read_file, read_file_bytes, run_command, write_file,
+  CommandResult, check_concurrent, main_host, read_file, read_file_bytes, run_command, write_file,
 }
 import ./plain
 import ./puppets
@@ -624,5 +624,182 @@ test "two runs of clips into one folder don't mix their files" with scenarios {
     write_file("one", two_clips)
     write_file("two", "clip b\nat 2 strike rest\nclip a\nat 3 strike rest")
     check_concurrent("bob one --out o -n 0", "bob two --out o -n 0")
+  })
+}
+
+const wide = "pose wide\nput a at -120 450\nput b at 120 450"
+const standing = "clip sayariy\nat 0 say sayariy to stand\nat 60 strike rest until 90 shift 0 30"
+const sitting = "clip tiyay\nat 0 say tiyay to sit\nat 80 strike rest until 120 shift -20 -60"
+const spreading = "clip mastay\nat 100 strike wide until 150"
+
+fn redone(line: Str, count: Size) -> CommandResult {
+  CommandResult { stdout: "{line}\nclips: {count}, redone {line.cut(':').0}\n" }
+}
+
+fn disk_files() -> Map<Text, List<u8>> { main_host().edit_disk(disk => copy disk.files) }
+
+// Runs a command that isn't to change any file.
+fn run_unchanged(figure_text: Str, script_text: Str, more: Str) -> CommandResult {
+  write_file("puppet.figure", figure_text)
+  write_file("verbs.script", script_text)
+  before = disk_files()
+  result = run_verbs(figure_text, script_text, more)
+  expect disk_files() == before
+  result
+}
+
+test "clips are redone one at a time, as their script changes" with scenarios {
+  set_time_limit(120s)
+  with_tool(() => {
+    first = "{wide}\n{puriy}\n{standing}"
+    expect run_verbs(samples.bone, first).stdout == """
+      puriy: error 18.28 mm, rehearsed to 18.28 mm
+      sayariy: error 0.03 mm, rehearsed to 0.03 mm
+      clips: 2, worst error 18.28 mm in puriy
+
+      """
+    (listed, stood) = (lines_of("show/clips.csv"), files_in("show/sayariy"))
+    expect run_verbs(samples.bone, first, "--rehearsals 3 --only puriy")
+      == redone("puriy: error 18.28 mm, rehearsed to 2.71 mm", 2)
+    expect lines_of("show/clips.csv")[1].contains(",2.71,")
+
+    later = "{wide}\n{sitting}\n{spreading}\n{puriy}"
+    expect run_verbs(samples.bone, later, "--rehearsals 3 --only tiyay")
+      == redone("tiyay: error 3.04 mm, rehearsed to 0.22 mm", 3)
+    expect run_unchanged(samples.bone, later, "-n 0 --only mastay") == CommandResult {
+      ..refusal(
+        1,
+        "clip mastay: bone a b is 105.54 mm off its length at tick 92, over the limit of 5.00 mm",
+      ),
+      stdout: "mastay: error 67.43 mm, rehearsed to 67.43 mm\n",
+    }
+
+    record("words/puriy.wav", "pxpxpxpx", 8000)
+    expect run_verbs(samples.bone, later, "-n 0 --only puriy --recordings words")
+      == redone("puriy: error 18.28 mm, rehearsed to 18.28 mm", 3)
+    expect run_unchanged(samples.bone, later, "-n 0 --only sayariy")
+      == refusal(2, `verbs.script: no clip is named "sayariy"`)
+
+    mistaken = "{wide}\n{puriy}\nclip rimay\nat 10 strike open"
+    expect run_unchanged(samples.bone, mistaken, "-n 0 --only puriy")
+      == refusal(1, `verbs.script:8: no pose above is named "open"`)
+
+    now = lines_of("show/clips.csv")
+    expect now.size == 4 and now[..3] == listed and now[3].starts_with("tiyay,")
+    expect files_in("show/sayariy") == stood
+  })
+}
+
+test "a redone clip is just what a whole run gives, and nothing else changes" with scenarios {
+  set_time_limit(120s)
+  with_tool(() => {
+    record("r/puriy.wav", [1, 2])
+    record("r/sayariy.wav", [3, 4])
+    (name, options) = each(("a,\"b", "-n 1"), ("puriy", "-n 1 -r r"))
+    script = "{up}\n{puriy.replace("clip puriy", "clip {name}")}\n{sayariy}"
+    expect run_verbs(doll, script, "-n 0 -r r").exit_code == 0
+    expect run_command("puppet.figure verbs.script --out whole {options}").exit_code == 0
+
+    var expected = disk_files(), listed = lines_of("show/clips.csv")
+    expect listed[1] != lines_of("whole/clips.csv")[1]
+    listed[1] = lines_of("whole/clips.csv")[1]
+    expected["show/clips.csv"] = concat([listed.join("\n"), "\n"])
+    for output in Output.all {
+      path = "show/{name}/{output.file_name}"
+      match read_file_bytes("whole/{name}/{output.file_name}") {
+        some(file) => expected[path] = file
+        none => _ = expected.swap_remove(path)
+      }
+    }
+
+    expect run_verbs(doll, script, "{options} --only '{name}'").exit_code == 0
+    expect disk_files() == expected
+  })
+}
+
+test "redoing needs a script with the clip, and a list to add it to" with scenarios {
+  with_tool(() => {
+    expect run_unchanged(doll, "at 0 strike rest", "--only a")
+      == refusal(2, `verbs.script: no clip is named "a"`)
+
+    no_list_yet = refusal(2, "can't add to show: it has no clips.csv, so run once without --only")
+    expect run_unchanged(doll, two_clips, "--only a") == no_list_yet
+    expect not main_host().edit_disk(disk => disk.is_folder("show"))
+    expect run_verbs(doll, "at 0 strike rest").exit_code == 0
+    expect run_unchanged(doll, two_clips, "--only a") == no_list_yet
+
+    write_file("show/clips.csv", "{tables.clips_header}b,101,0")
+    expect run_unchanged(doll, two_clips, "--only a") == refusal(
+      2,
+      "can't add to show: clips.csv:2: expected a clip's name, last tick, error and strain",
+    )
+
+    write_file("show/clips.csv", [u8(255)])
+    expect run_unchanged(doll, two_clips, "--only a").exit_code == 2
+  })
+}
+
+test "only the redone clip's recordings are read, but none is replaced" with scenarios {
+  with_tool(() => {
+    script = "{two_clips}\nat 0 say b\nat 1 say soundtrack\nat 2 say ../c"
+    expect run_verbs(doll, script).exit_code == 0
+    write_file("r/b.wav", "OggS")
+    expect run_unchanged(doll, script, "-r r --only a")
+      == refusal(2, `"r/a.wav": no such file or folder`)
+
+    record("r/a.wav", [])
+    expect run_verbs(doll, script, "-r r -n 0 --only a") == CommandResult {
+      ..redone("a: error 0.00 mm, rehearsed to 0.00 mm", 2),
+      stderr: "marionette: a.wav has no sound\n",
+    }
+
+    record("show/a/a.wav", [1, 2])
+    expect run_unchanged(doll, script, "-r show/a --only a")
+      == refusal(2, "the output a/soundtrack.wav would replace an input")
+  })
+}
+
+test "there's no list while a clip is being redone" with scenarios {
+  set_time_limit(120s)
+  with_tool(() => {
+    later = two_clips.replace("rest", "rest until 9")
+    expect run_verbs(doll, two_clips).exit_code == 0
+    before = list_and_clips()
+    expect run_verbs(doll, later, "-n 0 --only a").exit_code == 0
+    after = list_and_clips()
+
+    var seen = List<Text>()
+    for operation in 1..1000 by 7 {
+      expect run_verbs(doll, two_clips, "-n 0 --only a").exit_code == 0
+      write_file("verbs.script", later)
+      (_, midway) = sim.pause_at_file_operation(
+        operation,
+        1m,
+        () => run_command("puppet.figure verbs.script --out show -n 0 --only a"),
+        _ => list_and_clips(),
+      )
+
+      found = midway else break
+      expect found == before or found == after or found.0 is none
+      expect found.1[6..] == before.1[6..]
+      if found != after {
+        seen.push_unique(if found == before { "before" } else { "during" })
+      }
+    }
+
+    expect seen == ["before", "during"]
+  })
+}
+
+test "a clip that's redone during another run loses none of its lines" with scenarios {
+  set_time_limit(120s)
+  with_tool(() => {
+    write_file("o/clips.csv", tables.clips_header)
+    write_file("one", two_clips)
+    write_file("two", "clip b\nat 2 strike rest")
+    check_concurrent(
+      "bob one --out o -n 0 --only a",
+      each("bob two --out o -n 0 --only b", "bob two --out o -n 0"),
+    )
   })
 }

@@ -265,7 +265,7 @@ pub fn clip_list<E>(all: [Rehearsed], add: fn([u8]) fails E) -> Written {
   file
 }
 
-fn clip_row(done: Rehearsed) -> List<u8> {
+pub fn clip_row(done: Rehearsed) -> List<u8> {
   claim result == clip_line(done)
 
   var line = row([done.clip.name]).into_bytes()
