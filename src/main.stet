@@ -5,6 +5,7 @@ import cli
 import cores
 import io
 import system
+import unix { FileInfo }
 import ./clips { Prepared, Rehearsed }
 import ./figure { Figure }
 import ./homecoming
@@ -442,33 +443,72 @@ fn run_clips(shape: Figure, written: [Clip], options: Options) {
   Console.print("clips: {all.size}, worst error {mm(worst.best.error)} mm in {worst.clip.name}")
 }
 
-fn cannot_add(reason: Str, options: Options) -> Failure {
-  :cannot_start("can't add to {options.out.text()}: {reason}")
+// Why a clip can't be added to those in --out.
+data Obstacle { reason: Text }
+
+fn read_list(options: Options) -> Listing {
+  if not io.exists(list_path(options)) { fail Obstacle { reason: no_list } }
+  listing.parse(io.read_text(list_path(options))) catch Mistake(mistake) {
+    fail Obstacle { reason: describe_mistake("clips.csv", mistake) }
+  }
 }
 
 const no_list = "it has no clips.csv, so run once without --only"
 
-// Waits for a turn at --out, since a run that's writing there has removed the list.
-fn open_list(options: Options) -> (io.Lock, Listing) {
+// If the system can't tell, the writing will.
+fn check_writable(folder: Path) {
+  if FileInfo.check_access(folder, :write) is :failed(reason) { fail io.error(folder, reason) }
+}
+
+// Makes sure that the clip's files can be written, and won't be another clip's.
+fn check_folder(name: Str, list: Listing, options: Options) {
+  check_writable(options.out.path())
+  folder = clip_folder(name, options)
+  found = io.stat(folder) else return
+  if found.kind is not :folder { fail io.error(folder, :not_folder) }
+  check_writable(folder)
+  for output in Output.all {
+    path = output.path(folder)
+    if io.stat(path)?.kind == :folder { fail io.error(path, :is_folder) }
+  }
+
+  id = file_id(folder)
+  if id == file_id(options.out.path()) {
+    fail Obstacle { reason: "clip {name} has no folder of its own" }
+  }
+
+  for other in list.entries {
+    if other.name != name and id == file_id(clip_folder(other.name, options)) {
+      fail Obstacle { reason: "clip {name} would share a folder with clip {other.name}" }
+    }
+  }
+}
+
+// Returns the list, if the clip can be added to it. This waits for a turn at --out, since a run
+// that's writing there has removed the list.
+fn open_list(clip: Prepared, options: Options) -> (io.Lock, Listing) {
   {
-    lock = io.lock("{options.out.path()}/")
-    (lock, listing.parse(io.read_text(list_path(options))))
+    lock = io.lock("{options.out.path()}/") catch io.Error { reason: :missing, .. } {
+      fail Obstacle { reason: no_list }
+    }
+
+    list = read_list(options)
+    check_folder(clip.name, list, options)
+    (lock, list)
   } catch failure {
-    fail cannot_add(
-      match failure {
-        io.Error { reason: :missing, .. } => no_list
-        io.Error(e) => "{e}"
-        Mistake(mistake) => describe_mistake("clips.csv", mistake)
-      },
-      options,
-    )
+    reason = match failure {
+      Obstacle(obstacle) => obstacle.reason
+      io.Error(e) => "{e}"
+    }
+
+    fail Failure.cannot_start("can't add to {options.out.text()}: {reason}")
   }
 }
 
 // Writes one clip beside those that are listed, and returns how many there now are.
 fn add_clip(done: Rehearsed, options: Options) -> Size {
   // Another run may have written since the rehearsals began, so the list is read again.
-  var (_lock, list) = open_list(options)
+  var (_lock, list) = open_list(done.clip, options)
   io.remove(list_path(options))
   write_clip(done, options)
   list.put(Entry { name: done.clip.name, line: tables.clip_row(done) })
@@ -486,7 +526,7 @@ fn redo_clip(shape: Figure, written: [Clip], name: Str, options: Options) {
   protect_inputs([ready], written, options) catch io.Error(e) { fail Failure.cannot_start("{e}") }
 
   // Other runs may write while this one rehearses.
-  (lock, _) = open_list(options)
+  (lock, _) = open_list(ready, options)
   _ = take lock
 
   done = rehearse_clips([ready], options)[0]

@@ -1,5 +1,6 @@
 // These tests run the real main on a simulated machine.
 import csv
+import file_details
 import sim
 import server/scenarios {
   CommandResult, check_concurrent, main_host, read_file, read_file_bytes, run_command, write_file,
@@ -801,5 +802,43 @@ test "a clip that's redone during another run loses none of its lines" with scen
       "bob one --out o -n 0 --only a",
       each("bob two --out o -n 0 --only b", "bob two --out o -n 0"),
     )
+  })
+}
+
+test "a clip isn't redone if something is in the way of its files" with scenarios {
+  with_tool(() => {
+    expect run_verbs(doll, "clip a\nat 0 strike rest").exit_code == 0
+    (path, reason) = each(
+      ("show/b", `"show/b": it isn't a folder`),
+      ("show/b/stage.svg/file", `"show/b/stage.svg": it's a folder`),
+    )
+    write_file(path, "in the way")
+    expect run_unchanged(doll, two_clips, "--only b") == refusal(2, "can't add to show: {reason}")
+  })
+}
+
+test "a clip isn't redone in a folder that the user may not write to" with scenarios {
+  with_tool(() => {
+    expect run_verbs(doll, two_clips).exit_code == 0
+    folder: Path = each("show", "show/a")
+    file_details.chmod(folder, 0o555)
+    expect run_unchanged(doll, two_clips, "--only a")
+      == refusal(2, "can't add to show: \"{folder}\": access is denied")
+  })
+}
+
+test "a clip isn't redone in a folder that isn't its own" with scenarios {
+  with_tool(() => {
+    main_host().edit_disk(disk => disk.ignores_case = true)
+    expect run_verbs(doll, two_clips).exit_code == 0
+    file_details.make_symlink("b", "show/linked")
+    file_details.make_symlink(".", "show/top")
+    (name, reason) = each(
+      ("B", "would share a folder with clip b"),
+      ("linked", "would share a folder with clip b"),
+      ("top", "has no folder of its own"),
+    )
+    expect run_unchanged(doll, "clip {name}\nat 0 strike rest", "--only {name}")
+      == refusal(2, "can't add to show: clip {name} {reason}")
   })
 }
