@@ -9,6 +9,7 @@ import unix { FileInfo }
 import ./clips { Prepared, Rehearsed }
 import ./figure { Figure }
 import ./homecoming
+import ./kinship
 import ./lines { Mistake }
 import ./listing { Entry, Listing }
 import ./performance { Performance }
@@ -446,14 +447,14 @@ fn run_clips(shape: Figure, written: [Clip], options: Options) {
 // Why a clip can't be added to those in --out.
 data Obstacle { reason: Text }
 
+const no_list = "it has no clips.csv, so run once without --only"
+
 fn read_list(options: Options) -> Listing {
   if not io.exists(list_path(options)) { fail Obstacle { reason: no_list } }
   listing.parse(io.read_text(list_path(options))) catch Mistake(mistake) {
     fail Obstacle { reason: describe_mistake("clips.csv", mistake) }
   }
 }
-
-const no_list = "it has no clips.csv, so run once without --only"
 
 // If the system can't tell, the writing will.
 fn check_writable(folder: Path) {
@@ -484,6 +485,34 @@ fn check_folder(name: Str, list: Listing, options: Options) {
   }
 }
 
+// Makes sure that the clip can follow each of the others, though the figure may have changed since
+// they were written.
+fn check_figure(clip: Prepared, list: Listing, options: Options) {
+  for other in list.entries {
+    if other.name != clip.name and not is_kin(clip.stage, clip_folder(other.name, options)) {
+      fail Obstacle {
+        reason: "clip {other.name} is for another figure, so run once without --only",
+      }
+    }
+  }
+}
+
+fn is_kin(stage: Stage, folder: Path) -> Bool {
+  var winches = open_table(Output.winches.path(folder))
+  var frames = open_table(Output.frames.path(folder))
+  kinship.winches_agree(stage.show.figure, () => next_line(edit winches))
+    and kinship.frames_agree(stage, () => next_line(edit frames))
+}
+
+// A clip stays in the list even if its files have gone.
+fn open_table(path: Path) -> io.Reader? {
+  if io.stat(path)?.kind == :file { io.reader(path) } else { none }
+}
+
+fn next_line(edit table: io.Reader?) -> List<u8>? {
+  if edit table is some(reader) { reader.read_line() } else { none }
+}
+
 // Returns the list, if the clip can be added to it. This waits for a turn at --out, since a run
 // that's writing there has removed the list.
 fn open_list(clip: Prepared, options: Options) -> (io.Lock, Listing) {
@@ -494,6 +523,7 @@ fn open_list(clip: Prepared, options: Options) -> (io.Lock, Listing) {
 
     list = read_list(options)
     check_folder(clip.name, list, options)
+    check_figure(clip, list, options)
     (lock, list)
   } catch failure {
     reason = match failure {

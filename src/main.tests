@@ -842,3 +842,36 @@ test "a clip isn't redone in a folder that isn't its own" with scenarios {
       == refusal(2, "can't add to show: clip {name} {reason}")
   })
 }
+
+test "a clip isn't redone for a figure whose clips couldn't follow the others" with scenarios {
+  with_tool(() => {
+    script = "{puriy}\nclip suyay\nat 0 strike rest"
+    expect run_verbs(doll, script).exit_code == 0
+    changed = each(
+      doll.replace("at 0 300", "at 0 310"),
+      doll.replace("height 500", "height 510"),
+      doll.replace("at 0 300", "at 20 300").replace("hook 0", "hook 20"),
+      doll.replace("300 step 0.1", "300 step 0.2"),
+      doll.replace("back", "wasa"),
+      "{doll}\njoint tail at 0 280 mass 1\nbone body tail",
+    )
+
+    expect run_unchanged(changed, script, "--only suyay") == refusal(
+      2,
+      "can't add to show: clip puriy is for another figure, so run once without --only",
+    )
+  })
+}
+
+test "a clip is redone for a changed figure if the others can still follow it" with scenarios {
+  with_tool(() => {
+    expect run_verbs(doll, "{puriy}\n{two_clips}").exit_code == 0
+    changed = "# mended\n{doll}\nhome 8\nstrain 3\npaint c0392b width 40 over body"
+    expect run_verbs(changed, two_clips, "-n 0 --only a").exit_code == 0
+
+    // Neither its own files nor those that have gone are compared.
+    for name in ["puriy", "b"] { io.remove_tree("show/{name}") }
+    expect run_verbs(samples.bone, two_clips, "-n 0 --only a")
+      == redone("a: error 0.01 mm, rehearsed to 0.01 mm", 3)
+  })
+}

@@ -18,7 +18,7 @@ fn row(cells: [Text]) -> Text {
   line
 }
 
-fn winches_header(shape: Figure) -> Text {
+pub fn winches_header(shape: Figure) -> Text {
   var header: List<Text> = ["tick", "bar_steps", "bar_mm"]
   for winch in shape.winches { header.extend(["{winch.name}_steps", "{winch.name}_mm"]) }
   row(header)
@@ -54,7 +54,7 @@ pub fn winches<E>(commands: Commands, add: fn([u8]) fails E) -> Written {
   file
 }
 
-fn add_commands(edit line: List<u8>, tracks: [Track], tick: Size) {
+pub fn add_commands(edit line: List<u8>, tracks: [Track], tick: Size) {
   claim line == old line + winches_line(tracks, tick)
 
   line.extend_number(tick, 10)
