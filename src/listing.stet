@@ -49,4 +49,6 @@ pub fn Listing.put(edit self, take entry: Entry) {
   }
 }
 
+pub fn Listing.remove(edit self, name: Str) { @entries.retain(listed => listed.name != name) }
+
 pub fn Listing.bytes(self) -> List<u8> { @header + @entries.flat_map(entry => entry.line) }

@@ -540,7 +540,13 @@ fn add_clip(done: Rehearsed, options: Options) -> Size {
   // Another run may have written since the rehearsals began, so the list is read again.
   var (_lock, list) = open_list(done.clip, options)
   io.remove(list_path(options))
-  write_clip(done, options)
+  write_clip(done, options) catch failure {
+    // The other clips are still whole, and without a list they'd all have to be redone.
+    list.remove(done.clip.name)
+    io.save(list_path(options), list.bytes())
+    fail failure
+  }
+
   list.put(Entry { name: done.clip.name, line: tables.clip_row(done) })
   io.save(list_path(options), list.bytes())
   list.entries.size

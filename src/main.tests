@@ -875,3 +875,18 @@ test "a clip is redone for a changed figure if the others can still follow it" w
       == redone("a: error 0.01 mm, rehearsed to 0.01 mm", 3)
   })
 }
+
+test "a redone clip that can't be written leaves the others in the list" with scenarios {
+  with_tool(() => {
+    expect run_verbs(doll, two_clips).exit_code == 0
+    (listed, other) = (lines_of("show/clips.csv"), files_in("show/b"))
+    main_host().edit_disk(disk => disk.max_file_size = 500)
+    result = run_verbs(doll, two_clips, "-n 0 --only a")
+    expect result.exit_code == 3 and result.stdout == "a: error 0.00 mm, rehearsed to 0.00 mm\n"
+    expect lines_of("show/clips.csv") == [listed[0], listed[2]] and files_in("show/b") == other
+
+    main_host().edit_disk(disk => disk.max_file_size = 1 << 30)
+    expect run_verbs(doll, two_clips, "-n 0 --only a").exit_code == 0
+    expect lines_of("show/clips.csv") == [listed[0], listed[2], listed[1]]
+  })
+}
