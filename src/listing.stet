@@ -8,6 +8,17 @@ import ./tables
 pub data Entry { name: Text, line: List<u8> }
 
 pub type Listing { pub readonly header: List<u8>, pub readonly entries: List<Entry> }
+  // No clip is listed twice.
+  claim every later in 0..@entries.size {
+    every earlier in 0..later { @entries[earlier].name != @entries[later].name }
+  }
+
+// Whether it has just the lines that `earlier` has, in their order, apart from this clip's.
+pub spec fn Listing.keeps_others(self, earlier: Listing, name: Str) -> Bool {
+  @header == earlier.header
+    and @entries.filter(listed => listed.name != name)
+      == earlier.entries.filter(listed => listed.name != name)
+}
 
 // A clip's name has no line break, so each line is a whole row.
 pub fn parse(text: Str) -> Listing {
@@ -43,12 +54,19 @@ fn cells_of(line: Str) -> List<Text> {
 
 // Replaces the clip's line where it stands, or adds it at the end.
 pub fn Listing.put(edit self, take entry: Entry) {
+  claim @keeps_others(old self, old entry.name) and @entries.has(old entry)
+  claim every index, listed in old @entries { @entries.get(index)?.name == listed.name }
+
   match @entries.find_where(listed => listed.name == entry.name) {
     some(index) => @entries[index] = entry
     none => @entries.push(entry)
   }
 }
 
-pub fn Listing.remove(edit self, name: Str) { @entries.retain(listed => listed.name != name) }
+pub fn Listing.remove(edit self, name: Str) {
+  claim @keeps_others(old self, name) and every listed in @entries { listed.name != name }
+
+  @entries.retain(listed => listed.name != name)
+}
 
 pub fn Listing.bytes(self) -> List<u8> { @header + @entries.flat_map(entry => entry.line) }

@@ -324,6 +324,8 @@ fn file_id(path: Path) -> FileId? {
 // Makes sure that the clips' files won't replace an input. There may be thousands of each, so they
 // aren't compared in pairs.
 fn protect_inputs(all: [Prepared], written: [Clip], options: Options) {
+  claim never fails Failure.over_limit(_)
+
   var paths: List<Path> = [options.figure.path(), options.script.path()]
   if options.recordings is some(folder) {
     for clip in written {
@@ -401,6 +403,19 @@ fn write_clips(all: [Rehearsed], options: Options) {
 
 // Prints each clip's line, and fails if any is over.
 fn rehearse_clips(prepared: [Prepared], options: Options) -> List<Rehearsed> {
+  claim before clips.rehearse_all(_, count) { count == options.rehearsals }
+  claim if succeeds {
+    result.size == prepared.size and every index, done in result {
+      done.clip == prepared[index] and not performance.are_over(done.best.commands)
+    }
+  }
+
+  claim if fails {
+    last clips.rehearse_all returned all and any done in all {
+      performance.are_over(done.first) and performance.are_over(done.best.commands)
+    }
+  }
+
   warn_of_empty_recordings(prepared.flat_map(clip => copy clip.sound?.words else []))
 
   all = clips.rehearse_all(prepared, options.rehearsals)
@@ -516,6 +531,8 @@ fn next_line(edit table: io.Reader?) -> List<u8>? {
 // Returns the list, if the clip can be added to it. This waits for a turn at --out, since a run
 // that's writing there has removed the list.
 fn open_list(clip: Prepared, options: Options) -> (io.Lock, Listing) {
+  claim never fails Failure.over_limit(_)
+
   {
     lock = io.lock("{options.out.path()}/") catch io.Error { reason: :missing, .. } {
       fail Obstacle { reason: no_list }
@@ -535,20 +552,50 @@ fn open_list(clip: Prepared, options: Options) -> (io.Lock, Listing) {
   }
 }
 
+fn save_list(list: Listing, options: Options) { io.save(list_path(options), list.bytes()) }
+
 // Writes one clip beside those that are listed, and returns how many there now are.
 fn add_clip(done: Rehearsed, options: Options) -> Size {
+  proved require not performance.are_over(done.best.commands)
+
+  // No other clip is written, and this one only once the list has gone.
+  claim never uses files except [open_list, io.remove, write_clip, save_list]
+  claim before write_clip(written, _) {
+    written == done
+      and not save_list called
+      and last io.remove(removed, _) returned _
+      and removed == list_path(options)
+  }
+
+  // Even after a failure, the list has each other line that it had, and no line for a clip that
+  // isn't whole.
+  claim before save_list(saved, _) {
+    (last read_list returned found and saved.keeps_others(found, done.clip.name))
+      and every entry in saved.entries {
+        if entry.name == done.clip.name {
+          write_clip returned _ and entry.line == tables.clip_line(done)
+        }
+      }
+  }
+
+  claim if succeeds {
+    last save_list(saved, _) returned _
+      and result == saved.entries.size
+      and any entry in saved.entries { entry.name == done.clip.name }
+  }
+
   // Another run may have written since the rehearsals began, so the list is read again.
   var (_lock, list) = open_list(done.clip, options)
   io.remove(list_path(options))
   write_clip(done, options) catch failure {
     // The other clips are still whole, and without a list they'd all have to be redone.
     list.remove(done.clip.name)
-    io.save(list_path(options), list.bytes())
+    save_list(list, options)
     fail failure
   }
 
   list.put(Entry { name: done.clip.name, line: tables.clip_row(done) })
-  io.save(list_path(options), list.bytes())
+  save_list(list, options)
   list.entries.size
 }
 
@@ -557,6 +604,20 @@ fn no_such_clip(name: Str, options: Options) -> Failure {
 }
 
 fn redo_clip(shape: Figure, written: [Clip], name: Str, options: Options) {
+  // What's written is the script's clip of that name, prepared as it is for a whole run.
+  claim before add_clip(done, _) {
+    any clip in written {
+      clip.name == name and is_prepared(done.clip, shape, clip, options)
+    }
+  }
+
+  // It's only refused as over if its first plan and its best are, and then it isn't written.
+  claim if fails Failure.over_limit(_) {
+    add_clip never called and last clips.rehearse_all returned all and any done in all {
+      performance.are_over(done.first) and performance.are_over(done.best.commands)
+    }
+  }
+
   clip = written.first_where(found => found.name == name) else fail no_such_clip(name, options)
   ready = prepare(shape, clip, options)
   protect_inputs([ready], written, options) catch io.Error(e) { fail Failure.cannot_start("{e}") }
@@ -581,6 +642,15 @@ fn run(options: Options) {
     (last figure.parse returned drawn and drawn == shape)
       and (last script.parse returned :clips(read) and read == written)
   }
+
+  claim before redo_clip(shape, written, name, _) {
+    (last figure.parse returned drawn and drawn == shape)
+      and (last script.parse returned :clips(read) and read == written)
+      and options.only == name
+  }
+
+  // With --only, nothing else is performed.
+  claim if options.only is not none { run_show never called and run_clips never called }
 
   shape = parse_file(options.figure, options, text => figure.parse(text))
   match take parse_file(options.script, options, text => script.parse(text, shape)) {

@@ -244,7 +244,7 @@ fn cue_row(cue: Cue) -> List<u8> {
 
 pub const clips_header = "clip,last_tick,error,strain\n"
 
-spec fn clip_line(done: Rehearsed) -> List<u8> {
+pub spec fn clip_line(done: Rehearsed) -> List<u8> {
   csv.format_row([done.clip.name], 1, ',')
     + [',']
     + signed_decimal(done.best.commands.last_tick)
