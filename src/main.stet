@@ -3,6 +3,7 @@
 // This is the only module that reads or writes anything.
 import cli
 import cores
+import file_details
 import io
 import system
 import unix { FileInfo }
@@ -480,8 +481,8 @@ fn check_writable(folder: Path) {
 fn check_folder(name: Str, list: Listing, options: Options) {
   check_writable(options.out.path())
   folder = clip_folder(name, options)
-  found = io.stat(folder) else return
-  if found.kind is not :folder { fail io.error(folder, :not_folder) }
+  if file_details.metadata(folder, follow: false) is none { return }
+  if io.stat(folder)?.kind != :folder { fail io.error(folder, :not_folder) }
   check_writable(folder)
   for output in Output.all {
     path = output.path(folder)

@@ -1,6 +1,5 @@
 // These tests run the real main on a simulated machine.
 import csv
-import file_details
 import sim
 import server/scenarios {
   CommandResult, check_concurrent, main_host, read_file, read_file_bytes, run_command, write_file,
@@ -814,6 +813,15 @@ test "a clip isn't redone if something is in the way of its files" with scenario
     )
     write_file(path, "in the way")
     expect run_unchanged(doll, two_clips, "--only b") == refusal(2, "can't add to show: {reason}")
+  })
+}
+
+test "a clip isn't redone through a link that leads nowhere" with scenarios {
+  with_tool(() => {
+    expect run_verbs(doll, "clip a\nat 0 strike rest").exit_code == 0
+    file_details.make_symlink("nowhere", "show/b")
+    expect run_unchanged(doll, two_clips, "--only b")
+      == refusal(2, `can't add to show: "show/b": it isn't a folder`)
   })
 }
 
