@@ -107,13 +107,14 @@
   `--out` has no clips.csv or can't be added to. It can't be added to if:
   - clips.csv isn't the header and then a line of four cells for each clip, with no name repeated.
     Its lines may end in CR LF, and a last line with no ending is given one.
-  - a file is in the place of the clip's folder, or a folder is in the place of one of its files, or
-    the user may not write to `--out` or to the clip's folder.
+  - a file or a broken link is in the place of the clip's folder, a folder is in the place of one of
+    its files, or the user may not write to `--out` or to the clip's folder.
   - the clip's folder is also `--out` or another listed clip's, by a link or on a disk that ignores case.
   - another listed clip's winches.csv or frames.csv has other columns or another tick 0 than this
     figure gives, or a motor in it takes steps of another size. A table that's gone, or has no tick
     0, isn't compared.
 - `--out` is checked and its list is read again when it's the run's turn to write, so runs at the same
-  time keep each other's lines.
+  time keep each other's lines. If it can't be added to by then, that's still exit code 2.
+- The other clips' recordings count as inputs, so an output never replaces one.
 - If the clip's files can't be written, the list is put back without that clip's line. A run that's
   killed as it writes, or can't write the list, leaves none, and then a whole run is needed.

@@ -16,9 +16,11 @@ examples/clips.script has the same verbs as [clips](#clips), which can be played
 - `--recordings FOLDER` makes a soundtrack from WORD.wav for each word. The files have to be
   uncompressed and of one format, and each has to end by the next word's cue. One with no
   samples may stand in for a word, and is named on standard error.
+- `--only NAME` [redoes one clip](#redoing-one-clip), and leaves the others as they are.
 
 It exits with 1 for a mistake in an input, steps that would tear the figure or a clip that doesn't
-get home, 2 for a wrong option or a file that can't be read, and 3 if it can't write.
+get home, 2 for a wrong option, a file that can't be read or a folder that `--only` can't add to, and
+3 if it can't write.
 
 ## Input
 Lengths are in millimeters, up to 2,000. x grows to the right, and y upward from the floor. A tick
@@ -93,6 +95,7 @@ Each clip is rehearsed and acted as a script of its own would be, and then goes 
 when every motor is on its step of tick 0, and every joint is within 5 mm of its place then, or as
 far as the figure's `home` line allows, from 0.1 to 2,000. Once its acting and its last recording are
 done, it ends as soon as it's been at home for 50 ticks running, and has 30 seconds to manage that.
+Those ticks may begin before they're done, so a clip that's already at home ends at once.
 
 The motors usually ease back in a second, and wait for the swing to die down. If that leaves the
 puppet astray or tears it, other routes are tried: letting a folded limb down, lifting the feet off
@@ -108,6 +111,28 @@ is. If any clip is still over after its rehearsals, each such is named, and no f
 
     marionette: clip tiyay: joint front_knee doesn't get home
 
+## Redoing one clip
+`--only NAME` rehearses and writes just that clip, beside those that are already in `--out`. It gets
+what a whole run with the same options would give it. The whole script is checked for mistakes, but
+only this clip's recordings are needed.
+
+    $ tmp/marionette examples/runa.figure examples/clips.script --out tmp/clips --only phinkiy -n 200
+    phinkiy: error 14.26 mm, rehearsed to 3.06 mm
+    clips: 5, redone phinkiy
+
+Its line in clips.csv is replaced where it stands, or added at the end. The other lines stay, even
+those of clips that have left the script. Several clips may be redone at once. A later run without
+`--only` redoes them all with its own options, so it replaces this work.
+
+If the script has no such clip, or `--out` has no clips.csv or can't be added to, the run says why
+and exits with 2, before it rehearses or changes a file. That includes a figure that has changed so
+that this clip couldn't follow the others, since its home or a motor's step is different:
+
+    marionette: can't add to tmp/clips: clip napaykuy is for another figure, so run once without --only
+
+Other changes to the figure are allowed, but the other clips aren't checked against them. So after
+you lower a speed, for example, redo them all.
+
 ## Speed
 Ten minutes of the example's figure, with 200 recorded verbs and 20 rehearsals, take about 6 s and
 22 MB on four cores with AVX-512. That's 18 s on one core, and 14 s on four with only AVX2.
@@ -115,7 +140,8 @@ slow/dictionary.py writes that load. Rehearsals overlap on up to eight cores, an
 keeps them to one, which also takes less memory.
 
 The same 200 verbs as clips take about as long, and 27 MB. A clip that can't get home takes about seven
-times as long as one that can, since every rehearsal tries every route.
+times as long as one that can, since every rehearsal tries every route. Redoing one of the 200
+takes a third of a second, or 2 s with 200 rehearsals.
 
 ## What's proved
 The numbers are those of the rules in NOTES.md. src/motion.stet says what a figure does under its
@@ -164,13 +190,22 @@ holds for each clip too, with its way home.
 9. **Every clip ends at home.** The steps in a clip's winches.csv have every motor on its first step,
    and every joint within the figure's distance, for their last 50 ticks. Each of its words has ended
    by its last tick. That it ends at the first tick that it may, and within its 30 seconds, is
-   checked on every call. clips.csv has each clip's name, last tick, error and strain, in order.
+   checked on every call. A whole run's clips.csv has each clip's name, last tick, error and strain,
+   in order. That `--only` refuses a clip that couldn't follow the others is only tested.
    Reading `home` and the `clip` lines, finding a way home, that a clip is acted as its own script
    would be, its soundtrack's length, what's printed, and that clips.csv is removed first and written
    last are only tested. A clip that's refused may have a way home that wasn't tried.
 10. **Clips don't affect each other.** Each clip's stage is made of just the figure, its own events
     and its own words, and its best performance is written to the folder of its name. That its bytes
     are the same whatever the other clips are, and on any number of cores, is only tested.
+11. **A redone clip is what a whole run gives.** `--only` writes the script's clip of that name, with
+    a stage made of the same things as in a whole run, and the same form of line in the list. That
+    the bytes are the same is only tested.
+12. **`--only` leaves the other clips alone.** It writes no other clip, and writes this one only after
+    removing the list. Any list that it saves has the other lines that it read, unchanged and in
+    order, and has this clip's line only if its files were written. Splitting the list into lines and
+    joining them again, that this clip's folder is no other's, and that runs at the same time keep
+    each other's lines are only tested.
 
 Where those proofs stop:
 - The moves in src/forces.stet are the meaning of gravity, bones, drag and the floor, so a mistake
