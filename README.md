@@ -102,6 +102,10 @@ puppet astray or tears it, other routes are tried: letting a folded limb down, l
 the floor, and going slower or faster. None of them steadies a swing, so a figure with almost no
 drag needs a wider `home`, and so may one that stands on the floor.
 
+A clip is measured from the exact puppet of tick 0, and the clip before may leave it up to `home`
+away and still swinging. So straight after another, its error and its strain may be several times
+what's listed, and its strain may pass the limit.
+
 Each clip gets the files above, to its own end, in a folder of its name. Beside the folders,
 clips.csv lists each clip's `last_tick`, `error` and worst `strain`. It's removed first and written
 last, so a player can trust it. Other folders, even of clips that have left the script, are left alone.
@@ -144,84 +148,74 @@ times as long as one that can, since every rehearsal tries every route. Redoing 
 takes a third of a second, or 2 s with 200 rehearsals.
 
 ## What's proved
-The numbers are those of the rules in NOTES.md. src/motion.stet says what a figure does under its
-commands, src/measure.stet what its error is, src/strains.stet what its strain is, and
-src/homecoming.stet when it's at home. The proofs tie the code to those four. What's said of a show
-holds for each clip too, with its way home.
+The numbers are those of the rules in NOTES.md. What's said of a show holds for each clip too, with
+its way home.
 
-1. **Strings only pull.** In every Verlet step of every tick that's measured or written, a string
-   moves no joint but the one that the figure ties it to, and never moves that one away from its
-   hook or past it. It does nothing if its winch has let out enough to reach the joint. It does
-   move the joint if it's stretched 1% past its longest length in that tick. That it pulls by the
-   right amount is only tested.
-2. **No motor is too fast.** winches.csv has a line for each tick, with steps for each of the
-   figure's motors. They never exceed that motor's speed, whatever the plan asks for. A motor does
-   go to any whole step that it's asked for, if its limits allow that. That it's asked for what the
-   plan says is only tested.
+1. **Strings only pull.** A string moves only the joint that it's tied to, and only toward its hook.
+   A slack one does nothing, and one that's stretched by 1% does pull. How hard is only tested.
+2. **No motor is too fast.** winches.csv has steps for every motor at every tick, and they never
+   exceed its speed. Within its limits, a motor goes to any whole step that it's asked for. That it's
+   asked for what the plan says is only tested.
 3. **No motor leaves its range.** A driver that counts those steps stays in the range, and gets to
-   just the positions that are printed. For both rules, reading the limits from the figure's file
-   is only tested.
-4. **Rehearsing never makes the show worse.** The first performance and every revision are judged
-   by the measured error of their own winch steps. A revision is kept exactly when that's lower and
-   it doesn't make a performance over that wasn't. What's written is the first performance or a
-   better one, which no rehearsal beat by that rule. That each rehearsal revised the best plan so far
-   is checked on every call, since no proof can follow a job between cores. That rehearsals improve
-   anything, that the first performance is the plan made by geometry, and that any number of cores
-   gives the same bytes, are only tested.
-5. **Words are on cue.** A cue has the tick that its line gives, and sorting the script loses none.
-   cues.csv lists each with that tick. The soundtrack has the whole of the sound in each word's own
-   file, starting on the first sample of its tick, and its header has the right rate and size.
-   Splitting the script into lines and words, finding the sound in a WAV file, the silence between
-   words, the rest of the header, and which recordings are refused are only tested. That a
-   recording's size and format haven't changed is checked as it's copied.
+   just the positions that are printed.
+4. **Rehearsing never makes the show worse.** A revision is kept exactly when its own steps give a
+   lower error, unless it's over and the best so far isn't. What's written is the first plan or a
+   better one, and no rehearsal beat it by that rule. That each rehearsal revised the best plan so far
+   is checked on every call. That rehearsals improve anything is only tested, and they may not find
+   the best performance.
+5. **Words are on cue.** cues.csv has every word, at the tick that its line gives. The soundtrack has
+   all of the sound that was found in the word's own file, from the first sample of that tick.
+   Finding that sound and its rate, which recordings are refused, and the silence between words are
+   only tested. That a recording's size and format haven't changed is checked as it's copied.
 6. **The frames and the errors are the steps' own.** Each line of frames.csv and errors.csv is what
-   the steps in winches.csv produce, for the figure and the script that were read. Reading the joints,
-   bones and poses from their files, the picture, and the errors that are printed on the terminal are
-   only tested.
-7. **The steps never tear the figure.** The steps in winches.csv keep every bone and string within
-   the figure's limit, to 10 nm, at each tick from 0 to the last. A performance's worst strain is
-   that of its own steps, with the first tick that has it, and a bone or a string that has it then.
-   Reading the limit from the figure's file, printing the strain and the part's name, and that a
-   refused run exits with 1 and changes no file are only tested.
-8. **Rehearsing never gets a show refused.** A run is refused as over only if both the first
-   performance and the best one, of its show or of one of its clips, really are over. Such a run
-   writes no clip. That it names the right clips, and that a soundtrack that was checked still fits
-   its file at the clip's end, are only tested.
-9. **Every clip ends at home.** The steps in a clip's winches.csv have every motor on its first step,
-   and every joint within the figure's distance, for their last 50 ticks. Each of its words has ended
-   by its last tick. That it ends at the first tick that it may, and within its 30 seconds, is
-   checked on every call. A whole run's clips.csv has each clip's name, last tick, error and strain,
-   in order. That `--only` refuses a clip that couldn't follow the others is only tested.
-   Reading `home` and the `clip` lines, finding a way home, that a clip is acted as its own script
-   would be, its soundtrack's length, what's printed, and that clips.csv is removed first and written
-   last are only tested. A clip that's refused may have a way home that wasn't tried.
-10. **Clips don't affect each other.** Each clip's stage is made of just the figure, its own events
-    and its own words, and its best performance is written to the folder of its name. That its bytes
-    are the same whatever the other clips are, and on any number of cores, is only tested.
-11. **A redone clip is what a whole run gives.** `--only` writes the script's clip of that name, with
-    a stage made of the same things as in a whole run, and the same form of line in the list. That
-    the bytes are the same is only tested.
+   the steps in winches.csv produce.
+7. **The steps never tear the figure.** They keep every bone and string within the figure's limit on
+   strain, to 10 nm, at each tick from 0 to the last. The worst strain that's found, with its tick and
+   its bone or string, is that of those steps.
+8. **Rehearsing never gets a show refused.** A run is refused as over only if a show's or a clip's
+   first plan and its best are both over. It then writes no clip. That it changes no other file, and
+   that a clip's soundtrack still fits in a WAV file at the clip's end, are only tested.
+9. **Every clip ends at home.** For its last 50 ticks, every motor is on its first step, and every
+   joint is within the figure's `home` distance. With `--recordings`, its words have ended by its last
+   tick. A whole run's clips.csv has each clip's name, last tick, error and strain, in order. That a
+   clip ends as soon as it may, and within its 30 seconds, is checked on every call. Finding a way
+   home is only tested, and a clip that's refused may have one that wasn't tried. It's also only
+   tested that a clip is acted as its own script would be, and that its soundtrack ends with it.
+10. **Clips don't affect each other.** It's proved that each clip is rehearsed with the figure, its
+    own events and its own words, and goes in the folder of its name. That its bytes are the same
+    whatever the other clips are is only tested.
+11. **A redone clip is what a whole run gives.** It's proved that `--only` writes the script's clip
+    of that name, from the same figure, events and words, with the same form of line in the list.
+    That the bytes are the same is only tested, and so is refusing a figure that has changed.
 12. **`--only` leaves the other clips alone.** It writes no other clip, and writes this one only after
     removing the list. Any list that it saves has the other lines that it read, unchanged and in
-    order, and has this clip's line only if its files were written. Splitting the list into lines and
-    joining them again, that this clip's folder is no other's, and that runs at the same time keep
-    each other's lines are only tested.
+    order, and has this clip's line only if its files were written. That it deletes no other clip's
+    files, that this clip's folder is no other's, and that runs at the same time keep each other's
+    lines are only tested.
 
 Where those proofs stop:
-- The moves in src/forces.stet are the meaning of gravity, bones, drag and the floor, so a mistake
-  there would be in the claims too. They're tested against a plain version in floats, a pendulum's
-  period and a free fall. It hasn't been compared with a real puppet.
-- A claim about a file covers the pieces that go through `Written.add`. That there are no others,
-  that each file is saved and has the right name, that the recordings come from the right folder,
-  and the tables' headers are only tested.
-- They're about runs that finish. No WAV file can make its reader panic, but elsewhere, indexes and
-  arithmetic that aren't proved safe are checked at run time.
+- **One clip after another.** Rules 6, 7 and 9 are for a puppet that starts exactly as at tick 0.
+  They aren't proved or tested for a clip that follows another, which [may do worse](#clips).
+- **The physics.** The proofs take src/forces.stet as the meaning of gravity, bones, drag and the
+  floor, so they'd miss a mistake there. It's tested against a plain version in floats, a pendulum's
+  period and a free fall, but hasn't been compared with a real puppet.
+- **Reading.** The proofs are about the figure, the script and the list as they were read. Reading
+  them is only tested, including the motors' limits, `strain`, `home` and the `clip` lines.
+- **Saving.** The proofs cover the tables' rows, and the soundtrack's words, rate and size. It's only
+  tested that the files have nothing else but the right headers, that each is saved under the right
+  name, and that a whole run removes clips.csv first and writes it last. So is joining the list's
+  lines again for `--only`.
+- **The rest of the command.** The picture, what's printed, the exit codes, that the recordings come
+  from the right folder, that the first plan is the one made by geometry, and that any number of
+  cores gives the same bytes are only tested.
+- **Crashes.** The proofs are about runs that finish. No WAV file can crash its reader, but elsewhere
+  some indexes and arithmetic are only checked at run time.
 
-No rule relies on the director's quick simulation, which only proposes revisions. It uses wrapping
-arithmetic, and it's proved that no wrap goes unnoticed: each quick move gives just the plain
-force's answer, or an alarm is raised by the end of the tick. That needs the moves to be in a safe
-order, which is checked once in each run. Its motors are proved to move as the real ones do, for a
-wish that's in their range. That it makes the right moves with the right numbers, and starts again
-with the plain forces after an alarm, is only tested: the trials, the director and the outputs have
-to match plain versions exactly, on generated shows. Nothing guarantees that rehearsals find the
-best performance.
+To see just what the claims mean, read src/motion.stet for how a figure moves, src/measure.stet for
+its error, src/strains.stet for its strain, and src/homecoming.stet for when it's at home.
+
+Rehearsals use a quicker simulation to propose revisions. No rule relies on it, since each revision
+is then measured by the proved one. It's proved that no overflow in the quick one goes unnoticed, if
+its moves are in a safe order, which is checked in each run. It's also proved that its motors move as
+the real ones do, when they're asked for a position in their range. That it gives just the same
+results as the proved simulation is only tested.
