@@ -67,3 +67,89 @@ These are gaps that NOTES.md or README.md names, or that follow from its rules. 
 6. **Should `--only` refuse a clip whose file another clip links to?** If b/soundtrack.wav is a
    symbolic link to a/soundtrack.wav, as a tool that merges duplicates may leave it, then redoing a
    changes what b plays, with no warning. Hard links are safe.
+
+## 2027-01-09, again, at b23b57b
+The same code, where the review above didn't look. Two bugs, and four more questions for the owner.
+The bug and the questions above are still open.
+
+### What I tried
+- What the puppet does after a clip's last tick, with the motors still. I ran each clip again with a
+  long recording, which gives the same steps and more frames: the example's five, the dictionary's
+  200 at three drags, and 400 random ones. None of those 400 was refused.
+- The winch steps in a separate simulation in floats, with finer steps and stiffer bones. Strain
+  between ticks was at most 1.5 mm in the 205 clips of the example and the dictionary.
+- Poses far out of reach, thin triangles, balanced joints, and a minute of hanging still.
+- A pose at every tick for ten minutes (17 s), 100,000 words (6 s), 5,000 bones on one joint (refused
+  in 5 s), and 100 strings (10 s for a show of 1.5 s, and 64 s with 300). None panicked.
+- Soundtracks at seven rates in three formats. Each word was on its sample, and each ended with its clip.
+- Odd forms of `--out`, repeated options, words that look like paths, markup in names and glosses,
+  links in the outputs' places, one run's output inside another's, and limits on files' size and number.
+
+### Bug 1: a clip is given out though the puppet then leaves home
+The input is a figure whose head is balanced on its body, and a hop of 10 mm:
+
+    cat > tmp/figure <<'END'
+    bar height 600 travel -200 200 speed 300 step 0.1
+    joint body at 0 300 mass 50
+    joint head at 0 450 mass 20
+    bone body head
+    string left to body hook -150 length 50 600 speed 500 step 0.1
+    string right to body hook 150 length 50 600 speed 500 step 0.1
+    END
+    printf 'clip hop\nat 20 strike rest shift 0 10\n' > tmp/script
+    tmp/main tmp/figure tmp/script -o tmp/clips && tail tmp/clips/hop/frames.csv
+
+- **The right answer** is a clip that leaves the puppet within 5 mm of home, or else "joint head
+  doesn't get home". NOTES.md says that a clip may leave it "up to `home` away, and still swinging
+  within that", and rule 9 says that any clip can follow any other.
+- **The program** exits with 0, and ends the clip at tick 173, with the head 3.20 mm away and
+  toppling. I replayed the steps in integers, which matched frames.csv, and then held the motors
+  still. The head is 6.6 mm away 10 ticks later and over 100 mm after 50, and ends upside down,
+  300 mm from home. With no hop, it stays upright.
+
+That figure is an extreme, but an ordinary swing leaves home too. With examples/runa.figure:
+
+| Drag | The dictionary's clips that swing past 5 mm after their end | The farthest |
+|-|-|-|
+| 20, the default | 1 of 200 (verb138) | 5.03 mm |
+| 10, with `-n 3` | 60 | 7.47 mm |
+| 5, with `-n 3` | 185 | 8.84 mm |
+
+Each of these clips does have its 50 ticks at home, as the owner asked and as is proved. So that rule
+promises less than NOTES.md says, and the owner may have to choose between them.
+
+### Bug 2, a small one: a second `--only` silently cancels the first
+
+    tmp/main examples/runa.figure examples/clips.script -o tmp/verbs
+    tmp/main examples/runa.figure examples/clips.script -o tmp/verbs --only phinkiy --only tusuy -n 200
+
+- **The right answer** is to redo both, or to exit with 2 for a wrong option. README.md says "Several
+  clips may be redone at once", and doesn't say that each needs a run of its own.
+- **The program** redoes only tusuy, prints "clips: 5, redone tusuy" and exits with 0. Nothing
+  mentions phinkiy, which keeps its old steps even if its poses have been mended.
+
+### For the owner to decide
+These go on from the six above.
+
+7. **Should a rehearsed error hold up under slightly different physics?** README.md says that the
+   physics hasn't been compared with a real puppet. Part of what rehearsals gain is particular to
+   this simulation. I replayed the same steps with 16 to 256 Verlet steps a tick, in place of 8:
+   - The example's first plans kept their errors to within a fifth. Its rehearsed clips didn't:
+     napaykuy, listed at 1.82 mm, had 2.2 to 5.6, and tusuy, listed at 2.98 mm, had 5.1 to 19.9.
+   - With 32 steps of four passes each, the dictionary's median error went from 4.9 mm to 8.2, and
+     60 of its 200 clips more than doubled theirs.
+8. **Should a show be refused in a listed clip's folder?** Running a script without clips with
+   `--out clips/puriy`, say to try one verb, replaces that clip and exits with 0. clips.csv, which "a
+   player can trust", keeps the old line. In my run it gave a last tick of 297, for steps that ran to
+   400 and left the bar 80 mm from home. A later `--only` of another clip didn't notice.
+9. **Should `--only` allow for a home that has barely moved?** NOTES.md gives "another drag" as a
+   change that's allowed. But the example's figure is refused as "another figure" with a drag of 10,
+   19, 21 or 30. At 21, its home has moved by 0.06 mm. The whole run that it asks for replaces every
+   clip that was redone.
+10. **Should a triangle that turns inside out be refused?** README.md says to use triangles for a
+    rigid part. One that's 100 mm wide and 5 mm high, with a string at each corner, was posed with its
+    tip on the other side. It got there, with an error of 0.01 mm and a strain of only 0.33 mm. One
+    that's 10 mm high didn't, and nor did the example's trunk in 600 clips.
+
+One message could be plainer. With `--recordings`, a word with a slash, such as `wasi/wasiy`, gets
+exit code 2 and "an invalid path", with no word, line or clip named.
