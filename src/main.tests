@@ -898,3 +898,48 @@ test "a redone clip that can't be written leaves the others in the list" with sc
     expect lines_of("show/clips.csv") == [listed[0], listed[2], listed[1]]
   })
 }
+
+const title_tag = "ID3\u{3}\0\0\0\0\0\u{e}TIT2\0\0\0\u{4}\0\0\0pur"
+const two_verbs = "{puriy}\nclip sayariy\nat 60 strike rest until 90 shift 0 30"
+
+// Makes two clips of the sample bone. Only puriy says a word, and it alone moves the bar: from 0 to
+// 80 mm, at up to 200 mm a second.
+fn make_two_verbs() {
+  record("words/puriy.wav", "pxpxpxpx", 8000)
+  write_file("words/puriy.wav", concat([read_file_bytes("words/puriy.wav") else [], title_tag]))
+  expect run_verbs(samples.bone, two_verbs, "-n 0 --recordings words") == CommandResult {
+    stdout: """
+      puriy: error 18.28 mm, rehearsed to 18.28 mm
+      sayariy: error 0.03 mm, rehearsed to 0.03 mm
+      clips: 2, worst error 18.28 mm in puriy
+
+      """,
+  }
+}
+
+fn overdriven(clip: Str, motor: Str, limit: Str) -> CommandResult {
+  reason = "clip {clip} would take {motor} past its {limit}, so run once without --only"
+  refusal(2, "can't add to show: {reason}")
+}
+
+test "a clip isn't redone for a figure whose motors another clip would overdrive" with scenarios {
+  with_tool(() => {
+    make_two_verbs()
+    slower = samples.bone.replace("speed 300", "speed 199")
+    expect run_unchanged(slower, two_verbs, "-n 0 -r words --only sayariy")
+      == overdriven("puriy", "bar", "speed")
+
+    shorter = samples.bone.replace("hook 150 length 50", "hook 150 length 197.3")
+    expect run_unchanged(shorter, two_verbs, "-n 0 -r words --only puriy")
+      == overdriven("sayariy", "string right", "range")
+
+    just_enough = samples.bone.replace("-200 200 speed 300", "0 80 speed 200")
+    expect run_unchanged(just_enough, two_verbs, "-n 0 --only sayariy")
+      == redone("sayariy: error 0.03 mm, rehearsed to 0.03 mm", 2)
+
+    // The clip's own old steps don't count, and nor does a table that's gone.
+    expect run_verbs(shorter, two_verbs, "-n 0 --only sayariy").exit_code == 0
+    io.remove("show/puriy/winches.csv")
+    expect run_verbs(slower, two_verbs, "-n 0 --only sayariy").exit_code == 0
+  })
+}
