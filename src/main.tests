@@ -1,5 +1,6 @@
 // These tests run the real main on a simulated machine.
 import csv
+import random
 import sim
 import server/scenarios {
   CommandResult, check_concurrent, main_host, read_file, read_file_bytes, run_command, write_file,
@@ -7,6 +8,7 @@ import server/scenarios {
 import ./plain
 import ./puppets
 import ./samples
+import ./units { exact_mm }
 
 const lift = """
   at 4 strike rest until 5 shift 0 1
@@ -165,8 +167,8 @@ test "a strain that equals the limit isn't over it, and a grain more is" with sc
   show = samples.show(samples.bone, samples.spread(240))
   amount = plain.worst_strain(show, plain.tracks(show, plan.first_plan(show))).amount
   with_tool(() => {
-    expect run_bone("strain {units.exact_mm(amount)}", 240, 0).exit_code == 0
-    expect run_bone("strain {units.exact_mm(amount - 1)}", 240, 0).exit_code == 1
+    expect run_bone("strain {exact_mm(amount)}", 240, 0).exit_code == 0
+    expect run_bone("strain {exact_mm(amount - 1)}", 240, 0).exit_code == 1
   })
 }
 
@@ -941,5 +943,75 @@ test "a clip isn't redone for a figure whose motors another clip would overdrive
     expect run_verbs(shorter, two_verbs, "-n 0 --only sayariy").exit_code == 0
     io.remove("show/puriy/winches.csv")
     expect run_verbs(slower, two_verbs, "-n 0 --only sayariy").exit_code == 0
+  })
+}
+
+// What a motor has to be able to do, in grains and grains a second.
+data Demand { low: Int, high: Int, speed: Int }
+
+// What some listed clips ask of a motor, by the positions that their tables give.
+fn demand_of(names: [Str], motor: Size) -> Demand {
+  var found = Demand { low: units.max_length, high: -units.max_length, speed: 0 }
+  for name in names {
+    positions = lines_of("show/{name}/winches.csv")[1..].map(line => {
+      units.read_mm(line.split(',').list()[2 + 2 * motor]) else panic("no position")
+    })
+
+    for tick, position in positions {
+      found.low = min(found.low, position)
+      found.high = max(found.high, position)
+      found.speed = max(found.speed, 100 * (position - positions[max(tick - 1, 0)]).abs())
+    }
+  }
+
+  found
+}
+
+// The sample bone, with motors that can do just this much.
+fn bone_for(demands: [Demand]) -> Text {
+  limits = demands.map(demand => {
+    "{exact_mm(demand.low)} {exact_mm(demand.high)} speed {exact_mm(demand.speed)}"
+  })
+
+  samples.bone
+    .replace("-200 200 speed 300", limits[0])
+    .replace("hook -150 length 50 600 speed 500", "hook -150 length {limits[1]}")
+    .replace("hook 150 length 50 600 speed 500", "hook 150 length {limits[2]}")
+}
+
+test "a clip is redone just when every motor can do all that the listed clips ask" with scenarios {
+  set_time_limit(120s)
+  with_tool(() => {
+    // Each clip goes to both sides of home, and the strings wind by different amounts.
+    var rng = random.new(each(0..3)), script = "clip suyay\nat 0 strike rest\n"
+    for name in ["a", "b"] {
+      script.add("clip {name}\n")
+      for index, side in [1, -1] {
+        (x, y) = (side * rng.between(5, 30), side * rng.between(10, 20))
+        script.add("pose {name}{index}\nput a at -50 300\nput b at 50 {300 + rng.between(-3, 3)}\n")
+        script.add("at {40 * index + rng.between(20, 40)} strike {name}{index} shift {x} {y}\n")
+      }
+    }
+
+    expect run_verbs(samples.bone, script).exit_code == 0
+    needed = List.filled_by(3, motor => demand_of(["a", "b"], motor))
+    expect run_verbs(bone_for(needed), script, "-n 0 --only suyay").exit_code == 0
+
+    // A grain less of any one limit is too little.
+    for motor, name in ["bar", "string left", "string right"] {
+      Demand { low, high, speed } = needed[motor]
+      for (limit, less) in [
+        ("range", Demand { low: low + 1, high, speed }),
+        ("range", Demand { low, high: high - 1, speed }),
+        ("speed", Demand { low, high, speed: speed - 1 }),
+      ] {
+        var demands = copy needed
+        demands[motor] = less
+        first = demand_of(["a"], motor)
+        is_first_over = first.low < less.low or first.high > less.high or first.speed > less.speed
+        expect run_unchanged(bone_for(demands), script, "-n 0 --only suyay")
+          == overdriven(if is_first_over { "a" } else { "b" }, name, limit)
+      }
+    }
   })
 }
