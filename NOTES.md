@@ -1,10 +1,7 @@
 # Notes
 
 ## Open questions
-- How far may the figure change between a whole run and `--only`? By rule 9, any clip can follow any
-  other, so the program refuses a figure that gives the clip another home or another size of step
-  than a listed clip has. It allows any other change, such as a lower speed or another drag, though
-  the other clips are then still the old figure's.
+None.
 
 ## Rules that must always hold
 1. A string only pulls. It never pushes a joint away, and a slack one does nothing.
@@ -24,6 +21,8 @@
 11. A clip that's redone with `--only` has just the files and the line in the list that a whole run
     with the same options would give it.
 12. `--only` never changes a byte of another clip's files, or its line in the list.
+13. After `--only` succeeds, no listed clip has steps beyond the speed or the range of the figure
+    that I gave it.
 
 ## Other rules
 - The bar doesn't tilt. It only travels left and right, with each winch fixed to it.
@@ -111,8 +110,11 @@
     its files, or the user may not write to `--out` or to the clip's folder.
   - the clip's folder is also `--out` or another listed clip's, by a link or on a disk that ignores case.
   - another listed clip's winches.csv or frames.csv has other columns or another tick 0 than this
-    figure gives, or a motor in it takes steps of another size. A table that's gone, or has no tick
-    0, isn't compared.
+    figure gives, or a motor in it takes steps of another size. So a drag that moves tick 0, however
+    little frames.csv shows of that, makes another figure. So does a line of steps that can't be read.
+  - another listed clip's steps, counted from tick 0, pass this figure's speed or range for any motor
+    at any tick. Exactly at a limit is fine. The first such clip is named, with its first such motor.
+- A table that's gone, or has no tick 0, isn't checked. Nor is any other change to the figure.
 - `--out` is checked and its list is read again when it's the run's turn to write, so runs at the same
   time keep each other's lines. If it can't be added to by then, that's still exit code 2.
 - The other clips' recordings count as inputs, so an output never replaces one.

@@ -134,8 +134,13 @@ that this clip couldn't follow the others, since its home or a motor's step is d
 
     marionette: can't add to tmp/clips: clip napaykuy is for another figure, so run once without --only
 
-Other changes to the figure are allowed, but the other clips aren't checked against them. So after
-you lower a speed, for example, redo them all.
+Even a new `drag` does that, if it moves tick 0 in frames.csv at all. The run is also refused if
+another listed clip's steps would pass this figure's speed or range, for any motor at any tick:
+
+    marionette: can't add to tmp/clips: clip puriy would take bar past its speed, so run once without --only
+
+Other changes to the figure are allowed. A new `strain` or `home` isn't checked against the other
+clips, and nor is a drag or a mass that leaves tick 0 as it was. To hold them to it, redo them all.
 
 ## Speed
 Ten minutes of the example's figure, with 200 recorded verbs and 20 rehearsals, take about 6 s and
@@ -192,6 +197,9 @@ its way home.
     order, and has this clip's line only if its files were written. That it deletes no other clip's
     files, that this clip's folder is no other's, and that runs at the same time keep each other's
     lines are only tested.
+13. **`--only` leaves no clip that overdrives a motor.** It's proved that the check of one move
+    allows just what the motor's speed and range do. That every move of every other listed clip is
+    read and checked is only tested.
 
 Where those proofs stop:
 - **One clip after another.** Rules 6, 7 and 9 are for a puppet that starts exactly as at tick 0.

@@ -65,6 +65,10 @@ pub fn Figure.motors(self) -> List<Motor> {
   [@bar.motor] + @winches.map(winch => winch.motor)
 }
 
+pub fn Figure.describe_motor(self, index: Size) -> Text {
+  if index == 0 { "bar" } else { "string {@winches[index - 1].name}" }
+}
+
 pub fn Bar.hook_place(self, position: Offset, hook: Offset) -> Point {
   Point { x: position + hook, y: @height }
 }

@@ -19,8 +19,7 @@ pub type Stray = motor(Size) | joint(Size)
 
 pub fn Stray.describe(self, shape: Figure) -> Text {
   match self {
-    :motor(0) => "bar"
-    :motor(index) => "string {shape.winches[index - 1].name}"
+    :motor(index) => shape.describe_motor(index)
     :joint(index) => "joint {shape.joints[index].name}"
   }
 }

@@ -1,13 +1,17 @@
 // Tells from a clip's tables whether it's for the same puppet as one that's about to be written.
-// One clip can only follow another if they have the same home, and a step is as long in both.
+// One clip can only follow another if they have the same home, a step is as long in both, and the
+// motors can take the steps of both.
 //
 // `next_line` returns a table's lines in turn, without their endings. A table with no tick 0 can't
 // be played, so there's nothing in it to disagree with.
 import ./figure { Figure }
-import ./motor { Motor, Track }
+import ./motor { Excess, Track }
 import ./tables
 import ./trials { Stage }
 import ./units { exact_mm }
+
+// Why a clip isn't for this puppet. The number is an index of the figure's motors.
+pub type Misfit = other_figure | overdrives(Size, Excess)
 
 // Whether the same joints start in the same places.
 pub fn frames_agree<E>(stage: Stage, next_line: fn() -> List<u8>? fails E) -> Bool {
@@ -19,36 +23,38 @@ pub fn frames_agree<E>(stage: Stage, next_line: fn() -> List<u8>? fails E) -> Bo
   found == opening
 }
 
-// Whether the same motors start in the same positions, and take steps of the same size.
-pub fn winches_agree<E>(shape: Figure, next_line: fn() -> List<u8>? fails E) -> Bool {
-  found = read_opening(next_line) else return true
+// Returns none if the same motors start in the same positions, take steps of the same size, and
+// keep to this figure's speeds and ranges.
+pub fn winches_misfit<E>(shape: Figure, next_line: fn() -> List<u8>? fails E) -> Misfit? {
+  found = try read_opening(next_line)
   motors = shape.motors()
   var opening = tables.winches_header(shape).into_bytes()
   tables.add_commands(edit opening, motors.map(motor => Track(motor)), 0)
-  if found != opening { return false }
+  if found != opening { return :other_figure }
 
-  // A motor's first move shows the size of its step.
-  var has_moved = List.filled(motors.size, false)
-  while has_moved.has(false) {
-    line = next_line() else break
+  // The steps are counted as a driver would count them.
+  var positions = motors.map(motor => motor.home), has_moved = List.filled(motors.size, false)
+  loop {
+    line = try next_line()
     cells = line.split(',').list()
-    if cells.size != 1 + 2 * motors.size { return false }
+    if cells.size != 1 + 2 * motors.size { return :other_figure }
     for index, motor in motors {
-      steps = cells[1 + 2 * index]
-      if has_moved[index] or steps == "0" { continue }
-      if not leads_to(motor, steps, cells[2 + 2 * index]) { return false }
-      has_moved[index] = true
+      steps = read_steps(cells[1 + 2 * index]) else return :other_figure
+      if steps == 0 { continue }
+      to = Int(positions[index]) + steps
+
+      // A motor's first move shows the size of its step.
+      if not has_moved[index] and cells[2 + 2 * index] != exact_mm(to * motor.rating.step) {
+        return :other_figure
+      }
+
+      if motor.excess(positions[index], to) is some(excess) { return :overdrives(index, excess) }
+      (positions[index], has_moved[index]) = (i32(to), true)
     }
   }
-
-  true
 }
 
-// Whether these steps take the motor from its home to this position, in millimeters.
-fn leads_to(motor: Motor, steps: [u8], position: [u8]) -> Bool {
-  count = i32.of(steps.to_int() else return false) else return false
-  position == exact_mm((Int(motor.home) + count) * motor.rating.step)
-}
+fn read_steps(cell: [u8]) -> i32? { i32.of(try cell.to_int()) }
 
 // The header and tick 0.
 fn read_opening<E>(next_line: fn() -> List<u8>? fails E) -> List<u8>? {

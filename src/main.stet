@@ -10,7 +10,7 @@ import unix { FileInfo }
 import ./clips { Prepared, Rehearsed }
 import ./figure { Figure }
 import ./homecoming
-import ./kinship
+import ./kinship { Misfit }
 import ./lines { Mistake }
 import ./listing { Entry, Listing }
 import ./performance { Performance }
@@ -501,23 +501,28 @@ fn check_folder(name: Str, list: Listing, options: Options) {
   }
 }
 
-// Makes sure that the clip can follow each of the others, though the figure may have changed since
+// Makes sure that this figure can play each of the other clips, though it may have changed since
 // they were written.
 fn check_figure(clip: Prepared, list: Listing, options: Options) {
   for other in list.entries {
-    if other.name != clip.name and not is_kin(clip.stage, clip_folder(other.name, options)) {
-      fail Obstacle {
-        reason: "clip {other.name} is for another figure, so run once without --only",
+    if other.name == clip.name { continue }
+    misfit = find_misfit(clip.stage, clip_folder(other.name, options)) else continue
+    trouble = match misfit {
+      :other_figure => "is for another figure"
+      :overdrives(motor, excess) => {
+        "would take {clip.stage.show.figure.describe_motor(motor)} past its {excess.name}"
       }
     }
+
+    fail Obstacle { reason: "clip {other.name} {trouble}, so run once without --only" }
   }
 }
 
-fn is_kin(stage: Stage, folder: Path) -> Bool {
+fn find_misfit(stage: Stage, folder: Path) -> Misfit? {
   var winches = open_table(Output.winches.path(folder))
   var frames = open_table(Output.frames.path(folder))
-  kinship.winches_agree(stage.show.figure, () => next_line(edit winches))
-    and kinship.frames_agree(stage, () => next_line(edit frames))
+  if not kinship.frames_agree(stage, () => next_line(edit frames)) { return :other_figure }
+  kinship.winches_misfit(stage.show.figure, () => next_line(edit winches))
 }
 
 // A clip stays in the list even if its files have gone.

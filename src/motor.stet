@@ -71,6 +71,18 @@ pub fn Motor.follow(self, from: Offset, wish: Int) -> Offset {
   i32(goal.clamp(from - @steps_per_tick, from + @steps_per_tick))
 }
 
+// The limit that a move would pass.
+pub type Excess = speed | range
+
+// Returns none if the motor may go from one position to the other in a tick.
+pub fn Motor.excess(self, from: Offset, to: Int) -> Excess? {
+  claim (result is none) == (@rating.allows_move(from, to) and @rating.allows_position(to))
+  claim (result is some(:speed)) == not @rating.allows_move(from, to)
+
+  if not from - @steps_per_tick <= to <= from + @steps_per_tick { return :speed }
+  if @lowest <= to <= @highest { none } else { :range }
+}
+
 pub fn Motor.grains(self, position: Offset) -> Offset { i32(position * @rating.step) }
 
 // A motor's position at each tick of a show. Only a Track is ever written out as commands.

@@ -48,4 +48,9 @@ higher = FIGURE.read_text().replace("bar height 560", "bar height 565")
 assert higher != FIGURE.read_text()
 Path("higher").write_text(higher)
 assert finish(start("load/clips.script", "show", "--only", "verb9", figure="higher"), 2) == []
+
+# Nor could the others be played on a slower bar, or a shorter one.
+for limits in "-260 260 speed 50", "-20 20 speed 400":
+    Path("weaker").write_text(FIGURE.read_text().replace("-260 260 speed 400", limits))
+    assert finish(start("load/clips.script", "show", "--only", "verb9", figure="weaker"), 2) == []
 assert files("show") == expected
