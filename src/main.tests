@@ -1015,3 +1015,25 @@ test "a clip is redone just when every motor can do all that the listed clips as
     }
   })
 }
+
+test "a clip is refused if the puppet would topple after its end" with scenarios {
+  with_tool(() => {
+    balanced = """
+      bar height 600 travel -200 200 speed 300 step 0.1
+      joint body at 0 300 mass 50
+      joint head at 0 450 mass 20
+      bone body head
+      string left to body hook -150 length 50 600 speed 500 step 0.1
+      string right to body hook 150 length 50 600 speed 500 step 0.1
+      """
+    script = "clip phinkiy\nat 20 strike rest shift 0 10\nclip suyay\nat 20 strike rest"
+    expect run_unchanged(balanced, script, "-n 0") == CommandResult {
+      ..refusal(1, "clip phinkiy: joint head doesn't get home"),
+      stdout: """
+        phinkiy: error 0.02 mm, rehearsed to 0.02 mm
+        suyay: error 0.01 mm, rehearsed to 0.01 mm
+
+        """,
+    }
+  })
+}
