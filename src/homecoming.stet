@@ -2,6 +2,7 @@
 import ./commands { Checkpoint, Commands }
 import ./figure { Figure }
 import ./forces { squared_span }
+import ./motion
 import ./puppets { Puppet }
 import ./scenes { are_cuts }
 import ./trials { Stage }
@@ -52,9 +53,29 @@ spec fn has_rested(commands: Commands, last: Int) -> Bool {
   last >= 49 and every tick in last - 49..last + 1 { is_at_home(commands, tick) }
 }
 
-// Whether a clip is at home for its last 50 ticks. A show doesn't have to be.
+// Whether a joint would be astray this many ticks after `last`, if the motors were still.
+spec fn would_stray(commands: Commands, last: Int, ticks: Int, joint: Int) -> Bool {
+  shape = commands.stage.show.figure
+  later = motion.after_waiting(shape, commands.positions_at(last), commands.motion_at(last), ticks)
+  place = later.joints.get(joint) else return false
+  squared_span(place, commands.motion_at(0).joints[joint]) > shape.home_limit * shape.home_limit
+}
+
+spec fn would_stay(commands: Commands, last: Int) -> Bool {
+  every ticks in 1..301 {
+    every joint in 0..commands.stage.show.figure.joints.size {
+      not would_stray(commands, last, ticks, joint)
+    }
+  }
+}
+
+spec fn may_end(commands: Commands, last: Int) -> Bool {
+  has_rested(commands, last) and would_stay(commands, last)
+}
+
+// Whether a clip is at home for its last 50 ticks, and would stay there. A show doesn't have to be.
 pub spec fn gets_home(commands: Commands) -> Bool {
-  commands.stage.earliest_end is none or has_rested(commands, commands.last_tick)
+  commands.stage.earliest_end is none or may_end(commands, commands.last_tick)
 }
 
 // Whether a clip ends at the first tick that it may, or else has had all of its 30 seconds. A show
@@ -63,8 +84,8 @@ pub spec fn ends_on_time(commands: Commands) -> Bool {
   last = commands.last_tick
   earliest = commands.stage.earliest_end else return last == commands.stage.show.script.last_tick
   earliest <= last <= earliest + 3000
-    and (has_rested(commands, last) or last == earliest + 3000)
-    and every tick in earliest..last { not has_rested(commands, tick) }
+    and (may_end(commands, last) or last == earliest + 3000)
+    and every tick in earliest..last { not may_end(commands, tick) }
 }
 
 spec fn is_far(stage: Stage, puppet: Puppet, joint: Int) -> Bool {

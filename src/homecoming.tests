@@ -68,3 +68,22 @@ test "any clip is acted as its show is, and then ends just where the plain rule 
   expect (found.stray is none) == (end is not none)
   expect commands.last_tick == (end else max(show.script.last_tick, words_end) + 3000)
 }
+
+test "a slow swing, which takes over 50 ticks to cross home, ends just where the plain rule says" (
+  shift: u8,
+  words_end: u8,
+) {
+  set_time_limit(120s)
+  figure_text = """
+    bar height 2000 travel -300 300 speed 400 step 0.1
+    joint bob at 0 {Sim.below(1500)} mass 10
+    string line to bob hook 0 length 50 2000 speed 400 step 0.1
+    drag {Sim.below(12)}
+    home {1 + Sim.below(20)}
+    """
+  show = samples.show(figure_text, "at {Sim.below(100)} strike rest shift {shift} 0")
+  found = plain.first_performance(Stage.for_clip(show, 4 * Int(words_end)))
+  end = plain.end_of_clip(show, found.make_commands().tracks, 4 * Int(words_end))
+  expect (found.stray is none) == (end is not none)
+  expect found.last_tick() == (end else max(show.script.last_tick, 4 * Int(words_end)) + 3000)
+}

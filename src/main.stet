@@ -30,7 +30,8 @@ import ./written { Written }
 // Nobody is given steps that would tear the figure.
 claim before tables.winches(commands, _) { strains.are_safe(commands) }
 
-// Nobody is given a clip that doesn't end at home, or that ends too soon or too late.
+// Nobody is given a clip that doesn't end at home and stay there, or that ends too soon or too
+// late.
 claim before tables.winches(commands, _) {
   homecoming.gets_home(commands) and homecoming.ends_on_time(commands)
 }

@@ -166,6 +166,20 @@ pub spec fn after_tick(shape: Figure, sweep: Sweep, start: Motion) -> Motion {
   after_steps(shape, sweep, start, steps_per_tick)
 }
 
+// The figure once its motors have been still at these positions for some ticks.
+pub spec fn after_waiting(shape: Figure, motors: [Offset], start: Motion, ticks: Int) -> Motion {
+  require start.suits(shape), motors.size == shape.winches.size + 1
+  decreases ticks
+  claim result.suits(shape)
+
+  if ticks <= 0 { return start }
+  after_tick(
+    shape,
+    Sweep { from: motors, to: motors },
+    after_waiting(shape, motors, start, ticks - 1),
+  )
+}
+
 // Each motor's position at tick 0, in grains.
 pub spec fn homes(shape: Figure) -> List<Offset> {
   claim result.size == shape.winches.size + 1

@@ -191,21 +191,34 @@ pub fn end_of_clip(show: Show, commands: [Track], words_end: Size) -> Size? {
   var puppet = copy first, at_home: List<Bool> = [true]
   for tick in 1..=earliest + 3000 {
     puppet.tick(held.map(track => track.grains(tick)))
-    farthest = List
-        .filled_by(first.joints.size, joint => {
-          first.place(joint).squared_distance(puppet.place(joint))
-        })
-        .max()
-      else 0
-
     at_home.push(
       held.all(track => track.positions[tick] == track.positions[0])
-        and farthest <= show.figure.home_limit.pow(2)
+        and is_near(show, first, puppet)
     )
-    if tick >= earliest and at_home.last_items(50).all(is_home => is_home) { return tick }
+
+    if tick < earliest or at_home.last_items(50).has(false) { continue }
+    if stays_near(show, first, puppet) { return tick }
   }
 
   none
+}
+
+fn is_near(show: Show, first: Puppet, puppet: Puppet) -> Bool {
+  for joint, place in puppet.joints {
+    if first.place(joint).squared_distance(place) > show.figure.home_limit.pow(2) { return false }
+  }
+
+  true
+}
+
+fn stays_near(show: Show, first: Puppet, take puppet: Puppet) -> Bool {
+  still = copy puppet.motors
+  for _ in 0..300 {
+    puppet.tick(still)
+    if not is_near(show, first, puppet) { return false }
+  }
+
+  true
 }
 
 // The real code's performance of a clip's first plan.
