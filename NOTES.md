@@ -23,6 +23,7 @@ None.
 12. `--only` never changes a byte of another clip's files, or its line in the list.
 13. After `--only` succeeds, no listed clip has steps beyond the speed or the range of the figure
     that I gave it.
+14. After any clip that I'm given, the puppet stays at home for three seconds with the motors still.
 
 ## Other rules
 - The bar doesn't tilt. It only travels left and right, with each winch fixed to it.
@@ -77,18 +78,21 @@ None.
   place at tick 0. A figure's one line `home MM`, from 0.1 to 2,000, replaces the 5. A joint that's
   just that far away is at home.
 - A clip can't end before its acting and its last recording have. From then, it ends at the first
-  tick when it's been at home for 50 ticks running. It has 30 seconds from then to manage that.
+  tick when it's been at home for 50 ticks running, and would stay at home for the next 300 with the
+  motors still. It has 30 seconds from then to reach such a tick.
+- Those 300 ticks aren't written, and don't count against the 30 seconds or in the clip's strain.
 - Those 50 ticks may begin before the acting and the words have ended, so a clip that's already at
-  home by then ends at once.
+  home to stay ends at once.
 - A clip's performance includes the way home, where strain counts too. One that doesn't get home in
   time is also *over*, and the rules above decide what's kept and refused.
 - If any clip is over, no file changes, and each such clip has a line on standard error. That gives
-  its strain if that's over, or else the first motor or the farthest joint that was last astray.
+  its strain if that's over, or else the first motor or the farthest joint that was last astray. If
+  it has had its 50 ticks at home as its time runs out, that's the joint that would leave first.
 - Every input is checked before any clip is rehearsed. So a clip's soundtrack has to fit in a WAV
   file even if the clip takes all of its 30 seconds.
 - A recording has ended at the first tick that begins no sooner than its last sample is over.
 - The next clip's frames start from the puppet of tick 0, though the last may leave it up to `home`
-  away, and still swinging within that.
+  away, and still swinging within that for three seconds. Nothing is promised after those.
 - One clip's recordings have to be of one format, but two clips' may differ. A clip with no words
   has no soundtrack.
 - An earlier clips.csv is removed before any other file changes, and the new one is written last.

@@ -94,8 +94,10 @@ A line `clip NAME` begins a clip, which has the `at` lines up to the next one. I
 Each clip is rehearsed and acted as a script of its own would be, and then goes home. It's *at home*
 when every motor is on its step of tick 0, and every joint is within 5 mm of its place then, or as
 far as the figure's `home` line allows, from 0.1 to 2,000. Once its acting and its last recording are
-done, it ends as soon as it's been at home for 50 ticks running, and has 30 seconds to manage that.
-Those ticks may begin before they're done, so a clip that's already at home ends at once.
+done, it ends as soon as it's been at home for 50 ticks running, and would stay there for the next
+300 with the motors still. It has 30 seconds to manage that. The 50 may begin before they're done, so
+a clip that's already home to stay ends at once. The 300 aren't written, and don't count against the
+30 seconds. Nothing is promised beyond those three seconds: a balanced figure may still topple later.
 
 The motors usually ease back in a second, and wait for the swing to die down. If that leaves the
 puppet astray or tears it, other routes are tried: letting a folded limb down, lifting the feet off
@@ -200,9 +202,12 @@ its way home.
 13. **`--only` leaves no clip that overdrives a motor.** It's proved that the check of one move
     allows just what the motor's speed and range do. That every move of every other listed clip is
     read and checked is only tested.
+14. **The puppet stays at home after a clip.** With the motors still, every joint is within the
+    `home` distance at each of the 300 ticks after the last. That's for the figure that the clip was
+    made with.
 
 Where those proofs stop:
-- **One clip after another.** Rules 6, 7 and 9 are for a puppet that starts exactly as at tick 0.
+- **One clip after another.** Rules 6, 7, 9 and 14 are for a puppet that starts exactly as at tick 0.
   They aren't proved or tested for a clip that follows another, which [may do worse](#clips).
 - **The physics.** The proofs take src/forces.stet as the meaning of gravity, bones, drag and the
   floor, so they'd miss a mistake there. It's tested against a plain version in floats, a pendulum's

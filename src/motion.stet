@@ -180,6 +180,16 @@ pub spec fn after_waiting(shape: Figure, motors: [Offset], start: Motion, ticks:
   )
 }
 
+// A wait is its first tick, and then the rest.
+pub proof fn waiting_goes_on(shape: Figure, motors: [Offset], start: Motion, ticks: Int) {
+  require start.suits(shape), motors.size == shape.winches.size + 1, ticks >= 0
+  decreases ticks
+  claim after_waiting(shape, motors, start, ticks + 1)
+    == after_waiting(shape, motors, after_waiting(shape, motors, start, 1), ticks)
+
+  if ticks > 0 { waiting_goes_on(shape, motors, start, ticks - 1) }
+}
+
 // Each motor's position at tick 0, in grains.
 pub spec fn homes(shape: Figure) -> List<Offset> {
   claim result.size == shape.winches.size + 1

@@ -49,7 +49,7 @@ fn Walk.new(acting: Commands, guesses: [Checkpoint], earliest_end: Size) -> Walk
   var puppet = acting.puppet_at(start), watch = Watch()
   for tick in start.tick + 1..=acting.last_tick {
     acting.play(edit puppet, tick)
-    watch.add(acting.stage, puppet)
+    watch.add(acting.stage, earliest_end, tick, puppet)
   }
 
   way = Plan { motors: acting.tracks.size, first: acting.last_tick + 1, wishes: [] }
@@ -65,7 +65,7 @@ fn Walk.step(edit self, wishes: [Offset]) {
 
   @way.wishes.extend(wishes)
   @puppet.tick(goals)
-  @watch.add(@stage, @puppet)
+  @watch.add(@stage, @earliest_end, @way.end() - 1, @puppet)
   @has_torn = @has_torn or is_torn(@stage.show.figure, @puppet)
 }
 
@@ -128,7 +128,7 @@ fn Detour.stop(self, stage: Stage, stuck: Puppet) -> List<Offset>? {
   stop
 }
 
-fn Walk.has_succeeded(self) -> Bool { @watch.is_rested() and not @has_torn }
+fn Walk.has_succeeded(self) -> Bool { @watch.is_home_to_stay() and not @has_torn }
 
 // A plan from the end of the acting to the end of the clip. It takes the first route that gets home
 // without tearing the figure, or else the usual one. `guesses` are where a rehearsal found the

@@ -88,7 +88,7 @@ for row in listed:
             math.dist(place(frames[tick], joint), place(frames[0], joint)) <= limit for joint in joints
         )
 
-    # It ends at home, and as soon as it may.
+    # It ends at home, and as soon as it may. None of these would swing out again, and wait for that.
     earliest = max(len(table("alone/frames.csv")) - 1, 10 + word_ticks[name])
     assert earliest <= last <= earliest + 3000, row
     assert all(is_home(tick, 5 + ROUNDING) for tick in range(last - 49, last + 1)), row
