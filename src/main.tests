@@ -1037,3 +1037,18 @@ test "a clip is refused if the puppet would topple after its end" with scenarios
     }
   })
 }
+
+test "two takes aren't cut to the first by a tag between them" with scenarios {
+  with_tool(() => {
+    record("one.wav", "pxpxpxpx", 8000)
+    record("two.wav", "qwqwqwqw", 8000)
+    write_file("words/puriy.wav", concat([
+      read_file_bytes("one.wav") else [],
+      title_tag,
+      read_file_bytes("two.wav") else [],
+    ]))
+
+    expect run_verbs(samples.bone, "at 0 say puriy to walk\nat 5 strike rest", "-n 0 -r words")
+      == refusal(1, "puriy.wav: it goes on past the end that its header gives")
+  })
+}
