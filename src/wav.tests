@@ -111,3 +111,56 @@ test "no recording is read in part" (sample: SampleSize, counted: u8, left_out: 
 
   expect decode(files[each(0..4)]) fails :unfinished
 }
+
+// An ID3 tag of version 1, or of version 2 with any footer. Its text may look like a file's own.
+fn any_tag() -> List<u8> {
+  text = sim.one_of(["", "p", "pu", "pur", "puri", "puriy", "RIFF", "data"])
+  if Sim.below(2) == 0 {
+    return concat(["TAG", text.pad_end(124, '\0'), [sim.one_of([u8(0), 0xff])]])
+  }
+
+  (version, flags) = sim.one_of([(2, 0), (3, 0), (3, 0x80), (4, 0), (4, 0x10)])
+  body = text.pad_end(sim.one_of([0, 127, 128, 17_000]), '\0')
+  numbers = [version, 0, flags, 0, body.size / 16_384, body.size / 128 % 128, body.size % 128]
+  header = numbers.map(byte => u8(byte))
+  concat(["ID3", header, body]) + if flags == 0x10 { concat(["3DI", header]) } else { [] }
+}
+
+// Some tags, notes and padding, in any order.
+fn any_trimmings() -> List<u8> {
+  var found = List<u8>()
+  for _ in 0..Sim.below(4) {
+    found.extend(match Sim.below(3) {
+      0 => any_tag()
+      1 => chunk_of("LIST", "INFO", 4)
+      else => List.filled(1 + Sim.below(9), u8(0))
+    })
+  }
+
+  found
+}
+
+// A take of one byte to a sample, which may lack the padding of an odd size.
+fn take_of(sound: [u8]) -> List<u8> {
+  pad = List.filled(sound.size % 2 * Sim.below(2), u8(0))
+  file_with(1, chunk_of("data", sound, sound.size) + pad)
+}
+
+test "a whole tag is fine, with padding, notes and other tags after it" (count: u8) {
+  sound = any_sound(1 + Int(count))
+  expect decode(take_of(sound) + any_tag() + any_trimmings()).sound == sound
+}
+
+test "no sound after a tag is left out, and no tag is cut short" (count: u8, more: u8) {
+  first = take_of(any_sound(1 + Int(count))) + any_trimmings()
+  (tag, later) = (any_tag(), any_sound(1 + Int(more)))
+
+  // A reader that skips too far would take a long silence for padding.
+  fading = later + List.filled(40_000, u8(0))
+  for sound in [later, chunk_of("data", fading, fading.size), take_of(fading) + any_trimmings()] {
+    expect decode(first + tag + any_trimmings() + sound) fails :unfinished
+  }
+
+  expect decode(first + tag[..2 + Sim.below(tag.size - 2)]) fails :unfinished
+  expect decode(first + tag[..tag.size - 1]) fails :unfinished
+}
