@@ -24,6 +24,7 @@ None.
 13. After `--only` succeeds, no listed clip has steps beyond the speed or the range of the figure
     that I gave it.
 14. After any clip that I'm given, the puppet stays at home for three seconds with the motors still.
+15. No sound that follows a tag in a recording is left out without my being told.
 
 ## Other rules
 - The bar doesn't tilt. It only travels left and right, with each winch fixed to it.
@@ -61,8 +62,9 @@ None.
   smaller to fit on one line.
 - Errors and strains are compared to 10 nm, so two that print alike may differ.
 - Every input is checked before anything is written, and an output never replaces an input.
-- A recording is refused if anything follows its sound but padding, chunks of notes and an ID3 tag,
-  since that may be more of the word.
+- A recording is refused if anything follows its sound but padding, chunks of notes and whole ID3
+  tags of either version, in any order, since that may be more of the word. A tag that's cut short
+  gets the same message. A tag ends where its own size says, and what's inside it isn't looked at.
 - A recording is read twice: to check it, before the rehearsals, and to copy it, after them. If it
   has gone by then, or has another length or format, that's a failure to write the soundtrack.
 - A show's run removes the six outputs of an earlier run, including its soundtrack, before it

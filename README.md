@@ -15,7 +15,8 @@ examples/clips.script has the same verbs as [clips](#clips), which can be played
   same output, on any number of cores.
 - `--recordings FOLDER` makes a soundtrack from WORD.wav for each word. The files have to be
   uncompressed and of one format, and each has to end by the next word's cue. One with no
-  samples may stand in for a word, and is named on standard error.
+  samples may stand in for a word, and is named on standard error. Two takes that are joined end to
+  end are refused, even with a tag between them.
 - `--only NAME` [redoes one clip](#redoing-one-clip), and leaves the others as they are.
 
 It exits with 1 for a mistake in an input, steps that would tear the figure or a clip that doesn't
@@ -205,6 +206,7 @@ its way home.
 14. **The puppet stays at home after a clip.** With the motors still, every joint is within the
     `home` distance at each of the 300 ticks after the last. That's for the figure that the clip was
     made with.
+15. **No sound after a tag is dropped.** This is only tested.
 
 Where those proofs stop:
 - **One clip after another.** Rules 6, 7, 9 and 14 are for a puppet that starts exactly as at tick 0.

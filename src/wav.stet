@@ -38,7 +38,8 @@ pub fn decode(file: [u8]) -> Recording fails Problem {
   if sound.size % Int(format.frame_size) != 0 { fail :damaged }
 
   // Not every writer pads a chunk of an odd size.
-  if may_hold_sound(rest) and may_hold_sound(rest.slice(sound.size % 2, rest.size) else rest) {
+  pad = if begins_with_tag(rest) { 0 } else { sound.size % 2 }
+  if may_hold_sound(rest) and may_hold_sound(rest.slice(pad, rest.size) else rest) {
     fail :unfinished
   }
 
@@ -62,13 +63,18 @@ fn chunk(chunks: [u8], name: Str) -> Chunk fails cursor.Error {
 
 const padding = ascii_set("\0")
 
-// Whether the end of a file has anything but padding, chunks of notes and an ID3 tag. A recorder
-// that's stopped abruptly leaves sound there that its header doesn't count.
+// Whether the end of a file has anything but padding, chunks of notes and whole ID3 tags. A
+// recorder that's stopped abruptly leaves sound there that its header doesn't count, and so does
+// joining two takes.
 fn may_hold_sound(ending: [u8]) -> Bool {
   var rest = ending
   loop {
     rest = rest[rest.skip(0, padding)..]
-    if rest.is_empty() or is_id3_tag(rest) { return false }
+    if rest.is_empty() { return false }
+    if begins_with_tag(rest) {
+      rest = after_tag(rest) else return true
+      continue
+    }
 
     name = rest.first_items(4)
     if name == "data".bytes or name == "RIFF".bytes { return true }
@@ -78,9 +84,22 @@ fn may_hold_sound(ending: [u8]) -> Bool {
   }
 }
 
-// Version 1 has a fixed size, and version 2 begins with its number.
-fn is_id3_tag(bytes: [u8]) -> Bool {
-  (bytes.size == 128 and bytes.starts_with("TAG")) or bytes is ['I', 'D', '3', 2..=4, 0, ..]
+fn begins_with_tag(bytes: [u8]) -> Bool {
+  bytes.starts_with("TAG") or bytes is ['I', 'D', '3', 2..=4, 0, ..]
+}
+
+// What follows the tag that these bytes begin with, or none if it's cut short or damaged.
+fn after_tag(bytes: [u8]) -> [u8]? {
+  // Version 1 has a fixed size.
+  if bytes.starts_with("TAG") { return bytes.slice(128, bytes.size) }
+
+  // Version 2 has a header of ten bytes, which ends with its body's size in digits of seven bits.
+  [_, _, _, version, _, flags, a, b, c, d, ..] = bytes else return none
+  if (a | b | c | d) >= 128 { return none }
+  size = ((Int(a) * 128 + b) * 128 + c) * 128 + d
+  rest = try bytes.slice(10 + size, bytes.size)
+  has_footer = version == 4 and (flags & 0x10) != 0
+  if has_footer { rest.strip_prefix(concat(["3DI", bytes[3..10]])) } else { rest }
 }
 
 fn read_format(body: [u8]) -> Format fails Problem {
