@@ -1052,3 +1052,22 @@ test "two takes aren't cut to the first by a tag between them" with scenarios {
       == refusal(1, "puriy.wav: it goes on past the end that its header gives")
   })
 }
+
+fn silenced(clip: Str) -> CommandResult {
+  advice = "so give --recordings or remove show/{clip}/soundtrack.wav"
+  refusal(2, "can't add to show: clip {clip} would lose its soundtrack, {advice}")
+}
+
+test "a clip isn't redone without the recordings of its soundtrack" with scenarios {
+  with_tool(() => {
+    make_two_verbs()
+    expect run_unchanged(samples.bone, two_verbs, "-n 0 --only puriy") == silenced("puriy")
+
+    // A mistake comes first.
+    expect run_unchanged("{samples.bone}\ndrag", two_verbs, "--only puriy").exit_code == 1
+    expect run_unchanged(samples.bone, "{two_verbs}\nat", "--only puriy").exit_code == 1
+
+    expect run_verbs(samples.bone, two_verbs).exit_code == 0
+    expect read_file_bytes("show/puriy/soundtrack.wav") is none
+  })
+}
