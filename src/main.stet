@@ -574,6 +574,14 @@ fn add_clip(done: Rehearsed, options: Options) -> Size {
       and removed == list_path(options)
   }
 
+  // A clip that says a word is only written without a soundtrack if it had none.
+  claim before write_clip(written, _) {
+    written.clip.sound is not none
+      or written.clip.stage.show.script.cues.is_empty()
+      or (last io.exists(path) returned false
+        and path == Output.soundtrack.path(clip_folder(written.clip.name, options)))
+  }
+
   // Even after a failure, the list has each other line that it had, and no line for a clip that
   // isn't whole.
   claim before save_list(saved, _) {

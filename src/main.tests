@@ -1071,3 +1071,34 @@ test "a clip isn't redone without the recordings of its soundtrack" with scenari
     expect read_file_bytes("show/puriy/soundtrack.wav") is none
   })
 }
+
+test "a redone clip is refused just when its word would be silenced" with scenarios {
+  set_time_limit(120s)
+  with_tool(() => {
+    (has_soundtrack, says_word) = (each(true, false), each(true, false))
+    (has_recordings, is_listed) = (each(true, false), each(true, false))
+    record("r/a.wav", [1, 2])
+    expect run_verbs(doll, two_clips, "-n 0 -r r").exit_code == 0
+    if not has_soundtrack { io.remove("show/a/soundtrack.wav") }
+    if not is_listed { write_file("show/clips.csv", tables.clips_header) }
+
+    script = if says_word { two_clips } else { "clip a\nat 0 strike rest" }
+    options = if has_recordings { "-n 0 --only a -r r" } else { "-n 0 --only a" }
+    if has_soundtrack and says_word and not has_recordings {
+      expect run_unchanged(doll, script, options) == silenced("a")
+    } else {
+      expect run_verbs(doll, script, options).exit_code == 0
+      expect io.exists("show/a/soundtrack.wav") == (says_word and has_recordings)
+    }
+  })
+}
+
+test "a soundtrack that's made while its clip is being redone isn't lost" with scenarios {
+  set_time_limit(120s)
+  with_tool(() => {
+    write_file("o/clips.csv", tables.clips_header)
+    write_file("one", two_clips)
+    record("r/a.wav", [1, 2])
+    check_concurrent("bob one --out o -n 0 --only a", "bob one --out o -n 0 --only a -r r")
+  })
+}
