@@ -120,6 +120,8 @@ None.
     little frames.csv shows of that, makes another figure. So does a line of steps that can't be read.
   - another listed clip's steps, counted from tick 0, pass this figure's speed or range for any motor
     at any tick. Exactly at a limit is fine. The first such clip is named, with its first such motor.
+  - the clip says a word, its folder has a soundtrack, and `--recordings` isn't given. A clip that no
+    longer says any word loses its soundtrack, and so does any clip in a run without `--only`.
 - A table that's gone, or has no tick 0, isn't checked. Nor is any other change to the figure.
 - `--out` is checked and its list is read again when it's the run's turn to write, so runs at the same
   time keep each other's lines. If it can't be added to by then, that's still exit code 2.

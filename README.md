@@ -145,6 +145,9 @@ another listed clip's steps would pass this figure's speed or range, for any mot
 Other changes to the figure are allowed. A new `strain` or `home` isn't checked against the other
 clips, and nor is a drag or a mass that leaves tick 0 as it was. To hold them to it, redo them all.
 
+If the clip says a word and its folder has a soundtrack, a run without `--recordings` is refused in
+the same way. Give that option, or remove the soundtrack. A run without `--only` does drop it.
+
 ## Speed
 Ten minutes of the example's figure, with 200 recorded verbs and 20 rehearsals, take about 6 s and
 22 MB on four cores with AVX-512. That's 18 s on one core, and 14 s on four with only AVX2.
@@ -199,7 +202,8 @@ its way home.
     removing the list. Any list that it saves has the other lines that it read, unchanged and in
     order, and has this clip's line only if its files were written. That it deletes no other clip's
     files, that this clip's folder is no other's, and that runs at the same time keep each other's
-    lines are only tested.
+    lines are only tested. It's also proved that a clip that says a word is only redone without a
+    soundtrack if its folder had none.
 13. **`--only` leaves no clip that overdrives a motor.** It's proved that the check of one move
     allows just what the motor's speed and range do. That every move of every other listed clip is
     read and checked is only tested.

@@ -535,6 +535,17 @@ fn next_line(edit table: io.Reader?) -> List<u8>? {
   if edit table is some(reader) { reader.read_line() } else { none }
 }
 
+// Without --recordings, a clip's old soundtrack would be removed and not replaced.
+fn check_soundtrack(clip: Prepared, options: Options) {
+  if clip.sound is not none or clip.stage.show.script.cues.is_empty() { return }
+  path = Output.soundtrack.path(clip_folder(clip.name, options))
+  if io.exists(path) {
+    fail Obstacle {
+      reason: "clip {clip.name} would lose its soundtrack, so give --recordings or remove {path}",
+    }
+  }
+}
+
 // Returns the list, if the clip can be added to it. This waits for a turn at --out, since a run
 // that's writing there has removed the list.
 fn open_list(clip: Prepared, options: Options) -> (io.Lock, Listing) {
@@ -548,6 +559,7 @@ fn open_list(clip: Prepared, options: Options) -> (io.Lock, Listing) {
     list = read_list(options)
     check_folder(clip.name, list, options)
     check_figure(clip, list, options)
+    check_soundtrack(clip, options)
     (lock, list)
   } catch failure {
     reason = match failure {

@@ -701,6 +701,7 @@ test "a redone clip is just what a whole run gives, and nothing else changes" wi
     script = "{up}\n{puriy.replace("clip puriy", "clip {name}")}\n{sayariy}"
     expect run_verbs(doll, script, "-n 0 -r r").exit_code == 0
     expect run_command("puppet.figure verbs.script --out whole {options}").exit_code == 0
+    if options == "-n 1" { io.remove("show/{name}/soundtrack.wav") }
 
     var expected = disk_files(), listed = lines_of("show/clips.csv")
     expect listed[1] != lines_of("whole/clips.csv")[1]
