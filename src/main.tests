@@ -1103,3 +1103,19 @@ test "a soundtrack that's made while its clip is being redone isn't lost" with s
     check_concurrent("bob one --out o -n 0 --only a", "bob one --out o -n 0 --only a -r r")
   })
 }
+
+test "an option that's given twice is named, and no file changes" with scenarios {
+  with_tool(() => {
+    make_two_verbs()
+    for (options, name) in [
+      ("-n 0 --recordings words --only puriy --only sayariy", "--only"),
+      ("--only sayariy -n 0 --only=sayariy", "--only"),
+      ("-n 0 -o other", "--out"),
+      ("-n 0 -r words --recordings words", "--recordings"),
+      ("--rehearsals 1 -n0", "--rehearsals"),
+    ] {
+      expect run_unchanged(samples.bone, two_verbs, options)
+        == refusal(2, "{name} was given twice (see --help)")
+    }
+  })
+}
