@@ -19,6 +19,8 @@ examples/clips.script has the same verbs as [clips](#clips), which can be played
   end are refused, even with a tag between them.
 - `--only NAME` [redoes one clip](#redoing-one-clip), and leaves the others as they are.
 
+An option that's given twice is a wrong option, even with the same value.
+
 It exits with 1 for a mistake in an input, steps that would tear the figure or a clip that doesn't
 get home, 2 for a wrong option, a file that can't be read or a folder that `--only` can't add to, and
 3 if it can't write.
@@ -128,8 +130,8 @@ only this clip's recordings are needed.
     clips: 5, redone phinkiy
 
 Its line in clips.csv is replaced where it stands, or added at the end. The other lines stay, even
-those of clips that have left the script. Several clips may be redone at once. A later run without
-`--only` redoes them all with its own options, so it replaces this work.
+those of clips that have left the script. Each clip needs a run of its own, but several such runs may
+go at once. A later run without `--only` redoes them all with its own options, so it replaces this work.
 
 If the script has no such clip, or `--out` has no clips.csv or can't be added to, the run says why
 and exits with 2, before it rehearses or changes a file. That includes a figure that has changed so
