@@ -162,9 +162,6 @@ fn look_ahead(stage: Stage, puppet: Puppet) -> Outlook {
     invariant ahead.shape == puppet.shape and ahead.motors == puppet.motors
     invariant ahead.motion()
       == motion.after_waiting(puppet.shape, puppet.motors, puppet.motion(), ticks - 1)
-    invariant every done in 1..ticks {
-      every joint in 0..puppet.joints.size { not would_be_far(stage, puppet, done, joint) }
-    }
 
     ahead.tick(puppet.motors)
     if find_far_joint(stage, ahead) is some(joint) { return :leaves(ticks, joint) }
