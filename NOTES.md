@@ -1,7 +1,9 @@
 # Notes
 
 ## Open questions
-None.
+- Should `--only` refuse any new drag or mass? It only knows the other clips' figure from their
+  tables, where frames.csv has tick 0 to 0.01 mm. A change that doesn't show there is allowed, so
+  rule 14 holds for the figure that each clip was made with, and may not for the new one.
 
 ## Rules that must always hold
 1. A string only pulls. It never pushes a joint away, and a slack one does nothing.
@@ -117,7 +119,7 @@ None.
   - the clip's folder is also `--out` or another listed clip's, by a link or on a disk that ignores case.
   - another listed clip's winches.csv or frames.csv has other columns or another tick 0 than this
     figure gives, or a motor in it takes steps of another size. So a drag that moves tick 0, however
-    little frames.csv shows of that, makes another figure. So does a line of steps that can't be read.
+    little, makes another figure. A line of steps that can't be read gets the same message.
   - another listed clip's steps, counted from tick 0, pass this figure's speed or range for any motor
     at any tick. Exactly at a limit is fine. The first such clip is named, with its first such motor.
   - the clip says a word, its folder has a soundtrack, and `--recordings` isn't given. A clip that no

@@ -130,8 +130,9 @@ only this clip's recordings are needed.
     clips: 5, redone phinkiy
 
 Its line in clips.csv is replaced where it stands, or added at the end. The other lines stay, even
-those of clips that have left the script. Each clip needs a run of its own, but several such runs may
-go at once. A later run without `--only` redoes them all with its own options, so it replaces this work.
+those of clips that have left the script. Each clip needs a run of its own, but several such runs
+may go at once. A later run without `--only` redoes them all with its own options, so it replaces this
+work.
 
 If the script has no such clip, or `--out` has no clips.csv or can't be added to, the run says why
 and exits with 2, before it rehearses or changes a file. That includes a figure that has changed so
@@ -158,7 +159,8 @@ keeps them to one, which also takes less memory.
 
 The same 200 verbs as clips take about as long, and 27 MB. A clip that can't get home takes about seven
 times as long as one that can, since every rehearsal tries every route. Redoing one of the 200
-takes a third of a second, or 2 s with 200 rehearsals.
+takes a third of a second, or 2 s with 200 rehearsals. It reads all of the other clips' steps, so
+a day-long one adds a second or more.
 
 ## What's proved
 The numbers are those of the rules in NOTES.md. What's said of a show holds for each clip too, with
