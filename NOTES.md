@@ -1,10 +1,5 @@
 # Notes
 
-## Open questions
-- Should `--only` refuse any new drag or mass? It only knows the other clips' figure from their
-  tables, where frames.csv has tick 0 to 0.01 mm. A change that doesn't show there is allowed, so
-  rule 14 holds for the figure that each clip was made with, and may not for the new one.
-
 ## Rules that must always hold
 1. A string only pulls. It never pushes a joint away, and a slack one does nothing.
 2. No winch turns faster than its speed, and neither does the bar.
@@ -118,8 +113,8 @@
     its files, or the user may not write to `--out` or to the clip's folder.
   - the clip's folder is also `--out` or another listed clip's, by a link or on a disk that ignores case.
   - another listed clip's winches.csv or frames.csv has other columns or another tick 0 than this
-    figure gives, or a motor in it takes steps of another size. So a drag that moves tick 0, however
-    little, makes another figure. A line of steps that can't be read gets the same message.
+    figure gives, or a motor in it takes steps of another size. A line of steps that can't be read
+    gets the same message. A drag or a mass that leaves tick 0 of frames.csv as it was is allowed.
   - another listed clip's steps, counted from tick 0, pass this figure's speed or range for any motor
     at any tick. Exactly at a limit is fine. The first such clip is named, with its first such motor.
   - the clip says a word, its folder has a soundtrack, and `--recordings` isn't given. A clip that no
