@@ -15,6 +15,25 @@ const lift = """
   at 4 say wichay to climb, to go up
   """
 
+const doll = """
+  bar height 500 travel -200 200 speed 300 step 0.1
+  joint body at 0 300 mass 20
+  string back to body hook 0 length 50 600 speed 500 step 0.1
+  """
+
+const up = "pose up\nput body at 0 360"
+const sayariy = "clip sayariy\nat 0 say sayariy to stand\nat 10 strike up until 40"
+const puriy = "clip puriy\nat 0 say puriy to walk\nat 60 strike rest until 90 shift 80 0"
+
+// Two clips in which nothing moves, so that they're quick to run. Only the first says a word.
+const still_clips = "clip a\nat 0 strike rest\nat 0 say a\nclip b\nat 1 strike rest"
+
+// Two clips that work the motors of the sample bone. Only puriy says a word, and it alone moves the
+// bar: from 0 to 80 mm, at up to 200 mm a second.
+const moving_clips = "{puriy}\nclip sayariy\nat 60 strike rest until 90 shift 0 30"
+
+const title_tag = "ID3\u{3}\0\0\0\0\0\u{e}TIT2\0\0\0\u{4}\0\0\0pur"
+
 fn with_tool(scene: fn()) {
   files: [(Str, [u8])] = [
     ("bob", samples.pendulum),
@@ -25,13 +44,88 @@ fn with_tool(scene: fn()) {
   scenarios.run(main, autostart: false, files: files, scene)
 }
 
+// Runs this figure and this script into the folder "show". A run that's refused, with exit code 1
+// or 2, mustn't change any file.
+fn run_tool(figure_text: Str, script_text: Str, options: Str = "--rehearsals 0") -> CommandResult {
+  write_file("puppet.figure", figure_text)
+  write_file("verbs.script", script_text)
+  before = disk_files()
+  result = run_command("puppet.figure verbs.script --out show {options}")
+  if result.exit_code is 1 | 2 { expect disk_files() == before }
+  result
+}
+
 fn lines_of(path: Str) -> List<Text> {
   text = read_file(path) else panic("{path} wasn't written")
   text.lines().map(line => Text(line))
 }
 
+fn files_in(folder: Str) -> List<List<u8>?> {
+  Output.all.map(output => read_file_bytes("{folder}/{output.file_name}"))
+}
+
+fn disk_files() -> Map<Text, List<u8>> { main_host().edit_disk(disk => copy disk.files) }
+
 fn refusal(exit_code: u8, message: Str) -> CommandResult {
   CommandResult { exit_code, stderr: "marionette: {message}\n" }
+}
+
+// Writes a recording with two samples of a byte to a tick, unless the rate says otherwise.
+fn record(path: Str, sound: [u8], rate: wav.Rate = 200) {
+  format = wav.Format { is_float: false, channels: 1, rate, frame_size: 1, bits: 8 }
+  write_file(path, format.header(sound.size) + sound)
+}
+
+// Gives the folder "show" both of `moving_clips`, with a soundtrack for puriy.
+fn make_moving_clips() {
+  record("words/puriy.wav", "pxpxpxpx", 8000)
+  write_file("words/puriy.wav", concat([read_file_bytes("words/puriy.wav") else [], title_tag]))
+  expect run_tool(samples.bone, moving_clips, "-n 0 --recordings words") == CommandResult {
+    stdout: """
+      puriy: error 18.28 mm, rehearsed to 18.28 mm
+      sayariy: error 0.03 mm, rehearsed to 0.03 mm
+      clips: 2, worst error 18.28 mm in puriy
+
+      """,
+  }
+}
+
+// What a player would find in the folder "show", after a run of `still_clips`.
+data Snapshot { list: Text?, a: List<List<u8>?>, b: List<List<u8>?> }
+
+fn snapshot() -> Snapshot {
+  Snapshot { list: read_file("show/clips.csv"), a: files_in("show/a"), b: files_in("show/b") }
+}
+
+// Replaces `still_clips` by longer ones again and again, and pauses each run at a later point.
+// There may only be a list while the clips are all old or all new. Returns what was found at each
+// pause.
+fn expect_no_list_midway(options: Str) -> List<Snapshot> {
+  longer = still_clips.replace("rest", "rest until 9")
+  expect run_tool(doll, still_clips).exit_code == 0
+  before = snapshot()
+  expect run_tool(doll, longer, options).exit_code == 0
+  after = snapshot()
+
+  var pauses = List<Snapshot>()
+  for operation in 1..1000 by 7 {
+    expect run_tool(doll, still_clips, options).exit_code == 0
+    write_file("verbs.script", longer)
+    (_, midway) = sim.pause_at_file_operation(
+      operation,
+      1m,
+      () => run_command("puppet.figure verbs.script --out show {options}"),
+      _ => snapshot(),
+    )
+
+    found = midway else break
+    expect found == before or found == after or found.list is none
+    pauses.push(found)
+  }
+
+  // The pauses began before the writing did, and some fell within it.
+  expect pauses.first() == before and pauses.any(found => found.list is none)
+  pauses
 }
 
 test "a small lift, in each table" with scenarios {
@@ -121,30 +215,23 @@ test "each failure has its message and its exit code" with scenarios {
   })
 }
 
-// Runs the sample bone, with some more lines in its figure, and its ends posed `width` apart.
-fn run_bone(more_lines: Str, width: Int, rehearsals: Size) -> CommandResult {
-  write_file("bone.figure", "{samples.bone}\n{more_lines}")
-  write_file("wide.script", samples.spread(width))
-  run_command("bone.figure wide.script --out show --rehearsals {rehearsals}")
-}
-
 test "a show that would tear the figure is refused" with scenarios {
   with_tool(() => {
-    expect run_bone("", 240, 0) == CommandResult {
+    expect run_tool(samples.bone, samples.spread(240)) == CommandResult {
       ..refusal(1, "bone a b is 105.54 mm off its length at tick 92, over the limit of 5.00 mm"),
       stdout: "first plan: error 67.43 mm\n",
     }
 
     expect read_file("show/winches.csv") is none
 
-    rehearsed = run_bone("", 240, 20)
+    rehearsed = run_tool(samples.bone, samples.spread(240), "-n 20")
     expect rehearsed.exit_code == 1 and rehearsed.stdout.lines().size == 21
   })
 }
 
 test "a figure sets its own limit on strain, once" with scenarios {
   with_tool(() => {
-    expect run_bone("strain 105.6", 240, 0) == CommandResult {
+    expect run_tool("{samples.bone}\nstrain 105.6", samples.spread(240)) == CommandResult {
       stdout: """
         first plan: error 67.43 mm
         performance: 2.50 s, error 67.43 mm
@@ -153,13 +240,13 @@ test "a figure sets its own limit on strain, once" with scenarios {
         """,
     }
 
-    expect run_bone("strain 105.5", 240, 0) == CommandResult {
+    expect run_tool("{samples.bone}\nstrain 105.5", samples.spread(240)) == CommandResult {
       ..refusal(1, "bone a b is 105.54 mm off its length at tick 92, over the limit of 105.50 mm"),
       stdout: "first plan: error 67.43 mm\n",
     }
 
-    expect run_bone("strain 5\nstrain 6", 130, 0)
-      == refusal(1, "bone.figure:8: the limit on strain is already given")
+    expect run_tool("{samples.bone}\nstrain 5\nstrain 6", samples.spread(130))
+      == refusal(1, "puppet.figure:8: the limit on strain is already given")
   })
 }
 
@@ -167,8 +254,9 @@ test "a strain that equals the limit isn't over it, and a grain more is" with sc
   show = samples.show(samples.bone, samples.spread(240))
   amount = plain.worst_strain(show, plain.tracks(show, plan.first_plan(show))).amount
   with_tool(() => {
-    expect run_bone("strain {exact_mm(amount)}", 240, 0).exit_code == 0
-    expect run_bone("strain {exact_mm(amount - 1)}", 240, 0).exit_code == 1
+    expect run_tool("{samples.bone}\nstrain {exact_mm(amount)}", samples.spread(240)).exit_code == 0
+    expect run_tool("{samples.bone}\nstrain {exact_mm(amount - 1)}", samples.spread(240)).exit_code
+      == 1
   })
 }
 
@@ -176,10 +264,10 @@ test "a refused show leaves an earlier run's files as they were" with scenarios 
   with_tool(() => {
     record("r/wichay.wav", [1, 2])
     expect run_command("bob lift --out show -r r -n 0").exit_code == 0
-    earlier = Output.all.map(output => read_file_bytes("show/{output.file_name}"))
+    earlier = files_in("show")
     expect earlier.all(file => file is not none)
-    expect run_bone("", 240, 0).exit_code == 1
-    expect Output.all.map(output => read_file_bytes("show/{output.file_name}")) == earlier
+    expect run_tool(samples.bone, samples.spread(240)).exit_code == 1
+    expect files_in("show") == earlier
   })
 }
 
@@ -210,7 +298,7 @@ test "a pose that's only out of reach isn't refused" with scenarios {
 
 test "a revision that would take a show over the limit is dropped" with scenarios {
   with_tool(() => {
-    expect run_bone("strain 20", 140, 1) == CommandResult {
+    expect run_tool("{samples.bone}\nstrain 20", samples.spread(140), "-n 1") == CommandResult {
       stdout: """
         first plan: error 51.61 mm
         rehearsal 1: error 50.57 mm, dropped for strain 56.94 mm at tick 204
@@ -224,13 +312,13 @@ test "a revision that would take a show over the limit is dropped" with scenario
 
 test "a first plan that's over is still rehearsed, and may come within the limit" with scenarios {
   with_tool(() => {
-    expect run_bone("", 140, 1) == CommandResult {
+    expect run_tool(samples.bone, samples.spread(140), "-n 1") == CommandResult {
       ..refusal(1, "bone a b is 56.94 mm off its length at tick 204, over the limit of 5.00 mm"),
       stdout: "first plan: error 51.61 mm\nrehearsal 1: error 50.57 mm, kept\n",
     }
 
-    expect run_bone("strain 1", 130, 0).exit_code == 1
-    expect run_bone("strain 1", 130, 1) == CommandResult {
+    expect run_tool("{samples.bone}\nstrain 1", samples.spread(130)).exit_code == 1
+    expect run_tool("{samples.bone}\nstrain 1", samples.spread(130), "-n 1") == CommandResult {
       stdout: """
         first plan: error 50.84 mm
         rehearsal 1: error 30.69 mm, kept
@@ -240,12 +328,6 @@ test "a first plan that's over is still rehearsed, and may come within the limit
         """,
     }
   })
-}
-
-// Writes a recording with two samples of a byte to a tick, unless the rate says otherwise.
-fn record(path: Str, sound: [u8], rate: wav.Rate = 200) {
-  format = wav.Format { is_float: false, channels: 1, rate, frame_size: 1, bits: 8 }
-  write_file(path, format.header(sound.size) + sound)
 }
 
 test "a word is on its cue, even if the puppet is late and has been rehearsed" with scenarios {
@@ -391,29 +473,9 @@ test "two runs into one folder don't mix their files" with scenarios {
   })
 }
 
-const doll = """
-  bar height 500 travel -200 200 speed 300 step 0.1
-  joint body at 0 300 mass 20
-  string back to body hook 0 length 50 600 speed 500 step 0.1
-  """
-
-const up = "pose up\nput body at 0 360"
-const sayariy = "clip sayariy\nat 0 say sayariy to stand\nat 10 strike up until 40"
-const puriy = "clip puriy\nat 0 say puriy to walk\nat 60 strike rest until 90 shift 80 0"
-
-fn run_verbs(figure_text: Str, script_text: Str, more: Str = "--rehearsals 0") -> CommandResult {
-  write_file("puppet.figure", figure_text)
-  write_file("verbs.script", script_text)
-  run_command("puppet.figure verbs.script --out show {more}")
-}
-
-fn files_in(folder: Str) -> List<List<u8>?> {
-  Output.all.map(output => read_file_bytes("{folder}/{output.file_name}"))
-}
-
 test "each clip has a line, a folder and a place in the list" with scenarios {
   with_tool(() => {
-    expect run_verbs(doll, "{up}\n{sayariy}\n{puriy}") == CommandResult {
+    expect run_tool(doll, "{up}\n{sayariy}\n{puriy}") == CommandResult {
       stdout: """
         sayariy: error 4.11 mm, rehearsed to 4.11 mm
         puriy: error 25.49 mm, rehearsed to 25.49 mm
@@ -437,7 +499,7 @@ test "each clip is rehearsed, and the last line names the worst of the best" wit
   with_tool(() => {
     third = "clip t'aqsay\nat 60 strike up until 90 shift -50 0"
     script = "{puriy}\n{sayariy.replace("clip sayariy", "clip sayariy\n{up}")}\n{third}"
-    expect run_verbs(doll, script, "--rehearsals 3") == CommandResult {
+    expect run_tool(doll, script, "--rehearsals 3") == CommandResult {
       stdout: """
         puriy: error 25.49 mm, rehearsed to 1.92 mm
         sayariy: error 4.11 mm, rehearsed to 4.11 mm
@@ -451,12 +513,12 @@ test "each clip is rehearsed, and the last line names the worst of the best" wit
 
 test "a clip that doesn't get home is refused, and no file changes" with scenarios {
   with_tool(() => {
-    expect run_verbs(doll, "clip suyay\nat 20 strike rest").exit_code == 0
+    expect run_tool(doll, "clip suyay\nat 20 strike rest").exit_code == 0
     earlier = (read_file("show/clips.csv"), files_in("show/suyay"))
 
     slow = doll.replace("speed 500 step 0.1", "speed 1 step 0.01")
     script = "{up}\nclip sayariy\nat 9000 strike up\nclip suyay\nat 10 strike rest"
-    expect run_verbs(slow, script) == CommandResult {
+    expect run_tool(slow, script) == CommandResult {
       ..refusal(1, "clip sayariy: string back doesn't get home"),
       stdout: """
         sayariy: error 0.00 mm, rehearsed to 0.00 mm
@@ -475,7 +537,7 @@ test "each clip that's over is named, with its strain before anything astray" wi
     script = "clip mastay\n{samples.spread(240)}\n{puriy}"
     torn = "marionette: clip mastay: bone a b is 105.54 mm off its length at tick 92, "
       + "over the limit of 5.00 mm"
-    expect run_verbs(samples.bone, script) == CommandResult {
+    expect run_tool(samples.bone, script) == CommandResult {
       exit_code: 1,
       stdout: """
         mastay: error 67.43 mm, rehearsed to 67.43 mm
@@ -486,7 +548,7 @@ test "each clip that's over is named, with its strain before anything astray" wi
     }
 
     // With no drag, neither clip gets home.
-    [first, second] = run_verbs("{samples.bone}\ndrag 0", script).stderr.lines()
+    [first, second] = run_tool("{samples.bone}\ndrag 0", script).stderr.lines()
       else panic("there should be two lines")
     expect first.starts_with("marionette: clip mastay: bone a b is ")
     expect second == "marionette: clip puriy: joint a doesn't get home"
@@ -495,7 +557,7 @@ test "each clip that's over is named, with its strain before anything astray" wi
 
 test "a figure sets how near it has to be to home" with scenarios {
   with_tool(() => {
-    expect run_verbs("{doll}\ndrag 0\nhome 2000", puriy) == CommandResult {
+    expect run_tool("{doll}\ndrag 0\nhome 2000", puriy) == CommandResult {
       stdout: """
         puriy: error 40.82 mm, rehearsed to 40.82 mm
         clips: 1, worst error 40.82 mm in puriy
@@ -503,25 +565,25 @@ test "a figure sets how near it has to be to home" with scenarios {
         """,
     }
 
-    expect run_verbs("{doll}\ndrag 0", puriy).stderr
+    expect run_tool("{doll}\ndrag 0", puriy).stderr
       == "marionette: clip puriy: joint body doesn't get home\n"
   })
 }
 
 test "a mistake in any clip stops the run before a clip is rehearsed" with scenarios {
   with_tool(() => {
-    expect run_verbs(doll, "at 10 strike rest\n{puriy}")
+    expect run_tool(doll, "at 10 strike rest\n{puriy}")
       == refusal(1, "verbs.script:1: in a script with clips, an at has to follow a clip")
-    expect run_verbs(doll, "{puriy}\n{puriy.replace("clip ", "clip ../")}")
+    expect run_tool(doll, "{puriy}\n{puriy.replace("clip ", "clip ../")}")
       == refusal(1, "verbs.script:4: a clip's name can't have a slash, a backslash or a dot")
-    expect run_verbs(doll, "clip rimay\nat 0 say rimay to speak\n{puriy}")
+    expect run_tool(doll, "clip rimay\nat 0 say rimay to speak\n{puriy}")
       == refusal(1, "verbs.script:1: a clip has to strike at least one pose")
 
     script = "{up}\n{sayariy}\n{puriy}\nat 1 say sayariy"
     record("r/sayariy.wav", [1, 2])
-    expect run_verbs(doll, script, "-r r") == refusal(2, `"r/puriy.wav": no such file or folder`)
+    expect run_tool(doll, script, "-r r") == refusal(2, `"r/puriy.wav": no such file or folder`)
     record("r/puriy.wav", [1, 2, 3, 4])
-    expect run_verbs(doll, script, "-r r")
+    expect run_tool(doll, script, "-r r")
       == refusal(1, "clip puriy: puriy.wav is still playing at tick 1, when the next word begins")
     expect files_in("show/sayariy").all(file => file is none)
   })
@@ -533,7 +595,7 @@ test "a clip waits for its last word, and its soundtrack is as long as it is" wi
     record("r/sayariy.wav", [1, 2], 400)
     script =
       "{up}\nclip a,\"b\nat 10 strike rest\nat 5 say unay\n{sayariy}\nclip c\nat 0 strike rest"
-    expect run_verbs(doll, script, "-r r -n 0").exit_code == 0
+    expect run_tool(doll, script, "-r r -n 0").exit_code == 0
     expect lines_of("show/clips.csv")[1] == `"a,""b",306,0.00,0.00`
     expect wav.decode(read_file_bytes(`show/a,"b/soundtrack.wav`) else []).sound
       == List.filled(10, u8(128)) + List.filled(602, u8(7))
@@ -546,7 +608,7 @@ test "an empty recording is named once, however many clips say it" with scenario
   with_tool(() => {
     record("r/puriy.wav", [])
     script = "{puriy}\n{puriy.replace("clip puriy", "clip again")}"
-    expect run_verbs(doll, script, "-r r -n 0").stderr == "marionette: puriy.wav has no sound\n"
+    expect run_tool(doll, script, "-r r -n 0").stderr == "marionette: puriy.wav has no sound\n"
   })
 }
 
@@ -560,19 +622,17 @@ test "a clip's files never replace an input" with scenarios {
 
     record("show/puriy/soundtrack.wav", [1, 2])
     script = "clip puriy\nat 0 strike rest\nclip other\nat 0 strike rest\nat 0 say soundtrack"
-    expect run_verbs(doll, script, "-r show/puriy")
+    expect run_tool(doll, script, "-r show/puriy")
       == refusal(2, "the output puriy/soundtrack.wav would replace an input")
   })
 }
-
-const two_clips = "clip a\nat 0 strike rest\nat 0 say a\nclip b\nat 1 strike rest"
 
 test "a run replaces its own clips' files, and leaves all else alone" with scenarios {
   with_tool(() => {
     others = ["show/winches.csv", "show/gone/winches.csv", "show/a/notes.txt"]
     for path in others { write_file(path, "mine") }
     write_file("show/a/soundtrack.wav", "old")
-    expect run_verbs(doll, two_clips).exit_code == 0
+    expect run_tool(doll, still_clips).exit_code == 0
     expect others.all(path => read_file(path) == "mine")
     expect read_file("show/a/soundtrack.wav") is none
   })
@@ -582,93 +642,51 @@ test "there's no list of clips if one can't be written" with scenarios {
   with_tool(() => {
     write_file("show/clips.csv", "old")
     write_file(each("show/b", "show/b/stage.svg/file"), "in the way")
-    result = run_verbs(doll, two_clips)
+    result = run_tool(doll, still_clips)
     expect result.exit_code == 3 and result.stdout.lines().size == 2
     expect read_file("show/clips.csv") is none
   })
 }
 
-fn list_and_clips() -> (Text?, List<List<u8>?>) {
-  (read_file("show/clips.csv"), files_in("show/a") + files_in("show/b"))
-}
-
 test "whenever there's a list of clips, they're all of its own run" with scenarios {
   set_time_limit(120s)
-  with_tool(() => {
-    later = two_clips.replace("rest", "rest until 9")
-    expect run_verbs(doll, later).exit_code == 0
-    after = list_and_clips()
-
-    var seen = List<Text>()
-    for operation in 1..1000 by 7 {
-      expect run_verbs(doll, two_clips).exit_code == 0
-      before = list_and_clips()
-      write_file("verbs.script", later)
-      (_, midway) = sim.pause_at_file_operation(
-        operation,
-        1m,
-        () => run_command("puppet.figure verbs.script --out show -n 0"),
-        _ => list_and_clips(),
-      )
-
-      found = midway else break
-      expect found == before or found == after or found.0 is none
-      seen.push_unique(if found == before { "before" } else { "during" })
-    }
-
-    expect seen == ["before", "during"]
-  })
+  with_tool(() => { _ = expect_no_list_midway("-n 0") })
 }
 
 test "two runs of clips into one folder don't mix their files" with scenarios {
   set_time_limit(120s)
   with_tool(() => {
-    write_file("one", two_clips)
+    write_file("one", still_clips)
     write_file("two", "clip b\nat 2 strike rest\nclip a\nat 3 strike rest")
     check_concurrent("bob one --out o -n 0", "bob two --out o -n 0")
   })
 }
 
-const wide = "pose wide\nput a at -120 450\nput b at 120 450"
-const standing = "clip sayariy\nat 0 say sayariy to stand\nat 60 strike rest until 90 shift 0 30"
-const sitting = "clip tiyay\nat 0 say tiyay to sit\nat 80 strike rest until 120 shift -20 -60"
-const spreading = "clip mastay\nat 100 strike wide until 150"
-
 fn redone(line: Str, count: Size) -> CommandResult {
   CommandResult { stdout: "{line}\nclips: {count}, redone {line.cut(':').0}\n" }
-}
-
-fn disk_files() -> Map<Text, List<u8>> { main_host().edit_disk(disk => copy disk.files) }
-
-// Runs a command that isn't to change any file.
-fn run_unchanged(figure_text: Str, script_text: Str, more: Str) -> CommandResult {
-  write_file("puppet.figure", figure_text)
-  write_file("verbs.script", script_text)
-  before = disk_files()
-  result = run_verbs(figure_text, script_text, more)
-  expect disk_files() == before
-  result
 }
 
 test "clips are redone one at a time, as their script changes" with scenarios {
   set_time_limit(120s)
   with_tool(() => {
-    first = "{wide}\n{puriy}\n{standing}"
-    expect run_verbs(samples.bone, first).stdout == """
+    standing = "clip sayariy\nat 0 say sayariy to stand\nat 60 strike rest until 90 shift 0 30"
+    first = "{puriy}\n{standing}"
+    expect run_tool(samples.bone, first).stdout == """
       puriy: error 18.28 mm, rehearsed to 18.28 mm
       sayariy: error 0.03 mm, rehearsed to 0.03 mm
       clips: 2, worst error 18.28 mm in puriy
 
       """
     (listed, stood) = (lines_of("show/clips.csv"), files_in("show/sayariy"))
-    expect run_verbs(samples.bone, first, "--rehearsals 3 --only puriy")
+    expect run_tool(samples.bone, first, "--rehearsals 3 --only puriy")
       == redone("puriy: error 18.28 mm, rehearsed to 2.71 mm", 2)
     expect lines_of("show/clips.csv")[1].contains(",2.71,")
 
-    later = "{wide}\n{sitting}\n{spreading}\n{puriy}"
-    expect run_verbs(samples.bone, later, "--rehearsals 3 --only tiyay")
+    sitting = "clip tiyay\nat 0 say tiyay to sit\nat 80 strike rest until 120 shift -20 -60"
+    later = "{sitting}\nclip mastay\n{samples.spread(240)}\n{puriy}"
+    expect run_tool(samples.bone, later, "--rehearsals 3 --only tiyay")
       == redone("tiyay: error 3.04 mm, rehearsed to 0.22 mm", 3)
-    expect run_unchanged(samples.bone, later, "-n 0 --only mastay") == CommandResult {
+    expect run_tool(samples.bone, later, "-n 0 --only mastay") == CommandResult {
       ..refusal(
         1,
         "clip mastay: bone a b is 105.54 mm off its length at tick 92, over the limit of 5.00 mm",
@@ -677,14 +695,14 @@ test "clips are redone one at a time, as their script changes" with scenarios {
     }
 
     record("words/puriy.wav", "pxpxpxpx", 8000)
-    expect run_verbs(samples.bone, later, "-n 0 --only puriy --recordings words")
+    expect run_tool(samples.bone, later, "-n 0 --only puriy --recordings words")
       == redone("puriy: error 18.28 mm, rehearsed to 18.28 mm", 3)
-    expect run_unchanged(samples.bone, later, "-n 0 --only sayariy")
+    expect run_tool(samples.bone, later, "-n 0 --only sayariy")
       == refusal(2, `verbs.script: no clip is named "sayariy"`)
 
-    mistaken = "{wide}\n{puriy}\nclip rimay\nat 10 strike open"
-    expect run_unchanged(samples.bone, mistaken, "-n 0 --only puriy")
-      == refusal(1, `verbs.script:8: no pose above is named "open"`)
+    mistaken = "{puriy}\nclip rimay\nat 10 strike open"
+    expect run_tool(samples.bone, mistaken, "-n 0 --only puriy")
+      == refusal(1, `verbs.script:5: no pose above is named "open"`)
 
     now = lines_of("show/clips.csv")
     expect now.size == 4 and now[..3] == listed and now[3].starts_with("tiyay,")
@@ -699,7 +717,7 @@ test "a redone clip is just what a whole run gives, and nothing else changes" wi
     record("r/sayariy.wav", [3, 4])
     (name, options) = each(("a,\"b", "-n 1"), ("puriy", "-n 1 -r r"))
     script = "{up}\n{puriy.replace("clip puriy", "clip {name}")}\n{sayariy}"
-    expect run_verbs(doll, script, "-n 0 -r r").exit_code == 0
+    expect run_tool(doll, script, "-n 0 -r r").exit_code == 0
     expect run_command("puppet.figure verbs.script --out whole {options}").exit_code == 0
     if options == "-n 1" { io.remove("show/{name}/soundtrack.wav") }
 
@@ -715,49 +733,49 @@ test "a redone clip is just what a whole run gives, and nothing else changes" wi
       }
     }
 
-    expect run_verbs(doll, script, "{options} --only '{name}'").exit_code == 0
+    expect run_tool(doll, script, "{options} --only '{name}'").exit_code == 0
     expect disk_files() == expected
   })
 }
 
 test "redoing needs a script with the clip, and a list to add it to" with scenarios {
   with_tool(() => {
-    expect run_unchanged(doll, "at 0 strike rest", "--only a")
+    expect run_tool(doll, "at 0 strike rest", "--only a")
       == refusal(2, `verbs.script: no clip is named "a"`)
 
     no_list_yet = refusal(2, "can't add to show: it has no clips.csv, so run once without --only")
-    expect run_unchanged(doll, two_clips, "--only a") == no_list_yet
+    expect run_tool(doll, still_clips, "--only a") == no_list_yet
     expect not main_host().edit_disk(disk => disk.is_folder("show"))
-    expect run_verbs(doll, "at 0 strike rest").exit_code == 0
-    expect run_unchanged(doll, two_clips, "--only a") == no_list_yet
+    expect run_tool(doll, "at 0 strike rest").exit_code == 0
+    expect run_tool(doll, still_clips, "--only a") == no_list_yet
 
     write_file("show/clips.csv", "{tables.clips_header}b,101,0")
-    expect run_unchanged(doll, two_clips, "--only a") == refusal(
+    expect run_tool(doll, still_clips, "--only a") == refusal(
       2,
       "can't add to show: clips.csv:2: expected a clip's name, last tick, error and strain",
     )
 
     write_file("show/clips.csv", [u8(255)])
-    expect run_unchanged(doll, two_clips, "--only a").exit_code == 2
+    expect run_tool(doll, still_clips, "--only a").exit_code == 2
   })
 }
 
 test "only the redone clip's recordings are read, but none is replaced" with scenarios {
   with_tool(() => {
-    script = "{two_clips}\nat 0 say b\nat 1 say soundtrack\nat 2 say ../c"
-    expect run_verbs(doll, script).exit_code == 0
+    script = "{still_clips}\nat 0 say b\nat 1 say soundtrack\nat 2 say ../c"
+    expect run_tool(doll, script).exit_code == 0
     write_file("r/b.wav", "OggS")
-    expect run_unchanged(doll, script, "-r r --only a")
+    expect run_tool(doll, script, "-r r --only a")
       == refusal(2, `"r/a.wav": no such file or folder`)
 
     record("r/a.wav", [])
-    expect run_verbs(doll, script, "-r r -n 0 --only a") == CommandResult {
+    expect run_tool(doll, script, "-r r -n 0 --only a") == CommandResult {
       ..redone("a: error 0.00 mm, rehearsed to 0.00 mm", 2),
       stderr: "marionette: a.wav has no sound\n",
     }
 
     record("show/a/a.wav", [1, 2])
-    expect run_unchanged(doll, script, "-r show/a --only a")
+    expect run_tool(doll, script, "-r show/a --only a")
       == refusal(2, "the output a/soundtrack.wav would replace an input")
   })
 }
@@ -765,32 +783,8 @@ test "only the redone clip's recordings are read, but none is replaced" with sce
 test "there's no list while a clip is being redone" with scenarios {
   set_time_limit(120s)
   with_tool(() => {
-    later = two_clips.replace("rest", "rest until 9")
-    expect run_verbs(doll, two_clips).exit_code == 0
-    before = list_and_clips()
-    expect run_verbs(doll, later, "-n 0 --only a").exit_code == 0
-    after = list_and_clips()
-
-    var seen = List<Text>()
-    for operation in 1..1000 by 7 {
-      expect run_verbs(doll, two_clips, "-n 0 --only a").exit_code == 0
-      write_file("verbs.script", later)
-      (_, midway) = sim.pause_at_file_operation(
-        operation,
-        1m,
-        () => run_command("puppet.figure verbs.script --out show -n 0 --only a"),
-        _ => list_and_clips(),
-      )
-
-      found = midway else break
-      expect found == before or found == after or found.0 is none
-      expect found.1[6..] == before.1[6..]
-      if found != after {
-        seen.push_unique(if found == before { "before" } else { "during" })
-      }
-    }
-
-    expect seen == ["before", "during"]
+    pauses = expect_no_list_midway("-n 0 --only a")
+    expect pauses.all(found => found.b == pauses[0].b)
   })
 }
 
@@ -798,7 +792,7 @@ test "a clip that's redone during another run loses none of its lines" with scen
   set_time_limit(120s)
   with_tool(() => {
     write_file("o/clips.csv", tables.clips_header)
-    write_file("one", two_clips)
+    write_file("one", still_clips)
     write_file("two", "clip b\nat 2 strike rest")
     check_concurrent(
       "bob one --out o -n 0 --only a",
@@ -809,31 +803,31 @@ test "a clip that's redone during another run loses none of its lines" with scen
 
 test "a clip isn't redone if something is in the way of its files" with scenarios {
   with_tool(() => {
-    expect run_verbs(doll, "clip a\nat 0 strike rest").exit_code == 0
+    expect run_tool(doll, "clip a\nat 0 strike rest").exit_code == 0
     (path, reason) = each(
       ("show/b", `"show/b": it isn't a folder`),
       ("show/b/stage.svg/file", `"show/b/stage.svg": it's a folder`),
     )
     write_file(path, "in the way")
-    expect run_unchanged(doll, two_clips, "--only b") == refusal(2, "can't add to show: {reason}")
+    expect run_tool(doll, still_clips, "--only b") == refusal(2, "can't add to show: {reason}")
   })
 }
 
 test "a clip isn't redone through a link that leads nowhere" with scenarios {
   with_tool(() => {
-    expect run_verbs(doll, "clip a\nat 0 strike rest").exit_code == 0
+    expect run_tool(doll, "clip a\nat 0 strike rest").exit_code == 0
     file_details.make_symlink("nowhere", "show/b")
-    expect run_unchanged(doll, two_clips, "--only b")
+    expect run_tool(doll, still_clips, "--only b")
       == refusal(2, `can't add to show: "show/b": it isn't a folder`)
   })
 }
 
 test "a clip isn't redone in a folder that the user may not write to" with scenarios {
   with_tool(() => {
-    expect run_verbs(doll, two_clips).exit_code == 0
+    expect run_tool(doll, still_clips).exit_code == 0
     folder: Path = each("show", "show/a")
     file_details.chmod(folder, 0o555)
-    expect run_unchanged(doll, two_clips, "--only a")
+    expect run_tool(doll, still_clips, "--only a")
       == refusal(2, "can't add to show: \"{folder}\": access is denied")
   })
 }
@@ -841,7 +835,7 @@ test "a clip isn't redone in a folder that the user may not write to" with scena
 test "a clip isn't redone in a folder that isn't its own" with scenarios {
   with_tool(() => {
     main_host().edit_disk(disk => disk.ignores_case = true)
-    expect run_verbs(doll, two_clips).exit_code == 0
+    expect run_tool(doll, still_clips).exit_code == 0
     file_details.make_symlink("b", "show/linked")
     file_details.make_symlink(".", "show/top")
     (name, reason) = each(
@@ -849,7 +843,7 @@ test "a clip isn't redone in a folder that isn't its own" with scenarios {
       ("linked", "would share a folder with clip b"),
       ("top", "has no folder of its own"),
     )
-    expect run_unchanged(doll, "clip {name}\nat 0 strike rest", "--only {name}")
+    expect run_tool(doll, "clip {name}\nat 0 strike rest", "--only {name}")
       == refusal(2, "can't add to show: clip {name} {reason}")
   })
 }
@@ -857,7 +851,7 @@ test "a clip isn't redone in a folder that isn't its own" with scenarios {
 test "a clip isn't redone for a figure whose clips couldn't follow the others" with scenarios {
   with_tool(() => {
     script = "{puriy}\nclip suyay\nat 0 strike rest"
-    expect run_verbs(doll, script).exit_code == 0
+    expect run_tool(doll, script).exit_code == 0
     changed = each(
       doll.replace("at 0 300", "at 0 310"),
       doll.replace("height 500", "height 510"),
@@ -867,7 +861,7 @@ test "a clip isn't redone for a figure whose clips couldn't follow the others" w
       "{doll}\njoint tail at 0 280 mass 1\nbone body tail",
     )
 
-    expect run_unchanged(changed, script, "--only suyay") == refusal(
+    expect run_tool(changed, script, "--only suyay") == refusal(
       2,
       "can't add to show: clip puriy is for another figure, so run once without --only",
     )
@@ -876,48 +870,30 @@ test "a clip isn't redone for a figure whose clips couldn't follow the others" w
 
 test "a clip is redone for a changed figure if the others can still follow it" with scenarios {
   with_tool(() => {
-    expect run_verbs(doll, "{puriy}\n{two_clips}").exit_code == 0
+    expect run_tool(doll, "{puriy}\n{still_clips}").exit_code == 0
     changed = "# mended\n{doll}\nhome 8\nstrain 3\npaint c0392b width 40 over body"
-    expect run_verbs(changed, two_clips, "-n 0 --only a").exit_code == 0
+    expect run_tool(changed, still_clips, "-n 0 --only a").exit_code == 0
 
     // Neither its own files nor those that have gone are compared.
     for name in ["puriy", "b"] { io.remove_tree("show/{name}") }
-    expect run_verbs(samples.bone, two_clips, "-n 0 --only a")
+    expect run_tool(samples.bone, still_clips, "-n 0 --only a")
       == redone("a: error 0.01 mm, rehearsed to 0.01 mm", 3)
   })
 }
 
 test "a redone clip that can't be written leaves the others in the list" with scenarios {
   with_tool(() => {
-    expect run_verbs(doll, two_clips).exit_code == 0
+    expect run_tool(doll, still_clips).exit_code == 0
     (listed, other) = (lines_of("show/clips.csv"), files_in("show/b"))
     main_host().edit_disk(disk => disk.max_file_size = 500)
-    result = run_verbs(doll, two_clips, "-n 0 --only a")
+    result = run_tool(doll, still_clips, "-n 0 --only a")
     expect result.exit_code == 3 and result.stdout == "a: error 0.00 mm, rehearsed to 0.00 mm\n"
     expect lines_of("show/clips.csv") == [listed[0], listed[2]] and files_in("show/b") == other
 
     main_host().edit_disk(disk => disk.max_file_size = 1 << 30)
-    expect run_verbs(doll, two_clips, "-n 0 --only a").exit_code == 0
+    expect run_tool(doll, still_clips, "-n 0 --only a").exit_code == 0
     expect lines_of("show/clips.csv") == [listed[0], listed[2], listed[1]]
   })
-}
-
-const title_tag = "ID3\u{3}\0\0\0\0\0\u{e}TIT2\0\0\0\u{4}\0\0\0pur"
-const two_verbs = "{puriy}\nclip sayariy\nat 60 strike rest until 90 shift 0 30"
-
-// Makes two clips of the sample bone. Only puriy says a word, and it alone moves the bar: from 0 to
-// 80 mm, at up to 200 mm a second.
-fn make_two_verbs() {
-  record("words/puriy.wav", "pxpxpxpx", 8000)
-  write_file("words/puriy.wav", concat([read_file_bytes("words/puriy.wav") else [], title_tag]))
-  expect run_verbs(samples.bone, two_verbs, "-n 0 --recordings words") == CommandResult {
-    stdout: """
-      puriy: error 18.28 mm, rehearsed to 18.28 mm
-      sayariy: error 0.03 mm, rehearsed to 0.03 mm
-      clips: 2, worst error 18.28 mm in puriy
-
-      """,
-  }
 }
 
 fn overdriven(clip: Str, motor: Str, limit: Str) -> CommandResult {
@@ -927,23 +903,26 @@ fn overdriven(clip: Str, motor: Str, limit: Str) -> CommandResult {
 
 test "a clip isn't redone for a figure whose motors another clip would overdrive" with scenarios {
   with_tool(() => {
-    make_two_verbs()
+    make_moving_clips()
     slower = samples.bone.replace("speed 300", "speed 199")
-    expect run_unchanged(slower, two_verbs, "-n 0 -r words --only sayariy")
+    expect run_tool(slower, moving_clips, "-n 0 -r words --only sayariy")
       == overdriven("puriy", "bar", "speed")
 
     shorter = samples.bone.replace("hook 150 length 50", "hook 150 length 197.3")
-    expect run_unchanged(shorter, two_verbs, "-n 0 -r words --only puriy")
+    expect run_tool(shorter, moving_clips, "-n 0 -r words --only puriy")
       == overdriven("sayariy", "string right", "range")
 
     just_enough = samples.bone.replace("-200 200 speed 300", "0 80 speed 200")
-    expect run_unchanged(just_enough, two_verbs, "-n 0 --only sayariy")
+    write_file("puppet.figure", just_enough)
+    before = disk_files()
+    expect run_tool(just_enough, moving_clips, "-n 0 --only sayariy")
       == redone("sayariy: error 0.03 mm, rehearsed to 0.03 mm", 2)
+    expect disk_files() == before
 
     // The clip's own old steps don't count, and nor does a table that's gone.
-    expect run_verbs(shorter, two_verbs, "-n 0 --only sayariy").exit_code == 0
+    expect run_tool(shorter, moving_clips, "-n 0 --only sayariy").exit_code == 0
     io.remove("show/puriy/winches.csv")
-    expect run_verbs(slower, two_verbs, "-n 0 --only sayariy").exit_code == 0
+    expect run_tool(slower, moving_clips, "-n 0 --only sayariy").exit_code == 0
   })
 }
 
@@ -994,9 +973,9 @@ test "a clip is redone just when every motor can do all that the listed clips as
       }
     }
 
-    expect run_verbs(samples.bone, script).exit_code == 0
+    expect run_tool(samples.bone, script).exit_code == 0
     needed = List.filled_by(3, motor => demand_of(["a", "b"], motor))
-    expect run_verbs(bone_for(needed), script, "-n 0 --only suyay").exit_code == 0
+    expect run_tool(bone_for(needed), script, "-n 0 --only suyay").exit_code == 0
 
     // A grain less of any one limit is too little.
     for motor, name in ["bar", "string left", "string right"] {
@@ -1010,7 +989,7 @@ test "a clip is redone just when every motor can do all that the listed clips as
         demands[motor] = less
         first = demand_of(["a"], motor)
         is_first_over = first.low < less.low or first.high > less.high or first.speed > less.speed
-        expect run_unchanged(bone_for(demands), script, "-n 0 --only suyay")
+        expect run_tool(bone_for(demands), script, "-n 0 --only suyay")
           == overdriven(if is_first_over { "a" } else { "b" }, name, limit)
       }
     }
@@ -1028,7 +1007,7 @@ test "a clip is refused if the puppet would topple after its end" with scenarios
       string right to body hook 150 length 50 600 speed 500 step 0.1
       """
     script = "clip phinkiy\nat 20 strike rest shift 0 10\nclip suyay\nat 20 strike rest"
-    expect run_unchanged(balanced, script, "-n 0") == CommandResult {
+    expect run_tool(balanced, script, "-n 0") == CommandResult {
       ..refusal(1, "clip phinkiy: joint head doesn't get home"),
       stdout: """
         phinkiy: error 0.02 mm, rehearsed to 0.02 mm
@@ -1049,7 +1028,7 @@ test "two takes aren't cut to the first by a tag between them" with scenarios {
       read_file_bytes("two.wav") else [],
     ]))
 
-    expect run_verbs(samples.bone, "at 0 say puriy to walk\nat 5 strike rest", "-n 0 -r words")
+    expect run_tool(samples.bone, "at 0 say puriy to walk\nat 5 strike rest", "-n 0 -r words")
       == refusal(1, "puriy.wav: it goes on past the end that its header gives")
   })
 }
@@ -1061,14 +1040,14 @@ fn silenced(clip: Str) -> CommandResult {
 
 test "a clip isn't redone without the recordings of its soundtrack" with scenarios {
   with_tool(() => {
-    make_two_verbs()
-    expect run_unchanged(samples.bone, two_verbs, "-n 0 --only puriy") == silenced("puriy")
+    make_moving_clips()
+    expect run_tool(samples.bone, moving_clips, "-n 0 --only puriy") == silenced("puriy")
 
     // A mistake comes first.
-    expect run_unchanged("{samples.bone}\ndrag", two_verbs, "--only puriy").exit_code == 1
-    expect run_unchanged(samples.bone, "{two_verbs}\nat", "--only puriy").exit_code == 1
+    expect run_tool("{samples.bone}\ndrag", moving_clips, "--only puriy").exit_code == 1
+    expect run_tool(samples.bone, "{moving_clips}\nat", "--only puriy").exit_code == 1
 
-    expect run_verbs(samples.bone, two_verbs).exit_code == 0
+    expect run_tool(samples.bone, moving_clips).exit_code == 0
     expect read_file_bytes("show/puriy/soundtrack.wav") is none
   })
 }
@@ -1079,16 +1058,16 @@ test "a redone clip is refused just when its word would be silenced" with scenar
     (has_soundtrack, says_word) = (each(true, false), each(true, false))
     (has_recordings, is_listed) = (each(true, false), each(true, false))
     record("r/a.wav", [1, 2])
-    expect run_verbs(doll, two_clips, "-n 0 -r r").exit_code == 0
+    expect run_tool(doll, still_clips, "-n 0 -r r").exit_code == 0
     if not has_soundtrack { io.remove("show/a/soundtrack.wav") }
     if not is_listed { write_file("show/clips.csv", tables.clips_header) }
 
-    script = if says_word { two_clips } else { "clip a\nat 0 strike rest" }
+    script = if says_word { still_clips } else { "clip a\nat 0 strike rest" }
     options = if has_recordings { "-n 0 --only a -r r" } else { "-n 0 --only a" }
     if has_soundtrack and says_word and not has_recordings {
-      expect run_unchanged(doll, script, options) == silenced("a")
+      expect run_tool(doll, script, options) == silenced("a")
     } else {
-      expect run_verbs(doll, script, options).exit_code == 0
+      expect run_tool(doll, script, options).exit_code == 0
       expect io.exists("show/a/soundtrack.wav") == (says_word and has_recordings)
     }
   })
@@ -1098,7 +1077,7 @@ test "a soundtrack that's made while its clip is being redone isn't lost" with s
   set_time_limit(120s)
   with_tool(() => {
     write_file("o/clips.csv", tables.clips_header)
-    write_file("one", two_clips)
+    write_file("one", still_clips)
     record("r/a.wav", [1, 2])
     check_concurrent("bob one --out o -n 0 --only a", "bob one --out o -n 0 --only a -r r")
   })
@@ -1106,7 +1085,7 @@ test "a soundtrack that's made while its clip is being redone isn't lost" with s
 
 test "an option that's given twice is named, and no file changes" with scenarios {
   with_tool(() => {
-    make_two_verbs()
+    make_moving_clips()
     for (options, name) in [
       ("-n 0 --recordings words --only puriy --only sayariy", "--only"),
       ("--only sayariy -n 0 --only=sayariy", "--only"),
@@ -1114,7 +1093,7 @@ test "an option that's given twice is named, and no file changes" with scenarios
       ("-n 0 -r words --recordings words", "--recordings"),
       ("--rehearsals 1 -n0", "--rehearsals"),
     ] {
-      expect run_unchanged(samples.bone, two_verbs, options)
+      expect run_tool(samples.bone, moving_clips, options)
         == refusal(2, "{name} was given twice (see --help)")
     }
   })
