@@ -1,7 +1,7 @@
 // marionette FIGURE SCRIPT --out FOLDER [--recordings FOLDER] [--rehearsals N] [--only NAME]
 //
 // This is the only module that reads or writes anything.
-part main/options, main/recordings
+part main/options, main/inputs, main/recordings, main/outputs
 
 import cli
 import cores
@@ -40,82 +40,6 @@ claim before tables.winches(commands, _) {
 
 // The ways that a run can fail. Each one holds its messages for the user.
 type Failure = bad_input(Text) | over_limit(List<Text>) | cannot_start(Text) | write_failed(Text)
-
-table Output | file_name: Str {
-  winches    | "winches.csv"
-  frames     | "frames.csv"
-  errors     | "errors.csv"
-  cues       | "cues.csv"
-  picture    | "stage.svg"
-  soundtrack | "soundtrack.wav"
-}
-
-fn Output.path(self, folder: Path) -> Path { "{folder}/{@file_name}" }
-
-// Reads an input, after making sure that the run won't write over it.
-fn read_input(path: Path, options: Options) -> List<u8> {
-  {
-    for output in Output.all {
-      if io.is_same_file(path, output.path(options.out.path())) {
-        fail Failure.cannot_start("the output {output.file_name} would replace an input")
-      }
-    }
-
-    io.read(path)
-  } catch io.Error(e) {
-    fail Failure.cannot_start("{e}")
-  }
-}
-
-fn parse_file<T: Owned>(file: cli.File, options: Options, parse: fn(Str) -> T fails Mistake) -> T {
-  text = read_input(file.path(), options).into_text()
-    else fail Failure.bad_input("{file.text()}: it isn't UTF-8")
-
-  parse(text) catch mistake {
-    fail Failure.bad_input(describe_mistake(file.text(), mistake))
-  }
-}
-
-fn describe_mistake(file_name: Str, mistake: Mistake) -> Text {
-  line = if mistake.line_number is some(number) { ":{number}" } else { "" }
-  "{file_name}{line}: {mistake.message}"
-}
-
-fn write_outputs(best: Performance, sound: Layout?, folder: Path, options: Options) {
-  // The frames, the steps and the errors are all of this one performance.
-  claim before replay.act_out(acted, _, _) { acted == best }
-  claim before tables.winches(written, _) { written == best.commands }
-  claim before tables.errors(measured, _) { measured == best }
-  claim before tables.cues(story, _) { story == best.stage.show.script }
-  claim before save_soundtrack(layout, _, _) { sound == layout }
-
-  io.make_folders(folder)
-  _lock = io.lock("{folder}/")
-
-  // The old files go first, so that a run that fails or has no soundtrack can't leave one show's
-  // sound beside another's steps.
-  for output in Output.all { io.remove(output.path(folder)) }
-
-  // The frames use every core, and then each of the other files has one.
-  commands = best.make_commands()
-  show = best.stage.show
-  var stills = List<Point>()
-  io.save_with(Output.frames.path(folder), add => {
-    stills = replay.act_out(best, commands, add).0
-  })
-
-  _ = cores.map(Output.all, output => {
-    path = output.path(folder)
-    match output {
-      :winches => io.save_with(path, add => { _ = tables.winches(commands, add) })
-      :frames => {}
-      :errors => io.save_with(path, add => { _ = tables.errors(best, add) })
-      :cues => io.save_with(path, add => { _ = tables.cues(show.script, add) })
-      :picture => io.save_with(path, add => picture.draw(show, commands.tracks, stills, add))
-      :soundtrack => if sound is some(layout) { save_soundtrack(layout, path, options) }
-    }
-  })
-}
 
 fn rehearse(stage: Stage, count: Size) -> Performance {
   var (schedule, first) = rehearsals.begin(stage, count, cores.count())
@@ -190,46 +114,6 @@ fn prepare(shape: Figure, clip: Clip, options: Options) -> Prepared {
   }
 
   Prepared(shape, clip, sound) catch _ { fail Failure.bad_input("clip {clip.name}: {too_long}") }
-}
-
-// What tells a file or a folder from any other, whatever its name.
-data FileId { device: Int, inode: Int }
-
-fn file_id(path: Path) -> FileId? {
-  found = try io.stat(path)
-  FileId { device: found.device, inode: found.inode }
-}
-
-// Makes sure that the clips' files won't replace an input. There may be thousands of each, so they
-// aren't compared in pairs.
-fn protect_inputs(all: [Prepared], written: [Clip], options: Options) {
-  claim never fails Failure.over_limit(_)
-
-  var paths: List<Path> = [options.figure.path(), options.script.path()]
-  if options.recordings is some(folder) {
-    for clip in written {
-      for cue in clip.script.cues { paths.push(recording_path(folder.path(), cue.word)) }
-    }
-  }
-
-  // With --only, the other clips' recordings are protected too, but needn't be within reach.
-  inputs = Set.of(paths.filter_map(path => {
-    file_id(path) catch io.Error { reason: :invalid | :denied, .. } { none }
-  }))
-
-  protect(inputs, list_path(options), "clips.csv")
-  for clip in all {
-    folder = clip_folder(clip.name, options)
-    for output in Output.all {
-      protect(inputs, output.path(folder), "{clip.name}/{output.file_name}")
-    }
-  }
-}
-
-fn protect(inputs: Set<FileId>, output: Path, name: Str) {
-  if file_id(output) is some(id) and inputs.has(id) {
-    fail Failure.cannot_start("the output {name} would replace an input")
-  }
 }
 
 // Two names may lead to one folder, by a link or on a disk that ignores case. One clip's files

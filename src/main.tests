@@ -1,12 +1,10 @@
 // These tests run the real main on a simulated machine.
-import csv
 import random
 import sim
 import server/scenarios {
   CommandResult, check_concurrent, main_host, read_file, read_file_bytes, run_command, write_file,
 }
 import ./plain
-import ./puppets
 import ./samples
 import ./units { exact_mm }
 
@@ -126,73 +124,6 @@ fn expect_no_list_midway(options: Str) -> List<Snapshot> {
   // The pauses began before the writing did, and some fell within it.
   expect pauses.first() == before and pauses.any(found => found.list is none)
   pauses
-}
-
-test "a small lift, in each table" with scenarios {
-  with_tool(() => {
-    expect run_command("bob lift --out o -n 0") == CommandResult {
-      stdout: """
-        first plan: error 0.00 mm
-        performance: 1.05 s, error 0.00 mm
-        worst strain: 0.00 mm, at tick 2
-
-        """,
-    }
-
-    expect lines_of("o/winches.csv")[..6] == [
-      "tick,bar_steps,bar_mm,line_steps,line_mm",
-      "0,0,0,0,250",
-      "1,0,0,-2,249.8",
-      "2,0,0,-3,249.5",
-      "3,0,0,-3,249.2",
-      "4,0,0,-2,249",
-    ]
-    expect lines_of("o/frames.csv")[..3]
-      == ["tick,bob_x,bob_y,line_slack", "0,0.00,250.00,0.00", "1,0.00,250.20,0.00"]
-    expect lines_of("o/frames.csv").size == 107 and lines_of("o/winches.csv").size == 107
-    expect lines_of("o/errors.csv") == [
-      "first_tick,last_tick,pose,joint,wanted_x,wanted_y,reached_x,reached_y,error",
-      "4,5,rest,bob,0.00,251.00,0.00,251.00,0.00",
-    ]
-    expect lines_of("o/cues.csv")
-      == ["tick,seconds,word,gloss", `4,0.04,wichay,"to climb, to go up"`]
-  })
-}
-
-test "the winch steps, played again, give the frames" with scenarios {
-  with_tool(() => {
-    expect run_command("arm wave --out o -n 1").stdout.lines()[1].ends_with("kept")
-    shape = figure.parse(samples.arm)
-    var puppet = puppets.settled(shape), counts = shape.motors().map(motor => Int(motor.home))
-    frames = csv.rows(read_file("o/frames.csv") else "", ',')
-    for tick, steps in csv.rows(read_file("o/winches.csv") else "", ',')[1..] {
-      for motor, edit count in counts {
-        count += steps[1 + 2 * motor].to_int() else panic("no steps")
-      }
-
-      if tick > 0 {
-        puppet.tick(
-          List.filled_by(3, at => units.Offset(i32(counts[at] * shape.motors()[at].rating.step)))
-        )
-      }
-
-      expect frames[tick + 1][5..7] == [mm(puppet.place(2).x), mm(puppet.place(2).y)]
-    }
-
-    expect frames.size == 172
-  })
-}
-
-test "a name with a comma or a quote is quoted in each table" with scenarios {
-  with_tool(() => {
-    write_file("odd", samples.pendulum.replace("bob", "a,b").replace("line", `"`))
-    write_file("bow", "pose p\"\nput a,b at 0 250\nat 0 strike p\"\nat 7 say w,x \"y\"")
-    expect run_command("odd bow --out o -n 0").exit_code == 0
-    expect lines_of("o/winches.csv")[0] == `tick,bar_steps,bar_mm,"""_steps","""_mm"`
-    expect lines_of("o/frames.csv")[0] == `tick,"a,b_x","a,b_y","""_slack"`
-    expect lines_of("o/errors.csv")[1] == `0,0,"p""","a,b",0.00,250.00,0.00,250.00,0.00`
-    expect lines_of("o/cues.csv")[1] == `7,0.07,"w,x","""y"""`
-  })
 }
 
 test "each failure has its message and its exit code" with scenarios {
@@ -330,13 +261,6 @@ test "a first plan that's over is still rehearsed, and may come within the limit
   })
 }
 
-test "two runs into one folder don't mix their files" with scenarios {
-  with_tool(() => {
-    write_file("drop", "at 1 strike rest shift 0 -9\nat 0 say urmay")
-    check_concurrent("bob lift --out o -n 0", "bob drop --out o -n 0")
-  })
-}
-
 test "each clip has a line, a folder and a place in the list" with scenarios {
   with_tool(() => {
     expect run_tool(doll, "{up}\n{sayariy}\n{puriy}") == CommandResult {
@@ -450,21 +374,6 @@ test "a mistake in any clip stops the run before a clip is rehearsed" with scena
     expect run_tool(doll, script, "-r r")
       == refusal(1, "clip puriy: puriy.wav is still playing at tick 1, when the next word begins")
     expect files_in("show/sayariy").all(file => file is none)
-  })
-}
-
-test "a clip's files never replace an input" with scenarios {
-  with_tool(() => {
-    name = each("clips.csv", "puriy/cues.csv")
-    write_file("o/{name}", puriy)
-    expect run_command("bob o/{name} --out o")
-      == refusal(2, "the output {name} would replace an input")
-    expect read_file("o/{name}") == puriy
-
-    record("show/puriy/soundtrack.wav", [1, 2])
-    script = "clip puriy\nat 0 strike rest\nclip other\nat 0 strike rest\nat 0 say soundtrack"
-    expect run_tool(doll, script, "-r show/puriy")
-      == refusal(2, "the output puriy/soundtrack.wav would replace an input")
   })
 }
 
@@ -598,26 +507,6 @@ test "redoing needs a script with the clip, and a list to add it to" with scenar
 
     write_file("show/clips.csv", [u8(255)])
     expect run_tool(doll, still_clips, "--only a").exit_code == 2
-  })
-}
-
-test "only the redone clip's recordings are read, but none is replaced" with scenarios {
-  with_tool(() => {
-    script = "{still_clips}\nat 0 say b\nat 1 say soundtrack\nat 2 say ../c"
-    expect run_tool(doll, script).exit_code == 0
-    write_file("r/b.wav", "OggS")
-    expect run_tool(doll, script, "-r r --only a")
-      == refusal(2, `"r/a.wav": no such file or folder`)
-
-    record("r/a.wav", [])
-    expect run_tool(doll, script, "-r r -n 0 --only a") == CommandResult {
-      ..redone("a: error 0.00 mm, rehearsed to 0.00 mm", 2),
-      stderr: "marionette: a.wav has no sound\n",
-    }
-
-    record("show/a/a.wav", [1, 2])
-    expect run_tool(doll, script, "-r show/a --only a")
-      == refusal(2, "the output a/soundtrack.wav would replace an input")
   })
 }
 
