@@ -2,6 +2,7 @@
 //
 // This is the only module that reads or writes anything.
 part main/options, main/inputs, main/recordings, main/outputs
+part main/shows
 
 import cli
 import cores
@@ -40,65 +41,6 @@ claim before tables.winches(commands, _) {
 
 // The ways that a run can fail. Each one holds its messages for the user.
 type Failure = bad_input(Text) | over_limit(List<Text>) | cannot_start(Text) | write_failed(Text)
-
-fn rehearse(stage: Stage, count: Size) -> Performance {
-  var (schedule, first) = rehearsals.begin(stage, count, cores.count())
-  Console.print("first plan: error {mm(first.error)} mm")
-  rehearsals.rehearse(edit schedule, first, count, verdict => {
-    outcome = match verdict.outcome {
-      :kept => "kept"
-      :no_better | :astray => "dropped"
-      :too_strained(strain) => "dropped for strain {mm(strain.amount)} mm at tick {strain.tick}"
-    }
-
-    Console.print("rehearsal {verdict.rehearsal}: error {mm(verdict.error)} mm, {outcome}")
-  })
-}
-
-// Why a performance is over.
-fn explain_refusal(best: Performance) -> Text {
-  (shape, strain) = (best.stage.show.figure, best.strain)
-  if not best.is_too_strained() and best.stray is some(stray) {
-    return "{stray.describe(shape)} doesn't get home"
-  }
-
-  "{strain.part.describe(shape)} is {mm(strain.amount)} mm off its length at tick {strain.tick}, "
-    + "over the limit of {mm(shape.strain_limit)} mm"
-}
-
-fn run_show(take shape: Figure, take story: Script, options: Options) {
-  // What's written is the best performance, of this figure and this script, and the soundtrack is
-  // that script's.
-  claim before write_outputs(best, sound, _, _) {
-    (last rehearsals.rehearse returned kept and kept == best)
-      and best.stage.show.figure == old shape
-      and best.stage.show.script == old story
-      and best.stage.earliest_end is none
-      and is_sound_of(sound, old story, options)
-  }
-
-  // A show is only refused for strain if its first plan and its best are both over the limit.
-  claim if fails Failure.over_limit(_) {
-    last rehearsals.rehearse(_, first, _, _) returned best
-      and not strains.are_safe(first.commands)
-      and not strains.are_safe(best.commands)
-  }
-
-  sound = lay_out_soundtrack(story, options)
-  if sound is some(layout) { warn_of_empty_recordings(layout.words) }
-  stage = Stage(Show(shape, story))
-  best = rehearse(stage, options.rehearsals)
-  if best.is_over() { fail Failure.over_limit([explain_refusal(best)]) }
-
-  write_outputs(best, sound, options.out.path(), options) catch e {
-    fail Failure.write_failed("{e}")
-  }
-
-  Console.print(
-    "performance: {units.seconds(stage.show.script.last_tick)} s, error {mm(best.error)} mm"
-  )
-  Console.print("worst strain: {mm(best.strain.amount)} mm, at tick {best.strain.tick}")
-}
 
 spec fn is_prepared(ready: Prepared, shape: Figure, clip: Clip, options: Options) -> Bool {
   opaque
@@ -186,7 +128,7 @@ fn rehearse_clips(prepared: [Prepared], options: Options) -> List<Rehearsed> {
   for done in all {
     (name, best) = (done.clip.name, done.best)
     Console.print("{name}: error {mm(done.first_error)} mm, rehearsed to {mm(best.error)} mm")
-    if best.is_over() { refusals.push("clip {name}: {explain_refusal(best)}") }
+    if best.is_over() { refusals.push("clip {name}: {best.why_over()}") }
   }
 
   if not refusals.is_empty() { fail Failure.over_limit(refusals) }

@@ -8,7 +8,7 @@ import ./routes
 import ./scenes
 import ./strains { Strain }
 import ./trials { Stage }
-import ./units { Point }
+import ./units { Point, mm }
 
 // The director's own reckoning of the measured error, a tick at a time. `total` adds up the mean
 // squared distances of `count` marks, and `held` has a sum for each mark of the strike that's being
@@ -122,6 +122,17 @@ pub fn Performance.is_over(self) -> Bool {
   claim result == are_over(@commands)
 
   @is_too_strained() or @stray is not none
+}
+
+// What to tell the user if it's over.
+pub fn Performance.why_over(self) -> Text {
+  (shape, strain) = (@stage.show.figure, @strain)
+  if not @is_too_strained() and @stray is some(stray) {
+    return "{stray.describe(shape)} doesn't get home"
+  }
+
+  "{strain.part.describe(shape)} is {mm(strain.amount)} mm off its length at tick {strain.tick}, "
+    + "over the limit of {mm(shape.strain_limit)} mm"
 }
 
 pub fn Performance.make_commands(self) -> Commands {
