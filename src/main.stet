@@ -2,7 +2,7 @@
 //
 // This is the only module that reads or writes anything.
 part main/options, main/inputs, main/recordings, main/outputs
-part main/shows
+part main/shows, main/whole_runs
 
 import cli
 import cores
@@ -41,128 +41,6 @@ claim before tables.winches(commands, _) {
 
 // The ways that a run can fail. Each one holds its messages for the user.
 type Failure = bad_input(Text) | over_limit(List<Text>) | cannot_start(Text) | write_failed(Text)
-
-spec fn is_prepared(ready: Prepared, shape: Figure, clip: Clip, options: Options) -> Bool {
-  opaque
-
-  ready.is_of(shape, clip) and is_sound_of(ready.sound, clip.script, options)
-}
-
-fn prepare(shape: Figure, clip: Clip, options: Options) -> Prepared {
-  claim if succeeds { is_prepared(result, shape, clip, options) }
-
-  sound = lay_out_soundtrack(clip.script, options) catch Failure.bad_input(message) {
-    fail Failure.bad_input("clip {clip.name}: {message}")
-  }
-
-  Prepared(shape, clip, sound) catch _ { fail Failure.bad_input("clip {clip.name}: {too_long}") }
-}
-
-// Two names may lead to one folder, by a link or on a disk that ignores case. One clip's files
-// would then replace another's.
-fn make_clip_folders(all: [Rehearsed], options: Options) {
-  var seen = Set.of([file_id(options.out.path())])
-  for done in all {
-    folder = clip_folder(done.clip.name, options)
-    io.make_folders(folder)
-    id = file_id(folder)
-    if seen.has(id) {
-      fail Failure.write_failed("clip {done.clip.name}: its folder has another name in this run")
-    }
-
-    seen.add(id)
-  }
-}
-
-fn write_clip(done: Rehearsed, options: Options) {
-  require not done.best.is_over()
-
-  // The clip's own folder gets its best performance and its words, which end by its last tick.
-  claim before write_outputs(best, sound, folder, _) {
-    best == done.best
-      and folder == clip_folder(done.clip.name, options)
-      and sound?.words == done.clip.sound?.words
-      and if sound is some(layout) { soundtrack.have_ended(layout.words, best.commands.last_tick) }
-  }
-
-  sound = done.clip.sound.map(layout => {
-    layout.until(done.best.last_tick()) else panic("there was room for the latest end")
-  })
-
-  write_outputs(done.best, sound, clip_folder(done.clip.name, options), options)
-}
-
-fn write_clips(all: [Rehearsed], options: Options) {
-  proved require every done in all { not performance.are_over(done.best.commands) }
-  claim before tables.clip_list(listed, _) { listed == all }
-
-  io.make_folders(options.out.path())
-  _lock = io.lock("{options.out.path()}/")
-
-  // A player trusts the list, so there's none while the clips are changing.
-  io.remove(list_path(options))
-  make_clip_folders(all, options)
-  _ = cores.map(all, done => write_clip(done, options))
-  io.save_with(list_path(options), add => { _ = tables.clip_list(all, add) })
-}
-
-// Prints each clip's line, and fails if any is over.
-fn rehearse_clips(prepared: [Prepared], options: Options) -> List<Rehearsed> {
-  claim before clips.rehearse_all(_, count) { count == options.rehearsals }
-  claim if succeeds {
-    result.size == prepared.size and every index, done in result {
-      done.clip == prepared[index] and not performance.are_over(done.best.commands)
-    }
-  }
-
-  claim if fails {
-    last clips.rehearse_all returned all and any done in all {
-      performance.are_over(done.first) and performance.are_over(done.best.commands)
-    }
-  }
-
-  warn_of_empty_recordings(prepared.flat_map(clip => copy clip.sound?.words else []))
-
-  all = clips.rehearse_all(prepared, options.rehearsals)
-  var refusals = List<Text>()
-  for done in all {
-    (name, best) = (done.clip.name, done.best)
-    Console.print("{name}: error {mm(done.first_error)} mm, rehearsed to {mm(best.error)} mm")
-    if best.is_over() { refusals.push("clip {name}: {best.why_over()}") }
-  }
-
-  if not refusals.is_empty() { fail Failure.over_limit(refusals) }
-  all
-}
-
-fn run_clips(shape: Figure, written: [Clip], options: Options) {
-  // What's written is each of these clips, in order, with its own words.
-  claim before write_clips(all, _) {
-    all.size == written.size
-      and every index, done in all { is_prepared(done.clip, shape, written[index], options) }
-  }
-
-  // Clips are only refused if one's first plan and its best are both over, and then none is
-  // written.
-  claim if fails Failure.over_limit(_) {
-    write_clips never called and last clips.rehearse_all returned all and any done in all {
-      performance.are_over(done.first) and performance.are_over(done.best.commands)
-    }
-  }
-
-  var prepared = List<Prepared>()
-  for at, clip in written {
-    invariant prepared.size == at
-
-    prepared.push(prepare(shape, clip, options))
-  }
-
-  protect_inputs(prepared, written, options) catch io.Error(e) { fail Failure.cannot_start("{e}") }
-  all = rehearse_clips(prepared, options)
-  write_clips(all, options) catch io.Error(e) { fail Failure.write_failed("{e}") }
-  worst = all[clips.find_worst(all)]
-  Console.print("clips: {all.size}, worst error {mm(worst.best.error)} mm in {worst.clip.name}")
-}
 
 // Why a clip can't be added to those in --out.
 data Obstacle { reason: Text }
