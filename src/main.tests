@@ -28,6 +28,14 @@ const still_clips = "clip a\nat 0 strike rest\nat 0 say a\nclip b\nat 1 strike r
 // bar: from 0 to 80 mm, at up to 200 mm a second.
 const moving_clips = "{puriy}\nclip sayariy\nat 60 strike rest until 90 shift 0 30"
 
+// A clip of the doll that moves, and one that doesn't. Neither says a word.
+const silent_clips = """
+  clip sayariy
+  at 60 strike rest until 90 shift 0 30
+  clip suyay
+  at 20 strike rest
+  """
+
 const title_tag = "ID3\u{3}\0\0\0\0\0\u{e}TIT2\0\0\0\u{4}\0\0\0pur"
 
 fn with_tool(scene: fn()) {

@@ -17,15 +17,7 @@ test "a knee that stays folded the wrong way is let down first" {
 }
 
 test "a foot that the floor holds back is lifted" {
-  stilt = """
-    bar height 500 travel -200 200 speed 400 step 0.1
-    joint hip at 0 100 mass 20
-    joint foot at 2 0 mass 20
-    bone hip foot
-    string line to hip hook 0 length 50 600 speed 400 step 0.1
-    home 3
-    """
-  expect outcomes(stilt, "at 200 strike rest shift 80 0") == (false, true)
+  expect outcomes(samples.stilt, "at 200 strike rest shift 80 0") == (false, true)
 }
 
 test "a figure that would tear on the usual route goes slowly" {

@@ -55,6 +55,16 @@ pub fn spread(width: Int) -> Text {
     """
 }
 
+// A leg whose foot rests on the floor, and drags there when the bar moves.
+pub const stilt = """
+  bar height 500 travel -200 200 speed 400 step 0.1
+  joint hip at 0 100 mass 20
+  joint foot at 2 0 mass 20
+  bone hip foot
+  string line to hip hook 0 length 50 600 speed 400 step 0.1
+  home 3
+  """
+
 pub fn show(figure_text: Str, script_text: Str) -> plan.Show {
   shape = figure.parse(figure_text)
   :show(story) = script.parse(script_text, shape) else panic("the script has clips")

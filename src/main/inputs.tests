@@ -1,5 +1,17 @@
 import server/scenarios { CommandResult, read_file, run_command, write_file }
 
+test "a script in an output's place is refused, and no file changes" with scenarios {
+  with_tool(() => {
+    (name, script) = each(("cues.csv", "at 20 strike rest"), ("suyay/cues.csv", silent_clips))
+    write_file("puppet.figure", doll)
+    write_file("show/{name}", script)
+    before = disk_files()
+    expect run_command("puppet.figure show/{name} --out show")
+      == refusal(2, "the output {name} would replace an input")
+    expect disk_files() == before
+  })
+}
+
 test "a clip's files never replace an input" with scenarios {
   with_tool(() => {
     name = each("clips.csv", "puriy/cues.csv")

@@ -148,6 +148,29 @@ test "a clip is redone for a changed figure if the others can still follow it" w
   })
 }
 
+test "a new drag that leaves tick 0 as it was is allowed, and a higher bar isn't" with scenarios {
+  with_tool(() => {
+    script = "clip puriy\nat 200 strike rest shift 80 0\nclip suyay\nat 20 strike rest"
+    expect run_tool(samples.stilt, script) == CommandResult {
+      stdout: """
+        puriy: error 5.71 mm, rehearsed to 5.71 mm
+        suyay: error 0.00 mm, rehearsed to 0.00 mm
+        clips: 2, worst error 5.71 mm in puriy
+
+        """,
+    }
+
+    expect run_tool("{samples.stilt}\ndrag 21", script, "-n 0 --only suyay")
+      == redone("suyay: error 0.00 mm, rehearsed to 0.00 mm", 2)
+
+    higher = samples.stilt.replace("height 500", "height 510")
+    expect run_tool(higher, script, "-n 0 --only suyay") == refusal(
+      2,
+      "can't add to show: clip puriy is for another figure, so run once without --only",
+    )
+  })
+}
+
 test "a clip isn't redone for a figure whose motors another clip would overdrive" with scenarios {
   with_tool(() => {
     make_moving_clips()

@@ -57,6 +57,16 @@ test "a recording that can't be used stops the run before it writes anything" wi
   })
 }
 
+test "a word that runs two samples into the next one's cue is refused" with scenarios {
+  with_tool(() => {
+    record("words/rimay.wav", "px".repeat(41), 8000)
+    record("words/ari.wav", "qwqwqwqw", 8000)
+    script = "clip rimay\nat 0 say rimay\nat 1 say ari\nat 20 strike rest"
+    expect run_tool(doll, script, "--rehearsals 0 --recordings words")
+      == refusal(1, "clip rimay: rimay.wav is still playing at tick 1, when the next word begins")
+  })
+}
+
 test "a recording whose header was never finished isn't taken for silence" with scenarios {
   with_tool(() => {
     record("r/wichay.wav", [])

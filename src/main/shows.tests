@@ -3,6 +3,30 @@ import ../plain
 import ../samples
 import ../units { exact_mm }
 
+test "each rehearsal of a show is announced, and then the best" with scenarios {
+  with_tool(() => {
+    arm = samples.arm.replace("step 0.2", "step 0.1") + "\npaint c0392b width 40 over body"
+    script = """
+      pose raised
+        put hand at 60 310
+      at 50 say napaykuy to greet
+      at 80 strike raised until 100
+      at 170 strike rest shift 30 0
+      """
+    expect run_tool(arm, script, "-n 3") == CommandResult {
+      stdout: """
+        first plan: error 13.38 mm
+        rehearsal 1: error 7.12 mm, kept
+        rehearsal 2: error 5.03 mm, kept
+        rehearsal 3: error 3.14 mm, kept
+        performance: 2.70 s, error 3.14 mm
+        worst strain: 0.06 mm, at tick 115
+
+        """,
+    }
+  })
+}
+
 test "a pose that's only out of reach isn't refused" with scenarios {
   with_tool(() => {
     write_file("far", "at 100 strike rest shift 1500 0")

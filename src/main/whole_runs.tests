@@ -160,6 +160,22 @@ test "there's no list of clips if one can't be written" with scenarios {
   })
 }
 
+test "a file in the place of a clip's folder is named after the rehearsals" with scenarios {
+  with_tool(() => {
+    write_file("show/suyay", "in the way")
+    expect run_tool(doll, silent_clips) == CommandResult {
+      ..refusal(3, `"show/suyay": it isn't a folder`),
+      stdout: """
+        sayariy: error 0.00 mm, rehearsed to 0.00 mm
+        suyay: error 0.00 mm, rehearsed to 0.00 mm
+
+        """,
+    }
+
+    expect read_file("show/clips.csv") is none
+  })
+}
+
 test "whenever there's a list of clips, they're all of its own run" with scenarios {
   set_time_limit(120s)
   with_tool(() => { _ = expect_no_list_midway("-n 0") })
