@@ -1,15 +1,10 @@
 // Reads the inputs, and makes sure that no output will replace one.
 part of main
 
-// Reads an input, after making sure that the run won't write over it.
+// Reads an input, after making sure that a show's files wouldn't replace it.
 fn read_input(path: Path, options: Options) -> List<u8> {
   {
-    for output in Output.all {
-      if io.is_same_file(path, output.path(options.out.path())) {
-        fail Failure.cannot_start("the output {output.file_name} would replace an input")
-      }
-    }
-
+    if file_id(path) is some(id) { protect_in_folder(Set.of([id]), options.out.path()) }
     io.read(path)
   } catch io.Error(e) {
     fail Failure.cannot_start("{e}")
@@ -30,11 +25,23 @@ fn describe_mistake(file_name: Str, mistake: Mistake) -> Text {
   "{file_name}{line}: {mistake.message}"
 }
 
-// Makes sure that the clips' files won't replace an input. There may be thousands of each, so they
-// aren't compared in pairs.
-fn protect_inputs(all: [Prepared], written: [Clip], options: Options) {
+// Makes sure that neither the list nor the files of the `prepared` clips will replace an input.
+fn protect_from_clips(prepared: [Prepared], written: [Clip], options: Options) {
   claim never fails Failure.over_limit(_)
 
+  {
+    inputs = find_inputs(written, options)
+    protect(inputs, list_path(options), "clips.csv")
+    for clip in prepared {
+      protect_in_folder(inputs, clip_folder(clip.name, options), prefix: "{clip.name}/")
+    }
+  } catch io.Error(e) {
+    fail Failure.cannot_start("{e}")
+  }
+}
+
+// The figure, the script and every clip's recordings.
+fn find_inputs(written: [Clip], options: Options) -> Set<FileId> {
   var paths: List<Path> = [options.figure.path(), options.script.path()]
   if options.recordings is some(folder) {
     for clip in written {
@@ -43,19 +50,20 @@ fn protect_inputs(all: [Prepared], written: [Clip], options: Options) {
   }
 
   // With --only, the other clips' recordings are protected too, but needn't be within reach.
-  inputs = Set.of(paths.filter_map(path => {
+  Set.of(paths.filter_map(path => {
     file_id(path) catch io.Error { reason: :invalid | :denied, .. } { none }
   }))
+}
 
-  protect(inputs, list_path(options), "clips.csv")
-  for clip in all {
-    folder = clip_folder(clip.name, options)
-    for output in Output.all {
-      protect(inputs, output.path(folder), "{clip.name}/{output.file_name}")
-    }
+// `prefix` is the folder's name in a message.
+fn protect_in_folder(inputs: Set<FileId>, folder: Path, prefix: Str = "") {
+  for output in Output.all {
+    protect(inputs, output.path(folder), "{prefix}{output.file_name}")
   }
 }
 
+// An output never replaces an input. There may be thousands of each, so they aren't compared in
+// pairs.
 fn protect(inputs: Set<FileId>, output: Path, name: Str) {
   if file_id(output) is some(id) and inputs.has(id) {
     fail Failure.cannot_start("the output {name} would replace an input")

@@ -21,7 +21,7 @@ fn redo_clip(shape: Figure, written: [Clip], name: Str, options: Options) {
 
   clip = written.first_where(found => found.name == name) else fail no_such_clip(name, options)
   ready = prepare(shape, clip, options)
-  protect_inputs([ready], written, options) catch io.Error(e) { fail Failure.cannot_start("{e}") }
+  protect_from_clips([ready], written, options)
 
   // Other runs may write while this one rehearses.
   (lock, _) = open_list(ready, options)

@@ -24,7 +24,7 @@ fn run_clips(shape: Figure, written: [Clip], options: Options) {
     prepared.push(prepare(shape, clip, options))
   }
 
-  protect_inputs(prepared, written, options) catch io.Error(e) { fail Failure.cannot_start("{e}") }
+  protect_from_clips(prepared, written, options)
   all = rehearse_clips(prepared, options)
   write_clips(all, options) catch io.Error(e) { fail Failure.write_failed("{e}") }
   worst = all[clips.find_worst(all)]
