@@ -50,13 +50,14 @@ fn check_folder(name: Str, list: Listing, options: Options) {
     if io.stat(path)?.kind == :folder { fail io.error(path, :is_folder) }
   }
 
-  id = file_id(folder)
-  if id == file_id(options.out.path()) {
+  var folders = Folders(options)
+  if folders.assign(name, options) is not none {
     fail Obstacle { reason: "clip {name} has no folder of its own" }
   }
 
+  // It's no obstacle if two of the others share a folder.
   for other in list.entries {
-    if other.name != name and id == file_id(clip_folder(other.name, options)) {
+    if other.name != name and folders.assign(other.name, options) == Owner.clip(name) {
       fail Obstacle { reason: "clip {name} would share a folder with clip {other.name}" }
     }
   }

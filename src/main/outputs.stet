@@ -1,4 +1,4 @@
-// Writes the files of one show, or of one clip.
+// Writes the files of one show or one clip, and tells whose folder is whose.
 part of main
 
 table Output | file_name: Str {
@@ -54,4 +54,23 @@ data FileId { device: Int, inode: Int }
 fn file_id(path: Path) -> FileId? {
   found = try io.stat(path)
   FileId { device: found.device, inode: found.inode }
+}
+
+// --out itself, or the clip of this name.
+type Owner = out | clip(Text)
+
+// A clip's folder has to be its own. Two names may lead to one folder, by a link or on a disk that
+// ignores case, and one clip's files would then replace another's.
+type Folders { owners: Map<FileId?, Owner> }
+
+fn Folders.new(options: Options) -> Folders {
+  Folders { owners: Map.of_pairs([(file_id(options.out.path()), Owner.out)]) }
+}
+
+// Gives a clip its folder, or returns the owner that the folder already has.
+fn Folders.assign(edit self, name: Str, options: Options) -> Owner? {
+  id = file_id(clip_folder(name, options))
+  if @owners.get(id) is some(owner) { return owner }
+  @owners[id] = :clip(name)
+  none
 }

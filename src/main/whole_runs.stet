@@ -90,19 +90,14 @@ fn write_clips(all: [Rehearsed], options: Options) {
   io.save_with(list_path(options), add => { _ = tables.clip_list(all, add) })
 }
 
-// Two names may lead to one folder, by a link or on a disk that ignores case. One clip's files
-// would then replace another's.
 fn make_clip_folders(all: [Rehearsed], options: Options) {
-  var seen = Set.of([file_id(options.out.path())])
+  var folders = Folders(options)
   for done in all {
-    folder = clip_folder(done.clip.name, options)
-    io.make_folders(folder)
-    id = file_id(folder)
-    if seen.has(id) {
-      fail Failure.write_failed("clip {done.clip.name}: its folder has another name in this run")
+    name = done.clip.name
+    io.make_folders(clip_folder(name, options))
+    if folders.assign(name, options) is not none {
+      fail Failure.write_failed("clip {name}: its folder has another name in this run")
     }
-
-    seen.add(id)
   }
 }
 
