@@ -12,12 +12,8 @@ fn redo_clip(shape: Figure, written: [Clip], name: Str, options: Options) {
   // No other clip's folder is written to.
   claim before write_outputs(_, _, folder, _) { folder == clip_folder(name, options) }
 
-  // It's only refused as over if its first plan and its best are, and then it isn't written.
-  claim if fails Failure.over_limit(_) {
-    add_clip never called and last clips.rehearse_all returned all and any done in all {
-      performance.are_over(done.first) and performance.are_over(done.best.commands)
-    }
-  }
+  // If it's refused as over, it isn't written.
+  claim if fails Failure.over_limit(_) { add_clip never called and was_a_clip_beyond_help() }
 
   clip = written.first_where(found => found.name == name) else fail no_such_clip(name, options)
   ready = prepare(shape, clip, options)

@@ -9,13 +9,8 @@ fn run_clips(shape: Figure, written: [Clip], options: Options) {
       and every index, done in all { is_prepared(done.clip, shape, written[index], options) }
   }
 
-  // Clips are only refused if one's first plan and its best are both over, and then none is
-  // written.
-  claim if fails Failure.over_limit(_) {
-    write_clips never called and last clips.rehearse_all returned all and any done in all {
-      performance.are_over(done.first) and performance.are_over(done.best.commands)
-    }
-  }
+  // If a clip is refused as over, none is written.
+  claim if fails Failure.over_limit(_) { write_clips never called and was_a_clip_beyond_help() }
 
   var prepared = List<Prepared>()
   for at, clip in written {
@@ -47,6 +42,14 @@ fn prepare(shape: Figure, clip: Clip, options: Options) -> Prepared {
   Prepared(shape, clip, sound) catch _ { fail Failure.bad_input("clip {clip.name}: {too_long}") }
 }
 
+// Whether a clip that was just rehearsed had both its first plan and its best over. Nothing else
+// may get a run refused as over.
+spec fn was_a_clip_beyond_help() -> Bool {
+  last clips.rehearse_all returned all and any done in all {
+    performance.are_over(done.first) and performance.are_over(done.best.commands)
+  }
+}
+
 // Prints each clip's line, and fails if any is over.
 fn rehearse_clips(prepared: [Prepared], options: Options) -> List<Rehearsed> {
   claim before clips.rehearse_all(_, count) { count == options.rehearsals }
@@ -56,11 +59,7 @@ fn rehearse_clips(prepared: [Prepared], options: Options) -> List<Rehearsed> {
     }
   }
 
-  claim if fails {
-    last clips.rehearse_all returned all and any done in all {
-      performance.are_over(done.first) and performance.are_over(done.best.commands)
-    }
-  }
+  claim if fails { was_a_clip_beyond_help() }
 
   warn_of_empty_recordings(prepared.flat_map(clip => copy clip.sound?.words else []))
 
