@@ -50,14 +50,14 @@ fn run(options: Options) {
       and (last script.parse returned :show(read) and read == story)
   }
 
-  claim before run_clips(shape, written, _) {
+  claim before run_clips(shape, scripted, _) {
     (last figure.parse returned drawn and drawn == shape)
-      and (last script.parse returned :clips(read) and read == written)
+      and (last script.parse returned :clips(read) and read == scripted)
   }
 
-  claim before redo_clip(shape, written, name, _) {
+  claim before redo_clip(shape, scripted, name, _) {
     (last figure.parse returned drawn and drawn == shape)
-      and (last script.parse returned :clips(read) and read == written)
+      and (last script.parse returned :clips(read) and read == scripted)
       and options.only == name
   }
 
@@ -70,9 +70,9 @@ fn run(options: Options) {
       none => run_show(shape, story, options)
       some(name) => fail no_such_clip(name, options)
     }
-    :clips(written) => match options.only {
-      none => run_clips(shape, written, options)
-      some(name) => redo_clip(shape, written, name, options)
+    :clips(scripted) => match options.only {
+      none => run_clips(shape, scripted, options)
+      some(name) => redo_clip(shape, scripted, name, options)
     }
   }
 }

@@ -26,11 +26,11 @@ fn describe_mistake(file_name: Str, mistake: Mistake) -> Text {
 }
 
 // Makes sure that neither the list nor the files of the `prepared` clips will replace an input.
-fn protect_from_clips(prepared: [Prepared], written: [Clip], options: Options) {
+fn protect_from_clips(prepared: [Prepared], scripted: [Clip], options: Options) {
   claim never fails Failure.over_limit(_)
 
   {
-    inputs = find_inputs(written, options)
+    inputs = find_inputs(scripted, options)
     protect(inputs, list_path(options), "clips.csv")
     for clip in prepared {
       protect_in_folder(inputs, clip_folder(clip.name, options), prefix: "{clip.name}/")
@@ -41,10 +41,10 @@ fn protect_from_clips(prepared: [Prepared], written: [Clip], options: Options) {
 }
 
 // The figure, the script and every clip's recordings.
-fn find_inputs(written: [Clip], options: Options) -> Set<FileId> {
+fn find_inputs(scripted: [Clip], options: Options) -> Set<FileId> {
   var paths: List<Path> = [options.figure.path(), options.script.path()]
   if options.recordings is some(folder) {
-    for clip in written {
+    for clip in scripted {
       for cue in clip.script.cues { paths.push(recording_path(folder.path(), cue.word)) }
     }
   }

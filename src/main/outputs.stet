@@ -15,7 +15,7 @@ fn Output.path(self, folder: Path) -> Path { "{folder}/{@file_name}" }
 fn write_outputs(best: Performance, sound: Layout?, folder: Path, options: Options) {
   // The frames, the steps and the errors are all of this one performance.
   claim before replay.act_out(acted, _, _) { acted == best }
-  claim before tables.winches(written, _) { written == best.commands }
+  claim before tables.winches(steps, _) { steps == best.commands }
   claim before tables.errors(measured, _) { measured == best }
   claim before tables.cues(story, _) { story == best.stage.show.script }
   claim before save_soundtrack(layout, _, _) { sound == layout }

@@ -1,10 +1,10 @@
 // Redoes one clip for --only, and leaves the others as they are.
 part of main
 
-fn redo_clip(shape: Figure, written: [Clip], name: Str, options: Options) {
+fn redo_clip(shape: Figure, scripted: [Clip], name: Str, options: Options) {
   // What's written is the script's clip of that name, prepared as it is for a whole run.
   claim before add_clip(done, _) {
-    any clip in written {
+    any clip in scripted {
       clip.name == name and is_prepared(done.clip, shape, clip, options)
     }
   }
@@ -15,9 +15,9 @@ fn redo_clip(shape: Figure, written: [Clip], name: Str, options: Options) {
   // If it's refused as over, it isn't written.
   claim if fails Failure.over_limit(_) { add_clip never called and was_a_clip_beyond_help() }
 
-  clip = written.first_where(found => found.name == name) else fail no_such_clip(name, options)
+  clip = scripted.first_where(found => found.name == name) else fail no_such_clip(name, options)
   ready = prepare(shape, clip, options)
-  protect_from_clips([ready], written, options)
+  protect_from_clips([ready], scripted, options)
 
   // Other runs may write while this one rehearses.
   (lock, _) = open_list(ready, options)
@@ -38,19 +38,19 @@ fn add_clip(done: Rehearsed, options: Options) -> Size {
 
   // No other clip is written, and this one only once the list has gone.
   claim never uses files except [open_list, io.remove, write_clip, save_list]
-  claim before write_clip(written, _) {
-    written == done
+  claim before write_clip(redone, _) {
+    redone == done
       and not save_list called
       and last io.remove(removed, _) returned _
       and removed == list_path(options)
   }
 
   // A clip that says a word is only written without a soundtrack if it had none.
-  claim before write_clip(written, _) {
-    written.clip.sound is not none
-      or written.clip.stage.show.script.cues.is_empty()
+  claim before write_clip(redone, _) {
+    redone.clip.sound is not none
+      or redone.clip.stage.show.script.cues.is_empty()
       or (last io.exists(path) returned false
-        and path == Output.soundtrack.path(clip_folder(written.clip.name, options)))
+        and path == Output.soundtrack.path(clip_folder(redone.clip.name, options)))
   }
 
   // Even after a failure, the list has each other line that it had, and no line for a clip that

@@ -2,24 +2,24 @@
 // functions.
 part of main
 
-fn run_clips(shape: Figure, written: [Clip], options: Options) {
+fn run_clips(shape: Figure, scripted: [Clip], options: Options) {
   // What's written is each of these clips, in order, with its own words.
   claim before write_clips(all, _) {
-    all.size == written.size
-      and every index, done in all { is_prepared(done.clip, shape, written[index], options) }
+    all.size == scripted.size
+      and every index, done in all { is_prepared(done.clip, shape, scripted[index], options) }
   }
 
   // If a clip is refused as over, none is written.
   claim if fails Failure.over_limit(_) { write_clips never called and was_a_clip_beyond_help() }
 
   var prepared = List<Prepared>()
-  for at, clip in written {
+  for at, clip in scripted {
     invariant prepared.size == at
 
     prepared.push(prepare(shape, clip, options))
   }
 
-  protect_from_clips(prepared, written, options)
+  protect_from_clips(prepared, scripted, options)
   all = rehearse_clips(prepared, options)
   write_clips(all, options) catch io.Error(e) { fail Failure.write_failed("{e}") }
   worst = all[clips.find_worst(all)]
