@@ -8,8 +8,8 @@ import ./plan { Show }
 import ./rehearsals
 import ./script { Clip }
 import ./soundtrack { Clash, Layout }
-import ./trials { Stage }
 import ./measure
+import ./stages { Stage }
 
 // A clip that's ready to rehearse.
 pub type Prepared {

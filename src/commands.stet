@@ -4,7 +4,7 @@ import ./motor { Track }
 import ./performance { Page, page_ticks }
 import ./plan { Plan }
 import ./puppets { Puppet }
-import ./trials { Stage }
+import ./stages { Stage }
 import ./units { Offset, Point, ticks_per_second }
 
 pub type Commands {

@@ -5,8 +5,9 @@ import random
 import ./commands { Checkpoint }
 import ./performance { Draft, Origin, Page }
 import ./plan { Plan, Show }
+import ./stages { Stage }
 import ./trail { Trail }
-import ./trials { Nudge, Passage, Stage, Trials }
+import ./trials { Nudge, Passage, Trials }
 import ./units { grains_per_mm }
 
 // How far a bump reaches each way, in ticks. Rehearsals take turns at broad and fine changes.

@@ -5,7 +5,7 @@ import ./forces { squared_span }
 import ./motion
 import ./puppets { Puppet }
 import ./scenes { are_cuts }
-import ./trials { Stage }
+import ./stages { Stage }
 import ./units { Point, ticks_per_second }
 
 // A clip ends once it's been at home for `resting_ticks` running, and would stay there for

@@ -6,8 +6,8 @@
 // be played, so there's nothing in it to disagree with.
 import ./figure { Figure }
 import ./motor { Excess, Track }
+import ./stages { Stage }
 import ./tables
-import ./trials { Stage }
 import ./units { exact_mm }
 
 // Why a clip isn't for this puppet. The number is an index of the figure's motors.

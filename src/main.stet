@@ -24,9 +24,9 @@ import ./rehearsals
 import ./replay
 import ./script { Clip, Cue, Script }
 import ./soundtrack { Layout, Word }
+import ./stages { Stage }
 import ./strains { Strain }
 import ./tables
-import ./trials { Stage }
 import ./units { Point, mm }
 import ./wav { Recording }
 import ./written { Written }

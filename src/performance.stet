@@ -6,34 +6,12 @@ import ./measure { Miss }
 import ./plan { PackedPlan, Plan, Show }
 import ./routes
 import ./scenes
+import ./stages { Stage }
 import ./strains { Strain }
-import ./trials { Stage }
-import ./units { Point, mm }
-
-// The director's own reckoning of the measured error, a tick at a time. `total` adds up the mean
-// squared distances of `count` marks, and `held` has a sum for each mark of the strike that's being
-// held.
-pub data Tally { total: i128 = 0, count: Size = 0, held: List<i128> = [] }
-
-// `places` has each joint's place at this tick. Ticks have to be added in order.
-pub fn Tally.add(edit self, show: Show, tick: Size, places: [Point]) {
-  strike = show.script.strikes[show.held_strike(tick) else return]
-  @held.grow_to(strike.marks.size, 0)
-  for index, mark in strike.marks {
-    @held[index] += places[mark.joint].squared_distance(mark.place)
-  }
-
-  if tick < strike.last { return }
-
-  for sum in @held { @total += sum / strike.ticks() }
-  @count += @held.size
-  @held.clear()
-}
-
-pub fn Tally.error(self) -> Int { Int(@total / @count).isqrt() }
+import ./units { mm }
 
 // A plan is kept in pages, which rehearsals hand to each other. `misses` is what a page added to
-// its rehearsal's Tally.
+// its rehearsal's trail.Tally.
 pub data Page { plan: Frozen<PackedPlan>, misses: i128 = 0 }
 
 // Enough pages for rehearsals to follow each other closely, and few enough to be worth a job each.

@@ -6,8 +6,8 @@ import ./motor { Track }
 import ./performance
 import ./plan { Plan, Show, eased, whole }
 import ./puppets { Puppet }
+import ./stages { Stage }
 import ./strains { Strain }
-import ./trials { Stage }
 import ./units { Offset, Point }
 
 data Playhead { tick: Size, puppet: Puppet, positions: List<Offset> }

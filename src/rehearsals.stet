@@ -3,8 +3,8 @@
 import ./measure { mean_square_error }
 import ./performance { Page, Performance, are_over }
 import ./schedule { Schedule }
+import ./stages { Stage }
 import ./strains { Strain }
-import ./trials { Stage }
 
 // A revision is `too_strained` if its error is lower, but it would take the show over the limit.
 // It's `astray` if the only trouble is that the clip would no longer get home.

@@ -2,8 +2,8 @@ import ./plain
 import ./plan { Show }
 import ./samples
 import ./script { Mark }
-import ./trials { Stage }
 import ./schedule { Schedule }
+import ./stages { Stage }
 import ./units { exact_mm, mm }
 
 // The performance that this rehearsal gives, if all before it are kept.

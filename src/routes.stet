@@ -7,7 +7,7 @@ import ./figure { Figure }
 import ./homecoming { Watch }
 import ./plan { Plan, eased, whole }
 import ./puppets { Puppet }
-import ./trials { Stage }
+import ./stages { Stage }
 import ./units { Offset, grains_per_mm }
 
 // Where a route stops on its way, beside home. Each number is in millimeters.

@@ -7,7 +7,7 @@
 import parallel
 import ./director { Revision }
 import ./performance { Draft, Origin, Page }
-import ./trials { Stage }
+import ./stages { Stage }
 
 // Work that's less likely to be needed isn't worth its memory.
 const least_chance = 0.1

@@ -3,7 +3,6 @@
 // Passages overlap, and the trial that wins one has already acted out most of the next. So a trail
 // is copied from that trial, and only its last few ticks have to be simulated.
 import ./drive { Drive }
-import ./performance { Tally }
 import ./plan { Plan, Show }
 import ./puppets { Puppet }
 import ./units { Offset, Point, grains_per_mm }
@@ -17,6 +16,28 @@ pub data Playhead { tick: Size, puppet: Puppet }
 
 // Where a joint should be at a tick, and the cost of each square grain by which it isn't.
 pub data Aim { place: Point, weight: F64 }
+
+// The director's own reckoning of the measured error, a tick at a time. `total` adds up the mean
+// squared distances of `count` marks, and `held` has a sum for each mark of the strike that's being
+// held.
+pub data Tally { total: i128 = 0, count: Size = 0, held: List<i128> = [] }
+
+// `places` has each joint's place at this tick. Ticks have to be added in order.
+fn Tally.add(edit self, show: Show, tick: Size, places: [Point]) {
+  strike = show.script.strikes[show.held_strike(tick) else return]
+  @held.grow_to(strike.marks.size, 0)
+  for index, mark in strike.marks {
+    @held[index] += places[mark.joint].squared_distance(mark.place)
+  }
+
+  if tick < strike.last { return }
+
+  for sum in @held { @total += sum / strike.ticks() }
+  @count += @held.size
+  @held.clear()
+}
+
+pub fn Tally.error(self) -> Int { Int(@total / @count).isqrt() }
 
 // `places` and `aims` are flat, with all of a tick's joints together, and begin at tick `first`.
 // Passages start at the ticks that are `offset` past a multiple of `spacing`, which are the stops.
