@@ -14,8 +14,8 @@ import ./written { Written }
 // This many scenes are held at a time.
 const scenes_at_once = 8
 
-// Some ticks, as lines of frames.csv, and as the joints at each frame of the picture.
-data Scene { lines: List<u8> = [], stills: List<Point> = [] }
+// A scene's ticks, as lines of frames.csv, and as the joints at each frame of the picture.
+data Frames { lines: List<u8> = [], stills: List<Point> = [] }
 
 spec fn line_at(commands: Commands, tick: Int) -> List<u8> {
   slacks = range_list(0, commands.tracks.size - 1).map(winch => commands.slack_at(tick, winch))
@@ -26,7 +26,7 @@ spec fn lines_for(commands: Commands, first: Int, end: Int) -> List<u8> {
   range_list(first, end).flat_map(tick => line_at(commands, tick))
 }
 
-fn Scene.add(edit self, commands: Commands, tick: Size, puppet: Puppet) {
+fn Frames.add(edit self, commands: Commands, tick: Size, puppet: Puppet) {
   proved require commands.lead_to(puppet, tick)
   claim @lines == old @lines + line_at(commands, tick)
 
@@ -41,28 +41,28 @@ spec fn first_tick(cuts: [Checkpoint], cut: Int) -> Int {
   if 0 < cut <= cuts.size { cuts[cut - 1].tick + 1 } else { 0 }
 }
 
-fn act_scene(best: Performance, commands: Commands, cut: Size) -> Scene {
+fn act_scene(best: Performance, commands: Commands, cut: Size) -> Frames {
   require cut < best.cuts.size
   proved require commands == best.commands
   claim result.lines
     == lines_for(commands, first_tick(best.cuts, cut), first_tick(best.cuts, cut + 1))
 
   start = best.cuts[max(cut - 1, 0)]
-  var puppet = commands.puppet_at(start), scene = Scene {}
+  var puppet = commands.puppet_at(start), frames = Frames {}
   if cut == 0 {
-    scene.add(commands, 0, puppet)
-    return scene
+    frames.add(commands, 0, puppet)
+    return frames
   }
 
   for tick in start.tick + 1..best.cuts[cut].tick + 1 {
     invariant commands.lead_to(puppet, tick - 1)
-    invariant scene.lines == lines_for(commands, start.tick + 1, tick)
+    invariant frames.lines == lines_for(commands, start.tick + 1, tick)
 
     commands.play(edit puppet, tick)
-    scene.add(commands, tick, puppet)
+    frames.add(commands, tick, puppet)
   }
 
-  scene
+  frames
 }
 
 // Passes frames.csv to `add`, and returns the joints at each frame of the picture.
@@ -90,7 +90,7 @@ pub fn act_out<E>(
 
     count = min(scenes_at_once, best.cuts.size - first)
     scenes = parallel.filled_by(count, index => act_scene(best, commands, first + index))
-    for index, scene in scenes {
+    for index, frames in scenes {
       invariant file.bytes == header + lines_for(commands, 0, first_tick(best.cuts, first + index))
 
       proof lines_join(
@@ -98,8 +98,8 @@ pub fn act_out<E>(
         first_tick(best.cuts, first + index),
         first_tick(best.cuts, first + index + 1),
       )
-      file.add(scene.lines, add)
-      stills.extend(scene.stills)
+      file.add(frames.lines, add)
+      stills.extend(frames.stills)
     }
 
     first += count

@@ -47,7 +47,7 @@ inline fn Spot.alarm(self) -> Int {
 }
 
 // A string in one step, with the square of its length.
-pub type Line {
+pub type Tether {
   hook: Spot = Spot {},
   square: Int = 0,
   gauge: Gauge = Gauge { shift: 0, gain: 0 },
@@ -55,13 +55,13 @@ pub type Line {
 }
   claim @hook.is_within(reach) and @square == Int(@length) * @length
 
-// `spots` are laid out as a troupe's joints are. `lines` has each step of each string.
-pub data Rider { spots: List<Spot>, lines: List<Line>, alarm: Int = 0 }
+// `spots` are laid out as a troupe's joints are. `tethers` has each step of each string.
+pub data Rider { spots: List<Spot>, tethers: List<Tether>, alarm: Int = 0 }
 
 pub fn Rider.new(puppet: Puppet) -> Rider {
   Rider {
     spots: List.filled(2 * puppet.joints.size, Spot {}),
-    lines: List.filled(steps_per_tick * puppet.cords.size, Line {}),
+    tethers: List.filled(steps_per_tick * puppet.cords.size, Tether {}),
   }
 }
 
@@ -82,11 +82,16 @@ pub inline fn Rider.mount(edit self, puppet: Puppet, goals: [Offset]) {
   for index, cord in puppet.cords {
     (from, to) = (puppet.motors[index + 1], goals[index + 1])
     gauge = Gauge(max(from, to))
-    edit lines = @lines[index * steps_per_tick..][..steps_per_tick]
+    edit tethers = @tethers[index * steps_per_tick..][..steps_per_tick]
     for step in 0..steps_per_tick {
       length = Int(partway(from, to, step + 1))
       hook = Spot { x: bars[step] + cord.hook, y: puppet.bar_height + origin }
-      lines[step] = Line { hook, square: length * length, gauge, length: proof_only(i32(length)) }
+      tethers[step] = Tether {
+        hook,
+        square: length * length,
+        gauge,
+        length: proof_only(i32(length)),
+      }
     }
   }
 
@@ -158,12 +163,12 @@ pub inline fn brace(edit spots: [Spot], from_row: Size, to_row: Size, bone: Bone
   spots[to_row].y = to.y -% part_of(up, to_part)
 }
 
-pub inline fn pull(edit spots: [Spot], row: Size, line: Line, edit alarm: Int) {
+pub inline fn pull(edit spots: [Spot], row: Size, tether: Tether, edit alarm: Int) {
   require row < spots.size
   proved require if is_quiet(alarm) { has_within(spots, row, reach) }
 
   spec start = (old spots)[row].place()
-  spec end = forces.pulled(start, line.hook.place(), line.length, line.gauge)
+  spec end = forces.pulled(start, tether.hook.place(), tether.length, tether.gauge)
   claim if is_quiet(alarm) {
     is_quiet(old alarm)
       and spots == (old spots).with_item_at(row, Spot(end))
@@ -171,18 +176,18 @@ pub inline fn pull(edit spots: [Spot], row: Size, line: Line, edit alarm: Int) {
   }
 
   joint = spots[row]
-  (across, up) = (line.hook.x -% joint.x, line.hook.y -% joint.y)
-  excess = max((across *% across -% line.square +% up *% up) >> line.gauge.shift, 0)
+  (across, up) = (tether.hook.x -% joint.x, tether.hook.y -% joint.y)
+  excess = max((across *% across -% tether.square +% up *% up) >> tether.gauge.shift, 0)
   proof quiet_or(alarm, excess)
   alarm |= excess
-  tension = (excess *% Int(line.gauge.gain)) >> 30
+  tension = (excess *% Int(tether.gauge.gain)) >> 30
   prove if is_quiet(alarm) {
     Spot { x: joint.x +% part_of(across, tension), y: joint.y +% part_of(up, tension) }.holds(end)
   } by {
-    prove across == line.hook.place().x - start.x and up == line.hook.place().y - start.y
-    a_span_is_exact(across, up, line.square)
-    a_part_is_exact(across, excess, line.gauge.gain)
-    a_part_is_exact(up, excess, line.gauge.gain)
+    prove across == tether.hook.place().x - start.x and up == tether.hook.place().y - start.y
+    a_span_is_exact(across, up, tether.square)
+    a_part_is_exact(across, excess, tether.gauge.gain)
+    a_part_is_exact(up, excess, tether.gauge.gain)
     prove end.x == start.x + part_in(across, tension) and end.y == start.y + part_in(up, tension)
   }
 

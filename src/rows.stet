@@ -324,34 +324,34 @@ pub inline fn braced_carefully(from: Joint, to: Joint, bone: Bone) -> (Joint, Jo
 
 // A string during a tick. `eighths` is its length in eighths of a grain, which grows by `change` in
 // each step. It has a Gauge for each lane, scaled for `gaps`.
-pub data Cord {
+pub data Winding {
   eighths: Row = [0; lanes],
   change: Row = [0; lanes],
   shifts: [[WideShift; pairs]; 2] = [[4; pairs]; 2],
   gains: [[WideGain; pairs]; 2] = [[0; pairs]; 2],
 }
 
-pub spec fn Cord.length(self, lane: Size) -> Offset {
+pub spec fn Winding.length(self, lane: Size) -> Offset {
   require lane < lanes
 
   (@eighths[lane] >> 3).clamp(0, units.max_length)
 }
 
-pub spec fn Cord.gauge(self, lane: Size) -> Gauge {
+pub spec fn Winding.gauge(self, lane: Size) -> Gauge {
   require lane < lanes
 
   Gauge { shift: i32(@shifts[lane % 2][lane / 2] - 4), gain: i32(@gains[lane % 2][lane / 2]) }
 }
 
 // Whether each lane has a length that a string can have, and a gauge for one.
-pub spec fn Cord.is_sound(self) -> Bool {
+pub spec fn Winding.is_sound(self) -> Bool {
   every lane in 0..lanes {
     8 <= @eighths[lane] <= 8 * units.max_length and @shifts[lane % 2][lane / 2] <= 29
   }
 }
 
 // Whether it's this many steps into such a tick.
-pub spec fn Cord.is_wound(self, from: [Offset; lanes], to: [Offset; lanes], steps: Int) -> Bool {
+pub spec fn Winding.is_wound(self, from: [Offset; lanes], to: [Offset; lanes], steps: Int) -> Bool {
   every lane in 0..lanes {
     from[lane] > 0
       and to[lane] > 0
@@ -362,7 +362,7 @@ pub spec fn Cord.is_wound(self, from: [Offset; lanes], to: [Offset; lanes], step
 }
 
 // Starts a tick in which the string's length goes steadily from one row to the other.
-pub inline fn Cord.start(edit self, from: [Offset; lanes], to: [Offset; lanes]) {
+pub inline fn Winding.start(edit self, from: [Offset; lanes], to: [Offset; lanes]) {
   claim @is_wound(from, to, 0)
 
   if masks.bitmask_x16(lane => min(from[lane], to[lane]) <= 0) != 0 {
@@ -397,7 +397,7 @@ pub inline fn Cord.start(edit self, from: [Offset; lanes], to: [Offset; lanes]) 
 }
 
 // Moves on by a Verlet step.
-pub inline fn Cord.wind(
+pub inline fn Winding.wind(
   edit self,
   from: ProofOnly<[Offset; lanes]>,
   to: ProofOnly<[Offset; lanes]>,
@@ -409,31 +409,36 @@ pub inline fn Cord.wind(
   @eighths = row_of(lane => @eighths[lane] +% @change[lane])
 }
 
-pub inline fn pulled(joint: Joint, hook: Joint, cord: Cord, edit alarm: Alarm) -> Joint {
-  proved require cord.is_sound() and hook.is_within(reach)
+pub inline fn pulled(joint: Joint, hook: Joint, winding: Winding, edit alarm: Alarm) -> Joint {
+  proved require winding.is_sound() and hook.is_within(reach)
   proved require if alarm.is_quiet() { joint.is_within(reach) }
   claim if alarm.is_quiet() {
-    (old alarm).is_quiet() and every lane in 0..lanes { is_pulled(joint, hook, cord, result, lane) }
+    (old alarm).is_quiet()
+      and every lane in 0..lanes { is_pulled(joint, hook, winding, result, lane) }
   }
 
   (across, up) = (gaps(joint.x, hook.x), gaps(joint.y, hook.y))
-  tensions = tensions_of(across, up, cord, edit alarm)
+  tensions = tensions_of(across, up, winding, edit alarm)
   end = Joint {
     x: plus(joint.x, parts_of(across, tensions)),
     y: plus(joint.y, parts_of(up, tensions)),
   }
 
   prove if alarm.is_quiet() {
-    every lane in 0..lanes { is_pulled(joint, hook, cord, end, lane) }
+    every lane in 0..lanes { is_pulled(joint, hook, winding, end, lane) }
   } by {
-    prove every lane in 0..lanes { is_pulled(joint, hook, cord, end, lane) } by {
-      prove stretch_in(across, up, cord, lane % 2, lane / 2)
-        == stretch_of(joint.point(lane), hook.point(lane), cord.length(lane), cord.gauge(lane))
+    prove every lane in 0..lanes { is_pulled(joint, hook, winding, end, lane) } by {
+      prove stretch_in(across, up, winding, lane % 2, lane / 2) == stretch_of(
+        joint.point(lane),
+        hook.point(lane),
+        winding.length(lane),
+        winding.gauge(lane),
+      )
       a_quiet_string_is_exact(
         joint.point(lane),
         hook.point(lane),
-        cord.length(lane),
-        cord.gauge(lane),
+        winding.length(lane),
+        winding.gauge(lane),
       )
     }
   }
@@ -442,52 +447,53 @@ pub inline fn pulled(joint: Joint, hook: Joint, cord: Cord, edit alarm: Alarm) -
 }
 
 // Whether a lane's joint is where the plain string leaves it, and is still within reach.
-pub spec fn is_pulled(joint: Joint, hook: Joint, cord: Cord, end: Joint, lane: Size) -> Bool {
+pub spec fn is_pulled(joint: Joint, hook: Joint, winding: Winding, end: Joint, lane: Size) -> Bool {
   require lane < lanes
 
-  plain = forces.pulled(joint.point(lane), hook.point(lane), cord.length(lane), cord.gauge(lane))
+  plain =
+    forces.pulled(joint.point(lane), hook.point(lane), winding.length(lane), winding.gauge(lane))
   end.holds(lane, plain) and is_within(plain, reach)
 }
 
 // The fraction of its gap that a string closes.
-inline fn tensions_of(across: Row, up: Row, cord: Cord, edit alarm: Alarm) -> Wide {
+inline fn tensions_of(across: Row, up: Row, winding: Winding, edit alarm: Alarm) -> Wide {
   claim if alarm.is_quiet() { (old alarm).is_quiet() }
-  claim if cord.is_sound() and alarm.is_quiet() {
-    every lane in 0..lanes { is_tension(across, up, cord, result, lane % 2, lane / 2) }
+  claim if winding.is_sound() and alarm.is_quiet() {
+    every lane in 0..lanes { is_tension(across, up, winding, result, lane % 2, lane / 2) }
   }
 
-  lengths = row_of(lane => (cord.eighths[lane] >> 1) & -4)
-  prove every lane in 0..lanes { lengths[lane] == 4 * (cord.eighths[lane] >> 3) }
+  lengths = row_of(lane => (winding.eighths[lane] >> 1) & -4)
+  prove every lane in 0..lanes { lengths[lane] == 4 * (winding.eighths[lane] >> 3) }
   (across_squares, up_squares) = (products(across, across), products(up, up))
   length_squares = products(lengths, lengths)
   var tensions = [[0; pairs]; 2]
   for side in 0..2 {
     for pair in 0..pairs {
-      invariant is_tensed(across, up, cord, tensions, old alarm, alarm, side, pair)
+      invariant is_tensed(across, up, winding, tensions, old alarm, alarm, side, pair)
 
       unscaled = across_squares[side][pair] -% length_squares[side][pair] +% up_squares[side][pair]
-      excess = max(unscaled >> cord.shifts[side][pair], 0)
-      prove if cord.is_sound() { excess == stretch_in(across, up, cord, side, pair) }
+      excess = max(unscaled >> winding.shifts[side][pair], 0)
+      prove if winding.is_sound() { excess == stretch_in(across, up, winding, side, pair) }
 
       proof small_or(alarm.strings[pair], excess)
       alarm.strings[pair] |= excess
-      tensions[side][pair] = (low_half(excess) * cord.gains[side][pair]) >> 30
+      tensions[side][pair] = (low_half(excess) * winding.gains[side][pair]) >> 30
     }
   }
 
   tensions
 }
 
-pub inline fn pulled_carefully(joint: Joint, hook: Joint, cord: Cord) -> Joint {
+pub inline fn pulled_carefully(joint: Joint, hook: Joint, winding: Winding) -> Joint {
   claim result.is_stored()
 
   var shifts = [Shift(0); lanes], gains = [Gain(0); lanes], lengths = [Offset(0); lanes]
   for lane in 0..lanes {
-    shifts[lane] = i32(cord.shifts[lane % 2][lane / 2] - 4)
-    gains[lane] = i32(cord.gains[lane % 2][lane / 2])
+    shifts[lane] = i32(winding.shifts[lane % 2][lane / 2] - 4)
+    gains[lane] = i32(winding.gains[lane % 2][lane / 2])
   }
 
-  for lane in 0..lanes { lengths[lane] = cord.eighths[lane] >> 3 }
+  for lane in 0..lanes { lengths[lane] = winding.eighths[lane] >> 3 }
   var xs = [Place(0); lanes], ys = [Place(0); lanes]
   for lane in 0..lanes {
     gauge = Gauge { shift: shifts[lane], gain: gains[lane] }

@@ -51,9 +51,9 @@ test "a string moves its joint as the plain one does, or raises the alarm" (
 ) {
   (hook, far) = (Point { x: place.0, y: place.1 }, Point { x: toward.0, y: toward.1 })
   joint = if span is some(part) { beside(hook, far, length, part) } else { far }
-  var alarm = Alarm {}, cord = Cord {}
-  cord.start([length; lanes], [length; lanes])
-  found = pulled(Joint(joint), Joint(hook), cord, edit alarm)
+  var alarm = Alarm {}, winding = Winding {}
+  winding.start([length; lanes], [length; lanes])
+  found = pulled(Joint(joint), Joint(hook), winding, edit alarm)
   if alarm.is_raised() {
     expect joint.distance(hook) > length + length / 10
   } else {
@@ -64,12 +64,12 @@ test "a string moves its joint as the plain one does, or raises the alarm" (
 }
 
 test "a joint that's over 4 m from its hook raises the alarm" {
-  var alarm = Alarm {}, cord = Cord {}
-  cord.start([93_420_341; lanes], [93_420_341; lanes])
+  var alarm = Alarm {}, winding = Winding {}
+  winding.start([93_420_341; lanes], [93_420_341; lanes])
   _ = pulled(
     Joint(Point { x: 0, y: -400_000_000 }),
     Joint(Point { x: 0, y: 43_450_571 }),
-    cord,
+    winding,
     edit alarm,
   )
   expect alarm.is_raised()
@@ -87,23 +87,23 @@ test "a move of exactly half a grain rounds as the plain one does" {
 }
 
 test "each lane of a string has the plain gauge" (from: [Length; lanes], to: [Length; lanes]) {
-  var cord = Cord {}
+  var winding = Winding {}
   var first = [Offset(0); lanes], last = [Offset(0); lanes]
   for lane in 0..lanes { (first[lane], last[lane]) = (from[lane], to[lane]) }
-  cord.start(first, last)
+  winding.start(first, last)
   for lane in 0..lanes {
     gauge = Gauge(max(from[lane], to[lane]))
-    expect cord.shifts[lane % 2][lane / 2] == gauge.shift + 4
-    expect cord.gains[lane % 2][lane / 2] == gauge.gain
+    expect winding.shifts[lane % 2][lane / 2] == gauge.shift + 4
+    expect winding.gains[lane % 2][lane / 2] == gauge.gain
   }
 }
 
 test "a gain is rounded down even where a float's quotient rounds up to a whole number" {
-  var cord = Cord {}, length: Length = 12145852
+  var winding = Winding {}, length: Length = 12145852
   divisor = (Int(length) * length) >> Gauge(length).shift
   expect F64(1 << 60) / F64(divisor) == F64(Gauge(length).gain + 1)
-  cord.start([length; lanes], [length; lanes])
-  expect cord.gains[0][0] == Gauge(length).gain
+  winding.start([length; lanes], [length; lanes])
+  expect winding.gains[0][0] == Gauge(length).gain
 }
 
 test "long bones together have a lower limit on their excess" {

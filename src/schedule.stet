@@ -45,7 +45,7 @@ pub type Schedule {
 // A revision, and the next page for it to read.
 data Job { take_id: Size, revision: Revision, page: Page }
 
-data Outcome { take_id: Size, revision: Revision, pages: List<Page> }
+data FinishedJob { take_id: Size, revision: Revision, pages: List<Page> }
 
 pub fn Schedule.new(take first_plan: List<Page>, rehearsals: Size, cores: Int) -> Schedule {
   page_count = first_plan.size
@@ -124,14 +124,14 @@ fn Schedule.next_job(edit self, stage: Stage) -> Job? {
   Job { take_id, revision: chosen.revision.take() else panic("it was ready"), page }
 }
 
-fn Job.run(take self, stage: Stage) -> Outcome {
+fn Job.run(take self, stage: Stage) -> FinishedJob {
   var revision = take @revision
   pages = revision.read(stage, @page)
-  Outcome { take_id: @take_id, revision, pages }
+  FinishedJob { take_id: @take_id, revision, pages }
 }
 
-fn Schedule.add(edit self, take outcome: Outcome) {
-  Outcome { take_id, revision, pages } = take outcome
+fn Schedule.add(edit self, take finished: FinishedJob) {
+  FinishedJob { take_id, revision, pages } = take finished
   for page in take pages {
     gain = F64(@get(@get(take_id).base).pages[@get(take_id).pages.size].misses - page.misses)
     edit done = @get(take_id)
@@ -165,7 +165,7 @@ pub fn Schedule.perform(edit self, stage: Stage) -> (Draft, Origin) {
     at_once: cores,
     next: (edit schedule) => schedule.next_job(stage),
     run: (take job) => job.run(stage),
-    finish: (edit schedule, take outcome) => schedule.add(outcome),
+    finish: (edit schedule, take finished) => schedule.add(finished),
   )
 
   id = @find(@due, @best) else panic("a rehearsal that's due is always ready")

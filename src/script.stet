@@ -49,7 +49,7 @@ pub fn Shift.apply(self, place: Point) -> Point { Point { x: place.x + @x, y: pl
 
 // The poses that have been read so far, and the events since the latest `clip` line. Each strike
 // and cue has its line's number.
-type Draft {
+type Parser {
   poses: Map<Text, List<Mark>>,
   open_pose: Text? = none,  // the pose that a `put` adds to
   strikes: List<(Size, Strike)> = [],
@@ -65,31 +65,31 @@ data Heading { name: Text, line_number: Size }
 pub fn parse(text: Str, shape: Figure) -> Contents {
   as_drawn =
     List.filled_by(shape.joints.size, joint => Mark { joint, place: shape.joints[joint].place })
-  var draft = Draft { poses: Map.of_pairs([("rest", as_drawn)]) }
+  var parser = Parser { poses: Map.of_pairs([("rest", as_drawn)]) }
   var clips = List<Clip>(), names = Set<Text>(), open_clip: Heading? = none
   lines.each_line(text, (edit line) => {
     if line.accept("clip") {
       if open_clip is some(heading) {
-        clips.push(draft.finish_clip(heading))
-      } else if draft.first_event_line() is some(line_number) {
+        clips.push(parser.finish_clip(heading))
+      } else if parser.first_event_line() is some(line_number) {
         fail Mistake { line_number, message: "in a script with clips, an at has to follow a clip" }
       }
 
       open_clip = read_heading(edit line, edit names)
-      draft = Draft { poses: replace(edit draft.poses, Map()) }
+      parser = Parser { poses: replace(edit parser.poses, Map()) }
     } else if line.accept("pose") {
-      draft.read_pose(edit line)
+      parser.read_pose(edit line)
     } else if line.accept("put") {
-      draft.read_mark(edit line, shape)
+      parser.read_mark(edit line, shape)
     } else if line.accept("at") {
-      draft.read_event(edit line)
+      parser.read_event(edit line)
     } else {
       fail line.expected("clip, pose, put or at")
     }
   })
 
-  heading = open_clip else return :show(draft.finish())
-  clips.push(draft.finish_clip(heading))
+  heading = open_clip else return :show(parser.finish())
+  clips.push(parser.finish_clip(heading))
   :clips(clips)
 }
 
@@ -105,11 +105,11 @@ fn read_heading(edit line: Line, edit names: Set<Text>) -> Heading {
   Heading { name, line_number: line.number }
 }
 
-fn Draft.first_event_line(self) -> Size? {
+fn Parser.first_event_line(self) -> Size? {
   (@strikes.map(entry => entry.0) + @cues.map(entry => entry.0)).min()
 }
 
-fn Draft.finish_clip(self, heading: Heading) -> Clip {
+fn Parser.finish_clip(self, heading: Heading) -> Clip {
   Heading { name, line_number } = heading
   if @strikes.is_empty() {
     fail Mistake { line_number, message: "a clip has to strike at least one pose" }
@@ -118,7 +118,7 @@ fn Draft.finish_clip(self, heading: Heading) -> Clip {
   Clip { name, script: @finish() }
 }
 
-fn Draft.finish(self) -> Script {
+fn Parser.finish(self) -> Script {
   // The script has each cue that was read, just as it was read, and no others.
   claim if succeeds { is_permutation(result.cues, @cues.map(entry => entry.1)) }
 
@@ -131,14 +131,14 @@ fn Draft.finish(self) -> Script {
   Script { strikes, cues, last_tick: last_event + closing_ticks }
 }
 
-fn Draft.read_pose(edit self, edit line: Line) {
+fn Parser.read_pose(edit self, edit line: Line) {
   name = line.word("the pose's name")
   if @poses.has(name) { fail line.mistake("\"{name}\" is already a pose") }
   @poses[name] = []
   @open_pose = name
 }
 
-fn Draft.read_mark(edit self, edit line: Line, shape: Figure) {
+fn Parser.read_mark(edit self, edit line: Line, shape: Figure) {
   name = @open_pose else fail line.mistake("a put has to follow a pose or another put")
   edit marks = @poses.get(name) else panic("the open pose has been added")
   joint = figure.read_joint_name(edit line, shape.joints)
@@ -149,7 +149,7 @@ fn Draft.read_mark(edit self, edit line: Line, shape: Figure) {
   marks.push(Mark { joint, place: figure.read_place(edit line) })
 }
 
-fn Draft.read_event(edit self, edit line: Line) {
+fn Parser.read_event(edit self, edit line: Line) {
   // A cue's tick is the number that its line gives.
   claim before read_cue(_, tick) { last Line.whole_number returned number and number == tick }
   claim every read_cue(_, _) returned cue { @cues == old @cues + [(line.number, cue)] }
@@ -174,7 +174,7 @@ fn read_cue(edit line: Line, tick: Size) -> Cue {
 }
 
 // Reads "POSE [until TICK] [shift X Y]".
-fn Draft.read_strike(self, edit line: Line, first: Size) -> Strike {
+fn Parser.read_strike(self, edit line: Line, first: Size) -> Strike {
   pose = line.word("a pose's name")
   marks = @poses.get(pose) else fail line.mistake("no pose above is named \"{pose}\"")
   if marks.is_empty() { fail line.mistake("\"{pose}\" puts no joint anywhere") }

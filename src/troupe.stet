@@ -8,9 +8,9 @@ part proofs/troupe
 import ./figure { Figure }
 import ./forces { Friction, steps_per_tick }
 import ./puppets { Puppet }
-import ./rider { Line, Rider, Spot }
+import ./rider { Tether, Rider, Spot }
 import ./routine
-import ./rows { Alarm, Bone, Cord, Joint, Row, lanes, row_of }
+import ./rows { Alarm, Bone, Winding, Joint, Row, lanes, row_of }
 import ./units { Offset, Point }
 
 type Step = u8 where it < steps_per_tick
@@ -103,11 +103,11 @@ fn are_safe(moves: [Move], bits: Size, shape: Figure) -> Bool {
 pub type Troupe {
   pub readonly joints: List<Joint>,            // each one's place, and then its previous place
   pub readonly motors: List<[Offset; lanes]>,  // each one's position, in grains
-  cords: List<Cord>,
+  windings: List<Winding>,
   rider: Rider,
   pub readonly needs_care: Bool = false,  // if so, its joints mean nothing
 }
-  claim @joints.size % 2 == 0 and @motors.size == @cords.size + 1
+  claim @joints.size % 2 == 0 and @motors.size == @windings.size + 1
   claim @needs_care or are_stored(@joints)
 
 pub fn Troupe.new(puppet: Puppet) -> Troupe {
@@ -116,7 +116,7 @@ pub fn Troupe.new(puppet: Puppet) -> Troupe {
       Joint(if row % 2 == 0 { puppet.place(row / 2) } else { puppet.previous[row / 2] })
     }),
     motors: puppet.motors.map(grains => [grains; lanes]),
-    cords: List.filled(puppet.motors.size - 1, Cord {}),
+    windings: List.filled(puppet.motors.size - 1, Winding {}),
     rider: Rider(puppet),
   }
 }
@@ -173,8 +173,8 @@ inline fn Troupe.play(edit self, rig: Rig, goals: [[Offset; lanes]], mode: Mode)
 
   height = rows.stored(rig.bar_height)
   edit joints = @joints[..]
-  edit cords = @cords[..]
-  for index, edit cord in cords { cord.start(@motors[index + 1], goals[index + 1]) }
+  edit windings = @windings[..]
+  for index, edit winding in windings { winding.start(@motors[index + 1], goals[index + 1]) }
 
   for index in 0..joints.size / 2 {
     invariant if alarm.is_quiet() {
@@ -188,7 +188,7 @@ inline fn Troupe.play(edit self, rig: Rig, goals: [[Offset; lanes]], mode: Mode)
   }
 
   edit spots = @rider.spots[..]
-  lines = @rider.lines[..]
+  tethers = @rider.tethers[..]
   var rider_alarm = @rider.alarm
   for index, move in rig.moves {
     // While its alarm is quiet, each row is within the bound that the Rig checked for this move.
@@ -196,11 +196,11 @@ inline fn Troupe.play(edit self, rig: Rig, goals: [[Offset; lanes]], mode: Mode)
 
     // So is each of the rider's.
     invariant if mode is :beside { is_riding(spots, rider_alarm, rig.moves, index) }
-    invariant are_wound(cords, @motors, goals, rig.moves, index)
+    invariant are_wound(windings, @motors, goals, rig.moves, index)
 
     make(
       edit joints,
-      edit cords,
+      edit windings,
       move,
       bars,
       height,
@@ -210,7 +210,7 @@ inline fn Troupe.play(edit self, rig: Rig, goals: [[Offset; lanes]], mode: Mode)
     )
 
     if mode is :beside {
-      ride(edit spots, lines, move, edit rider_alarm, proof_only(rig.moves), proof_only(index))
+      ride(edit spots, tethers, move, edit rider_alarm, proof_only(rig.moves), proof_only(index))
     }
   }
 
@@ -231,7 +231,7 @@ inline fn Troupe.play(edit self, rig: Rig, goals: [[Offset; lanes]], mode: Mode)
 // Makes the next move, in every lane.
 inline fn make(
   edit joints: [Joint],
-  edit cords: [Cord],
+  edit windings: [Winding],
   move: Move,
   bars: [Row; steps_per_tick],
   height: i32,
@@ -242,9 +242,9 @@ inline fn make(
   proved require is_next(move, tick.moves, tick.done)
   proved require is_offset(height) and every bar in bars { is_on_rail(bar) }
   proved require if alarm.is_quiet() { are_held(joints, tick.moves, tick.done, is_careful) }
-  proved require are_wound(cords, tick.from, tick.to, tick.moves, tick.done)
+  proved require are_wound(windings, tick.from, tick.to, tick.moves, tick.done)
   claim if alarm.is_quiet() { are_held(joints, tick.moves, tick.done + 1, is_careful) }
-  claim are_wound(cords, tick.from, tick.to, tick.moves, tick.done + 1)
+  claim are_wound(windings, tick.from, tick.to, tick.moves, tick.done + 1)
 
   match move {
     :brace(from_row, to_row, bone) => {
@@ -276,12 +276,16 @@ inline fn make(
     :pull(row, winch, step, offset) => {
       joint = load(joints, row)
       hook = hook_on(bars[step], offset, height)
-      edit cord = cords[winch]
-      cord.wind(proof_only(tick.from[winch + 1]), proof_only(tick.to[winch + 1]), proof_only(step))
+      edit winding = windings[winch]
+      winding.wind(
+        proof_only(tick.from[winch + 1]),
+        proof_only(tick.to[winch + 1]),
+        proof_only(step),
+      )
       pulled = if is_careful {
-        rows.pulled_carefully(joint, hook, cord)
+        rows.pulled_carefully(joint, hook, winding)
       } else {
-        rows.pulled(joint, hook, cord, edit alarm)
+        rows.pulled(joint, hook, winding, edit alarm)
       }
 
       prove if alarm.is_quiet() { is_held(pulled, tick.moves, tick.done + 1, row, is_careful) }
@@ -293,7 +297,7 @@ inline fn make(
 // Makes the next move for the rider.
 inline fn ride(
   edit spots: [Spot],
-  lines: [Line],
+  tethers: [Tether],
   move: Move,
   edit alarm: Int,
   moves: ProofOnly<List<Move>>,
@@ -307,7 +311,7 @@ inline fn ride(
     :brace(from, to, bone) => rider.brace(edit spots, from, to, bone, edit alarm)
     :fall(row, other) => rider.fall(edit spots, row, other, edit alarm)
     :pull(row, winch, step, _) =>
-      rider.pull(edit spots, row, lines[Int(winch) * steps_per_tick + step], edit alarm)
+      rider.pull(edit spots, row, tethers[Int(winch) * steps_per_tick + step], edit alarm)
   }
 }
 

@@ -238,27 +238,35 @@ proof fn a_quiet_string_is_exact(joint: Point, hook: Point, length: Offset, gaug
   a_move_rounds(joint.y, up, tension)
 }
 
-spec fn stretch_in(across: Row, up: Row, cord: Cord, side: Int, pair: Int) -> Int {
+spec fn stretch_in(across: Row, up: Row, winding: Winding, side: Int, pair: Int) -> Int {
   require 0 <= side < 2, 0 <= pair < pairs
 
   lane = 2 * pair + side
-  unscaled = squares_of(across[lane], up[lane]) - 16 * Int(cord.length(lane)) * cord.length(lane)
-  max(unscaled >> cord.shifts[side][pair], 0)
+  unscaled =
+    squares_of(across[lane], up[lane]) - 16 * Int(winding.length(lane)) * winding.length(lane)
+  max(unscaled >> winding.shifts[side][pair], 0)
 }
 
-spec fn is_tension(across: Row, up: Row, cord: Cord, tensions: Wide, side: Int, pair: Int) -> Bool {
+spec fn is_tension(
+  across: Row,
+  up: Row,
+  winding: Winding,
+  tensions: Wide,
+  side: Int,
+  pair: Int,
+) -> Bool {
   require 0 <= side < 2, 0 <= pair < pairs
 
-  stretch = stretch_in(across, up, cord, side, pair)
+  stretch = stretch_in(across, up, winding, side, pair)
   stretch < 1 << excess_bits
-    and tensions[side][pair] == fraction_of(stretch, cord.gains[side][pair])
+    and tensions[side][pair] == fraction_of(stretch, winding.gains[side][pair])
 }
 
 // How far `tensions_of` has got, when it's about to work on this side and pair.
 spec fn is_tensed(
   across: Row,
   up: Row,
-  cord: Cord,
+  winding: Winding,
   tensions: Wide,
   before: Alarm,
   alarm: Alarm,
@@ -268,8 +276,8 @@ spec fn is_tensed(
   alarm.places == before.places and alarm.bones == before.bones and every pair in 0..pairs {
     if 0 <= alarm.strings[pair] < 1 << excess_bits {
       0 <= before.strings[pair] < 1 << excess_bits and every side in 0..2 {
-        if cord.is_sound() and (side < next_side or (side == next_side and pair < next_pair)) {
-          is_tension(across, up, cord, tensions, side, pair)
+        if winding.is_sound() and (side < next_side or (side == next_side and pair < next_pair)) {
+          is_tension(across, up, winding, tensions, side, pair)
         }
       }
     }

@@ -81,14 +81,14 @@ spec fn is_next(move: Move, moves: [Move], done: Int) -> Bool {
 }
 
 spec fn are_wound(
-  cords: [Cord],
+  windings: [Winding],
   from: [[Offset; lanes]],
   to: [[Offset; lanes]],
   moves: [Move],
   count: Int,
 ) -> Bool {
-  from.size == cords.size + 1 and to.size == from.size and every winch, cord in cords {
-    cord.is_wound(from[winch + 1], to[winch + 1], winds(moves, count, winch))
+  from.size == windings.size + 1 and to.size == from.size and every winch, winding in windings {
+    winding.is_wound(from[winch + 1], to[winch + 1], winds(moves, count, winch))
   }
 }
 
