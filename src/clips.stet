@@ -2,13 +2,13 @@
 import cores
 import ./commands { Commands }
 import ./figure { Figure }
-import ./homecoming
+import ./measure
 import ./performance { Performance, are_over }
 import ./plan { Show }
 import ./rehearsals
 import ./script { Clip }
 import ./soundtrack { Clash, Layout }
-import ./measure
+import ./watches
 import ./stages { Stage }
 
 // A clip that's ready to rehearse.
@@ -37,7 +37,7 @@ pub fn Prepared.new(shape: Figure, clip: Clip, take sound: Layout?) -> Prepared 
   words_end = if sound is some(layout) { soundtrack.end_of(layout.words) } else { 0 }
   stage = Stage.for_clip(Show(shape, clip.script), words_end)
   if sound is some(layout) and stage.earliest_end is some(earliest) {
-    if layout.until(earliest + homecoming.allowed_ticks) is none { fail :too_long }
+    if layout.until(earliest + watches.allowed_ticks) is none { fail :too_long }
   }
 
   Prepared { name: clip.name, stage, sound }

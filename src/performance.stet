@@ -9,6 +9,7 @@ import ./scenes
 import ./stages { Stage }
 import ./strains { Strain }
 import ./units { mm }
+import ./watches
 
 // A plan is kept in pages, which rehearsals hand to each other. `misses` is what a page added to
 // its rehearsal's trail.Tally.
@@ -64,7 +65,7 @@ pub fn Performance.new(stage: Stage, draft: Draft) -> Performance {
   commands = Commands(stage, draft.pages, way_home)
   (misses, strain, cuts) = scenes.act_all(commands, draft.guesses)
   error = measure.error_of(commands, misses)
-  stray = homecoming.judge(commands, cuts)
+  stray = watches.judge(commands, cuts)
   Performance {
     stage,
     pages: draft.pages,

@@ -4,11 +4,11 @@
 // performance.
 import ./commands { Checkpoint, Commands }
 import ./figure { Figure }
-import ./homecoming { Watch }
 import ./plan { Plan, eased, whole }
 import ./puppets { Puppet }
 import ./stages { Stage }
 import ./units { Offset, grains_per_mm }
+import ./watches { Watch }
 
 // Where a route stops on its way, beside home. Each number is in millimeters.
 type Detour =
@@ -45,7 +45,7 @@ data Walk {
 
 // The walk that has yet to leave the end of the acting.
 fn Walk.new(acting: Commands, guesses: [Checkpoint], earliest_end: Size) -> Walk {
-  start = homecoming.watch_from(acting, guesses, earliest_end)
+  start = watches.watch_from(acting, guesses, earliest_end)
   var puppet = acting.puppet_at(start), watch = Watch()
   for tick in start.tick + 1..=acting.last_tick {
     acting.play(edit puppet, tick)
