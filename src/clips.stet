@@ -36,10 +36,7 @@ pub fn Prepared.new(shape: Figure, clip: Clip, take sound: Layout?) -> Prepared 
 
   words_end = if sound is some(layout) { soundtrack.end_of(layout.words) } else { 0 }
   stage = Stage.for_clip(Show(shape, clip.script), words_end)
-  if sound is some(layout) and stage.earliest_end is some(earliest) {
-    if layout.until(earliest + watches.allowed_ticks) is none { fail :too_long }
-  }
-
+  if sound is some(layout) and layout.until(watches.latest_end(stage)) is none { fail :too_long }
   Prepared { name: clip.name, stage, sound }
 }
 

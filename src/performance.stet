@@ -58,9 +58,11 @@ pub type Performance {
 pub fn Performance.new(stage: Stage, draft: Draft) -> Performance {
   claim result.stage == stage and result.pages == draft.pages
 
-  way_home = stage.earliest_end.map(tick => {
-    routes.way_home(Commands(stage, draft.pages), draft.guesses, tick)
-  })
+  way_home: Plan? = if stage.earliest_end is none {
+    none
+  } else {
+    routes.way_home(Commands(stage, draft.pages), draft.guesses)
+  }
 
   commands = Commands(stage, draft.pages, way_home)
   (misses, strain, cuts) = scenes.act_all(commands, draft.guesses)

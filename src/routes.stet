@@ -34,29 +34,22 @@ const other_routes = [
 ]
 
 // A way home so far, and the puppet at its last tick.
-data Walk {
-  stage: read Stage,
-  earliest_end: Size,
-  way: Plan,
-  puppet: Puppet,
-  watch: Watch,
-  has_torn: Bool = false,
-}
+data Walk { stage: read Stage, way: Plan, puppet: Puppet, watch: Watch, has_torn: Bool = false }
 
 // The walk that has yet to leave the end of the acting.
-fn Walk.new(acting: Commands, guesses: [Checkpoint], earliest_end: Size) -> Walk {
-  start = watches.watch_from(acting, guesses, earliest_end)
+fn Walk.new(acting: Commands, guesses: [Checkpoint]) -> Walk {
+  start = watches.watch_from(acting, guesses)
   var puppet = acting.puppet_at(start), watch = Watch()
   for tick in start.tick + 1..=acting.last_tick {
     acting.play(edit puppet, tick)
-    watch.add(acting.stage, earliest_end, tick, puppet)
+    watch.add(acting.stage, tick, puppet)
   }
 
   way = Plan { motors: acting.tracks.size, first: acting.last_tick + 1, wishes: [] }
-  Walk { stage: acting.stage, earliest_end, way, puppet, watch }
+  Walk { stage: acting.stage, way, puppet, watch }
 }
 
-fn Walk.has_ended(self) -> Bool { @watch.is_at_end(@way.end() - 1, @earliest_end) }
+fn Walk.has_ended(self) -> Bool { @watch.is_at_end(@stage, @way.end() - 1) }
 
 fn Walk.step(edit self, wishes: [Offset]) {
   goals = List.filled_by(wishes.size, motor => {
@@ -65,7 +58,7 @@ fn Walk.step(edit self, wishes: [Offset]) {
 
   @way.wishes.extend(wishes)
   @puppet.tick(goals)
-  @watch.add(@stage, @earliest_end, @way.end() - 1, @puppet)
+  @watch.add(@stage, @way.end() - 1, @puppet)
   @has_torn = @has_torn or is_torn(@stage.show.figure, @puppet)
 }
 
@@ -133,8 +126,8 @@ fn Walk.has_succeeded(self) -> Bool { @watch.is_home_to_stay() and not @has_torn
 // A plan from the end of the acting to the end of the clip. It takes the first route that gets home
 // without tearing the figure, or else the usual one. `guesses` are where a rehearsal found the
 // puppet to be.
-pub fn way_home(acting: Commands, guesses: [Checkpoint], earliest_end: Size) -> Plan {
-  start = Walk(acting, guesses, earliest_end)
+pub fn way_home(acting: Commands, guesses: [Checkpoint]) -> Plan {
+  start = Walk(acting, guesses)
   usual = start.along(usual_route, start.puppet)
   if usual.has_succeeded() { return usual.way }
 

@@ -6,7 +6,7 @@ import ./rehearsals
 fn outcomes(figure_text: Str, script_text: Str) -> (Bool, Bool) {
   stage = Stage.for_clip(samples.show(figure_text, script_text), 0)
   found = plain.first_performance(stage)
-  start = Walk(Commands(stage, found.pages), [], stage.show.script.last_tick)
+  start = Walk(Commands(stage, found.pages), [])
   (start.along(usual_route, start.puppet).has_succeeded(), not found.is_over())
 }
 

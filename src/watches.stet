@@ -17,7 +17,16 @@ const resting_ticks = 50
 const staying_ticks = 3 * ticks_per_second
 
 // It has this long to reach such a tick, from its earliest end.
-pub const allowed_ticks = 30 * ticks_per_second
+const allowed_ticks = 30 * ticks_per_second
+
+fn earliest_end(stage: Stage) -> Size {
+  claim stage.earliest_end == result
+
+  stage.earliest_end else panic("only a clip is watched")
+}
+
+// The tick when a clip's time to get home runs out.
+pub fn latest_end(stage: Stage) -> Int { earliest_end(stage) + allowed_ticks }
 
 // The farthest joint from home, if that's too far.
 fn find_far_joint(stage: Stage, puppet: Puppet) -> Size? {
@@ -94,7 +103,7 @@ pub type Watch { ticks_at_home: Size = 0, stray: Stray? = none, outlook: Outlook
 
 pub fn Watch.new() -> Watch { Watch {} }
 
-pub fn Watch.add(edit self, stage: Stage, earliest_end: Size, tick: Size, puppet: Puppet) {
+pub fn Watch.add(edit self, stage: Stage, tick: Size, puppet: Puppet) {
   if find_stray(stage, puppet) is some(stray) {
     self = Watch { stray }
     return
@@ -104,39 +113,33 @@ pub fn Watch.add(edit self, stage: Stage, earliest_end: Size, tick: Size, puppet
   if @outlook is :leaves(ticks, joint) {
     // The motors have been still, so the puppet is doing just what was foreseen.
     @outlook = :leaves(ticks - 1, joint)
-  } else if @ticks_at_home >= resting_ticks and tick >= earliest_end {
+  } else if @ticks_at_home >= resting_ticks and tick >= earliest_end(stage) {
     @outlook = look_ahead(stage, puppet)
   }
 }
 
-fn Watch.add_played(
-  edit self,
-  commands: Commands,
-  start: Size,
-  earliest_end: Size,
-  tick: Size,
-  puppet: Puppet,
-) {
+fn Watch.add_played(edit self, commands: Commands, start: Size, tick: Size, puppet: Puppet) {
   proved require start < tick <= commands.last_tick and commands.lead_to(puppet, tick)
   proved require @covers(commands, start, tick - 1)
-  proved require @foresees(commands, earliest_end, tick - 1)
-  claim @covers(commands, start, tick) and @foresees(commands, earliest_end, tick)
+  proved require @foresees(commands, tick - 1)
+  claim @covers(commands, start, tick) and @foresees(commands, tick)
 
   proof a_watch_sees_the_commands(commands, tick, puppet)
-  proof an_outlook_draws_nearer(self, commands, start, earliest_end, tick)
-  @add(commands.stage, earliest_end, tick, puppet)
+  proof an_outlook_draws_nearer(self, commands, start, tick)
+  @add(commands.stage, tick, puppet)
 }
 
 pub fn Watch.is_home_to_stay(self) -> Bool { @outlook is :stays }
 
 // Whether the clip ends at this tick, which is the latest that was added.
-pub fn Watch.is_at_end(self, tick: Size, earliest_end: Size) -> Bool {
-  @is_home_to_stay() or tick >= earliest_end + allowed_ticks
+pub fn Watch.is_at_end(self, stage: Stage, tick: Size) -> Bool {
+  @is_home_to_stay() or tick >= latest_end(stage)
 }
 
 // The latest place to start a Watch, for it to see all of the ticks that count.
-pub fn watch_from(commands: Commands, checkpoints: [Checkpoint], earliest_end: Size) -> Checkpoint {
-  checkpoints.last_where(found => found.tick + resting_ticks <= earliest_end) else commands.start()
+pub fn watch_from(commands: Commands, checkpoints: [Checkpoint]) -> Checkpoint {
+  earliest = earliest_end(commands.stage)
+  checkpoints.last_where(found => found.tick + resting_ticks <= earliest) else commands.start()
 }
 
 // Returns what kept a clip from getting home, or none if it did.
@@ -148,21 +151,21 @@ pub fn judge(commands: Commands, cuts: [Checkpoint]) -> Stray? {
   // This is checked on every call, since the way home is found by code that isn't proved.
   claim commands.stage.earliest_end is none or homecoming.ends_on_time(commands)
 
-  earliest_end = try commands.stage.earliest_end
-  start = watch_from(commands, cuts, earliest_end)
+  earliest = try commands.stage.earliest_end
+  start = watch_from(commands, cuts)
   var puppet = commands.puppet_at(start), watch = Watch(), tick = start.tick
-  while not watch.is_at_end(tick, earliest_end) {
-    invariant start.tick <= tick <= min(commands.last_tick, earliest_end + allowed_ticks)
+  while not watch.is_at_end(commands.stage, tick) {
+    invariant start.tick <= tick <= min(commands.last_tick, earliest + allowed_ticks)
 
     // The watch has seen the true puppet, and there was no earlier tick for the clip to end at.
     invariant commands.lead_to(puppet, tick) and watch.covers(commands, start.tick, tick)
-    invariant watch.foresees(commands, earliest_end, tick)
-    invariant every done in earliest_end..tick { not homecoming.may_end(commands, done) }
+    invariant watch.foresees(commands, tick)
+    invariant every done in earliest..tick { not homecoming.may_end(commands, done) }
 
     if tick == commands.last_tick { panic("a way home stops before its clip ends") }
     tick += 1
     commands.play(edit puppet, tick)
-    watch.add_played(commands, start.tick, earliest_end, tick, puppet)
+    watch.add_played(commands, start.tick, tick, puppet)
   }
 
   if tick != commands.last_tick { panic("a way home goes on after its clip ends") }

@@ -24,8 +24,10 @@ spec fn Watch.covers(self, commands: Commands, start: Int, last: Int) -> Bool {
 }
 
 // Whether its outlook is true of the tick `last`, and is only unknown if the clip can't end there.
-spec fn Watch.foresees(self, commands: Commands, earliest_end: Int, last: Int) -> Bool {
-  is_due = @ticks_at_home >= resting_ticks and last >= earliest_end
+spec fn Watch.foresees(self, commands: Commands, last: Int) -> Bool {
+  is_due = @ticks_at_home >= resting_ticks
+    and commands.stage.earliest_end is some(earliest)
+    and last >= earliest
   match @outlook {
     :unknown => not is_due
     :stays => is_due and would_stay(commands, last)
@@ -54,15 +56,9 @@ proof fn a_watch_sees_the_commands(commands: Commands, tick: Size, puppet: Puppe
 }
 
 // While the puppet is at home its motors are still, so it does just what was foreseen.
-proof fn an_outlook_draws_nearer(
-  watch: Watch,
-  commands: Commands,
-  start: Size,
-  earliest_end: Size,
-  tick: Size,
-) {
+proof fn an_outlook_draws_nearer(watch: Watch, commands: Commands, start: Size, tick: Size) {
   require start < tick <= commands.last_tick
-  require watch.covers(commands, start, tick - 1), watch.foresees(commands, earliest_end, tick - 1)
+  require watch.covers(commands, start, tick - 1), watch.foresees(commands, tick - 1)
   claim if watch.outlook is :leaves(ticks, joint) and is_at_home(commands, tick) {
     ticks > 1 and would_stray(commands, tick, ticks - 1, joint)
   }
