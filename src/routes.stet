@@ -20,7 +20,8 @@ type Detour =
 // detour for as long again.
 data Route { detour: Detour, ticks: Size }
 
-const usual_route = Route { detour: :direct, ticks: 100 }
+// The usual route is straight home, in this many ticks.
+const usual_ticks = 100
 
 // These are tried in order if the usual route fails. A slow one strains the figure less, and the
 // last has every motor at full speed, for one that has no time to spare.
@@ -85,7 +86,15 @@ fn Walk.glide(edit self, to: [Offset], ticks: Size) {
   }
 }
 
-// Takes a route, and waits for the clip to end. `stuck` is where the usual route left the puppet.
+// Eases the motors home, and waits for the clip to end.
+fn Walk.straight_home(take self, ticks: Size) -> Walk {
+  homes = @stage.puppet.motors
+  @glide(homes, ticks)
+  while not @has_ended() { @step(homes) }
+  self
+}
+
+// Takes one of the other routes. `stuck` is where the usual one left the puppet.
 fn Walk.along(self, route: Route, stuck: Puppet) -> Walk {
   var walk = copy self
   if route.detour.stop(@stage, stuck) is some(stop) {
@@ -93,10 +102,7 @@ fn Walk.along(self, route: Route, stuck: Puppet) -> Walk {
     walk.glide(stop, route.ticks)
   }
 
-  homes = @stage.puppet.motors
-  walk.glide(homes, route.ticks)
-  while not walk.has_ended() { walk.step(homes) }
-  walk
+  walk.straight_home(route.ticks)
 }
 
 // Each motor's position at the detour, in grains.
@@ -128,7 +134,7 @@ fn Walk.has_succeeded(self) -> Bool { @watch.is_home_to_stay() and not @has_torn
 // puppet to be.
 pub fn way_home(acting: Commands, guesses: [Checkpoint]) -> Plan {
   start = Walk(acting, guesses)
-  usual = start.along(usual_route, start.puppet)
+  usual = start.straight_home(usual_ticks)
   if usual.has_succeeded() { return usual.way }
 
   for route in other_routes {

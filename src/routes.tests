@@ -7,7 +7,7 @@ fn outcomes(figure_text: Str, script_text: Str) -> (Bool, Bool) {
   stage = Stage.for_clip(samples.show(figure_text, script_text), 0)
   found = plain.first_performance(stage)
   start = Walk(Commands(stage, found.pages), [])
-  (start.along(usual_route, start.puppet).has_succeeded(), not found.is_over())
+  (start.straight_home(usual_ticks).has_succeeded(), not found.is_over())
 }
 
 test "a knee that stays folded the wrong way is let down first" {
