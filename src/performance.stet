@@ -91,7 +91,7 @@ pub fn Performance.last_tick(self) -> Size {
 pub fn Performance.is_too_strained(self) -> Bool {
   claim result == not strains.are_safe(@commands)
 
-  @strain.amount > @stage.show.figure.strain_limit
+  @strain.is_over_limit(@stage.show.figure)
 }
 
 // Whether commands tear the figure, or are a clip's and don't get it home in time.

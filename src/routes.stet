@@ -3,10 +3,10 @@
 // Like the director, this only proposes. The way that it gives is measured with the rest of the
 // performance.
 import ./commands { Checkpoint, Commands }
-import ./figure { Figure }
 import ./plan { Plan, eased, whole }
 import ./puppets { Puppet }
 import ./stages { Stage }
+import ./strains
 import ./units { Offset, grains_per_mm }
 import ./watches { Watch }
 
@@ -59,19 +59,9 @@ fn Walk.step(edit self, wishes: [Offset]) {
 
   @way.wishes.extend(wishes)
   @puppet.tick(goals)
-  @watch.add(@stage, @way.end() - 1, @puppet)
-  @has_torn = @has_torn or is_torn(@stage.show.figure, @puppet)
-}
-
-fn is_torn(shape: Figure, puppet: Puppet) -> Bool {
-  for winch in 0..shape.winches.size {
-    if -puppet.slack(winch) > shape.strain_limit { return true }
-  }
-
-  shape.bones.any(bone => {
-    length = puppet.place(bone.from).distance(puppet.place(bone.to))
-    (length - bone.length).abs() > shape.strain_limit
-  })
+  (shape, tick) = (@stage.show.figure, @way.end() - 1)
+  @watch.add(@stage, tick, @puppet)
+  @has_torn = @has_torn or strains.of_puppet(shape, tick, @puppet).is_over_limit(shape)
 }
 
 // Eases all of the motors together, so that their strings don't pull against each other.

@@ -5,7 +5,8 @@
 import ./commands { Commands }
 import ./figure { Figure }
 import ./forces { squared_span }
-import ./units { Point }
+import ./puppets { Puppet }
+import ./units { Offset, Point }
 
 // Each number is an index of the figure's bones or of its winches.
 pub type Part = bone(Size) | string(Size)
@@ -75,6 +76,29 @@ pub fn Strain.add(edit self, later: Strain) {
   if later.amount > @amount { self = later }
 }
 
+pub fn Strain.is_over_limit(self, shape: Figure) -> Bool { @amount > shape.strain_limit }
+
+inline fn of_bone(shape: Figure, index: Size, tick: Size, places: [Point]) -> Strain {
+  bone = shape.bones[index]
+  length = places[bone.from].distance(places[bone.to])
+  Strain { amount: (length - bone.length).abs(), tick, part: :bone(index) }
+}
+
+// `bar` is the bar's place, and `length` is how much string the winch has let out. The amount is
+// negative if that's slack.
+inline fn of_string(
+  shape: Figure,
+  index: Size,
+  tick: Size,
+  places: [Point],
+  bar: Offset,
+  length: Offset,
+) -> Strain {
+  winch = shape.winches[index]
+  span = shape.bar.hook_place(bar, winch.hook).distance(places[winch.joint])
+  Strain { amount: span - length, tick, part: :string(index) }
+}
+
 // The strain at one tick, when the joints are at these places.
 pub fn at_tick(commands: Commands, tick: Size, places: [Point]) -> Strain {
   spec are_true = places == commands.motion_at(tick).joints
@@ -82,18 +106,17 @@ pub fn at_tick(commands: Commands, tick: Size, places: [Point]) -> Strain {
 
   shape = commands.stage.show.figure
   var worst = Strain {}
-  for index, bone in shape.bones {
+  for index in 0..shape.bones.size {
     invariant if are_true {
       worst.is_found_in(commands, tick, tick + 1)
         and every done in 0..index { bone_strain(commands, tick, done) <= worst.amount }
     }
 
-    length = places[bone.from].distance(places[bone.to])
-    worst.add(Strain { amount: (length - bone.length).abs(), tick, part: :bone(index) })
+    worst.add(of_bone(shape, index, tick, places))
   }
 
   bar = commands.tracks[0].grains(tick)
-  for index, winch in shape.winches {
+  for index in 0..shape.winches.size {
     invariant if are_true {
       worst.is_found_in(commands, tick, tick + 1)
         and (every done in 0..shape.bones.size {
@@ -102,9 +125,19 @@ pub fn at_tick(commands: Commands, tick: Size, places: [Point]) -> Strain {
         and every done in 0..index { string_strain(commands, tick, done) <= worst.amount }
     }
 
-    span = shape.bar.hook_place(bar, winch.hook).distance(places[winch.joint])
-    amount = span - commands.tracks[index + 1].grains(tick)
-    worst.add(Strain { amount, tick, part: :string(index) })
+    worst.add(of_string(shape, index, tick, places, bar, commands.tracks[index + 1].grains(tick)))
+  }
+
+  worst
+}
+
+// The same, for a puppet on a way home that isn't in any commands yet.
+pub fn of_puppet(shape: Figure, tick: Size, puppet: Puppet) -> Strain {
+  (places, motors) = (puppet.joints, puppet.motors)
+  var worst = Strain {}
+  for index in 0..shape.bones.size { worst.add(of_bone(shape, index, tick, places)) }
+  for index in 0..shape.winches.size {
+    worst.add(of_string(shape, index, tick, places, motors[0], motors[index + 1]))
   }
 
   worst
