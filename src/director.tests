@@ -1,5 +1,6 @@
 import sim
 import ./plain
+import ./plain_director
 import ./samples
 
 test "a suggestion is the bottom of the parabola, within four probes" {
@@ -38,7 +39,7 @@ test "a plan that can't be bettered is left alone" {
 
 fn expect_plain_revision(show: Show, rehearsal: Size, page_ticks: Size) {
   first = plan.first_plan(show)
-  revised = if rehearsal == 0 { first } else { plain.revise(show, first, rehearsal - 1) }
+  revised = if rehearsal == 0 { first } else { plain_director.revise(show, first, rehearsal - 1) }
   expect revise(show, first, rehearsal, page_ticks) == (revised, plain.error(show, revised))
 }
 

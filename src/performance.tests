@@ -15,7 +15,7 @@ test "each mark counts once, however long it's held" {
     at 0 strike rest shift 6 8
     at 10 strike rest until 90 shift 0 -70
     """))
-  found = plain.performance_of(stage, lifting(stage.show, 0))
+  found = samples.performance_of(stage, lifting(stage.show, 0))
   expect found.misses.map(marks => mm(marks[0].distance())) == ["10.00", "70.00"]
   expect mm(found.misses[1][0].reached.y) == "250.00"
   expect mm(found.error) == "50.00"
@@ -23,7 +23,7 @@ test "each mark counts once, however long it's held" {
 
 test "a pose is measured on its own ticks, and no others" {
   stage = Stage(samples.show(samples.pendulum, "at 50 strike rest\nat 60 strike rest until 62"))
-  found = plain.performance_of(stage, lifting(stage.show, 20_000))
+  found = samples.performance_of(stage, lifting(stage.show, 20_000))
   expect found.misses.map(marks => mm(marks[0].reached.y)) == ["260.00", "262.20"]
 }
 
@@ -78,7 +78,7 @@ test "strings that pull a bone apart show up as strain" {
     samples.show(trapeze, "pose wide\nput left at -70 500\nput right at 70 500\nat 50 strike wide")
   (stage, first) = (Stage(show), plan.first_plan(show))
   homes = List.filled_by(first.wishes.size, index => first.wishes[index % first.motors])
-  expect plain.performance_of(stage, plan.Plan { ..first, wishes: homes }).strain.amount
+  expect samples.performance_of(stage, plan.Plan { ..first, wishes: homes }).strain.amount
     < units.grains_per_mm / 20
-  expect plain.performance_of(stage, first).strain.amount > 20 * units.grains_per_mm
+  expect samples.performance_of(stage, first).strain.amount > 20 * units.grains_per_mm
 }

@@ -1,5 +1,6 @@
 import ./samples
 import ./plain
+import ./plain_director
 import ./plan
 import ./motor
 import ./units
@@ -7,9 +8,9 @@ import ./units
 test "a revision with the same error isn't kept" {
   stage = Stage(samples.show(samples.pendulum, "at 0 strike rest shift 5 0"))
   var changed = plan.first_plan(stage.show)
-  first = plain.performance_of(stage, changed)
+  first = samples.performance_of(stage, changed)
   changed.wish(50, 0) = 0
-  other = plain.performance_of(stage, changed)
+  other = samples.performance_of(stage, changed)
   var best = copy first
   expect other.error == first.error and other.make_commands().tracks != first.make_commands().tracks
   expect keep_if_better(edit best, other) == :no_better
@@ -39,7 +40,7 @@ fn plain_rehearsals(show: plan.Show, count: Size) -> (List<Verdict>, List<motor.
   var best = plan.first_plan(show), verdicts = List<Verdict>()
   limit = show.figure.strain_limit
   for done in 0..count {
-    revised = plain.revise(show, best, done)
+    revised = plain_director.revise(show, best, done)
     error = plain.error(show, revised)
     strain = plain.worst_strain(show, plain.tracks(show, revised))
     was_within = plain.worst_strain(show, plain.tracks(show, best)).amount <= limit
@@ -82,7 +83,7 @@ test "a revision that would keep a clip from getting home is dropped, unless it'
   stage = Stage.for_clip(samples.show(slow, "at 4000 strike rest shift 0 40"), 0)
   [near, far, farther] = [20, 35, 38].map(lift => {
     wishes = List.filled(4101, [0, i32((250 - lift) * units.grains_per_mm)]).flat_map(tick => tick)
-    plain.performance_of(stage, plan.Plan { motors: 2, wishes })
+    samples.performance_of(stage, plan.Plan { motors: 2, wishes })
   }) else panic("there are three")
 
   expect far.error < near.error and not near.is_over() and far.is_over()

@@ -1,11 +1,10 @@
-import ./plain
 import ./samples
 import ./rehearsals
 
 // Whether the usual route gets a clip's first plan home safely, and whether any does.
 fn outcomes(figure_text: Str, script_text: Str) -> (Bool, Bool) {
   stage = Stage.for_clip(samples.show(figure_text, script_text), 0)
-  found = plain.first_performance(stage)
+  found = samples.first_performance(stage)
   start = Walk(Commands(stage, found.pages), [])
   (start.straight_home(usual_ticks).has_succeeded(), not found.is_over())
 }
@@ -43,5 +42,5 @@ test "a slow motor gets home if its full speed is enough, to the tick" {
 test "a way home is the same with the director's guesses as without them" {
   stage = Stage.for_clip(samples.show(samples.arm, samples.wave), each(0, 200))
   guessed = rehearsals.begin(stage, 0, cores: 1).1
-  expect guessed.cuts.size > 2 and guessed.way_home == plain.first_performance(stage).way_home
+  expect guessed.cuts.size > 2 and guessed.way_home == samples.first_performance(stage).way_home
 }

@@ -1,8 +1,11 @@
-// Small figures and scripts that the tests of several modules use.
+// Small figures and scripts that the tests of several modules use, and the shows and performances
+// that the real code makes of them.
 import sim
 import ./figure
-import ./plan
+import ./performance { Draft, Page, Performance }
+import ./plan { Plan, Show }
 import ./script
+import ./stages { Stage }
 
 pub const runa: Str = embed "../examples/runa.figure"
 pub const verbs: Str = embed "../examples/verbs.script"
@@ -65,10 +68,31 @@ pub const stilt = """
   home 3
   """
 
-pub fn show(figure_text: Str, script_text: Str) -> plan.Show {
+pub fn show(figure_text: Str, script_text: Str) -> Show {
   shape = figure.parse(figure_text)
   :show(story) = script.parse(script_text, shape) else panic("the script has clips")
-  plan.Show(shape, story)
+  Show(shape, story)
+}
+
+// The real code's performance of a whole plan, with no guesses to go by.
+pub fn performance_of(stage: Stage, plan: Plan) -> Performance {
+  Performance(stage, Draft { pages: pages(stage.show, plan), estimate: 0 })
+}
+
+// The real code's performance of a clip's first plan.
+pub fn first_performance(stage: Stage) -> Performance {
+  performance_of(stage, plan.first_plan(stage.show))
+}
+
+// Cuts a whole plan into pages.
+fn pages(show: Show, take plan: Plan) -> List<Page> {
+  var found = List<Page>()
+  while not plan.wishes.is_empty() {
+    page = plan.tear_off(min(plan.first + performance.page_ticks(show), plan.end()))
+    found.push(Page { plan: Frozen.of(page.packed()) })
+  }
+
+  found
 }
 
 // A figure that's valid by construction. A wild one may be meters wide, have absurd masses and

@@ -1,5 +1,6 @@
 import sim
 import ./plain
+import ./plain_homecoming
 import ./samples
 import ./units { exact_mm }
 import ./plan
@@ -7,7 +8,7 @@ import ./plan
 // A clip's last tick, and what's astray then.
 fn ending(figure_text: Str, script_text: Str, words_end: Size = 0) -> Text {
   stage = Stage.for_clip(samples.show(figure_text, script_text), words_end)
-  found = plain.first_performance(stage)
+  found = samples.first_performance(stage)
   stray = found.stray.map(part => part.describe(stage.show.figure)) else "home"
   "{found.make_commands().last_tick} {stray}"
 }
@@ -53,7 +54,7 @@ test "any clip is acted as its show is, and then ends just where the plain rule 
   trace(figure_text + script_text)
   show = samples.show(figure_text, script_text)
   stage = Stage.for_clip(show, words_end)
-  found = plain.first_performance(stage)
+  found = samples.first_performance(stage)
   commands = found.make_commands()
 
   acted = plain.tracks(show, plan.first_plan(show))
@@ -64,7 +65,7 @@ test "any clip is acted as its show is, and then ends just where the plain rule 
   expect found.error == plain.measured_error(show, acted)
   expect found.strain == plain.worst_strain(show, commands.tracks)
 
-  end = plain.end_of_clip(show, commands.tracks, words_end)
+  end = plain_homecoming.end_of_clip(show, commands.tracks, words_end)
   expect (found.stray is none) == (end is not none)
   expect commands.last_tick == (end else max(show.script.last_tick, words_end) + 3000)
 }
@@ -82,8 +83,8 @@ test "a slow swing, which takes over 50 ticks to cross home, ends just where the
     home {1 + Sim.below(20)}
     """
   show = samples.show(figure_text, "at {Sim.below(100)} strike rest shift {shift} 0")
-  found = plain.first_performance(Stage.for_clip(show, 4 * Int(words_end)))
-  end = plain.end_of_clip(show, found.make_commands().tracks, 4 * Int(words_end))
+  found = samples.first_performance(Stage.for_clip(show, 4 * Int(words_end)))
+  end = plain_homecoming.end_of_clip(show, found.make_commands().tracks, 4 * Int(words_end))
   expect (found.stray is none) == (end is not none)
   expect found.last_tick() == (end else max(show.script.last_tick, 4 * Int(words_end)) + 3000)
 }
