@@ -28,7 +28,7 @@ fn rating_text(rating: Rating) -> Text {
   "{low} {high} speed {exact_mm(rating.speed)} step {exact_mm(rating.step)}"
 }
 
-// Rules 2 and 3 are proved of a Rating, so they're only as good as its reading.
+// A motor's limits are proved of its Rating, so they're only as good as its reading.
 test "each motor has just the limits that its line gives" (
   rail: (Rail, Rail),
   lengths: [(Shortest, Longest); 2],
@@ -56,44 +56,45 @@ test "each motor has just the limits that its line gives" (
   expect figure.motors().map(found => found.rating) == ratings
 }
 
-// Rule 7 is proved of the figure's limit, so it's only as good as its reading.
-test "the limit on strain is just what its line gives, wherever that is" (limit: Limit) {
-  var statements = samples.arm.lines().map(line => Text(line))
-  statements.insert(each(0, 4, 8), "strain {exact_mm(limit)}")
-  expect parse(statements.join("\n")).strain_limit == limit
+// The lines that set a figure's limits, which are read alike.
+table LimitLine | meaning: Str {
+  strain        | "the limit on strain"
+  home          | "the distance from home"
 }
 
-test "a figure has one limit on strain, from 0.1 to 2,000 mm, which is 5 unless it's given" {
-  expect exact_mm(parse(samples.arm).strain_limit) == "5"
-  expect objection_to("strain {each("0.1", "2000")}") == "none"
-
-  wrong = each("0.09999", "2000.00001", "0", "-5", "5mm")
-  expect objection_to("strain {wrong}")
-    == "expected millimeters from 0.1 to 2000, with up to 5 decimals, but found \"{wrong}\""
-  expect parse("{samples.arm}\nstrain 5\nstrain 5") fails Mistake {
-    line_number: 10,
-    message: "the limit on strain is already given",
+fn LimitLine.limit_in(self, figure: Figure) -> Int {
+  match self {
+    :strain => figure.strain_limit
+    :home => figure.home_limit
   }
 }
 
-// Rule 9 is proved of the figure's distance from home, so it's only as good as its reading.
-test "the distance from home is just what its line gives, wherever that is" (limit: Limit) {
+// What's proved of strain and of home is only as good as the reading of their limits.
+test "a limit is just what its line gives, wherever that is, and the other stays 5 mm" (
+  limit: Limit,
+) {
+  given = each(LimitLine.all)
   var statements = samples.arm.lines().map(line => Text(line))
-  statements.insert(each(0, 4, 8), "home {exact_mm(limit)}")
+  statements.insert(each(0, 4, 8), "{given.name} {exact_mm(limit)}")
   figure = parse(statements.join("\n"))
-  expect figure.home_limit == limit and exact_mm(figure.strain_limit) == "5"
+  for line in LimitLine.all {
+    expect line.limit_in(figure) == if line == given { limit } else { 5 * grains_per_mm }
+  }
 }
 
-test "a figure has one distance from home, from 0.1 to 2,000 mm, which is 5 unless it's given" {
-  expect exact_mm(parse("{samples.arm}\nstrain 9").home_limit) == "5"
-  expect objection_to("home {each("0.1", "2000")}") == "none"
+test "a figure gives each limit once, from 0.1 to 2,000 mm, and it's 5 unless it's given" {
+  line = each(LimitLine.all)
+  expect exact_mm(line.limit_in(parse(samples.arm))) == "5"
+  expect objection_to("{line.name} {each("0.1", "2000")}") == "none"
 
   wrong = each("0.09999", "2000.00001", "0", "-5", "5mm")
-  expect objection_to("home {wrong}")
+  expect objection_to("{line.name} {wrong}")
     == "expected millimeters from 0.1 to 2000, with up to 5 decimals, but found \"{wrong}\""
-  expect parse("{samples.arm}\nhome 5\nhome 5") fails Mistake {
+
+  message = "{line.meaning} is already given"
+  expect parse("{samples.arm}\n{line.name} 5\n{line.name} 5") fails Mistake {
     line_number: 10,
-    message: "the distance from home is already given",
+    message: (message),
   }
 }
 

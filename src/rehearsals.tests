@@ -19,10 +19,7 @@ test "a revision with the same error isn't kept" {
 
 test "a revision is kept just when it beats all before it" {
   show = samples.show(samples.pendulum, "at 20 strike rest shift 20 5")
-  stage = Stage(show)
-  var schedule = Schedule(performance.first_pages(show), 10, cores: 1)
-  first = Performance(stage, schedule.perform(stage).0)
-  schedule.settle(is_kept: true)
+  var (schedule, first) = begin(Stage(show), 10, cores: 1)
   var verdicts = List<Verdict>(), lowest = first.error
   best = rehearse(edit schedule, first, 10, verdict => verdicts.push(verdict))
   for verdict in verdicts {
@@ -64,10 +61,7 @@ test "a show that comes within the limit stays there, and is still improved" {
 
   // The first plan's strain is 105.54 mm, and the first revision's is 90.21.
   show = samples.show("{samples.bone}\nstrain 97", samples.spread(240))
-  stage = Stage(show)
-  var schedule = Schedule(performance.first_pages(show), 3, cores: 1)
-  first = Performance(stage, schedule.perform(stage).0)
-  schedule.settle(is_kept: true)
+  var (schedule, first) = begin(Stage(show), 3, cores: 1)
   expect first.is_over()
 
   var verdicts = List<Verdict>()
