@@ -72,27 +72,60 @@ fn any_sound(size: Size) -> List<u8> {
   })
 }
 
-// What editors and taggers leave after the sound. Some don't pad a chunk of an odd size.
-fn any_ending(sound_size: Size) -> List<u8> {
-  pad = List.filled(sound_size % 2 * Sim.below(2), sim.one_of([u8(0), 0x80]))
-  notes = chunk_of("LIST", "INFO1", 5) + List.filled(Sim.below(2), u8(0))
-  labels = chunk_of("cue ", [0; 4], 4)
-  tags: List<List<u8>> = [
-    [],
-    List.filled(1 + Sim.below(9), u8(0)),
-    concat(["TAG", "napay".pad_end(125)]),
-    from_hex("494433 0400 00 00000102") + List.filled(130, u8(7)),
-  ]
+// An ID3 tag of version 1, or of version 2 with any footer. Its text may look like a file's own.
+fn any_tag() -> List<u8> {
+  text = sim.one_of(["", "p", "pu", "pur", "puri", "puriy", "RIFF", "data"])
+  fill = sim.one_of([u8(0), ' ', 7])
+  if Sim.below(2) == 0 {
+    return concat(["TAG", text.pad_end(124, fill), [sim.one_of([u8(0), ' ', 0xff])]])
+  }
 
-  concat([pad, notes.first_items(99 * Sim.below(2)), labels.first_items(99 * Sim.below(2))])
-    + sim.one_of(tags)
+  (version, flags) = sim.one_of([(2, 0), (3, 0), (3, 0x80), (4, 0), (4, 0x10)])
+  body = text.pad_end(sim.one_of([0, 127, 128, 130, 17_000]), fill)
+  numbers = [version, 0, flags, 0, body.size / 16_384, body.size / 128 % 128, body.size % 128]
+  header = numbers.map(byte => u8(byte))
+  concat(["ID3", header, body]) + if flags == 0x10 { concat(["3DI", header]) } else { [] }
+}
+
+// The byte that follows a sound of an odd size. It's a zero or silence, and some writers leave it
+// out.
+fn any_pad(size: Size) -> List<u8> {
+  List.filled(size % 2 * Sim.below(2), sim.one_of([u8(0), 0x80]))
+}
+
+// What editors and taggers leave at the end of a file: tags, notes and padding, in any order.
+fn any_ending() -> List<u8> {
+  var found = List<u8>()
+  for _ in 0..Sim.below(4) {
+    notes = sim.one_of(["INFO", "INFO1"])
+    found.extend(match Sim.below(4) {
+      0 => any_tag()
+      1 => chunk_of("LIST", notes, notes.size) + List.filled(Sim.below(2), u8(0))
+      2 => chunk_of("cue ", [0; 4], 4)
+      else => List.filled(1 + Sim.below(9), u8(0))
+    })
+  }
+
+  found
+}
+
+// A take of one byte to a sample.
+fn take_of(sound: [u8]) -> List<u8> {
+  file_with(1, chunk_of("data", sound, sound.size) + any_pad(sound.size))
+}
+
+// Whether, after any zeros, these bytes have a chunk's printable name and a size that fits.
+fn begins_as_notes(bytes: [u8]) -> Bool {
+  start = bytes[bytes.skip(0, "\0")..]
+  size = start.le32(4) else return false
+  start[..4].all(byte => byte is ' '..='~') and size <= start.size - 8
 }
 
 type SampleSize = Int where 1 <= it <= 4
 
 test "a finished recording is read whole, whatever follows it" (sample: SampleSize, count: u8) {
   sound = any_sound(sample * (1 + Int(count)))
-  file = file_with(sample, chunk_of("data", sound, sound.size) + any_ending(sound.size))
+  file = file_with(sample, chunk_of("data", sound, sound.size) + any_pad(sound.size) + any_ending())
   expect decode(file).sound == sound
 }
 
@@ -102,63 +135,38 @@ test "no recording is read in part" (sample: SampleSize, counted: u8, left_out: 
   sound = any_sound(first + sample * (2 + Int(left_out)))
   (start, rest) = (chunk_of("data", sound[..first], first), sound[first..])
   pad = List.filled(first % 2, u8(0))
+  ending = rest + any_pad(sound.size) + any_ending()
   files: List<List<u8>> = [
-    file_with(sample, start + rest + any_ending(sound.size)),
+    file_with(sample, start + ending),
     file_with(sample, start) + rest,
     file_with(sample, start + pad + chunk_of("data", rest, rest.size)),
     file_with(sample, start + pad) + file_with(sample, chunk_of("data", rest, rest.size)),
   ]
 
-  expect decode(files[each(0..4)]) fails :unfinished
+  // The next test has the one kind of ending that can't be told from notes.
+  chosen = each(0..4)
+  if chosen == 0 and (begins_as_notes(ending) or begins_as_notes(ending[first % 2..])) { return }
+  expect decode(files[chosen]) fails :unfinished
 }
 
-// An ID3 tag of version 1, or of version 2 with any footer. Its text may look like a file's own.
-fn any_tag() -> List<u8> {
-  text = sim.one_of(["", "p", "pu", "pur", "puri", "puriy", "RIFF", "data"])
-  if Sim.below(2) == 0 {
-    return concat(["TAG", text.pad_end(124, '\0'), [sim.one_of([u8(0), 0xff])]])
-  }
-
-  (version, flags) = sim.one_of([(2, 0), (3, 0), (3, 0x80), (4, 0), (4, 0x10)])
-  body = text.pad_end(sim.one_of([0, 127, 128, 17_000]), '\0')
-  numbers = [version, 0, flags, 0, body.size / 16_384, body.size / 128 % 128, body.size % 128]
-  header = numbers.map(byte => u8(byte))
-  concat(["ID3", header, body]) + if flags == 0x10 { concat(["3DI", header]) } else { [] }
-}
-
-// Some tags, notes and padding, in any order.
-fn any_trimmings() -> List<u8> {
-  var found = List<u8>()
-  for _ in 0..Sim.below(4) {
-    found.extend(match Sim.below(3) {
-      0 => any_tag()
-      1 => chunk_of("LIST", "INFO", 4)
-      else => List.filled(1 + Sim.below(9), u8(0))
-    })
-  }
-
-  found
-}
-
-// A take of one byte to a sample, which may lack the padding of an odd size.
-fn take_of(sound: [u8]) -> List<u8> {
-  pad = List.filled(sound.size % 2 * Sim.below(2), u8(0))
-  file_with(1, chunk_of("data", sound, sound.size) + pad)
+test "a few samples that happen to spell the start of a chunk are taken for notes" {
+  ending = each("abcd\0\0\0\0", "aTAG".pad_end(129, '\0'))
+  expect decode(file_with(1, concat([chunk_of("data", "px", 2), ending]))).sound == "px".bytes
 }
 
 test "a whole tag is fine, with padding, notes and other tags after it" (count: u8) {
   sound = any_sound(1 + Int(count))
-  expect decode(take_of(sound) + any_tag() + any_trimmings()).sound == sound
+  expect decode(take_of(sound) + any_tag() + any_ending()).sound == sound
 }
 
 test "no sound after a tag is left out, and no tag is cut short" (count: u8, more: u8) {
-  first = take_of(any_sound(1 + Int(count))) + any_trimmings()
+  first = take_of(any_sound(1 + Int(count))) + any_ending()
   (tag, later) = (any_tag(), any_sound(1 + Int(more)))
 
   // A reader that skips too far would take a long silence for padding.
   fading = later + List.filled(40_000, u8(0))
-  for sound in [later, chunk_of("data", fading, fading.size), take_of(fading) + any_trimmings()] {
-    expect decode(first + tag + any_trimmings() + sound) fails :unfinished
+  for sound in [later, chunk_of("data", fading, fading.size), take_of(fading) + any_ending()] {
+    expect decode(first + tag + any_ending() + sound) fails :unfinished
   }
 
   expect decode(first + tag[..2 + Sim.below(tag.size - 2)]) fails :unfinished
