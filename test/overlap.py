@@ -4,13 +4,12 @@
 Each has to give the same bytes as it does on one core. The program itself checks that every
 rehearsal read the best plan so far, and panics if one didn't.
 """
-import os
 import random
 import re
-import subprocess
 from pathlib import Path
 
-RUNA = (Path(__file__).resolve().parent.parent / "examples" / "runa.figure").read_text()
+from common import RUNA, files, run
+
 BAR = "bar height 500 travel -200 200 speed 400 step 0.1\n"
 PENDULUM = BAR + "joint bob at 0 250 mass 10\nstring line to bob hook 0 length {} step 0.1\n"
 TRAPEZE = BAR + """joint left at -50 400 mass 1
@@ -25,7 +24,7 @@ string b to right hook 150 length 10 400 speed 500 step 0.1
 # strain, so that it doesn't tame them. The schedule's guesses go by errors alone, so they're wrong
 # whenever the strained trapeze has a revision dropped for its strain.
 SHOWS = {
-    "runa": (RUNA, 15, 40),
+    "runa": (RUNA.read_text(), 15, 40),
     "pendulum": (PENDULUM.format("50 700 speed 400"), 80, 90),
     "whip": (PENDULUM.format("1 2000 speed 20000") + "strain 2000", 40, 1500),
     "trapeze": (TRAPEZE + "strain 2000", 30, 120),
@@ -33,11 +32,8 @@ SHOWS = {
 }
 
 
-def run(cores):
-    command = [os.environ["PROGRAM"], "figure", "script", "-o", "show", "-n", "24"]
-    environment = {**os.environ, "STET_CORES": str(cores)}
-    log = subprocess.run(command, check=True, stdout=subprocess.PIPE, env=environment).stdout
-    return log.decode(), {file.name: file.read_bytes() for file in Path("show").iterdir()}
+def perform(cores):
+    return run("figure", "script", "-o", "show", "-n", 24, cores=cores).stdout, files("show")
 
 
 for name, (figure, poses, far) in SHOWS.items():
@@ -48,9 +44,9 @@ for name, (figure, poses, far) in SHOWS.items():
     Path("figure").write_text(figure)
     Path("script").write_text("".join(lines))
 
-    alone = run(1)
+    alone = perform(1)
     verdicts = re.findall(r"(kept|dropped)$", alone[0], re.M)
     assert "kept" in verdicts[verdicts.index("dropped") :], (name, verdicts)
     assert name != "strained" or re.search(r"for strain .*\n.*kept", alone[0]), alone[0]
     for cores in 2, 3, 4, 8:
-        assert run(cores) == alone, (name, cores)
+        assert perform(cores) == alone, (name, cores)

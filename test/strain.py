@@ -3,14 +3,13 @@
 
 A run either gives steps that keep within the figure's limit, or is refused and changes no file.
 """
-import csv
 import math
-import os
 import random
 import re
-import subprocess
 from collections import Counter
 from pathlib import Path
+
+from common import files, place, run, table
 
 FIGURE = """bar height 500 travel -200 200 speed 300 step 0.1
 joint a at -50 300 mass {mass}
@@ -21,22 +20,12 @@ string right to b hook 150 length 50 600 speed {speed} step 0.1
 strain {limit}
 """
 SCRIPT = "pose wide\nput a at -{half} {y}\nput b at {half} 450\nat 100 strike wide until 150\n"
-ROUNDING = 0.02  # frames.csv has hundredths of a millimeter
-
-
-def files():
-    return {file.name: file.read_bytes() for file in Path("show").glob("*")}
-
-
-def run(rehearsals):
-    command = [os.environ["PROGRAM"], "figure", "script", "-o", "show", "-n", str(rehearsals)]
-    return subprocess.run(command, capture_output=True, text=True)
+TOLERANCE = 0.02  # frames.csv and the printed strain both have hundredths of a millimeter
 
 
 def strains():
-    winches, frames = (Path("show", name).read_text() for name in ("winches.csv", "frames.csv"))
-    for motors, frame in zip(csv.DictReader(winches.split()), csv.DictReader(frames.split())):
-        a, b = ((float(frame[f"{joint}_x"]), float(frame[f"{joint}_y"])) for joint in "ab")
+    for motors, frame in zip(table("show/winches.csv"), table("show/frames.csv")):
+        a, b = place(frame, "a"), place(frame, "b")
         bar = float(motors["bar_mm"])
         yield abs(math.dist(a, b) - 100)
         yield math.dist(a, (bar - 150, 500)) - float(motors["left_mm"])
@@ -53,16 +42,16 @@ for _ in range(150):
 
     codes = []
     for rehearsals in 0, 5:
-        before = files()
-        result = run(rehearsals)
+        before = files("show")
+        result = run("figure", "script", "-o", "show", "-n", rehearsals, exit_codes=[0, 1])
         case = figure, script, result
         codes.append(result.returncode)
         if result.returncode == 0:
             worst, printed = max(strains()), re.search(r"worst strain: (\S+)", result.stdout)[1]
-            assert worst <= limit + ROUNDING and abs(worst - float(printed)) <= ROUNDING, case
+            assert worst <= limit + TOLERANCE and abs(worst - float(printed)) <= TOLERANCE, case
         else:
             found = re.search(r"is (\S+) mm off its length", result.stderr)
-            assert result.returncode == 1 and float(found[1]) >= limit and files() == before, case
+            assert float(found[1]) >= limit and files("show") == before, case
 
     # No show is refused because it was rehearsed.
     assert codes != [0, 1], case
