@@ -234,11 +234,24 @@ Where those proofs stop:
 - **Crashes.** The proofs are about runs that finish. No WAV file can crash its reader, but elsewhere
   some indexes and arithmetic are only checked at run time.
 
-To see just what the claims mean, read src/motion.stet for how a figure moves, src/measure.stet for
-its error, src/strains.stet for its strain, and src/homecoming.stet for when it's at home.
+## The simulations
+The program simulates the figure in several ways, for speed. The rules rely only on the first four
+of these files in src/. The other three just help the *director* to propose a revision, which is
+then measured by a proved simulation before it's kept.
 
-Rehearsals use a quicker simulation to propose revisions. No rule relies on it, since each revision
-is then measured by the proved one. It's proved that no overflow in the quick one goes unnoticed, if
-its moves are in a safe order, which is checked in each run. It's also proved that its motors move as
-the real ones do, when they're asked for a position in their range. That it gives just the same
-results as the proved simulation is only tested.
+| File | What it is | How it's checked |
+|-|-|-|
+| forces.stet | It says what gravity, drag, a bone, a string and the floor each do to a joint in one Verlet step. | The proofs take it as the physics, and it's tested. |
+| motion.stet | It says in what order those forces act in a tick. It's only for claims, and never runs. | It's what the claims mean by the figure's motion. |
+| puppets.stet | A *puppet* is one figure, simulated plainly. It gives tick 0 and the frames, and judges whether a clip gets home. | It's proved to follow motion.stet. |
+| chorus.stet | A *chorus* is sixteen puppets that each act a different scene of one performance, to measure its error and its strain. | Each is proved to follow motion.stet. |
+| troupe.stet | A *troupe* is sixteen puppets that each try a different change to one passage, for the director. | It's tested to give just what a puppet does. |
+| rows.stet | *Rows* are what a troupe is made of. They're the forces in fewer instructions, and raise an alarm where that could matter. | Each move is proved to be the plain one while the alarm is quiet. |
+| rider.stet | The *rider* is one more puppet that goes along with a troupe, and acts the passage unchanged. | Its moves are proved in the same way, and it's tested with the troupe. |
+
+It's also proved that no overflow in a troupe goes unnoticed, if its moves are in a safe order, which
+is checked in each run. Its motors are proved to move as the real ones do, when they're asked for a
+position in their range.
+
+To see just what the other claims mean, read src/measure.stet for a performance's error,
+src/strains.stet for its strain, and src/homecoming.stet for when a clip is at home.

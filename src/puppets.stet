@@ -1,5 +1,6 @@
 // Simulates one puppet, in the plain way, and is proved to follow motion.stet. The frames come from
-// here, and the director's quicker troupes are tested against it.
+// here, and the director's quicker troupes are tested against it. README.md says how all of the
+// simulations relate.
 import ./figure { Figure }
 import ./forces { Friction, Gauge, Rod, steps_per_tick }
 import ./motion { Motion, Sweep }
