@@ -1,16 +1,32 @@
 # marionette
 
-Works out the winch steps and bar moves that make a flat string puppet act out timed poses, beside
-recordings of spoken words. It makes a first plan by geometry, simulates the puppet with its swing
-and its slack strings, and then rehearses to bring it nearer to the poses.
+This program lets a small string puppet act out verbs beside the recordings of a Quechua dictionary.
+You give it a flat jointed figure and a script of timed poses and words. It works out the steps for
+the puppet's winches and for the bar that carries them. It makes a first plan by geometry, simulates
+the puppet with its swing and its slack strings, and then rehearses to bring it nearer to the poses.
+It only writes files, and doesn't drive motors or play sound itself.
 
-    stet build -o tmp/marionette
-    tmp/marionette examples/runa.figure examples/verbs.script --out tmp/show
+To try it, run these commands from the top of the project:
 
-In a fifth of a second, that takes five Quechua verbs from an error of 13 mm to under 3 mm. Open
-tmp/show/stage.svg in a browser to watch them. Green rings show where each pose wants its joints.
-examples/clips.script has the same verbs as [clips](#clips), which can be played in any order.
+    $ stet build -o tmp/marionette
+    $ tmp/marionette examples/runa.figure examples/verbs.script --out tmp/show --rehearsals 3
+    first plan: error 13.25 mm
+    rehearsal 1: error 8.13 mm, kept
+    rehearsal 2: error 6.12 mm, kept
+    rehearsal 3: error 4.41 mm, kept
+    performance: 14.20 s, error 4.41 mm
+    worst strain: 0.56 mm, at tick 1198
 
+That acts out five Quechua verbs. The *error* says how far the joints are from their poses, and the
+usual 20 rehearsals take it under 3 mm in a fifth of a second. Open tmp/show/stage.svg in a browser
+to watch the show. Green rings show where each pose wants its joints. The file examples/clips.script
+has the same verbs as [clips](#clips), which can be played in any order.
+
+Before you rely on the steps, read about the program's [limits](#limits), and about
+[what's proved and what's only tested](#whats-proved-and-whats-only-tested).
+
+## Options
+- `--out FOLDER` says where to write the files, and is always needed.
 - `--rehearsals N` sets how many revisions to try, 20 by default. The same input always gives the
   same output, on any number of cores.
 - `--recordings FOLDER` makes a soundtrack from WORD.wav for each word. The files have to be
@@ -162,75 +178,97 @@ times as long as one that can, since every rehearsal tries every route. Redoing 
 takes a third of a second, or 2 s with 200 rehearsals. It reads all of the other clips' steps, so
 a day-long one adds a second or more.
 
-## What's proved
-The numbers are those of the rules in NOTES.md. What's said of a show holds for each clip too, with
-its way home.
+## What's proved and what's only tested
+What's *proved* holds for every input. What's *checked on every call* stops the program if it's ever
+false. What's *only tested* has held for the inputs that the tests try. All that's said here of a
+show holds for each clip too, with its way home.
 
-1. **Strings only pull.** A string moves only the joint that it's tied to, and only toward its hook.
-   A slack one does nothing, and one that's stretched by 1% does pull. How hard is only tested.
-2. **No motor is too fast.** winches.csv has steps for every motor at every tick, and they never
-   exceed its speed. Within its limits, a motor goes to any whole step that it's asked for. That it's
-   asked for what the plan says is only tested.
-3. **No motor leaves its range.** A driver that counts those steps stays in the range, and gets to
-   just the positions that are printed.
-4. **Rehearsing never makes the show worse.** A revision is kept exactly when its own steps give a
-   lower error, unless it's over and the best so far isn't. What's written is the first plan or a
-   better one, and no rehearsal beat it by that rule. That each rehearsal revised the best plan so far
-   is checked on every call. That rehearsals improve anything is only tested, and they may not find
-   the best performance.
-5. **Words are on cue.** cues.csv has every word, at the tick that its line gives. The soundtrack has
-   all of the sound that was found in the word's own file, from the first sample of that tick.
-   Finding that sound and its rate, which recordings are refused, and the silence between words are
-   only tested. That a recording's size and format haven't changed is checked as it's copied.
-6. **The frames and the errors are the steps' own.** Each line of frames.csv and errors.csv is what
-   the steps in winches.csv produce.
-7. **The steps never tear the figure.** They keep every bone and string within the figure's limit on
-   strain, to 10 nm, at each tick from 0 to the last. The worst strain that's found, with its tick and
-   its bone or string, is that of those steps.
-8. **Rehearsing never gets a show refused.** A run is refused as over only if a show's or a clip's
-   first plan and its best are both over. It then writes no clip. That it changes no other file, and
-   that a clip's soundtrack still fits in a WAV file at the clip's end, are only tested.
-9. **Every clip ends at home.** For its last 50 ticks, every motor is on its first step, and every
-   joint is within the figure's `home` distance. With `--recordings`, its words have ended by its last
-   tick. A whole run's clips.csv has each clip's name, last tick, error and strain, in order. That a
-   clip ends as soon as it may, and within its 30 seconds, is checked on every call. Finding a way
-   home is only tested, and a clip that's refused may have one that wasn't tried. It's also only
-   tested that a clip is acted as its own script would be, and that its soundtrack ends with it.
-10. **Clips don't affect each other.** It's proved that each clip is rehearsed with the figure, its
-    own events and its own words, and goes in the folder of its name. That its bytes are the same
-    whatever the other clips are is only tested.
-11. **A redone clip is what a whole run gives.** It's proved that `--only` writes the script's clip
-    of that name, from the same figure, events and words, with the same form of line in the list.
-    That the bytes are the same is only tested, and so is refusing a figure that has changed.
-12. **`--only` leaves the other clips alone.** It writes no other clip, and writes this one only after
-    removing the list. Any list that it saves has the other lines that it read, unchanged and in
-    order, and has this clip's line only if its files were written. That it deletes no other clip's
-    files, that this clip's folder is no other's, and that runs at the same time keep each other's
-    lines are only tested. It's also proved that a clip that says a word is only redone without a
-    soundtrack if its folder had none.
-13. **`--only` leaves no clip that overdrives a motor.** It's proved that the check of one move
-    allows just what the motor's speed and range do. That every move of every other listed clip is
-    read and checked is only tested.
-14. **The puppet stays at home after a clip.** With the motors still, every joint is within the
-    `home` distance at each of the 300 ticks after the last. That's for the figure that the clip was
-    made with.
-15. **No sound after a tag is dropped.** This is only tested.
+### The motors and the figure
+It's proved that:
+- The file winches.csv has steps for every motor at every tick, and they never exceed its speed. A
+  driver that counts them stays in the motor's range, and gets to just the positions that are printed.
+- Within its limits, a motor goes to any whole step that it's asked for.
+- A string moves only the joint that it's tied to, and only toward its hook. A slack one does nothing,
+  and one that's stretched by 1% does pull.
+- The steps keep every bone and string within the figure's limit on strain, to 10 nm, at each tick.
+  The worst strain that's found, with its tick and its bone or string, is that of those steps.
+- Each line of frames.csv and errors.csv is what those steps produce in the simulation.
 
-Where those proofs stop:
-- **One clip after another.** Rules 6, 7, 9 and 14 are for a puppet that starts exactly as at tick 0.
-  They aren't proved or tested for a clip that follows another, which [may do worse](#clips).
+It's only tested that a motor is asked for what the plan says, and that a string pulls as hard as it
+should.
+
+### Rehearsals
+A performance is *over* if it passes the limit on strain, or is a clip that doesn't get home. It's
+proved that:
+- A revision is kept exactly when its own steps give a lower error, unless it's over and the best so
+  far isn't. What's written is the first plan or a better one, and no rehearsal beat it by that rule.
+- Rehearsing never gets a run refused. A run is refused as over only if a show's or a clip's first
+  plan and its best are both over, and it then writes no clip.
+
+That each rehearsal revised the best plan so far is checked on every call.
+
+It's only tested that the first plan is the one made by geometry, and that rehearsals improve
+anything. They may not find the best performance. It's also only tested that a refused run changes no
+other file, and that any number of cores gives the same bytes.
+
+### Words and recordings
+It's proved that:
+- The file cues.csv has every word, at the tick that its line gives.
+- The soundtrack has all of the sound that was found in each word's own file, from the first sample
+  of that tick.
+- With `--recordings`, a clip's words have ended by its last tick.
+
+That a recording's size and format haven't changed is checked as it's copied.
+
+Finding a file's sound and its rate is only tested, and so is which recordings are refused, such as
+those with more sound after a tag. It's also only tested that the recordings come from the right
+folder, that there's silence between words, and that a clip's soundtrack ends with the clip and still
+fits in a WAV file then.
+
+### Clips
+It's proved that:
+- Every clip ends at home. For its last 50 ticks, every motor is on its first step, and every joint is
+  within the figure's `home` distance.
+- With the motors still, every joint stays within that distance for 300 more ticks. That's for the
+  figure that the clip was made with.
+- Each clip is rehearsed with the figure, its own events and its own words, and goes in the folder of
+  its name.
+- A whole run's clips.csv has each clip's name, last tick, error and strain, in order.
+
+That a clip ends as soon as it may, and within its 30 seconds, is checked on every call.
+
+Finding a way home is only tested, and a clip that's refused may have one that wasn't tried. It's also
+only tested that a clip is acted as its own script would be, and that its bytes are the same whatever
+the other clips are.
+
+### Redoing one clip
+It's proved that:
+- A run with `--only` writes the script's clip of that name, from the same figure, events and words as
+  a whole run, and with the same form of line in clips.csv.
+- It writes no other clip, and writes this one only after removing clips.csv.
+- Any clips.csv that it saves has the other lines that it read, unchanged and in order. It has this
+  clip's line only if the clip's files were written.
+- A clip that says a word is only redone without a soundtrack if its folder had none.
+- The check of one move in another clip allows just what the motor's speed and range do.
+
+It's only tested that the bytes are those of a whole run, that every move of every other listed clip
+is read and checked, and that a figure that has changed is refused. It's also only tested that no
+other clip's files are deleted, that this clip's folder is no other's, and that runs at the same time
+keep each other's lines.
+
+### Where all of the proofs stop
+- **One clip after another.** What's proved of frames, errors, strain and home is for a puppet that
+  starts exactly as at tick 0. It isn't proved or tested for a clip that follows another.
 - **The physics.** The proofs take src/forces.stet as the meaning of gravity, bones, drag and the
   floor, so they'd miss a mistake there. It's tested against a plain version in floats, a pendulum's
   period and a free fall, but hasn't been compared with a real puppet.
-- **Reading.** The proofs are about the figure, the script and the list as they were read. Reading
+- **Reading.** The proofs are about the figure, the script and clips.csv as they were read. Reading
   them is only tested, including the motors' limits, `strain`, `home` and the `clip` lines.
 - **Saving.** The proofs cover the tables' rows, and the soundtrack's words, rate and size. It's only
   tested that the files have nothing else but the right headers, that each is saved under the right
-  name, and that a whole run removes clips.csv first and writes it last. So is joining the list's
-  lines again for `--only`.
-- **The rest of the command.** The picture, what's printed, the exit codes, that the recordings come
-  from the right folder, that the first plan is the one made by geometry, and that any number of
-  cores gives the same bytes are only tested.
+  name and never over an input, and that a whole run removes clips.csv first and writes it last.
+  Joining that file's lines again for `--only` is only tested too.
+- **The rest of the command.** The picture, what's printed and the exit codes are only tested.
 - **Crashes.** The proofs are about runs that finish. No WAV file can crash its reader, but elsewhere
   some indexes and arithmetic are only checked at run time.
 
