@@ -123,10 +123,6 @@ puppet astray or tears it, other routes are tried: letting a folded limb down, l
 the floor, and going slower or faster. None of them steadies a swing, so a figure with almost no
 drag needs a wider `home`, and so may one that stands on the floor.
 
-A clip is measured from the exact puppet of tick 0, and the clip before may leave it up to `home`
-away and still swinging. So straight after another, its error and its strain may be several times
-what's listed, and its strain may pass the limit.
-
 Each clip gets the files above, to its own end, in a folder of its name. Beside the folders,
 clips.csv lists each clip's `last_tick`, `error` and worst `strain`. It's removed first and written
 last, so a player can trust it. Other folders, even of clips that have left the script, are left alone.
@@ -166,6 +162,31 @@ clips, and nor is a drag or a mass that leaves tick 0 as it was. To hold them to
 
 If the clip says a word and its folder has a soundtrack, a run without `--recordings` is refused in
 the same way. Give that option, or remove the soundtrack. A run without `--only` does drop it.
+
+## Limits
+- **A clip may do worse straight after another.** It's measured from the exact puppet of tick 0, and
+  the clip before may leave that up to `home` away and still swinging, so its error and its strain may
+  be several times what's listed, and its strain may pass the limit. A pause between clips or a
+  tighter `home` may help.
+- **A real puppet may miss by more than the error says.** Part of what rehearsals gain is particular
+  to this simulation, and a finer one more than doubled the errors of some clips. Try each clip on the
+  real puppet, and compare it with its first plan, which `--rehearsals 0` gives.
+- **Home may be in mid-swing.** It's where the figure is after hanging for three seconds, so a loose
+  limb that's drawn far from rest can get even a still clip refused with "doesn't get home". Draw the
+  figure as it hangs, or give it a wider `home`.
+- **A thin triangle can turn inside out,** with too little strain to be refused. Make the triangles of
+  a rigid part fat, and watch stage.svg.
+- **A run that stops as it writes leaves no clips.csv,** and `--only` then asks for a whole run, which
+  replaces every clip that you've redone. Copy the folder before a run, so that you can put it back.
+- **A show can overwrite a clip.** A script without clips that's run into a listed clip's folder
+  replaces that clip, and clips.csv keeps its old line. Give a show a folder of its own, or redo that
+  clip with `--only` afterward.
+- **Redoing a clip changes any other that links to its files.** A symbolic link, such as a tool that
+  merges duplicates may leave, gets the new file with no warning. Use copies or hard links.
+- **An ID3 tag that's cut short passes for a whole one** if the size that it states covers all of the
+  sound after it, and that sound is then left out with no warning. So is sound past a header's end
+  that happens to spell a chunk of notes. Save each word afresh from a sound editor, and don't join
+  files end to end.
 
 ## Speed
 Ten minutes of the example's figure, with 200 recorded verbs and 20 rehearsals, take about 6 s and
