@@ -37,9 +37,9 @@ Before you rely on the steps, read about the program's [limits](#limits), and ab
 
 An option that's given twice is a wrong option, even with the same value.
 
-It exits with 1 for a mistake in an input, steps that would tear the figure or a clip that doesn't
-get home, 2 for a wrong option, a file that can't be read or a folder that `--only` can't add to, and
-3 if it can't write.
+The program exits with 1 for a mistake in an input, steps that would tear the figure or a clip that
+doesn't get home. It exits with 2 for a wrong option, a file that can't be read or a folder that
+`--only` can't add to, and with 3 if it can't write.
 
 ## Input
 Lengths are in millimeters, up to 2,000. x grows to the right, and y upward from the floor. A tick
@@ -165,9 +165,9 @@ the same way. Give that option, or remove the soundtrack. A run without `--only`
 
 ## Limits
 - **A clip may do worse straight after another.** It's measured from the exact puppet of tick 0, and
-  the clip before may leave that up to `home` away and still swinging, so its error and its strain may
-  be several times what's listed, and its strain may pass the limit. A pause between clips or a
-  tighter `home` may help.
+  the clip before may leave that up to `home` away and still swinging. Its error and its strain may
+  then be several times what's listed, and even pass the limit on strain, though a pause between clips
+  or a tighter `home` may help.
 - **A real puppet may miss by more than the error says.** Part of what rehearsals gain is particular
   to this simulation, and a finer one more than doubled the errors of some clips. Try each clip on the
   real puppet, and compare it with its first plan, which `--rehearsals 0` gives.
@@ -176,8 +176,9 @@ the same way. Give that option, or remove the soundtrack. A run without `--only`
   figure as it hangs, or give it a wider `home`.
 - **A thin triangle can turn inside out,** with too little strain to be refused. Make the triangles of
   a rigid part fat, and watch stage.svg.
-- **A run that stops as it writes leaves no clips.csv,** and `--only` then asks for a whole run, which
-  replaces every clip that you've redone. Copy the folder before a run, so that you can put it back.
+- **A run that's stopped as it writes leaves no clips.csv,** and so may one that can't write. `--only`
+  then asks for a whole run, which replaces every clip that you've redone, so keep a copy of the
+  folder to put back.
 - **A show can overwrite a clip.** A script without clips that's run into a listed clip's folder
   replaces that clip, and clips.csv keeps its old line. Give a show a folder of its own, or redo that
   clip with `--only` afterward.
