@@ -64,6 +64,7 @@ proof fn an_outlook_draws_nearer(watch: Watch, commands: Commands, start: Size, 
   }
 
   if watch.outlook is :leaves(ticks, _) and is_at_home(commands, tick) {
+    // It was at home a tick ago too, so no motor has moved since.
     prove is_at_home(commands, tick - 1)
     prove commands.positions_at(tick) == commands.positions_at(tick - 1)
     motion.waiting_goes_on(
